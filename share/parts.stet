@@ -10,6 +10,15 @@ pub table Part | label: Str | plural: Str {
 // One value for each part.
 pub data PerPart<T> { screen: T, keyboard: T, battery: T, storage: T }
 
+pub fn PerPart.by<T>(value_for: fn(Part) -> T) -> PerPart<T> {
+  PerPart {
+    screen: value_for(:screen),
+    keyboard: value_for(:keyboard),
+    battery: value_for(:battery),
+    storage: value_for(:storage),
+  }
+}
+
 pub fn PerPart.get<T>(self, part: Part) -> read T {
   match part {
     :screen => @screen

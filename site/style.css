@@ -10,3 +10,7 @@
 .sign-in-again > .row { order: -1 }
 .sign-in-again::backdrop { background: var(--background) }
 fieldset[name=code] { display: contents }
+
+/* A cell or an option often has a second, quieter line. */
+td small, [role=option] small { display: block; color: var(--muted-foreground) }
+.row-buttons { display: flex; justify-content: end }

@@ -1,11 +1,17 @@
 // The models that the depot handles, and the parts that they share.
+import calls { Edit, Seen }
+import fields
 import unicode
-import server/backend { User }
-import ../share/parts { PerPart }
+import server/backend { Staff, Tx, User }
+import ../share/parts { Part, PerPart }
+import ./access
 import ./state { ModelName, PartType, State }
 
 pub data ModelDetails { name: ModelName, types: PerPart<PartType> }
 pub data ListedModel { key id: Text, details: ModelDetails }
+
+pub ModelDetails is fields.Fields
+pub ListedModel is fields.Fields
 
 fn listed(id: Str, saved: state.Model) -> ListedModel {
   ListedModel { id, details: ModelDetails { name: saved.name, types: saved.types } }
@@ -15,3 +21,52 @@ export query list(_: User, db: State) -> List<ListedModel> {
   all = db.models.all().map(row => listed(row.key(), row.value()))
   all.sorted_by(model => unicode.name_key(model.details.name))
 }
+
+export mutation add(_: Staff, edit db: State, edit tx: Tx, details: ModelDetails) -> Text {
+  id = tx.new_id()
+  db.models.insert(id, tidied(db, id, details))
+  id
+}
+
+export mutation update(
+  _: Staff,
+  edit db: State,
+  id: Text,
+  change: Edit<ModelDetails>,
+) -> ModelDetails {
+  saved = listed(id, access.model(db, id))
+  model = tidied(db, id, change.over(saved.details))
+  db.models.put(id, model)
+  listed(id, model).details
+}
+
+export mutation remove(_: Staff, edit db: State, seen: Seen<ListedModel>) {
+  id = seen.value.id
+  seen.check_unchanged(listed(id, access.model(db, id)))
+  db.models.remove(id)
+}
+
+// Makes a model from what was typed, and refuses a name that another one has.
+fn tidied(db: State, id: Str, details: ModelDetails) -> state.Model {
+  others =
+    db.models.all().keys().filter(other => other != id).filter_map(other => db.models.get(other))
+  if others.any(other => is_same_name(other.name, details.name)) {
+    fail calls.invalid("That model is already listed.", field: "name")
+  }
+
+  state.Model {
+    name: details.name.trim(),
+    types: PerPart<PartType>.by(part => usual_spelling(others, part, details.types.get(part))),
+  }
+}
+
+// A capital or a stray space mustn't keep two models from sharing a part.
+fn usual_spelling(others: [state.Model], part: Part, typed: PartType) -> PartType {
+  for other in others {
+    if is_same_name(other.types.get(part), typed) { return other.types.get(part) }
+  }
+
+  typed.trim()
+}
+
+fn is_same_name(a: Str, b: Str) -> Bool { unicode.name_key(a) == unicode.name_key(b) }

@@ -4,6 +4,7 @@ import calls { CallError }
 import site
 import ./layout { Layout }
 import ./account_screen
+import ./bench_screen
 import ./models_screen
 import ./people_screen
 import ./reset_screens
