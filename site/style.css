@@ -14,3 +14,21 @@ fieldset[name=code] { display: contents }
 /* A cell or an option often has a second, quieter line. */
 td small, [role=option] small { display: block; color: var(--muted-foreground) }
 .row-buttons { display: flex; justify-content: end }
+
+:root {
+  --good: light-dark(#1a7a4c, #5fd39a);
+  --bad: light-dark(#c62f32, #ff8b87);
+  --caution: light-dark(#9a5b00, #f2b84b);
+}
+
+/* A part's state has the same color in drawings, forms and lists. */
+.working, .replaced { --state-color: var(--good) }
+.faulty, .missing { --state-color: var(--bad) }
+.unwiped { --state-color: var(--caution) }
+.promised, .given { --state-color: var(--primary-text) }
+
+.serial { font-family: ui-monospace, "DejaVu Sans Mono", monospace; font-weight: 600; overflow-wrap: anywhere }
+a.serial { color: inherit; text-decoration: none }
+a.serial:hover { text-decoration: underline }
+.part-name { display: inline-flex; align-items: center; gap: .5rem; font-weight: 500 }
+.portrait { display: grid; place-items: center; padding: 2rem; border-radius: var(--radius); background: var(--muted) }

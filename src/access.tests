@@ -5,15 +5,12 @@ import ./account { joined, signed_in }
 import ./main { play }
 import ./people { invited }
 
-// This fails if a user can see or change what's another's, or use what's only for staff. It finds
-// each export by itself, and what the whole depot shares is listed here.
-test "each route keeps users apart" with scenarios {
+// The whole depot works on the same stock, so every route is shared. This fails if a visitor or
+// someone who has left can use one, or if a role can use what's above it. It finds each export by
+// itself.
+test "each route refuses those who may not use it" with scenarios {
   set_time_limit(5m)
-  access_test.run(play, set_up_users, [
-    :shared("/_calls/account/join"),
-    :shared("/_calls/reset/*"),
-    :shared("/_calls/models/list"),
-  ])
+  access_test.run(play, set_up_users, [:shared("/*")])
 }
 
 // The test above lets a `:shared` route send anything. This one plays a scene twice, changing only

@@ -43,6 +43,10 @@ export mutation update(
 export mutation remove(_: Staff, edit db: State, seen: Seen<ListedModel>) {
   id = seen.value.id
   seen.check_unchanged(listed(id, access.model(db, id)))
+  if db.laptops.count_by(it => it.model, id) > 0 {
+    fail calls.invalid("Laptops of this model have been checked in, so it has to stay.")
+  }
+
   db.models.remove(id)
 }
 

@@ -3,6 +3,7 @@
 import server/members
 import server/saved_state
 import server/store
+import ../share/condition { Condition }
 import ../share/parts { PerPart }
 import ./roles { Role }
 
@@ -19,11 +20,34 @@ pub type PartType = Text
 // Two models share a part if they have the same type of it.
 pub data Model { name: ModelName, types: PerPart<PartType> }
 
+pub type Serial = Text
+  where not it.is_blank() and it.char_count() <= 40, "Enter a serial number of up to 40 characters."
+
+pub type Crate = Text
+  where not it.is_blank() and it.char_count() <= 40, "Name the crate, in up to 40 characters."
+
+pub type Note = Text where it.char_count() <= 500, "Keep the note to 500 characters."
+
+pub data Laptop { serial: Serial, model_id: Text, crate: Crate, condition: Condition, note: Note }
+
+pub data LaptopIndexes { serial: store.Index<Text>, model: store.Index<Text> }
+
+pub LaptopIndexes is store.Indexes<Int, Laptop> {
+  fn add_keys(edit self, _id: Int, laptop: Laptop) {
+    @serial.add_unique(laptop.serial)
+    @model.add(laptop.model_id)
+  }
+}
+
 // Everyone at the depot works on the same stock, so anyone who is signed in may see all of this.
 pub type State {
   // By user id. Show these to others, and not email addresses.
   pub names: store.Table<Text, UserName> = store.Table(),
   pub models: store.Table<Text, Model> = store.Table(),  // by id
+
+  // By id. Ids count up as laptops arrive, and none is used again.
+  pub laptops: store.Table<Int, Laptop, store.InMemory, LaptopIndexes> = store.Table(),
+  pub last_laptop_id: Int = 0,
 }
 
 pub State is store.Tables
@@ -49,7 +73,7 @@ pub State is saved_state.Stored {
   // This runs after every change, whichever mutation, job or sign-up made it. If a rule is broken,
   // nothing is saved.
   fn rules(before: State, after: State, edit tx: saved_state.Tx) {
-    State { names, models } = after
+    State { names, models, laptops: _, last_laptop_id: _ } = after
     is_engineer = tx.role >= Role.engineer.rank()
 
     only_own_name = names.all_changes(before.names, (member_id, _, _) => member_id == tx.user_id)
@@ -59,5 +83,21 @@ pub State is saved_state.Stored {
     kept_models =
       tx.keeps_rule("only an engineer can change the models", same_models or is_engineer)
     proved require kept_models
+  }
+
+  // These are also tested on all the rows that a new release finds.
+  fn invariants(before: State, after: State, edit checks: saved_state.Checks) {
+    State { models, laptops, .. } = after
+    has_model = laptops.all_new_values(
+      before.laptops,
+      laptop => laptop.model_id,
+      id => models.has(id),
+    )
+      and models.all_changes(
+        before.models,
+        (id, _, _) => models.has(id) or laptops.count_by(it => it.model, id) == 0,
+      )
+    kept_has_model = checks.keeps_rule("every laptop's model is listed", has_model)
+    proved require kept_has_model
   }
 }

@@ -1,21 +1,28 @@
 // These tests break each rule on purpose. The mutations never do, so nothing else would notice if a
 // rule were weakened or removed.
+import ../share/parts { Part }
+import ./depot { with_faults }
 
 fn model_with(part_type: PartType) -> Model {
-  types: PerPart<PartType> = PerPart {
-    screen: part_type,
-    keyboard: part_type,
-    battery: part_type,
-    storage: part_type,
-  }
+  Model { name: "A model", types: PerPart<PartType>.by(_ => part_type) }
+}
 
-  Model { name: "A model", types }
+fn put_laptop(
+  edit db: State,
+  id: Int,
+  faults: [Part],
+  model_id: Str = "xo",
+  is_wiped: Bool = true,
+) {
+  found = with_faults(faults, is_wiped: is_wiped)
+  db.laptops.put(id, Laptop { serial: "S{id}", model_id, crate: "C1", condition: found, note: "" })
 }
 
 fn sample_state() -> State {
   var db = State {}
   db.models.insert("xo", model_with("small"))
   db.models.insert("mg", model_with("large"))
+  put_laptop(edit db, 1, [:screen])
   db
 }
 
@@ -39,4 +46,10 @@ test "only an engineer can change the models" {
   expect broken_by("elena", db => db.models.put("new", model_with("small"))) == ""
   expect broken_by("ana", db => db.models.put(each("new", "mg"), model_with("small")))
     .contains("change the models")
+}
+
+test "every laptop's model is listed" {
+  rule = "every laptop's model is listed"
+  expect broken_by("ana", db => put_laptop(edit db, 20, [], model_id: "other")) == rule
+  expect broken_by("elena", db => db.models.remove("xo")) == rule
 }

@@ -5,6 +5,7 @@ import site
 import ./layout { Layout }
 import ./account_screen
 import ./bench_screen
+import ./check_in_screen
 import ./models_screen
 import ./people_screen
 import ./reset_screens

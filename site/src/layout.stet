@@ -33,6 +33,7 @@ pub view Shell(children: view()) in Layout {
       <a class="brand" href="/"><Icon name={icons.laptop}/>"Laptop Triage"</a>
       <nav>
         <NavLink section=""><Icon name={icons.wrench}/>"Bench list"</NavLink>
+        <NavLink section="check-in"><Icon name={icons.package_open}/>"Check in"</NavLink>
         <NavLink section="models"><Icon name={icons.layers}/>"Models"</NavLink>
         if @is_staff {
           <NavLink section="people"><Icon name={icons.users}/>"People"</NavLink>

@@ -1,0 +1,45 @@
+// What a technician finds when they look a laptop over.
+import ./parts { Part, PerPart }
+
+pub table Health | label: Str {
+  working        | "Works"
+  faulty         | "Faulty"
+  missing        | "Missing"
+}
+
+// A laptop is beyond repair if it has a fault that no part can fix, such as a dead mainboard.
+pub data Condition { parts: PerPart<Health>, is_wiped: Bool, is_beyond_repair: Bool }
+  where not (is_wiped and parts.storage == :missing),
+    "Storage that's missing can't be marked as wiped."
+
+// The parts that would have to be replaced.
+pub fn Condition.faults(self) -> List<Part> { Part.all.filter(part => @is_faulty(part)) }
+
+pub fn Condition.is_faulty(self, part: Part) -> Bool { @parts.get(part) != :working }
+
+// Whether this part is fit to go to a school, in this laptop or in another.
+pub fn Condition.is_usable(self, part: Part) -> Bool {
+  not @is_faulty(part) and (part != :storage or @is_wiped)
+}
+
+pub fn Condition.summary(self) -> Text {
+  if @is_beyond_repair { "beyond repair" } else { @faults().size.with_noun("fault", "faults") }
+}
+
+// What a drawing shows for one part.
+pub table PartState | label: Str {
+  working           | "works"
+  unwiped           | "not wiped"
+  faulty            | "faulty"
+  missing           | "missing"
+}
+
+pub fn Condition.state_of(self, part: Part) -> PartState {
+  match @parts.get(part) {
+    :working => if @is_usable(part) { :working } else { :unwiped }
+    :faulty => :faulty
+    :missing => :missing
+  }
+}
+
+pub fn Condition.states(self) -> PerPart<PartState> { PerPart.by(part => @state_of(part)) }

@@ -1,0 +1,68 @@
+// The fields of a laptop's record, for checking it in or correcting it.
+import editing { Draft }
+import ../../share/condition { Health }
+import ../../share/parts { Part }
+import ../../src/laptops { LaptopDetails }
+import ../../src/models { ListedModel }
+import ./labels { PartName }
+import ./layout { Field }
+
+pub view LaptopFields(edit draft: Draft<LaptopDetails>, choices: [ListedModel]) {
+  <div class="columns">
+    <Field label="Crate" value={edit @draft.crate} required/>
+    <div>
+      <label>
+        "Model"
+        <select value={edit @draft.model_id} required>
+          <option value="">"Choose…"</option>
+          for model in choices { <option value={model.id}>{model.details.name}</option> }
+        </select>
+      </label>
+    </div>
+  </div>
+
+  // A barcode scanner ends with Enter, which mustn't save a laptop that nobody has looked at yet.
+  <Field
+    label="Serial number"
+    id="serial"
+    class="serial"
+    value={edit @draft.serial}
+    required
+    autocomplete="off"
+    on.keydown.enter.prevent={Window.focus("health-screen-working")}
+  />
+  <div>
+    <HealthField part={:screen} health={edit @draft.condition.parts.screen}/>
+    <HealthField part={:keyboard} health={edit @draft.condition.parts.keyboard}/>
+    <HealthField part={:battery} health={edit @draft.condition.parts.battery}/>
+    <HealthField part={:storage} health={edit @draft.condition.parts.storage}/>
+  </div>
+  <label>
+    <input type="checkbox" checked={edit @draft.condition.is_wiped}/>"Its storage has been wiped"
+  </label>
+  <label>
+    <input type="checkbox" checked={edit @draft.condition.is_beyond_repair}/>
+    "It's beyond repair (dead mainboard or broken case)"
+  </label>
+  <div><label>"Note" <textarea value={edit @draft.note}></textarea></label></div>
+}
+
+view HealthField(part: Part, edit health: Draft<Health>) {
+  <div class="health" role="radiogroup" aria-label={part.label}>
+    <PartName part={part}/>
+    <div class="choices">
+      for choice in Health.all {
+        <label class={choice.name}>
+          <input
+            type="radio"
+            id="health-{part.name}-{choice.name}"
+            aria-label="{part.label}: {choice.label}"
+            value={choice.name}
+            checked={edit @health}
+          />
+          {choice.label}
+        </label>
+      }
+    </div>
+  </div>
+}

@@ -1,0 +1,76 @@
+import tasks
+import test_tabs { css }
+import server/scenarios
+import ./depot { open_depot, with_faults }
+import ./main { play }
+import ./models
+
+with scenarios
+
+test "checking in keeps the crate and model for the next laptop, and nothing else" with test_tabs {
+  play(() => {
+    depot = open_depot()
+    tab = depot.ana.open_tab("/check-in")
+    tab.type("Crate", "Salto 1")
+    tab.type("Model", "XO")
+    tab.type("Serial number", "a1")
+    tab.click("Screen: Faulty")
+    tab.click("Battery: Missing")
+    expect tab.attribute(css(".drawing"), "aria-label")
+      == "Screen faulty, Keyboard works, Battery missing, Storage not wiped"
+    tab.click("Its storage has been wiped")
+    tab.click("Save and check in the next")
+
+    expect tab.texts(css(".recent a")) == ["A1"]
+    expect tab.value("Crate") == "Salto 1" and tab.value("Model") == depot.xo
+    expect tab.value("Serial number") == "" and tab.is_focused("Serial number")
+    expect tab.is_checked("Screen: Works") and not tab.is_checked("Its storage has been wiped")
+  })
+}
+
+test "a mistake at check-in is explained, and what was typed stays" with test_tabs {
+  play(() => {
+    depot = open_depot()
+    _ = depot.add("A1", with_faults([]))
+    tab = depot.bruno.open_tab("/check-in")
+    tab.type("Crate", "C2")
+    tab.type("Model", "MG")
+    tab.type("Serial number", " a1")
+    tab.click("Save and check in the next")
+    expect tab.is_visible("A1 is already checked in, in crate C1.")
+
+    tab.type("Serial number", "A2")
+    tab.click("Storage: Missing")
+    tab.click("Its storage has been wiped")
+    tab.click("Save and check in the next")
+    expect tab.has_text(css("form"), "Storage that's missing can't be marked as wiped.")
+    expect tab.value("Serial number") == "A2" and tab.count(css(".recent a")) == 0
+  })
+}
+
+test "of two people who check in the same laptop at once, only one succeeds" {
+  play(() => {
+    depot = open_depot()
+    details = LaptopDetails {
+      serial: "A1",
+      model_id: depot.xo,
+      crate: "C1",
+      condition: with_faults([]),
+    }
+
+    people = [depot.ana, depot.bruno]
+    replies = tasks.map_index(2, i => people[i].post_call(Server.laptops.check_in(details)))
+    expect replies.count(reply => reply.status() == 200) == 1
+  })
+}
+
+test "a laptop needs a listed model, which then can't be removed" {
+  play(() => {
+    depot = open_depot()
+    expect depot.add("A1", with_faults([]), model_id: "other") fails e and e.field == "model_id"
+    _ = depot.add("A1", with_faults([]))
+    xo = copy depot.elena.send(Server.models.list())[1]
+    expect depot.elena.send(Server.models.remove(calls.Seen.of(xo))) fails e
+      and e.message == "Laptops of this model have been checked in, so it has to stay."
+  })
+}
