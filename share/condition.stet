@@ -15,6 +15,8 @@ pub data Condition { parts: PerPart<Health>, is_wiped: Bool, is_beyond_repair: B
 // The parts that would have to be replaced.
 pub fn Condition.faults(self) -> List<Part> { Part.all.filter(part => @is_faulty(part)) }
 
+pub fn Condition.fault_count(self) -> Int { Part.all.count(part => @is_faulty(part)) }
+
 pub fn Condition.is_faulty(self, part: Part) -> Bool { @parts.get(part) != :working }
 
 // Whether this part is fit to go to a school, in this laptop or in another.
@@ -23,7 +25,7 @@ pub fn Condition.is_usable(self, part: Part) -> Bool {
 }
 
 pub fn Condition.summary(self) -> Text {
-  if @is_beyond_repair { "beyond repair" } else { @faults().size.with_noun("fault", "faults") }
+  if @is_beyond_repair { "beyond repair" } else { @fault_count().with_noun("fault", "faults") }
 }
 
 // What a drawing shows for one part.

@@ -27,3 +27,15 @@ pub fn PerPart.get<T>(self, part: Part) -> read T {
     :storage => @storage
   }
 }
+
+pub fn PerPart.set<T>(edit self, part: Part, take value: T) {
+  match part {
+    :screen => @screen = value
+    :keyboard => @keyboard = value
+    :battery => @battery = value
+    :storage => @storage = value
+  }
+}
+
+// The id of the laptop that each of a repair's parts comes from, or none for a part that stays.
+pub type Sources = PerPart<Int?>

@@ -1,0 +1,85 @@
+import ./depot { with_faults }
+
+fn machine(found: Condition, part_type: Str = "small") -> Machine {
+  Machine {
+    condition: found,
+    types: PerPart.by(_ => Text(part_type)),
+    promised: PerPart.by(_ => false),
+  }
+}
+
+// The ids count from 1.
+fn stock_of(machines: [Machine]) -> Stock {
+  var stock = Stock()
+  for index, each_one in machines { stock[index + 1] = each_one }
+  stock
+}
+
+// Plans for laptops of one model, and gives a line such as "1: screen from 3" for each proposal.
+fn planned(conditions: [Condition]) -> List<Text> {
+  plan(stock_of(conditions.map(found => machine(found)))).proposals.map(proposal => {
+    moves =
+      Part.all.filter_map(part => proposal.sources.get(part).map(id => "{part.name} from {id}"))
+    "{proposal.laptop_id}: {moves.join(", ")}"
+  })
+}
+
+expect planned([]).is_empty()
+
+test "the fewest faults go first, and parts come from the most broken" {
+  expect planned([
+    with_faults([:keyboard, :battery]),
+    with_faults([:screen]),
+    with_faults([:keyboard, :battery, :storage]),
+    with_faults([:screen, :storage]),
+  ]) == ["2: screen from 3", "1: keyboard from 4, battery from 4"]
+}
+
+test "of two laptops that could fix each other, only the earlier is repaired" {
+  expect planned([with_faults([:screen]), with_faults([:battery])]) == ["1: screen from 2"]
+}
+
+test "a scarce part goes to the laptop that has waited longest" {
+  expect planned([
+    with_faults([:screen]),
+    with_faults([:screen]),
+    with_faults([:keyboard, :battery]),
+  ]) == ["1: screen from 3"]
+}
+
+test "a laptop that can't be fixed in full holds no part back" {
+  expect planned([
+    with_faults([:screen, :storage]),
+    with_faults([:screen, :keyboard], is_wiped: false),
+    with_faults([:battery, :storage]),
+  ]) == ["2: screen from 3, keyboard from 3"]
+}
+
+test "storage is only taken once it has been wiped" {
+  needy = with_faults([:storage])
+  expect planned([needy, with_faults([], is_wiped: false, is_beyond_repair: true)]).is_empty()
+  expect planned([needy, with_faults([], is_beyond_repair: true)]) == ["1: storage from 2"]
+}
+
+test "a working laptop gives nothing, and nor does one whose part doesn't fit" {
+  expect planned([with_faults([:screen]), with_faults([])]).is_empty()
+  other_model = machine(with_faults([:battery]), part_type: "large")
+  expect plan(stock_of([machine(with_faults([:screen])), other_model])).proposals.is_empty()
+}
+
+test "a laptop that's beyond repair is never proposed, and gives first" {
+  expect planned([
+    with_faults([:battery], is_beyond_repair: true),
+    with_faults([:screen]),
+    with_faults([:keyboard, :storage]),
+  ]) == ["2: screen from 1", "3: keyboard from 1, storage from 1"]
+}
+
+test "a laptop that has begun to give is used up before an equally broken one is opened" {
+  expect planned([
+    with_faults([:screen]),
+    with_faults([:storage]),
+    with_faults([:keyboard, :battery]),
+    with_faults([:screen, :keyboard, :battery]),
+  ]) == ["1: screen from 3", "2: storage from 3"]
+}
