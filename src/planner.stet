@@ -2,6 +2,10 @@
 // stock, and promises nothing: that happens when a technician claims one of its proposals.
 import ../share/condition { Condition }
 import ../share/parts { Part, PerPart, Sources }
+import ./planner_spec {
+  faults_at, fewest_faults_first, fixes, is_set_aside, is_sound, is_spare, no_donor_is_repaired,
+  no_part_twice, remains_of, sound_in_whole_stock,
+}
 
 // A laptop that's on the shelves. `promised` marks the parts that repairs have, or have taken.
 pub data Machine { condition: Condition, types: PerPart<Text>, promised: PerPart<Bool> }
@@ -41,11 +45,11 @@ fn brokenness(id: Int, machine: Machine) -> (Bool, Int, Bool, Int) {
 // Returns the most broken laptop that can give this part, if any can.
 pub fn best_donor(stock: Stock, part: Part, part_type: Str) -> Int? {
   claim if result is some(id) {
-    stock.get(id) is some(donor) and donor.can_give(part, part_type)
+    stock.get(id) is some(donor) and is_spare(donor, part, part_type)
   }
 
   claim every other_id, other in stock {
-    if other.can_give(part, part_type) {
+    if is_spare(other, part, part_type) {
       result is some(id)
         and stock.get(id) is some(donor)
         and brokenness(other_id, other) <= brokenness(id, donor)
@@ -54,6 +58,18 @@ pub fn best_donor(stock: Stock, part: Part, part_type: Str) -> Int? {
 
   var best: (Bool, Int, Bool, Int)? = none
   for id, machine in stock {
+    invariant if best is some(top) {
+      stock.get(top.3) is some(donor)
+        and is_spare(donor, part, part_type)
+        and top == brokenness(top.3, donor)
+    }
+
+    invariant every other_id, other in stock {
+      if not _rest.has(other_id) and is_spare(other, part, part_type) {
+        best is some(top) and brokenness(other_id, other) <= top
+      }
+    }
+
     if not machine.can_give(part, part_type) { continue }
     rank = brokenness(id, machine)
     if best is some(highest) and rank <= highest { continue }
@@ -65,6 +81,8 @@ pub fn best_donor(stock: Stock, part: Part, part_type: Str) -> Int? {
 
 // Returns a donor for each of the laptop's faults, or none unless all of them have one.
 fn find_sources(stock: Stock, patient: Machine) -> Sources? {
+  claim if result is some(found) { fixes(stock, patient, found) }
+
   sources = Sources.by(part => {
     if patient.condition.is_faulty(part) {
       best_donor(stock, part, patient.types.get(part))
@@ -80,33 +98,89 @@ fn find_sources(stock: Stock, patient: Machine) -> Sources? {
   sources
 }
 
-// The laptops that await repair. The fewest faults come first, and then the longest wait.
-fn queue(stock: Stock) -> List<Int> {
+// The number of faults and the id of each laptop that awaits repair. The fewest faults come first,
+// and then the longest wait.
+fn queue(stock: Stock) -> List<(Int, Int)> {
+  claim every entry in result { entry.0 == faults_at(stock, entry.1) }
+  claim every j in 0..result.size {
+    every i in 0..j { result[i].0 <= result[j].0 }
+  }
+
   var waiting = List<(Int, Int)>()
   for id, machine in stock {
+    invariant every entry in waiting { entry.0 == faults_at(stock, entry.1) }
+
     if machine.awaits_repair() { waiting.push((machine.condition.fault_count(), id)) }
   }
 
-  waiting.sorted().map(((_, id)) => id)
+  waiting.sorted()
 }
 
 pub fn plan(stock: Stock) -> Plan {
+  // Every fault gets a part that works and fits, and any storage has been wiped.
+  claim every proposal in result.proposals { is_sound(stock, proposal) }
+  claim no_part_twice(result.proposals)
+  claim no_donor_is_repaired(result.proposals)
+  claim fewest_faults_first(stock, result.proposals)
+
+  order = queue(stock)
   var proposals = List<Proposal>(), left = copy stock
-  for laptop_id in queue(stock) {
+  for at, (_, laptop_id) in order {
+    invariant remains_of(left, stock)
+    invariant every proposal in proposals { is_sound(stock, proposal) }
+    invariant every proposal in proposals { is_set_aside(left, proposal) }
+    invariant no_part_twice(proposals) and fewest_faults_first(stock, proposals)
+    invariant every proposal in proposals {
+      every i in at..order.size { faults_at(stock, proposal.laptop_id) <= order[i].0 }
+    }
+
     patient = left.get(laptop_id) else continue
     if not patient.awaits_repair() { continue }  // An earlier proposal takes a part from it.
     sources = find_sources(left, patient) else continue
+    proposal = Proposal { laptop_id, sources }
+    proof sound_in_whole_stock(left, stock, proposal)
     set_aside(edit left, laptop_id, sources)
-    proposals.push(Proposal { laptop_id, sources })
+    proposals.push(proposal)
   }
 
   Plan { proposals, left }
 }
 
 fn set_aside(edit stock: Stock, laptop_id: Int, sources: Sources) {
-  _ = stock.swap_remove(laptop_id)
-  for part in Part.all {
-    donor_id = sources.get(part) else continue
-    if edit stock.get(donor_id) is some(donor) { donor.promised.set(part, true) }
+  claim every id: Int {
+    if id != laptop_id and (old stock).get(id) is some(was) {
+      stock.get(id) is some(now)
+        and now.condition == was.condition
+        and now.types == was.types
+        and every part: Part {
+          now.promised.get(part) == (was.promised.get(part) or sources.get(part) == id)
+        }
+    } else {
+      not stock.has(id)
+    }
   }
+
+  _ = stock.swap_remove(laptop_id)
+  promise(edit stock, :screen, sources.screen)
+  promise(edit stock, :keyboard, sources.keyboard)
+  promise(edit stock, :battery, sources.battery)
+  promise(edit stock, :storage, sources.storage)
+}
+
+fn promise(edit stock: Stock, part: Part, donor_id: Int?) {
+  claim every other_id: Int {
+    if (old stock).get(other_id) is some(was) {
+      stock.get(other_id) is some(now)
+        and now.condition == was.condition
+        and now.types == was.types
+        and every it: Part {
+          now.promised.get(it) == (was.promised.get(it) or (it == part and donor_id == other_id))
+        }
+    } else {
+      not stock.has(other_id)
+    }
+  }
+
+  id = donor_id else return
+  if edit stock.get(id) is some(donor) { donor.promised.set(part, true) }
 }

@@ -83,3 +83,71 @@ test "a laptop that has begun to give is used up before an equally broken one is
     with_faults([:screen, :keyboard, :battery]),
   ]) == ["1: screen from 3", "2: storage from 3"]
 }
+
+// ## A slow, plain model
+// The claims say that no proposal is wrong. This checks that none is left out, and that each part
+// comes from the right donor.
+
+data Drawn {
+  faults: PerPart<Bool>,
+  is_wiped: Bool,
+  is_beyond_repair: Bool,
+  is_large: PerPart<Bool>,
+}
+
+test "the plan is what the rules in NOTES.md give" (drawn: List<Drawn>) {
+  machines = drawn.map(it => Machine {
+    condition: with_faults(
+      Part.all.filter(part => it.faults.get(part)),
+      is_wiped: it.is_wiped,
+      is_beyond_repair: it.is_beyond_repair,
+    ),
+    types: PerPart.by(part => "{it.is_large.get(part)}"),
+    promised: PerPart.by(_ => false),
+  })
+
+  var moves = List<Move>()
+  for proposal in plan(stock_of(machines)).proposals {
+    for part in Part.all {
+      donor_id = proposal.sources.get(part) else continue
+      moves.push(Move { part, donor: donor_id - 1, patient: proposal.laptop_id - 1 })
+    }
+  }
+
+  expect moves == model_moves(drawn)
+}
+
+data Move { part: Part, donor: Int, patient: Int }
+
+fn model_moves(all: [Drawn]) -> List<Move> {
+  var moves = List<Move>()
+  for fault_count in 1..=4 {
+    for patient, laptop in all {
+      needs = Part.all.filter(part => laptop.faults.get(part))
+      if needs.size != fault_count or laptop.is_beyond_repair { continue }
+      if moves.any(move => move.donor == patient) { continue }
+      found = needs.filter_map(part => model_move(all, moves, patient, part))
+      if found.size == needs.size { moves.extend(found) }
+    }
+  }
+
+  moves
+}
+
+fn model_move(all: [Drawn], moves: [Move], patient: Int, part: Part) -> Move? {
+  var best: Move? = none, best_score = 1
+  for donor, laptop in all {
+    if laptop.faults.get(part) or (part == :storage and not laptop.is_wiped) { continue }
+    if laptop.is_large.get(part) != all[patient].is_large.get(part) { continue }
+    if moves.any(move => move.patient == donor or (move.donor == donor and move.part == part)) {
+      continue
+    }
+
+    given = moves.count(move => move.donor == donor)
+    var score = 10 * (Part.all.count(it => laptop.faults.get(it)) + given) + min(given, 1)
+    if laptop.is_beyond_repair { score += 100 }
+    if score >= best_score { (best, best_score) = (Move { part, donor, patient }, score) }
+  }
+
+  best
+}

@@ -1,0 +1,111 @@
+// What makes a plan right, in the brief's own terms. It's written apart from the planner's helpers,
+// so that a slip in one of those can't change both.
+import ../share/parts { Part, Sources }
+import ./planner { Machine, Proposal, Stock }
+
+pub spec fn faults_of(machine: Machine) -> Int {
+  parts = machine.condition.parts
+  [parts.screen, parts.keyboard, parts.battery, parts.storage].count(health => health != :working)
+}
+
+pub spec fn faults_at(stock: Stock, id: Int) -> Int {
+  if stock.get(id) is some(machine) { faults_of(machine) } else { 0 }
+}
+
+pub spec fn gives_parts(machine: Machine) -> Bool {
+  any part: Part { machine.promised.get(part) }
+}
+
+pub spec fn could_be_saved(machine: Machine) -> Bool {
+  faults_of(machine) > 0 and not machine.condition.is_beyond_repair and not gives_parts(machine)
+}
+
+pub spec fn may_be_opened(machine: Machine) -> Bool {
+  faults_of(machine) > 0 or machine.condition.is_beyond_repair or gives_parts(machine)
+}
+
+// The donor is broken, and its part works, fits, is free, and is wiped if it's storage.
+pub spec fn is_spare(donor: Machine, part: Part, part_type: Str) -> Bool {
+  may_be_opened(donor)
+    and donor.condition.parts.get(part) == :working
+    and donor.types.get(part) == part_type
+    and not donor.promised.get(part)
+    and (part != :storage or donor.condition.is_wiped)
+}
+
+// Each fault gets a spare, and no working part is replaced.
+pub spec fn fixes(stock: Stock, patient: Machine, sources: Sources) -> Bool {
+  every part: Part {
+    if patient.condition.parts.get(part) == :working {
+      sources.get(part) is none
+    } else {
+      sources.get(part) is some(id)
+        and stock.get(id) is some(donor)
+        and is_spare(donor, part, patient.types.get(part))
+    }
+  }
+}
+
+pub spec fn is_sound(stock: Stock, proposal: Proposal) -> Bool {
+  stock.get(proposal.laptop_id) is some(patient)
+    and could_be_saved(patient)
+    and fixes(stock, patient, proposal.sources)
+}
+
+// They're for different laptops, and have no part in common.
+pub spec fn are_apart(a: Proposal, b: Proposal) -> Bool {
+  a.laptop_id != b.laptop_id and every part: Part {
+    a.sources.get(part) is none or a.sources.get(part) != b.sources.get(part)
+  }
+}
+
+pub spec fn no_part_twice(proposals: [Proposal]) -> Bool {
+  every j in 0..proposals.size {
+    every i in 0..j { are_apart(proposals[i], proposals[j]) }
+  }
+}
+
+pub spec fn no_donor_is_repaired(proposals: [Proposal]) -> Bool {
+  every a in proposals {
+    every b in proposals {
+      every part: Part { a.sources.get(part) != b.laptop_id }
+    }
+  }
+}
+
+pub spec fn fewest_faults_first(stock: Stock, proposals: [Proposal]) -> Bool {
+  every j in 0..proposals.size {
+    every i in 0..j {
+      faults_at(stock, proposals[i].laptop_id) <= faults_at(stock, proposals[j].laptop_id)
+    }
+  }
+}
+
+// ## What the proof of the planner's loop needs
+
+// `left` is `stock` with some laptops taken out, and perhaps more parts promised.
+pub spec fn remains_of(left: Stock, stock: Stock) -> Bool {
+  every id, now in left {
+    stock.get(id) is some(was)
+      and now.condition == was.condition
+      and now.types == was.types
+      and may_be_opened(now) == may_be_opened(was)
+      and every part: Part {
+        if was.promised.get(part) { now.promised.get(part) }
+      }
+  }
+}
+
+// The proposal's laptop is off the shelves, and its parts are marked as promised.
+pub spec fn is_set_aside(left: Stock, proposal: Proposal) -> Bool {
+  not left.has(proposal.laptop_id) and every part: Part {
+    if proposal.sources.get(part) is some(id) {
+      left.get(id) is some(donor) and donor.promised.get(part)
+    }
+  }
+}
+
+pub proof fn sound_in_whole_stock(left: Stock, stock: Stock, proposal: Proposal) {
+  require remains_of(left, stock) and is_sound(left, proposal)
+  claim is_sound(stock, proposal)
+}
