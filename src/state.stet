@@ -4,8 +4,12 @@ import server/members
 import server/saved_state
 import server/store
 import ../share/condition { Condition }
-import ../share/parts { PerPart }
+import ../share/parts { Part, PerPart, Sources }
 import ./roles { Role }
+import ./rules {
+  all_affected, fixes_every_fault, has_parts_to_itself, is_apart_from_donors,
+  keeps_only_wiped_storage, takes_only_wiped_storage,
+}
 
 // A form shows the message that follows each `where`.
 pub type UserName = Text
@@ -28,6 +32,7 @@ pub type Crate = Text
 
 pub type Note = Text where it.char_count() <= 500, "Keep the note to 500 characters."
 
+// `condition` is how the laptop was found. The parts that have moved since are in the repairs.
 pub data Laptop { serial: Serial, model_id: Text, crate: Crate, condition: Condition, note: Note }
 
 pub data LaptopIndexes { serial: store.Index<Text>, model: store.Index<Text> }
@@ -36,6 +41,32 @@ pub LaptopIndexes is store.Indexes<Int, Laptop> {
   fn add_keys(edit self, _id: Int, laptop: Laptop) {
     @serial.add_unique(laptop.serial)
     @model.add(laptop.model_id)
+  }
+}
+
+// A repair that a technician has claimed. Its `sources` are the only record that a part is
+// promised, so releasing a repair just removes it.
+pub data Repair {
+  technician_id: Text,
+  sources: Sources,
+  claimed_at: Moment,
+  finished_at: Moment? = none,
+}
+
+pub fn Repair.is_finished(self) -> Bool { @finished_at is not none }
+
+// Names one part of one laptop.
+pub fn part_key(laptop_id: Int, part: Part) -> (Int, Int) { (laptop_id, Int(part)) }
+
+pub data RepairIndexes { part: store.Index<(Int, Int)>, open: store.Index<Moment> }
+
+pub RepairIndexes is store.Indexes<Int, Repair> {
+  fn add_keys(edit self, _id: Int, repair: Repair) {
+    if repair.sources.screen is some(id) { @part.add(part_key(id, :screen)) }
+    if repair.sources.keyboard is some(id) { @part.add(part_key(id, :keyboard)) }
+    if repair.sources.battery is some(id) { @part.add(part_key(id, :battery)) }
+    if repair.sources.storage is some(id) { @part.add(part_key(id, :storage)) }
+    if not repair.is_finished() { @open.add(repair.claimed_at) }
   }
 }
 
@@ -48,9 +79,29 @@ pub type State {
   // By id. Ids count up as laptops arrive, and none is used again.
   pub laptops: store.Table<Int, Laptop, store.InMemory, LaptopIndexes> = store.Table(),
   pub last_laptop_id: Int = 0,
+
+  // By the id of the laptop that's repaired.
+  pub repairs: store.Table<Int, Repair, store.InMemory, RepairIndexes> = store.Table(),
 }
 
 pub State is store.Tables
+
+// The id of the laptop whose repair has this part, or has taken it.
+pub fn State.promised_to(self, donor_id: Int, part: Part) -> Int? {
+  @repairs.all_with_key(it => it.part, part_key(donor_id, part)).keys().first()
+}
+
+pub fn State.recipients_of(self, donor_id: Int) -> List<Int> {
+  Part.all.filter_map(part => @promised_to(donor_id, part))
+}
+
+pub fn State.gives_parts(self, id: Int) -> Bool {
+  Part.all.any(part => @promised_to(id, part) is not none)
+}
+
+pub fn State.part_type(self, laptop: Laptop, part: Part) -> Text? {
+  (try @models.get(laptop.model_id)).types.get(part)
+}
 
 pub const database = saved_state.Database<State>.new()
 
@@ -73,7 +124,7 @@ pub State is saved_state.Stored {
   // This runs after every change, whichever mutation, job or sign-up made it. If a rule is broken,
   // nothing is saved.
   fn rules(before: State, after: State, edit tx: saved_state.Tx) {
-    State { names, models, laptops: _, last_laptop_id: _ } = after
+    State { names, models, laptops: _, last_laptop_id: _, repairs } = after
     is_engineer = tx.role >= Role.engineer.rank()
 
     only_own_name = names.all_changes(before.names, (member_id, _, _) => member_id == tx.user_id)
@@ -83,6 +134,30 @@ pub State is saved_state.Stored {
     kept_models =
       tx.keeps_rule("only an engineer can change the models", same_models or is_engineer)
     proved require kept_models
+
+    in_own_name =
+      repairs.all_new_values(before.repairs, it => it.technician_id, id => id == tx.user_id)
+    kept_in_own_name = tx.keeps_rule("nobody claims a repair for someone else", in_own_name)
+    proved require kept_in_own_name
+
+    only_own = repairs.all_old_rows(before.repairs, it => it.technician_id == tx.user_id)
+    kept_only_own = tx.keeps_rule(
+      "only its technician or an engineer can change a repair",
+      only_own or is_engineer,
+    )
+    proved require kept_only_own
+
+    only_open = repairs.all_old_rows(before.repairs, repair => not repair.is_finished())
+    kept_only_open = tx.keeps_rule("a finished repair is never changed", only_open)
+    proved require kept_only_open
+
+    wiped_first = repairs.all_changes(before.repairs, (id, _, saved) => {
+      repair = saved else return true
+      not repair.is_finished() or keeps_only_wiped_storage(after, id, repair)
+    })
+
+    kept_wiped_first = tx.keeps_rule("a repair isn't finished with unwiped storage", wiped_first)
+    proved require kept_wiped_first
   }
 
   // These are also tested on all the rows that a new release finds.
@@ -99,5 +174,16 @@ pub State is saved_state.Stored {
       )
     kept_has_model = checks.keeps_rule("every laptop's model is listed", has_model)
     proved require kept_has_model
+
+    checks.guard_rule("no part is promised twice", all_affected(before, after, has_parts_to_itself))
+    checks.guard_rule(
+      "a laptop that gives parts is never repaired",
+      all_affected(before, after, is_apart_from_donors),
+    )
+    checks.guard_rule("a repair fixes every fault", all_affected(before, after, fixes_every_fault))
+    checks.guard_rule(
+      "unwiped storage is never promised",
+      all_affected(before, after, takes_only_wiped_storage),
+    )
   }
 }

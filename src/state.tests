@@ -1,6 +1,5 @@
 // These tests break each rule on purpose. The mutations never do, so nothing else would notice if a
 // rule were weakened or removed.
-import ../share/parts { Part }
 import ./depot { with_faults }
 
 fn model_with(part_type: PartType) -> Model {
@@ -18,11 +17,31 @@ fn put_laptop(
   db.laptops.put(id, Laptop { serial: "S{id}", model_id, crate: "C1", condition: found, note: "" })
 }
 
+fn repair_with(part: Part, donor_id: Int, technician_id: Str = "ana") -> Repair {
+  sources = Sources.by(it => if it == part { donor_id } else { none })
+  Repair { technician_id, sources, claimed_at: Moment.epoch() }
+}
+
+fn finish(edit db: State, id: Int) {
+  _ = db.repairs.update(id, repair => { repair.finished_at = Moment.epoch() })
+}
+
+// Ana has claimed the repair of 1, with the screen of 2. She has finished that of 7, with the
+// storage of 2. Neither 1 nor 4 has been wiped.
 fn sample_state() -> State {
   var db = State {}
   db.models.insert("xo", model_with("small"))
   db.models.insert("mg", model_with("large"))
-  put_laptop(edit db, 1, [:screen])
+  put_laptop(edit db, 1, [:screen], is_wiped: false)
+  put_laptop(edit db, 2, [:keyboard])
+  put_laptop(edit db, 3, [:screen])
+  put_laptop(edit db, 4, [:battery], is_wiped: false)
+  put_laptop(edit db, 5, [:storage])
+  put_laptop(edit db, 6, [:battery], model_id: "mg")
+  put_laptop(edit db, 7, [:storage])
+  db.repairs.put(1, repair_with(:screen, 2))
+  db.repairs.put(7, repair_with(:storage, 2))
+  finish(edit db, 7)
   db
 }
 
@@ -52,4 +71,51 @@ test "every laptop's model is listed" {
   rule = "every laptop's model is listed"
   expect broken_by("ana", db => put_laptop(edit db, 20, [], model_id: "other")) == rule
   expect broken_by("elena", db => db.models.remove("xo")) == rule
+}
+
+test "no part is promised twice, whether or not it has been fitted" {
+  rule = "no part is promised twice"
+  expect broken_by("ana", db => db.repairs.put(3, repair_with(:screen, 4))) == ""
+  expect broken_by("ana", db => db.repairs.put(4, repair_with(:battery, 2))) == ""
+  expect broken_by("ana", db => db.repairs.put(3, repair_with(:screen, 2))) == rule
+  expect broken_by("ana", db => db.repairs.put(5, repair_with(:storage, 2))) == rule
+}
+
+test "a laptop that gives parts is never repaired, whichever comes first" {
+  rule = "a laptop that gives parts is never repaired"
+  expect broken_by("ana", db => db.repairs.put(2, repair_with(:keyboard, 3))) == rule
+  expect broken_by("ana", db => db.repairs.put(4, repair_with(:battery, each(1, 7)))) == rule
+}
+
+test "a repair fixes every fault, with a working part that fits" {
+  rule = "a repair fixes every fault"
+  expect broken_by("ana", db => db.repairs.put(3, repair_with(:keyboard, 4))) == rule
+  expect broken_by("ana", db => db.repairs.put(3, repair_with(:screen, each(6, 99)))) == rule
+  expect broken_by("ana", db => put_laptop(edit db, each(1, 2), [:screen, :keyboard])) == rule
+  expect broken_by("ana", db => put_laptop(edit db, 2, [:keyboard], model_id: "mg")) == rule
+  expect broken_by("elena", db => db.laptops.remove(each(1, 2))) == rule
+}
+
+test "unwiped storage is never promised" {
+  rule = "unwiped storage is never promised"
+  expect broken_by("ana", db => db.repairs.put(5, repair_with(:storage, 3))) == ""
+  expect broken_by("ana", db => db.repairs.put(5, repair_with(:storage, 4))) == rule
+  expect broken_by("ana", db => put_laptop(edit db, 2, [:keyboard], is_wiped: false)) == rule
+}
+
+test "a repair isn't finished with unwiped storage" {
+  expect broken_by("ana", db => finish(edit db, 1))
+    == "a repair isn't finished with unwiped storage"
+  expect broken_by("ana", db => {
+    put_laptop(edit db, 1, [:screen])
+    finish(edit db, 1)
+  }) == ""
+}
+
+test "a repair is its technician's, until it's finished" {
+  expect broken_by(each("bruno", "elena"), db => db.repairs.put(3, repair_with(:screen, 4)))
+    .contains("for someone else")
+  expect broken_by(each("ana", "elena"), db => db.repairs.remove(1)) == ""
+  expect broken_by("bruno", db => db.repairs.remove(1)).contains("only its technician")
+  expect broken_by(each("ana", "elena"), db => db.repairs.remove(7)).contains("finished repair")
 }

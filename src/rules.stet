@@ -1,0 +1,56 @@
+// The tests behind the rules about repairs, which state.stet applies to every change.
+import ../share/parts { Part }
+import ./state { Repair, State, part_key }
+
+// Whether `rule` holds for each repair that a change could have spoiled. That's one that has been
+// saved, one whose laptop or donor has been, or any of them if a model has.
+pub fn all_affected(before: State, after: State, rule: fn(State, Int, Repair) -> Bool) -> Bool {
+  if not after.models.all_old_rows(before.models, _ => false) {
+    return all_hold(after, after.repairs.all().keys(), rule)
+  }
+
+  after.repairs.all_changes(before.repairs, (id, _, _) => all_hold(after, [id], rule))
+    and after.laptops.all_changes(before.laptops, (id, _, _) => {
+      all_hold(after, [id], rule) and all_hold(after, after.recipients_of(id), rule)
+    })
+}
+
+fn all_hold(db: State, ids: [Int], rule: fn(State, Int, Repair) -> Bool) -> Bool {
+  ids.all(id => if db.repairs.get(id) is some(repair) { rule(db, id, repair) } else { true })
+}
+
+pub fn has_parts_to_itself(db: State, _id: Int, repair: Repair) -> Bool {
+  Part.all.all(part => {
+    donor_id = repair.sources.get(part) else return true
+    db.repairs.count_by(it => it.part, part_key(donor_id, part)) == 1
+  })
+}
+
+pub fn is_apart_from_donors(db: State, id: Int, repair: Repair) -> Bool {
+  not db.gives_parts(id)
+    and not Part.all.any(
+      part => repair.sources.get(part) is some(donor_id) and db.repairs.has(donor_id)
+    )
+}
+
+// Correcting a model doesn't undo a finished repair, so only an open one's parts have to fit.
+pub fn fixes_every_fault(db: State, id: Int, repair: Repair) -> Bool {
+  patient = db.laptops.get(id) else return false
+  not patient.condition.is_beyond_repair and Part.all.all(part => {
+    is_needed = patient.condition.is_faulty(part)
+    donor_id = repair.sources.get(part) else return not is_needed
+    donor = db.laptops.get(donor_id) else return false
+    fits = db.part_type(donor, part) == db.part_type(patient, part)
+    is_needed and not donor.condition.is_faulty(part) and (fits or repair.is_finished())
+  })
+}
+
+pub fn takes_only_wiped_storage(db: State, _id: Int, repair: Repair) -> Bool {
+  donor_id = repair.sources.storage else return true
+  db.laptops.get(donor_id)?.condition.is_wiped == true
+}
+
+// Whether the storage that the laptop ends up with is another's, or else has been wiped.
+pub fn keeps_only_wiped_storage(db: State, id: Int, repair: Repair) -> Bool {
+  repair.sources.storage is not none or db.laptops.get(id)?.condition.is_wiped == true
+}
