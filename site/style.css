@@ -32,3 +32,9 @@ a.serial { color: inherit; text-decoration: none }
 a.serial:hover { text-decoration: underline }
 .part-name { display: inline-flex; align-items: center; gap: .5rem; font-weight: 500 }
 .portrait { display: grid; place-items: center; padding: 2rem; border-radius: var(--radius); background: var(--muted) }
+
+.laptop { display: flex; align-items: center; gap: .9rem }
+.laptop .row { --gap: .1rem .5rem }
+.laptop small, .moves small, .moves svg { color: var(--muted-foreground) }
+.moves { display: grid; gap: .3rem; margin: 0; padding: 0; list-style: none }
+.moves li { display: flex; flex-wrap: wrap; align-items: center; column-gap: .5rem }

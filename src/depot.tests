@@ -40,3 +40,24 @@ pub fn Depot.add(
   details = LaptopDetails { serial, model_id: model_id else @xo, crate, condition }
   @ana.send(Server.laptops.check_in(details))
 }
+
+// The ids of the laptops in a stocked depot.
+pub const two = 1
+pub const one = 2
+pub const wreck = 3
+pub const spare = 4
+pub const stuck = 5
+pub const fine = 6
+
+// ONE can be fixed with the screen of WRECK, and TWO with the keyboard and battery of SPARE. STUCK
+// has to wait for storage, and FINE works. Only TWO hasn't been wiped.
+pub fn stocked_depot() -> Depot {
+  depot = open_depot()
+  _ = depot.add("TWO", with_faults([:keyboard, :battery], is_wiped: false))
+  _ = depot.add("ONE", with_faults([:screen]), model_id: depot.mg)
+  _ = depot.add("WRECK", with_faults([:keyboard, :battery, :storage]), crate: "C2")
+  _ = depot.add("SPARE", with_faults([:screen, :storage]), crate: "C3")
+  _ = depot.add("STUCK", with_faults([:storage]), model_id: depot.mg)
+  _ = depot.add("FINE", with_faults([]), model_id: depot.mg)
+  depot
+}

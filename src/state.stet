@@ -99,6 +99,10 @@ pub fn State.gives_parts(self, id: Int) -> Bool {
   Part.all.any(part => @promised_to(id, part) is not none)
 }
 
+pub fn State.model_of(self, laptop: Laptop) -> Model {
+  @models.get(laptop.model_id) else panic("every laptop's model is listed")
+}
+
 pub fn State.part_type(self, laptop: Laptop, part: Part) -> Text? {
   (try @models.get(laptop.model_id)).types.get(part)
 }

@@ -1,6 +1,8 @@
 // Small pieces that name a part or a laptop in the same way on every screen.
 import icons { Icon }
 import ../../share/parts { Part }
+import ../../src/tags { Move, Tag }
+import ./drawing { Drawing }
 
 pub view PartIcon(part: Part) {
   match part {
@@ -16,3 +18,32 @@ pub view PartName(part: Part) {
 }
 
 pub view LaptopLink(id: Int, serial: Str) { <a class="serial" href="/laptops/{id}">{serial}</a> }
+
+// `children` goes beside the serial number.
+pub view LaptopCard(laptop: Tag, children: view()) {
+  <div class="laptop">
+    <Drawing
+      states={laptop.condition.states()}
+      is_beyond_repair={laptop.condition.is_beyond_repair}
+      width={52}
+    />
+    <div>
+      <div class="row"><LaptopLink id={laptop.id} serial={laptop.serial}/> children()</div>
+      <small>"{laptop.model} · crate {laptop.crate}"</small>
+    </div>
+  </div>
+}
+
+pub view MoveList(moves: [Move]) {
+  <ul class="moves">
+    for move in moves {
+      <li>
+        <PartIcon part={move.part}/>
+        <span class="route">
+          "{move.part.label} from " <LaptopLink id={move.donor.id} serial={move.donor.serial}/>
+        </span>
+        <small>"crate {move.donor.crate} · {move.donor.condition.summary()}"</small>
+      </li>
+    }
+  </ul>
+}
