@@ -34,6 +34,9 @@ pub table PartState | label: Str {
   unwiped           | "not wiped"
   faulty            | "faulty"
   missing           | "missing"
+  promised          | "promised"
+  given             | "given"
+  replaced          | "replaced"
 }
 
 pub fn Condition.state_of(self, part: Part) -> PartState {

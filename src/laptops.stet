@@ -12,6 +12,13 @@ pub data LaptopDetails {
   note: Note = "",
 }
 
+pub data LaptopRecord { id: Int, details: LaptopDetails }
+
+pub fn record_of(id: Int, laptop: Laptop) -> LaptopRecord {
+  Laptop { serial, model_id, crate, condition, note, .. } = laptop
+  LaptopRecord { id, details: LaptopDetails { serial, model_id, crate, condition, note } }
+}
+
 export mutation check_in(_: User, edit db: State, details: LaptopDetails) -> Int {
   id = db.last_laptop_id + 1
   db.laptops.insert(id, checked(db, id, details))

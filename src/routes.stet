@@ -4,6 +4,7 @@ import server/http
 import ./account
 import ./account_mail
 import ./bench
+import ./inventory
 import ./laptops
 import ./models
 import ./people
@@ -21,6 +22,7 @@ pub fn config() -> http.Config {
 pub fn add(edit router: backend.Router) {
   account.add_routes(edit router)
   bench.add_routes(edit router)
+  inventory.add_routes(edit router)
   laptops.add_routes(edit router)
   models.add_routes(edit router)
   people.add_routes(edit router)

@@ -1,7 +1,6 @@
 // How the screens refer to a laptop.
 import ../share/condition { Condition }
 import ../share/parts { Part, Sources }
-import ./access
 import ./state { State }
 
 // Enough to find a laptop on the shelves, and to see how broken it is.
@@ -11,7 +10,7 @@ pub data Tag { key id: Int, serial: Text, model: Text, crate: Text, condition: C
 pub data Move { key part: Part, donor: Tag }
 
 pub fn tag_of(db: State, id: Int) -> Tag {
-  laptop = access.laptop(db, id)
+  laptop = db.laptops.get(id) else panic("repairs and plans only name laptops that exist")
   model = db.model_of(laptop).name
   Tag { id, serial: laptop.serial, model, crate: laptop.crate, condition: laptop.condition }
 }

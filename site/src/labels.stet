@@ -1,6 +1,7 @@
 // Small pieces that name a part or a laptop in the same way on every screen.
 import icons { Icon }
 import ../../share/parts { Part }
+import ../../share/status { Status }
 import ../../src/tags { Move, Tag }
 import ./drawing { Drawing }
 
@@ -18,6 +19,8 @@ pub view PartName(part: Part) {
 }
 
 pub view LaptopLink(id: Int, serial: Str) { <a class="serial" href="/laptops/{id}">{serial}</a> }
+
+pub view StatusBadge(status: Status) { <span class="badge {status.tone}">{status.label}</span> }
 
 // `children` goes beside the serial number.
 pub view LaptopCard(laptop: Tag, children: view()) {

@@ -1,0 +1,59 @@
+// One laptop: where it stands, and what has become of each part.
+import ../../share/parts { Part, PerPart }
+import ../../src/inventory { PartLine }
+import ./drawing { Drawing }
+import ./labels { LaptopLink, PartIcon, StatusBadge }
+import ./layout { Shell }
+
+view LaptopScreen(id: Int) at "/laptops/{id}" in Shell {
+  live sheet = await Server.inventory.sheet(id)
+  live details = @sheet.record.details
+
+  <title>{@details.serial}</title>
+  <header>
+    <hgroup>
+      <h1 class="serial">{@details.serial}</h1>
+      <p>"{@sheet.model} · crate {@details.crate}"</p>
+    </hgroup>
+  </header>
+  <div class="stack">
+    <p class="row standing">
+      <StatusBadge status={@sheet.status}/><span>{@sheet.status.meaning}</span>
+    </p>
+    if not @details.note.is_blank() { <p class="alert note">{@details.note}</p> }
+  </div>
+  <section>
+    <h2>"Parts"</h2>
+    <div class="columns">
+      <div class="portrait">
+        <Drawing
+          states={PerPart.by(part => @sheet.parts.get(part).state)}
+          is_beyond_repair={@details.condition.is_beyond_repair}
+          width={180}
+        />
+        if @details.condition.is_beyond_repair { <strong class="danger">"Beyond repair"</strong> }
+      </div>
+      <ul class="list wide parts">
+        for part in Part.all { <PartRow part={part} line={@sheet.parts.get(part)}/> }
+      </ul>
+    </div>
+  </section>
+}
+
+view PartRow(part: Part, line: PartLine) {
+  <li>
+    <PartIcon part={part}/>
+    <div>{part.label} <small>{line.part_type}</small></div>
+    <span class="state {line.state.name}">
+      {line.state.label}
+      if line.other is some(other) {
+        match line.state {
+          :promised | :given => " to "
+          :replaced => " from "
+          else => ", with one promised from "
+        }
+        <LaptopLink id={other.id} serial={other.serial}/>
+      }
+    </span>
+  </li>
+}

@@ -1,0 +1,37 @@
+// Works out where a laptop stands, and what has become of each of its parts.
+import ../share/condition { PartState }
+import ../share/parts { Part }
+import ../share/status { Status }
+import ./planner { Plan }
+import ./state { Laptop, State }
+
+pub fn status_of(db: State, plan: Plan, id: Int, laptop: Laptop) -> Status {
+  if works(db, id, laptop) {
+    return if part_state(db, id, laptop, :storage) is :unwiped { :needs_wiping } else { :ready }
+  }
+
+  if db.repairs.has(id) { return :on_bench }
+  leftover = plan.left.get(id) else return :proposed
+  if leftover.awaits_repair() { :waiting } else { :for_parts }
+}
+
+// Whether it has been repaired, or is whole and never needed to be.
+pub fn works(db: State, id: Int, laptop: Laptop) -> Bool {
+  if db.repairs.get(id) is some(repair) { return repair.is_finished() }
+  laptop.condition.fault_count() == 0
+    and not laptop.condition.is_beyond_repair
+    and not db.gives_parts(id)
+}
+
+pub fn part_state(db: State, id: Int, laptop: Laptop, part: Part) -> PartState {
+  if db.promised_to(id, part) is some(recipient_id) {
+    return if is_repaired(db, recipient_id) { :given } else { :promised }
+  }
+
+  if laptop.condition.is_faulty(part) and is_repaired(db, id) { return :replaced }
+  laptop.condition.state_of(part)
+}
+
+fn is_repaired(db: State, id: Int) -> Bool {
+  db.repairs.get(id) is some(repair) and repair.is_finished()
+}
