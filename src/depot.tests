@@ -1,11 +1,13 @@
 // Helpers that set up a depot for a scene.
+import calls { ExportCall, Seen }
 import server/scenarios { TestClient }
 import ../share/condition { Condition, Health }
-import ../share/parts { Part, PerPart }
+import ../share/parts { Part, PerPart, Sources }
 import ./account { joined }
 import ./laptops { LaptopDetails }
 import ./models { model }
 import ./people { invited }
+import ./repairs { Job }
 
 // Elena is an engineer, and Ana and Bruno are technicians. `xo` and `mg` are the ids of two models,
 // which share their screens and nothing else.
@@ -60,4 +62,8 @@ pub fn stocked_depot() -> Depot {
   _ = depot.add("STUCK", with_faults([:storage]), model_id: depot.mg)
   _ = depot.add("FINE", with_faults([]), model_id: depot.mg)
   depot
+}
+
+pub fn claiming(laptop_id: Int, faults: [Part]) -> ExportCall<Sources> {
+  Server.repairs.claim_repair(Seen.of(Job { laptop_id, faults }))
 }

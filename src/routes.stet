@@ -8,8 +8,10 @@ import ./inventory
 import ./laptops
 import ./models
 import ./people
+import ./repairs
 import ./reset
 import ./state { database }
+import ./tickets
 
 // To keep one user from filling the server, add `calls_per_tenant` (`stet doc OVERLOAD`).
 pub fn config() -> http.Config {
@@ -26,7 +28,9 @@ pub fn add(edit router: backend.Router) {
   laptops.add_routes(edit router)
   models.add_routes(edit router)
   people.add_routes(edit router)
+  repairs.add_routes(edit router)
   reset.add_routes(edit router)
+  tickets.add_routes(edit router)
   backend.add_sign_out(edit router, database)
   router.background(() => account_mail.send_codes(database))
   router.background(() => account_mail.send_links(database))

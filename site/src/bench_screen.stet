@@ -1,11 +1,18 @@
 // The first screen, which lists the repairs that can be claimed.
+import avatar { Avatar }
+import calls
+import router
 import extra/data_table/pagination { Pagination }
+import widgets/toasts
 import ../../src/bench { Offer, Totals }
-import ./labels { LaptopCard, MoveList }
+import ../../src/repairs { Job }
+import ../../src/tickets { Ticket }
+import ./labels { LaptopCard, LaptopLink, MoveList }
 import ./layout { Shell }
 
 view BenchScreen(edit search: Text = "", edit page: Int = 1) at "/" in Shell {
   live list = await Server.bench.list(@search, @page)
+  live claimed = await Server.tickets.open()
 
   <title>"Bench list"</title>
   <header>
@@ -15,6 +22,7 @@ view BenchScreen(edit search: Text = "", edit page: Int = 1) at "/" in Shell {
     </hgroup>
   </header>
   <Figures totals={@list.totals}/>
+  if not @claimed.is_empty() { <Benches claimed={@claimed}/> }
   <section>
     <header>
       <h2>"Proposed repairs"</h2>
@@ -56,7 +64,41 @@ view Figures(totals: Totals) {
   </dl>
 }
 
+view Benches(claimed: [Ticket]) {
+  <section>
+    <h2>"On the benches"</h2>
+    for ticket in claimed if ticket.is_mine key ticket.laptop.id {
+      <div class="card mine">
+        <Avatar name={ticket.technician} class="wide-only"/>
+        <LaptopCard laptop={ticket.laptop}><span class="badge primary">"Yours"</span></LaptopCard>
+        <MoveList moves={ticket.moves}/>
+        <a
+          class="button primary"
+          href="/laptops/{ticket.laptop.id}"
+          aria-label="Open {ticket.laptop.serial}"
+        >
+          "Open"
+        </a>
+      </div>
+    }
+    <div class="row others">
+      for ticket in claimed if not ticket.is_mine key ticket.laptop.id {
+        <span class="row">
+          <Avatar name={ticket.technician}/>
+          <span>
+            "{ticket.technician} has "
+            <LaptopLink id={ticket.laptop.id} serial={ticket.laptop.serial}/>
+          </span>
+        </span>
+      }
+    </div>
+  </section>
+}
+
 view OfferRow(offer: Offer) {
+  live decision =
+    calls.deciding_on(Job { laptop_id: offer.laptop.id, faults: offer.laptop.condition.faults() })
+
   <li class="card offer">
     <span class="place wide-only">"{offer.place}"</span>
     <LaptopCard laptop={offer.laptop}>
@@ -65,5 +107,24 @@ view OfferRow(offer: Offer) {
       }
     </LaptopCard>
     <MoveList moves={offer.moves}/>
+    <button
+      aria-label="Claim {offer.laptop.serial}"
+      on.click={await claim_repair(offer, @decision.seen)}
+    >
+      "Claim"
+    </button>
   </li>
+}
+
+fn claim_repair(take offer: Offer, take seen: calls.Seen<Job>) {
+  sources = await Server.repairs.claim_repair(seen)
+  if offer.moves.any(move => sources.get(move.part) != move.donor.id) {
+    toasts.show(
+      "The stock has changed, so check where this repair's parts now come from.",
+      kind: :warning,
+      duration: 0s,
+    )
+  }
+
+  router.push("/laptops/{offer.laptop.id}")
 }

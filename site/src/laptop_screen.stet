@@ -1,12 +1,15 @@
 // One laptop: where it stands, and what has become of each part.
 import ../../share/parts { Part, PerPart }
 import ../../src/inventory { PartLine }
+import ../../src/tickets
 import ./drawing { Drawing }
 import ./labels { LaptopLink, PartIcon, StatusBadge }
 import ./layout { Shell }
+import ./ticket { TicketCard }
 
 view LaptopScreen(id: Int) at "/laptops/{id}" in Shell {
   live sheet = await Server.inventory.sheet(id)
+  live repair = await Server.tickets.for_laptop(id)
   live details = @sheet.record.details
 
   <title>{@details.serial}</title>
@@ -22,6 +25,7 @@ view LaptopScreen(id: Int) at "/laptops/{id}" in Shell {
     </p>
     if not @details.note.is_blank() { <p class="alert note">{@details.note}</p> }
   </div>
+  if @repair is some(repair) and repair.finished_at is none { <TicketCard ticket={repair}/> }
   <section>
     <h2>"Parts"</h2>
     <div class="columns">

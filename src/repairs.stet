@@ -1,0 +1,42 @@
+// Claiming a repair, and seeing it through.
+import calls { Seen }
+import server/backend { Tx, User }
+import ../share/parts { Part, Sources }
+import ./access
+import ./account
+import ./planner
+import ./state { Repair, State }
+import ./stock
+
+// The work that a technician agrees to. The donors are left out, since a colleague's claim may
+// change them, and that shouldn't stop this one.
+pub data Job { laptop_id: Int, faults: List<Part> }
+
+// Changes happen one at a time, and this plans afresh from what's saved. So of two claims that
+// arrive together, the second only gets parts that the first has left.
+export mutation claim_repair(_: User, edit db: State, edit tx: Tx, seen: Seen<Job>) -> Sources {
+  id = seen.value.laptop_id
+  laptop = access.laptop(db, id)
+  if db.repairs.get(id) is some(repair) {
+    fail calls.invalid(
+      "{account.name_of(db, repair.technician_id)} has already claimed {laptop.serial}."
+    )
+  }
+
+  seen.check_unchanged(Job { laptop_id: id, faults: laptop.condition.faults() })
+  if db.gives_parts(id) {
+    fail calls.invalid("{laptop.serial} gives parts to other laptops, so it won't be repaired.")
+  }
+
+  plan = planner.plan(stock.on_shelves(db))
+  proposal = plan.proposals.first_where(it => it.laptop_id == id) else fail calls.invalid(
+    "{laptop.serial} isn't on the bench list now. The stock may have changed."
+  )
+  db.repairs.insert(id, Repair {
+    technician_id: tx.user_id,
+    sources: proposal.sources,
+    claimed_at: tx.now,
+  })
+
+  proposal.sources
+}

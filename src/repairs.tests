@@ -1,0 +1,118 @@
+import tasks
+import test_tabs { css }
+import server/scenarios { becomes_true, kill, start, wait }
+import ./depot {
+  claiming, fine, one, open_depot, spare, stocked_depot, stuck, two, with_faults, wreck,
+}
+import ./main { play }
+import ./tickets
+import ./bench
+import ./inventory
+
+with scenarios
+
+test "a technician claims a repair, and sees where each part comes from" with test_tabs {
+  play(() => {
+    depot = stocked_depot()
+    (ana, bruno) = (depot.ana.open_tab("/"), depot.bruno.open_tab("/"))
+    ana.click("Claim TWO")
+    expect ana.texts(css(".step")) == [
+      "Take the keyboard from SPARE",
+      "Take the battery from SPARE",
+      "Wipe this laptop's own storage",
+    ]
+    expect ana.texts(css(".ticket small"))[0] == "XO in crate C3"
+    ana.visit("/laptops/{spare}")
+    expect ana.texts(css(".parts .state"))
+      == ["faulty", "promised to TWO", "promised to TWO", "faulty"]
+    ana.visit("/")
+    expect ana.texts(css(".mine .laptop a")) == ["TWO"]
+
+    expect becomes_true(15s, () => bruno.texts(css(".stats dd")) == ["1", "1", "1", "0"])
+    expect bruno.texts(css(".offer .laptop a")) == ["ONE"]
+    expect bruno.count(css(".mine")) == 0 and bruno.texts(css(".others a")) == ["TWO"]
+  })
+}
+
+test "of two technicians who press Claim together, the second is told who has it" with test_tabs {
+  play(() => {
+    depot = stocked_depot()
+    (ana, bruno) = (depot.ana.open_tab("/"), depot.bruno.open_tab("/"))
+    bruno.set_network(:late_request(2s))
+    bruno.click("Claim ONE")
+    ana.click("Claim ONE")
+    expect becomes_true(10s, () => bruno.is_visible("ana has already claimed ONE."))
+    expect ana.is_visible("Your repair") and bruno.address() == "/"
+  })
+}
+
+test "when everyone claims everything at once, two screens make two repairs" {
+  play(() => {
+    depot = open_depot()
+    patients = ["A", "B", "C"].map(serial => depot.add(serial, with_faults([:screen])))
+    donors = ["X", "Y"].map(serial => depot.add(serial, with_faults([], is_beyond_repair: true)))
+    people = [depot.ana, depot.bruno, depot.elena]
+    simulate(only: [], () => {
+      replies =
+        tasks.map_index(9, i => people[i % 3].post_call(claiming(patients[2 - i / 3], [:screen])))
+      expect replies.count(reply => reply.status() == 200) == 2
+      expect replies.all(reply => reply.status() < 500)
+      promised = depot.ana.send(Server.tickets.open()).map(ticket => ticket.moves[0].donor.id)
+      expect promised.sorted() == donors
+    })
+  })
+}
+
+test "a claim whose donor has changed meanwhile goes through, and says so" with test_tabs {
+  play(() => {
+    depot = stocked_depot()
+    tab = depot.bruno.open_tab("/")
+    tab.set_network(:late_request(2s))
+    tab.click("Claim ONE")
+    _ = depot.add("DEAD", with_faults([], is_beyond_repair: true))
+    expect becomes_true(20s, () => tab.texts(css(".step")) == ["Take the screen from DEAD"])
+    expect tab.has_text(css(".toast"), "The stock has changed")
+  })
+}
+
+test "only a proposed repair can be claimed, and only with the faults that it has" {
+  play(() => {
+    ana = stocked_depot().ana
+    for call in [
+      claiming(stuck, [:storage]),
+      claiming(fine, []),
+      claiming(spare, [:screen, :storage]),
+    ] {
+      expect ana.send(call) fails e and e.message.contains("isn't on the bench list")
+    }
+
+    expect ana.send(claiming(two, [:keyboard])) fails e and e.code == "changed_elsewhere"
+    expect ana.send(claiming(99, [:screen])) fails e and e.kind is :not_found
+  })
+}
+
+test "a donor isn't repaired even when parts for it arrive" {
+  play(() => {
+    depot = stocked_depot()
+    _ = depot.ana.send(claiming(two, [:keyboard, :battery]))
+    _ = depot.add("DEAD", with_faults([], is_beyond_repair: true))
+    expect depot.ana.send(Server.bench.list("spare", 1)).offers.is_empty()
+    expect depot.bruno.send(claiming(spare, [:screen, :storage])) fails e
+      and e.message == "SPARE gives parts to other laptops, so it won't be repaired."
+  })
+}
+
+test "a claim is made once whatever the network does, and outlasts a restart" with test_tabs {
+  play(() => {
+    depot = stocked_depot()
+    tab = depot.ana.open_tab("/")
+    tab.set_network(each(:lost_request(1), :lost_reply(1), :repeat(5s)))
+    tab.click("Claim ONE")
+    wait(45s)
+    expect tab.is_visible("Your repair") and not tab.has_text(css("body"), "already claimed")
+    kill()
+    start([])
+    expect depot.bruno.send(Server.tickets.open()).map(it => it.moves[0].donor.id) == [wreck]
+    expect depot.bruno.send(Server.inventory.sheet(wreck)).parts.screen.state == :promised
+  })
+}

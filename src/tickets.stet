@@ -1,0 +1,45 @@
+// What's shown of a repair once it has been claimed.
+import server/backend { User }
+import ../share/parts { Sources }
+import ./account
+import ./rules
+import ./state { Repair, State }
+import ./tags { Move, Tag, moves_of, tag_of }
+
+// All that a decision about a repair depends on.
+pub data Claim { laptop_id: Int, claimed_at: Moment, sources: Sources }
+
+pub data Ticket {
+  claimed: Claim,
+  laptop: Tag,
+  moves: List<Move>,
+  needs_wiping: Bool,
+  technician: Text,
+  is_mine: Bool,
+  finished_at: Moment?,
+}
+
+pub fn claim_of(id: Int, repair: Repair) -> Claim {
+  Claim { laptop_id: id, claimed_at: repair.claimed_at, sources: repair.sources }
+}
+
+export query for_laptop(user: User, db: State, id: Int) -> Ticket? {
+  ticket_of(db, user, id, try db.repairs.get(id))
+}
+
+// The repairs that aren't finished, with the oldest first.
+export query open(user: User, db: State) -> List<Ticket> {
+  db.repairs.all_by(it => it.open).map(row => ticket_of(db, user, row.key(), row.value()))
+}
+
+fn ticket_of(db: State, user: User, id: Int, repair: Repair) -> Ticket {
+  Ticket {
+    claimed: claim_of(id, repair),
+    laptop: tag_of(db, id),
+    moves: moves_of(db, repair.sources),
+    needs_wiping: not rules.keeps_only_wiped_storage(db, id, repair),
+    technician: account.name_of(db, repair.technician_id),
+    is_mine: repair.technician_id == user.id,
+    finished_at: repair.finished_at,
+  }
+}
