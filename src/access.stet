@@ -1,7 +1,10 @@
 // Who may see and do what. Everyone who is signed in works at the depot, and may read all of its
 // stock. An export that's only for engineers takes `Staff`.
 import calls
-import ./state { Laptop, Model, State }
+import server/backend { Tx }
+import ./account
+import ./roles { Role }
+import ./state { Laptop, Model, Repair, State }
 
 pub fn model(db: State, id: Str) -> Model {
   db.models.get(id) else fail calls.not_found("That model is no longer listed.")
@@ -9,4 +12,21 @@ pub fn model(db: State, id: Str) -> Model {
 
 pub fn laptop(db: State, id: Int) -> Laptop {
   db.laptops.get(id) else fail calls.not_found("That laptop isn't in the depot's records.")
+}
+
+// The tickets ask this too, so the page offers only what the server would allow.
+pub fn may_change(repair: Repair, user_id: Str, rank: Int) -> Bool {
+  not repair.is_finished() and (repair.technician_id == user_id or rank >= Role.engineer.rank())
+}
+
+pub fn repair_to_change(db: State, tx: Tx, id: Int) -> Repair {
+  repair = db.repairs.get(id) else fail calls.not_found("That repair has been released.")
+  if repair.is_finished() { fail calls.invalid("That repair has already been finished.") }
+  if not may_change(repair, tx.user_id, tx.role) {
+    fail calls.forbidden(
+      "Only {account.name_of(db, repair.technician_id)} or an engineer can change that repair."
+    )
+  }
+
+  repair
 }

@@ -8,6 +8,7 @@ import ./laptops { LaptopDetails }
 import ./models { model }
 import ./people { invited }
 import ./repairs { Job }
+import ./tickets { Claim }
 
 // Elena is an engineer, and Ana and Bruno are technicians. `xo` and `mg` are the ids of two models,
 // which share their screens and nothing else.
@@ -66,4 +67,10 @@ pub fn stocked_depot() -> Depot {
 
 pub fn claiming(laptop_id: Int, faults: [Part]) -> ExportCall<Sources> {
   Server.repairs.claim_repair(Seen.of(Job { laptop_id, faults }))
+}
+
+// A repair as it is now, to pass to a mutation.
+pub fn Depot.seen_claim(self, id: Int) -> Seen<Claim> {
+  ticket = @ana.send(Server.tickets.for_laptop(id)) else panic("nobody has claimed it")
+  Seen.of(ticket.claimed)
 }

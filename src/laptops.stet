@@ -1,7 +1,8 @@
 // Checking laptops in, and keeping their records right.
-import calls
+import calls { Seen }
 import server/backend { User }
 import ../share/condition { Condition }
+import ./access
 import ./state { Crate, Laptop, Note, Serial, State }
 
 pub data LaptopDetails {
@@ -24,6 +25,19 @@ export mutation check_in(_: User, edit db: State, details: LaptopDetails) -> Int
   db.laptops.insert(id, checked(db, id, details))
   db.last_laptop_id = id
   id
+}
+
+export mutation mark_wiped(_: User, edit db: State, seen: Seen<LaptopRecord>) {
+  id = seen.value.id
+  var laptop = access.laptop(db, id)
+  seen.check_unchanged(record_of(id, laptop))
+  if laptop.condition.is_wiped { return }
+  if laptop.condition.parts.storage == :missing {
+    fail calls.invalid("{laptop.serial} has no storage to wipe.")
+  }
+
+  laptop.condition.is_wiped = true
+  db.laptops.put(id, laptop)
 }
 
 // Makes a laptop from what was typed. One that was listed twice could give each part twice, so its

@@ -5,8 +5,10 @@ import ../share/parts { Part, Sources }
 import ./access
 import ./account
 import ./planner
+import ./rules
 import ./state { Repair, State }
 import ./stock
+import ./tickets { Claim, claim_of }
 
 // The work that a technician agrees to. The donors are left out, since a colleague's claim may
 // change them, and that shouldn't stop this one.
@@ -39,4 +41,27 @@ export mutation claim_repair(_: User, edit db: State, edit tx: Tx, seen: Seen<Jo
   })
 
   proposal.sources
+}
+
+export mutation finish(_: User, edit db: State, edit tx: Tx, seen: Seen<Claim>) {
+  id = seen.value.laptop_id
+  repair = as_seen(db, tx, seen)
+  if not rules.keeps_only_wiped_storage(db, id, repair) {
+    fail calls.invalid("Wipe this laptop's storage before you finish its repair.")
+  }
+
+  db.repairs.put(id, Repair { ..repair, finished_at: tx.now })
+}
+
+// Gives the repair up, which frees its parts.
+export mutation release(_: User, edit db: State, edit tx: Tx, seen: Seen<Claim>) {
+  _ = as_seen(db, tx, seen)
+  db.repairs.remove(seen.value.laptop_id)
+}
+
+// Returns the repair if the caller may change it, and it's still as their screen showed it.
+fn as_seen(db: State, tx: Tx, seen: Seen<Claim>) -> Repair {
+  repair = access.repair_to_change(db, tx, seen.value.laptop_id)
+  seen.check_unchanged(claim_of(seen.value.laptop_id, repair))
+  repair
 }

@@ -116,3 +116,62 @@ test "a claim is made once whatever the network does, and outlasts a restart" wi
     expect depot.bruno.send(Server.inventory.sheet(wreck)).parts.screen.state == :promised
   })
 }
+
+// ## Finishing and releasing
+
+test "a repair is only finished once the laptop's own storage has been wiped" with test_tabs {
+  play(() => {
+    depot = stocked_depot()
+    tab = depot.ana.open_tab("/")
+    tab.click("Claim TWO")
+    expect tab.is_disabled("Finish the repair")
+    expect depot.ana.send(Server.repairs.finish(depot.seen_claim(two))) fails e
+      and e.message.starts_with("Wipe this")
+    for button in ["Mark as wiped", "It's wiped", "Finish the repair", "It's repaired"] {
+      tab.click(button)
+    }
+
+    expect tab.texts(css(".stats dd")) == ["1", "0", "1", "1"]
+
+    tab.visit("/laptops/{two}")
+    expect tab.is_visible("Ready to go") and not tab.is_visible("Release")
+    expect tab.texts(css(".parts .state"))
+      == ["works", "replaced from SPARE", "replaced from SPARE", "works"]
+    tab.visit("/laptops/{spare}")
+    expect tab.texts(css(".parts .state")) == ["faulty", "given to TWO", "given to TWO", "faulty"]
+    expect depot.elena.send(Server.repairs.release(depot.seen_claim(two))) fails e
+      and e.message == "That repair has already been finished."
+  })
+}
+
+test "another technician can't finish or release a repair, but an engineer can" with test_tabs {
+  play(() => {
+    depot = stocked_depot()
+    _ = depot.ana.send(claiming(one, [:screen]))
+    (onlooker, seen) = (depot.bruno.open_tab("/laptops/{one}"), depot.seen_claim(one))
+    expect onlooker.is_visible("ana's repair") and not onlooker.is_visible("Release")
+    for call in [Server.repairs.finish(seen), Server.repairs.release(seen)] {
+      expect depot.bruno.send(call) fails e
+        and e.message == "Only ana or an engineer can change that repair."
+    }
+
+    tab = depot.elena.open_tab("/laptops/{one}")
+    tab.click("Release")
+    tab.click("Release it")
+    expect tab.is_visible("Can be fixed")
+    expect depot.ana.send(Server.repairs.finish(seen)) fails e
+      and e.message == "That repair has been released."
+    expect depot.bruno.send(claiming(one, [:screen])).screen == wreck
+  })
+}
+
+test "a late Release doesn't undo a newer claim" {
+  play(() => {
+    depot = stocked_depot()
+    _ = depot.ana.send(claiming(one, [:screen]))
+    releasing = Server.repairs.release(depot.seen_claim(one))
+    depot.ana.send(releasing)
+    _ = depot.bruno.send(claiming(one, [:screen]))
+    expect depot.elena.send(releasing) fails e and e.code == "changed_elsewhere"
+  })
+}

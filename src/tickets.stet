@@ -1,6 +1,7 @@
 // What's shown of a repair once it has been claimed.
 import server/backend { User }
 import ../share/parts { Sources }
+import ./access
 import ./account
 import ./rules
 import ./state { Repair, State }
@@ -16,6 +17,7 @@ pub data Ticket {
   needs_wiping: Bool,
   technician: Text,
   is_mine: Bool,
+  may_change: Bool,
   finished_at: Moment?,
 }
 
@@ -40,6 +42,7 @@ fn ticket_of(db: State, user: User, id: Int, repair: Repair) -> Ticket {
     needs_wiping: not rules.keeps_only_wiped_storage(db, id, repair),
     technician: account.name_of(db, repair.technician_id),
     is_mine: repair.technician_id == user.id,
+    may_change: access.may_change(repair, user.id, user.role),
     finished_at: repair.finished_at,
   }
 }

@@ -4,6 +4,7 @@ import ../../src/inventory { PartLine }
 import ../../src/tickets
 import ./drawing { Drawing }
 import ./labels { LaptopLink, PartIcon, StatusBadge }
+import ./laptop_buttons { WipeButton }
 import ./layout { Shell }
 import ./ticket { TicketCard }
 
@@ -18,6 +19,9 @@ view LaptopScreen(id: Int) at "/laptops/{id}" in Shell {
       <h1 class="serial">{@details.serial}</h1>
       <p>"{@sheet.model} · crate {@details.crate}"</p>
     </hgroup>
+    <div class="row">
+      if @sheet.parts.storage.state is :unwiped { <WipeButton record={@sheet.record}/> }
+    </div>
   </header>
   <div class="stack">
     <p class="row standing">

@@ -1,5 +1,10 @@
 // A claimed repair, as a list of steps for the bench.
+import calls
+import router
+import widgets/dialog
 import widgets/relative_time { RelativeTime }
+import widgets/toasts
+import ../../src/repairs
 import ../../src/tags { Move }
 import ../../src/tickets { Ticket }
 import ./labels { LaptopLink, PartIcon }
@@ -19,11 +24,14 @@ pub view TicketCard(ticket: Ticket) {
           <span class="step-icon unwiped"><PartIcon part={:storage}/></span>
           <div>
             <span class="step">"Wipe this laptop's own storage"</span>
-            <small>"It may still hold a child's files."</small>
+            <small>
+              "It may still hold a child's files. Mark it as wiped, above, before you finish."
+            </small>
           </div>
         </li>
       }
     </ol>
+    if ticket.may_change { <TicketButtons ticket={ticket}/> }
   </article>
 }
 
@@ -38,4 +46,37 @@ view MoveStep(move: Move) {
       <small>"{move.donor.model} in crate {move.donor.crate}"</small>
     </div>
   </li>
+}
+
+view TicketButtons(ticket: Ticket) {
+  live decision = calls.deciding_on(ticket.claimed)
+
+  fn finish() {
+    serial = copy ticket.laptop.serial
+    detail = "Check that every part is fitted and works. This can't be undone."
+    if not await dialog.confirm("Is {serial} repaired?", detail: detail, accept: "It's repaired") {
+      return
+    }
+
+    await Server.repairs.finish(@decision.seen)
+    toasts.show("{serial} is ready to go back to school.", kind: :success)
+    router.push("/")
+  }
+
+  fn release() {
+    detail = "First put back any parts that you've taken, since they'll be offered to others."
+    if not await dialog.confirm("Release this repair?", detail: detail, accept: "Release it") {
+      return
+    }
+
+    await Server.repairs.release(@decision.seen)
+    toasts.show("The repair has been released, and its parts are free.")
+  }
+
+  <div class="row">
+    <button class="primary" disabled={ticket.needs_wiping} on.click={await finish()}>
+      "Finish the repair"
+    </button>
+    <button class="ghost" on.click={await release()}>"Release"</button>
+  </div>
 }

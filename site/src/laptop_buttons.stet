@@ -1,0 +1,22 @@
+// What can be done to a laptop from its screen.
+import calls
+import icons { Icon }
+import widgets/dialog
+import ../../src/laptops { LaptopRecord }
+
+pub view WipeButton(record: LaptopRecord) {
+  live decision = calls.deciding_on(record)
+
+  fn mark_wiped() {
+    question = "Has the storage in {record.details.serial} been wiped?"
+    if await dialog.confirm(
+      question,
+      detail: "It may then go to another child.",
+      accept: "It's wiped",
+    ) {
+      await Server.laptops.mark_wiped(@decision.seen)
+    }
+  }
+
+  <button on.click={await mark_wiped()}><Icon name={icons.eraser}/>"Mark as wiped"</button>
+}
