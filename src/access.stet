@@ -1,7 +1,7 @@
 // Who may see and do what. Everyone who is signed in works at the depot, and may read all of its
 // stock. An export that's only for engineers takes `Staff`.
 import calls
-import server/backend { Tx }
+import server/backend { Tx, User }
 import ./account
 import ./roles { Role }
 import ./state { Laptop, Model, Repair, State }
@@ -12,6 +12,10 @@ pub fn model(db: State, id: Str) -> Model {
 
 pub fn laptop(db: State, id: Int) -> Laptop {
   db.laptops.get(id) else fail calls.not_found("That laptop isn't in the depot's records.")
+}
+
+pub fn may_remove(db: State, user: User, laptop_id: Int) -> Bool {
+  user.role >= Role.engineer.rank() and not db.is_in_a_repair(laptop_id)
 }
 
 // The tickets ask this too, so the page offers only what the server would allow.

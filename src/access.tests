@@ -44,7 +44,11 @@ fn set_up_users(name: Str) -> Customer {
   Customer {
     people: [user],
     staff: [copy admin, copy clerk],  // They may see every user's data.
-    staff_only: ["/_calls/people/*", "/_calls/models/* except /_calls/models/list"],
+    staff_only: [
+      "/_calls/people/*",
+      "/_calls/laptops/remove",
+      "/_calls/models/* except /_calls/models/list",
+    ],
     refused: [(signed_out, "/_calls/account/my_name"), (clerk, only_for_admins)],
     leavers: [(leaver, admin.new_call(Server.people.set_disabled(leaver_id, true)))],
   }

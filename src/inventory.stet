@@ -14,9 +14,15 @@ import ./tags { Tag, tag_of }
 // `other` is the laptop that a repair takes this part to, or brings its replacement from.
 pub data PartLine { part_type: Text, state: PartState, other: Tag? }
 
-pub data LaptopSheet { record: LaptopRecord, model: Text, status: Status, parts: PerPart<PartLine> }
+pub data LaptopSheet {
+  record: LaptopRecord,
+  model: Text,
+  status: Status,
+  parts: PerPart<PartLine>,
+  may_remove: Bool,
+}
 
-export query sheet(_: User, db: State, id: Int) -> LaptopSheet {
+export query sheet(user: User, db: State, id: Int) -> LaptopSheet {
   laptop = access.laptop(db, id)
   model = db.model_of(laptop)
   LaptopSheet {
@@ -28,6 +34,7 @@ export query sheet(_: User, db: State, id: Int) -> LaptopSheet {
       state: part_state(db, id, laptop, part),
       other: other_end(db, id, part),
     }),
+    may_remove: access.may_remove(db, user, id),
   }
 }
 

@@ -1,8 +1,9 @@
 // Checking laptops in, and keeping their records right.
-import calls { Seen }
-import server/backend { User }
+import calls { Edit, Seen }
+import server/backend { Staff, User }
 import ../share/condition { Condition }
 import ./access
+import ./corrections
 import ./state { Crate, Laptop, Note, Serial, State }
 
 pub data LaptopDetails {
@@ -27,6 +28,19 @@ export mutation check_in(_: User, edit db: State, details: LaptopDetails) -> Int
   id
 }
 
+export mutation update(
+  _: User,
+  edit db: State,
+  id: Int,
+  change: Edit<LaptopDetails>,
+) -> LaptopDetails {
+  saved = access.laptop(db, id)
+  corrected = checked(db, id, change.over(record_of(id, saved).details))
+  corrections.check_laptop(db, id, saved, corrected)
+  db.laptops.put(id, corrected)
+  record_of(id, corrected).details
+}
+
 export mutation mark_wiped(_: User, edit db: State, seen: Seen<LaptopRecord>) {
   id = seen.value.id
   var laptop = access.laptop(db, id)
@@ -38,6 +52,18 @@ export mutation mark_wiped(_: User, edit db: State, seen: Seen<LaptopRecord>) {
 
   laptop.condition.is_wiped = true
   db.laptops.put(id, laptop)
+}
+
+// For a laptop that was entered by mistake, or has been scrapped whole.
+export mutation remove(_: Staff, edit db: State, seen: Seen<LaptopRecord>) {
+  id = seen.value.id
+  laptop = access.laptop(db, id)
+  seen.check_unchanged(record_of(id, laptop))
+  if db.is_in_a_repair(id) {
+    fail calls.invalid("{laptop.serial} is part of a repair, so its record has to stay.")
+  }
+
+  db.laptops.remove(id)
 }
 
 // Makes a laptop from what was typed. One that was listed twice could give each part twice, so its

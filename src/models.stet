@@ -5,6 +5,7 @@ import unicode
 import server/backend { Staff, Tx, User }
 import ../share/parts { Part, PerPart }
 import ./access
+import ./corrections
 import ./state { ModelName, PartType, State }
 
 pub data ModelDetails { name: ModelName, types: PerPart<PartType> }
@@ -37,6 +38,7 @@ export mutation update(
   saved = listed(id, access.model(db, id))
   model = tidied(db, id, change.over(saved.details))
   db.models.put(id, model)
+  corrections.check_parts_still_fit(db)
   listed(id, model).details
 }
 

@@ -99,6 +99,8 @@ pub fn State.gives_parts(self, id: Int) -> Bool {
   Part.all.any(part => @promised_to(id, part) is not none)
 }
 
+pub fn State.is_in_a_repair(self, id: Int) -> Bool { @repairs.has(id) or @gives_parts(id) }
+
 pub fn State.model_of(self, laptop: Laptop) -> Model {
   @models.get(laptop.model_id) else panic("every laptop's model is listed")
 }

@@ -1,6 +1,7 @@
 // What can be done to a laptop from its screen.
 import calls
 import icons { Icon }
+import router
 import widgets/dialog
 import ../../src/laptops { LaptopRecord }
 
@@ -19,4 +20,23 @@ pub view WipeButton(record: LaptopRecord) {
   }
 
   <button on.click={await mark_wiped()}><Icon name={icons.eraser}/>"Mark as wiped"</button>
+}
+
+pub view RemoveButton(record: LaptopRecord) {
+  live decision = calls.deciding_on(record)
+
+  fn remove() {
+    question = "Remove {record.details.serial}?"
+    if await dialog.confirm(
+      question,
+      detail: "Its record can't be brought back.",
+      accept: "Remove it",
+      is_destructive: true,
+    ) {
+      await Server.laptops.remove(@decision.seen)
+      router.push("/")
+    }
+  }
+
+  <button class="ghost" on.click={await remove()}><Icon name={icons.trash}/>"Remove"</button>
 }

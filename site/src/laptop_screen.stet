@@ -1,10 +1,11 @@
 // One laptop: where it stands, and what has become of each part.
+import icons { Icon }
 import ../../share/parts { Part, PerPart }
 import ../../src/inventory { PartLine }
 import ../../src/tickets
 import ./drawing { Drawing }
 import ./labels { LaptopLink, PartIcon, StatusBadge }
-import ./laptop_buttons { WipeButton }
+import ./laptop_buttons { RemoveButton, WipeButton }
 import ./layout { Shell }
 import ./ticket { TicketCard }
 
@@ -21,6 +22,8 @@ view LaptopScreen(id: Int) at "/laptops/{id}" in Shell {
     </hgroup>
     <div class="row">
       if @sheet.parts.storage.state is :unwiped { <WipeButton record={@sheet.record}/> }
+      <a class="button ghost" href="/laptops/{id}/edit"><Icon name={icons.pencil}/>"Edit"</a>
+      if @sheet.may_remove { <RemoveButton record={@sheet.record}/> }
     </div>
   </header>
   <div class="stack">

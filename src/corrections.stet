@@ -1,0 +1,40 @@
+// Refuses a correction that would spoil a claimed repair, and says which repair is in the way.
+import calls
+import ../share/parts { Part }
+import ./access
+import ./account
+import ./rules
+import ./state { Laptop, State }
+
+pub fn check_laptop(db: State, id: Int, saved: Laptop, corrected: Laptop) {
+  is_same_model = corrected.model_id == saved.model_id
+  has_same_faults = corrected.condition.parts == saved.condition.parts
+    and corrected.condition.is_beyond_repair == saved.condition.is_beyond_repair
+  if db.repairs.has(id) and not (is_same_model and has_same_faults) { fail would_spoil(db, id) }
+
+  for part in Part.all {
+    recipient_id = db.promised_to(id, part) else continue
+    if not (is_same_model and corrected.condition.is_usable(part)) {
+      fail would_spoil(db, recipient_id)
+    }
+  }
+}
+
+// Call this once a model has been changed. Its failure undoes the change.
+pub fn check_parts_still_fit(db: State) {
+  for row in db.repairs.all() {
+    if not rules.fixes_every_fault(db, row.key(), row.value()) { fail would_spoil(db, row.key()) }
+  }
+}
+
+fn would_spoil(db: State, repair_id: Int) -> calls.CallError {
+  serial = access.laptop(db, repair_id).serial
+  if db.repairs.get(repair_id) is some(repair) and not repair.is_finished() {
+    technician = account.name_of(db, repair.technician_id)
+    return calls.invalid(
+      "That would spoil {technician}'s repair of {serial}, which has to be released first."
+    )
+  }
+
+  calls.invalid("That can't be changed, since it's part of the finished repair of {serial}.")
+}

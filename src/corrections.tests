@@ -1,0 +1,96 @@
+import calls { Edit, Seen }
+import test_tabs { css }
+import server/scenarios
+import ./depot { Depot, claiming, fine, one, open_depot, stocked_depot, with_faults, wreck }
+import ./laptops { LaptopDetails }
+import ./main { play }
+import ./inventory
+import ./repairs
+import ./models
+
+with scenarios
+
+fn correct(depot: Depot, id: Int, change: fn(edit LaptopDetails)) {
+  saved = depot.bruno.send(Server.inventory.sheet(id)).record.details
+  var corrected = copy saved
+  change(edit corrected)
+  _ = depot.bruno.send(Server.laptops.update(id, Edit.of(saved, corrected)))
+}
+
+test "correcting a record changes what's proposed" with test_tabs {
+  play(() => {
+    tab = stocked_depot().ana.open_tab("/laptops/{wreck}")
+    for button in ["Edit", "Screen: Faulty", "Save"] { tab.click(button) }
+    expect tab.texts(css(".parts .state")) == ["faulty", "faulty", "faulty", "faulty"]
+    tab.visit("/")
+    expect tab.texts(css(".moves .route")) == ["Screen from TWO"]
+  })
+}
+
+test "a correction can't spoil a claimed repair, though others go through" {
+  play(() => {
+    depot = stocked_depot()
+    _ = depot.ana.send(claiming(one, [:screen]))
+    refusal = "That would spoil ana's repair of ONE, which has to be released first."
+    expect correct(depot, wreck, it => { it.condition.parts.screen = :faulty }) fails e
+      and e.message == refusal
+    expect correct(depot, wreck, it => { it.model_id = depot.mg }) fails e and e.message == refusal
+    expect correct(depot, one, it => { it.condition.parts.battery = :faulty }) fails e
+      and e.message == refusal
+    expect correct(depot, one, it => { it.condition.is_beyond_repair = true }) fails e
+      and e.message == refusal
+    correct(depot, one, it => { it.crate = "C9" })
+    correct(depot, wreck, it => { it.condition = with_faults([]) })
+    expect depot.ana.send(Server.inventory.sheet(wreck)).status == :for_parts
+  })
+}
+
+test "storage that has been reused can't be recorded as unwiped" {
+  play(() => {
+    depot = open_depot()
+    (patient, donor) =
+      (depot.add("A", with_faults([:storage])), depot.add("B", with_faults([:screen])))
+    _ = depot.ana.send(claiming(patient, [:storage]))
+    depot.ana.send(Server.repairs.finish(depot.seen_claim(patient)))
+    expect correct(depot, donor, it => { it.condition.is_wiped = false }) fails e
+      and e.message.contains("finished repair of A")
+  })
+}
+
+test "two models can't stop sharing a part while an open repair relies on it" {
+  play(() => {
+    depot = stocked_depot()
+    _ = depot.ana.send(claiming(one, [:screen]))
+    saved = copy depot.elena.send(Server.models.list())[0].details
+    var corrected = copy saved
+    corrected.types.screen = "Large"
+    updating = Server.models.update(depot.mg, Edit.of(saved, corrected))
+    expect depot.elena.send(updating) fails e and e.message.contains("ana's repair of ONE")
+    expect depot.elena.send(Server.models.list())[0].details == saved
+    depot.ana.send(Server.repairs.finish(depot.seen_claim(one)))
+    expect depot.elena.send(updating) == corrected
+  })
+}
+
+test "only an engineer removes a laptop, and not one that a repair needs" with test_tabs {
+  play(() => {
+    depot = stocked_depot()
+    _ = depot.ana.send(claiming(one, [:screen]))
+    for id in [one, wreck] {
+      sheet = depot.elena.send(Server.inventory.sheet(id))
+      expect not sheet.may_remove
+      expect depot.elena.send(Server.laptops.remove(Seen.of(sheet.record))) fails e
+        and e.message.contains("is part of a repair")
+    }
+
+    unused = depot.ana.send(Server.inventory.sheet(fine))
+    expect not unused.may_remove
+    expect depot.ana.send(Server.laptops.remove(Seen.of(unused.record))) fails e
+      and e.kind is :forbidden
+    tab = depot.elena.open_tab("/laptops/{fine}")
+    tab.click("Remove")
+    tab.click("Remove it")
+    expect depot.ana.send(Server.inventory.sheet(fine)) fails e and e.kind is :not_found
+    expect depot.add("FINE", with_faults([])) == fine + 1
+  })
+}
