@@ -48,3 +48,12 @@ pub fn Condition.state_of(self, part: Part) -> PartState {
 }
 
 pub fn Condition.states(self) -> PerPart<PartState> { PerPart.by(part => @state_of(part)) }
+
+// What can turn out to be wrong with a promised part.
+pub table Problem | words: Str {
+  faulty          | "is faulty"
+  missing         | "is missing"
+  not_wiped       | "isn't wiped"
+}
+
+pub fn Problem.applies_to(self, part: Part) -> Bool { self != :not_wiped or part == :storage }

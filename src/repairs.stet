@@ -60,7 +60,7 @@ export mutation release(_: User, edit db: State, edit tx: Tx, seen: Seen<Claim>)
 }
 
 // Returns the repair if the caller may change it, and it's still as their screen showed it.
-fn as_seen(db: State, tx: Tx, seen: Seen<Claim>) -> Repair {
+pub fn as_seen(db: State, tx: Tx, seen: Seen<Claim>) -> Repair {
   repair = access.repair_to_change(db, tx, seen.value.laptop_id)
   seen.check_unchanged(claim_of(seen.value.laptop_id, repair))
   repair

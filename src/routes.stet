@@ -3,6 +3,7 @@ import server/backend
 import server/http
 import ./account
 import ./account_mail
+import ./bad_parts
 import ./bench
 import ./inventory
 import ./laptops
@@ -23,6 +24,7 @@ pub fn config() -> http.Config {
 // A file's add_routes serves its queries and mutations.
 pub fn add(edit router: backend.Router) {
   account.add_routes(edit router)
+  bad_parts.add_routes(edit router)
   bench.add_routes(edit router)
   inventory.add_routes(edit router)
   laptops.add_routes(edit router)

@@ -8,6 +8,7 @@ import ../../src/repairs
 import ../../src/tags { Move }
 import ../../src/tickets { Ticket }
 import ./labels { LaptopLink, PartIcon }
+import ./problem_menu { ProblemMenu }
 
 pub view TicketCard(ticket: Ticket) {
   <article class="card stack ticket">
@@ -18,7 +19,7 @@ pub view TicketCard(ticket: Ticket) {
       <p>"Claimed " <RelativeTime at={ticket.claimed.claimed_at} is_past={true}/></p>
     </hgroup>
     <ol class="list">
-      for move in ticket.moves { <MoveStep move={move}/> }
+      for move in ticket.moves { <MoveStep ticket={ticket} move={move}/> }
       if ticket.needs_wiping {
         <li>
           <span class="step-icon unwiped"><PartIcon part={:storage}/></span>
@@ -35,7 +36,7 @@ pub view TicketCard(ticket: Ticket) {
   </article>
 }
 
-view MoveStep(move: Move) {
+view MoveStep(ticket: Ticket, move: Move) {
   <li>
     <span class="step-icon promised"><PartIcon part={move.part}/></span>
     <div>
@@ -45,6 +46,7 @@ view MoveStep(move: Move) {
       </span>
       <small>"{move.donor.model} in crate {move.donor.crate}"</small>
     </div>
+    if ticket.may_change { <ProblemMenu ticket={ticket} move={move}/> }
   </li>
 }
 

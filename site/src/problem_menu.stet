@@ -1,0 +1,40 @@
+// The menu for a promised part that turns out to be no good.
+import calls
+import widgets/dialog
+import widgets/menus
+import widgets/toasts
+import ../../share/condition { Problem }
+import ../../src/bad_parts
+import ../../src/tags { Move }
+import ../../src/tickets { Claim, Ticket }
+
+const consequence = "You'll be given another if there is one. If not, the repair is released."
+
+pub view ProblemMenu(ticket: Ticket, move: Move) {
+  live decision = calls.deciding_on(ticket.claimed)
+
+  fn ask(problem: Problem) {
+    question = "Record that the {move.part.name} of {move.donor.serial} {problem.words}?"
+    if await dialog.confirm(question, detail: consequence, accept: "Record it") {
+      await report(@decision.seen, move, problem)
+    }
+  }
+
+  <menus.Menu class="ghost small" aria-label="Problem with the {move.part.name}">
+    view label() { "Problem?" }
+    for problem in Problem.all if problem.applies_to(move.part) {
+      <menus.MenuItem on.click={await ask(problem)}>"It {problem.words}"</menus.MenuItem>
+    }
+  </menus.Menu>
+}
+
+fn report(take seen: calls.Seen<Claim>, take move: Move, problem: Problem) {
+  substitute = await Server.bad_parts.report(seen, move.part, problem)
+  if substitute is some(donor) {
+    toasts.show("Take the {move.part.name} from {donor.serial} instead.")
+  } else {
+    news =
+      "There's no other {move.part.name}, so the repair is released. Put back any parts you took."
+    toasts.show(news, kind: :warning, duration: 0s)
+  }
+}

@@ -1,0 +1,67 @@
+import test_tabs { css }
+import server/scenarios
+import ./depot { claiming, one, open_depot, spare, stocked_depot, two, with_faults, wreck }
+import ./main { play }
+import ./inventory
+
+with scenarios
+
+test "a faulty part is replaced from the next most broken laptop" with test_tabs {
+  play(() => {
+    depot = stocked_depot()
+    tab = depot.ana.open_tab("/")
+    for button in ["Claim ONE", "Problem with the screen", "It is faulty", "Record it"] {
+      tab.click(button)
+    }
+
+    expect tab.texts(css(".step")) == ["Take the screen from TWO"]
+    expect tab.has_text(css(".toast"), "Take the screen from TWO instead.")
+    expect depot.ana.send(Server.inventory.sheet(wreck)).parts.screen.state == :faulty
+    expect depot.ana.send(Server.inventory.sheet(two)).status == :for_parts
+  })
+}
+
+test "with no other part, the repair is released and frees the rest" with test_tabs {
+  play(() => {
+    depot = stocked_depot()
+    tab = depot.ana.open_tab("/")
+    for button in ["Claim TWO", "Problem with the battery", "It is missing", "Record it"] {
+      tab.click(button)
+    }
+
+    expect tab.has_text(css(".toast"), "There's no other battery")
+      and tab.is_visible("Waiting for parts")
+    tab.visit("/laptops/{spare}")
+    expect tab.texts(css(".parts .state")) == ["faulty", "works", "missing", "faulty"]
+  })
+}
+
+test "storage that turns out to be no good isn't offered again" {
+  play(() => {
+    depot = open_depot()
+    patient = depot.add("A", with_faults([:storage]))
+    _ = depot.add("B", with_faults([], is_beyond_repair: true))
+    _ = depot.add("C", with_faults([], is_wiped: false, is_beyond_repair: true))
+    _ = depot.ana.send(claiming(patient, [:storage]))
+    problem: Problem = each(:faulty, :missing, :not_wiped)
+    expect depot.ana.send(Server.bad_parts.report(depot.seen_claim(patient), :storage, problem))
+      is none
+    expect depot.ana.send(Server.inventory.sheet(patient)).status == :waiting
+  })
+}
+
+test "a report is refused from a colleague, if it makes no sense, or if it comes twice" {
+  play(() => {
+    depot = stocked_depot()
+    _ = depot.ana.send(claiming(one, [:screen]))
+    seen = depot.seen_claim(one)
+    reporting = Server.bad_parts.report(seen, :screen, :faulty)
+    expect depot.bruno.send(reporting) fails e and e.kind is :forbidden
+    expect depot.ana.send(Server.bad_parts.report(seen, :battery, :faulty)) fails e
+      and e.kind is :invalid
+    expect depot.ana.send(Server.bad_parts.report(seen, :screen, :not_wiped)) fails e
+      and e.kind is :invalid
+    _ = depot.ana.send(reporting)
+    expect depot.ana.send(reporting) fails e and e.code == "changed_elsewhere"
+  })
+}
