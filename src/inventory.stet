@@ -1,4 +1,8 @@
 // What the depot knows about its laptops.
+import fields
+import text_search
+import extra/data_table { Query, ServerPage }
+import extra/text_order
 import server/backend { User }
 import ../share/condition { PartState }
 import ../share/parts { Part, PerPart }
@@ -10,6 +14,55 @@ import ./standing { part_state, status_of }
 import ./state { State }
 import ./stock
 import ./tags { Tag, tag_of }
+
+pub data LaptopRow {
+  key id: Int,
+  serial: Text,
+  model: Text,
+  crate: Text,
+  status: Status,
+  parts: PerPart<PartState>,
+}
+
+pub LaptopRow is fields.Fields
+
+export query list(_: User, db: State, asked: Query) -> ServerPage<LaptopRow> {
+  plan = planner.plan(stock.on_shelves(db))
+  var found = db.laptops.all().map(row => row_of(db, plan, row.key(), row.value()))
+  keep_matching(edit found, asked)
+  order = asked.order("-id")
+  match order.field {
+    "serial" => text_order.sort_by(edit found, row => row.serial)
+    "model" => text_order.sort_by(edit found, row => row.model)
+    "crate" => text_order.sort_by(edit found, row => row.crate)
+    "status" => found.sort_by(row => Int(row.status))
+    else => {}  // They're already in order of id.
+  }
+
+  if order.is_descending { found.reverse() }
+  asked.page_of(found)
+}
+
+fn row_of(db: State, plan: planner.Plan, id: Int, laptop: state.Laptop) -> LaptopRow {
+  LaptopRow {
+    id,
+    serial: laptop.serial,
+    model: db.model_of(laptop).name,
+    crate: laptop.crate,
+    status: status_of(db, plan, id, laptop),
+    parts: PerPart.by(part => part_state(db, id, laptop, part)),
+  }
+}
+
+fn keep_matching(edit rows: List<LaptopRow>, asked: Query) {
+  words = asked.search_words()
+  (statuses, models) = (asked.filter_values("status"), asked.filter_values("model"))
+  rows.retain(row => statuses.is_empty() or statuses.has(row.status.name))
+  rows.retain(row => models.is_empty() or models.has(row.model))
+  rows.retain(
+    row => words.all(word => text_search.contains("{row.serial} {row.model} {row.crate}", word))
+  )
+}
 
 // `other` is the laptop that a repair takes this part to, or brings its replacement from.
 pub data PartLine { part_type: Text, state: PartState, other: Tag? }

@@ -28,3 +28,24 @@ test "a laptop's screen lists and draws each part" with test_tabs {
     expect tab.is_visible("That laptop isn't in the depot's records.")
   })
 }
+
+test "the list of laptops can be searched, filtered, sorted and paged" with test_tabs {
+  play(() => {
+    tab = stocked_depot().ana.open_tab("/laptops")
+    serials = css("tbody .serial")
+    expect tab.texts(serials) == ["FINE", "STUCK", "SPARE", "WRECK", "ONE", "TWO"]
+    expect tab.texts(css("tbody .badge")) == [
+      "Ready to go", "Waiting for parts", "For parts", "For parts", "Can be fixed", "Can be fixed",
+    ]
+
+    tab.type("Search", "xo c1")
+    expect scenarios.becomes_true(2s, () => tab.texts(serials) == ["TWO"])
+    expect tab.texts(css(".mark"))
+      == ["Screen works", "Keyboard faulty", "Battery faulty", "Storage not wiped"]
+
+    tab.visit("/laptops?filter=status:proposed,status:waiting,model:MG")
+    expect tab.texts(serials) == ["STUCK", "ONE"]
+    tab.visit("/laptops?sort=serial&page_size=4&page=2")
+    expect tab.texts(serials) == ["TWO", "WRECK"]
+  })
+}

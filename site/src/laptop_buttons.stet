@@ -34,7 +34,7 @@ pub view RemoveButton(record: LaptopRecord) {
       is_destructive: true,
     ) {
       await Server.laptops.remove(@decision.seen)
-      router.push("/")
+      router.push("/laptops")
     }
   }
 

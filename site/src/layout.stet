@@ -34,6 +34,7 @@ pub view Shell(children: view()) in Layout {
       <nav>
         <NavLink section=""><Icon name={icons.wrench}/>"Bench list"</NavLink>
         <NavLink section="check-in"><Icon name={icons.package_open}/>"Check in"</NavLink>
+        <NavLink section="laptops"><Icon name={icons.laptop}/>"Laptops"</NavLink>
         <NavLink section="models"><Icon name={icons.layers}/>"Models"</NavLink>
         if @is_staff {
           <NavLink section="people"><Icon name={icons.users}/>"People"</NavLink>
