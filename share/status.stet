@@ -7,4 +7,5 @@ pub table Status | label: Str          | tone: Literal | meaning: Str {
   for_parts      | "For parts"         | "neutral"     | "It's beyond repair, or other repairs need its parts."
   needs_wiping   | "Needs wiping"      | "warning"     | "It works, but can't leave until its storage is wiped."
   ready          | "Ready to go"       | "success"     | "It works, and its storage has been wiped."
+  sent_back      | "Sent back"         | "hue-2"       | "It has left the depot."
 }

@@ -14,8 +14,17 @@ pub fn laptop(db: State, id: Int) -> Laptop {
   db.laptops.get(id) else fail calls.not_found("That laptop isn't in the depot's records.")
 }
 
-pub fn may_remove(db: State, user: User, laptop_id: Int) -> Bool {
-  user.role >= Role.engineer.rank() and not db.is_in_a_repair(laptop_id)
+pub fn laptop_to_change(db: State, id: Int) -> Laptop {
+  found = laptop(db, id)
+  if found.has_left {
+    fail calls.invalid("{found.serial} has already been sent back.")
+  }
+
+  found
+}
+
+pub fn may_remove(db: State, user: User, id: Int, saved: Laptop) -> Bool {
+  user.role >= Role.engineer.rank() and not saved.has_left and not db.is_in_a_repair(id)
 }
 
 // The tickets ask this too, so the page offers only what the server would allow.

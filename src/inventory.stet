@@ -87,7 +87,7 @@ export query sheet(user: User, db: State, id: Int) -> LaptopSheet {
       state: part_state(db, id, laptop, part),
       other: other_end(db, id, part),
     }),
-    may_remove: access.may_remove(db, user, id),
+    may_remove: access.may_remove(db, user, id, laptop),
   }
 }
 

@@ -34,7 +34,7 @@ export mutation update(
   id: Int,
   change: Edit<LaptopDetails>,
 ) -> LaptopDetails {
-  saved = access.laptop(db, id)
+  saved = access.laptop_to_change(db, id)
   corrected = checked(db, id, change.over(record_of(id, saved).details))
   corrections.check_laptop(db, id, saved, corrected)
   db.laptops.put(id, corrected)
@@ -43,7 +43,7 @@ export mutation update(
 
 export mutation mark_wiped(_: User, edit db: State, seen: Seen<LaptopRecord>) {
   id = seen.value.id
-  var laptop = access.laptop(db, id)
+  var laptop = access.laptop_to_change(db, id)
   seen.check_unchanged(record_of(id, laptop))
   if laptop.condition.is_wiped { return }
   if laptop.condition.parts.storage == :missing {
@@ -57,7 +57,7 @@ export mutation mark_wiped(_: User, edit db: State, seen: Seen<LaptopRecord>) {
 // For a laptop that was entered by mistake, or has been scrapped whole.
 export mutation remove(_: Staff, edit db: State, seen: Seen<LaptopRecord>) {
   id = seen.value.id
-  laptop = access.laptop(db, id)
+  laptop = access.laptop_to_change(db, id)
   seen.check_unchanged(record_of(id, laptop))
   if db.is_in_a_repair(id) {
     fail calls.invalid("{laptop.serial} is part of a repair, so its record has to stay.")

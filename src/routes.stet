@@ -5,6 +5,7 @@ import ./account
 import ./account_mail
 import ./bad_parts
 import ./bench
+import ./dispatch
 import ./inventory
 import ./laptops
 import ./models
@@ -26,6 +27,7 @@ pub fn add(edit router: backend.Router) {
   account.add_routes(edit router)
   bad_parts.add_routes(edit router)
   bench.add_routes(edit router)
+  dispatch.add_routes(edit router)
   inventory.add_routes(edit router)
   laptops.add_routes(edit router)
   models.add_routes(edit router)

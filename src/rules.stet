@@ -1,6 +1,6 @@
 // The tests behind the rules about repairs, which state.stet applies to every change.
 import ../share/parts { Part }
-import ./state { Repair, State, part_key }
+import ./state { Laptop, Repair, State, part_key }
 
 // Whether `rule` holds for each repair that a change could have spoiled. That's one that has been
 // saved, one whose laptop or donor has been, or any of them if a model has.
@@ -41,7 +41,10 @@ pub fn fixes_every_fault(db: State, id: Int, repair: Repair) -> Bool {
     donor_id = repair.sources.get(part) else return not is_needed
     donor = db.laptops.get(donor_id) else return false
     fits = db.part_type(donor, part) == db.part_type(patient, part)
-    is_needed and not donor.condition.is_faulty(part) and (fits or repair.is_finished())
+    is_needed
+      and not donor.has_left
+      and not donor.condition.is_faulty(part)
+      and (fits or repair.is_finished())
   })
 }
 
@@ -53,4 +56,13 @@ pub fn takes_only_wiped_storage(db: State, _id: Int, repair: Repair) -> Bool {
 // Whether the storage that the laptop ends up with is another's, or else has been wiped.
 pub fn keeps_only_wiped_storage(db: State, id: Int, repair: Repair) -> Bool {
   repair.sources.storage is not none or db.laptops.get(id)?.condition.is_wiped == true
+}
+
+pub fn is_fit_for_school(db: State, id: Int, laptop: Laptop) -> Bool {
+  not laptop.condition.is_beyond_repair and not db.gives_parts(id) and Part.all.all(part => {
+    laptop.condition.is_usable(part)
+      or (db.repairs.get(id) is some(repair)
+        and repair.is_finished()
+        and repair.sources.get(part) is not none)
+  })
 }

@@ -6,6 +6,7 @@ import ./planner { Plan }
 import ./state { Laptop, State }
 
 pub fn status_of(db: State, plan: Plan, id: Int, laptop: Laptop) -> Status {
+  if laptop.has_left { return :sent_back }
   if works(db, id, laptop) {
     return if part_state(db, id, laptop, :storage) is :unwiped { :needs_wiping } else { :ready }
   }

@@ -7,7 +7,7 @@ import ../share/condition { Condition }
 import ../share/parts { Part, PerPart, Sources }
 import ./roles { Role }
 import ./rules {
-  all_affected, fixes_every_fault, has_parts_to_itself, is_apart_from_donors,
+  all_affected, fixes_every_fault, has_parts_to_itself, is_apart_from_donors, is_fit_for_school,
   keeps_only_wiped_storage, takes_only_wiped_storage,
 }
 
@@ -33,13 +33,21 @@ pub type Crate = Text
 pub type Note = Text where it.char_count() <= 500, "Keep the note to 500 characters."
 
 // `condition` is how the laptop was found. The parts that have moved since are in the repairs.
-pub data Laptop { serial: Serial, model_id: Text, crate: Crate, condition: Condition, note: Note }
+pub data Laptop {
+  serial: Serial,
+  model_id: Text,
+  crate: Crate,
+  condition: Condition,
+  note: Note,
+  has_left: Bool = false,
+}
 
 pub data LaptopIndexes { serial: store.Index<Text>, model: store.Index<Text> }
 
 pub LaptopIndexes is store.Indexes<Int, Laptop> {
   fn add_keys(edit self, _id: Int, laptop: Laptop) {
-    @serial.add_unique(laptop.serial)
+    // One that has gone back to school may break again, and be checked in afresh.
+    if not laptop.has_left { @serial.add_unique(laptop.serial) }
     @model.add(laptop.model_id)
   }
 }
@@ -130,7 +138,7 @@ pub State is saved_state.Stored {
   // This runs after every change, whichever mutation, job or sign-up made it. If a rule is broken,
   // nothing is saved.
   fn rules(before: State, after: State, edit tx: saved_state.Tx) {
-    State { names, models, laptops: _, last_laptop_id: _, repairs } = after
+    State { names, models, laptops, last_laptop_id: _, repairs } = after
     is_engineer = tx.role >= Role.engineer.rank()
 
     only_own_name = names.all_changes(before.names, (member_id, _, _) => member_id == tx.user_id)
@@ -164,6 +172,18 @@ pub State is saved_state.Stored {
 
     kept_wiped_first = tx.keeps_rule("a repair isn't finished with unwiped storage", wiped_first)
     proved require kept_wiped_first
+
+    leaves_fit = laptops.all_changes(before.laptops, (id, _, saved) => {
+      laptop = saved else return true
+      not laptop.has_left or is_fit_for_school(after, id, laptop)
+    })
+
+    kept_leaves_fit = tx.keeps_rule("a laptop only leaves if it works and is wiped", leaves_fit)
+    proved require kept_leaves_fit
+
+    only_present = laptops.all_old_rows(before.laptops, laptop => not laptop.has_left)
+    kept_only_present = tx.keeps_rule("a laptop that has left is never changed", only_present)
+    proved require kept_only_present
   }
 
   // These are also tested on all the rows that a new release finds.

@@ -27,7 +27,7 @@ fn finish(edit db: State, id: Int) {
 }
 
 // Ana has claimed the repair of 1, with the screen of 2. She has finished that of 7, with the
-// storage of 2. Neither 1 nor 4 has been wiped.
+// storage of 2. Neither 1 nor 4 has been wiped, and 8 has left.
 fn sample_state() -> State {
   var db = State {}
   db.models.insert("xo", model_with("small"))
@@ -42,6 +42,8 @@ fn sample_state() -> State {
   db.repairs.put(1, repair_with(:screen, 2))
   db.repairs.put(7, repair_with(:storage, 2))
   finish(edit db, 7)
+  put_laptop(edit db, 8, [])
+  send_back(edit db, 8)
   db
 }
 
@@ -118,4 +120,25 @@ test "a repair is its technician's, until it's finished" {
   expect broken_by(each("ana", "elena"), db => db.repairs.remove(1)) == ""
   expect broken_by("bruno", db => db.repairs.remove(1)).contains("only its technician")
   expect broken_by(each("ana", "elena"), db => db.repairs.remove(7)).contains("finished repair")
+}
+
+fn send_back(edit db: State, id: Int) {
+  _ = db.laptops.update(id, laptop => { laptop.has_left = true })
+}
+
+test "a laptop only leaves if it works and is wiped" {
+  rule = "a laptop only leaves if it works and is wiped"
+  expect broken_by("ana", db => send_back(edit db, 7)) == ""
+  expect broken_by("ana", db => send_back(edit db, each(1, 3))) == rule
+  expect broken_by("ana", db => {
+    put_laptop(edit db, 20, [], is_wiped: false)
+    send_back(edit db, 20)
+  }) == rule
+}
+
+test "a laptop that has left is never changed, and gives no parts" {
+  expect broken_by("ana", db => put_laptop(edit db, 8, []))
+    == "a laptop that has left is never changed"
+  expect broken_by("ana", db => db.repairs.put(3, repair_with(:screen, 8)))
+    == "a repair fixes every fault"
 }

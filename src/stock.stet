@@ -7,7 +7,7 @@ pub fn on_shelves(db: State) -> Stock {
   var stock = Stock()
   for row in db.laptops.all() {
     (id, laptop) = (row.key(), row.value())
-    if not db.repairs.has(id) { stock[id] = as_machine(db, id, laptop) }
+    if not laptop.has_left and not db.repairs.has(id) { stock[id] = as_machine(db, id, laptop) }
   }
 
   stock

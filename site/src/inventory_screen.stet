@@ -7,6 +7,7 @@ import ../../share/status { Status }
 import ../../src/inventory
 import ../../src/models { ListedModel }
 import ./labels { LaptopLink, PartIcon, StatusBadge }
+import ./laptop_buttons { SendBackButton }
 import ./layout { Shell }
 
 view InventoryScreen(
@@ -39,6 +40,7 @@ view InventoryScreen(
     columns(@all_models),
     @asked,
     default_sort: "-id",
+    selectable: true,
     server_total: @found.total,
     is_loading: @found.query != @asked,
     on.query: (@search, @filter, @sort, @page, @page_size) = value.parts(),
@@ -49,6 +51,12 @@ view InventoryScreen(
     <hgroup><h1>"Laptops"</h1><p>"Everything that has come through the depot."</p></hgroup>
   </header>
   <data_table.DataTable table={@table} label="Laptops" empty="No laptops have been checked in yet.">
+    view buttons() {
+      chosen = @table.rows_when_selected().map(row => row.id)
+      if not chosen.is_empty() {
+        <SendBackButton ids={chosen} on.sent={@table.clear_selection()}/>
+      }
+    }
     view cell(row, field) {
       match field {
         "serial" => <LaptopLink id={row.id} serial={row.serial}/>

@@ -1,8 +1,9 @@
-// What can be done to a laptop from its screen.
+// What can be done to a laptop from its screen, or from the list.
 import calls
 import icons { Icon }
 import router
 import widgets/dialog
+import ../../src/dispatch
 import ../../src/laptops { LaptopRecord }
 
 pub view WipeButton(record: LaptopRecord) {
@@ -39,4 +40,19 @@ pub view RemoveButton(record: LaptopRecord) {
   }
 
   <button class="ghost" on.click={await remove()}><Icon name={icons.trash}/>"Remove"</button>
+}
+
+pub view SendBackButton(ids: List<Int>, on.sent) {
+  fn send_back() {
+    chosen = copy ids
+    question = "Send {chosen.size.with_noun("laptop", "laptops")} back to school?"
+    if await dialog.confirm(question, detail: "This can't be undone.", accept: "Send") {
+      await Server.dispatch.send_back(chosen)
+      await on.sent()
+    }
+  }
+
+  <button class="primary" on.click={await send_back()}>
+    <Icon name={icons.school}/>"Send back"
+  </button>
 }

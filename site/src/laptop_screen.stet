@@ -5,7 +5,7 @@ import ../../src/inventory { PartLine }
 import ../../src/tickets
 import ./drawing { Drawing }
 import ./labels { LaptopLink, PartIcon, StatusBadge }
-import ./laptop_buttons { RemoveButton, WipeButton }
+import ./laptop_buttons { RemoveButton, SendBackButton, WipeButton }
 import ./layout { Shell }
 import ./ticket { TicketCard }
 
@@ -22,7 +22,10 @@ view LaptopScreen(id: Int) at "/laptops/{id}" in Shell {
     </hgroup>
     <div class="row">
       if @sheet.parts.storage.state is :unwiped { <WipeButton record={@sheet.record}/> }
-      <a class="button ghost" href="/laptops/{id}/edit"><Icon name={icons.pencil}/>"Edit"</a>
+      if @sheet.status is :ready { <SendBackButton ids={[id]}/> }
+      if @sheet.status is not :sent_back {
+        <a class="button ghost" href="/laptops/{id}/edit"><Icon name={icons.pencil}/>"Edit"</a>
+      }
       if @sheet.may_remove { <RemoveButton record={@sheet.record}/> }
     </div>
   </header>
