@@ -37,9 +37,18 @@ pub fn Machine.can_give(self, part: Part, part_type: Str) -> Bool {
 }
 
 // Laptops give parts in this order, from the highest down. NOTES.md has it in words.
-fn brokenness(id: Int, machine: Machine) -> (Bool, Int, Bool, Int) {
+pub data Rank { is_beyond_repair: Bool, lost: Int, is_donor: Bool, id: Int }
+
+pub Rank is Ordered
+
+pub fn brokenness(id: Int, machine: Machine) -> Rank {
   lost = Part.all.count(part => machine.condition.is_faulty(part) or machine.promised.get(part))
-  (machine.condition.is_beyond_repair, lost, machine.is_donor(), id)
+  Rank {
+    is_beyond_repair: machine.condition.is_beyond_repair,
+    lost,
+    is_donor: machine.is_donor(),
+    id,
+  }
 }
 
 // Returns the most broken laptop that can give this part, if any can.
@@ -56,12 +65,12 @@ pub fn best_donor(stock: Stock, part: Part, part_type: Str) -> Int? {
     }
   }
 
-  var best: (Bool, Int, Bool, Int)? = none
+  var best: Rank? = none
   for id, machine in stock {
     invariant if best is some(top) {
-      stock.get(top.3) is some(donor)
+      stock.get(top.id) is some(donor)
         and is_spare(donor, part, part_type)
-        and top == brokenness(top.3, donor)
+        and top == brokenness(top.id, donor)
     }
 
     invariant every other_id, other in stock {
@@ -76,7 +85,7 @@ pub fn best_donor(stock: Stock, part: Part, part_type: Str) -> Int? {
     best = rank
   }
 
-  best?.3
+  best?.id
 }
 
 // Returns a donor for each of the laptop's faults, or none unless all of them have one.

@@ -12,6 +12,7 @@ import ./models
 import ./people
 import ./repairs
 import ./reset
+import ./shortages
 import ./state { database }
 import ./tickets
 
@@ -34,6 +35,7 @@ pub fn add(edit router: backend.Router) {
   people.add_routes(edit router)
   repairs.add_routes(edit router)
   reset.add_routes(edit router)
+  shortages.add_routes(edit router)
   tickets.add_routes(edit router)
   backend.add_sign_out(edit router, database)
   router.background(() => account_mail.send_codes(database))

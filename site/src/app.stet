@@ -12,6 +12,7 @@ import ./laptop_screen
 import ./models_screen
 import ./people_screen
 import ./reset_screens
+import ./shortages_screen
 import ./sign_in { SignInForm }
 
 // The page's settings, which an ordinary app leaves as they are.

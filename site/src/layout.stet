@@ -35,6 +35,7 @@ pub view Shell(children: view()) in Layout {
         <NavLink section=""><Icon name={icons.wrench}/>"Bench list"</NavLink>
         <NavLink section="check-in"><Icon name={icons.package_open}/>"Check in"</NavLink>
         <NavLink section="laptops"><Icon name={icons.laptop}/>"Laptops"</NavLink>
+        <NavLink section="shortages"><Icon name={icons.hourglass}/>"Shortages"</NavLink>
         <NavLink section="models"><Icon name={icons.layers}/>"Models"</NavLink>
         if @is_staff {
           <NavLink section="people"><Icon name={icons.users}/>"People"</NavLink>

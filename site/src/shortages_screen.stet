@@ -1,0 +1,48 @@
+// The parts that the depot is short of, and the laptops that are waiting for them.
+import ../../src/shortages { Shortage }
+import ../../src/tags { Tag }
+import ./labels { LaptopLink, PartIcon }
+import ./layout { Shell }
+
+view ShortagesScreen() at "/shortages" in Shell {
+  live all = await Server.shortages.list()
+
+  <title>"Shortages"</title>
+  <header>
+    <hgroup>
+      <h1>"Shortages"</h1>
+      <p>
+        "What's still needed once every proposed repair has its parts. A laptop may be short of several."
+      </p>
+    </hgroup>
+  </header>
+  if @all.is_empty() { <p class="empty">"No laptop is waiting for parts."</p> }
+  <div class="shortages">
+    for shortage in @all key "{shortage.part.name} {shortage.part_type}" {
+      <ShortageCard shortage={shortage}/>
+    }
+  </div>
+}
+
+view ShortageCard(shortage: Shortage) {
+  <article class="card stack">
+    <div class="row">
+      <PartIcon part={shortage.part}/>
+      <h2>"{shortage.part.label}, {shortage.part_type}"</h2>
+      <span class="badge danger end">"{shortage.waiting.size} short"</span>
+    </div>
+    <div class="waiting"><Serials laptops={shortage.waiting}/></div>
+    if not shortage.to_wipe.is_empty() {
+      <div class="to-wipe">
+        <p class="warning">"This storage would fit, once it's wiped:"</p>
+        <Serials laptops={shortage.to_wipe}/>
+      </div>
+    }
+  </article>
+}
+
+view Serials(laptops: [Tag]) {
+  <div class="row serials">
+    for laptop in laptops { <LaptopLink id={laptop.id} serial={laptop.serial}/> }
+  </div>
+}
