@@ -31,7 +31,7 @@ export mutation report(
   repair.sources.set(part, substitute)
   if substitute is none { db.repairs.remove(id) } else { db.repairs.put(id, repair) }
 
-  donor = access.laptop(db, donor_id)
+  donor = access.laptop_to_change(db, donor_id)
   db.laptops.put(donor_id, Laptop {
     ..donor,
     condition: with_problem(donor.condition, part, problem),

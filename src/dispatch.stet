@@ -2,6 +2,7 @@
 import calls
 import server/backend { User }
 import ./access
+import ./rules
 import ./standing
 import ./state { Laptop, State }
 
@@ -12,12 +13,14 @@ export mutation send_back(_: User, edit db: State, ids: List<Int>) {
 
 fn send_one(edit db: State, id: Int) {
   laptop = access.laptop_to_change(db, id)
-  if not standing.works(db, id, laptop) {
-    fail calls.invalid("{laptop.serial} isn't in working order, so nothing was sent back.")
-  }
+  if not rules.is_fit_for_school(db, id, laptop) {
+    reason = if standing.works(db, id, laptop) {
+      "hasn't been wiped"
+    } else {
+      "isn't in working order"
+    }
 
-  if standing.part_state(db, id, laptop, :storage) is :unwiped {
-    fail calls.invalid("{laptop.serial} hasn't been wiped, so nothing was sent back.")
+    fail calls.invalid("{laptop.serial} {reason}, so nothing was sent back.")
   }
 
   db.laptops.put(id, Laptop { ..laptop, has_left: true })

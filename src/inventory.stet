@@ -5,9 +5,11 @@ import extra/data_table { Query, ServerPage }
 import extra/text_order
 import server/backend { User }
 import ../share/condition { PartState }
+import ../share/events { Event }
 import ../share/parts { Part, PerPart }
 import ../share/status { Status }
 import ./access
+import ./account
 import ./laptops { LaptopRecord, record_of }
 import ./planner
 import ./standing { part_state, status_of }
@@ -94,4 +96,19 @@ export query sheet(user: User, db: State, id: Int) -> LaptopSheet {
 fn other_end(db: State, id: Int, part: Part) -> Tag? {
   if db.repairs.get(id) is some(repair) { return tag_of(db, try repair.sources.get(part)) }
   tag_of(db, try db.promised_to(id, part))
+}
+
+pub data Deed { key id: Text, who: Text, event: Event, at: Moment }
+
+// The newest comes first.
+export query history(_: User, db: State, id: Int) -> List<Deed> {
+  db.history.all().under(id).reversed().map(row => {
+    entry = row.value()
+    Deed {
+      id: row.key().1,
+      who: account.name_of(db, entry.user_id),
+      event: entry.event,
+      at: entry.at,
+    }
+  })
 }

@@ -4,7 +4,9 @@ import server/members
 import server/saved_state
 import server/store
 import ../share/condition { Condition }
+import ../share/events { Event }
 import ../share/parts { Part, PerPart, Sources }
+import ./journal
 import ./roles { Role }
 import ./rules {
   all_affected, fixes_every_fault, has_parts_to_itself, is_apart_from_donors, is_fit_for_school,
@@ -78,6 +80,8 @@ pub RepairIndexes is store.Indexes<Int, Repair> {
   }
 }
 
+pub data Entry { event: Event, user_id: Text, at: Moment }
+
 // Everyone at the depot works on the same stock, so anyone who is signed in may see all of this.
 pub type State {
   // By user id. Show these to others, and not email addresses.
@@ -90,6 +94,9 @@ pub type State {
 
   // By the id of the laptop that's repaired.
   pub repairs: store.Table<Int, Repair, store.InMemory, RepairIndexes> = store.Table(),
+
+  // By the laptop's id, and then in order.
+  pub history: store.Table<(Int, Text), Entry> = store.Table(),
 }
 
 pub State is store.Tables
@@ -135,10 +142,14 @@ pub State is saved_state.Stored {
   keeps_jobs = true
   staff_role = Role.engineer.rank()  // The lowest rank for an export that takes `Staff`.
 
+  fn add_to_change(before: State, edit after: State, edit tx: saved_state.Tx) {
+    journal.record_change(before, edit after, edit tx)
+  }
+
   // This runs after every change, whichever mutation, job or sign-up made it. If a rule is broken,
   // nothing is saved.
   fn rules(before: State, after: State, edit tx: saved_state.Tx) {
-    State { names, models, laptops, last_laptop_id: _, repairs } = after
+    State { names, models, laptops, last_laptop_id: _, repairs, history } = after
     is_engineer = tx.role >= Role.engineer.rank()
 
     only_own_name = names.all_changes(before.names, (member_id, _, _) => member_id == tx.user_id)
@@ -184,6 +195,10 @@ pub State is saved_state.Stored {
     only_present = laptops.all_old_rows(before.laptops, laptop => not laptop.has_left)
     kept_only_present = tx.keeps_rule("a laptop that has left is never changed", only_present)
     proved require kept_only_present
+
+    only_grows = history.all_old_rows(before.history, _ => false)
+    kept_only_grows = tx.keeps_rule("the history is never changed", only_grows)
+    proved require kept_only_grows
   }
 
   // These are also tested on all the rows that a new release finds.

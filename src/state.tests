@@ -44,6 +44,7 @@ fn sample_state() -> State {
   finish(edit db, 7)
   put_laptop(edit db, 8, [])
   send_back(edit db, 8)
+  db.history.put((8, "a"), Entry { event: :wiped, user_id: "ana", at: Moment.epoch() })
   db
 }
 
@@ -141,4 +142,8 @@ test "a laptop that has left is never changed, and gives no parts" {
     == "a laptop that has left is never changed"
   expect broken_by("ana", db => db.repairs.put(3, repair_with(:screen, 8)))
     == "a repair fixes every fault"
+}
+
+test "the history is never changed" {
+  expect broken_by("elena", db => db.history.remove((8, "a"))) == "the history is never changed"
 }

@@ -109,7 +109,7 @@ view OfferRow(offer: Offer) {
     <MoveList moves={offer.moves}/>
     <button
       aria-label="Claim {offer.laptop.serial}"
-      on.click={await claim_repair(offer, @decision.seen)}
+      on.click={await claim_repair(offer, copy @decision.seen)}
     >
       "Claim"
     </button>

@@ -1,5 +1,7 @@
 // One laptop: where it stands, and what has become of each part.
+import avatar { Avatar }
 import icons { Icon }
+import widgets/relative_time { RelativeTime }
 import ../../share/parts { Part, PerPart }
 import ../../src/inventory { PartLine }
 import ../../src/tickets
@@ -12,6 +14,7 @@ import ./ticket { TicketCard }
 view LaptopScreen(id: Int) at "/laptops/{id}" in Shell {
   live sheet = await Server.inventory.sheet(id)
   live repair = await Server.tickets.for_laptop(id)
+  live deeds = await Server.inventory.history(id)
   live details = @sheet.record.details
 
   <title>{@details.serial}</title>
@@ -51,6 +54,18 @@ view LaptopScreen(id: Int) at "/laptops/{id}" in Shell {
         for part in Part.all { <PartRow part={part} line={@sheet.parts.get(part)}/> }
       </ul>
     </div>
+  </section>
+  <section>
+    <h2>"History"</h2>
+    <ul class="list history">
+      for deed in @deeds {
+        <li>
+          <Avatar name={deed.who}/>
+          <div class="deed">"{deed.who} {deed.event.words()}"</div>
+          <RelativeTime class="muted" at={deed.at} is_past={true}/>
+        </li>
+      }
+    </ul>
   </section>
 }
 

@@ -32,13 +32,13 @@ pub view Shell(children: view()) in Layout {
     <header>
       <a class="brand" href="/"><Icon name={icons.laptop}/>"Laptop Triage"</a>
       <nav>
-        <NavLink section=""><Icon name={icons.wrench}/>"Bench list"</NavLink>
-        <NavLink section="check-in"><Icon name={icons.package_open}/>"Check in"</NavLink>
-        <NavLink section="laptops"><Icon name={icons.laptop}/>"Laptops"</NavLink>
-        <NavLink section="shortages"><Icon name={icons.hourglass}/>"Shortages"</NavLink>
-        <NavLink section="models"><Icon name={icons.layers}/>"Models"</NavLink>
+        <NavLink path="/"><Icon name={icons.wrench}/>"Bench list"</NavLink>
+        <NavLink path="/check-in"><Icon name={icons.package_open}/>"Check in"</NavLink>
+        <NavLink path="/laptops"><Icon name={icons.laptop}/>"Laptops"</NavLink>
+        <NavLink path="/shortages"><Icon name={icons.hourglass}/>"Shortages"</NavLink>
+        <NavLink path="/models"><Icon name={icons.layers}/>"Models"</NavLink>
         if @is_staff {
-          <NavLink section="people"><Icon name={icons.users}/>"People"</NavLink>
+          <NavLink path="/people"><Icon name={icons.users}/>"People"</NavLink>
         }
       </nav>
       <div class="row">
@@ -57,10 +57,10 @@ pub view Shell(children: view()) in Layout {
   <toasts.ToastList/>
 }
 
-view NavLink(section: Literal, children: view()) {
-  live is_current = (router.segments().first() else "") == section
+view NavLink(path: Href, children: view()) {
+  live is_current = "{path}" == "/{router.segments().first() else ""}"
 
-  <a href="/{section}" aria-current={if @is_current { "page" }}>
+  <a href={path} aria-current={if @is_current { "page" }}>
     children()
   </a>
 }

@@ -1,0 +1,33 @@
+// The things that can happen to a laptop.
+import ./condition { Health }
+import ./parts { Part }
+
+pub data Finding { part: Part, health: Health }
+
+pub type Event =
+  | checked_in
+  | found(Finding)
+  | corrected
+  | wiped
+  | unwiped
+  | claimed
+  | released
+  | repaired
+  | taken(Part)
+  | sent_back
+
+// These follow the name of whoever did it.
+pub fn Event.words(self) -> Text {
+  match self {
+    :checked_in => "checked it in"
+    :found(finding) => "found the {finding.part.name} {finding.health.name}"
+    :corrected => "corrected its record"
+    :wiped => "marked its storage as wiped"
+    :unwiped => "marked its storage as not wiped"
+    :claimed => "claimed its repair"
+    :released => "released its repair"
+    :repaired => "finished its repair"
+    :taken(part) => "used its {part.name} in a repair"
+    :sent_back => "sent it back to school"
+  }
+}

@@ -1,0 +1,75 @@
+// Writes each laptop's history. It goes by what a change has saved, so no mutation can forget to.
+import server/saved_state { Tx }
+import ../share/events { Event, Finding }
+import ../share/parts { Part }
+import ./state { Entry, Laptop, Repair, State }
+
+pub fn record_change(before: State, edit after: State, edit tx: Tx) {
+  for (laptop_id, event) in events_between(before, after) {
+    invariant every key: (Int, Text) {
+      if (old after).history.row(key) is some(entry) {
+        identical(after.history.row(key), some(entry))
+      }
+    }
+
+    after.history.insert((laptop_id, tx.new_id()), Entry { event, user_id: tx.user_id, at: tx.now })
+  }
+}
+
+// Each event comes with the id of its laptop.
+fn events_between(before: State, after: State) -> List<(Int, Event)> {
+  var found = List<(Int, Event)>()
+  _ = after.laptops.all_changes(before.laptops, (id, was, now) => {
+    if now is some(laptop) {
+      found.append(laptop_events(was, laptop).map(event => (id, event)))
+    }
+
+    true
+  })
+
+  _ = after.repairs.all_changes(before.repairs, (id, was, now) => {
+    found.append(repair_events(id, was, now))
+    true
+  })
+
+  found
+}
+
+fn laptop_events(was: Laptop?, now: Laptop) -> List<Event> {
+  var found: List<Event> = if was is some(earlier) {
+    corrections(earlier, now)
+  } else {
+    [:checked_in]
+  }
+
+  if now.condition.is_wiped != (was?.condition.is_wiped else false) {
+    found.push(if now.condition.is_wiped { :wiped } else { :unwiped })
+  }
+
+  if now.has_left { found.push(:sent_back) }
+  found
+}
+
+fn corrections(was: Laptop, now: Laptop) -> List<Event> {
+  var found = List<Event>()
+  for part in Part.all {
+    health = now.condition.parts.get(part)
+    if health != was.condition.parts.get(part) { found.push(:found(Finding { part, health })) }
+  }
+
+  is_relabeled = Laptop { ..now, condition: was.condition, has_left: was.has_left } != was
+  if is_relabeled or now.condition.is_beyond_repair != was.condition.is_beyond_repair {
+    found.push(:corrected)
+  }
+
+  found
+}
+
+fn repair_events(id: Int, was: Repair?, now: Repair?) -> List<(Int, Event)> {
+  repair = now else return [(id, :released)]
+  if was is none { return [(id, :claimed)] }
+  if not repair.is_finished() { return [] }
+  var found = Part.all.filter_map(part => (try repair.sources.get(part), Event.taken(part)))
+  found.push((id, :repaired))
+  found
+}
