@@ -39,3 +39,5 @@ a.serial:hover { text-decoration: underline }
 .moves { display: grid; gap: .3rem; margin: 0; padding: 0; list-style: none }
 .moves li { display: flex; flex-wrap: wrap; align-items: center; column-gap: .5rem }
 .form-width { max-width: 40rem }
+.columns.fields { --column-width: 9rem; --gap: 1rem }
+.labeled { display: grid; gap: .35rem }

@@ -5,6 +5,7 @@ import ./access
 import ./account
 import ./rules
 import ./state { Laptop, State }
+import ./state_spec { every_fault_fixed, is_complete }
 
 pub fn check_laptop(db: State, id: Int, saved: Laptop, corrected: Laptop) {
   is_same_model = corrected.model_id == saved.model_id
@@ -22,8 +23,16 @@ pub fn check_laptop(db: State, id: Int, saved: Laptop, corrected: Laptop) {
 
 // Call this once a model has been changed. Its failure undoes the change.
 pub fn check_parts_still_fit(db: State) {
-  for row in db.repairs.all() {
-    if not rules.fixes_every_fault(db, row.key(), row.value()) { fail would_spoil(db, row.key()) }
+  claim if succeeds { every_fault_fixed(db) }
+
+  ids = db.repairs.all().keys()
+  for done, id in ids {
+    invariant every i in 0..done {
+      if db.repairs.row(ids[i]) is some(it) { is_complete(db, ids[i], it) }
+    }
+
+    repair = db.repairs.get(id) else continue
+    if not rules.fixes_every_fault(db, id, repair) { fail would_spoil(db, id) }
   }
 }
 

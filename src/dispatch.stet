@@ -5,10 +5,16 @@ import ./access
 import ./rules
 import ./standing
 import ./state { Laptop, State }
+import ./state_spec { every_fault_fixed, works_and_is_wiped }
 
 // If any of them isn't ready, none is sent.
 export mutation send_back(_: User, edit db: State, ids: List<Int>) {
-  for id in ids { send_one(edit db, id) }
+  for id in ids {
+    invariant if every_fault_fixed(old db) { every_fault_fixed(db) }
+    invariant every other: Int { is_same_or_fit(old db, db, other) }
+
+    send_one(edit db, id)
+  }
 }
 
 fn send_one(edit db: State, id: Int) {
@@ -24,4 +30,11 @@ fn send_one(edit db: State, id: Int) {
   }
 
   db.laptops.put(id, Laptop { ..laptop, has_left: true })
+}
+
+spec fn is_same_or_fit(before: State, after: State, id: Int) -> Bool {
+  identical(after.laptops.row(id), before.laptops.row(id))
+    or (before.laptops.row(id)?.has_left == false
+      and after.laptops.row(id) is some(sent)
+      and works_and_is_wiped(after, id, sent))
 }

@@ -5,14 +5,21 @@ import ../share/parts { Part }
 import ./state { Entry, Laptop, Repair, State }
 
 pub fn record_change(before: State, edit after: State, edit tx: Tx) {
+  claim identical(after, State { ..old after, history: after.history })
+  claim keeps_history(old after, after)
+
   for (laptop_id, event) in events_between(before, after) {
-    invariant every key: (Int, Text) {
-      if (old after).history.row(key) is some(entry) {
-        identical(after.history.row(key), some(entry))
-      }
-    }
+    invariant keeps_history(old after, after)
 
     after.history.insert((laptop_id, tx.new_id()), Entry { event, user_id: tx.user_id, at: tx.now })
+  }
+}
+
+spec fn keeps_history(before: State, after: State) -> Bool {
+  every key: (Int, Text) {
+    if before.history.row(key) is not none {
+      identical(after.history.row(key), before.history.row(key))
+    }
   }
 }
 

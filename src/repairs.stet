@@ -30,16 +30,14 @@ export mutation claim_repair(_: User, edit db: State, edit tx: Tx, seen: Seen<Jo
     fail calls.invalid("{laptop.serial} gives parts to other laptops, so it won't be repaired.")
   }
 
-  plan = planner.plan(stock.on_shelves(db))
+  shelves = stock.on_shelves(db)
+  plan = planner.plan(shelves)
   proposal = plan.proposals.first_where(it => it.laptop_id == id) else fail calls.invalid(
     "{laptop.serial} isn't on the bench list now. The stock may have changed."
   )
-  db.repairs.insert(id, Repair {
-    technician_id: tx.user_id,
-    sources: proposal.sources,
-    claimed_at: tx.now,
-  })
-
+  claimed = Repair { technician_id: tx.user_id, sources: proposal.sources, claimed_at: tx.now }
+  proof stock.sound_is_complete(db, shelves, proposal, claimed)
+  db.repairs.insert(id, claimed)
   proposal.sources
 }
 

@@ -1,6 +1,7 @@
 // The tests behind the rules about repairs, which state.stet applies to every change.
 import ../share/parts { Part }
 import ./state { Laptop, Repair, State, part_key }
+import ./state_spec { works_and_is_wiped }
 
 // Whether `rule` holds for each repair that a change could have spoiled. That's one that has been
 // saved, one whose laptop or donor has been, or any of them if a model has.
@@ -40,12 +41,18 @@ pub fn fixes_every_fault(db: State, id: Int, repair: Repair) -> Bool {
     is_needed = patient.condition.is_faulty(part)
     donor_id = repair.sources.get(part) else return not is_needed
     donor = db.laptops.get(donor_id) else return false
-    fits = db.part_type(donor, part) == db.part_type(patient, part)
+    fits = have_same_type(db, donor, patient, part)
     is_needed
       and not donor.has_left
       and not donor.condition.is_faulty(part)
       and (fits or repair.is_finished())
   })
+}
+
+fn have_same_type(db: State, a: Laptop, b: Laptop, part: Part) -> Bool {
+  db.models.get(a.model_id) is some(first)
+    and db.models.get(b.model_id) is some(second)
+    and first.types.get(part) == second.types.get(part)
 }
 
 pub fn takes_only_wiped_storage(db: State, _id: Int, repair: Repair) -> Bool {
@@ -59,6 +66,8 @@ pub fn keeps_only_wiped_storage(db: State, id: Int, repair: Repair) -> Bool {
 }
 
 pub fn is_fit_for_school(db: State, id: Int, laptop: Laptop) -> Bool {
+  claim result == works_and_is_wiped(db, id, laptop)
+
   not laptop.condition.is_beyond_repair and not db.gives_parts(id) and Part.all.all(part => {
     laptop.condition.is_usable(part)
       or (db.repairs.get(id) is some(repair)

@@ -12,6 +12,7 @@ import ./rules {
   all_affected, fixes_every_fault, has_parts_to_itself, is_apart_from_donors, is_fit_for_school,
   keeps_only_wiped_storage, takes_only_wiped_storage,
 }
+import ./state_spec { is_valid, takes }
 
 // A form shows the message that follows each `where`.
 pub type UserName = Text
@@ -103,6 +104,11 @@ pub State is store.Tables
 
 // The id of the laptop whose repair has this part, or has taken it.
 pub fn State.promised_to(self, donor_id: Int, part: Part) -> Int? {
+  claim if result is some(id) { takes(self, id, part, donor_id) }
+  claim if result is none {
+    every id: Int { not takes(self, id, part, donor_id) }
+  }
+
   @repairs.all_with_key(it => it.part, part_key(donor_id, part)).keys().first()
 }
 
@@ -118,10 +124,6 @@ pub fn State.is_in_a_repair(self, id: Int) -> Bool { @repairs.has(id) or @gives_
 
 pub fn State.model_of(self, laptop: Laptop) -> Model {
   @models.get(laptop.model_id) else panic("every laptop's model is listed")
-}
-
-pub fn State.part_type(self, laptop: Laptop, part: Part) -> Text? {
-  (try @models.get(laptop.model_id)).types.get(part)
 }
 
 pub const database = saved_state.Database<State>.new()
@@ -199,6 +201,14 @@ pub State is saved_state.Stored {
     only_grows = history.all_old_rows(before.history, _ => false)
     kept_only_grows = tx.keeps_rule("the history is never changed", only_grows)
     proved require kept_only_grows
+
+    // `invariants` guards these four as the server runs. Here they're proved without those guards.
+    if not tx.skips_proof {
+      proved require if is_valid(before) { state_spec.no_part_promised_twice(after) }
+      proved require if is_valid(before) { state_spec.no_donor_repaired(after) }
+      proved require if is_valid(before) { state_spec.every_fault_fixed(after) }
+      proved require if is_valid(before) { state_spec.only_wiped_storage_promised(after) }
+    }
   }
 
   // These are also tested on all the rows that a new release finds.

@@ -1,11 +1,17 @@
 // What the planner has to work with: every laptop at the depot that has no repair.
-import ../share/parts { PerPart }
-import ./planner { Machine, Stock }
-import ./state { Laptop, State }
+import ../share/parts { Part, PerPart }
+import ./planner { Machine, Proposal, Stock }
+import ./planner_spec { is_sound }
+import ./state { Laptop, Repair, State }
+import ./state_spec { is_complete, takes }
 
 pub fn on_shelves(db: State) -> Stock {
+  claim every id, machine in result { is_as_saved(db, id, machine) }
+
   var stock = Stock()
   for row in db.laptops.all() {
+    invariant every id, machine in stock { is_as_saved(db, id, machine) }
+
     (id, laptop) = (row.key(), row.value())
     if not laptop.has_left and not db.repairs.has(id) { stock[id] = as_machine(db, id, laptop) }
   }
@@ -20,4 +26,24 @@ fn as_machine(db: State, id: Int, laptop: Laptop) -> Machine {
     types: PerPart.by(part => Text(model.types.get(part))),
     promised: PerPart.by(part => db.promised_to(id, part) is not none),
   }
+}
+
+// The planner is told the truth about this laptop.
+spec fn is_as_saved(db: State, id: Int, machine: Machine) -> Bool {
+  db.laptops.row(id) is some(laptop)
+    and db.models.row(laptop.model_id) is some(model)
+    and db.repairs.row(id) is none
+    and not laptop.has_left
+    and machine.condition == laptop.condition
+    and every part: Part {
+      machine.types.get(part) == model.types.get(part)
+        and (machine.promised.get(part) or every other: Int { not takes(db, other, part, id) })
+    }
+}
+
+// So what's proved of a proposal is true of the repair that's saved for it.
+pub proof fn sound_is_complete(db: State, stock: Stock, proposal: Proposal, repair: Repair) {
+  require every id, machine in stock { is_as_saved(db, id, machine) }
+  require is_sound(stock, proposal) and repair.sources == proposal.sources
+  claim is_complete(db, proposal.laptop_id, repair)
 }

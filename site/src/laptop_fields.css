@@ -1,4 +1,3 @@
-.columns { --column-width: 9rem; --gap: 1rem }
 .health { display: flex; max-width: 24rem; flex-wrap: wrap; align-items: center; justify-content: space-between; gap: .5rem; padding-block: .3rem }
 
 /* Each radio button is invisible and covers its label, which is drawn as a button. */

@@ -8,7 +8,7 @@ import ./labels { PartName }
 import ./layout { Field }
 
 pub view LaptopFields(edit draft: Draft<LaptopDetails>, choices: [ListedModel]) {
-  <div class="columns">
+  <div class="columns fields">
     <Field label="Crate" value={edit @draft.crate} required/>
     <div>
       <label>

@@ -69,7 +69,7 @@ view ModelFields(edit draft: Draft<ModelDetails>, all: [ListedModel], on.cancel)
 view TypeField(part: Part, edit typed: Draft<PartType>, all: [ListedModel]) {
   live offered = known_types(all, part).filter(known => text_search.contains(known, @typed.text()))
 
-  <div>
+  <div class="labeled">
     <label for="type-{part.name}">{part.label}</label>
     <combobox.Combobox
       id="type-{part.name}"
