@@ -24,6 +24,8 @@ test "a laptop's screen lists and draws each part" with test_tabs {
     expect tab.texts(css(".parts small")) == ["Small", "Large", "Large", "Large"]
     expect tab.texts(css(".parts .state")) == ["faulty", "works", "works", "works"]
     expect tab.count(css(".piece.screen.faulty")) == 1 and tab.count(css(".piece.working")) == 3
+    tab.click("Claim it on the bench list")
+    expect tab.texts(css(".offer .laptop a")) == ["ONE"]
     tab.visit("/laptops/99")
     expect tab.is_visible("That laptop isn't in the depot's records.")
   })

@@ -8,7 +8,7 @@ view AccountScreen() at "/account" in Shell {
   <title>"Your account"</title>
   <h1>"Your account"</h1>
   <form
-    class="card"
+    class="card form-width"
     on.submit={
       @is_changed = false
       await Server.account.change_password(form)

@@ -31,7 +31,7 @@ view ShortageCard(shortage: Shortage) {
       <h2>"{shortage.part.label}, {shortage.part_type}"</h2>
       <span class="badge danger end">"{shortage.waiting.size} short"</span>
     </div>
-    <div class="waiting"><Serials laptops={shortage.waiting}/></div>
+    <div class="waiting"><p>"Needed by"</p><Serials laptops={shortage.waiting}/></div>
     if not shortage.to_wipe.is_empty() {
       <div class="to-wipe">
         <p class="warning">"This storage would fit, once it's wiped:"</p>
