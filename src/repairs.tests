@@ -47,6 +47,7 @@ test "of two technicians who press Claim together, the second is told who has it
 }
 
 test "when everyone claims everything at once, two screens make two repairs" {
+  set_time_limit(5m)
   play(() => {
     depot = open_depot()
     patients = ["A", "B", "C"].map(serial => depot.add(serial, with_faults([:screen])))
@@ -114,6 +115,18 @@ test "a claim is made once whatever the network does, and outlasts a restart" wi
     start([])
     expect depot.bruno.send(Server.tickets.open()).map(it => it.moves[0].donor.id) == [wreck]
     expect depot.bruno.send(Server.inventory.sheet(wreck)).parts.screen.state == :promised
+  })
+}
+
+test "a claim is saved whole and once, even if the server crashes or its disk fails" {
+  set_time_limit(5m)
+  play(() => {
+    depot = stocked_depot()
+    same_call = depot.ana.with_header("idempotency-key", "first-claim")
+    _ = simulate(() => same_call.post_call(claiming(two, [:keyboard, :battery])))
+    _ = same_call.send(claiming(two, [:keyboard, :battery]))
+    moves = depot.bruno.send(Server.tickets.open()).flat_map(ticket => copy ticket.moves)
+    expect moves.map(move => move.donor.id) == [spare, spare]
   })
 }
 

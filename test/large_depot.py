@@ -1,0 +1,99 @@
+#!/usr/bin/env python3
+"""Fills the built server with a large depot, and has several benches race for the same repairs."""
+import json
+import os
+import random
+import subprocess
+import time
+import urllib.error
+import urllib.request
+import uuid
+from concurrent.futures import ThreadPoolExecutor
+
+LAPTOPS = 5_000
+PARTS = ["screen", "keyboard", "battery", "storage"]
+ADMIN = {"email": "admin@example.com", "password": "a-long-password"}
+browser = urllib.request.build_opener(urllib.request.ProxyHandler({}))
+session = {}
+
+
+def call(export, **arguments):
+    headers = {"Content-Type": "application/json", "Idempotency-Key": str(uuid.uuid4()), **session}
+    address = f"{os.environ['URL']}/_calls/{export}"
+    request = urllib.request.Request(address, json.dumps(arguments).encode(), headers)
+    request.add_header("Origin", os.environ["URL"])
+    with browser.open(request, timeout=60) as reply:
+        if export == "account/sign_in":
+            cookies = reply.headers.get_all("Set-Cookie")
+            session["Cookie"] = "; ".join(cookie.split(";")[0] for cookie in cookies)
+        return json.loads(reply.read() or "null")
+
+
+def sign_in_once_started():
+    for _ in range(300):
+        try:
+            return call("account/sign_in", **ADMIN)
+        except urllib.error.HTTPError:
+            raise
+        except OSError:
+            time.sleep(0.1)
+    raise SystemExit("The server didn't start.")
+
+
+def add_model(number):
+    types = {part: f"Type {number // (1 + index % 3)}" for index, part in enumerate(PARTS)}
+    return call("models/add", details={"name": f"Model {number}", "types": types})
+
+
+def random_laptop(dice, number, models):
+    condition = {
+        "parts": {part: "faulty" if dice.random() < 0.4 else "working" for part in PARTS},
+        "is_wiped": dice.random() < 0.5,
+        "is_beyond_repair": dice.random() < 0.1,
+    }
+    model_id = dice.choice(models)
+    return {"serial": f"S{number}", "model_id": model_id, "crate": "C1", "condition": condition}
+
+
+def try_to_claim(offer):
+    job = {"laptop_id": offer["laptop"]["id"], "faults": [move["part"] for move in offer["moves"]]}
+    try:
+        call("repairs/claim_repair", seen=job)
+        return True
+    except urllib.error.HTTPError as refusal:
+        reason = refusal.read().decode()
+        assert "has already claimed" in reason, reason
+        return False
+
+
+def check_tickets(tickets):
+    moves = [move for ticket in tickets for move in ticket["moves"]]
+    assert len({(move["donor"]["id"], move["part"]) for move in moves}) == len(moves)
+    assert not {move["donor"]["id"] for move in moves} & {it["laptop"]["id"] for it in tickets}
+    assert all(it["donor"]["condition"]["is_wiped"] for it in moves if it["part"] == "storage")
+
+
+def run(benches):
+    sign_in_once_started()
+    dice, models = random.Random(1), [add_model(number) for number in range(6)]
+    laptops = [random_laptop(dice, number, models) for number in range(LAPTOPS)]
+    list(benches.map(lambda details: call("laptops/check_in", details=details), laptops))
+
+    started = time.monotonic()
+    offers = call("bench/list", search="", page=1)["offers"]
+    print(f"The bench list for {LAPTOPS} laptops took {time.monotonic() - started:.2f} s.")
+
+    wins = sum(benches.map(try_to_claim, [offer for offer in offers for _ in range(3)]))
+    tickets = call("tickets/open")
+    assert wins == len(tickets) == len(offers) == 20
+    check_tickets(tickets)
+
+
+settings = {"ADMIN_EMAIL": ADMIN["email"], "ADMIN_PASSWORD": ADMIN["password"]}
+with open("server.log", "w") as log, ThreadPoolExecutor(8) as pool:
+    server = subprocess.Popen([os.environ["PROGRAM"]], env={**os.environ, **settings}, stderr=log)
+    try:
+        run(pool)
+    finally:
+        server.terminate()
+        server.wait()
