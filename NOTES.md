@@ -22,3 +22,15 @@
 | An admin | The same | Also give roles, and disable anyone else |
 
 ## Other rules
+- A proposal promises nothing. Parts are set aside when a repair is claimed, and any proposal can be claimed, not just the first.
+- A claim gets the donors that the plan has at that moment. If those aren't the ones that the list showed, the technician is told.
+- Among laptops with as many faults, the one that was checked in first is proposed first. The plan follows this order even where another might fix more laptops.
+- A laptop with no faults never gives parts. A missing part counts as a fault. One that's beyond repair is never proposed, but gives parts.
+- Releasing a repair frees its parts, which the technician is told to put back. A donor that then gives nothing can be repaired again.
+- If a promised part turns out faulty, missing or unwiped, the donor's record is corrected and the repair gets another, ahead of any proposal. If there's none, the repair is released.
+- A correction to a laptop or a model is refused if it would spoil a repair. The faults of a repaired laptop can't be edited, so if it turns out to have another, send it back and check it in afresh.
+- Two models share a part if they have the same type of it. Capitals and outer spaces don't matter in a type or a model's name.
+- Serial numbers and crates are saved in capitals. A serial number can only be checked in again once that laptop has been sent back, and then gets a new record.
+- At check-in, storage counts as not wiped until its box is ticked. Missing storage can't be marked as wiped. Enter in the serial number moves on and doesn't save, for the sake of scanners.
+- If any of the laptops that are sent back together isn't ready, none is sent. The record of one that has left can't be changed.
+- A laptop that's part of a repair can't be removed, and nor can a model that any laptop has.
