@@ -1,9 +1,11 @@
 import tasks
 import test_tabs { css }
 import server/scenarios
+import ../share/parts { Part }
 import ./depot { open_depot, with_faults }
 import ./main { play }
 import ./models
+import ./inventory
 
 with scenarios
 
@@ -72,5 +74,26 @@ test "a laptop needs a listed model, which then can't be removed" {
     xo = copy depot.elena.send(Server.models.list())[1]
     expect depot.elena.send(Server.models.remove(calls.Seen.of(xo))) fails e
       and e.message == "Laptops of this model have been checked in, so it has to stay."
+  })
+}
+
+test "each choice at check-in is drawn and saved for the right part" with test_tabs {
+  play(() => {
+    part: Part = each(:screen, :keyboard, :battery, :storage)
+    depot = open_depot()
+    tab = depot.ana.open_tab("/check-in")
+    tab.type("Crate", "C1")
+    tab.type("Model", "XO")
+    tab.type("Serial number", "A1")
+    tab.press_in("Serial number", "enter")
+    expect tab.count(css(".recent a")) == 0
+
+    tab.click("{part.label}: Faulty")
+    tab.click("It's beyond repair (dead mainboard or broken case)")
+    expect tab.count(css(".dead .piece.{part.name}.faulty")) == 1
+      and tab.count(css(".piece.faulty")) == 1
+    tab.click("Save and check in the next")
+    expect depot.ana.send(Server.inventory.sheet(1)).record.details.condition
+      == with_faults([part], is_wiped: false, is_beyond_repair: true)
   })
 }

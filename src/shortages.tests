@@ -35,3 +35,12 @@ test "shortages count what's lacking after the proposals, and say what to wipe" 
     expect tab.texts(css("article h2")) == ["Keyboard, Small"]
   })
 }
+
+test "nobody is sent to wipe a working laptop for its storage" {
+  play(() => {
+    depot = open_depot()
+    _ = depot.add("A", with_faults([:storage]))
+    _ = depot.add("WORKS", with_faults([], is_wiped: false))
+    expect depot.ana.send(Server.shortages.list()).map(it => it.to_wipe.size) == [0]
+  })
+}

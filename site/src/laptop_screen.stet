@@ -35,7 +35,9 @@ view LaptopScreen(id: Int) at "/laptops/{id}" in Shell {
   <div class="stack">
     <p class="row standing">
       <StatusBadge status={@sheet.status}/><span>{@sheet.status.meaning}</span>
-      if @sheet.status is :proposed { <a href="/?search={@details.serial}">"Claim it on the bench list"</a> }
+      if @sheet.status is :proposed {
+        <a href="/?search={@details.serial}">"Claim it on the bench list"</a>
+      }
       if @sheet.status is :waiting { <a href="/shortages">"See the shortages"</a> }
     </p>
     if not @details.note.is_blank() { <p class="alert note">{@details.note}</p> }
