@@ -20,6 +20,12 @@ pub fn PerPart.by<T>(value_for: fn(Part) -> T) -> PerPart<T> {
 }
 
 pub fn PerPart.get<T>(self, part: Part) -> read T {
+  // The rules and the code that they judge both call this, so only this would notice a slip in it.
+  claim if part == :screen { identical(result, @screen) }
+  claim if part == :keyboard { identical(result, @keyboard) }
+  claim if part == :battery { identical(result, @battery) }
+  claim if part == :storage { identical(result, @storage) }
+
   match part {
     :screen => @screen
     :keyboard => @keyboard

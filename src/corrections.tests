@@ -1,4 +1,5 @@
 import calls { Edit, Seen }
+import tasks
 import test_tabs { css }
 import server/scenarios
 import ./depot { Depot, claiming, fine, one, open_depot, stocked_depot, with_faults, wreck }
@@ -92,5 +93,24 @@ test "only an engineer removes a laptop, and not one that a repair needs" with t
     tab.click("Remove it")
     expect depot.ana.send(Server.inventory.sheet(fine)) fails e and e.kind is :not_found
     expect depot.add("FINE", with_faults([])) == fine + 1
+  })
+}
+
+test "if storage is claimed just as it's recorded as unwiped, only one of those is saved" {
+  set_time_limit(5m)
+  play(() => {
+    depot = open_depot()
+    (patient, donor) =
+      (depot.add("A", with_faults([:storage])), depot.add("B", with_faults([:screen])))
+    saved = depot.bruno.send(Server.inventory.sheet(donor)).record.details
+    unwiped = LaptopDetails { ..saved, condition: with_faults([:screen], is_wiped: false) }
+    simulate(only: [], () => {
+      replies = tasks.map_index(2, i => match i {
+        0 => depot.ana.post_call(claiming(patient, [:storage]))
+        else => depot.bruno.post_call(Server.laptops.update(donor, Edit.of(saved, unwiped)))
+      })
+
+      expect replies.map(reply => reply.status()).sorted() == [200, 400]
+    })
   })
 }

@@ -62,6 +62,10 @@ pub fn takes_only_wiped_storage(db: State, _id: Int, repair: Repair) -> Bool {
 
 // Whether the storage that the laptop ends up with is another's, or else has been wiped.
 pub fn keeps_only_wiped_storage(db: State, id: Int, repair: Repair) -> Bool {
+  claim if result and repair.sources.storage is none {
+    db.laptops.row(id) is some(it) and it.condition.is_wiped
+  }
+
   repair.sources.storage is not none or db.laptops.get(id)?.condition.is_wiped == true
 }
 
