@@ -1,7 +1,9 @@
-import test_tabs { css }
+import test_tabs { BrowserTab, css }
 import server/scenarios
-import ./depot { open_depot, with_faults }
+import ./depot { Depot, claiming, open_depot, with_faults }
 import ./main { play }
+import ./bench
+import ./repairs
 
 with scenarios
 
@@ -42,5 +44,96 @@ test "nobody is sent to wipe a working laptop for its storage" {
     _ = depot.add("A", with_faults([:storage]))
     _ = depot.add("WORKS", with_faults([], is_wiped: false))
     expect depot.ana.send(Server.shortages.list()).map(it => it.to_wipe.size) == [0]
+  })
+}
+
+// Gives a line for each card, with its heading, its figures and the laptops that it names.
+fn cards(tab: BrowserTab) -> List<Text> {
+  tab.visit("/shortages")
+  List.filled_by(tab.count(css("article")), index => {
+    card = "article:nth-child({index + 1})"
+    ["h2", ".badge", ".spare", ".waiting a", ".to-wipe a"]
+      .map(piece => tab.texts(css("{card} {piece}")).join(" "))
+      .filter(text => not text.is_empty())
+      .join(" | ")
+  })
+}
+
+// A1 to A5 each need a screen and a battery. Only the screen works in each of the wrecks.
+fn depot_with_spare_screens(wrecks: Int) -> Depot {
+  depot = open_depot()
+  for n in 1..=5 { _ = depot.add("A{n}", with_faults([:screen, :battery])) }
+  for n in 1..=wrecks {
+    _ = depot.add("W{n}", with_faults([:keyboard, :battery, :storage], is_beyond_repair: true))
+  }
+
+  depot
+}
+
+test "a spare part takes one off a shortage, and doesn't hide the rest" with test_tabs {
+  play(() => {
+    depot = depot_with_spare_screens(1)
+    expect depot.ana.send(Server.bench.list("", 1)).offers.is_empty()
+    expect cards(depot.ana.open_tab("/")) == [
+      "Battery, Small | 5 short | A1 A2 A3 A4 A5",
+      "Screen, Small | 4 short | 5 needed, 1 spare | A1 A2 A3 A4 A5",
+    ]
+  })
+}
+
+test "a part has no card once there are enough spares" with test_tabs {
+  play(() => {
+    tab = depot_with_spare_screens(each(5, 6)).ana.open_tab("/")
+    expect cards(tab) == ["Battery, Small | 5 short | A1 A2 A3 A4 A5"]
+  })
+}
+
+test "a part isn't spare once it's proposed, promised or given" with test_tabs {
+  play(() => {
+    depot = depot_with_spare_screens(1)
+    id = depot.add("C", with_faults([:screen]))
+    tab = depot.ana.open_tab("/")
+    expect tab.texts(css(".moves .route")) == ["Screen from W1"]
+    none_spare: List<Text> = [
+      "Screen, Small | 5 short | A1 A2 A3 A4 A5",
+      "Battery, Small | 5 short | A1 A2 A3 A4 A5",
+    ]
+    expect cards(tab) == none_spare
+    _ = depot.ana.send(claiming(id, [:screen]))
+    expect cards(tab) == none_spare
+    depot.ana.send(Server.repairs.finish(depot.seen_claim(id)))
+    expect cards(tab) == none_spare
+  })
+}
+
+test "a part inside a waiting laptop isn't spare" with test_tabs {
+  play(() => {
+    depot = open_depot()
+    _ = depot.add("A", with_faults([:screen, :battery]))
+    _ = depot.add("B", with_faults([:keyboard, :battery]))
+    expect cards(depot.ana.open_tab("/")) == [
+      "Battery, Small | 2 short | A B",
+      "Screen, Small | 1 short | A",
+      "Keyboard, Small | 1 short | B",
+    ]
+  })
+}
+
+test "storage is spare once it's wiped, and only as much as is short is to be wiped"
+    with test_tabs {
+  play(() => {
+    depot = open_depot()
+    for n in 1..=3 { _ = depot.add("S{n}", with_faults([:storage, :battery])) }
+    for n in 1..=4 {
+      found = with_faults([:screen, :keyboard, :battery], is_wiped: n == 1, is_beyond_repair: true)
+      _ = depot.add("D{n}", found)
+    }
+
+    tab = depot.ana.open_tab("/")
+    batteries = "Battery, Small | 3 short | S1 S2 S3"
+    expect cards(tab)
+      == [batteries, "Storage, Small | 2 short | 3 needed, 1 spare | S1 S2 S3 | D4 D3"]
+    for button in ["D4", "Mark as wiped", "It's wiped"] { tab.click(button) }
+    expect cards(tab) == [batteries, "Storage, Small | 1 short | 3 needed, 2 spare | S1 S2 S3 | D3"]
   })
 }
