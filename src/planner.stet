@@ -3,8 +3,9 @@
 import ../share/condition { Condition }
 import ../share/parts { Part, PerPart, Sources }
 import ./planner_spec {
-  faults_at, fewest_faults_first, fixes, is_set_aside, is_sound, is_spare, no_donor_is_repaired,
-  no_part_twice, remains_of, sound_in_whole_stock,
+  could_be_saved, each_lacks_a_part, faults_at, fewest_faults_first, fixes, is_set_aside, is_sound,
+  is_spare, lacks_a_part, no_donor_is_repaired, no_part_twice, remains_of, sound_in_whole_stock,
+  still_lacks,
 }
 
 // A laptop that's on the shelves. `promised` marks the parts that repairs have, or have taken.
@@ -91,6 +92,7 @@ pub fn best_donor(stock: Stock, part: Part, part_type: Str) -> Int? {
 // Returns a donor for each of the laptop's faults, or none unless all of them have one.
 fn find_sources(stock: Stock, patient: Machine) -> Sources? {
   claim if result is some(found) { fixes(stock, patient, found) }
+  claim if result is none { lacks_a_part(stock, patient) }
 
   sources = Sources.by(part => {
     if patient.condition.is_faulty(part) {
@@ -111,6 +113,12 @@ fn find_sources(stock: Stock, patient: Machine) -> Sources? {
 // and then the longest wait.
 fn queue(stock: Stock) -> List<(Int, Int)> {
   claim every entry in result { entry.0 == faults_at(stock, entry.1) }
+  claim every id, machine in stock {
+    if could_be_saved(machine) {
+      any entry in result { entry.1 == id }
+    }
+  }
+
   claim every j in 0..result.size {
     every i in 0..j { result[i].0 <= result[j].0 }
   }
@@ -118,6 +126,11 @@ fn queue(stock: Stock) -> List<(Int, Int)> {
   var waiting = List<(Int, Int)>()
   for id, machine in stock {
     invariant every entry in waiting { entry.0 == faults_at(stock, entry.1) }
+    invariant every other_id, other in stock {
+      if not _rest.has(other_id) and could_be_saved(other) {
+        any entry in waiting { entry.1 == other_id }
+      }
+    }
 
     if machine.awaits_repair() { waiting.push((machine.condition.fault_count(), id)) }
   }
@@ -131,6 +144,7 @@ pub fn plan(stock: Stock) -> Plan {
   claim no_part_twice(result.proposals)
   claim no_donor_is_repaired(result.proposals)
   claim fewest_faults_first(stock, result.proposals)
+  claim each_lacks_a_part(result.left)
 
   order = queue(stock)
   var proposals = List<Proposal>(), left = copy stock
@@ -143,12 +157,25 @@ pub fn plan(stock: Stock) -> Plan {
       every i in at..order.size { faults_at(stock, proposal.laptop_id) <= order[i].0 }
     }
 
+    invariant every i in 0..at {
+      if left.get(order[i].1) is some(it) and could_be_saved(it) { lacks_a_part(left, it) }
+    }
+
     patient = left.get(laptop_id) else continue
     if not patient.awaits_repair() { continue }  // An earlier proposal takes a part from it.
     sources = find_sources(left, patient) else continue
     proposal = Proposal { laptop_id, sources }
     proof sound_in_whole_stock(left, stock, proposal)
+    spec earlier = left
     set_aside(edit left, laptop_id, sources)
+    prove every id, now in left {
+      if could_be_saved(now) and earlier.get(id) is some(was) and lacks_a_part(earlier, was) {
+        lacks_a_part(left, now)
+      }
+    } by {
+      still_lacks(left, earlier, id)
+    }
+
     proposals.push(proposal)
   }
 

@@ -81,6 +81,20 @@ pub spec fn fewest_faults_first(stock: Stock, proposals: [Proposal]) -> Bool {
   }
 }
 
+// No laptop has a spare for one of its faults.
+pub spec fn lacks_a_part(stock: Stock, patient: Machine) -> Bool {
+  any part: Part {
+    patient.condition.parts.get(part) != :working
+      and every _, donor in stock { not is_spare(donor, part, patient.types.get(part)) }
+  }
+}
+
+pub spec fn each_lacks_a_part(left: Stock) -> Bool {
+  every _, machine in left {
+    if could_be_saved(machine) { lacks_a_part(left, machine) }
+  }
+}
+
 // ## What the proof of the planner's loop needs
 
 // `left` is `stock` with some laptops taken out, and perhaps more parts promised.
@@ -108,4 +122,14 @@ pub spec fn is_set_aside(left: Stock, proposal: Proposal) -> Bool {
 pub proof fn sound_in_whole_stock(left: Stock, stock: Stock, proposal: Proposal) {
   require remains_of(left, stock) and is_sound(left, proposal)
   claim is_sound(stock, proposal)
+}
+
+// Setting parts aside never makes a spare.
+pub proof fn still_lacks(left: Stock, earlier: Stock, id: Int) {
+  require remains_of(left, earlier)
+  claim if left.get(id) is some(now)
+      and earlier.get(id) is some(was)
+      and lacks_a_part(earlier, was) {
+    lacks_a_part(left, now)
+  }
 }
