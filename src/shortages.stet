@@ -2,16 +2,35 @@
 import server/backend { User }
 import ../share/parts { Part }
 import ./planner { Stock }
+import ./planner_spec { each_lacks_a_part }
+import ./shortages_spec { has_every_shortage, is_right, names_all_that_wait }
 import ./state { State }
 import ./stock
 import ./tags { Tag, tag_of }
 
-// `to_wipe` has the broken laptops whose storage would do once it's wiped, up to the number needed.
-pub data Shortage { part: Part, part_type: Text, waiting: List<Tag>, to_wipe: List<Tag> }
+// `short` is how many more it would take to give one to each laptop in `waiting`, after the `spare`
+// ones. `to_wipe` has the broken laptops whose storage would do once it's wiped, up to that number.
+pub data Shortage {
+  part: Part,
+  part_type: Text,
+  short: Int,
+  spare: Int,
+  waiting: List<Tag>,
+  to_wipe: List<Tag>,
+}
 
-// The shortage that holds up the most laptops comes first.
 export query list(_: User, db: State) -> List<Shortage> {
-  left = planner.plan(stock.on_shelves(db)).left
+  shortages_in(db, planner.plan(stock.on_shelves(db)).left)
+}
+
+// The part of which the most are short comes first.
+fn shortages_in(db: State, left: Stock) -> List<Shortage> {
+  proved require each_lacks_a_part(left)
+  claim every card in result { is_right(left, card) }
+  claim has_every_shortage(left, result)
+  claim names_all_that_wait(left, result)
+  claim every i in 1..result.size { result[i - 1].short >= result[i].short }
+
   var found = List<Shortage>()
   for (part, part_type), ids in unmet_needs(left) {
     var wipeable = if part == :storage { unwiped_donors(left, part_type) } else { List<Int>() }
@@ -19,12 +38,14 @@ export query list(_: User, db: State) -> List<Shortage> {
     found.push(Shortage {
       part,
       part_type,
+      short: ids.size,
+      spare: 0,
       waiting: ids.sorted().map(id => tag_of(db, id)),
       to_wipe: wipeable.map(id => tag_of(db, id)),
     })
   }
 
-  found.sorted_by(it => (-it.waiting.size, Int(it.part), it.part_type[..]))
+  found.sorted_by(it => (-it.short, Int(it.part), it.part_type[..]))
 }
 
 // The ids of the laptops that need each type of part of which there's none left.

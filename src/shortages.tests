@@ -1,7 +1,11 @@
 import test_tabs { BrowserTab, css }
 import server/scenarios
+import ../share/condition { Condition }
+import ../share/parts { PerPart }
 import ./depot { Depot, claiming, open_depot, with_faults }
 import ./main { play }
+import ./standing { part_state, status_of }
+import ./state { Laptop, Model, PartType, Repair }
 import ./bench
 import ./repairs
 
@@ -136,4 +140,71 @@ test "storage is spare once it's wiped, and only as much as is short is to be wi
     for button in ["D4", "Mark as wiped", "It's wiped"] { tab.click(button) }
     expect cards(tab) == [batteries, "Storage, Small | 1 short | 3 needed, 2 spare | S1 S2 S3 | D3"]
   })
+}
+
+// ## A slow, plain model
+// The claims are about the planner's stock. This counts from the statuses that the Laptops screen
+// shows, so it also checks that the two screens agree.
+
+type Progress = checked_in | claimed | finished
+data Arrival { found: Condition, is_large: Bool, progress: Progress }
+data Figures { part: Part, part_type: Text, short: Int, spare: Int, waiting: List<Int> }
+
+test "the cards are what a count of the laptops gives" (arrivals: List<Arrival>) {
+  db = depot_after(arrivals)
+  plan = planner.plan(stock.on_shelves(db))
+  shown = shortages_in(db, plan.left).map(card => {
+    Shortage { part, part_type, short, spare, waiting, .. } = card
+    Figures { part, part_type, short, spare, waiting: waiting.map(tag => tag.id) }
+  })
+
+  all = Part.all.flat_map(part => ["large", "small"].map(size => counted(db, plan, part, size)))
+  expect shown == all.filter(it => it.short > 0).sorted_by(it => -it.short)
+}
+
+// Each model's id is also the type of all its parts. A repair goes ahead if it's proposed on
+// arrival.
+fn depot_after(arrivals: [Arrival]) -> State {
+  var db = State {}
+  for size in ["large", "small"] {
+    db.models.insert(size, Model { name: size, types: PerPart<PartType>.by(_ => size) })
+  }
+
+  for id, arrival in arrivals {
+    model_id = if arrival.is_large { "large" } else { "small" }
+    db.laptops.insert(id, Laptop {
+      serial: "L{id}",
+      model_id,
+      crate: "C1",
+      condition: arrival.found,
+      note: "",
+    })
+
+    if arrival.progress == :checked_in { continue }
+    proposals = planner.plan(stock.on_shelves(db)).proposals
+    proposal = proposals.first_where(it => it.laptop_id == id) else continue
+    db.repairs.insert(id, Repair {
+      technician_id: "ana",
+      sources: proposal.sources,
+      claimed_at: Moment.epoch(),
+      finished_at: if arrival.progress == :finished { Moment.epoch() } else { none },
+    })
+  }
+
+  db
+}
+
+fn counted(db: State, plan: planner.Plan, part: Part, part_type: Str) -> Figures {
+  var waiting = List<Int>(), spare = 0
+  for row in db.laptops.all() {
+    (id, laptop) = (row.key(), row.value())
+    if laptop.model_id != part_type { continue }
+    match (status_of(db, plan, id, laptop), part_state(db, id, laptop, part)) {
+      (:waiting, :faulty | :missing) => waiting.push(id)
+      (:for_parts, :working) if plan.proposals.all(it => it.sources.get(part) != id) => spare += 1
+      else => {}
+    }
+  }
+
+  Figures { part, part_type, short: waiting.size - spare, spare, waiting }
 }

@@ -29,7 +29,7 @@ view ShortageCard(shortage: Shortage) {
     <div class="row">
       <PartIcon part={shortage.part}/>
       <h2>"{shortage.part.label}, {shortage.part_type}"</h2>
-      <span class="badge danger end">"{shortage.waiting.size} short"</span>
+      <span class="badge danger end">"{shortage.short} short"</span>
     </div>
     <div class="waiting"><p>"Needed by"</p><Serials laptops={shortage.waiting}/></div>
     if not shortage.to_wipe.is_empty() {

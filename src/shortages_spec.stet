@@ -1,0 +1,80 @@
+// What makes the shortages right, in the depot's own terms. `left` is the stock once every proposed
+// repair has its parts.
+import ../share/parts { Part }
+import ./planner { Stock }
+import ./planner_spec { could_be_saved, each_lacks_a_part, is_spare }
+import ./shortages { Shortage }
+
+pub spec fn needs(left: Stock, id: Int, part: Part, part_type: Str) -> Bool {
+  left.get(id) is some(machine)
+    and could_be_saved(machine)
+    and machine.condition.parts.get(part) != :working
+    and machine.types.get(part) == part_type
+}
+
+pub spec fn number_needed(left: Stock, part: Part, part_type: Str) -> Int {
+  left.keys().count(id => needs(left, id, part, part_type))
+}
+
+pub spec fn number_spare(left: Stock, part: Part, part_type: Str) -> Int {
+  left.count((_, machine) => is_spare(machine, part, part_type) and not could_be_saved(machine))
+}
+
+pub spec fn number_short(left: Stock, part: Part, part_type: Str) -> Int {
+  number_needed(left, part, part_type) - number_spare(left, part, part_type)
+}
+
+pub spec fn is_for(card: Shortage, part: Part, part_type: Str) -> Bool {
+  card.part == part and card.part_type == part_type
+}
+
+pub spec fn names(card: Shortage, id: Int) -> Bool {
+  any tag in card.waiting { tag.id == id }
+}
+
+// Its part is short, its figures add up, and it names just the laptops that need that part.
+pub spec fn is_right(left: Stock, card: Shortage) -> Bool {
+  card.short == number_short(left, card.part, card.part_type)
+    and card.short > 0
+    and card.spare == number_spare(left, card.part, card.part_type)
+    and card.waiting.size == card.short + card.spare
+    and every id: Int {
+      names(card, id) == needs(left, id, card.part, card.part_type)
+    }
+}
+
+pub spec fn has_every_shortage(left: Stock, cards: [Shortage]) -> Bool {
+  every part: Part, part_type: Text {
+    if number_short(left, part, part_type) > 0 {
+      any card in cards { is_for(card, part, part_type) }
+    }
+  }
+}
+
+pub spec fn names_all_that_wait(left: Stock, cards: [Shortage]) -> Bool {
+  every id, machine in left {
+    if could_be_saved(machine) {
+      any card in cards { names(card, id) }
+    }
+  }
+}
+
+// A laptop only waits if there's no spare at all for one of its faults, so that part has a card.
+pub proof fn none_is_forgotten(left: Stock, cards: [Shortage]) {
+  require each_lacks_a_part(left) and has_every_shortage(left, cards)
+  require every card in cards { is_right(left, card) }
+  claim names_all_that_wait(left, cards)
+
+  prove every id, machine in left {
+    every part: Part {
+      if needs(left, id, part, machine.types.get(part))
+          and (every _, donor in left { not is_spare(donor, part, machine.types.get(part)) }) {
+        any card in cards { names(card, id) }
+      }
+    }
+  } by {
+    prove number_needed(left, part, machine.types.get(part)) > 0
+    prove number_spare(left, part, machine.types.get(part)) == 0
+    prove number_short(left, part, machine.types.get(part)) > 0
+  }
+}
