@@ -13,6 +13,7 @@
 4. Storage that hasn't been wiped is never reused. It isn't promised to another laptop, and no laptop is finished or sent back with it inside.
 5. The laptops with the fewest faults are proposed first, and each part comes from the most broken laptop that has one to give.
 6. A repair has one technician. Only they, or an engineer, can change it, and nobody can once it's finished.
+7. Shortages lists exactly the parts that we'd have to get in order to fix every waiting laptop, and every waiting laptop is named on at least one card.
 
 | Who | May see | May do |
 |-|-|-|
@@ -26,6 +27,10 @@
 - A claim gets the donors that the plan has at that moment. If those aren't the ones that the list showed, the technician is told.
 - Among laptops with as many faults, the one that was checked in first is proposed first. The plan follows this order even where another might fix more laptops.
 - A laptop with no faults never gives parts. A missing part counts as a fault. One that's beyond repair is never proposed, but gives parts.
+- Shortages counts each part and type once every proposed repair has its parts. The number short is how many waiting laptops have it faulty or missing, less the number spare, and there's a card only if that's above zero.
+- A part is spare if it's in a laptop that's "For parts", works, is wiped if it's storage, and isn't promised, given or used by a proposal. One inside a waiting laptop isn't.
+- A card names every waiting laptop that needs its part, and says how many are spare if any are. The most short comes first, then screens, keyboards, batteries and storage, and then the types by name.
+- A storage card names unwiped storage that would fit, from the most broken laptop down, up to the number short.
 - Releasing a repair frees its parts, which the technician is told to put back. A donor that then gives nothing can be repaired again.
 - If a promised part turns out faulty, missing or unwiped, the donor's record is corrected and the repair gets another, ahead of any proposal. If there's none, the repair is released.
 - A correction to a laptop or a model is refused if it would spoil a repair. The faults of a repaired laptop can't be edited, so if it turns out to have another, send it back and check it in afresh.

@@ -27,13 +27,20 @@ Of the planner, for any stock (src/planner_spec.stet):
 - Each proposal fixes every fault with free, working parts that fit, and takes no unwiped storage and nothing from a laptop that works.
 - No two proposals have the same part, and none repairs a laptop that another takes from.
 - The proposals are in order of fewest faults.
+- A laptop is only left waiting if no laptop can spare a part for one of its faults.
+
+Of the shortages, for any stock that the planner leaves (src/shortages_spec.stet):
+- A part has a card just when the waiting laptops need more than are spare, and the card has the right numbers short and spare.
+- A card names just the waiting laptops that need its part, and every waiting laptop is on a card.
+- The card with the most short comes first.
 
 The proofs trust Stet's store, including that it makes changes one at a time. The rules about saved data are also checked on every change.
 
 ## What's only tested
 - That the planner leaves out no repair that its order allows, and picks the most broken donor. It's compared with a slow model.
+- That the shortages agree with the laptops' statuses, that no part has two cards, and how ties are ordered. They're compared with a slow model. Which storage to wipe is tested by examples.
 - That a rightful claim succeeds, with the parts that were proposed, and that each refusal is explained.
-- Every screen, with its totals, statuses, shortages and history.
+- Every screen, with its totals, statuses, cards and history.
 - Claims that race, screens that are out of date, lost replies, crashes and restarts.
 - That visitors and people who have left are refused, and that only engineers see email addresses or remove laptops. No table is private, since everyone at the depot may see all of the stock.
 - Size. The plan is made afresh for each request, in a time that grows with the square of the stock. With 5,000 laptops on the shelves, the bench list took 0.2 s (test/large_depot.py).

@@ -3,7 +3,10 @@ import server/backend { User }
 import ../share/parts { Part }
 import ./planner { Stock }
 import ./planner_spec { each_lacks_a_part }
-import ./shortages_spec { has_every_shortage, is_right, names_all_that_wait }
+import ./shortages_spec {
+  has_every_shortage, is_for, is_right, names_all_that_wait, needs, none_is_forgotten,
+  number_needed, number_short,
+}
 import ./state { State }
 import ./stock
 import ./tags { Tag, tag_of }
@@ -31,35 +34,73 @@ fn shortages_in(db: State, left: Stock) -> List<Shortage> {
   claim names_all_that_wait(left, result)
   claim every i in 1..result.size { result[i - 1].short >= result[i].short }
 
-  var found = List<Shortage>()
-  for (part, part_type), ids in unmet_needs(left) {
-    var wipeable = if part == :storage { unwiped_donors(left, part_type) } else { List<Int>() }
-    wipeable.truncate(ids.size)
-    found.push(Shortage {
-      part,
-      part_type,
-      short: ids.size,
-      spare: 0,
-      waiting: ids.sorted().map(id => tag_of(db, id)),
-      to_wipe: wipeable.map(id => tag_of(db, id)),
-    })
-  }
-
-  found.sorted_by(it => (-it.short, Int(it.part), it.part_type[..]))
+  found =
+    wanted_parts(left).filter_map(((part, part_type)) => shortage_of(db, left, part, part_type))
+  prove has_every_shortage(left, found)
+  cards = found.sorted_by(it => (-it.short, Int(it.part), it.part_type[..]))
+  proof none_is_forgotten(left, cards)
+  cards
 }
 
-// The ids of the laptops that need each type of part of which there's none left.
-fn unmet_needs(left: Stock) -> Map<(Part, Text), List<Int>> {
-  var needs = Map<(Part, Text), List<Int>>()
-  for id, machine in left {
-    if not machine.awaits_repair() { continue }
-    for part in machine.condition.faults() {
-      needs.get_or_insert((part, machine.types.get(part)), []).push(id)
-    }
+// Each type of part that a waiting laptop needs.
+fn wanted_parts(left: Stock) -> List<(Part, Text)> {
+  claim every id: Int, part: Part, part_type: Text {
+    if needs(left, id, part, part_type) { result.has((part, part_type)) }
   }
 
-  needs.retain((need, _) => planner.best_donor(left, need.0, need.1) is none)
-  needs
+  var wanted = Set<(Part, Text)>()
+  for _, machine in left {
+    invariant every id: Int, part: Part, part_type: Text {
+      if not _rest.has(id) and needs(left, id, part, part_type) { wanted.has((part, part_type)) }
+    }
+
+    if not machine.awaits_repair() { continue }
+    for part in machine.condition.faults() { wanted.add((part, machine.types.get(part))) }
+  }
+
+  wanted.keys()
+}
+
+// Returns none if there are enough spares.
+fn shortage_of(db: State, left: Stock, part: Part, part_type: Str) -> Shortage? {
+  claim (result is none) == (number_short(left, part, part_type) <= 0)
+  claim if result is some(card) { is_for(card, part, part_type) and is_right(left, card) }
+
+  ids = waiting_for(left, part, part_type)
+
+  // A waiting laptop's parts don't count, since it would need them in order to be fixed.
+  spare = left.count((_, it) => it.can_give(part, part_type) and not it.awaits_repair())
+  short = ids.size - spare
+  if short <= 0 { return none }
+  var wipeable = if part == :storage { unwiped_donors(left, part_type) } else { List<Int>() }
+  wipeable.truncate(short)
+  Shortage {
+    part,
+    part_type,
+    short,
+    spare,
+    waiting: ids.map(id => tag_of(db, id)),
+    to_wipe: wipeable.map(id => tag_of(db, id)),
+  }
+}
+
+// The ids of the waiting laptops that need this part, in the order that they arrived.
+fn waiting_for(left: Stock, part: Part, part_type: Str) -> List<Int> {
+  claim result.size == number_needed(left, part, part_type)
+  claim every id: Int { result.has(id) == needs(left, id, part, part_type) }
+
+  ids = left.keys().filter(id => {
+    left.get(id) is some(it)
+      and it.awaits_repair()
+      and it.condition.is_faulty(part)
+      and it.types.get(part) == part_type
+  })
+
+  prove every id, _ in left {
+    if needs(left, id, part, part_type) { ids.has(id) }
+  }
+
+  ids.sorted()
 }
 
 // The most broken come first.

@@ -73,6 +73,15 @@ def check_tickets(tickets):
     assert all(it["donor"]["condition"]["is_wiped"] for it in moves if it["part"] == "storage")
 
 
+def check_shortages():
+    started = time.monotonic()
+    cards = call("shortages/list")
+    print(f"The shortages took {time.monotonic() - started:.2f} s.")
+    assert all(0 < card["short"] == len(card["waiting"]) - card["spare"] for card in cards)
+    named = {laptop["id"] for card in cards for laptop in card["waiting"]}
+    assert len(named) == call("bench/list", search="", page=1)["totals"]["waiting"] > 0
+
+
 def run(benches):
     sign_in_once_started()
     dice, models = random.Random(1), [add_model(number) for number in range(6)]
@@ -87,6 +96,7 @@ def run(benches):
     tickets = call("tickets/open")
     assert wins == len(tickets) == len(offers) == 20
     check_tickets(tickets)
+    check_shortages()
 
 
 settings = {"ADMIN_EMAIL": ADMIN["email"], "ADMIN_PASSWORD": ADMIN["password"]}

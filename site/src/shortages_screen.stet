@@ -31,6 +31,9 @@ view ShortageCard(shortage: Shortage) {
       <h2>"{shortage.part.label}, {shortage.part_type}"</h2>
       <span class="badge danger end">"{shortage.short} short"</span>
     </div>
+    if shortage.spare > 0 {
+      <p class="spare">"{shortage.waiting.size} needed, {shortage.spare} spare"</p>
+    }
     <div class="waiting"><p>"Needed by"</p><Serials laptops={shortage.waiting}/></div>
     if not shortage.to_wipe.is_empty() {
       <div class="to-wipe">
