@@ -1,11 +1,12 @@
 import tasks
 import test_tabs { css }
 import server/scenarios
-import ../share/parts { Part }
+import ../share/parts { Part, PerPart }
 import ./depot { open_depot, with_faults }
 import ./main { play }
 import ./models
 import ./inventory
+import ./state { Model, PartType }
 
 with scenarios
 
@@ -96,4 +97,68 @@ test "each choice at check-in is drawn and saved for the right part" with test_t
     expect depot.ana.send(Server.inventory.sheet(1)).record.details.condition
       == with_faults([part], is_wiped: false, is_beyond_repair: true)
   })
+}
+
+test "a crate has one name, in capitals with its accents" with test_tabs {
+  play(() => {
+    depot = open_depot()
+    id = depot.add("A1", with_faults([]), crate: "Paysandú-03")
+    _ = depot.add("A2", with_faults([]), crate: "PAYSANDÚ-03")
+    _ = depot.add("A3", with_faults([]), crate: "Paysandu\u{301}-03\u{a0}")
+    tab = depot.ana.open_tab("/laptops")
+    expect tab.count(css("td", text: "PAYSANDÚ-03")) == 3
+
+    tab.visit("/laptops/{id}/edit")
+    tab.type("Crate", "Cañada Nieto")
+    tab.click("Save")
+    expect depot.ana.send(Server.inventory.sheet(id)).record.details.crate == "CAÑADA NIETO"
+  })
+}
+
+test "an accented serial number is saved in capitals, and only checked in once" with test_tabs {
+  play(() => {
+    depot = open_depot()
+    tab = depot.ana.open_tab("/check-in")
+    tab.type("Crate", "Río Negro")
+    tab.type("Model", "XO")
+    for serial in ["ñ1", "Ñ1"] {
+      tab.type("Serial number", serial)
+      tab.click("Save and check in the next")
+    }
+
+    expect tab.is_visible("Ñ1 is already checked in, in crate RÍO NEGRO.")
+    tab.type("Serial number", "N1")
+    tab.click("Save and check in the next")
+    expect tab.texts(css(".recent a")) == ["N1", "Ñ1"]
+    expect depot.ana.send(Server.inventory.sheet(1)).record.details.serial == "Ñ1"
+
+    tab.visit("/laptops/2/edit")
+    tab.type("Serial number", "ñ1")
+    tab.click("Save")
+    expect tab.is_visible("Ñ1 is already checked in, in crate RÍO NEGRO.")
+  })
+}
+
+fn details_of(serial: Serial, crate: Crate = "C1") -> LaptopDetails {
+  LaptopDetails { serial, model_id: "xo", crate, condition: with_faults([]) }
+}
+
+// Records that have kept the spelling that they were saved with. Their ids count from 1.
+fn saved_with(serials: [Serial]) -> State {
+  var db = State {}
+  db.models.insert("xo", Model { name: "XO", types: PerPart<PartType>.by(_ => "Small") })
+  for index, serial in serials {
+    laptop = Laptop { serial, model_id: "xo", crate: "RíO", condition: with_faults([]), note: "" }
+    db.laptops.insert(index + 1, laptop)
+  }
+
+  db
+}
+
+test "a record that isn't in capitals keeps its serial number to itself, until it's corrected" {
+  db = saved_with(["ñ1"])
+  expect checked(db, 2, details_of(each("ñ1", "Ñ1"))) fails e
+    and e.message == "Ñ1 is already checked in, in crate RíO."
+  corrected = checked(db, 1, details_of("ñ1", crate: "RíO"))
+  expect corrected.serial == "Ñ1" and corrected.crate == "RÍO"
 }
