@@ -1,4 +1,5 @@
-// The tests behind the rules about repairs, which state.stet applies to every change.
+// The tests behind the rules that state.stet applies to every change.
+import unicode
 import ../share/parts { Part }
 import ./state { Laptop, Repair, State, part_key }
 import ./state_spec { works_and_is_wiped }
@@ -79,3 +80,5 @@ pub fn is_fit_for_school(db: State, id: Int, laptop: Laptop) -> Bool {
         and repair.sources.get(part) is not none)
   })
 }
+
+pub fn is_in_capitals(text: Str) -> Bool { unicode.upper(text) == text }

@@ -1,5 +1,6 @@
 // What the server saves, and the rules that it follows. Rows are held in memory, and each change is
 // synced to a log on disk before the reply is sent.
+import unicode
 import server/members
 import server/saved_state
 import server/store
@@ -10,7 +11,7 @@ import ./journal
 import ./roles { Role }
 import ./rules {
   all_affected, fixes_every_fault, has_parts_to_itself, is_apart_from_donors, is_fit_for_school,
-  keeps_only_wiped_storage, takes_only_wiped_storage,
+  is_in_capitals, keeps_only_wiped_storage, takes_only_wiped_storage,
 }
 import ./state_spec { is_valid, takes }
 
@@ -45,12 +46,21 @@ pub data Laptop {
   has_left: Bool = false,
 }
 
-pub data LaptopIndexes { serial: store.Index<Text>, model: store.Index<Text> }
+// Serial numbers that differ only in capitals have the same key.
+pub fn serial_key(serial: Str) -> Text { unicode.name_key(unicode.upper(serial)) }
+
+// `serial_key` isn't unique, since older records may share one. `State.rules` lets no more do so.
+pub data LaptopIndexes {
+  serial: store.Index<Text>,
+  serial_key: store.Index<Text>,
+  model: store.Index<Text>,
+}
 
 pub LaptopIndexes is store.Indexes<Int, Laptop> {
   fn add_keys(edit self, _id: Int, laptop: Laptop) {
     // One that has gone back to school may break again, and be checked in afresh.
     if not laptop.has_left { @serial.add_unique(laptop.serial) }
+    if not laptop.has_left { @serial_key.add(serial_key(laptop.serial)) }
     @model.add(laptop.model_id)
   }
 }
@@ -197,6 +207,18 @@ pub State is saved_state.Stored {
     only_present = laptops.all_old_rows(before.laptops, laptop => not laptop.has_left)
     kept_only_present = tx.keeps_rule("a laptop that has left is never changed", only_present)
     proved require kept_only_present
+
+    // These two only look at what a change spells anew, since older records may break them.
+    in_capitals = laptops.all_new_values(before.laptops, it => it.serial, is_in_capitals)
+      and laptops.all_new_values(before.laptops, it => it.crate, is_in_capitals)
+    tx.guard_rule("serial numbers and crates are saved in capitals", in_capitals)
+
+    only_once = laptops.all_new_values(
+      before.laptops,
+      laptop => laptop.serial,
+      serial => laptops.count_by(it => it.serial_key, serial_key(serial)) <= 1,
+    )
+    tx.guard_rule("a serial number isn't checked in twice", only_once)
 
     only_grows = history.all_old_rows(before.history, _ => false)
     kept_only_grows = tx.keeps_rule("the history is never changed", only_grows)

@@ -17,6 +17,10 @@ fn put_laptop(
   db.laptops.put(id, Laptop { serial: "S{id}", model_id, crate: "C1", condition: found, note: "" })
 }
 
+fn put_spelled(edit db: State, id: Int, serial: Serial, crate: Crate = "C1") {
+  db.laptops.put(id, Laptop { serial, model_id: "xo", crate, condition: with_faults([]), note: "" })
+}
+
 fn repair_with(part: Part, donor_id: Int, technician_id: Str = "ana") -> Repair {
   sources = Sources.by(it => if it == part { donor_id } else { none })
   Repair { technician_id, sources, claimed_at: Moment.epoch() }
@@ -27,7 +31,8 @@ fn finish(edit db: State, id: Int) {
 }
 
 // Ana has claimed the repair of 1, with the screen of 2. She has finished that of 7, with the
-// storage of 2. Neither 1 nor 4 has been wiped, and 8 has left.
+// storage of 2. Neither 1 nor 4 has been wiped, and 8 has left. 9 and 10 are older records, whose
+// serial numbers differ only in capitals.
 fn sample_state() -> State {
   var db = State {}
   db.models.insert("xo", model_with("small"))
@@ -44,6 +49,8 @@ fn sample_state() -> State {
   finish(edit db, 7)
   put_laptop(edit db, 8, [])
   send_back(edit db, 8)
+  put_spelled(edit db, 9, "ñú9", crate: "RíO")
+  put_spelled(edit db, 10, "Ñú9")
   db.history.put((8, "a"), Entry { event: :wiped, user_id: "ana", at: Moment.epoch() })
   db
 }
@@ -146,4 +153,25 @@ test "a laptop that has left is never changed, and gives no parts" {
 
 test "the history is never changed" {
   expect broken_by("elena", db => db.history.remove((8, "a"))) == "the history is never changed"
+}
+
+test "serial numbers and crates are saved in capitals" {
+  rule = "serial numbers and crates are saved in capitals"
+  expect broken_by("ana", db => put_spelled(edit db, each(3, 20), "Ñ1", crate: "RÍO")) == ""
+  expect broken_by("ana", db => put_spelled(edit db, each(3, 20), "ñ1")) == rule
+  expect broken_by("ana", db => put_spelled(edit db, each(3, 20), "Ñ1", crate: "RíO")) == rule
+}
+
+test "a serial number isn't checked in twice, however it's spelled, until its laptop has left" {
+  rule = "a serial number isn't checked in twice"
+  expect broken_by("ana", db => put_spelled(edit db, each(3, 20), each("S1", "ÑÚ9"))) == rule
+  expect broken_by("ana", db => put_spelled(edit db, 20, each("S8", "NU9"))) == ""
+}
+
+test "older records that share a serial number can still be worked on" {
+  expect broken_by("ana", db => send_back(edit db, each(9, 10))) == ""
+  expect broken_by("elena", db => {
+    db.laptops.remove(10)
+    put_spelled(edit db, 9, "ÑÚ9")
+  }) == ""
 }
