@@ -40,6 +40,7 @@ The proofs trust Stet's store, including that it makes changes one at a time. Th
 - That the planner leaves out no repair that its order allows, and picks the most broken donor. It's compared with a slow model.
 - That the shortages agree with the laptops' statuses, that no part has two cards, and how ties are ordered. They're compared with a slow model. Which storage to wipe is tested by examples.
 - That a rightful claim succeeds, with the parts that were proposed, and that each refusal is explained.
+- That serial numbers and crates are saved in capitals, and that no serial number is checked in twice, whatever its capitals. Both are also checked on every change.
 - Every screen, with its totals, statuses, cards and history.
 - Claims that race, screens that are out of date, lost replies, crashes and restarts.
 - That visitors and people who have left are refused, and that only engineers see email addresses or remove laptops. No table is private, since everyone at the depot may see all of the stock.

@@ -1,10 +1,11 @@
 // Checking laptops in, and keeping their records right.
 import calls { Edit, Seen }
 import server/backend { Staff, User }
+import ../share/capitals { in_capitals }
 import ../share/condition { Condition }
 import ./access
 import ./corrections
-import ./state { Crate, Laptop, Note, Serial, State }
+import ./state { Crate, Laptop, Note, Serial, State, serial_key }
 
 pub data LaptopDetails {
   serial: Serial,
@@ -69,15 +70,28 @@ export mutation remove(_: Staff, edit db: State, seen: Seen<LaptopRecord>) {
 // Makes a laptop from what was typed. One that was listed twice could give each part twice, so its
 // serial number has to be new to the depot.
 fn checked(db: State, id: Int, details: LaptopDetails) -> Laptop {
-  LaptopDetails { model_id, crate, condition, note, .. } = details
+  LaptopDetails { model_id, condition, note, .. } = details
   if not db.models.has(model_id) {
     fail calls.invalid("Choose one of the listed models.", field: "model_id")
   }
 
-  serial = details.serial.trim().upper_ascii()
-  if db.laptops.find(it => it.serial, serial) is some((other_id, other)) and other_id != id {
-    fail calls.invalid("{serial} is already checked in, in crate {other.crate}.", field: "serial")
-  }
+  // What was typed may no longer fit once it's in capitals, where ß becomes SS.
+  serial = Serial.of(in_capitals(details.serial))
+    else fail calls.invalid("Enter a serial number of up to 40 characters.", field: "serial")
+  crate = Crate.of(in_capitals(details.crate))
+    else fail calls.invalid("Name the crate, in up to 40 characters.", field: "crate")
 
-  Laptop { serial, model_id, crate: crate.trim().upper_ascii(), condition, note }
+  // A record that keeps its serial number can be corrected even if an older one shares it.
+  if db.laptops.get(id)?.serial != serial { check_serial_is_free(db, id, serial) }
+  Laptop { serial, model_id, crate, condition, note }
+}
+
+fn check_serial_is_free(db: State, id: Int, serial: Str) {
+  for row in db.laptops.all_with_key(it => it.serial_key, serial_key(serial)) {
+    if row.key() == id { continue }
+    fail calls.invalid(
+      "{serial} is already checked in, in crate {row.value().crate}.",
+      field: "serial",
+    )
+  }
 }

@@ -1,11 +1,13 @@
 import tasks
 import test_tabs { css }
+import unicode
 import server/scenarios
 import ../share/parts { Part, PerPart }
 import ./depot { open_depot, with_faults }
 import ./main { play }
 import ./models
 import ./inventory
+import ./rules { is_in_capitals }
 import ./state { Model, PartType }
 
 with scenarios
@@ -54,15 +56,11 @@ test "a mistake at check-in is explained, and what was typed stays" with test_ta
 test "of two people who check in the same laptop at once, only one succeeds" {
   play(() => {
     depot = open_depot()
-    details = LaptopDetails {
-      serial: "A1",
-      model_id: depot.xo,
-      crate: "C1",
-      condition: with_faults([]),
-    }
+    serials: [Serial] = ["Ñ1", each("Ñ1", "ñ1")]
+    details = serials.map(serial => LaptopDetails { ..details_of(serial), model_id: depot.xo })
 
     people = [depot.ana, depot.bruno]
-    replies = tasks.map_index(2, i => people[i].post_call(Server.laptops.check_in(details)))
+    replies = tasks.map_index(2, i => people[i].post_call(Server.laptops.check_in(details[i])))
     expect replies.count(reply => reply.status() == 200) == 1
   })
 }
@@ -161,4 +159,33 @@ test "a record that isn't in capitals keeps its serial number to itself, until i
     and e.message == "Ñ1 is already checked in, in crate RíO."
   corrected = checked(db, 1, details_of("ñ1", crate: "RíO"))
   expect corrected.serial == "Ñ1" and corrected.crate == "RÍO"
+}
+
+test "of two older records with one serial number, the misspelled one has to be given another" {
+  db = saved_with(["ñ1", "Ñ1"])
+  expect checked(db, 2, details_of("Ñ1", crate: "C2")).crate == "C2"
+  expect checked(db, 1, details_of("ñ1")) fails e and e.field == "serial"
+  expect checked(db, 1, details_of("ñ2")).serial == "Ñ2"
+}
+
+test "text that no longer fits once it's in capitals is refused at its field" {
+  db = saved_with([])
+  expect checked(db, 1, details_of("ß".repeat(20))).serial == "S".repeat(40)
+  unfit = "ß".repeat(21)
+  expect checked(db, 1, details_of(unfit)) fails e and e.field == "serial"
+  expect checked(db, 1, details_of("A1", crate: unfit)) fails e and e.field == "crate"
+}
+
+test "any text is saved in capitals, and keeps its key and its spelling after that" (typed: Text) {
+  saved = in_capitals(typed)
+  expect is_in_capitals(saved) and in_capitals(saved) == saved
+  expect serial_key(saved) == serial_key(typed)
+}
+
+test "every letter is saved as a capital, and has the same key in either case" {
+  for pair in unicode.case_pairs().chunks(2) {
+    (one, other) = ("{Char(pair[0])}", "{Char(pair[1])}")
+    expect is_in_capitals(in_capitals(one)) and is_in_capitals(in_capitals(other))
+    expect serial_key(in_capitals(one)) == serial_key(other)
+  }
 }

@@ -50,16 +50,11 @@ pub data Laptop {
 pub fn serial_key(serial: Str) -> Text { unicode.name_key(unicode.upper(serial)) }
 
 // `serial_key` isn't unique, since older records may share one. `State.rules` lets no more do so.
-pub data LaptopIndexes {
-  serial: store.Index<Text>,
-  serial_key: store.Index<Text>,
-  model: store.Index<Text>,
-}
+pub data LaptopIndexes { serial_key: store.Index<Text>, model: store.Index<Text> }
 
 pub LaptopIndexes is store.Indexes<Int, Laptop> {
   fn add_keys(edit self, _id: Int, laptop: Laptop) {
     // One that has gone back to school may break again, and be checked in afresh.
-    if not laptop.has_left { @serial.add_unique(laptop.serial) }
     if not laptop.has_left { @serial_key.add(serial_key(laptop.serial)) }
     @model.add(laptop.model_id)
   }

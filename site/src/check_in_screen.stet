@@ -1,5 +1,6 @@
 // Where a technician works through a crate, one laptop after another.
 import editing { Draft }
+import ../../share/capitals { in_capitals }
 import ../../share/condition { Condition, Health }
 import ../../share/parts { PerPart }
 import ../../src/laptops { LaptopDetails }
@@ -89,7 +90,7 @@ view RecentList() {
       <li>
         <Drawing states={found.states()} is_beyond_repair={found.is_beyond_repair} width={40}/>
         <div>
-          <LaptopLink id={laptop.id} serial={laptop.details.serial.trim().upper_ascii()}/>
+          <LaptopLink id={laptop.id} serial={in_capitals(laptop.details.serial)}/>
           <small>{found.summary()}</small>
         </div>
       </li>
