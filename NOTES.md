@@ -1,16 +1,13 @@
 # Notes
 
 ## Open questions
-- **Is a laptop's own storage "reused" when that laptop is repaired?** We take it that it is, since the laptop may go to another child. Its repair is proposed and can be claimed, but it can't be finished, and the laptop can't be sent back, until the storage has been wiped.
-- **What does "most broken" mean?** A laptop that's beyond repair comes first. Then comes the one with the most parts that are faulty, missing or already promised. In a tie, one that already gives parts comes before one that could still be saved, and then the latest to arrive.
-- **May a laptop give parts to one that has more faults than it does?** It may, if it can't be repaired from today's stock and nothing more broken has the part. A depot that expects more crates might rather have it wait.
-- **Should the app be in Spanish?** The depot is in Uruguay, but the brief is in English, and so is the app.
+- **Should a storage card ask for a waiting laptop's storage to be wiped?** It does, if too few laptops that are "For parts" come before it in the order of most broken. But storage in a waiting laptop isn't counted as spare, so wiping it only lowers the number short if a repair then takes it.
 
 ## Rules that must always hold
 1. No part is promised twice, even when two technicians claim repairs at once.
 2. A laptop that gives parts is never itself repaired, and one that's repaired gives no parts.
 3. A repair is proposed, or claimed, only if every fault can be fixed, each with a working part that fits.
-4. Storage that hasn't been wiped is never reused. It isn't promised to another laptop, and no laptop is finished or sent back with it inside.
+4. Storage that hasn't been wiped is never reused. It isn't promised to another laptop, and no laptop is finished or sent back with it inside. A laptop's own storage counts as reused, so its repair can be proposed and claimed, but not finished, before the wipe.
 5. The laptops with the fewest faults are proposed first, and each part comes from the most broken laptop that has one to give.
 6. A repair has one technician. Only they, or an engineer, can change it, and nobody can once it's finished.
 7. Shortages lists exactly the parts that we'd have to get in order to fix every waiting laptop, and every waiting laptop is named on at least one card.
@@ -27,6 +24,8 @@
 - A proposal promises nothing. Parts are set aside when a repair is claimed, and any proposal can be claimed, not just the first.
 - A claim gets the donors that the plan has at that moment. If those aren't the ones that the list showed, the technician is told.
 - Among laptops with as many faults, the one that was checked in first is proposed first. The plan follows this order even where another might fix more laptops.
+- The most broken laptop is one that's beyond repair, and then the one with the most parts that are faulty, missing or already promised. In a tie, one that already gives parts comes before one that could still be saved, and then the latest to arrive.
+- A laptop that can't be fixed today may give parts to one with more faults, if nothing more broken has the part.
 - A laptop with no faults never gives parts. A missing part counts as a fault. One that's beyond repair is never proposed, but gives parts.
 - Shortages counts each part and type once every proposed repair has its parts. The number short is how many waiting laptops have it faulty or missing, less the number spare, and there's a card only if that's above zero.
 - A part is spare if it's in a laptop that's "For parts", works, is wiped if it's storage, and isn't promised, given or used by a proposal. One inside a waiting laptop isn't.
@@ -42,3 +41,4 @@
 - At check-in, storage counts as not wiped until its box is ticked. Missing storage can't be marked as wiped. Enter in the serial number moves on and doesn't save, for the sake of scanners.
 - If any of the laptops that are sent back together isn't ready, none is sent. The record of one that has left can't be changed.
 - A laptop that's part of a repair can't be removed, and nor can a model that any laptop has.
+- The app is in English.

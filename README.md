@@ -2,7 +2,7 @@
 
 A repair depot's bench list. It works out which broken school laptops can be fixed with parts from the others.
 
-An engineer lists the models, and the screens, keyboards, batteries and storage that they share. Technicians check laptops in, claim a proposed repair, and get a ticket that names the laptop and crate that each part comes from. They can report a bad part and get another, finish the repair, and send the laptop back to school. The app also shows which parts are short, which storage is worth wiping, and who did what to each laptop. NOTES.md has the rules, and the open questions.
+An engineer lists the models, and the screens, keyboards, batteries and storage that they share. Technicians check laptops in, claim a proposed repair, and get a ticket that names the laptop and crate that each part comes from. They can report a bad part and get another, finish the repair, and send the laptop back to school. The app also shows which parts are short, which storage is worth wiping, and who did what to each laptop. NOTES.md has the rules, and an open question.
 
 ## Starting it
 
