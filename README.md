@@ -21,6 +21,7 @@ Of the repairs that are saved, whichever mutations are made (src/state_spec.stet
 - Storage is only promised if it's recorded as wiped. No repair is finished, and no laptop is sent back, with storage that isn't.
 - A laptop is only sent back if it works or has been repaired.
 - Nobody claims a repair in another's name, and only its technician or an engineer changes it. Only an engineer changes the models. An admin counts as an engineer.
+- No check-in or correction gives a laptop a serial number that matches another's at the depot. Which spellings match is only tested, and older records may already share one.
 - Nothing in a laptop's history is changed or removed.
 
 Of the planner, for any stock (src/planner_spec.stet):
@@ -40,7 +41,7 @@ The proofs trust Stet's store, including that it makes changes one at a time. Th
 - That the planner leaves out no repair that its order allows, and picks the most broken donor. It's compared with a slow model.
 - That the shortages agree with the laptops' statuses, that no part has two cards, and how ties are ordered. They're compared with a slow model. Which storage to wipe is tested by examples.
 - That a rightful claim succeeds, with the parts that were proposed, and that each refusal is explained.
-- That serial numbers and crates are saved in capitals, and that no serial number is checked in twice, whatever its capitals. Both are also checked on every change.
+- That serial numbers and crates are saved in capitals, which is also checked on every change, and that two serial numbers match if they differ only in capitals.
 - Every screen, with its totals, statuses, cards and history.
 - Claims that race, screens that are out of date, lost replies, crashes and restarts.
 - That visitors and people who have left are refused, and that only engineers see email addresses or remove laptops. No table is private, since everyone at the depot may see all of the stock.

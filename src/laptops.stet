@@ -5,7 +5,7 @@ import ../share/capitals { in_capitals }
 import ../share/condition { Condition }
 import ./access
 import ./corrections
-import ./state { Crate, Laptop, Note, Serial, State, serial_key }
+import ./state { Crate, Laptop, Note, Serial, State }
 
 pub data LaptopDetails {
   serial: Serial,
@@ -87,11 +87,7 @@ fn checked(db: State, id: Int, details: LaptopDetails) -> Laptop {
 }
 
 fn check_serial_is_free(db: State, id: Int, serial: Str) {
-  for row in db.laptops.all_with_key(it => it.serial_key, serial_key(serial)) {
-    if row.key() == id { continue }
-    fail calls.invalid(
-      "{serial} is already checked in, in crate {row.value().crate}.",
-      field: "serial",
-    )
-  }
+  other_id = db.holders_of(serial).first_where(it => it != id) else return
+  crate = access.laptop(db, other_id).crate
+  fail calls.invalid("{serial} is already checked in, in crate {crate}.", field: "serial")
 }

@@ -8,7 +8,7 @@ import ./main { play }
 import ./models
 import ./inventory
 import ./rules { is_in_capitals }
-import ./state { Model, PartType }
+import ./state { Model, PartType, serial_key }
 
 with scenarios
 

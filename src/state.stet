@@ -127,6 +127,18 @@ pub fn State.gives_parts(self, id: Int) -> Bool {
 
 pub fn State.is_in_a_repair(self, id: Int) -> Bool { @repairs.has(id) or @gives_parts(id) }
 
+// The ids of the laptops at the depot that have this serial number, in any capitals.
+pub fn State.holders_of(self, serial: Str) -> List<Int> {
+  claim every id: Int {
+    result.has(id)
+      == (@laptops.row(id) is some(it)
+        and not it.has_left
+        and serial_key(it.serial) == serial_key(serial))
+  }
+
+  @laptops.all_with_key(it => it.serial_key, serial_key(serial)).keys()
+}
+
 pub fn State.model_of(self, laptop: Laptop) -> Model {
   @models.get(laptop.model_id) else panic("every laptop's model is listed")
 }
@@ -208,12 +220,13 @@ pub State is saved_state.Stored {
       and laptops.all_new_values(before.laptops, it => it.crate, is_in_capitals)
     tx.guard_rule("serial numbers and crates are saved in capitals", in_capitals)
 
-    only_once = laptops.all_new_values(
-      before.laptops,
-      laptop => laptop.serial,
-      serial => laptops.count_by(it => it.serial_key, serial_key(serial)) <= 1,
-    )
-    tx.guard_rule("a serial number isn't checked in twice", only_once)
+    only_once = laptops.all_changes(before.laptops, (id, was, saved) => {
+      laptop = saved else return true
+      was?.serial == laptop.serial or after.holders_of(laptop.serial).all(it => it == id)
+    })
+
+    kept_only_once = tx.keeps_rule("a serial number isn't checked in twice", only_once)
+    proved require kept_only_once
 
     only_grows = history.all_old_rows(before.history, _ => false)
     kept_only_grows = tx.keeps_rule("the history is never changed", only_grows)
