@@ -38,7 +38,7 @@ Of the shortages, for any stock that the planner leaves (src/shortages_spec.stet
 The proofs trust Stet's store, including that it makes changes one at a time. The rules about saved data are also checked on every change.
 
 ## What's only tested
-- That the planner leaves out no repair that its order allows, and picks the most broken donor. It's compared with a slow model.
+- That the planner leaves out no repair that its order allows, and picks the most broken donor. It's compared with a slow model. That the stock it leaves is all that the proposals don't use is tested by the shortages' examples.
 - That the shortages agree with the laptops' statuses, that no part has two cards, and how ties are ordered. They're compared with a slow model. Which storage to wipe is tested by examples.
 - That a rightful claim succeeds, with the parts that were proposed, and that each refusal is explained.
 - That serial numbers and crates are saved in capitals, which is also checked on every change, and that two serial numbers match if they differ only in capitals.
