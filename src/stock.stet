@@ -7,10 +7,14 @@ import ./state_spec { is_complete, takes }
 
 pub fn on_shelves(db: State) -> Stock {
   claim every id, machine in result { is_as_saved(db, id, machine) }
+  claim every id: Int { result.has(id) == is_on_shelves(db, id) }
 
   var stock = Stock()
   for row in db.laptops.all() {
     invariant every id, machine in stock { is_as_saved(db, id, machine) }
+    invariant every id: Int {
+      if is_on_shelves(db, id) { stock.has(id) or _rest.rows_left().has(id) }
+    }
 
     (id, laptop) = (row.key(), row.value())
     if not laptop.has_left and not db.repairs.has(id) { stock[id] = as_machine(db, id, laptop) }
@@ -28,16 +32,19 @@ fn as_machine(db: State, id: Int, laptop: Laptop) -> Machine {
   }
 }
 
+spec fn is_on_shelves(db: State, id: Int) -> Bool {
+  db.laptops.row(id) is some(laptop) and not laptop.has_left and db.repairs.row(id) is none
+}
+
 // The planner is told the truth about this laptop.
 spec fn is_as_saved(db: State, id: Int, machine: Machine) -> Bool {
   db.laptops.row(id) is some(laptop)
     and db.models.row(laptop.model_id) is some(model)
-    and db.repairs.row(id) is none
-    and not laptop.has_left
+    and is_on_shelves(db, id)
     and machine.condition == laptop.condition
     and every part: Part {
       machine.types.get(part) == model.types.get(part)
-        and (machine.promised.get(part) or every other: Int { not takes(db, other, part, id) })
+        and machine.promised.get(part) == any other: Int { takes(db, other, part, id) }
     }
 }
 
