@@ -5,7 +5,7 @@ import ../share/parts { Part, PerPart, Sources }
 import ./planner_spec {
   could_be_saved, each_lacks_a_part, faults_at, fewest_faults_first, fixes, is_set_aside, is_sound,
   is_spare, lacks_a_part, no_donor_is_repaired, no_part_twice, remains_of, sound_in_whole_stock,
-  still_lacks,
+  still_lacks, is_left_by,
 }
 
 // A laptop that's on the shelves. `promised` marks the parts that repairs have, or have taken.
@@ -144,12 +144,14 @@ pub fn plan(stock: Stock) -> Plan {
   claim no_part_twice(result.proposals)
   claim no_donor_is_repaired(result.proposals)
   claim fewest_faults_first(stock, result.proposals)
+  claim is_left_by(result.left, stock, result.proposals)
   claim each_lacks_a_part(result.left)
 
   order = queue(stock)
   var proposals = List<Proposal>(), left = copy stock
   for at, (_, laptop_id) in order {
     invariant remains_of(left, stock)
+    invariant is_left_by(left, stock, proposals)
     invariant every proposal in proposals { is_sound(stock, proposal) }
     invariant every proposal in proposals { is_set_aside(left, proposal) }
     invariant no_part_twice(proposals) and fewest_faults_first(stock, proposals)

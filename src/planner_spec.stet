@@ -95,6 +95,31 @@ pub spec fn each_lacks_a_part(left: Stock) -> Bool {
   }
 }
 
+pub spec fn is_proposed(proposals: [Proposal], id: Int) -> Bool {
+  any proposal in proposals { proposal.laptop_id == id }
+}
+
+pub spec fn takes_from(proposals: [Proposal], id: Int, part: Part) -> Bool {
+  any proposal in proposals { proposal.sources.get(part) == id }
+}
+
+// `left` is `stock` with the proposals' laptops taken out and their parts promised. Nothing else
+// has changed.
+pub spec fn is_left_by(left: Stock, stock: Stock, proposals: [Proposal]) -> Bool {
+  every id: Int {
+    if stock.get(id) is some(was) and not is_proposed(proposals, id) {
+      left.get(id) is some(now)
+        and now.condition == was.condition
+        and now.types == was.types
+        and every part: Part {
+          now.promised.get(part) == (was.promised.get(part) or takes_from(proposals, id, part))
+        }
+    } else {
+      not left.has(id)
+    }
+  }
+}
+
 // ## What the proof of the planner's loop needs
 
 // `left` is `stock` with some laptops taken out, and perhaps more parts promised.
