@@ -3,9 +3,9 @@
 import ../share/condition { Condition }
 import ../share/parts { Part, PerPart, Sources }
 import ./planner_spec {
-  could_be_saved, each_lacks_a_part, faults_at, fewest_faults_first, fixes, is_set_aside, is_sound,
-  is_spare, lacks_a_part, no_donor_is_repaired, no_part_twice, remains_of, sound_in_whole_stock,
-  still_lacks, is_left_by,
+  each_is_next, is_best_donor, has_best_donors, is_next, could_be_saved, each_lacks_a_part,
+  faults_at, fewest_faults_first, fixes, is_set_aside, is_sound, is_spare, lacks_a_part,
+  no_donor_is_repaired, no_part_twice, remains_of, sound_in_whole_stock, still_lacks, is_left_by,
 }
 
 // A laptop that's on the shelves. `promised` marks the parts that repairs have, or have taken.
@@ -54,17 +54,8 @@ pub fn brokenness(id: Int, machine: Machine) -> Rank {
 
 // Returns the most broken laptop that can give this part, if any can.
 pub fn best_donor(stock: Stock, part: Part, part_type: Str) -> Int? {
-  claim if result is some(id) {
-    stock.get(id) is some(donor) and is_spare(donor, part, part_type)
-  }
-
-  claim every other_id, other in stock {
-    if is_spare(other, part, part_type) {
-      result is some(id)
-        and stock.get(id) is some(donor)
-        and brokenness(other_id, other) <= brokenness(id, donor)
-    }
-  }
+  claim if result is some(id) { is_best_donor(stock, id, part, part_type) }
+  claim (result is none) == every _, other in stock { not is_spare(other, part, part_type) }
 
   var best: Rank? = none
   for id, machine in stock {
@@ -92,6 +83,7 @@ pub fn best_donor(stock: Stock, part: Part, part_type: Str) -> Int? {
 // Returns a donor for each of the laptop's faults, or none unless all of them have one.
 fn find_sources(stock: Stock, patient: Machine) -> Sources? {
   claim if result is some(found) { fixes(stock, patient, found) }
+  claim if result is some(found) { has_best_donors(stock, patient, found) }
   claim if result is none { lacks_a_part(stock, patient) }
 
   sources = Sources.by(part => {
@@ -144,6 +136,7 @@ pub fn plan(stock: Stock) -> Plan {
   claim no_part_twice(result.proposals)
   claim no_donor_is_repaired(result.proposals)
   claim fewest_faults_first(stock, result.proposals)
+  claim each_is_next(stock, result.proposals)
   claim is_left_by(result.left, stock, result.proposals)
   claim each_lacks_a_part(result.left)
 
@@ -151,6 +144,7 @@ pub fn plan(stock: Stock) -> Plan {
   var proposals = List<Proposal>(), left = copy stock
   for at, (_, laptop_id) in order {
     invariant remains_of(left, stock)
+    invariant each_is_next(stock, proposals)
     invariant is_left_by(left, stock, proposals)
     invariant every proposal in proposals { is_sound(stock, proposal) }
     invariant every proposal in proposals { is_set_aside(left, proposal) }
@@ -168,6 +162,7 @@ pub fn plan(stock: Stock) -> Plan {
     sources = find_sources(left, patient) else continue
     proposal = Proposal { laptop_id, sources }
     proof sound_in_whole_stock(left, stock, proposal)
+    prove is_next(left, proposal)
     spec earlier = left
     set_aside(edit left, laptop_id, sources)
     prove every id, now in left {

@@ -120,6 +120,58 @@ pub spec fn is_left_by(left: Stock, stock: Stock, proposals: [Proposal]) -> Bool
   }
 }
 
+spec fn parts_lost(machine: Machine) -> Int {
+  [Part.screen, :keyboard, :battery, :storage].count(part => {
+    machine.condition.parts.get(part) != :working or machine.promised.get(part)
+  })
+}
+
+// The order in NOTES.md, without the planner's `Rank`. The first test that tells them apart
+// decides.
+pub spec fn is_more_broken(a_id: Int, a: Machine, b_id: Int, b: Machine) -> Bool {
+  if a.condition.is_beyond_repair != b.condition.is_beyond_repair {
+    a.condition.is_beyond_repair
+  } else if parts_lost(a) != parts_lost(b) {
+    parts_lost(a) > parts_lost(b)
+  } else if gives_parts(a) != gives_parts(b) {
+    gives_parts(a)
+  } else {
+    a_id > b_id
+  }
+}
+
+// This laptop has the part to spare, and is more broken than any other that has.
+pub spec fn is_best_donor(stock: Stock, id: Int, part: Part, part_type: Str) -> Bool {
+  stock.get(id) is some(donor)
+    and is_spare(donor, part, part_type)
+    and every other_id, other in stock {
+      if other_id != id and is_spare(other, part, part_type) {
+        is_more_broken(id, donor, other_id, other)
+      }
+    }
+}
+
+pub spec fn has_best_donors(stock: Stock, patient: Machine, sources: Sources) -> Bool {
+  every part: Part {
+    if sources.get(part) is some(id) { is_best_donor(stock, id, part, patient.types.get(part)) }
+  }
+}
+
+// The repair that the rules choose next from this stock.
+pub spec fn is_next(stock: Stock, proposal: Proposal) -> Bool {
+  stock.get(proposal.laptop_id) is some(patient)
+    and has_best_donors(stock, patient, proposal.sources)
+}
+
+// Each proposal is judged by what the ones before it leave.
+pub spec fn each_is_next(stock: Stock, proposals: [Proposal]) -> Bool {
+  every i in 0..proposals.size {
+    any then: Stock {
+      is_left_by(then, stock, proposals[..i]) and is_next(then, proposals[i])
+    }
+  }
+}
+
 // ## What the proof of the planner's loop needs
 
 // `left` is `stock` with some laptops taken out, and perhaps more parts promised.
