@@ -112,7 +112,7 @@ fn queue(stock: Stock) -> List<(Int, Int)> {
   }
 
   claim every j in 0..result.size {
-    every i in 0..j { result[i].0 <= result[j].0 }
+    every i in 0..j { result[i] <= result[j] }
   }
 
   var waiting = List<(Int, Int)>()

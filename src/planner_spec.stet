@@ -157,10 +157,21 @@ pub spec fn has_best_donors(stock: Stock, patient: Machine, sources: Sources) ->
   }
 }
 
-// The repair that the rules choose next from this stock.
+// The fewest faults come first, and then the earliest to arrive.
+pub spec fn goes_before(a_id: Int, a: Machine, b_id: Int, b: Machine) -> Bool {
+  faults_of(a) < faults_of(b) or (faults_of(a) == faults_of(b) and a_id < b_id)
+}
+
+// The repair that the rules choose next from this stock: no laptop that could be fixed is passed
+// over, and each part comes from the most broken.
 pub spec fn is_next(stock: Stock, proposal: Proposal) -> Bool {
   stock.get(proposal.laptop_id) is some(patient)
     and has_best_donors(stock, patient, proposal.sources)
+    and every id, other in stock {
+      if could_be_saved(other) and goes_before(id, other, proposal.laptop_id, patient) {
+        lacks_a_part(stock, other)
+      }
+    }
 }
 
 // Each proposal is judged by what the ones before it leave.
