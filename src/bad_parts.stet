@@ -2,11 +2,13 @@
 import calls { Seen }
 import server/backend { Tx, User }
 import ../share/condition { Condition, Problem }
-import ../share/parts { Part }
+import ../share/parts { Part, Sources }
 import ./access
 import ./planner
+import ./planner_spec { is_best_donor, is_spare }
 import ./repairs
-import ./state { Laptop, State }
+import ./state { Laptop, Repair, State }
+import ./state_spec { every_fault_fixed, is_valid }
 import ./stock
 import ./tags { Tag, tag_of }
 import ./tickets { Claim }
@@ -21,6 +23,44 @@ export mutation report(
   part: Part,
   problem: Problem,
 ) -> Tag? {
+  spec patient_id = seen.value.laptop_id
+  spec shelves = stock.on_shelves(old db)
+  claim if every_fault_fixed(old db) {
+    succeeds
+      == (repairs.is_theirs(old db, old tx, seen.value)
+        and seen.value.sources.get(part) is not none
+        and (problem != :not_wiped or part == :storage))
+  }
+
+  // The most broken laptop that has the part gives it, and the repair is only released if none has.
+  claim if succeeds {
+    (old db).repairs.row(patient_id) is some(was)
+      and (old db).laptops.row(patient_id) is some(patient)
+      and (old db).models.row(patient.model_id) is some(model)
+      and if result is some(tag) {
+        is_best_donor(shelves, tag.id, part, model.types.get(part))
+          and db.repairs.row(patient_id) == with_donor(was, part, tag.id)
+      } else {
+        db.repairs.row(patient_id) is none
+          and every _, other in shelves { not is_spare(other, part, model.types.get(part)) }
+      }
+  }
+
+  // The donor's record is corrected, so that the bad part isn't offered again.
+  claim if succeeds {
+    (old db).repairs.row(patient_id)?.sources.get(part) is some(bad_id)
+      and db.laptops.differs_only_at(old db.laptops, bad_id)
+      and db.laptops.row(bad_id) is some(bad)
+      and if problem == :not_wiped {
+        part == :storage and not bad.condition.is_wiped
+      } else {
+        bad.condition.parts.get(part) != :working
+      }
+  }
+
+  claim db.repairs.differs_only_at(old db.repairs, patient_id)
+  claim if succeeds and is_valid(old db) { every_fault_fixed(db) }
+
   id = seen.value.laptop_id
   var repair = repairs.as_seen(db, tx, seen)
   donor_id = repair.sources.get(part) else fail calls.invalid("This repair doesn't take that part.")
@@ -49,4 +89,11 @@ fn with_problem(take found: Condition, part: Part, problem: Problem) -> Conditio
   }
 
   found
+}
+
+spec fn with_donor(repair: Repair, part: Part, donor_id: Int) -> Repair {
+  Repair {
+    ..repair,
+    sources: Sources.by(it => if it == part { donor_id } else { repair.sources.get(it) }),
+  }
 }

@@ -4,7 +4,9 @@ import server/backend { Tx, User }
 import ../share/parts { Part, Sources }
 import ./access
 import ./account
-import ./planner
+import ./planner { Proposal }
+import ./planner_spec { is_proposed }
+import ./roles { Role }
 import ./rules
 import ./state { Repair, State }
 import ./stock
@@ -17,6 +19,21 @@ pub data Job { laptop_id: Int, faults: List<Part> }
 // Changes happen one at a time, and this plans afresh from what's saved. So of two claims that
 // arrive together, the second only gets parts that the first has left.
 export mutation claim_repair(_: User, edit db: State, edit tx: Tx, seen: Seen<Job>) -> Sources {
+  spec job = seen.value
+  spec proposals = planner.plan(stock.on_shelves(old db)).proposals
+  spec is_current = (old db).laptops.row(job.laptop_id)?.condition.faults() == job.faults
+  claim succeeds
+    == (stock.is_free(old db, job.laptop_id)
+      and is_current
+      and is_proposed(proposals, job.laptop_id))
+  claim if succeeds {
+    proposals.has(Proposal { laptop_id: job.laptop_id, sources: result })
+      and db.repairs.row(job.laptop_id)
+        == Repair { technician_id: tx.user_id, sources: result, claimed_at: tx.now }
+  }
+
+  claim db.repairs.differs_only_at(old db.repairs, job.laptop_id)
+
   id = seen.value.laptop_id
   laptop = access.laptop(db, id)
   if db.repairs.get(id) is some(repair) {
@@ -42,6 +59,17 @@ export mutation claim_repair(_: User, edit db: State, edit tx: Tx, seen: Seen<Jo
 }
 
 export mutation finish(_: User, edit db: State, edit tx: Tx, seen: Seen<Claim>) {
+  spec claimed = seen.value
+  spec is_wiped = (old db).laptops.row(claimed.laptop_id)?.condition.is_wiped == true
+  claim succeeds
+    == (is_theirs(old db, old tx, claimed) and (is_wiped or claimed.sources.storage is not none))
+  claim if succeeds {
+    (old db).repairs.row(claimed.laptop_id) is some(was)
+      and db.repairs.row(claimed.laptop_id) == Repair { ..was, finished_at: tx.now }
+  }
+
+  claim db.repairs.differs_only_at(old db.repairs, claimed.laptop_id)
+
   id = seen.value.laptop_id
   repair = as_seen(db, tx, seen)
   if not rules.keeps_only_wiped_storage(db, id, repair) {
@@ -53,6 +81,10 @@ export mutation finish(_: User, edit db: State, edit tx: Tx, seen: Seen<Claim>) 
 
 // Gives the repair up, which frees its parts.
 export mutation release(_: User, edit db: State, edit tx: Tx, seen: Seen<Claim>) {
+  claim succeeds == is_theirs(old db, old tx, seen.value)
+  claim if succeeds { db.repairs.row(seen.value.laptop_id) is none }
+  claim db.repairs.differs_only_at(old db.repairs, seen.value.laptop_id)
+
   _ = as_seen(db, tx, seen)
   db.repairs.remove(seen.value.laptop_id)
 }
@@ -62,4 +94,13 @@ pub fn as_seen(db: State, tx: Tx, seen: Seen<Claim>) -> Repair {
   repair = access.repair_to_change(db, tx, seen.value.laptop_id)
   seen.check_unchanged(claim_of(seen.value.laptop_id, repair))
   repair
+}
+
+// The repair is open and as they saw it, and the caller is its technician or an engineer.
+pub spec fn is_theirs(db: State, tx: Tx, claimed: Claim) -> Bool {
+  db.repairs.row(claimed.laptop_id) is some(repair)
+    and repair.finished_at is none
+    and repair.claimed_at == claimed.claimed_at
+    and repair.sources == claimed.sources
+    and (repair.technician_id == tx.user_id or tx.role >= Role.engineer.rank())
 }

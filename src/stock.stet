@@ -1,7 +1,7 @@
 // What the planner has to work with: every laptop at the depot that has no repair.
 import ../share/parts { Part, PerPart }
 import ./planner { Machine, Proposal, Stock }
-import ./planner_spec { is_sound }
+import ./planner_spec { is_proposed, is_sound }
 import ./state { Laptop, Repair, State }
 import ./state_spec { is_complete, takes }
 
@@ -53,4 +53,16 @@ pub proof fn sound_is_complete(db: State, stock: Stock, proposal: Proposal, repa
   require every id, machine in stock { is_as_saved(db, id, machine) }
   require is_sound(stock, proposal) and repair.sources == proposal.sources
   claim is_complete(db, proposal.laptop_id, repair)
+}
+
+// It's on the shelves, and gives no parts.
+pub spec fn is_free(db: State, id: Int) -> Bool {
+  is_on_shelves(db, id) and every other: Int, part: Part { not takes(db, other, part, id) }
+}
+
+// So a proposed repair is never refused as already claimed, or as that of a donor.
+pub proof fn proposed_is_free(db: State, stock: Stock, proposals: [Proposal], id: Int) {
+  require every other, machine in stock { is_as_saved(db, other, machine) }
+  require every proposal in proposals { is_sound(stock, proposal) }
+  claim if is_proposed(proposals, id) { is_free(db, id) }
 }
