@@ -4,8 +4,8 @@ import ../share/parts { Part }
 import ./planner { Stock }
 import ./planner_spec { each_lacks_a_part }
 import ./shortages_spec {
-  has_every_shortage, is_for, is_right, names_all_that_wait, needs, none_is_forgotten,
-  number_needed, number_short,
+  are_the_shortages, has_every_shortage, is_for, is_right, needs, none_is_forgotten, number_needed,
+  number_short,
 }
 import ./state { State }
 import ./stock
@@ -23,16 +23,15 @@ pub data Shortage {
 }
 
 export query list(_: User, db: State) -> List<Shortage> {
+  claim succeeds and are_the_shortages(planner.plan(stock.on_shelves(db)).left, result)
+
   shortages_in(db, planner.plan(stock.on_shelves(db)).left)
 }
 
 // The part of which the most are short comes first.
 fn shortages_in(db: State, left: Stock) -> List<Shortage> {
   proved require each_lacks_a_part(left)
-  claim every card in result { is_right(left, card) }
-  claim has_every_shortage(left, result)
-  claim names_all_that_wait(left, result)
-  claim every i in 1..result.size { result[i - 1].short >= result[i].short }
+  claim are_the_shortages(left, result)
 
   found =
     wanted_parts(left).filter_map(((part, part_type)) => shortage_of(db, left, part, part_type))
@@ -46,6 +45,10 @@ fn shortages_in(db: State, left: Stock) -> List<Shortage> {
 fn wanted_parts(left: Stock) -> List<(Part, Text)> {
   claim every id: Int, part: Part, part_type: Text {
     if needs(left, id, part, part_type) { result.has((part, part_type)) }
+  }
+
+  claim every j in 0..result.size {
+    every i in 0..j { result[i] != result[j] }
   }
 
   var wanted = Set<(Part, Text)>()

@@ -59,6 +59,20 @@ pub spec fn names_all_that_wait(left: Stock, cards: [Shortage]) -> Bool {
   }
 }
 
+spec fn no_card_twice(cards: [Shortage]) -> Bool {
+  every j in 0..cards.size {
+    every i in 0..j { not is_for(cards[i], cards[j].part, cards[j].part_type) }
+  }
+}
+
+pub spec fn are_the_shortages(left: Stock, cards: [Shortage]) -> Bool {
+  (every card in cards { is_right(left, card) })
+    and has_every_shortage(left, cards)
+    and no_card_twice(cards)
+    and names_all_that_wait(left, cards)
+    and every i in 1..cards.size { cards[i - 1].short >= cards[i].short }
+}
+
 // A laptop only waits if there's no spare at all for one of its faults, so that part has a card.
 pub proof fn none_is_forgotten(left: Stock, cards: [Shortage]) {
   require each_lacks_a_part(left) and has_every_shortage(left, cards)
