@@ -4,8 +4,16 @@ import ../share/parts { Part }
 import ../share/status { Status }
 import ./planner { Plan }
 import ./state { Laptop, State }
+import ./state_spec { is_valid, works_and_is_wiped }
 
 pub fn status_of(db: State, plan: Plan, id: Int, laptop: Laptop) -> Status {
+  // It's "Ready to go" just when it works, is wiped, and is neither on a bench nor gone.
+  spec is_on_bench = db.repairs.row(id) is some(repair) and repair.finished_at is none
+  claim if is_valid(db) and db.laptops.row(id) == laptop {
+    (result == :ready)
+      == (works_and_is_wiped(db, id, laptop) and not is_on_bench and not laptop.has_left)
+  }
+
   if laptop.has_left { return :sent_back }
   if works(db, id, laptop) {
     return if part_state(db, id, laptop, :storage) is :unwiped { :needs_wiping } else { :ready }
