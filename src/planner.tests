@@ -1,3 +1,5 @@
+import random
+import ../share/condition { Health }
 import ./depot { with_faults }
 
 fn machine(found: Condition, part_type: Str = "small") -> Machine {
@@ -85,29 +87,59 @@ test "a laptop that has begun to give is used up before an equally broken one is
 }
 
 // ## A slow, plain model
-// The claims say that no proposal is wrong. This checks that none is left out, and that each part
-// comes from the right donor.
+// It works the whole plan out again, apart from both the planner and its spec.
 
+// A fault is a missing part if `is_missing` says so. `promised` is what claimed repairs have taken,
+// of the parts that work.
 data Drawn {
   faults: PerPart<Bool>,
+  is_missing: PerPart<Bool>,
+  promised: PerPart<Bool>?,
   is_wiped: Bool,
   is_beyond_repair: Bool,
   is_large: PerPart<Bool>,
 }
 
-test "the plan is what the rules in NOTES.md give" (drawn: List<Drawn>) {
-  machines = drawn.map(it => Machine {
-    condition: with_faults(
-      Part.all.filter(part => it.faults.get(part)),
-      is_wiped: it.is_wiped,
-      is_beyond_repair: it.is_beyond_repair,
-    ),
-    types: PerPart.by(part => "{it.is_large.get(part)}"),
-    promised: PerPart.by(_ => false),
+fn Drawn.has_promised(self, part: Part) -> Bool {
+  @promised?.get(part) == true and not @faults.get(part)
+}
+
+fn Drawn.machine(self) -> Machine {
+  parts = PerPart<Health>.by(part => match (@faults.get(part), @is_missing.get(part)) {
+    (false, _) => :working
+    (true, false) => :faulty
+    (true, true) => :missing
   })
 
-  var moves = List<Move>()
-  for proposal in plan(stock_of(machines)).proposals {
+  is_wiped = @is_wiped and parts.storage != :missing
+  Machine {
+    condition: Condition { parts, is_wiped, is_beyond_repair: @is_beyond_repair },
+    types: PerPart.by(part => "{@is_large.get(part)}"),
+    promised: PerPart.by(part => @has_promised(part)),
+  }
+}
+
+test "the plan is what the rules in NOTES.md give" (drawn: List<Drawn>) {
+  compare_with_model(drawn)
+}
+
+// Generated lists are short, so few of their parts have a choice of donors.
+test "the plan for a crowded depot is what the rules give" (seed: u32) {
+  var dice = random.new(seed)
+  compare_with_model(List.filled_by(24, _ => Drawn {
+    faults: PerPart.by(_ => dice.below(3) == 0),
+    is_missing: PerPart.by(_ => dice.below(2) == 0),
+    promised: if dice.below(4) == 0 { PerPart.by(_ => dice.below(3) == 0) } else { none },
+    is_wiped: dice.below(3) > 0,
+    is_beyond_repair: dice.below(10) == 0,
+    is_large: PerPart.by(_ => dice.below(4) == 0),
+  }))
+}
+
+fn compare_with_model(drawn: [Drawn]) {
+  found = plan(stock_of(drawn.map(it => it.machine())))
+  var moves = claimed_moves(drawn)
+  for proposal in found.proposals {
     for part in Part.all {
       donor_id = proposal.sources.get(part) else continue
       moves.push(Move { part, donor: donor_id - 1, patient: proposal.laptop_id - 1 })
@@ -115,12 +147,33 @@ test "the plan is what the rules in NOTES.md give" (drawn: List<Drawn>) {
   }
 
   expect moves == model_moves(drawn)
+
+  var left = Stock()
+  for index, laptop in drawn {
+    if moves.any(move => move.patient == index) { continue }
+    promised = PerPart.by(part => moves.any(move => move.donor == index and move.part == part))
+    left[index + 1] = Machine { ..laptop.machine(), promised }
+  }
+
+  expect found.left == left
 }
 
-data Move { part: Part, donor: Int, patient: Int }
+// The laptop of a claimed repair isn't in the stock, so its moves have no `patient`.
+data Move { part: Part, donor: Int, patient: Int? }
+
+fn claimed_moves(all: [Drawn]) -> List<Move> {
+  var moves = List<Move>()
+  for donor, laptop in all {
+    for part in Part.all {
+      if laptop.has_promised(part) { moves.push(Move { part, donor, patient: none }) }
+    }
+  }
+
+  moves
+}
 
 fn model_moves(all: [Drawn]) -> List<Move> {
-  var moves = List<Move>()
+  var moves = claimed_moves(all)
   for fault_count in 1..=4 {
     for patient, laptop in all {
       needs = Part.all.filter(part => laptop.faults.get(part))
