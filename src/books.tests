@@ -1,0 +1,300 @@
+// A slow, plain model of the whole depot, as a clerk might keep it on paper. It's written from
+// NOTES.md, and takes only types from the app, so that a slip in the app can't change both.
+import ../share/condition { Condition, PartState, Problem }
+import ../share/parts { Part, PerPart, Sources }
+import ../share/status { Status }
+import ./bench { Totals }
+import ./depot { with_faults }
+
+pub type Person = ana | bruno | elena
+
+// `number` tells a repair from a later one of the same laptop.
+pub data Job { number: Int, technician: Person, sources: Sources, is_finished: Bool = false }
+
+// It's an XO unless it's an MG. Those two share no part, except perhaps their screens.
+pub data Record { is_mg: Bool, found: Condition }
+pub data Item { id: Int, record: Record, job: Job? = none, has_left: Bool = false }
+
+pub data Books {
+  items: List<Item> = [],  // in the order that they arrived
+  last_id: Int = 0,
+  last_job: Int = 0,
+  share_screens: Bool = true,
+}
+
+// Each Item is as the person's screen showed it, and may have changed since.
+pub type Action =
+  | check_in(Record)
+  | claim_repair(Item)
+  | report(Item, Part, Problem)
+  | release(Item)
+  | finish(Item)
+  | correct(Item, Record)
+  | wipe(Item)
+  | send_back(List<Item>)
+  | remove(Item)
+  | share_screens(Bool)
+
+pub data Step { who: Person, action: Action }
+
+// ## Where a laptop stands
+
+pub fn Item.faults(self) -> List<Part> {
+  Part.all.filter(part => @record.found.parts.get(part) != :working)
+}
+
+pub fn Item.is_on_bench(self) -> Bool { @job?.is_finished == false }
+
+fn Item.is_usable(self, part: Part) -> Bool {
+  not @faults().has(part) and (part != :storage or @record.found.is_wiped)
+}
+
+fn Item.has_unwiped_storage(self) -> Bool {
+  @job?.sources.storage is none and not @record.found.is_wiped
+}
+
+fn Books.item(self, id: Int) -> Item? { copy @items.first_where(it => it.id == id) }
+
+fn Books.put(edit self, item: Item) {
+  for edit saved in @items {
+    if saved.id == item.id { saved = item }
+  }
+}
+
+fn Books.type_of(self, item: Item, part: Part) -> Text {
+  if item.record.is_mg and not (part == :screen and @share_screens) { "Large" } else { "Small" }
+}
+
+// The repair that has this part.
+fn Books.taker_of(self, item: Item, part: Part) -> Job? {
+  copy @items.first_where(it => it.job?.sources.get(part) == item.id)?.job
+}
+
+pub fn Books.taken_from(self, item: Item) -> List<Part> {
+  Part.all.filter(part => @taker_of(item, part) is not none)
+}
+
+fn Books.is_for_parts(self, item: Item) -> Bool {
+  item.record.found.is_beyond_repair or not @taken_from(item).is_empty()
+}
+
+fn Books.is_broken(self, item: Item) -> Bool {
+  item.job is none and (@is_for_parts(item) or not item.faults().is_empty())
+}
+
+fn Books.needs_repair(self, item: Item) -> Bool { @is_broken(item) and not @is_for_parts(item) }
+
+pub fn Books.is_ready(self, item: Item) -> Bool {
+  not (item.has_left or @is_broken(item) or item.is_on_bench() or item.has_unwiped_storage())
+}
+
+// ## The plan
+
+// The broken laptops whose part is free and of this type, with the most broken first.
+fn Books.holders(self, part: Part, part_type: Str) -> List<Item> {
+  @items
+    .filter(it => @type_of(it, part) == part_type and not it.faults().has(part))
+    .filter(it => @is_broken(it) and @taker_of(it, part) is none)
+    .sorted_by(it => {
+      taken = @taken_from(it).size
+      (it.record.found.is_beyond_repair, it.faults().size + taken, taken > 0, it.id)
+    })
+    .reversed()
+}
+
+fn Books.donor_for(self, item: Item, part: Part) -> Int? {
+  @holders(part, @type_of(item, part)).first_where(it => it.is_usable(part))?.id
+}
+
+pub data Offer { id: Int, sources: Sources }
+
+// Returns the proposals, and the books as they'd be if all of those were claimed.
+pub fn Books.planned(self) -> (List<Offer>, Books) {
+  var offers = List<Offer>(), after = copy self
+  for item in @items.sorted_by(it => it.faults().size) {
+    if not after.needs_repair(item) { continue }
+    faults = item.faults()
+    sources = Sources.by(part => if faults.has(part) { after.donor_for(item, part) } else { none })
+    if faults.any(part => sources.get(part) is none) { continue }
+    after.put(Item { ..item, job: Job { number: 0, technician: :ana, sources } })
+    offers.push(Offer { id: item.id, sources })
+  }
+
+  (offers, after)
+}
+
+// ## Changes
+
+// Returns the books after this step, or none if it's refused.
+pub fn Books.after(self, step: Step) -> Books? {
+  var next = copy self
+  match step.action {
+    :check_in(record) => {
+      next.last_id += 1
+      next.items.push(Item { id: next.last_id, record })
+    }
+    :claim_repair(seen) => {
+      item = try @item(seen.id)
+      offer = try copy @planned().0.first_where(it => it.id == item.id)
+      if item.faults() != seen.faults() { return none }
+      next.last_job += 1
+      job = Job { number: next.last_job, technician: step.who, sources: offer.sources }
+      next.put(Item { ..item, job })
+    }
+    :report(seen, part, problem) => {
+      (item, job) = try @job_to_change(step.who, seen)
+      if problem == :not_wiped and part != :storage { return none }
+      var donor = try @item(try job.sources.get(part)), mended = copy job
+      mended.sources.set(part, @donor_for(item, part))
+      next.put(Item { ..item, job: if mended.sources.get(part) is none { none } else { mended } })
+      if part == :storage and problem != :faulty { donor.record.found.is_wiped = false }
+      if problem == :faulty { donor.record.found.parts.set(part, :faulty) }
+      if problem == :missing { donor.record.found.parts.set(part, :missing) }
+      next.put(donor)
+    }
+    :release(seen) => next.put(Item { ..(try @job_to_change(step.who, seen)).0, job: none })
+    :finish(seen) => {
+      (item, job) = try @job_to_change(step.who, seen)
+      if item.has_unwiped_storage() { return none }
+      next.put(Item { ..item, job: Job { ..job, is_finished: true } })
+    }
+    :correct(seen, record) => {
+      item = try @record_to_change(seen)
+      if @would_spoil(item, Item { ..item, record }) { return none }
+      next.put(Item { ..item, record })
+    }
+    :wipe(seen) => {
+      var item = try @record_to_change(seen)
+      if item.record.found.parts.storage == :missing { return none }
+      item.record.found.is_wiped = true
+      next.put(item)
+    }
+    :send_back(lot) => for seen in lot {
+      item = try next.item(seen.id)
+      if not next.is_ready(item) { return none }
+      next.put(Item { ..item, has_left: true })
+    }
+    :remove(seen) => {
+      item = try @record_to_change(seen)
+      if step.who != :elena or item.job is not none { return none }
+      if not @taken_from(item).is_empty() { return none }
+      next.items.retain(it => it.id != item.id)
+    }
+    :share_screens(do_share) => {
+      if step.who != :elena or do_share == @share_screens { return none }
+      if not do_share and @items.any(it => @is_getting_other_models_screen(it)) { return none }
+      next.share_screens = do_share
+    }
+  }
+
+  next
+}
+
+fn Books.job_to_change(self, who: Person, seen: Item) -> (Item, Job)? {
+  item = try @item(seen.id)
+  job = try copy item.job
+  if job != seen.job or job.is_finished or (who != job.technician and who != :elena) { return none }
+  (item, job)
+}
+
+fn Books.record_to_change(self, seen: Item) -> Item? {
+  item = try @item(seen.id)
+  if item.has_left or item.record != seen.record { none } else { item }
+}
+
+fn Books.would_spoil(self, item: Item, corrected: Item) -> Bool {
+  (was, now) = (item.record, corrected.record)
+  if item.job is not none {
+    return was.is_mg != now.is_mg or was.found.parts != now.found.parts or now.found.is_beyond_repair
+  }
+
+  @taken_from(item).any(part => was.is_mg != now.is_mg or not corrected.is_usable(part))
+}
+
+fn Books.is_getting_other_models_screen(self, item: Item) -> Bool {
+  donor_id = item.job?.sources.screen else return false
+  item.is_on_bench() and @item(donor_id)?.record.is_mg != item.record.is_mg
+}
+
+// ## What the screens should show
+
+pub data Row { id: Int, status: Status, parts: PerPart<PartState> }
+pub data OpenTicket { id: Int, technician: Text, sources: Sources, needs_wiping: Bool }
+
+pub data Card {
+  part: Part,
+  part_type: Text,
+  short: Int,
+  spare: Int,
+  waiting: List<Int>,
+  to_wipe: List<Int>,
+}
+
+// `rows` and `tickets` are in the order of their ids.
+pub data Screens {
+  totals: Totals,
+  offers: List<Offer>,
+  rows: List<Row>,
+  tickets: List<OpenTicket>,
+  cards: List<Card>,
+}
+
+pub fn Books.screens(self) -> Screens {
+  (offers, planned) = @planned()
+  rows = @items.map(item => Row {
+    id: item.id,
+    status: @status(planned, item),
+    parts: PerPart.by(part => @state_of(item, part)),
+  })
+
+  totals = Totals {
+    proposed: rows.count(row => row.status == :proposed),
+    on_benches: rows.count(row => row.status == :on_bench),
+    waiting: rows.count(row => row.status == :waiting),
+    repaired: @items.count(item => item.job?.is_finished == true),
+  }
+
+  tickets = @items.filter(item => item.is_on_bench()).filter_map(item => {
+    Job { technician, sources, .. } = try item.job
+    needs_wiping = item.has_unwiped_storage()
+    OpenTicket { id: item.id, technician: technician.name, sources, needs_wiping }
+  })
+
+  cards = Part.all.flat_map(part => ["Large", "Small"].filter_map(it => planned.card(part, it)))
+  Screens { totals, offers, rows, tickets, cards: cards.sorted_by(card => -card.short) }
+}
+
+fn Books.status(self, planned: Books, item: Item) -> Status {
+  if item.has_left { return :sent_back }
+  if item.is_on_bench() { return :on_bench }
+  if not @is_broken(item) { return if @is_ready(item) { :ready } else { :needs_wiping } }
+  if planned.item(item.id)?.job is not none { return :proposed }
+  if planned.is_for_parts(item) { :for_parts } else { :waiting }
+}
+
+fn Books.state_of(self, item: Item, part: Part) -> PartState {
+  if @taker_of(item, part) is some(job) { return if job.is_finished { :given } else { :promised } }
+  if item.job is some(job) and job.is_finished and job.sources.get(part) is not none {
+    return :replaced
+  }
+
+  match item.record.found.parts.get(part) {
+    :working => if item.is_usable(part) { :working } else { :unwiped }
+    :faulty => :faulty
+    :missing => :missing
+  }
+}
+
+// Call this on the books that the plan leaves.
+fn Books.card(self, part: Part, part_type: Str) -> Card? {
+  waiting = @items
+    .filter(it => @needs_repair(it) and it.faults().has(part) and @type_of(it, part) == part_type)
+    .map(it => it.id)
+  holders = @holders(part, part_type)
+  spare = holders.count(it => it.is_usable(part) and @is_for_parts(it))
+  short = waiting.size - spare
+  if short <= 0 { return none }
+  var to_wipe = holders.filter(it => not it.is_usable(part)).map(it => it.id)
+  to_wipe.truncate(short)
+  Card { part, part_type, short, spare, waiting, to_wipe }
+}
