@@ -1,10 +1,22 @@
 // Several people act at the same moment, each from the same screen.
+import calls { CallError, Edit, Seen }
 import random { Rng }
+import system { FakeDisk }
 import tasks
+import server/backend { fake_user }
+import server/http
+import server/rules
+import server/saved_state
 import server/scenarios { wait }
-import ./books { Action, Books, Item, Step }
-import ./depot { open_depot }
+import ../share/condition { Condition }
+import ../share/parts { Part, PerPart }
+import ./books { Books, Step }
+import ./depot { open_depot, with_faults }
+import ./laptops { LaptopDetails }
 import ./main { play }
+import ./repairs { Job }
+import ./roles { Role }
+import ./state { Laptop, Model, PartType, database, store_options }
 import ./workday { claimed_at, do_step, draw_step, screens_of, send }
 
 // ## On the whole server
@@ -65,4 +77,81 @@ fn draw_rivals(books: Books, edit dice: Rng) -> List<Step> {
 fn order_matters(books: Books, a: Step, b: Step) -> Bool {
   a_first = books.after(a)?.after(b) else return true
   a_first.screens() != books.after(b)?.after(a)?.screens()
+}
+
+// ## On the store alone
+// These are the races of repairs.tests and corrections.tests. They call the same mutations, on the
+// real store and under its rules, but with no HTTP or sign-in, so they get many more orders.
+
+// The ids count from 1.
+fn stock_store(conditions: [Condition]) {
+  http.as_staff(Role.engineer.rank(), engineer => database.change(engineer, (db, _) => {
+    db.models.insert("xo", Model { name: "XO", types: PerPart<PartType>.by(_ => "Small") })
+    for index, condition in conditions {
+      _ = laptops.check_in(fake_user("ana"), edit db, details(index + 1, condition))
+    }
+  }))
+}
+
+fn details(id: Int, condition: Condition) -> LaptopDetails {
+  LaptopDetails { serial: "L{id}", model_id: "xo", crate: "C1", condition }
+}
+
+// These two return false if the mutation refuses. A broken rule fails the test.
+fn try_to_claim(who: Str, laptop_id: Int, part: Part) -> Bool {
+  seen = Seen.of(Job { laptop_id, faults: [part] })
+  database.change(rules.no_caller(), (db, tx) => {
+    saved_state.act_as(edit tx, who)
+    _ = repairs.claim_repair(fake_user(who), edit db, edit tx, seen)
+  }) catch CallError(_) {
+    return false
+  }
+
+  true
+}
+
+fn try_to_correct(id: Int, was: Condition, now: Condition) -> Bool {
+  change = Edit.of(details(id, was), details(id, now))
+  database.change(rules.no_caller(), (db, _) => {
+    _ = laptops.update(fake_user("bruno"), edit db, id, change)
+  }) catch CallError(_) {
+    return false
+  }
+
+  true
+}
+
+test "in any order of everyone's claims, two screens make two repairs"
+    with Fs, Disk, FileInfo, FileControl = FakeDisk.new() {
+  with saved_state.Store = database.open_in("data", store_options) {
+    (patient, wreck) = (with_faults([:screen]), with_faults([], is_beyond_repair: true))
+    stock_store([patient, patient, patient, wreck, wreck])
+    people = ["ana", "bruno", "carla"]
+    wins = simulate(only: [], () => {
+      tasks.map_index(9, i => try_to_claim(people[i % 3], 3 - i / 3, :screen))
+    })
+
+    db = database.state()
+    expect db.repairs.all().keys() == [1, 2]
+    expect db.repairs.all().values().filter_map(it => it.sources.screen).sorted() == [4, 5]
+    for i, has_won in wins {
+      expect has_won == (db.repairs.get(3 - i / 3)?.technician_id == people[i % 3])
+    }
+  }
+}
+
+test "in any order, storage is either claimed or recorded as unwiped"
+    with Fs, Disk, FileInfo, FileControl = FakeDisk.new() {
+  with saved_state.Store = database.open_in("data", store_options) {
+    (wiped, unwiped) = (with_faults([:screen]), with_faults([:screen], is_wiped: false))
+    stock_store([with_faults([:storage]), wiped])
+    (is_claimed, is_corrected) = simulate(only: [], () => {
+      tasks.all(() => try_to_claim("ana", 1, :storage), () => try_to_correct(2, wiped, unwiped))
+    })
+
+    db = database.state()
+    expect is_claimed != is_corrected
+    expect db.repairs.has(1) == is_claimed
+    expect db.laptops.get(2)?.condition.is_wiped == is_claimed
+  }
 }
