@@ -4,7 +4,6 @@ import ../share/condition { Condition, PartState, Problem }
 import ../share/parts { Part, PerPart, Sources }
 import ../share/status { Status }
 import ./bench { Totals }
-import ./depot { with_faults }
 
 pub type Person = ana | bruno | elena
 
@@ -205,7 +204,9 @@ fn Books.record_to_change(self, seen: Item) -> Item? {
 fn Books.would_spoil(self, item: Item, corrected: Item) -> Bool {
   (was, now) = (item.record, corrected.record)
   if item.job is not none {
-    return was.is_mg != now.is_mg or was.found.parts != now.found.parts or now.found.is_beyond_repair
+    return was.is_mg != now.is_mg
+      or was.found.parts != now.found.parts
+      or now.found.is_beyond_repair
   }
 
   @taken_from(item).any(part => was.is_mg != now.is_mg or not corrected.is_usable(part))
@@ -267,13 +268,19 @@ pub fn Books.screens(self) -> Screens {
 fn Books.status(self, planned: Books, item: Item) -> Status {
   if item.has_left { return :sent_back }
   if item.is_on_bench() { return :on_bench }
-  if not @is_broken(item) { return if @is_ready(item) { :ready } else { :needs_wiping } }
+  if not @is_broken(item) {
+    return if @is_ready(item) { :ready } else { :needs_wiping }
+  }
+
   if planned.item(item.id)?.job is not none { return :proposed }
   if planned.is_for_parts(item) { :for_parts } else { :waiting }
 }
 
 fn Books.state_of(self, item: Item, part: Part) -> PartState {
-  if @taker_of(item, part) is some(job) { return if job.is_finished { :given } else { :promised } }
+  if @taker_of(item, part) is some(job) {
+    return if job.is_finished { :given } else { :promised }
+  }
+
   if item.job is some(job) and job.is_finished and job.sources.get(part) is not none {
     return :replaced
   }
