@@ -168,7 +168,7 @@ pub State is saved_state.Stored {
   // This runs after every change, whichever mutation, job or sign-up made it. If a rule is broken,
   // nothing is saved.
   fn rules(before: State, after: State, edit tx: saved_state.Tx) {
-    State { names, models, laptops, last_laptop_id: _, repairs, history } = after
+    State { names, models, laptops, last_laptop_id, repairs, history } = after
     is_engineer = tx.role >= Role.engineer.rank()
 
     only_own_name = names.all_changes(before.names, (member_id, _, _) => member_id == tx.user_id)
@@ -178,6 +178,20 @@ pub State is saved_state.Stored {
     kept_models =
       tx.keeps_rule("only an engineer can change the models", same_models or is_engineer)
     proved require kept_models
+
+    none_removed = laptops.all_changes(before.laptops, (_, _, saved) => saved is not none)
+    kept_none_removed =
+      tx.keeps_rule("only an engineer can remove a laptop", none_removed or is_engineer)
+    proved require kept_none_removed
+
+    // The planner takes a lower id for an earlier arrival, and the history is kept by id.
+    in_order = last_laptop_id >= before.last_laptop_id
+      and laptops.all_changes(before.laptops, (id, was, _) => {
+        was is not none or before.last_laptop_id < id <= last_laptop_id
+      })
+
+    kept_in_order = tx.keeps_rule("ids count up as laptops arrive", in_order)
+    proved require kept_in_order
 
     in_own_name =
       repairs.all_new_values(before.repairs, it => it.technician_id, id => id == tx.user_id)
@@ -190,6 +204,13 @@ pub State is saved_state.Stored {
       only_own or is_engineer,
     )
     proved require kept_only_own
+
+    same_technician = repairs.all_changes(before.repairs, (_, was, saved) => {
+      was is none or saved is none or was?.technician_id == saved?.technician_id
+    })
+
+    kept_same_technician = tx.keeps_rule("a repair keeps its technician", same_technician)
+    proved require kept_same_technician
 
     only_open = repairs.all_old_rows(before.repairs, repair => not repair.is_finished())
     kept_only_open = tx.keeps_rule("a finished repair is never changed", only_open)

@@ -15,10 +15,12 @@ fn put_laptop(
 ) {
   found = with_faults(faults, is_wiped: is_wiped)
   db.laptops.put(id, Laptop { serial: "S{id}", model_id, crate: "C1", condition: found, note: "" })
+  db.last_laptop_id = max(db.last_laptop_id, id)
 }
 
 fn put_spelled(edit db: State, id: Int, serial: Serial, crate: Crate = "C1") {
   db.laptops.put(id, Laptop { serial, model_id: "xo", crate, condition: with_faults([]), note: "" })
+  db.last_laptop_id = max(db.last_laptop_id, id)
 }
 
 fn repair_with(part: Part, donor_id: Int, technician_id: Str = "ana") -> Repair {
@@ -77,6 +79,22 @@ test "only an engineer can change the models" {
     .contains("change the models")
 }
 
+test "only an engineer can remove a laptop" {
+  expect broken_by("elena", db => db.laptops.remove(3)) == ""
+  expect broken_by("ana", db => db.laptops.remove(3)) == "only an engineer can remove a laptop"
+}
+
+test "ids count up as laptops arrive" {
+  rule = "ids count up as laptops arrive"
+  expect broken_by("ana", db => put_laptop(edit db, 11, [])) == ""
+  expect broken_by("ana", db => put_laptop(edit db, 0, [])) == rule
+  expect broken_by("ana", db => { db.last_laptop_id -= 1 }) == rule
+  expect broken_by("ana", db => {
+    put_laptop(edit db, 11, [])
+    db.last_laptop_id = 10
+  }) == rule
+}
+
 test "every laptop's model is listed" {
   rule = "every laptop's model is listed"
   expect broken_by("ana", db => put_laptop(edit db, 20, [], model_id: "other")) == rule
@@ -128,6 +146,13 @@ test "a repair is its technician's, until it's finished" {
   expect broken_by(each("ana", "elena"), db => db.repairs.remove(1)) == ""
   expect broken_by("bruno", db => db.repairs.remove(1)).contains("only its technician")
   expect broken_by(each("ana", "elena"), db => db.repairs.remove(7)).contains("finished repair")
+}
+
+test "not even an engineer can take a repair over without releasing it" {
+  expect broken_by(
+    "elena",
+    db => db.repairs.put(1, repair_with(:screen, 2, technician_id: "elena")),
+  ) == "a repair keeps its technician"
 }
 
 fn send_back(edit db: State, id: Int) {
