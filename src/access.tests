@@ -1,8 +1,12 @@
 import server/access_test { Customer }
-import server/scenarios { anonymous }
+import server/scenarios { TestClient, anonymous }
 import server/two_worlds
 import ./account { joined, signed_in }
+import ./depot { with_faults }
+import ./inventory
+import ./laptops { LaptopDetails }
 import ./main { play }
+import ./models
 import ./people { invited }
 
 // The whole depot works on the same stock, so every route is shared. This fails if a visitor or
@@ -34,6 +38,12 @@ const only_for_admins = """
   /_calls/people/set_disabled
   """
 
+// Someone who has left may only use what a visitor may. `leavers` doesn't check that, since it lets
+// them use any route that's shared.
+const not_for_visitors = """
+  /_calls/* except /_calls/account/join /_calls/account/sign_in /_calls/reset/* /_calls/sign_out
+  """
+
 // This is called for each of two users, on one server. If the test can't make an export work, it
 // prints a line to add here, and a release waits for that.
 fn set_up_users(name: Str) -> Customer {
@@ -41,6 +51,9 @@ fn set_up_users(name: Str) -> Customer {
   expect signed_out.post("/_calls/sign_out", "").status() == 204
   ((clerk, _), (leaver, leaver_id)) =
     (invited("clerk-{name}", :engineer), invited("left-{name}", :engineer))
+  (disabled, disabled_id) = invited("disabled-{name}", :engineer)
+  admin.send(Server.people.set_disabled(disabled_id, true))
+  check_in_a_laptop(name, user, admin)
   Customer {
     people: [user],
     staff: [copy admin, copy clerk],  // They may see every user's data.
@@ -49,7 +62,20 @@ fn set_up_users(name: Str) -> Customer {
       "/_calls/laptops/remove",
       "/_calls/models/* except /_calls/models/list",
     ],
-    refused: [(signed_out, "/_calls/account/my_name"), (clerk, only_for_admins)],
+    refused: [
+      (signed_out, "/_calls/account/my_name"),
+      (clerk, only_for_admins),
+      (disabled, not_for_visitors),
+    ],
     leavers: [(leaver, admin.new_call(Server.people.set_disabled(leaver_id, true)))],
   }
+}
+
+// The test copies these calls, since it can't work out that missing storage is never wiped.
+fn check_in_a_laptop(name: Str, user: TestClient, admin: TestClient) {
+  model_id = admin.send(Server.models.add(models.model("XO {name}", "Small")))
+  var condition = with_faults([], is_wiped: false)
+  condition.parts.storage = :missing
+  details = LaptopDetails { serial: "S-{name}", model_id, crate: "C1", condition }
+  _ = user.send(Server.inventory.sheet(user.send(Server.laptops.check_in(details))))
 }
