@@ -13,7 +13,12 @@ pub data Condition { parts: PerPart<Health>, is_wiped: Bool, is_beyond_repair: B
     "Storage that's missing can't be marked as wiped."
 
 // The parts that would have to be replaced.
-pub fn Condition.faults(self) -> List<Part> { Part.all.filter(part => @is_faulty(part)) }
+pub fn Condition.faults(self) -> List<Part> {
+  // `claim_repair` and its own claims both call this, so only this would notice a slip in it.
+  claim every part: Part { result.has(part) == (@parts.get(part) != :working) }
+
+  Part.all.filter(part => @is_faulty(part))
+}
 
 pub fn Condition.fault_count(self) -> Int { Part.all.count(part => @is_faulty(part)) }
 
