@@ -19,32 +19,47 @@ Of the repairs that are saved, whichever mutations are made (src/state_spec.stet
 - No laptop both gives a part and has a repair, and a finished repair never changes.
 - A repair has a working part for every fault, and those parts fit for as long as it's open.
 - Storage is only promised if it's recorded as wiped. No repair is finished, and no laptop is sent back, with storage that isn't.
-- A laptop is only sent back if it works or has been repaired.
-- Nobody claims a repair in another's name, and only its technician or an engineer changes it. Only an engineer changes the models. An admin counts as an engineer.
+- A laptop is only sent back if it works or has been repaired, and its record never changes after that.
+- Nobody claims a repair in another's name, it keeps its technician, and only they or an engineer change it. Only an engineer changes the models or removes a laptop. An admin counts as an engineer.
 - No check-in or correction gives a laptop a serial number that matches another's at the depot. Which spellings match is only tested, and older records may already share one.
-- Nothing in a laptop's history is changed or removed.
+- Ids count up as laptops arrive, and nothing in a laptop's history is changed or removed.
 
-Of the planner, for any stock (src/planner_spec.stet):
+Of the plan (src/stock.stet and src/planner_spec.stet):
+- The planner is given every laptop at the depot that has no repair, and no other, with its saved condition and types. A part is marked as promised just when a saved repair has it.
 - Each proposal fixes every fault with free, working parts that fit, and takes no unwiped storage and nothing from a laptop that works.
 - No two proposals have the same part, and none repairs a laptop that another takes from.
-- The proposals are in order of fewest faults.
-- A laptop is only left waiting if no laptop can spare a part for one of its faults.
+- Each proposal is for the laptop with the fewest faults, and then the earliest to arrive, of those that can be fixed with what the proposals before it leave.
+- Each part comes from the most broken laptop that then has one to spare, in the order that NOTES.md gives.
+- The stock that the plan leaves is the stock that it was given, less the proposals' laptops and parts. No laptop in it could be fixed.
 
-Of the shortages, for any stock that the planner leaves (src/shortages_spec.stet):
-- A part has a card just when the waiting laptops need more than are spare, and the card has the right numbers short and spare.
+Of a technician's calls (src/repairs.stet and src/bad_parts.stet):
+- A claim is accepted just when its laptop is proposed at that moment and has the faults that were shown. It saves and returns that proposal's donors.
+- A release, a finish or a report is accepted just when the repair is open, is as it was shown, and is the caller's own or the caller is an engineer. A finish also needs wiped storage, and a report has to name a part that the repair takes, and a problem that it can have.
+- A report marks the donor's part as no good, and gets another from the most broken laptop that has one. The repair is only released if none has.
+- None of those four changes another repair.
+
+Of what's shown (src/shortages_spec.stet and src/standing.stet):
+- A part has one card just when the laptops that the plan leaves waiting need more than are spare, and the card has the right numbers short and spare.
 - A card names just the waiting laptops that need its part, and every waiting laptop is on a card.
 - The card with the most short comes first.
+- A laptop's status is "Ready to go" just when it's at the depot, works, is wiped and isn't on a bench.
 
-The proofs trust Stet's store, including that it makes changes one at a time. The rules about saved data are also checked on every change.
+### Where the proofs stop
+- They end at what the server's functions save and return. Signing in, the network and the page are only tested, and so is the copying of the plan and the statuses into the lists and tickets.
+- They trust Stet's store, including that it makes changes one at a time, and say nothing of a call that panics.
+- They're about this release's changes. Rows that another release saved are checked at start-up instead, for the brief's four rules and that each laptop's model is listed.
+
+## What's checked as it runs
+Every rule in the first list above is also checked on every change. Two more are only checked in that way: that serial numbers and crates are saved in capitals, and that only an engineer sets someone else's name.
 
 ## What's only tested
-- That the planner leaves out no repair that its order allows, and picks the most broken donor. It's compared with a slow model. That the stock it leaves is all that the proposals don't use is tested by the shortages' examples.
-- That the shortages agree with the laptops' statuses, that no part has two cards, and how ties are ordered. They're compared with a slow model. Which storage to wipe is tested by examples.
-- That a rightful claim succeeds, with the parts that were proposed, and that each refusal is explained.
-- That serial numbers and crates are saved in capitals, which is also checked on every change, and that two serial numbers match if they differ only in capitals.
-- Every screen, with its totals, statuses, cards and history.
-- Claims that race, screens that are out of date, lost replies, crashes and restarts.
-- That visitors and people who have left are refused, and that only engineers see email addresses or remove laptops. No table is private, since everyone at the depot may see all of the stock.
+- The other statuses, the totals, the bench list, the tickets, how tied cards are ordered, and which storage to wipe. Drawn days of 120 steps run on the server, and after each step all of those are compared with a slow model of the depot (src/workday.tests and src/books.tests).
+- Which check-ins, corrections, wipes, removals, changes to a model and sendings back are accepted, and what they save. The drawn days have all of those. That each refusal is explained is tested by examples.
+- That two serial numbers match if they differ only in capitals, and likewise two types of a part.
+- Every screen, and each laptop's history.
+- Races (src/races.tests). On the whole server, three drawn steps race, and have to end as some order of them would in the model, in about 200 runs of six races each. Two fixed races, for the last screens and for storage that's found unwiped, get about 200 orders on the store alone, and about 10 on the whole server.
+- Screens that are out of date, lost replies, crashes and restarts.
+- That visitors and people who have been disabled are refused, and that only engineers see email addresses. No table is private, since everyone at the depot may see all of the stock.
 - Size. The plan is made afresh for each request, in a time that grows with the square of the stock. With 5,000 laptops on the shelves, the bench list took 0.2 s (test/large_depot.py).
 
 The app knows only what people record. It can't tell whether storage was really wiped, or a part really put back.
