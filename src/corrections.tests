@@ -58,6 +58,21 @@ test "storage that has been reused can't be recorded as unwiped" {
   })
 }
 
+test "a laptop isn't left ready to go after someone records its storage as unwiped" with test_tabs {
+  play(() => {
+    depot = open_depot()
+    patient = depot.add("A", with_faults([:storage]))
+    _ = depot.add("B", with_faults([:screen]))
+    _ = depot.ana.send(claiming(patient, [:storage]))
+    depot.ana.send(Server.repairs.finish(depot.seen_claim(patient)))
+    tab = depot.bruno.open_tab("/laptops/{patient}/edit")
+    for button in ["Its storage has been wiped", "Save"] { tab.click(button) }
+    expect tab.has_text(css("form"), "A now has the storage from B, and its repair is finished")
+    expect depot.ana.send(Server.inventory.sheet(patient)).record.details.condition.is_wiped
+    correct(depot, patient, it => { it.crate = "C9" })
+  })
+}
+
 test "two models can't stop sharing a part while an open repair relies on it" {
   play(() => {
     depot = stocked_depot()
