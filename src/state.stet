@@ -232,6 +232,14 @@ pub State is saved_state.Stored {
     kept_leaves_fit = tx.keeps_rule("a laptop only leaves if it works and is wiped", leaves_fit)
     proved require kept_leaves_fit
 
+    is_held = laptops.all_changes(before.laptops, (id, was, saved) => {
+      laptop = saved else return true
+      is_news = was?.condition.is_wiped == true and not laptop.condition.is_wiped
+      not (is_news and is_fit_for_school(after, id, laptop))
+    })
+
+    tx.guard_rule("a laptop isn't left ready to go once it's marked as not wiped", is_held)
+
     only_present = laptops.all_old_rows(before.laptops, laptop => not laptop.has_left)
     kept_only_present = tx.keeps_rule("a laptop that has left is never changed", only_present)
     proved require kept_only_present
@@ -253,8 +261,10 @@ pub State is saved_state.Stored {
     kept_only_grows = tx.keeps_rule("the history is never changed", only_grows)
     proved require kept_only_grows
 
-    // `invariants` guards these four as the server runs. Here they're proved without those guards.
     if not tx.skips_proof {
+      proved require if is_valid(before) { is_held }
+
+      // `invariants` guards these four as the server runs. Here they're proved without that.
       proved require if is_valid(before) { state_spec.no_part_promised_twice(after) }
       proved require if is_valid(before) { state_spec.no_donor_repaired(after) }
       proved require if is_valid(before) { state_spec.every_fault_fixed(after) }

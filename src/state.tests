@@ -169,6 +169,12 @@ test "a laptop only leaves if it works and is wiped" {
   }) == rule
 }
 
+test "a laptop isn't left ready to go once it's marked as not wiped" {
+  expect broken_by("ana", db => put_laptop(edit db, 3, [:screen], is_wiped: false)) == ""
+  expect broken_by("ana", db => put_laptop(edit db, 7, [:storage], is_wiped: false))
+    == "a laptop isn't left ready to go once it's marked as not wiped"
+}
+
 test "a laptop that has left is never changed, and gives no parts" {
   expect broken_by("ana", db => put_laptop(edit db, 8, []))
     == "a laptop that has left is never changed"
