@@ -34,6 +34,7 @@
 - Releasing a repair frees its parts, which the technician is told to put back. A donor that then gives nothing can be repaired again.
 - If a promised part turns out faulty, missing or unwiped, the donor's record is corrected and the repair gets another, ahead of any proposal. If there's none, the repair is released.
 - A correction to a laptop or a model is refused if it would spoil a repair. The faults of a repaired laptop can't be edited, so if it turns out to have another, send it back and check it in afresh.
+- Marking a laptop's storage as not wiped stops it from leaving. Once a finished repair has replaced its storage, that correction is refused instead, and the technician is told to wipe it.
 - Two models share a part if they have the same type of it. Capitals and outer spaces don't matter in a type or a model's name.
 - Every letter of a serial number or a crate is saved in capitals, with its accent, at check-in and in a correction. So "ñ1" is "Ñ1", which isn't "N1". The limit of 40 characters applies to the capitals, where ß is SS.
 - An older record keeps its spelling until it's corrected, and its serial number counts as taken in any capitals. Two older records that share one both stay, but a correction to one that isn't in capitals is refused until either gets another serial number, is removed or has left.

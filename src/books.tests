@@ -161,6 +161,8 @@ pub fn Books.after(self, step: Step) -> Books? {
       item = try @record_to_change(seen)
       if @would_spoil(item, Item { ..item, record }) { return none }
       next.put(Item { ..item, record })
+      is_marked_unwiped = item.record.found.is_wiped and not record.found.is_wiped
+      if is_marked_unwiped and next.is_ready(Item { ..item, record }) { return none }
     }
     :wipe(seen) => {
       var item = try @record_to_change(seen)

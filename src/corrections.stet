@@ -12,6 +12,9 @@ pub fn check_laptop(db: State, id: Int, saved: Laptop, corrected: Laptop) {
   has_same_faults = corrected.condition.parts == saved.condition.parts
     and corrected.condition.is_beyond_repair == saved.condition.is_beyond_repair
   if db.repairs.has(id) and not (is_same_model and has_same_faults) { fail would_spoil(db, id) }
+  if saved.condition.is_wiped and not corrected.condition.is_wiped {
+    check_has_own_storage(db, id, saved.serial)
+  }
 
   for part in Part.all {
     recipient_id = db.promised_to(id, part) else continue
@@ -19,6 +22,18 @@ pub fn check_laptop(db: State, id: Int, saved: Laptop, corrected: Laptop) {
       fail would_spoil(db, recipient_id)
     }
   }
+}
+
+// A laptop's record is about the storage that it came with, so it can't hold back a replacement.
+fn check_has_own_storage(db: State, id: Int, serial: Str) {
+  repair = db.repairs.get(id) else return
+  donor_id = repair.sources.storage else return
+  if not repair.is_finished() { return }
+  donor = access.laptop(db, donor_id).serial
+  fail calls.invalid(
+    "{serial} now has the storage from {donor}, and its repair is finished, so this can't be saved. "
+      + "It's still listed as ready to go. If that storage isn't wiped, wipe it now."
+  )
 }
 
 // Call this once a model has been changed. Its failure undoes the change.
