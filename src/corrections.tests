@@ -46,6 +46,36 @@ test "a correction can't spoil a claimed repair, though others go through" {
   })
 }
 
+test "a donor that turns out to have no faults isn't taken apart" {
+  play(() => {
+    depot = open_depot()
+    (patient, donor) =
+      (depot.add("A", with_faults([:screen])), depot.add("B", with_faults([:keyboard])))
+    _ = depot.ana.send(claiming(patient, [:screen]))
+    expect correct(depot, donor, it => { it.condition = with_faults([]) }) fails e
+      and e.message
+        == "B would have no faults, so ana's repair of A, which takes from it, has to be released first."
+
+    depot.ana.send(Server.repairs.release(depot.seen_claim(patient)))
+    correct(depot, donor, it => { it.condition = with_faults([]) })
+    expect depot.ana.send(Server.inventory.sheet(donor)).status == :ready
+  })
+}
+
+test "a donor that has lost a part may turn out to have no other fault" {
+  play(() => {
+    depot = open_depot()
+    (first, second) =
+      (depot.add("A", with_faults([:screen])), depot.add("B", with_faults([:battery])))
+    donor = depot.add("C", with_faults([], is_beyond_repair: true))
+    _ = depot.ana.send(claiming(first, [:screen]))
+    _ = depot.ana.send(claiming(second, [:battery]))
+    depot.ana.send(Server.repairs.finish(depot.seen_claim(first)))
+    correct(depot, donor, it => { it.condition = with_faults([]) })
+    expect depot.ana.send(Server.inventory.sheet(donor)).status == :for_parts
+  })
+}
+
 test "storage that has been reused can't be recorded as unwiped" {
   play(() => {
     depot = open_depot()
