@@ -8,7 +8,7 @@ import ./planner
 import ./planner_spec { is_best_donor, is_spare }
 import ./repairs
 import ./state { Laptop, Repair, State }
-import ./state_spec { every_fault_fixed, is_valid }
+import ./state_spec { every_fault_fixed, is_valid, only_broken_give }
 import ./stock
 import ./tags { Tag, tag_of }
 import ./tickets { Claim }
@@ -60,6 +60,7 @@ export mutation report(
 
   claim db.repairs.differs_only_at(old db.repairs, patient_id)
   claim if succeeds and is_valid(old db) { every_fault_fixed(db) }
+  claim if succeeds and only_broken_give(old db) { only_broken_give(db) }
 
   id = seen.value.laptop_id
   var repair = repairs.as_seen(db, tx, seen)
@@ -77,10 +78,22 @@ export mutation report(
     condition: with_problem(donor.condition, part, problem),
   })
 
+  proof stock.opened_is_broken(old db, shelves)
+  proof state_spec.stays_broken(old db, db, id)
   tag_of(db, try substitute)
 }
 
 fn with_problem(take found: Condition, part: Part, problem: Problem) -> Condition {
+  // Nothing else is changed, and nothing is mended.
+  claim result.is_beyond_repair == (old found).is_beyond_repair
+  claim every it: Part {
+    if it == part and problem != :not_wiped {
+      result.parts.get(it) != :working
+    } else {
+      result.parts.get(it) == (old found).parts.get(it)
+    }
+  }
+
   if part == :storage and problem != :faulty { found.is_wiped = false }
   match problem {
     :faulty => found.parts.set(part, :faulty)

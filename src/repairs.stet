@@ -9,6 +9,7 @@ import ./planner_spec { is_proposed }
 import ./roles { Role }
 import ./rules
 import ./state { Repair, State }
+import ./state_spec { only_broken_give }
 import ./stock
 import ./tickets { Claim, claim_of }
 
@@ -33,6 +34,7 @@ export mutation claim_repair(_: User, edit db: State, edit tx: Tx, seen: Seen<Jo
   }
 
   claim db.repairs.differs_only_at(old db.repairs, job.laptop_id)
+  claim if succeeds and only_broken_give(old db) { only_broken_give(db) }
 
   id = seen.value.laptop_id
   laptop = access.laptop(db, id)
@@ -54,7 +56,9 @@ export mutation claim_repair(_: User, edit db: State, edit tx: Tx, seen: Seen<Jo
   )
   claimed = Repair { technician_id: tx.user_id, sources: proposal.sources, claimed_at: tx.now }
   proof stock.sound_is_complete(db, shelves, proposal, claimed)
+  proof stock.opened_is_broken(db, shelves)
   db.repairs.insert(id, claimed)
+  proof state_spec.stays_broken(old db, db, id)
   proposal.sources
 }
 

@@ -13,7 +13,7 @@ import ./rules {
   all_affected, fixes_every_fault, has_parts_to_itself, is_apart_from_donors, is_fit_for_school,
   is_in_capitals, keeps_only_wiped_storage, takes_only_wiped_storage,
 }
-import ./state_spec { is_valid, takes }
+import ./state_spec { is_valid, only_broken_give, takes }
 
 // A form shows the message that follows each `where`.
 pub type UserName = Text
@@ -269,6 +269,9 @@ pub State is saved_state.Stored {
       proved require if is_valid(before) { state_spec.no_donor_repaired(after) }
       proved require if is_valid(before) { state_spec.every_fault_fixed(after) }
       proved require if is_valid(before) { state_spec.only_wiped_storage_promised(after) }
+
+      // No laptop that works is taken apart.
+      proved require if is_valid(before) and only_broken_give(before) { only_broken_give(after) }
     }
   }
 

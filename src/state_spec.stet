@@ -76,4 +76,46 @@ pub spec fn is_valid(db: State) -> Bool {
     and every_fault_fixed(db)
 }
 
-pub proof fn new_depot_is_valid() { claim is_valid(State {}) }
+// This isn't part of `is_valid`, since a row that an earlier release saved may break it.
+pub spec fn only_broken_give(db: State) -> Bool {
+  every id: Int, part: Part, donor_id: Int {
+    if takes(db, id, part, donor_id) { is_broken(db, donor_id) }
+  }
+}
+
+// A promise alone doesn't make a laptop broken, but losing the part to a finished repair does.
+pub spec fn is_broken(db: State, id: Int) -> Bool {
+  db.laptops.row(id) is some(laptop)
+    and (laptop.condition.is_beyond_repair
+      or (any part: Part { laptop.condition.parts.get(part) != :working })
+      or any other: Int, part: Part { has_given(db, id, part, other) })
+}
+
+spec fn has_given(db: State, donor_id: Int, part: Part, id: Int) -> Bool {
+  takes(db, id, part, donor_id) and db.repairs.row(id)?.finished_at is not none
+}
+
+// Changing a repair that isn't finished, or finding another fault, mends no laptop.
+pub proof fn stays_broken(before: State, after: State, id: Int) {
+  require after.repairs.differs_only_at(before.repairs, id)
+  require before.repairs.row(id)?.finished_at is none
+  require every other: Int {
+    if before.laptops.row(other) is some(was) {
+      after.laptops.row(other) is some(now)
+        and now.condition.is_beyond_repair == was.condition.is_beyond_repair
+        and every part: Part {
+          if now.condition.parts.get(part) == :working { was.condition.parts.get(part) == :working }
+        }
+    }
+  }
+
+  claim every other: Int {
+    if is_broken(before, other) { is_broken(after, other) }
+  }
+
+  prove every donor_id: Int, part: Part, other: Int {
+    if has_given(before, donor_id, part, other) { has_given(after, donor_id, part, other) }
+  }
+}
+
+pub proof fn new_depot_is_valid() { claim is_valid(State {}) and only_broken_give(State {}) }

@@ -1,9 +1,9 @@
 // What the planner has to work with: every laptop at the depot that has no repair.
 import ../share/parts { Part, PerPart }
 import ./planner { Machine, Proposal, Stock }
-import ./planner_spec { is_proposed, is_sound }
+import ./planner_spec { is_proposed, is_sound, may_be_opened }
 import ./state { Laptop, Repair, State }
-import ./state_spec { is_complete, takes }
+import ./state_spec { is_broken, is_complete, only_broken_give, takes }
 
 pub fn on_shelves(db: State) -> Stock {
   claim every id, machine in result { is_as_saved(db, id, machine) }
@@ -53,6 +53,16 @@ pub proof fn sound_is_complete(db: State, stock: Stock, proposal: Proposal, repa
   require every id, machine in stock { is_as_saved(db, id, machine) }
   require is_sound(stock, proposal) and repair.sources == proposal.sources
   claim is_complete(db, proposal.laptop_id, repair)
+}
+
+// So the planner only opens a laptop for its promised part if it's broken as well.
+pub proof fn opened_is_broken(db: State, stock: Stock) {
+  require every id, machine in stock { is_as_saved(db, id, machine) }
+  claim if only_broken_give(db) {
+    every id, machine in stock {
+      if may_be_opened(machine) { is_broken(db, id) }
+    }
+  }
 }
 
 // It's on the shelves, and gives no parts.
