@@ -26,7 +26,7 @@
 - Among laptops with as many faults, the one that was checked in first is proposed first. The plan follows this order even where another might fix more laptops.
 - The most broken laptop is one that's beyond repair, and then the one with the most parts that are faulty, missing or already promised. In a tie, one that already gives parts comes before one that could still be saved, and then the latest to arrive.
 - A laptop that can't be fixed today may give parts to one with more faults, if nothing more broken has the part.
-- A laptop with no faults never gives parts. A missing part counts as a fault. One that's beyond repair is never proposed, but gives parts.
+- A laptop with no faults never gives parts. So a donor's last fault can't be cleared until the repairs that take from it are released, or one of them is finished. A missing part counts as a fault. One that's beyond repair is never proposed, but gives parts.
 - Shortages counts each part and type once every proposed repair has its parts. The number short is how many waiting laptops have it faulty or missing, less the number spare, and there's a card only if that's above zero.
 - A part is spare if it's in a laptop that's "For parts", works, is wiped if it's storage, and isn't promised, given or used by a proposal. One inside a waiting laptop isn't.
 - A card names every waiting laptop that needs its part, and says how many are spare if any are. The most short comes first, then screens, keyboards, batteries and storage, and then the types by name.

@@ -22,6 +22,8 @@ pub fn Condition.faults(self) -> List<Part> {
 
 pub fn Condition.fault_count(self) -> Int { Part.all.count(part => @is_faulty(part)) }
 
+pub fn Condition.is_faultless(self) -> Bool { @fault_count() == 0 and not @is_beyond_repair }
+
 pub fn Condition.is_faulty(self, part: Part) -> Bool { @parts.get(part) != :working }
 
 // Whether this part is fit to go to a school, in this laptop or in another.

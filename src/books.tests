@@ -211,7 +211,11 @@ fn Books.would_spoil(self, item: Item, corrected: Item) -> Bool {
       or now.found.is_beyond_repair
   }
 
-  @taken_from(item).any(part => was.is_mg != now.is_mg or not corrected.is_usable(part))
+  taken = @taken_from(item)
+  is_whole = corrected.faults().is_empty()
+    and not now.found.is_beyond_repair
+    and taken.all(part => @taker_of(item, part)?.is_finished == false)
+  taken.any(part => is_whole or was.is_mg != now.is_mg or not corrected.is_usable(part))
 }
 
 fn Books.is_getting_other_models_screen(self, item: Item) -> Bool {

@@ -4,6 +4,7 @@ import ../share/parts { Part }
 import ./access
 import ./account
 import ./rules
+import ./standing
 import ./state { Laptop, State }
 import ./state_spec { every_fault_fixed, is_complete }
 
@@ -22,6 +23,23 @@ pub fn check_laptop(db: State, id: Int, saved: Laptop, corrected: Laptop) {
       fail would_spoil(db, recipient_id)
     }
   }
+
+  if corrected.condition.is_faultless() and not saved.condition.is_faultless() {
+    check_is_not_taken_apart(db, id, saved.serial)
+  }
+}
+
+// A laptop that works gives no parts. One that has already lost a part is broken all the same.
+fn check_is_not_taken_apart(db: State, id: Int, serial: Str) {
+  if Part.all.any(part => standing.has_given(db, id, part)) { return }
+  recipient_id = db.recipients_of(id).first() else return
+  repair = db.repairs.get(recipient_id) else panic("a promised part has a repair")
+  technician = account.name_of(db, repair.technician_id)
+  recipient = access.laptop(db, recipient_id).serial
+  fail calls.invalid(
+    "{serial} would have no faults, so {technician}'s repair of {recipient}, which takes from it, "
+      + "has to be released first."
+  )
 }
 
 // A laptop's record is about the storage that it came with, so it can't hold back a replacement.

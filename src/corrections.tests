@@ -41,7 +41,7 @@ test "a correction can't spoil a claimed repair, though others go through" {
     expect correct(depot, one, it => { it.condition.is_beyond_repair = true }) fails e
       and e.message == refusal
     correct(depot, one, it => { it.crate = "C9" })
-    correct(depot, wreck, it => { it.condition = with_faults([]) })
+    correct(depot, wreck, it => { it.condition = with_faults([:battery]) })
     expect depot.ana.send(Server.inventory.sheet(wreck)).status == :for_parts
   })
 }

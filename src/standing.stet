@@ -27,18 +27,18 @@ pub fn status_of(db: State, plan: Plan, id: Int, laptop: Laptop) -> Status {
 // Whether it has been repaired, or is whole and never needed to be.
 pub fn works(db: State, id: Int, laptop: Laptop) -> Bool {
   if db.repairs.get(id) is some(repair) { return repair.is_finished() }
-  laptop.condition.fault_count() == 0
-    and not laptop.condition.is_beyond_repair
-    and not db.gives_parts(id)
+  laptop.condition.is_faultless() and not db.gives_parts(id)
 }
 
 pub fn part_state(db: State, id: Int, laptop: Laptop, part: Part) -> PartState {
-  if db.promised_to(id, part) is some(recipient_id) {
-    return if is_repaired(db, recipient_id) { :given } else { :promised }
-  }
-
+  if has_given(db, id, part) { return :given }
+  if db.promised_to(id, part) is not none { return :promised }
   if laptop.condition.is_faulty(part) and is_repaired(db, id) { return :replaced }
   laptop.condition.state_of(part)
+}
+
+pub fn has_given(db: State, id: Int, part: Part) -> Bool {
+  db.promised_to(id, part) is some(recipient_id) and is_repaired(db, recipient_id)
 }
 
 fn is_repaired(db: State, id: Int) -> Bool {
