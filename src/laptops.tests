@@ -137,6 +137,19 @@ test "an accented serial number is saved in capitals, and only checked in once" 
   })
 }
 
+test "a serial number that's pasted with invisible characters is only checked in once" {
+  play(() => {
+    depot = open_depot()
+    _ = depot.add("UY 1", with_faults([]), crate: "\u{202a}C1\u{202c}")
+    for pasted in ["UY 1\u{200b}", "\u{202a}UY 1\u{202c}", "UY 1\u{1d}", "UY\u{a0}1", "UY  1"] {
+      expect depot.add(pasted, with_faults([])) fails e
+        and e.message == "UY 1 is already checked in, in crate C1."
+    }
+
+    expect depot.add("\u{200e}", with_faults([])) fails e and e.field == "serial"
+  })
+}
+
 fn details_of(serial: Serial, crate: Crate = "C1") -> LaptopDetails {
   LaptopDetails { serial, model_id: "xo", crate, condition: with_faults([]) }
 }

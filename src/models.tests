@@ -63,6 +63,18 @@ test "a model isn't listed twice, or overwritten from a screen that's out of dat
   })
 }
 
+test "types that look the same are shared, and names that look the same are refused" {
+  play(() => {
+    (elena, _) = invited("elena", :engineer)
+    _ = elena.send(Server.models.add(model("XO 1", "10 in")))
+    _ = elena.send(Server.models.add(model("MG", each("10  in", "10\u{a0}in", "10 in\u{200b}"))))
+    expect elena.send(Server.models.list()).map(it => it.details)
+      == [model("MG", "10 in"), model("XO 1", "10 in")]
+    expect elena.send(Server.models.add(model("XO  1\u{200e}", "Large"))) fails e
+      and e.message == "That model is already listed."
+  })
+}
+
 test "a technician can read the models, but not change them" with test_tabs {
   play(() => {
     (ana, details) = (joined("ana"), model("XO", "Small"))
