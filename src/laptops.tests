@@ -195,6 +195,15 @@ test "any text is saved in capitals, and keeps its key and its spelling after th
   expect serial_key(saved) == serial_key(typed)
 }
 
+test "no character that can't be seen tells two serial numbers or two crates apart" {
+  db = saved_with([])
+  for typed in models.lookalikes() {
+    saved = checked(db, 1, details_of(typed, crate: typed))
+    expect saved.serial == "A 1" and saved.crate == "A 1"
+    expect serial_key(typed) == serial_key("A 1")  // An older record may be spelled that way.
+  }
+}
+
 test "every letter is saved as a capital, and has the same key in either case" {
   for pair in unicode.case_pairs().chunks(2) {
     (one, other) = ("{Char(pair[0])}", "{Char(pair[1])}")

@@ -75,6 +75,30 @@ test "types that look the same are shared, and names that look the same are refu
   })
 }
 
+// Every way to make "A 1" look just the same, with one more character or another kind of space.
+pub fn lookalikes() -> List<Text> {
+  var found = List<Text>()
+  for code in 0..0xe1000 {
+    c = Char.of(u32(code)) else continue
+    if c.is_space() {
+      found.extend(["{c}A 1{c}", "A{c}1", "A {c}1"])
+    } else if unicode.is_default_ignorable(c) or code < 0x20 or 0x7f <= code < 0xa0 {
+      found.extend(["{c} A 1", "A{c} 1", "A {c} 1", "A 1{c}"])
+    }
+  }
+
+  found
+}
+
+test "no character that can't be seen tells two models or two types apart" {
+  var db = State {}
+  db.models.insert("first", tidied(db, "first", model("A 1", "A 1")))
+  for typed in lookalikes() {
+    expect tidied(db, "second", model("B", typed)).types == model("B", "A 1").types
+    expect tidied(db, "second", model(typed, "B")) fails e and e.field == "name"
+  }
+}
+
 test "a technician can read the models, but not change them" with test_tabs {
   play(() => {
     (ana, details) = (joined("ana"), model("XO", "Small"))
