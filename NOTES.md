@@ -11,7 +11,7 @@
 5. The laptops with the fewest faults are proposed first, and each part comes from the most broken laptop that has one to give.
 6. A repair has one technician. Only they, or an engineer, can change it, and nobody can once it's finished.
 7. Shortages lists exactly the parts that we'd have to get in order to fix every waiting laptop, and every waiting laptop is named on at least one card.
-8. Two serial numbers that differ only in capitals can't both be checked in at once.
+8. Two serial numbers that differ only in capitals, or in what can't be seen, can't both be checked in at once.
 
 | Who | May see | May do |
 |-|-|-|
@@ -35,9 +35,10 @@
 - If a promised part turns out faulty, missing or unwiped, the donor's record is corrected and the repair gets another, ahead of any proposal. If there's none, the repair is released.
 - A correction to a laptop or a model is refused if it would spoil a repair. The faults of a repaired laptop can't be edited, so if it turns out to have another, send it back and check it in afresh.
 - Marking a laptop's storage as not wiped stops it from leaving. Once a finished repair has replaced its storage, that correction is refused instead, and the technician is told to wipe it.
-- Two models share a part if they have the same type of it. Capitals and outer spaces don't matter in a type or a model's name.
+- Two models share a part if they have the same type of it. Capitals don't matter in a type or a model's name.
+- In a serial number, a crate, a type or a model's name, invisible characters and outer spaces are dropped, and any run of spaces becomes one. A space still counts, so "A 1" isn't "A1".
 - Every letter of a serial number or a crate is saved in capitals, with its accent, at check-in and in a correction. So "ñ1" is "Ñ1", which isn't "N1". The limit of 40 characters applies to the capitals, where ß is SS.
-- An older record keeps its spelling until it's corrected, and its serial number counts as taken in any capitals. Two older records that share one both stay, but a correction to one that isn't in capitals is refused until either gets another serial number, is removed or has left.
+- An older record keeps its spelling until it's corrected, and its serial number counts as taken in any spelling that matches. Two older records that share one both stay, but a correction to one that isn't spelled by these rules is refused until either gets another serial number, is removed or has left.
 - A serial number can only be checked in again once that laptop has been sent back, and then gets a new record.
 - At check-in, storage counts as not wiped until its box is ticked. Missing storage can't be marked as wiped. Enter in the serial number moves on and doesn't save, for the sake of scanners.
 - If any of the laptops that are sent back together isn't ready, none is sent. The record of one that has left can't be changed.

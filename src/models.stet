@@ -3,6 +3,7 @@ import calls { Edit, Seen }
 import fields
 import unicode
 import server/backend { Staff, Tx, User }
+import ../share/capitals { as_it_looks }
 import ../share/parts { Part, PerPart }
 import ./access
 import ./corrections
@@ -60,19 +61,28 @@ fn tidied(db: State, id: Str, details: ModelDetails) -> state.Model {
     fail calls.invalid("That model is already listed.", field: "name")
   }
 
-  state.Model {
-    name: details.name.trim(),
-    types: PerPart<PartType>.by(part => usual_spelling(others, part, details.types.get(part))),
+  name = ModelName.of(as_it_looks(details.name))
+    else fail calls.invalid("Enter a name of up to 60 characters.", field: "name")
+  var types = details.types
+  for part in Part.all {
+    types.set(part, usual_spelling(others, part, details.types.get(part)))
   }
+
+  state.Model { name, types }
 }
 
 // A capital or a stray space mustn't keep two models from sharing a part.
 fn usual_spelling(others: [state.Model], part: Part, typed: PartType) -> PartType {
+  // Older types may look alike, so a model keeps the one that it already shares.
+  if others.any(other => other.types.get(part) == typed) { return typed }
   for other in others {
     if is_same_name(other.types.get(part), typed) { return other.types.get(part) }
   }
 
-  typed.trim()
+  PartType.of(as_it_looks(typed))
+    else fail calls.invalid("Enter a type of up to 60 characters.", field: "types.{part.name}")
 }
 
-fn is_same_name(a: Str, b: Str) -> Bool { unicode.name_key(a) == unicode.name_key(b) }
+fn is_same_name(a: Str, b: Str) -> Bool {
+  unicode.name_key(as_it_looks(a)) == unicode.name_key(as_it_looks(b))
+}

@@ -99,6 +99,21 @@ test "no character that can't be seen tells two models or two types apart" {
   }
 }
 
+test "a name or a type that only looks blank is refused at its field" {
+  expect tidied(State {}, "new", model("\u{200e}", "B")) fails e and e.field == "name"
+  expect tidied(State {}, "new", model("A", "\u{200e}")) fails e and e.field == "types.screen"
+}
+
+test "a model keeps the type that it shares, even if an older one looks the same" {
+  var db = State {}
+  for (id, part_type) in [("a", "10  in"), ("b", "10 in"), ("c", "10 in")] {
+    db.models.insert(id, state.Model { name: id, types: model(id, part_type).types })
+  }
+
+  expect tidied(db, "c", model("C", "10 in")).types.screen == "10 in"
+  expect tidied(db, "a", model("A", "10  in")).types.screen == "10 in"
+}
+
 test "a technician can read the models, but not change them" with test_tabs {
   play(() => {
     (ana, details) = (joined("ana"), model("XO", "Small"))

@@ -4,6 +4,7 @@ import unicode
 import server/members
 import server/saved_state
 import server/store
+import ../share/capitals { in_capitals }
 import ../share/condition { Condition }
 import ../share/events { Event }
 import ../share/parts { Part, PerPart, Sources }
@@ -46,8 +47,8 @@ pub data Laptop {
   has_left: Bool = false,
 }
 
-// Serial numbers that differ only in capitals have the same key.
-pub fn serial_key(serial: Str) -> Text { unicode.name_key(unicode.upper(serial)) }
+// Serial numbers that differ only in capitals, or in what can't be seen, have the same key.
+pub fn serial_key(serial: Str) -> Text { unicode.name_key(in_capitals(serial)) }
 
 // `serial_key` isn't unique, since older records may share one. `State.rules` lets no more do so.
 pub data LaptopIndexes { serial_key: store.Index<Text>, model: store.Index<Text> }
