@@ -97,6 +97,18 @@ test "each choice at check-in is drawn and saved for the right part" with test_t
   })
 }
 
+test "scanning twice doesn't check in a laptop that nobody has looked at" with test_tabs {
+  play(() => {
+    tab = open_depot().ana.open_tab("/check-in")
+    tab.type("Crate", "C1")
+    tab.type("Model", "XO")
+    tab.type("Serial number", "A1")
+    tab.press_in("Serial number", "enter")
+    tab.press("enter")
+    expect tab.count(css(".recent a")) == 0 and tab.value("Serial number") == "A1"
+  })
+}
+
 test "a crate has one name, in capitals with its accents" with test_tabs {
   play(() => {
     depot = open_depot()
