@@ -109,6 +109,26 @@ test "scanning twice doesn't check in a laptop that nobody has looked at" with t
   })
 }
 
+test "Enter only checks a laptop in from the button, whichever field a scan lands in"
+    with test_tabs {
+  play(() => {
+    tab = open_depot().ana.open_tab("/check-in")
+    tab.type("Crate", "C1")
+    tab.type("Model", "XO")
+    tab.type("Serial number", "A1")
+    for tabs in 0..30 {
+      tab.click("Crate")
+      for _ in 0..tabs { tab.press("tab") }
+      if tab.is_focused("Save and check in the next") { break }
+      tab.press("enter")
+      expect tab.count(css(".recent a")) == 0
+    }
+
+    tab.press("enter")
+    expect tab.texts(css(".recent a")) == ["A1"]
+  })
+}
+
 test "a crate has one name, in capitals with its accents" with test_tabs {
   play(() => {
     depot = open_depot()
