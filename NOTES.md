@@ -40,7 +40,7 @@
 - Every letter of a serial number or a crate is saved in capitals, with its accent, at check-in and in a correction. So "ñ1" is "Ñ1", which isn't "N1". The limit of 40 characters applies to the capitals, where ß is SS.
 - An older record keeps its spelling until it's corrected, and its serial number counts as taken in any spelling that matches. Two older records that share one both stay, but a correction to one that isn't spelled by these rules is refused until either gets another serial number, is removed or has left.
 - A serial number can only be checked in again once that laptop has been sent back, and then gets a new record.
-- At check-in, storage counts as not wiped until its box is ticked. Missing storage can't be marked as wiped. Enter in the serial number moves on and doesn't save, for the sake of scanners.
+- At check-in, storage counts as not wiped until its box is ticked. Missing storage can't be marked as wiped. For the sake of scanners, Enter only saves a laptop from the button. In the crate or the serial number, it moves on.
 - If any of the laptops that are sent back together isn't ready, none is sent. The record of one that has left can't be changed.
 - A laptop that's part of a repair can't be removed, and nor can a model that any laptop has.
 - The app is in English.

@@ -7,21 +7,26 @@ import ../../src/models { ListedModel }
 import ./labels { PartName }
 import ./layout { Field }
 
+// A barcode scanner ends with Enter, which mustn't save a laptop that nobody has looked at yet. A
+// scan can land in any field, so none of them lets Enter send the form.
 pub view LaptopFields(edit draft: Draft<LaptopDetails>, choices: [ListedModel]) {
   <div class="columns fields">
-    <Field label="Crate" value={edit @draft.crate} required/>
+    <Field
+      label="Crate"
+      value={edit @draft.crate}
+      required
+      on.keydown.enter.prevent={Window.focus("serial")}
+    />
     <div>
       <label>
         "Model"
-        <select value={edit @draft.model_id} required>
+        <select value={edit @draft.model_id} required on.keydown.enter.prevent={}>
           <option value="">"Choose…"</option>
           for model in choices { <option value={model.id}>{model.details.name}</option> }
         </select>
       </label>
     </div>
   </div>
-
-  // A barcode scanner ends with Enter, which mustn't save a laptop that nobody has looked at yet.
   <Field
     label="Serial number"
     id="serial"
@@ -31,16 +36,16 @@ pub view LaptopFields(edit draft: Draft<LaptopDetails>, choices: [ListedModel]) 
     autocomplete="off"
     on.keydown.enter.prevent={Window.focus("health-screen-working")}
   />
-  <div>
+  <div on.keydown.enter.prevent={}>
     <HealthField part={:screen} health={edit @draft.condition.parts.screen}/>
     <HealthField part={:keyboard} health={edit @draft.condition.parts.keyboard}/>
     <HealthField part={:battery} health={edit @draft.condition.parts.battery}/>
     <HealthField part={:storage} health={edit @draft.condition.parts.storage}/>
   </div>
-  <label>
+  <label on.keydown.enter.prevent={}>
     <input type="checkbox" checked={edit @draft.condition.is_wiped}/>"Its storage has been wiped"
   </label>
-  <label>
+  <label on.keydown.enter.prevent={}>
     <input type="checkbox" checked={edit @draft.condition.is_beyond_repair}/>
     "It's beyond repair (dead mainboard or broken case)"
   </label>
