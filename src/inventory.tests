@@ -2,6 +2,7 @@ import test_tabs { css }
 import server/scenarios
 import ./depot { fine, one, spare, stocked_depot, stuck, two, with_faults, wreck }
 import ./main { play }
+import ./bench
 
 with scenarios
 
@@ -49,5 +50,17 @@ test "the list of laptops can be searched, filtered, sorted and paged" with test
     expect tab.texts(serials) == ["STUCK", "ONE"]
     tab.visit("/laptops?sort=serial&page_size=4&page=2")
     expect tab.texts(serials) == ["TWO", "WRECK"]
+  })
+}
+
+// The time to read a search, a filter or an order grows with the square of its length.
+test "a query that no screen would send is refused before it's read" {
+  play(() => {
+    ana = stocked_depot().ana
+    long = List.filled_by(8_000, n => "model:{n}").join(each(",", " "))
+    expect ana.post_call(Server.bench.list(long, 1)).status() == 413
+    for asked in [Query { search: long }, Query { filter: long }, Query { sort: long }] {
+      expect ana.post_call(Server.inventory.list(asked)).status() == 413
+    }
   })
 }
