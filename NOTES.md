@@ -43,4 +43,5 @@
 - At check-in, storage counts as not wiped until its box is ticked. Missing storage can't be marked as wiped. For the sake of scanners, Enter only saves a laptop from the button. In the crate or the serial number, it moves on.
 - If any of the laptops that are sent back together isn't ready, none is sent. The record of one that has left can't be changed.
 - A laptop that's part of a repair can't be removed, and nor can a model that any laptop has.
+- A request of over 64 KiB is refused, such as a search that long.
 - The app is in English.

@@ -1,8 +1,11 @@
+import calls { Edit }
 import test_tabs { css }
 import server/scenarios
 import ./depot { fine, one, spare, stocked_depot, stuck, two, with_faults, wreck }
 import ./main { play }
 import ./bench
+import ./dispatch
+import ./laptops
 
 with scenarios
 
@@ -62,5 +65,21 @@ test "a query that no screen would send is refused before it's read" {
     for asked in [Query { search: long }, Query { filter: long }, Query { sort: long }] {
       expect ana.post_call(Server.inventory.list(asked)).status() == 413
     }
+  })
+}
+
+test "the largest calls that a screen can make aren't refused for their size" {
+  play(() => {
+    ana = stocked_depot().ana
+    filter = List.filled_by(200, n => "model:{n.zero_pad(3)}{"ñ".repeat(57)}").join(",")
+    expect ana.send(Server.inventory.list(Query { filter })).total == 0
+
+    saved = ana.send(Server.inventory.sheet(fine)).record.details
+    longest = laptops.LaptopDetails { ..saved, note: "\u{1}".repeat(500) }
+    _ = ana.send(Server.laptops.update(fine, Edit.of(saved, longest)))
+    expect ana.send(Server.laptops.update(fine, Edit.of(longest, longest))) == longest
+
+    full_page = List.filled_by(data_table.max_server_page_size, n => 1_000_000 + n)
+    expect ana.send(Server.dispatch.send_back(full_page)) fails e and e.kind is :not_found
   })
 }

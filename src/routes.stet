@@ -19,6 +19,7 @@ import ./tickets
 // To keep one user from filling the server, add `calls_per_tenant` (`stet doc OVERLOAD`).
 pub fn config() -> http.Config {
   http.Config {
+    max_body: 64 << 10,     // No screen sends that much, and a longer search takes seconds to read.
     logged_params: ["id"],  // The log shows each mutation's id, so it mustn't be a secret.
   }
 }
