@@ -2,9 +2,11 @@ import calls { Edit, Seen }
 import tasks
 import test_tabs { css }
 import server/scenarios
+import ../share/parts { Sources }
 import ./depot { Depot, claiming, fine, one, open_depot, stocked_depot, with_faults, wreck }
 import ./laptops { LaptopDetails }
 import ./main { play }
+import ./state { Repair }
 import ./inventory
 import ./repairs
 import ./models
@@ -74,6 +76,16 @@ test "a donor that has lost a part may turn out to have no other fault" {
     correct(depot, donor, it => { it.condition = with_faults([]) })
     expect depot.ana.send(Server.inventory.sheet(donor)).status == :for_parts
   })
+}
+
+test "a donor that an earlier release left with no faults can still be moved to another crate" {
+  var db = State {}
+  donor = Laptop { serial: "B", model_id: "xo", crate: "C1", condition: with_faults([]), note: "" }
+  db.laptops.insert(1, Laptop { ..donor, serial: "A", condition: with_faults([:screen]) })
+  db.laptops.insert(2, donor)
+  sources = Sources.by(part => if part == :screen { 2 } else { none })
+  db.repairs.insert(1, Repair { technician_id: "ana", sources, claimed_at: Moment.epoch() })
+  expect check_laptop(db, 2, donor, Laptop { ..donor, crate: "C2" }) succeeds
 }
 
 test "storage that has been reused can't be recorded as unwiped" {
