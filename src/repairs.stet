@@ -9,7 +9,7 @@ import ./planner_spec { is_proposed }
 import ./roles { Role }
 import ./rules
 import ./state { Repair, State }
-import ./state_spec { only_broken_give }
+import ./state_spec { is_valid, only_broken_give }
 import ./stock
 import ./tickets { Claim, claim_of }
 
@@ -34,6 +34,7 @@ export mutation claim_repair(_: User, edit db: State, edit tx: Tx, seen: Seen<Jo
   }
 
   claim db.repairs.differs_only_at(old db.repairs, job.laptop_id)
+  claim if succeeds and is_valid(old db) { is_valid(db) }
   claim if succeeds and only_broken_give(old db) { only_broken_give(db) }
 
   id = seen.value.laptop_id
