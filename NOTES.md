@@ -1,7 +1,11 @@
 # Notes
 
 ## Open questions
-- **Should a storage card ask for a waiting laptop's storage to be wiped?** It does, if too few laptops that are "For parts" come before it in the order of most broken. But storage in a waiting laptop isn't counted as spare, so wiping it only lowers the number short if a repair then takes it.
+- **Should a repaired laptop be held back if something else turns out wrong with it?** Today it can't be. Once its repair is finished, another fault can't be recorded, and nor can replacement storage that turns out unwiped, so it stays "Ready to go" and anyone may send it. The way round is to record it as sent back, which isn't true, and check it in afresh. The alternative is a way to reopen its record.
+- **Should a part come from a laptop that's "For parts" before one that's waiting?** Today the most broken gives it, as the brief says. So getting just what Shortages lists may not fix every waiting laptop. If A needs a screen and a battery, and B has three faults, A takes B's screen even when a donor that has lost two parts has one spare, and B is then never repaired. Taking spares first would fix both, but would bend "most broken".
+- **Should a storage card ask for a waiting laptop's storage to be wiped?** It does, if too few laptops that are "For parts" come before it in the order of most broken. But storage in a waiting laptop isn't counted as spare, so wiping it only lowers the number short if a repair then takes it. The alternative is to name only laptops that are "For parts", which would hide a wipe that makes a repair possible.
+- **Will the depot ever hold more than about 10,000 laptops?** The brief gives no size. Every list, laptop screen and claim plans afresh, which takes 0.4 s with 10,000 on the shelves, 2 s with 20,000 and 9 s with 40,000, and other changes wait for a claim. Donors count for good, since they can't be removed. A larger depot would need a planner that keeps its donors in order.
+- **Should two older records with one serial number be kept out of the plan?** Today both may give parts, so if they're one laptop, a part can be promised twice until an engineer removes one. Only an earlier release could have saved such a pair.
 
 ## Rules that must always hold
 1. No part is promised twice, even when two technicians claim repairs at once.
@@ -17,7 +21,7 @@
 |-|-|-|
 | A visitor | The sign-in form | Nothing. People join by invitation |
 | A technician | Every model, laptop and repair, and their colleagues' names | Check laptops in, correct their records, record a wipe, claim repairs, finish or release their own, and send laptops back |
-| An engineer | Also everyone's email address | Also list models and what they share, finish or release anyone's repair, remove a laptop, and invite or disable technicians |
+| An engineer | Also everyone's email address | Also list models and what they share, finish or release anyone's repair, remove a laptop, and invite, disable or enable technicians, even one whom an admin disabled |
 | An admin | The same | Also give roles, and disable anyone else |
 
 ## Other rules

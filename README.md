@@ -2,7 +2,7 @@
 
 A repair depot's bench list. It works out which broken school laptops can be fixed with parts from the others.
 
-An engineer lists the models, and the screens, keyboards, batteries and storage that they share. Technicians check laptops in, claim a proposed repair, and get a ticket that names the laptop and crate that each part comes from. They can report a bad part and get another, finish the repair, and send the laptop back to school. The app also shows which parts are short, which storage is worth wiping, and who did what to each laptop. NOTES.md has the rules, and an open question.
+An engineer lists the models, and the screens, keyboards, batteries and storage that they share. Technicians check laptops in, claim a proposed repair, and get a ticket that names the laptop and crate that each part comes from. They can report a bad part and get another, finish the repair, and send the laptop back to school. The app also shows which parts are short, which storage is worth wiping, and who did what to each laptop. NOTES.md has the rules, and the open questions.
 
 ## Starting it
 
@@ -17,8 +17,10 @@ Open http://127.0.0.1:8081, sign in, add a model, and invite your colleagues on 
 Of the repairs that are saved, whichever mutations are made (src/state_spec.stet and src/state.stet):
 - No part is promised twice.
 - No laptop both gives a part and has a repair, and a finished repair never changes.
+- A laptop only gives parts if it has a fault, is beyond repair, or has already lost a part to a finished repair.
 - A repair has a working part for every fault, and those parts fit for as long as it's open.
-- Storage is only promised if it's recorded as wiped. No repair is finished, and no laptop is sent back, with storage that isn't.
+- Storage is only promised if it's recorded as wiped. No repair is finished, and no laptop is sent back, with storage that isn't. Replacement storage goes by its donor's record.
+- No change marks a laptop's storage as not wiped and leaves it ready to go.
 - A laptop is only sent back if it works or has been repaired, and its record never changes after that.
 - Nobody claims a repair in another's name, it keeps its technician, and only they or an engineer change it. Only an engineer changes the models or removes a laptop. An admin counts as an engineer.
 - No check-in or correction gives a laptop a serial number that matches another's at the depot. Which spellings match is only tested, and older records may already share one.
@@ -26,7 +28,7 @@ Of the repairs that are saved, whichever mutations are made (src/state_spec.stet
 
 Of the plan (src/stock.stet and src/planner_spec.stet):
 - The planner is given every laptop at the depot that has no repair, and no other, with its saved condition and types. A part is marked as promised just when a saved repair has it.
-- Each proposal fixes every fault with free, working parts that fit, and takes no unwiped storage and nothing from a laptop that works.
+- Each proposal fixes every fault with free, working parts that fit, and takes no unwiped storage. It only takes from a laptop that has a fault, is beyond repair or already gives parts.
 - No two proposals have the same part, and none repairs a laptop that another takes from.
 - Each proposal is for the laptop with the fewest faults, and then the earliest to arrive, of those that can be fixed with what the proposals before it leave.
 - Each part comes from the most broken laptop that then has one to spare, in the order that NOTES.md gives.
@@ -47,20 +49,20 @@ Of what's shown (src/shortages_spec.stet and src/standing.stet):
 ### Where the proofs stop
 - They end at what the server's functions save and return. Signing in, the network and the page are only tested, and so is the copying of the plan and the statuses into the lists and tickets.
 - They trust Stet's store, including that it makes changes one at a time, and say nothing of a call that panics.
-- They're about this release's changes. Rows that another release saved are checked at start-up instead, for the brief's four rules and that each laptop's model is listed.
+- They're about this release's changes. Rows that another release saved are checked at start-up instead, for the brief's four rules and that each laptop's model is listed. If one of those rows is a donor with no faults, it goes on giving parts, and that rule's proof says nothing until its repairs are released or one is finished.
 
 ## What's checked as it runs
-Every rule in the first list above is also checked on every change. Two more are only checked in that way: that serial numbers and crates are saved in capitals, and that only an engineer sets someone else's name.
+Every rule in the first list above is also checked on every change, apart from the one on which laptops give parts. Two more are only checked in that way: that serial numbers and crates are saved in capitals, and that only an engineer sets someone else's name.
 
 ## What's only tested
 - The other statuses, the totals, the bench list, the tickets, how tied cards are ordered, and which storage to wipe. Drawn days of 120 steps run on the server, and after each step all of those are compared with a slow model of the depot (src/workday.tests and src/books.tests).
 - Which check-ins, corrections, wipes, removals, changes to a model and sendings back are accepted, and what they save. The drawn days have all of those. That each refusal is explained is tested by examples.
-- That two serial numbers match if they differ only in capitals, and likewise two types of a part.
+- That two serial numbers match if they differ only in capitals, invisible characters or the kind of space, and likewise two types of a part.
 - Every screen, and each laptop's history.
 - Races (src/races.tests). On the whole server, three drawn steps race, and have to end as some order of them would in the model, in about 200 runs of six races each. Two fixed races, for the last screens and for storage that's found unwiped, get about 200 orders on the store alone, and about 10 on the whole server.
 - Screens that are out of date, lost replies, crashes and restarts.
 - That visitors and people who have been disabled are refused, and that only engineers see email addresses. No table is private, since everyone at the depot may see all of the stock.
-- Size. The plan is made afresh for each request, in a time that grows with the square of the stock. With 5,000 laptops on the shelves, the bench list took 0.2 s (test/large_depot.py).
+- Size. The plan is made afresh for each request, in a time that grows with the square of the stock. With 5,000 laptops on the shelves, the bench list took 0.2 s (test/large_depot.py). NOTES.md has the times for more.
 
 The app knows only what people record. It can't tell whether storage was really wiped, or a part really put back.
 
