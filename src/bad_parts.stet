@@ -84,7 +84,7 @@ export mutation report(
 }
 
 fn with_problem(take found: Condition, part: Part, problem: Problem) -> Condition {
-  // Nothing else is changed, and nothing is mended.
+  // No other part's health is changed, and none is mended.
   claim result.is_beyond_repair == (old found).is_beyond_repair
   claim every it: Part {
     if it == part and problem != :not_wiped {
