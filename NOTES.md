@@ -2,10 +2,6 @@
 
 ## Open questions
 - **Should a repaired laptop be held back if something else turns out wrong with it?** Today it can't be. Once its repair is finished, another fault can't be recorded, and nor can replacement storage that turns out unwiped, so it stays "Ready to go" and anyone may send it. The way round is to record it as sent back, which isn't true, and check it in afresh. The alternative is a way to reopen its record.
-- **Should a part come from a laptop that's "For parts" before one that's waiting?** Today the most broken gives it, as the brief says. So getting just what Shortages lists may not fix every waiting laptop. If A needs a screen and a battery, and B has three faults, A takes B's screen even when a donor that has lost two parts has one spare, and B is then never repaired. Taking spares first would fix both, but would bend "most broken".
-- **Should a storage card ask for a waiting laptop's storage to be wiped?** It does, if too few laptops that are "For parts" come before it in the order of most broken. But storage in a waiting laptop isn't counted as spare, so wiping it only lowers the number short if a repair then takes it. The alternative is to name only laptops that are "For parts", which would hide a wipe that makes a repair possible.
-- **Will the depot ever hold more than about 10,000 laptops?** The brief gives no size. Every list, laptop screen and claim plans afresh, which takes 0.4 s with 10,000 on the shelves, 2 s with 20,000 and 9 s with 40,000, and other changes wait for a claim. Donors count for good, since they can't be removed. A larger depot would need a planner that keeps its donors in order.
-- **Should two older records with one serial number be kept out of the plan?** Today both may give parts, so if they're one laptop, a part can be promised twice until an engineer removes one. Only an earlier release could have saved such a pair.
 
 ## Rules that must always hold
 1. No part is promised twice, even when two technicians claim repairs at once.
@@ -14,7 +10,7 @@
 4. Storage that hasn't been wiped is never reused. It isn't promised to another laptop, and no laptop is finished or sent back with it inside. A laptop's own storage counts as reused, so its repair can be proposed and claimed, but not finished, before the wipe.
 5. The laptops with the fewest faults are proposed first, and each part comes from the most broken laptop that has one to give.
 6. A repair has one technician. Only they, or an engineer, can change it, and nobody can once it's finished.
-7. Shortages lists exactly the parts that we'd have to get in order to fix every waiting laptop, and every waiting laptop is named on at least one card.
+7. Shortages lists what today's waiting laptops need, less what's spare, and every waiting laptop is named on at least one card.
 8. Two serial numbers that differ only in capitals, or in what can't be seen, can't both be checked in at once.
 
 | Who | May see | May do |
@@ -29,12 +25,12 @@
 - A claim gets the donors that the plan has at that moment. If those aren't the ones that the list showed, the technician is told.
 - Among laptops with as many faults, the one that was checked in first is proposed first. The plan follows this order even where another might fix more laptops.
 - The most broken laptop is one that's beyond repair, and then the one with the most parts that are faulty, missing or already promised. In a tie, one that already gives parts comes before one that could still be saved, and then the latest to arrive.
-- A laptop that can't be fixed today may give parts to one with more faults, if nothing more broken has the part.
+- A laptop that can't be fixed today may give parts to one with more faults, if nothing more broken has the part. The most broken gives first even if it's waiting, and one that's "For parts" has the part to spare.
 - A laptop with no faults never gives parts. So a donor's last fault can't be cleared until the repairs that take from it are released, or one of them is finished. A missing part counts as a fault. One that's beyond repair is never proposed, but gives parts.
 - Shortages counts each part and type once every proposed repair has its parts. The number short is how many waiting laptops have it faulty or missing, less the number spare, and there's a card only if that's above zero.
 - A part is spare if it's in a laptop that's "For parts", works, is wiped if it's storage, and isn't promised, given or used by a proposal. One inside a waiting laptop isn't.
 - A card names every waiting laptop that needs its part, and says how many are spare if any are. The most short comes first, then screens, keyboards, batteries and storage, and then the types by name.
-- A storage card names unwiped storage that would fit, from the most broken laptop down, up to the number short.
+- A storage card names unwiped storage that would fit, from the most broken laptop down, up to the number short. That may be in a waiting laptop.
 - Releasing a repair frees its parts, which the technician is told to put back. A donor that then gives nothing can be repaired again.
 - If a promised part turns out faulty, missing or unwiped, the donor's record is corrected and the repair gets another, ahead of any proposal. If there's none, the repair is released.
 - A correction to a laptop or a model is refused if it would spoil a repair. The faults of a repaired laptop can't be edited, so if it turns out to have another, send it back and check it in afresh.
@@ -42,10 +38,11 @@
 - Two models share a part if they have the same type of it. Capitals don't matter in a type or a model's name.
 - In a serial number, a crate, a type or a model's name, invisible characters and outer spaces are dropped, and any run of spaces becomes one. A space still counts, so "A 1" isn't "A1".
 - Every letter of a serial number or a crate is saved in capitals, with its accent, at check-in and in a correction. So "ñ1" is "Ñ1", which isn't "N1". The limit of 40 characters applies to the capitals, where ß is SS.
-- An older record keeps its spelling until it's corrected, and its serial number counts as taken in any spelling that matches. Two older records that share one both stay, but a correction to one that isn't spelled by these rules is refused until either gets another serial number, is removed or has left.
+- An older record keeps its spelling until it's corrected, and its serial number counts as taken in any spelling that matches. Two older records that share one both stay, and both may give parts, but a correction to one that isn't spelled by these rules is refused until either gets another serial number, is removed or has left.
 - A serial number can only be checked in again once that laptop has been sent back, and then gets a new record.
 - At check-in, storage counts as not wiped until its box is ticked. Missing storage can't be marked as wiped. For the sake of scanners, Enter only saves a laptop from the button. In the crate or the serial number, it moves on.
 - If any of the laptops that are sent back together isn't ready, none is sent. The record of one that has left can't be changed.
 - A laptop that's part of a repair can't be removed, and nor can a model that any laptop has.
+- The depot holds at most 10,000 laptops, but more aren't refused.
 - A request of over 64 KiB is refused, such as a search that long.
 - The app is in English.

@@ -4,6 +4,8 @@ A repair depot's bench list. It works out which broken school laptops can be fix
 
 An engineer lists the models, and the screens, keyboards, batteries and storage that they share. Technicians check laptops in, claim a proposed repair, and get a ticket that names the laptop and crate that each part comes from. They can report a bad part and get another, finish the repair, and send the laptop back to school. The app also shows which parts are short, which storage is worth wiping, and who did what to each laptop. NOTES.md has the rules, and the open questions.
 
+Shortages lists what today's waiting laptops need, less what's spare. Getting just those parts may not fix them all: once parts arrive the plan is made afresh, and may take a waiting laptop apart.
+
 ## Starting it
 
     ADMIN_EMAIL=you@example.com ADMIN_PASSWORD=a-long-password stet run --watch
@@ -62,7 +64,7 @@ Every rule in the first list above is also checked on every change, apart from t
 - Races (src/races.tests). On the whole server, three drawn steps race, and have to end as some order of them would in the model, in about 200 runs of six races each. Two fixed races, for the last screens and for storage that's found unwiped, get about 200 orders on the store alone, and about 10 on the whole server.
 - Screens that are out of date, lost replies, crashes and restarts.
 - That visitors and people who have been disabled are refused, and that only engineers see email addresses. No table is private, since everyone at the depot may see all of the stock.
-- Size. The plan is made afresh for each request, in a time that grows with the square of the stock. With 5,000 laptops on the shelves, the bench list took 0.2 s (test/large_depot.py). NOTES.md has the times for more.
+- Size. The plan is made afresh for each request, in a time that grows with the square of the stock. With 5,000 laptops on the shelves, the bench list took 0.2 s (test/large_depot.py). It takes 0.4 s with 10,000, which is the most that the depot holds, and 2 s with 20,000.
 
 The app knows only what people record. It can't tell whether storage was really wiped, or a part really put back.
 
