@@ -6,13 +6,18 @@ import ./planner_spec {
   each_is_next, is_best_donor, has_best_donors, is_next, could_be_saved, each_lacks_a_part,
   faults_at, fewest_faults_first, fixes, is_set_aside, is_sound, is_spare, lacks_a_part,
   no_donor_is_repaired, no_part_twice, remains_of, sound_in_whole_stock, still_lacks, is_left_by,
+  is_place_of,
 }
 
-// A laptop that's on the shelves. `promised` marks the parts that repairs have, or have taken.
-pub data Machine { condition: Condition, types: PerPart<Text>, promised: PerPart<Bool> }
+// A laptop that's on the shelves.
+pub data Machine {
+  arrival: Int,  // A lower number arrived earlier.
+  condition: Condition,
+  types: PerPart<Text>,
+  promised: PerPart<Bool>,  // the parts that repairs have, or have taken
+}
 
-// By id. A lower id arrived earlier.
-pub type Stock = Map<Int, Machine>
+pub type Stock = Map<Int, Machine>  // by id
 
 pub data Proposal { laptop_id: Int, sources: Sources }
 
@@ -38,7 +43,7 @@ pub fn Machine.can_give(self, part: Part, part_type: Str) -> Bool {
 }
 
 // Laptops give parts in this order, from the highest down. NOTES.md has it in words.
-pub data Rank { is_beyond_repair: Bool, lost: Int, is_donor: Bool, id: Int }
+pub data Rank { is_beyond_repair: Bool, lost: Int, is_donor: Bool, arrival: Int, id: Int }
 
 pub Rank is Ordered
 
@@ -48,6 +53,7 @@ pub fn brokenness(id: Int, machine: Machine) -> Rank {
     is_beyond_repair: machine.condition.is_beyond_repair,
     lost,
     is_donor: machine.is_donor(),
+    arrival: machine.arrival,
     id,
   }
 }
@@ -101,13 +107,13 @@ fn find_sources(stock: Stock, patient: Machine) -> Sources? {
   sources
 }
 
-// The number of faults and the id of each laptop that awaits repair. The fewest faults come first,
-// and then the longest wait.
-fn queue(stock: Stock) -> List<(Int, Int)> {
-  claim every entry in result { entry.0 == faults_at(stock, entry.1) }
+// The number of faults, the arrival and the id of each laptop that awaits repair. The fewest faults
+// come first, and then the longest wait.
+fn queue(stock: Stock) -> List<(Int, Int, Int)> {
+  claim every entry in result { is_place_of(stock, entry) }
   claim every id, machine in stock {
     if could_be_saved(machine) {
-      any entry in result { entry.1 == id }
+      any entry in result { entry.2 == id }
     }
   }
 
@@ -115,16 +121,18 @@ fn queue(stock: Stock) -> List<(Int, Int)> {
     every i in 0..j { result[i] <= result[j] }
   }
 
-  var waiting = List<(Int, Int)>()
+  var waiting = List<(Int, Int, Int)>()
   for id, machine in stock {
-    invariant every entry in waiting { entry.0 == faults_at(stock, entry.1) }
+    invariant every entry in waiting { is_place_of(stock, entry) }
     invariant every other_id, other in stock {
       if not _rest.has(other_id) and could_be_saved(other) {
-        any entry in waiting { entry.1 == other_id }
+        any entry in waiting { entry.2 == other_id }
       }
     }
 
-    if machine.awaits_repair() { waiting.push((machine.condition.fault_count(), id)) }
+    if machine.awaits_repair() {
+      waiting.push((machine.condition.fault_count(), machine.arrival, id))
+    }
   }
 
   waiting.sorted()
@@ -142,7 +150,7 @@ pub fn plan(stock: Stock) -> Plan {
 
   order = queue(stock)
   var proposals = List<Proposal>(), left = copy stock
-  for at, (_, laptop_id) in order {
+  for at, (_, _, laptop_id) in order {
     invariant remains_of(left, stock)
     invariant each_is_next(stock, proposals)
     invariant is_left_by(left, stock, proposals)
@@ -154,7 +162,7 @@ pub fn plan(stock: Stock) -> Plan {
     }
 
     invariant every i in 0..at {
-      if left.get(order[i].1) is some(it) and could_be_saved(it) { lacks_a_part(left, it) }
+      if left.get(order[i].2) is some(it) and could_be_saved(it) { lacks_a_part(left, it) }
     }
 
     patient = left.get(laptop_id) else continue
@@ -183,6 +191,7 @@ fn set_aside(edit stock: Stock, laptop_id: Int, sources: Sources) {
   claim every id: Int {
     if id != laptop_id and (old stock).get(id) is some(was) {
       stock.get(id) is some(now)
+        and now.arrival == was.arrival
         and now.condition == was.condition
         and now.types == was.types
         and every part: Part {
@@ -204,6 +213,7 @@ fn promise(edit stock: Stock, part: Part, donor_id: Int?) {
   claim every other_id: Int {
     if (old stock).get(other_id) is some(was) {
       stock.get(other_id) is some(now)
+        and now.arrival == was.arrival
         and now.condition == was.condition
         and now.types == was.types
         and every it: Part {

@@ -4,16 +4,20 @@ import ./depot { with_faults }
 
 fn machine(found: Condition, part_type: Str = "small") -> Machine {
   Machine {
+    arrival: 0,
     condition: found,
     types: PerPart.by(_ => Text(part_type)),
     promised: PerPart.by(_ => false),
   }
 }
 
-// The ids count from 1.
+// The ids and the arrivals count from 1.
 fn stock_of(machines: [Machine]) -> Stock {
   var stock = Stock()
-  for index, each_one in machines { stock[index + 1] = each_one }
+  for index, each_one in machines {
+    stock[index + 1] = Machine { ..each_one, arrival: index + 1 }
+  }
+
   stock
 }
 
@@ -47,6 +51,16 @@ test "a scarce part goes to the laptop that has waited longest" {
     with_faults([:screen]),
     with_faults([:keyboard, :battery]),
   ]) == ["1: screen from 3"]
+}
+
+test "ties go by arrival, and not by id" {
+  (patient, wreck) =
+    (machine(with_faults([:screen])), machine(with_faults([], is_beyond_repair: true)))
+  var stock = stock_of([patient, patient, wreck, wreck])
+  stock[1] = Machine { ..patient, arrival: 5 }
+  stock[3] = Machine { ..wreck, arrival: 6 }
+  expect plan(stock).proposals.map(it => (it.laptop_id, it.sources.screen else 0))
+    == [(2, 3), (1, 4)]
 }
 
 test "a laptop that can't be fixed in full holds no part back" {
@@ -113,6 +127,7 @@ fn Drawn.machine(self) -> Machine {
 
   is_wiped = @is_wiped and parts.storage != :missing
   Machine {
+    arrival: 0,
     condition: Condition { parts, is_wiped, is_beyond_repair: @is_beyond_repair },
     types: PerPart.by(part => "{@is_large.get(part)}"),
     promised: PerPart.by(part => @has_promised(part)),
@@ -152,7 +167,7 @@ fn compare_with_model(drawn: [Drawn]) {
   for index, laptop in drawn {
     if moves.any(move => move.patient == index) { continue }
     promised = PerPart.by(part => moves.any(move => move.donor == index and move.part == part))
-    left[index + 1] = Machine { ..laptop.machine(), promised }
+    left[index + 1] = Machine { ..laptop.machine(), arrival: index + 1, promised }
   }
 
   expect found.left == left

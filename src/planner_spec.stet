@@ -109,6 +109,7 @@ pub spec fn is_left_by(left: Stock, stock: Stock, proposals: [Proposal]) -> Bool
   every id: Int {
     if stock.get(id) is some(was) and not is_proposed(proposals, id) {
       left.get(id) is some(now)
+        and now.arrival == was.arrival
         and now.condition == was.condition
         and now.types == was.types
         and every part: Part {
@@ -126,6 +127,11 @@ spec fn parts_lost(machine: Machine) -> Int {
   })
 }
 
+// No two laptops are given the same arrival. The ids make this an order for any stock at all.
+spec fn arrived_before(a_id: Int, a: Machine, b_id: Int, b: Machine) -> Bool {
+  a.arrival < b.arrival or (a.arrival == b.arrival and a_id < b_id)
+}
+
 // The order in NOTES.md, without the planner's `Rank`. The first test that tells them apart
 // decides.
 pub spec fn is_more_broken(a_id: Int, a: Machine, b_id: Int, b: Machine) -> Bool {
@@ -136,7 +142,7 @@ pub spec fn is_more_broken(a_id: Int, a: Machine, b_id: Int, b: Machine) -> Bool
   } else if gives_parts(a) != gives_parts(b) {
     gives_parts(a)
   } else {
-    a_id > b_id
+    arrived_before(b_id, b, a_id, a)
   }
 }
 
@@ -159,7 +165,7 @@ pub spec fn has_best_donors(stock: Stock, patient: Machine, sources: Sources) ->
 
 // The fewest faults come first, and then the earliest to arrive.
 pub spec fn goes_before(a_id: Int, a: Machine, b_id: Int, b: Machine) -> Bool {
-  faults_of(a) < faults_of(b) or (faults_of(a) == faults_of(b) and a_id < b_id)
+  faults_of(a) < faults_of(b) or (faults_of(a) == faults_of(b) and arrived_before(a_id, a, b_id, b))
 }
 
 // The repair that the rules choose next from this stock: no laptop that could be fixed is passed
@@ -185,10 +191,16 @@ pub spec fn each_is_next(stock: Stock, proposals: [Proposal]) -> Bool {
 
 // ## What the proof of the planner's loop needs
 
+// An entry in the queue has its laptop's number of faults, arrival and id.
+pub spec fn is_place_of(stock: Stock, entry: (Int, Int, Int)) -> Bool {
+  entry.0 == faults_at(stock, entry.2) and stock.get(entry.2)?.arrival == entry.1
+}
+
 // `left` is `stock` with some laptops taken out, and perhaps more parts promised.
 pub spec fn remains_of(left: Stock, stock: Stock) -> Bool {
   every id, now in left {
     stock.get(id) is some(was)
+      and now.arrival == was.arrival
       and now.condition == was.condition
       and now.types == was.types
       and may_be_opened(now) == may_be_opened(was)

@@ -103,7 +103,7 @@ fn waiting_for(left: Stock, part: Part, part_type: Str) -> List<Int> {
     if needs(left, id, part, part_type) { ids.has(id) }
   }
 
-  ids.sorted()
+  ids.sorted_by(id => left[id].arrival)
 }
 
 // The most broken come first.
