@@ -1,29 +1,31 @@
 # Notes
 
 ## Open questions
-- **Should a repaired laptop be held back if something else turns out wrong with it?** Today it can't be. Once its repair is finished, another fault can't be recorded, and nor can replacement storage that turns out unwiped, so it stays "Ready to go" and anyone may send it. The way round is to record it as sent back, which isn't true, and check it in afresh. The alternative is a way to reopen its record.
+None.
 
 ## Rules that must always hold
 1. No part is promised twice, even when two technicians claim repairs at once.
-2. A laptop that gives parts is never itself repaired, and one that's repaired gives no parts.
+2. Once a laptop gives parts it's never repaired, and one that's repaired gives no parts unless it has been held back since.
 3. A repair is proposed, or claimed, only if every fault can be fixed, each with a working part that fits.
 4. Storage that hasn't been wiped is never reused. It isn't promised to another laptop, and no laptop is finished or sent back with it inside. A laptop's own storage counts as reused, so its repair can be proposed and claimed, but not finished, before the wipe.
 5. The laptops with the fewest faults are proposed first, and each part comes from the most broken laptop that has one to give.
 6. A repair has one technician. Only they, or an engineer, can change it, and nobody can once it's finished.
 7. Shortages lists what today's waiting laptops need, less what's spare, and every waiting laptop is named on at least one card.
 8. Two serial numbers that differ only in capitals, or in what can't be seen, can't both be checked in at once.
+9. A laptop that's held back doesn't leave until its record shows every part working or replaced since the hold, and the storage now in it wiped.
+10. Holding back never frees a part that a finished repair took, and never loses any history.
 
 | Who | May see | May do |
 |-|-|-|
 | A visitor | The sign-in form | Nothing. People join by invitation |
-| A technician | Every model, laptop and repair, and their colleagues' names | Check laptops in, correct their records, record a wipe, claim repairs, finish or release their own, and send laptops back |
+| A technician | Every model, laptop and repair, and their colleagues' names | Check laptops in, correct their records, record a wipe, claim repairs, finish or release their own, hold back any repaired laptop, and send laptops back |
 | An engineer | Also everyone's email address | Also list models and what they share, finish or release anyone's repair, remove a laptop, and invite, disable or enable technicians, even one whom an admin disabled |
 | An admin | The same | Also give roles, and disable anyone else |
 
 ## Other rules
 - A proposal promises nothing. Parts are set aside when a repair is claimed, and any proposal can be claimed, not just the first.
 - A claim gets the donors that the plan has at that moment. If those aren't the ones that the list showed, the technician is told.
-- Among laptops with as many faults, the one that was checked in first is proposed first. The plan follows this order even where another might fix more laptops.
+- Among laptops with as many faults, the one that arrived first is proposed first. The plan follows this order even where another might fix more laptops.
 - The most broken laptop is one that's beyond repair, and then the one with the most parts that are faulty, missing or already promised. In a tie, one that already gives parts comes before one that could still be saved, and then the latest to arrive.
 - A laptop that can't be fixed today may give parts to one with more faults, if nothing more broken has the part. The most broken gives first even if it's waiting, and one that's "For parts" has the part to spare.
 - A laptop with no faults never gives parts. So a donor's last fault can't be cleared until the repairs that take from it are released, or one of them is finished. A missing part counts as a fault. One that's beyond repair is never proposed, but gives parts.
@@ -33,8 +35,13 @@
 - A storage card names unwiped storage that would fit, from the most broken laptop down, up to the number short. That may be in a waiting laptop.
 - Releasing a repair frees its parts, which the technician is told to put back. A donor that then gives nothing can be repaired again.
 - If a promised part turns out faulty, missing or unwiped, the donor's record is corrected and the repair gets another, ahead of any proposal. If there's none, the repair is released.
-- A correction to a laptop or a model is refused if it would spoil a repair. The faults of a repaired laptop can't be edited, so if it turns out to have another, send it back and check it in afresh.
+- A correction to a laptop or a model is refused if it would spoil a repair. The faults and the model of a repaired laptop can't be edited until it's held back.
 - Marking a laptop's storage as not wiped stops it from leaving. Once a finished repair has replaced its storage, that correction is refused instead, and the technician is told to wipe it.
+- A laptop can be held back once its repair is finished, until it's sent back. That records its condition now, and is refused unless a part is faulty or missing, its storage isn't wiped, or it's beyond repair.
+- A laptop that's held back is treated as one that has just been checked in with that condition, and counts as the latest to arrive. It's still one laptop, with its serial number, model, crate, note and history.
+- Its earlier repair stays finished, and counts in "Repaired so far". That repair's donors are never repaired, and their screens still show the parts as given to it.
+- A mistaken hold is undone by correcting the record, which doesn't give back its old place in the order of arrival. It can only be held back again after another repair.
+- Of a hold and a sending back, or of two holds, that are made at once, just one succeeds.
 - Two models share a part if they have the same type of it. Capitals don't matter in a type or a model's name.
 - In a serial number, a crate, a type or a model's name, invisible characters and outer spaces are dropped, and any run of spaces becomes one. A space still counts, so "A 1" isn't "A1".
 - Every letter of a serial number or a crate is saved in capitals, with its accent, at check-in and in a correction. So "ñ1" is "Ñ1", which isn't "N1". The limit of 40 characters applies to the capitals, where ß is SS.
@@ -42,7 +49,7 @@
 - A serial number can only be checked in again once that laptop has been sent back, and then gets a new record.
 - At check-in, storage counts as not wiped until its box is ticked. Missing storage can't be marked as wiped. For the sake of scanners, Enter only saves a laptop from the button. In the crate or the serial number, it moves on.
 - If any of the laptops that are sent back together isn't ready, none is sent. The record of one that has left can't be changed.
-- A laptop that's part of a repair can't be removed, and nor can a model that any laptop has.
+- A laptop that's part of a repair, or has been held back, can't be removed, and nor can a model that any laptop has.
 - The depot holds at most 10,000 laptops, but more aren't refused.
 - A request of over 64 KiB is refused, such as a search that long.
 - The app is in English.

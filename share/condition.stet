@@ -1,5 +1,5 @@
 // What a technician finds when they look a laptop over.
-import ./parts { Part, PerPart }
+import ./parts { Part, PerPart, Sources }
 
 pub table Health | label: Str {
   working        | "Works"
@@ -29,6 +29,19 @@ pub fn Condition.is_faulty(self, part: Part) -> Bool { @parts.get(part) != :work
 // Whether this part is fit to go to a school, in this laptop or in another.
 pub fn Condition.is_usable(self, part: Part) -> Bool {
   not @is_faulty(part) and (part != :storage or @is_wiped)
+}
+
+// The condition that a repair leaves. Only wiped storage is ever fitted.
+pub fn Condition.repaired_with(self, sources: Sources) -> Condition {
+  Condition {
+    parts: PerPart<Health>.by(part => if sources.get(part) is none {
+      @parts.get(part)
+    } else {
+      :working
+    }),
+    is_wiped: @is_wiped or sources.storage is not none,
+    is_beyond_repair: @is_beyond_repair,
+  }
 }
 
 pub fn Condition.summary(self) -> Text {

@@ -1,5 +1,5 @@
 // The things that can happen to a laptop.
-import ./condition { Health }
+import ./condition { Condition, Health }
 import ./parts { Part }
 
 pub data Finding { part: Part, health: Health }
@@ -15,6 +15,7 @@ pub type Event =
   | repaired
   | taken(Part)
   | sent_back
+  | held_back(Condition)
 
 // These follow the name of whoever did it.
 pub fn Event.words(self) -> Text {
@@ -29,5 +30,15 @@ pub fn Event.words(self) -> Text {
     :repaired => "finished its repair"
     :taken(part) => "used its {part.name} in a repair"
     :sent_back => "sent it back to school"
+    :held_back(found) => "held it back: {what_is_wrong(found).join(", ")}"
   }
+}
+
+fn what_is_wrong(found: Condition) -> List<Text> {
+  var wrong = Part.all
+    .filter(part => not found.is_usable(part))
+    .map(part => "{part.name} {found.state_of(part).label}")
+  if found.parts.storage == :faulty and not found.is_wiped { wrong.push("storage not wiped") }
+  if found.is_beyond_repair { wrong.push("beyond repair") }
+  wrong
 }

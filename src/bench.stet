@@ -46,6 +46,6 @@ fn totals_of(db: State, plan: planner.Plan) -> Totals {
     proposed: plan.proposals.size,
     on_benches,
     waiting: plan.left.count((_, machine) => machine.awaits_repair()),
-    repaired: db.repairs.size() - on_benches,
+    repaired: db.repairs.size() - on_benches + db.holds.size(),
   }
 }

@@ -13,7 +13,7 @@ import ./models
 
 with scenarios
 
-fn correct(depot: Depot, id: Int, change: fn(edit LaptopDetails)) {
+pub fn correct(depot: Depot, id: Int, change: fn(edit LaptopDetails)) {
   saved = depot.bruno.send(Server.inventory.sheet(id)).record.details
   var corrected = copy saved
   change(edit corrected)

@@ -1,13 +1,18 @@
+import calls { Edit, ExportCall, Seen }
 import test_tabs { css }
-import server/scenarios
+import server/scenarios { kill, start }
 import ../share/condition { Condition }
-import ../share/parts { Part, PerPart }
+import ../share/parts { Part, PerPart, Sources }
+import ../share/status { Status }
+import ./bench
+import ./corrections { correct }
 import ./depot { Depot, claiming, open_depot, with_faults }
 import ./dispatch
 import ./inventory
-import ./laptops
+import ./laptops { LaptopDetails }
 import ./main { play }
 import ./repairs
+import ./shortages
 
 with scenarios
 
@@ -19,9 +24,36 @@ fn repaired_depot() -> Depot {
   depot = open_depot()
   _ = depot.add("A", with_faults([:storage]))
   _ = depot.add("D", with_faults([:screen], is_beyond_repair: true))
-  _ = depot.ana.send(claiming(a, [:storage]))
-  depot.ana.send(Server.repairs.finish(depot.seen_claim(a)))
+  repair(depot, a, [:storage])
   depot
+}
+
+fn repair(depot: Depot, id: Int, faults: [Part]) {
+  _ = depot.ana.send(claiming(id, faults))
+  depot.ana.send(Server.repairs.finish(depot.seen_claim(id)))
+}
+
+// For a laptop that's ready to go.
+fn holding(seen: Seen<Claim>, found: Condition) -> ExportCall<Condition> {
+  Server.holds.hold_back(seen, Edit.of(with_faults([]), found))
+}
+
+fn hold_a(depot: Depot, found: Condition) {
+  _ = depot.bruno.send(holding(depot.seen_claim(a), found))
+}
+
+fn status(depot: Depot, id: Int) -> Status { depot.ana.send(Server.inventory.sheet(id)).status }
+
+// A line such as "A: screen from D" for each proposal.
+fn proposed(depot: Depot) -> List<Text> {
+  depot.ana.send(Server.bench.list("", 1)).offers.map(offer => {
+    moves = offer.moves.map(move => "{move.part.name} from {move.donor.serial}")
+    "{offer.laptop.serial}: {moves.join(", ")}"
+  })
+}
+
+fn deeds(depot: Depot, id: Int) -> List<Text> {
+  depot.ana.send(Server.inventory.history(id)).map(it => "{it.who} {it.event.words()}")
 }
 
 test "replacement storage that turns out unwiped doesn't leave until it's wiped" with test_tabs {
@@ -52,10 +84,7 @@ test "whatever is wrong with a laptop that's ready to go, anyone can record it, 
     (depot, faults) = (open_depot(), Part.all.filter(part => was_replaced.get(part)))
     _ = depot.add("A", with_faults(faults))
     _ = depot.add("D", with_faults([], is_beyond_repair: true))
-    if not faults.is_empty() {
-      _ = depot.ana.send(claiming(a, faults))
-      depot.ana.send(Server.repairs.finish(depot.seen_claim(a)))
-    }
+    if not faults.is_empty() { repair(depot, a, faults) }
 
     tab = depot.bruno.open_tab("/laptops/{a}")
     expect tab.texts(css(".standing .badge")) == ["Ready to go"]
@@ -71,5 +100,129 @@ test "whatever is wrong with a laptop that's ready to go, anyone can record it, 
     expect depot.ana.send(Server.inventory.sheet(a)).record.details.condition == found
     expect depot.ana.send(Server.dispatch.send_back([a])) fails e
       and e.message.ends_with("so nothing was sent back.")
+  })
+}
+
+test "a laptop that's held back is repaired again, and is still one laptop" with test_tabs {
+  play(() => {
+    depot = repaired_depot()
+    hold_a(depot, with_faults([:keyboard]))
+    expect proposed(depot) == ["A: keyboard from D"]
+    tab = depot.ana.open_tab("/")
+    expect tab.texts(css(".stats dd")) == ["1", "0", "0", "1"]
+
+    repair(depot, a, [:keyboard])
+    tab.reload()
+    expect tab.texts(css(".stats dd")) == ["0", "0", "0", "2"]
+    tab.visit("/laptops?sort=serial")
+    expect tab.texts(css("tbody .badge")) == ["Ready to go", "For parts"]
+    tab.click("D")
+    expect tab.texts(css(".parts .state")) == ["faulty", "given to A", "works", "given to A"]
+    tab.click(css(".parts li:last-child a"))
+    expect tab.texts(css(".history .deed")) == [
+      "ana finished its repair",
+      "ana claimed its repair",
+      "bruno held it back: keyboard faulty",
+      "ana finished its repair",
+      "ana claimed its repair",
+      "ana marked its storage as wiped",
+      "ana checked it in",
+    ]
+
+    hold_a(depot, with_faults([:battery, :storage], is_wiped: false, is_beyond_repair: true))
+    expect deeds(depot, a)[0]
+      == "bruno held it back: battery faulty, storage faulty, storage not wiped, beyond repair"
+    expect depot.ana.send(Server.bench.list("", 1)).totals.repaired == 2
+  })
+}
+
+test "a hold frees no part, and the laptop keeps its serial number and its record" {
+  play(() => {
+    depot = repaired_depot()
+    hold_a(depot, with_faults([:storage]))
+    expect status(depot, a) == :waiting
+    cards = depot.ana.send(Server.shortages.list())
+    expect cards.map(it => (it.part, it.short, it.waiting.map(tag => tag.id)))
+      == [(:storage, 1, [a])]
+    expect depot.add("a", with_faults([])) fails e and e.message.contains("already checked in")
+    for id in [a, d] {
+      sheet = depot.elena.send(Server.inventory.sheet(id))
+      expect not sheet.may_remove
+      expect depot.elena.send(Server.laptops.remove(Seen.of(sheet.record))) fails e
+        and e.message.contains("its record has to stay")
+    }
+
+    // Though D could now be fixed with A's screen, it has given a part.
+    correct(depot, d, it => { it.condition.is_beyond_repair = false })
+    expect proposed(depot).is_empty() and status(depot, d) == :for_parts
+  })
+}
+
+test "a laptop that's held back may give parts, and then isn't repaired again" {
+  play(() => {
+    depot = repaired_depot()
+    b = depot.add("B", with_faults([:screen]))
+    expect status(depot, b) == :waiting
+    hold_a(depot, with_faults([], is_beyond_repair: true))
+    expect status(depot, a) == :for_parts and proposed(depot) == ["B: screen from A"]
+
+    repair(depot, b, [:screen])
+    correct(depot, a, it => { it.condition = with_faults([:keyboard]) })
+    expect status(depot, a) == :for_parts and proposed(depot).is_empty()
+  })
+}
+
+test "a laptop that's held back counts as the latest to arrive, even once it's corrected" {
+  play(() => {
+    depot = repaired_depot()
+    _ = depot.add("B", with_faults([:keyboard]))
+    expect proposed(depot) == ["B: keyboard from D"]
+    hold_a(depot, with_faults([:keyboard]))
+    correct(depot, a, it => { it.crate = "C9" })
+    expect proposed(depot) == ["B: keyboard from D"] and status(depot, a) == :waiting
+
+    _ = depot.add("C", with_faults([:keyboard]))
+    expect depot.ana.send(Server.shortages.list())[0].waiting.map(it => it.serial) == ["A", "C"]
+  })
+}
+
+test "only a repaired laptop that's still here is held back, and only if something is wrong" {
+  play(() => {
+    depot = repaired_depot()
+    (on_bench, fine) = (depot.add("B", with_faults([:keyboard])), depot.add("F", with_faults([])))
+    offered = depot.add("P", with_faults([:battery]))
+    _ = depot.ana.send(claiming(on_bench, [:keyboard]))
+    ids = [a, d, on_bench, fine, offered]
+    before = ids.map(id => (depot.ana.send(Server.inventory.sheet(id)), deeds(depot, id)))
+    expect status(depot, offered) == :proposed
+
+    for laptop_id in [d, on_bench, fine, offered] {
+      claimed = depot.ana.send(Server.tickets.for_laptop(laptop_id))?.claimed
+        else Claim { laptop_id, claimed_at: Moment.epoch(), sources: Sources.by(_ => none) }
+      expect depot.ana.send(holding(Seen.of(claimed), with_faults([:screen]))) fails e
+        and e.message.ends_with("hasn't been repaired, so it can't be held back.")
+    }
+
+    expect hold_a(depot, with_faults([])) fails e
+      and e.message.starts_with("A can only be held back if")
+    expect ids.map(id => (depot.ana.send(Server.inventory.sheet(id)), deeds(depot, id))) == before
+
+    depot.ana.send(Server.dispatch.send_back([a]))
+    expect hold_a(depot, with_faults([:screen])) fails e
+      and e.message == "A has already been sent back."
+    expect status(depot, a) == :sent_back
+  })
+}
+
+test "a hold outlasts a restart, and a correction undoes it" {
+  play(() => {
+    depot = repaired_depot()
+    hold_a(depot, with_faults([:keyboard]))
+    kill()
+    start([])
+    expect proposed(depot) == ["A: keyboard from D"]
+    correct(depot, a, it => { it.condition.parts.keyboard = :working })
+    expect status(depot, a) == :ready
+    depot.ana.send(Server.dispatch.send_back([a]))
   })
 }

@@ -1,8 +1,9 @@
 // Writes each laptop's history. It goes by what a change has saved, so no mutation can forget to.
 import server/saved_state { Tx }
+import ../share/condition { Condition }
 import ../share/events { Event, Finding }
 import ../share/parts { Part }
-import ./state { Entry, Laptop, Repair, State }
+import ./state { Entry, Hold, Laptop, Repair, State }
 
 pub fn record_change(before: State, edit after: State, edit tx: Tx) {
   claim identical(after, State { ..old after, history: after.history })
@@ -27,10 +28,16 @@ spec fn keeps_history(before: State, after: State) -> Bool {
 fn events_between(before: State, after: State) -> List<(Int, Event)> {
   var found = List<(Int, Event)>()
   _ = after.laptops.all_changes(before.laptops, (id, was, now) => {
-    if now is some(laptop) {
-      found.append(laptop_events(was, laptop).map(event => (id, event)))
+    laptop = now else return true
+    events = if laptop.last_hold != was?.last_hold
+        and laptop.last_hold is some(arrival)
+        and after.holds.get(arrival) is some(hold) {
+      hold_events(hold, laptop.condition)
+    } else {
+      laptop_events(was, laptop)
     }
 
+    found.append(events.map(event => (id, event)))
     true
   })
 
@@ -40,6 +47,12 @@ fn events_between(before: State, after: State) -> List<(Int, Event)> {
   })
 
   found
+}
+
+// A hold's own event says what was wrong, but not who vouched for storage that had been unwiped.
+fn hold_events(hold: Hold, found: Condition) -> List<Event> {
+  was_wiped = hold.condition.repaired_with(hold.repair.sources).is_wiped
+  if found.is_wiped and not was_wiped { [:held_back(found), :wiped] } else { [:held_back(found)] }
 }
 
 fn laptop_events(was: Laptop?, now: Laptop) -> List<Event> {
@@ -73,6 +86,7 @@ fn corrections(was: Laptop, now: Laptop) -> List<Event> {
 }
 
 fn repair_events(id: Int, was: Repair?, now: Repair?) -> List<(Int, Event)> {
+  if was?.is_finished() == true { return [] }  // It has moved to a hold.
   repair = now else return [(id, :released)]
   if was is none { return [(id, :claimed)] }
   if not repair.is_finished() { return [] }

@@ -36,7 +36,8 @@ export mutation update(
   change: Edit<LaptopDetails>,
 ) -> LaptopDetails {
   saved = access.laptop_to_change(db, id)
-  corrected = checked(db, id, change.over(record_of(id, saved).details))
+  var corrected = checked(db, id, change.over(record_of(id, saved).details))
+  corrected.last_hold = saved.last_hold
   corrections.check_laptop(db, id, saved, corrected)
   db.laptops.put(id, corrected)
   record_of(id, corrected).details

@@ -6,6 +6,7 @@ import ./account_mail
 import ./bad_parts
 import ./bench
 import ./dispatch
+import ./holds
 import ./inventory
 import ./laptops
 import ./models
@@ -30,6 +31,7 @@ pub fn add(edit router: backend.Router) {
   bad_parts.add_routes(edit router)
   bench.add_routes(edit router)
   dispatch.add_routes(edit router)
+  holds.add_routes(edit router)
   inventory.add_routes(edit router)
   laptops.add_routes(edit router)
   models.add_routes(edit router)

@@ -1,7 +1,7 @@
 // The tests behind the rules that state.stet applies to every change.
 import unicode
 import ../share/parts { Part }
-import ./state { Laptop, Repair, State, part_key }
+import ./state { Hold, Laptop, Repair, State, part_key }
 import ./state_spec { works_and_is_wiped }
 
 // Whether `rule` holds for each repair that a change could have spoiled. That's one that has been
@@ -24,7 +24,8 @@ fn all_hold(db: State, ids: [Int], rule: fn(State, Int, Repair) -> Bool) -> Bool
 pub fn has_parts_to_itself(db: State, _id: Int, repair: Repair) -> Bool {
   Part.all.all(part => {
     donor_id = repair.sources.get(part) else return true
-    db.repairs.count_by(it => it.part, part_key(donor_id, part)) == 1
+    key = part_key(donor_id, part)
+    db.repairs.count_by(it => it.part, key) + db.holds.count_by(it => it.part, key) == 1
   })
 }
 
@@ -59,6 +60,39 @@ fn have_same_type(db: State, a: Laptop, b: Laptop, part: Part) -> Bool {
 pub fn takes_only_wiped_storage(db: State, _id: Int, repair: Repair) -> Bool {
   donor_id = repair.sources.storage else return true
   db.laptops.get(donor_id)?.condition.is_wiped == true
+}
+
+// The rules above, for each repair in `holds` that a change could have spoiled. Its own laptop has
+// started again, so only its donors are looked at.
+pub fn held_parts_stay_given(before: State, after: State) -> Bool {
+  after.holds.all_changes(before.holds, (_, _, saved) => keeps_its_parts(after, saved))
+    and after.laptops.all_changes(before.laptops, (id, _, _) => {
+      Part.all.all(part => keeps_its_parts(after, after.hold_with(id, part)))
+    })
+}
+
+fn keeps_its_parts(db: State, saved: Hold?) -> Bool {
+  hold = saved else return true
+  has_parts_to_itself(db, hold.laptop_id, hold.repair) and Part.all.all(part => {
+    donor_id = hold.repair.sources.get(part) else return true
+    donor = db.laptops.get(donor_id) else return false
+    donor.condition.is_usable(part) and not donor.has_left and not db.repairs.has(donor_id)
+  })
+}
+
+pub fn is_in_last_hold(db: State, id: Int, repair: Repair) -> Bool {
+  arrival = db.laptops.get(id)?.last_hold else return false
+  db.holds.get(arrival) is some(hold) and hold.laptop_id == id and hold.repair == repair
+}
+
+// The hold has taken a finished repair off its laptop, which is now here and not fit to leave.
+pub fn stops_a_repaired_laptop(before: State, after: State, hold: Hold) -> Bool {
+  id = hold.laptop_id
+  before.repairs.get(id) == hold.repair
+    and hold.repair.is_finished()
+    and not after.repairs.has(id)
+    and after.laptops.get(id) is some(laptop)
+    and not is_fit_for_school(after, id, laptop)
 }
 
 // Whether the storage that the laptop ends up with is another's, or else has been wiped.

@@ -38,7 +38,8 @@ pub fn part_state(db: State, id: Int, laptop: Laptop, part: Part) -> PartState {
 }
 
 pub fn has_given(db: State, id: Int, part: Part) -> Bool {
-  db.promised_to(id, part) is some(recipient_id) and is_repaired(db, recipient_id)
+  db.hold_with(id, part) is not none
+    or (db.promised_to(id, part) is some(recipient_id) and is_repaired(db, recipient_id))
 }
 
 fn is_repaired(db: State, id: Int) -> Bool {

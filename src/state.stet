@@ -12,7 +12,8 @@ import ./journal
 import ./roles { Role }
 import ./rules {
   all_affected, fixes_every_fault, has_parts_to_itself, is_apart_from_donors, is_fit_for_school,
-  is_in_capitals, keeps_only_wiped_storage, takes_only_wiped_storage,
+  is_in_capitals, keeps_only_wiped_storage, takes_only_wiped_storage, held_parts_stay_given,
+  is_in_last_hold, stops_a_repaired_laptop,
 }
 import ./state_spec { is_valid, only_broken_give, takes }
 
@@ -37,7 +38,8 @@ pub type Crate = Text
 
 pub type Note = Text where it.char_count() <= 500, "Keep the note to 500 characters."
 
-// `condition` is how the laptop was found. The parts that have moved since are in the repairs.
+// `condition` is how the laptop was found, at check-in or when it was last held back. The parts
+// that have moved since are in the repairs.
 pub data Laptop {
   serial: Serial,
   model_id: Text,
@@ -45,7 +47,11 @@ pub data Laptop {
   condition: Condition,
   note: Note,
   has_left: Bool = false,
+  last_hold: Int? = none,  // a key of `State.holds`
 }
+
+// A lower number arrived earlier. A laptop that's held back counts as arriving again.
+pub fn Laptop.arrival(self, id: Int) -> Int { @last_hold else id }
 
 // Serial numbers that differ only in capitals, or in what can't be seen, have the same key.
 pub fn serial_key(serial: Str) -> Text { unicode.name_key(in_capitals(serial)) }
@@ -75,15 +81,30 @@ pub fn Repair.is_finished(self) -> Bool { @finished_at is not none }
 // Names one part of one laptop.
 pub fn part_key(laptop_id: Int, part: Part) -> (Int, Int) { (laptop_id, Int(part)) }
 
+fn add_part_keys(edit index: store.Index<(Int, Int)>, sources: Sources) {
+  if sources.screen is some(id) { index.add(part_key(id, :screen)) }
+  if sources.keyboard is some(id) { index.add(part_key(id, :keyboard)) }
+  if sources.battery is some(id) { index.add(part_key(id, :battery)) }
+  if sources.storage is some(id) { index.add(part_key(id, :storage)) }
+}
+
 pub data RepairIndexes { part: store.Index<(Int, Int)>, open: store.Index<Moment> }
 
 pub RepairIndexes is store.Indexes<Int, Repair> {
   fn add_keys(edit self, _id: Int, repair: Repair) {
-    if repair.sources.screen is some(id) { @part.add(part_key(id, :screen)) }
-    if repair.sources.keyboard is some(id) { @part.add(part_key(id, :keyboard)) }
-    if repair.sources.battery is some(id) { @part.add(part_key(id, :battery)) }
-    if repair.sources.storage is some(id) { @part.add(part_key(id, :storage)) }
+    add_part_keys(edit @part, repair.sources)
     if not repair.is_finished() { @open.add(repair.claimed_at) }
+  }
+}
+
+// The condition and the finished repair that a laptop had on record until it was held back.
+pub data Hold { laptop_id: Int, condition: Condition, repair: Repair }
+
+pub data HoldIndexes { part: store.Index<(Int, Int)> }
+
+pub HoldIndexes is store.Indexes<Int, Hold> {
+  fn add_keys(edit self, _arrival: Int, hold: Hold) {
+    add_part_keys(edit @part, hold.repair.sources)
   }
 }
 
@@ -97,10 +118,11 @@ pub type State {
 
   // By id. Ids count up as laptops arrive, and none is used again.
   pub laptops: store.Table<Int, Laptop, store.InMemory, LaptopIndexes> = store.Table(),
-  pub last_laptop_id: Int = 0,
+  pub last_laptop_id: Int = 0,  // A hold uses one up too, as its laptop's new arrival.
 
-  // By the id of the laptop that's repaired.
+  // By the id of the laptop that's repaired. If that's held back, its repair moves to `holds`.
   pub repairs: store.Table<Int, Repair, store.InMemory, RepairIndexes> = store.Table(),
+  pub holds: store.Table<Int, Hold, store.InMemory, HoldIndexes> = store.Table(),  // by arrival
 
   // By the laptop's id, and then in order.
   pub history: store.Table<(Int, Text), Entry> = store.Table(),
@@ -116,6 +138,12 @@ pub fn State.promised_to(self, donor_id: Int, part: Part) -> Int? {
   }
 
   @repairs.all_with_key(it => it.part, part_key(donor_id, part)).keys().first()
+    else @hold_with(donor_id, part)?.laptop_id
+}
+
+// The hold that has the repair which took this part.
+pub fn State.hold_with(self, donor_id: Int, part: Part) -> Hold? {
+  @holds.get(try @holds.all_with_key(it => it.part, part_key(donor_id, part)).keys().first())
 }
 
 pub fn State.recipients_of(self, donor_id: Int) -> List<Int> {
@@ -126,7 +154,9 @@ pub fn State.gives_parts(self, id: Int) -> Bool {
   Part.all.any(part => @promised_to(id, part) is not none)
 }
 
-pub fn State.is_in_a_repair(self, id: Int) -> Bool { @repairs.has(id) or @gives_parts(id) }
+pub fn State.is_in_a_repair(self, id: Int) -> Bool {
+  @repairs.has(id) or @gives_parts(id) or @laptops.get(id)?.last_hold is not none
+}
 
 // The ids of the laptops at the depot that have this serial number, in any capitals.
 pub fn State.holders_of(self, serial: Str) -> List<Int> {
@@ -169,7 +199,7 @@ pub State is saved_state.Stored {
   // This runs after every change, whichever mutation, job or sign-up made it. If a rule is broken,
   // nothing is saved.
   fn rules(before: State, after: State, edit tx: saved_state.Tx) {
-    State { names, models, laptops, last_laptop_id, repairs, history } = after
+    State { names, models, laptops, last_laptop_id, repairs, holds, history } = after
     is_engineer = tx.role >= Role.engineer.rank()
 
     only_own_name = names.all_changes(before.names, (member_id, _, _) => member_id == tx.user_id)
@@ -185,10 +215,13 @@ pub State is saved_state.Stored {
       tx.keeps_rule("only an engineer can remove a laptop", none_removed or is_engineer)
     proved require kept_none_removed
 
-    // The planner takes a lower id for an earlier arrival, and the history is kept by id.
+    // The planner goes by the order of arrival, and the history is kept by id.
     in_order = last_laptop_id >= before.last_laptop_id
-      and laptops.all_changes(before.laptops, (id, was, _) => {
-        was is not none or before.last_laptop_id < id <= last_laptop_id
+      and laptops.all_changes(before.laptops, (id, was, saved) => {
+        laptop = saved else return true
+        (was is not none or before.last_laptop_id < id <= last_laptop_id)
+          and (was?.last_hold == laptop.last_hold
+            or (laptop.last_hold is some(it) and before.last_laptop_id < it <= last_laptop_id))
       })
 
     kept_in_order = tx.keeps_rule("ids count up as laptops arrive", in_order)
@@ -199,7 +232,8 @@ pub State is saved_state.Stored {
     kept_in_own_name = tx.keeps_rule("nobody claims a repair for someone else", in_own_name)
     proved require kept_in_own_name
 
-    only_own = repairs.all_old_rows(before.repairs, it => it.technician_id == tx.user_id)
+    only_own =
+      repairs.all_old_rows(before.repairs, it => it.is_finished() or it.technician_id == tx.user_id)
     kept_only_own = tx.keeps_rule(
       "only its technician or an engineer can change a repair",
       only_own or is_engineer,
@@ -213,9 +247,30 @@ pub State is saved_state.Stored {
     kept_same_technician = tx.keeps_rule("a repair keeps its technician", same_technician)
     proved require kept_same_technician
 
-    only_open = repairs.all_old_rows(before.repairs, repair => not repair.is_finished())
+    // It may only move to its laptop's hold, and stays there for good.
+    only_open = holds.all_old_rows(before.holds, _ => false)
+      and repairs.all_changes(before.repairs, (id, was, saved) => {
+        repair = was else return true
+        not repair.is_finished() or (saved is none and is_in_last_hold(after, id, repair))
+      })
+
     kept_only_open = tx.keeps_rule("a finished repair is never changed", only_open)
     proved require kept_only_open
+
+    holds_stop = holds.all_changes(before.holds, (_, _, saved) => {
+      hold = saved else return true
+      stops_a_repaired_laptop(before, after, hold)
+    })
+
+    kept_holds_stop = tx.keeps_rule("a hold stops a repaired laptop from leaving", holds_stop)
+    proved require kept_holds_stop
+
+    held_stay = laptops.all_changes(before.laptops, (_, was, saved) => {
+      was?.last_hold is none or saved is not none
+    })
+
+    kept_held_stay = tx.keeps_rule("a laptop that has been held back isn't removed", held_stay)
+    proved require kept_held_stay
 
     wiped_first = repairs.all_changes(before.repairs, (id, _, saved) => {
       repair = saved else return true
@@ -301,5 +356,6 @@ pub State is saved_state.Stored {
       "unwiped storage is never promised",
       all_affected(before, after, takes_only_wiped_storage),
     )
+    checks.guard_rule("a held-back laptop's parts stay given", held_parts_stay_given(before, after))
   }
 }

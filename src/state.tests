@@ -32,9 +32,23 @@ fn finish(edit db: State, id: Int) {
   _ = db.repairs.update(id, repair => { repair.finished_at = Moment.epoch() })
 }
 
+fn hold_back(edit db: State, id: Int, faults: [Part]) {
+  laptop = db.laptops.get(id) else panic("it has been checked in")
+  repair = db.repairs.get(id) else panic("it has a repair")
+  db.last_laptop_id += 1
+  db.holds.put(db.last_laptop_id, Hold { laptop_id: id, condition: laptop.condition, repair })
+  db.laptops.put(id, Laptop {
+    ..laptop,
+    condition: with_faults(faults),
+    last_hold: db.last_laptop_id,
+  })
+
+  db.repairs.remove(id)
+}
+
 // Ana has claimed the repair of 1, with the screen of 2. She has finished that of 7, with the
 // storage of 2. Neither 1 nor 4 has been wiped, and 8 has left. 9 and 10 are older records, whose
-// serial numbers differ only in capitals.
+// serial numbers differ only in capitals. 12 got the keyboard of 11, and was then held back.
 fn sample_state() -> State {
   var db = State {}
   db.models.insert("xo", model_with("small"))
@@ -53,6 +67,11 @@ fn sample_state() -> State {
   send_back(edit db, 8)
   put_spelled(edit db, 9, "ñú9", crate: "RíO")
   put_spelled(edit db, 10, "Ñú9")
+  put_laptop(edit db, 11, [:battery, :storage])
+  put_laptop(edit db, 12, [:keyboard])
+  db.repairs.put(12, repair_with(:keyboard, 11))
+  finish(edit db, 12)
+  hold_back(edit db, 12, [:keyboard])
   db.history.put((8, "a"), Entry { event: :wiped, user_id: "ana", at: Moment.epoch() })
   db
 }
@@ -86,12 +105,16 @@ test "only an engineer can remove a laptop" {
 
 test "ids count up as laptops arrive" {
   rule = "ids count up as laptops arrive"
-  expect broken_by("ana", db => put_laptop(edit db, 11, [])) == ""
+  expect broken_by("ana", db => put_laptop(edit db, 14, [])) == ""
   expect broken_by("ana", db => put_laptop(edit db, 0, [])) == rule
   expect broken_by("ana", db => { db.last_laptop_id -= 1 }) == rule
   expect broken_by("ana", db => {
-    put_laptop(edit db, 11, [])
-    db.last_laptop_id = 10
+    put_laptop(edit db, 14, [])
+    db.last_laptop_id = 13
+  }) == rule
+
+  expect broken_by("ana", db => {
+    _ = db.laptops.update(12, it => { it.last_hold = each(none, some(1), some(14)) })
   }) == rule
 }
 
@@ -180,6 +203,41 @@ test "a laptop that has left is never changed, and gives no parts" {
     == "a laptop that has left is never changed"
   expect broken_by("ana", db => db.repairs.put(3, repair_with(:screen, 8)))
     == "a repair fixes every fault"
+}
+
+test "anyone may hold back a repaired laptop, and that has to stop it leaving" {
+  rule = "a hold stops a repaired laptop from leaving"
+  expect broken_by("bruno", db => hold_back(edit db, 7, [:screen])) == ""
+  expect broken_by("ana", db => hold_back(edit db, 7, [])) == rule
+  expect broken_by("ana", db => hold_back(edit db, 1, [:screen])) == rule
+  expect broken_by("ana", db => send_back(edit db, 12))
+    == "a laptop only leaves if it works and is wiped"
+}
+
+test "a hold keeps its repair as it was, and its laptop, for good" {
+  rule = "a finished repair is never changed"
+  expect broken_by("elena", db => db.holds.remove(13)) == rule
+  expect broken_by("elena", db => {
+    hold_back(edit db, 7, [:screen])
+    _ = db.holds.update(14, hold => { hold.repair.sources.storage = none })
+  }) == rule
+
+  expect broken_by("elena", db => db.laptops.remove(12))
+    == "a laptop that has been held back isn't removed"
+}
+
+test "a held-back laptop's parts stay given, though it may give its own" {
+  rule = "a held-back laptop's parts stay given"
+  expect broken_by("ana", db => db.repairs.put(3, repair_with(:screen, 12))) == ""
+  expect broken_by("ana", db => db.repairs.put(12, repair_with(:keyboard, 11)))
+    == "no part is promised twice"
+  expect broken_by("ana", db => {
+    put_laptop(edit db, 11, [:battery])
+    db.repairs.put(11, repair_with(:battery, 3))
+  }) == "a laptop that gives parts is never repaired"
+
+  expect broken_by("ana", db => put_laptop(edit db, 11, [:keyboard])) == rule
+  expect broken_by("elena", db => db.laptops.remove(11)) == rule
 }
 
 test "the history is never changed" {

@@ -26,7 +26,7 @@ pub fn on_shelves(db: State) -> Stock {
 fn as_machine(db: State, id: Int, laptop: Laptop) -> Machine {
   model = db.model_of(laptop)
   Machine {
-    arrival: id,
+    arrival: laptop.arrival(id),
     condition: laptop.condition,
     types: PerPart.by(part => Text(model.types.get(part))),
     promised: PerPart.by(part => db.promised_to(id, part) is not none),
@@ -42,7 +42,7 @@ spec fn is_as_saved(db: State, id: Int, machine: Machine) -> Bool {
   db.laptops.row(id) is some(laptop)
     and db.models.row(laptop.model_id) is some(model)
     and is_on_shelves(db, id)
-    and machine.arrival == id
+    and machine.arrival == (laptop.last_hold else id)
     and machine.condition == laptop.condition
     and every part: Part {
       machine.types.get(part) == model.types.get(part)
