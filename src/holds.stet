@@ -6,6 +6,20 @@ import ./access
 import ./state { Hold, Laptop, Repair, State }
 import ./tickets { Claim, claim_of }
 
+// `condition` is what the repair left, with any correction since.
+pub data Repaired { serial: Text, claimed: Claim, condition: Condition }
+
+// It's refused, with the reason, for a laptop that can't be held back.
+export query repaired(_: User, db: State, id: Int) -> Repaired {
+  laptop = access.laptop_to_change(db, id)
+  repair = finished_repair(db, id, laptop)
+  Repaired {
+    serial: laptop.serial,
+    claimed: claim_of(id, repair),
+    condition: laptop.condition.repaired_with(repair.sources),
+  }
+}
+
 // The laptop starts again as if it had just been checked in, under the same id. It's refused if
 // it has been held back since `seen` was shown, even if another repair has been finished by now.
 export mutation hold_back(

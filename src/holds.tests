@@ -1,6 +1,7 @@
 import calls { Edit, ExportCall, Seen }
+import tasks
 import test_tabs { css }
-import server/scenarios { kill, start }
+import server/scenarios { kill, start, wait }
 import ../share/condition { Condition }
 import ../share/parts { Part, PerPart, Sources }
 import ../share/status { Status }
@@ -224,5 +225,127 @@ test "a hold outlasts a restart, and a correction undoes it" {
     correct(depot, a, it => { it.condition.parts.keyboard = :working })
     expect status(depot, a) == :ready
     depot.ana.send(Server.dispatch.send_back([a]))
+  })
+}
+
+// ## The page
+
+test "only a repaired laptop that's still here has the button, or the form" with test_tabs {
+  play(() => {
+    depot = repaired_depot()
+    (on_bench, fine) = (depot.add("B", with_faults([:keyboard])), depot.add("F", with_faults([])))
+    _ = depot.ana.send(claiming(on_bench, [:keyboard]))
+    tab = depot.bruno.open_tab("/")
+    for id in [a, d, on_bench, fine] {
+      tab.visit("/laptops/{id}")
+      expect tab.is_visible("Hold back") == (id == a)
+    }
+
+    tab.visit("/laptops/{fine}/hold-back")
+    expect tab.is_visible("F hasn't been repaired, so it can't be held back.")
+    depot.ana.send(Server.dispatch.send_back([a]))
+    tab.visit("/laptops/{a}")
+    expect not tab.is_visible("Hold back")
+  })
+}
+
+test "the form starts as the repair left it, and says why that can't be saved" with test_tabs {
+  play(() => {
+    depot = open_depot()
+    var arrived = with_faults([:screen], is_wiped: false)
+    arrived.parts.storage = :missing
+    details = LaptopDetails {
+      serial: "A",
+      model_id: depot.xo,
+      crate: "C7",
+      condition: arrived,
+      note: "Dented",
+    }
+
+    _ = depot.ana.send(Server.laptops.check_in(details))
+    _ = depot.add("D", with_faults([], is_beyond_repair: true))
+    repair(depot, a, [:screen, :storage])
+
+    tab = depot.bruno.open_tab("/laptops/{a}/hold-back")
+    expect Part.all.all(part => tab.is_checked("{part.label}: Works"))
+    expect tab.is_checked("Its storage has been wiped")
+    tab.click("Hold it back")
+    expect tab.has_text(css("form"), "A can only be held back if a part is faulty or missing")
+
+    for button in ["Battery: Missing", "Hold it back"] { tab.click(button) }
+    expect tab.texts(css(".parts .state")) == ["works", "works", "missing", "works"]
+    expect tab.texts(css(".history .deed"))[..2]
+      == ["bruno held it back: battery missing", "ana finished its repair"]
+    expect not tab.is_visible("Hold back")
+    saved = depot.ana.send(Server.inventory.sheet(a)).record.details
+    expect LaptopDetails { ..saved, condition: arrived } == details
+  })
+}
+
+// ## Screens that are out of date, and races
+
+test "a hold doesn't mark storage as wiped by accident, and says who did on purpose"
+    with test_tabs {
+  play(() => {
+    depot = repaired_depot()
+    hold_a(depot, with_faults([:keyboard]))
+    repair(depot, a, [:keyboard])
+    late = holding(depot.seen_claim(a), with_faults([:battery]))
+    correct(depot, a, it => { it.condition.is_wiped = false })
+    expect depot.ana.send(late) fails e and e.message.contains("changed")
+    expect status(depot, a) == :needs_wiping
+
+    tab = depot.ana.open_tab("/laptops/{a}")
+    tab.click("Hold back")
+    expect not tab.is_checked("Its storage has been wiped")
+    for button in ["Battery: Faulty", "Its storage has been wiped", "Hold it back"] {
+      tab.click(button)
+    }
+
+    expect deeds(depot, a)[..2]
+      == ["ana marked its storage as wiped", "ana held it back: battery faulty"]
+  })
+}
+
+test "the second person to hold it back is told why they can't" with test_tabs {
+  play(() => {
+    depot = repaired_depot()
+    late = holding(depot.seen_claim(a), with_faults([:keyboard]))
+    tab = depot.ana.open_tab("/laptops/{a}/hold-back")
+    tab.click("Keyboard: Faulty")
+    hold_a(depot, with_faults([:keyboard]))
+    wait(5s)
+    refusal = "A has already been held back, and hasn't been repaired since."
+    expect tab.is_visible(refusal)
+    expect depot.ana.send(late) fails e and e.message == refusal
+
+    repair(depot, a, [:keyboard])
+    expect depot.ana.send(late) fails e
+      and e.message == "A has been repaired again since you looked at it."
+    expect status(depot, a) == :ready
+  })
+}
+
+test "if it's held back just as it's sent back, or held back by another, only one is saved" {
+  set_time_limit(5m)
+  is_sending = each(true, false)
+  play(() => {
+    depot = repaired_depot()
+    seen = depot.seen_claim(a)
+    simulate(only: [], () => {
+      statuses = tasks.map_index(2, i => match i {
+        0 => depot.bruno.post_call(holding(seen, with_faults([:screen]))).status()
+        _ if is_sending => depot.ana.post_call(Server.dispatch.send_back([a])).status()
+        else => depot.ana.post_call(holding(seen, with_faults([:battery]))).status()
+      })
+
+      expect statuses.sorted() == [200, 400]
+      sheet = depot.ana.send(Server.inventory.sheet(a))
+      expect (sheet.status, sheet.record.details.condition.faults()) == match statuses[0] {
+        200 => (:waiting, [:screen])
+        _ if is_sending => (:sent_back, [:storage])
+        else => (:proposed, [:battery])
+      }
+    })
   })
 }

@@ -1,6 +1,6 @@
-// The fields of a laptop's record, for checking it in or correcting it.
+// The fields of a laptop's record, for checking it in, correcting it or holding it back.
 import editing { Draft }
-import ../../share/condition { Health }
+import ../../share/condition { Condition, Health }
 import ../../share/parts { Part }
 import ../../src/laptops { LaptopDetails }
 import ../../src/models { ListedModel }
@@ -36,20 +36,24 @@ pub view LaptopFields(edit draft: Draft<LaptopDetails>, choices: [ListedModel]) 
     autocomplete="off"
     on.keydown.enter.prevent={Window.focus("health-screen-working")}
   />
+  <ConditionFields draft={edit @draft.condition}/>
+  <div><label>"Note" <textarea value={edit @draft.note}></textarea></label></div>
+}
+
+pub view ConditionFields(edit draft: Draft<Condition>) {
   <div on.keydown.enter.prevent={}>
-    <HealthField part={:screen} health={edit @draft.condition.parts.screen}/>
-    <HealthField part={:keyboard} health={edit @draft.condition.parts.keyboard}/>
-    <HealthField part={:battery} health={edit @draft.condition.parts.battery}/>
-    <HealthField part={:storage} health={edit @draft.condition.parts.storage}/>
+    <HealthField part={:screen} health={edit @draft.parts.screen}/>
+    <HealthField part={:keyboard} health={edit @draft.parts.keyboard}/>
+    <HealthField part={:battery} health={edit @draft.parts.battery}/>
+    <HealthField part={:storage} health={edit @draft.parts.storage}/>
   </div>
   <label on.keydown.enter.prevent={}>
-    <input type="checkbox" checked={edit @draft.condition.is_wiped}/>"Its storage has been wiped"
+    <input type="checkbox" checked={edit @draft.is_wiped}/>"Its storage has been wiped"
   </label>
   <label on.keydown.enter.prevent={}>
-    <input type="checkbox" checked={edit @draft.condition.is_beyond_repair}/>
+    <input type="checkbox" checked={edit @draft.is_beyond_repair}/>
     "It's beyond repair (dead mainboard or broken case)"
   </label>
-  <div><label>"Note" <textarea value={edit @draft.note}></textarea></label></div>
 }
 
 view HealthField(part: Part, edit health: Draft<Health>) {

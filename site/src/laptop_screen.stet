@@ -27,6 +27,9 @@ view LaptopScreen(id: Int) at "/laptops/{id}" in Shell {
       if @sheet.parts.storage.state is :unwiped { <WipeButton record={@sheet.record}/> }
       if @sheet.status is :ready { <SendBackButton ids={[id]}/> }
       if @sheet.status is not :sent_back {
+        if @repair?.finished_at is not none {
+          <a class="button" href="/laptops/{id}/hold-back"><Icon name={icons.hand}/>"Hold back"</a>
+        }
         <a class="button ghost" href="/laptops/{id}/edit"><Icon name={icons.pencil}/>"Edit"</a>
       }
       if @sheet.may_remove { <RemoveButton record={@sheet.record}/> }
