@@ -36,7 +36,7 @@ None.
 - Releasing a repair frees its parts, which the technician is told to put back. A donor that then gives nothing can be repaired again.
 - If a promised part turns out faulty, missing or unwiped, the donor's record is corrected and the repair gets another, ahead of any proposal. If there's none, the repair is released.
 - A correction to a laptop or a model is refused if it would spoil a repair. The faults and the model of a repaired laptop can't be edited until it's held back.
-- Marking a laptop's storage as not wiped stops it from leaving. Once a finished repair has replaced its storage, that correction is refused instead, and the technician is told to wipe it.
+- Marking a laptop's storage as not wiped stops it from leaving. Once a finished repair has replaced its storage, that correction is refused instead, and the technician is told to hold it back.
 - A laptop can be held back once its repair is finished, until it's sent back. That records its condition now, and is refused unless a part is faulty or missing, its storage isn't wiped, or it's beyond repair.
 - A laptop that's held back is treated as one that has just been checked in with that condition, and counts as the latest to arrive. It's still one laptop, with its serial number, model, crate, note and history.
 - Its earlier repair stays finished, and counts in "Repaired so far". That repair's donors are never repaired, and their screens still show the parts as given to it.

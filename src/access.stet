@@ -33,7 +33,12 @@ pub fn may_change(repair: Repair, user_id: Str, rank: Int) -> Bool {
 }
 
 pub fn repair_to_change(db: State, tx: Tx, id: Int) -> Repair {
-  repair = db.repairs.get(id) else fail calls.not_found("That repair has been released.")
+  repair = db.repairs.get(id) else {
+    was_held_back = db.laptops.get(id)?.last_hold is not none
+    ending = if was_held_back { "finished or released" } else { "released" }
+    fail calls.not_found("That repair has been {ending}.")
+  }
+
   if repair.is_finished() { fail calls.invalid("That repair has already been finished.") }
   if not may_change(repair, tx.user_id, tx.role) {
     fail calls.forbidden(

@@ -12,16 +12,26 @@ pub fn check_laptop(db: State, id: Int, saved: Laptop, corrected: Laptop) {
   is_same_model = corrected.model_id == saved.model_id
   has_same_faults = corrected.condition.parts == saved.condition.parts
     and corrected.condition.is_beyond_repair == saved.condition.is_beyond_repair
-  if db.repairs.has(id) and not (is_same_model and has_same_faults) { fail would_spoil(db, id) }
+  if db.repairs.get(id) is some(repair) and not (is_same_model and has_same_faults) {
+    if not repair.is_finished() { fail would_spoil(db, id) }
+    fail calls.invalid(
+      "That can't be changed, since it's part of the finished repair of {saved.serial}. "
+        + "If something is wrong with it, hold it back."
+    )
+  }
+
   if saved.condition.is_wiped and not corrected.condition.is_wiped {
     check_has_own_storage(db, id, saved.serial)
   }
 
   for part in Part.all {
     recipient_id = db.promised_to(id, part) else continue
-    if not (is_same_model and corrected.condition.is_usable(part)) {
-      fail would_spoil(db, recipient_id)
-    }
+    if is_same_model and corrected.condition.is_usable(part) { continue }
+    if not standing.has_given(db, id, part) { fail would_spoil(db, recipient_id) }
+    recipient = access.laptop(db, recipient_id).serial
+    fail calls.invalid(
+      "That can't be changed, since it's part of the finished repair of {recipient}."
+    )
   }
 
   if corrected.condition.is_faultless() and not saved.condition.is_faultless() {
@@ -42,7 +52,7 @@ fn check_is_not_taken_apart(db: State, id: Int, serial: Str) {
   )
 }
 
-// A laptop's record is about the storage that it came with, so it can't hold back a replacement.
+// Until a laptop is held back, its record is about the storage that a repair has taken out of it.
 fn check_has_own_storage(db: State, id: Int, serial: Str) {
   repair = db.repairs.get(id) else return
   donor_id = repair.sources.storage else return
@@ -50,7 +60,7 @@ fn check_has_own_storage(db: State, id: Int, serial: Str) {
   donor = access.laptop(db, donor_id).serial
   fail calls.invalid(
     "{serial} now has the storage from {donor}, and its repair is finished, so this can't be saved. "
-      + "It's still listed as ready to go. If that storage isn't wiped, wipe it now."
+      + "It's still listed as ready to go. If that storage isn't wiped, hold it back."
   )
 }
 
@@ -69,14 +79,12 @@ pub fn check_parts_still_fit(db: State) {
   }
 }
 
+// For a repair that's still open.
 fn would_spoil(db: State, repair_id: Int) -> calls.CallError {
   serial = access.laptop(db, repair_id).serial
-  if db.repairs.get(repair_id) is some(repair) and not repair.is_finished() {
-    technician = account.name_of(db, repair.technician_id)
-    return calls.invalid(
-      "That would spoil {technician}'s repair of {serial}, which has to be released first."
-    )
-  }
-
-  calls.invalid("That can't be changed, since it's part of the finished repair of {serial}.")
+  repair = db.repairs.get(repair_id) else panic("only a claimed repair can be spoiled")
+  technician = account.name_of(db, repair.technician_id)
+  calls.invalid(
+    "That would spoil {technician}'s repair of {serial}, which has to be released first."
+  )
 }

@@ -3,7 +3,7 @@ import tasks
 import test_tabs { css }
 import server/scenarios
 import ../share/parts { Sources }
-import ./depot { Depot, claiming, fine, one, open_depot, stocked_depot, with_faults, wreck }
+import ./depot { claiming, correct, fine, one, open_depot, stocked_depot, with_faults, wreck }
 import ./laptops { LaptopDetails }
 import ./main { play }
 import ./state { Repair }
@@ -12,13 +12,6 @@ import ./repairs
 import ./models
 
 with scenarios
-
-pub fn correct(depot: Depot, id: Int, change: fn(edit LaptopDetails)) {
-  saved = depot.bruno.send(Server.inventory.sheet(id)).record.details
-  var corrected = copy saved
-  change(edit corrected)
-  _ = depot.bruno.send(Server.laptops.update(id, Edit.of(saved, corrected)))
-}
 
 test "correcting a record changes what's proposed" with test_tabs {
   play(() => {

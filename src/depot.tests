@@ -1,9 +1,10 @@
 // Helpers that set up a depot for a scene.
-import calls { ExportCall, Seen }
+import calls { Edit, ExportCall, Seen }
 import server/scenarios { TestClient }
 import ../share/condition { Condition, Health }
 import ../share/parts { Part, PerPart, Sources }
 import ./account { joined }
+import ./inventory
 import ./laptops { LaptopDetails }
 import ./models { model }
 import ./people { invited }
@@ -73,4 +74,12 @@ pub fn claiming(laptop_id: Int, faults: [Part]) -> ExportCall<Sources> {
 pub fn Depot.seen_claim(self, id: Int) -> Seen<Claim> {
   ticket = @ana.send(Server.tickets.for_laptop(id)) else panic("nobody has claimed it")
   Seen.of(ticket.claimed)
+}
+
+// Bruno corrects a record.
+pub fn correct(depot: Depot, id: Int, change: fn(edit LaptopDetails)) {
+  saved = depot.bruno.send(Server.inventory.sheet(id)).record.details
+  var corrected = copy saved
+  change(edit corrected)
+  _ = depot.bruno.send(Server.laptops.update(id, Edit.of(saved, corrected)))
 }

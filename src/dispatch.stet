@@ -26,7 +26,8 @@ fn send_one(edit db: State, id: Int) {
       "isn't in working order"
     }
 
-    fail calls.invalid("{laptop.serial} {reason}, so nothing was sent back.")
+    held = if standing.is_held_back(db, id, laptop) { "has been held back and " } else { "" }
+    fail calls.invalid("{laptop.serial} {held}{reason}, so nothing was sent back.")
   }
 
   db.laptops.put(id, Laptop { ..laptop, has_left: true })

@@ -6,8 +6,7 @@ import ../share/condition { Condition }
 import ../share/parts { Part, PerPart, Sources }
 import ../share/status { Status }
 import ./bench
-import ./corrections { correct }
-import ./depot { Depot, claiming, open_depot, with_faults }
+import ./depot { Depot, claiming, correct, open_depot, with_faults }
 import ./dispatch
 import ./inventory
 import ./laptops { LaptopDetails }
@@ -64,7 +63,7 @@ test "replacement storage that turns out unwiped doesn't leave until it's wiped"
     for button in ["Hold back", "Its storage has been wiped", "Hold it back"] { tab.click(button) }
     expect tab.texts(css(".standing .badge")) == ["Needs wiping"]
     expect depot.ana.send(Server.dispatch.send_back([a])) fails e
-      and e.message.contains("hasn't been wiped")
+      and e.message == "A has been held back and hasn't been wiped, so nothing was sent back."
 
     for button in ["Mark as wiped", "It's wiped"] { tab.click(button) }
     expect tab.texts(css(".standing .badge")) == ["Ready to go"]
@@ -225,6 +224,39 @@ test "a hold outlasts a restart, and a correction undoes it" {
     correct(depot, a, it => { it.condition.parts.keyboard = :working })
     expect status(depot, a) == :ready
     depot.ana.send(Server.dispatch.send_back([a]))
+  })
+}
+
+test "a correction that a repaired laptop can't have says to hold it back" {
+  play(() => {
+    depot = repaired_depot()
+    before = depot.ana.send(Server.inventory.sheet(a))
+    for change in 0..4 {
+      expect correct(depot, a, it => match change {
+        0 => it.condition.parts.keyboard = :faulty
+        1 => it.condition.is_wiped = false
+        2 => it.condition.is_beyond_repair = true
+        else => it.model_id = depot.mg
+      }) fails e and e.message.ends_with("hold it back.")
+    }
+
+    expect depot.ana.send(Server.inventory.sheet(a)) == before
+  })
+}
+
+test "a refusal doesn't take a laptop's earlier repair for a later one, or for one that was released" {
+  play(() => {
+    depot = repaired_depot()
+    earlier = depot.seen_claim(a)
+    hold_a(depot, with_faults([:keyboard]))
+    expect depot.elena.send(Server.repairs.release(earlier)) fails e
+      and e.message == "That repair has been finished or released."
+
+    _ = depot.ana.send(claiming(a, [:keyboard]))
+    expect correct(depot, d, it => { it.condition.is_wiped = false }) fails e
+      and e.message.ends_with("part of the finished repair of A.")
+    expect correct(depot, d, it => { it.condition.parts.keyboard = :faulty }) fails e
+      and e.message.contains("ana's repair of A, which has to be released")
   })
 }
 

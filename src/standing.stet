@@ -42,6 +42,11 @@ pub fn has_given(db: State, id: Int, part: Part) -> Bool {
     or (db.promised_to(id, part) is some(recipient_id) and is_repaired(db, recipient_id))
 }
 
+// Whether it has been held back, and not repaired since.
+pub fn is_held_back(db: State, id: Int, laptop: Laptop) -> Bool {
+  laptop.last_hold is not none and not is_repaired(db, id)
+}
+
 fn is_repaired(db: State, id: Int) -> Bool {
   db.repairs.get(id) is some(repair) and repair.is_finished()
 }
