@@ -172,7 +172,8 @@ test "a laptop that's held back may give parts, and then isn't repaired again" {
   })
 }
 
-test "a laptop that's held back counts as the latest to arrive, even once it's corrected" {
+test "a laptop that's held back counts as the latest to arrive, even once it's corrected"
+    with test_tabs {
   play(() => {
     depot = repaired_depot()
     _ = depot.add("B", with_faults([:keyboard]))
@@ -183,6 +184,11 @@ test "a laptop that's held back counts as the latest to arrive, even once it's c
 
     _ = depot.add("C", with_faults([:keyboard]))
     expect depot.ana.send(Server.shortages.list())[0].waiting.map(it => it.serial) == ["A", "C"]
+    tab = depot.ana.open_tab("/laptops")
+    expect tab.texts(css("tbody .serial")) == ["C", "A", "B", "D"]
+    expect tab.texts(css("tbody td.wide-only")) == ["5", "4", "3", "2"]
+    tab.click("Arrival")
+    expect tab.texts(css("tbody .serial")) == ["D", "B", "A", "C"]
   })
 }
 

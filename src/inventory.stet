@@ -19,6 +19,7 @@ import ./tags { Tag, tag_of }
 
 pub data LaptopRow {
   key id: Int,
+  arrival: Int,
   serial: Text,
   model: Text,
   crate: Text,
@@ -32,13 +33,14 @@ export query list(_: User, db: State, asked: Query) -> ServerPage<LaptopRow> {
   plan = planner.plan(stock.on_shelves(db))
   var found = db.laptops.all().map(row => row_of(db, plan, row.key(), row.value()))
   keep_matching(edit found, asked)
-  order = asked.order("-id")
+  found.sort_by(row => row.arrival)
+  order = asked.order("-arrival")
   match order.field {
     "serial" => text_order.sort_by(edit found, row => row.serial)
     "model" => text_order.sort_by(edit found, row => row.model)
     "crate" => text_order.sort_by(edit found, row => row.crate)
     "status" => found.sort_by(row => Int(row.status))
-    else => {}  // They're already in order of id.
+    else => {}  // They're already in order of arrival.
   }
 
   if order.is_descending { found.reverse() }
@@ -48,6 +50,7 @@ export query list(_: User, db: State, asked: Query) -> ServerPage<LaptopRow> {
 fn row_of(db: State, plan: planner.Plan, id: Int, laptop: state.Laptop) -> LaptopRow {
   LaptopRow {
     id,
+    arrival: laptop.arrival(id),
     serial: laptop.serial,
     model: db.model_of(laptop).name,
     crate: laptop.crate,

@@ -233,7 +233,7 @@ fn mg(shares_screen: Bool) -> ModelDetails {
 
 pub fn screens_of(depot: Depot) -> Screens {
   list = depot.ana.send(Server.bench.list("", 1))
-  laptops = depot.ana.send(Server.inventory.list(Query { sort: "id", page_size: 100 }))
+  laptops = depot.ana.send(Server.inventory.list(Query { sort: "arrival", page_size: 100 }))
   open = depot.ana.send(Server.tickets.open()).sorted_by(it => it.laptop.id)
   Screens {
     totals: list.totals,

@@ -39,7 +39,7 @@ view InventoryScreen(
     row => "{row.id}",
     columns(@all_models),
     @asked,
-    default_sort: "-id",
+    default_sort: "-arrival",
     selectable: true,
     server_total: @found.total,
     is_loading: @found.query != @asked,
@@ -78,7 +78,7 @@ fn columns(all_models: [ListedModel]) -> List<data_table.Column> {
     column("parts", "Parts", has_data: false),
     column("model", "Model", options: names),
     column("crate", "Crate"),
-    column("id", "Arrival", cell_class: "wide-only"),
+    column("arrival", "Arrival", cell_class: "wide-only"),
   ]
 }
 
