@@ -1,6 +1,6 @@
 // A slow, plain model of the whole depot, as a clerk might keep it on paper. It's written from
 // NOTES.md, and takes only types from the app, so that a slip in the app can't change both.
-import ../share/condition { Condition, PartState, Problem }
+import ../share/condition { Condition, Health, PartState, Problem }
 import ../share/parts { Part, PerPart, Sources }
 import ../share/status { Status }
 import ./bench { Totals }
@@ -12,10 +12,11 @@ pub data Job { number: Int, technician: Person, sources: Sources, is_finished: B
 
 // It's an XO unless it's an MG. Those two share no part, except perhaps their screens.
 pub data Record { is_mg: Bool, found: Condition }
-pub data Item { id: Int, record: Record, job: Job? = none, has_left: Bool = false }
+pub data Item { id: Int, record: Record, job: Job? = none, has_left: Bool = false, was_held: Bool = false }
 
 pub data Books {
   items: List<Item> = [],  // in the order that they arrived
+  earlier_jobs: List<Job> = [],  // those of laptops that were then held back
   last_id: Int = 0,
   last_job: Int = 0,
   share_screens: Bool = true,
@@ -30,6 +31,7 @@ pub type Action =
   | finish(Item)
   | correct(Item, Record)
   | wipe(Item)
+  | hold_back(Item, Condition)
   | send_back(List<Item>)
   | remove(Item)
   | share_screens(Bool)
@@ -43,6 +45,14 @@ pub fn Item.faults(self) -> List<Part> {
 }
 
 pub fn Item.is_on_bench(self) -> Bool { @job?.is_finished == false }
+
+pub fn Item.is_repaired(self) -> Bool { @job?.is_finished == true }
+
+// What someone would expect to find in it after its repair.
+pub fn Item.as_repaired(self) -> Condition {
+  parts = PerPart<Health>.by(_ => :working)
+  Condition { parts, is_wiped: not @has_unwiped_storage(), is_beyond_repair: false }
+}
 
 fn Item.is_usable(self, part: Part) -> Bool {
   not @faults().has(part) and (part != :storage or @record.found.is_wiped)
@@ -67,6 +77,7 @@ fn Books.type_of(self, item: Item, part: Part) -> Text {
 // The repair that has this part.
 fn Books.taker_of(self, item: Item, part: Part) -> Job? {
   copy @items.first_where(it => it.job?.sources.get(part) == item.id)?.job
+    else copy try @earlier_jobs.first_where(job => job.sources.get(part) == item.id)
 }
 
 pub fn Books.taken_from(self, item: Item) -> List<Part> {
@@ -89,14 +100,15 @@ pub fn Books.is_ready(self, item: Item) -> Bool {
 
 // ## The plan
 
-// The broken laptops whose part is free and of this type, with the most broken first.
+// The broken laptops whose part is free and of this type, with the most broken first, and
+// in a tie the latest to arrive.
 fn Books.holders(self, part: Part, part_type: Str) -> List<Item> {
   @items
     .filter(it => @type_of(it, part) == part_type and not it.faults().has(part))
     .filter(it => @is_broken(it) and @taker_of(it, part) is none)
     .sorted_by(it => {
       taken = @taken_from(it).size
-      (it.record.found.is_beyond_repair, it.faults().size + taken, taken > 0, it.id)
+      (it.record.found.is_beyond_repair, it.faults().size + taken, taken > 0)
     })
     .reversed()
 }
@@ -170,6 +182,17 @@ pub fn Books.after(self, step: Step) -> Books? {
       item.record.found.is_wiped = true
       next.put(item)
     }
+    :hold_back(seen, found) => {
+      item = try @item(seen.id)
+      if item.has_left or not item.is_repaired() or item.job != seen.job { return none }
+      if item.as_repaired() != seen.as_repaired() { return none }
+      held = Item { id: item.id, record: Record { ..item.record, found }, was_held: true }
+      if held.faults().is_empty() and found.is_wiped and not found.is_beyond_repair { return none }
+      next.earlier_jobs.push(try item.job)
+      next.items.retain(it => it.id != item.id)
+      next.items.push(held)
+      next.last_id += 1  // The next laptop's id skips this one's new number of arrival.
+    }
     :send_back(lot) => for seen in lot {
       item = try next.item(seen.id)
       if not next.is_ready(item) { return none }
@@ -177,7 +200,7 @@ pub fn Books.after(self, step: Step) -> Books? {
     }
     :remove(seen) => {
       item = try @record_to_change(seen)
-      if step.who != :elena or item.job is not none { return none }
+      if step.who != :elena or item.job is not none or item.was_held { return none }
       if not @taken_from(item).is_empty() { return none }
       next.items.retain(it => it.id != item.id)
     }
@@ -237,7 +260,7 @@ pub data Card {
   to_wipe: List<Int>,
 }
 
-// `rows` and `tickets` are in the order of their ids.
+// `rows` are in the order of arrival, and `tickets` in that of their ids.
 pub data Screens {
   totals: Totals,
   offers: List<Offer>,
@@ -258,10 +281,10 @@ pub fn Books.screens(self) -> Screens {
     proposed: rows.count(row => row.status == :proposed),
     on_benches: rows.count(row => row.status == :on_bench),
     waiting: rows.count(row => row.status == :waiting),
-    repaired: @items.count(item => item.job?.is_finished == true),
+    repaired: @items.count(item => item.is_repaired()) + @earlier_jobs.size,
   }
 
-  tickets = @items.filter(item => item.is_on_bench()).filter_map(item => {
+  tickets = @items.filter(item => item.is_on_bench()).sorted_by(item => item.id).filter_map(item => {
     Job { technician, sources, .. } = try item.job
     needs_wiping = item.has_unwiped_storage()
     OpenTicket { id: item.id, technician: technician.name, sources, needs_wiping }

@@ -12,11 +12,14 @@ import ../share/condition { Condition }
 import ../share/parts { Part, PerPart }
 import ./books { Books, Step }
 import ./depot { open_depot, with_faults }
+import ./dispatch
+import ./holds
 import ./laptops { LaptopDetails }
 import ./main { play }
 import ./repairs { Job }
 import ./roles { Role }
 import ./state { Laptop, Model, PartType, database, store_options }
+import ./tickets { Claim, claim_of }
 import ./workday { claimed_at, do_step, draw_step, screens_of, send }
 
 // ## On the whole server
@@ -97,7 +100,7 @@ fn details(id: Int, condition: Condition) -> LaptopDetails {
   LaptopDetails { serial: "L{id}", model_id: "xo", crate: "C1", condition }
 }
 
-// These two return false if the mutation refuses. A broken rule fails the test.
+// These return false if the mutation refuses. A broken rule fails the test.
 fn try_to_claim(who: Str, laptop_id: Int, part: Part) -> Bool {
   seen = Seen.of(Job { laptop_id, faults: [part] })
   database.change(rules.no_caller(), (db, tx) => {
@@ -115,6 +118,27 @@ fn try_to_correct(id: Int, was: Condition, now: Condition) -> Bool {
   database.change(rules.no_caller(), (db, _) => {
     _ = laptops.update(fake_user("bruno"), edit db, id, change)
   }) catch CallError(_) {
+    return false
+  }
+
+  true
+}
+
+fn try_to_hold(who: Str, claimed: Claim, found: Condition) -> Bool {
+  database.change(rules.no_caller(), (db, tx) => {
+    saved_state.act_as(edit tx, who)
+    _ = holds.hold_back(fake_user(who), edit db, Seen.of(claimed), Edit.of(with_faults([]), found))
+  }) catch CallError(_) {
+    return false
+  }
+
+  true
+}
+
+fn try_to_send(id: Int) -> Bool {
+  database.change(rules.no_caller(), (db, _) => dispatch.send_back(fake_user("ana"), edit db, [
+    id,
+  ])) catch CallError(_) {
     return false
   }
 
@@ -153,5 +177,30 @@ test "in any order, storage is either claimed or recorded as unwiped"
     expect is_claimed != is_corrected
     expect db.repairs.has(1) == is_claimed
     expect db.laptops.get(2)?.condition.is_wiped == is_claimed
+  }
+}
+
+test "in any order, a repaired laptop is either sent back or held back, and only once"
+    with Fs, Disk, FileInfo, FileControl = FakeDisk.new() {
+  with saved_state.Store = database.open_in("data", store_options) {
+    stock_store([with_faults([:storage]), with_faults([], is_beyond_repair: true)])
+    expect try_to_claim("ana", 1, :storage)
+    claimed = claim_of(1, database.state().repairs.get(1) else panic("it has been claimed"))
+    database.change(rules.no_caller(), (db, tx) => {
+      saved_state.act_as(edit tx, "ana")
+      repairs.finish(fake_user("ana"), edit db, edit tx, Seen.of(claimed))
+    })
+
+    found = [with_faults([:storage]), with_faults([:screen]), with_faults([:battery])]
+    wins = simulate(only: [], () => tasks.map_index(3, i => match i {
+      0 => try_to_send(1)
+      else => try_to_hold(["bruno", "carla"][i - 1], claimed, found[i])
+    }))
+
+    db = database.state()
+    expect wins.count(it => it) == 1
+    expect db.laptops.get(1)?.has_left == wins[0]
+    expect wins.find(true).map(i => found[i]) == db.laptops.get(1)?.condition
+    expect db.promised_to(2, :storage) == 1
   }
 }

@@ -11,6 +11,7 @@ import ./bench
 import ./books { Action, Books, Card, Item, Offer, OpenTicket, Person, Record, Row, Screens, Step }
 import ./depot { Depot, claiming, open_depot }
 import ./dispatch
+import ./holds
 import ./inventory
 import ./laptops { LaptopDetails, LaptopRecord }
 import ./main { play }
@@ -41,7 +42,7 @@ test "after each step of a day's work, every status and total is as the books sa
 
 // The test above would pass just as well if nearly every step were refused.
 test "four days have every kind of step, both saved and refused, and every status" {
-  var outcomes = Set<Text>(), statuses = Set<Status>()
+  var outcomes = Set<Text>(), statuses = Set<Status>(), held_statuses = Set<Status>()
   for seed in 0..4 {
     var books = Books {}, dice = random.new(seed)
     for _ in 0..steps_in_a_day {
@@ -49,12 +50,15 @@ test "four days have every kind of step, both saved and refused, and every statu
       next = books.after(step)
       outcomes.add("{kind_of(step.action)} {if next is none { "refused" } else { "saved" }}")
       if next is some(changed) { books = changed }
-      for row in books.screens().rows { statuses.add(row.status) }
+      for i, row in books.screens().rows {
+        statuses.add(row.status)
+        if books.items[i].was_held { held_statuses.add(row.status) }
+      }
     }
   }
 
-  expect statuses == Set.of(Status.all)
-  expect outcomes.size == 2 * 10 - 1  // A check-in is never refused.
+  expect statuses == Set.of(Status.all) and held_statuses == statuses
+  expect outcomes.size == 2 * 11 - 1  // A check-in is never refused.
 }
 
 fn kind_of(action: Action) -> Str {
@@ -66,6 +70,7 @@ fn kind_of(action: Action) -> Str {
     :finish(_) => "finish"
     :correct(_, _) => "correct"
     :wipe(_) => "wipe"
+    :hold_back(_, _) => "hold back"
     :send_back(_) => "send back"
     :remove(_) => "remove"
     :share_screens(_) => "share screens"
@@ -90,7 +95,7 @@ pub fn draw_step(books: Books, edit dice: Rng) -> Step {
 
   offers = books.planned().0
   on_bench = pick(books, edit dice, it => it.is_on_bench())
-  action: Action = match dice.below(20) {
+  action: Action = match dice.below(22) {
     0..=2 => :check_in(draw_record(edit dice))
     3..=7 => :claim_repair(pick(books, edit dice, it => offers.any(offer => offer.id == it.id)))
     8 | 9 => draw_report(on_bench, edit dice)
@@ -106,6 +111,7 @@ pub fn draw_step(books: Books, edit dice: Rng) -> Step {
       List.filled_by(1 + dice.below(2), _ => pick(books, edit dice, it => books.is_ready(it)))
     )
     18 => :remove(pick(books, edit dice, _ => true))
+    19 | 20 => draw_hold(pick(books, edit dice, it => it.is_repaired()), edit dice)
     else => :share_screens(not books.share_screens)
   }
 
@@ -158,6 +164,17 @@ fn draw_report(item: Item, edit dice: Rng) -> Action {
   :report(item, parts[dice.below(parts.size)], Problem.all[dice.below(3)])
 }
 
+// Often no part is found to be bad, so that the wipe alone decides.
+fn draw_hold(item: Item, edit dice: Rng) -> Action {
+  parts = if dice.below(2) == 0 {
+    item.as_repaired().parts
+  } else {
+    PerPart.by(_ => draw_health(edit dice))
+  }
+
+  :hold_back(item, record_with(false, parts, dice.below(2) > 0, dice.below(8) == 0).found)
+}
+
 // It changes one thing in the record.
 fn draw_correction(item: Item, edit dice: Rng) -> Action {
   var is_mg = item.record.is_mg, parts = item.record.found.parts
@@ -177,7 +194,7 @@ fn draw_correction(item: Item, edit dice: Rng) -> Action {
 // When the repair that this step is about was claimed, which its call has to say.
 pub fn claimed_at(depot: Depot, step: Step) -> Moment {
   id = match step.action {
-    :report(item, _, _) | :release(item) | :finish(item) => item.id
+    :report(item, _, _) | :release(item) | :finish(item) | :hold_back(item, _) => item.id
     else => return Moment.epoch()
   }
 
@@ -200,6 +217,9 @@ pub fn send(depot: Depot, step: Step, claimed_at: Moment, serial: Str) -> Bool {
       client.post_call(Server.laptops.update(item.id, change))
     }
     :wipe(item) => client.post_call(Server.laptops.mark_wiped(seen_record(depot, item)))
+    :hold_back(item, found) => client.post_call(
+      Server.holds.hold_back(seen_claim(item, claimed_at), Edit.of(item.as_repaired(), found))
+    )
     :send_back(lot) => client.post_call(Server.dispatch.send_back(lot.map(item => item.id)))
     :remove(item) => client.post_call(Server.laptops.remove(seen_record(depot, item)))
     :share_screens(do_share) =>
