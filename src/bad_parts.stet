@@ -8,7 +8,9 @@ import ./planner
 import ./planner_spec { is_best_donor, is_spare }
 import ./repairs
 import ./state { Laptop, Repair, State }
-import ./state_spec { every_fault_fixed, is_valid, only_broken_give }
+import ./state_spec {
+  every_fault_fixed, given_parts_stay_given, is_taken, is_valid, only_broken_give,
+}
 import ./stock
 import ./tags { Tag, tag_of }
 import ./tickets { Claim }
@@ -60,6 +62,7 @@ export mutation report(
 
   claim db.repairs.differs_only_at(old db.repairs, patient_id)
   claim if succeeds and is_valid(old db) { every_fault_fixed(db) }
+  claim if succeeds and is_valid(old db) { given_parts_stay_given(db) }
   claim if succeeds and only_broken_give(old db) { only_broken_give(db) }
 
   id = seen.value.laptop_id
@@ -69,6 +72,7 @@ export mutation report(
 
   part_type = db.model_of(access.laptop(db, id)).types.get(part)
   substitute = planner.best_donor(stock.on_shelves(db), part, part_type)
+  prove if substitute is some(it) { not is_taken(db, part, it) }
   repair.sources.set(part, substitute)
   if substitute is none { db.repairs.remove(id) } else { db.repairs.put(id, repair) }
 

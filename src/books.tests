@@ -12,10 +12,17 @@ pub data Job { number: Int, technician: Person, sources: Sources, is_finished: B
 
 // It's an XO unless it's an MG. Those two share no part, except perhaps their screens.
 pub data Record { is_mg: Bool, found: Condition }
-pub data Item { id: Int, record: Record, job: Job? = none, has_left: Bool = false, was_held: Bool = false }
+
+pub data Item {
+  id: Int,
+  record: Record,
+  job: Job? = none,
+  has_left: Bool = false,
+  was_held: Bool = false,
+}
 
 pub data Books {
-  items: List<Item> = [],  // in the order that they arrived
+  items: List<Item> = [],        // in the order that they arrived
   earlier_jobs: List<Job> = [],  // those of laptops that were then held back
   last_id: Int = 0,
   last_job: Int = 0,
@@ -284,11 +291,14 @@ pub fn Books.screens(self) -> Screens {
     repaired: @items.count(item => item.is_repaired()) + @earlier_jobs.size,
   }
 
-  tickets = @items.filter(item => item.is_on_bench()).sorted_by(item => item.id).filter_map(item => {
-    Job { technician, sources, .. } = try item.job
-    needs_wiping = item.has_unwiped_storage()
-    OpenTicket { id: item.id, technician: technician.name, sources, needs_wiping }
-  })
+  tickets = @items
+    .filter(item => item.is_on_bench())
+    .sorted_by(item => item.id)
+    .filter_map(item => {
+      Job { technician, sources, .. } = try item.job
+      needs_wiping = item.has_unwiped_storage()
+      OpenTicket { id: item.id, technician: technician.name, sources, needs_wiping }
+    })
 
   cards = Part.all.flat_map(part => ["Large", "Small"].filter_map(it => planned.card(part, it)))
   Screens { totals, offers, rows, tickets, cards: cards.sorted_by(card => -card.short) }

@@ -6,7 +6,7 @@ import ./account
 import ./rules
 import ./standing
 import ./state { Laptop, State }
-import ./state_spec { every_fault_fixed, is_complete }
+import ./state_spec { every_fault_fixed, has_lost, is_complete, is_taken }
 
 pub fn check_laptop(db: State, id: Int, saved: Laptop, corrected: Laptop) {
   is_same_model = corrected.model_id == saved.model_id
@@ -41,6 +41,10 @@ pub fn check_laptop(db: State, id: Int, saved: Laptop, corrected: Laptop) {
 
 // A laptop that works gives no parts. One that has already lost a part is broken all the same.
 fn check_is_not_taken_apart(db: State, id: Int, serial: Str) {
+  claim if succeeds and any part: Part { is_taken(db, part, id) } {
+    any part: Part { has_lost(db, id, part) }
+  }
+
   if Part.all.any(part => standing.has_given(db, id, part)) { return }
   recipient_id = db.recipients_of(id).first() else return
   repair = db.repairs.get(recipient_id) else panic("a promised part has a repair")

@@ -2,8 +2,12 @@
 import calls { Edit, Seen }
 import server/backend { User }
 import ../share/condition { Condition }
+import ../share/parts { Part }
 import ./access
 import ./state { Hold, Laptop, Repair, State }
+import ./state_spec {
+  has_lost, is_taken, is_valid, only_broken_give, takes, took, works_and_is_wiped,
+}
 import ./tickets { Claim, claim_of }
 
 // `condition` is what the repair left, with any correction since.
@@ -28,6 +32,31 @@ export mutation hold_back(
   seen: Seen<Claim>,
   change: Edit<Condition>,
 ) -> Condition {
+  // It becomes the latest to arrive, and the hold keeps the condition that it had.
+  spec held_id = seen.value.laptop_id
+  claim if succeeds {
+    (old db).laptops.row(held_id) is some(was)
+      and not was.has_left
+      and db.laptops.row(held_id)
+        == Laptop { ..was, condition: result, last_hold: db.last_laptop_id }
+      and db.last_laptop_id > (old db).last_laptop_id
+      and db.holds.row(db.last_laptop_id)?.condition == was.condition
+  }
+
+  claim db.laptops.differs_only_at(old db.laptops, held_id)
+  claim db.repairs.differs_only_at(old db.repairs, held_id)
+
+  // It can't leave as it is, and no part is freed.
+  claim if succeeds {
+    db.laptops.row(held_id) is some(held) and not works_and_is_wiped(db, held_id, held)
+  }
+
+  claim every part: Part, donor_id: Int {
+    is_taken(db, part, donor_id) == is_taken(old db, part, donor_id)
+  }
+
+  claim if is_valid(old db) and only_broken_give(old db) { only_broken_give(db) }
+
   id = seen.value.laptop_id
   laptop = access.laptop_to_change(db, id)
   repair = finished_repair(db, id, laptop)
@@ -48,6 +77,14 @@ export mutation hold_back(
   db.repairs.remove(id)
   db.laptops.put(id, Laptop { ..laptop, condition: found, last_hold: arrival })
   db.last_laptop_id = arrival
+  prove every donor_id: Int, part: Part {
+    if takes(old db, id, part, donor_id) { took(db, arrival, part, donor_id) }
+  }
+
+  prove every donor_id: Int, part: Part {
+    if has_lost(old db, donor_id, part) { has_lost(db, donor_id, part) }
+  }
+
   found
 }
 

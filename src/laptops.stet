@@ -6,6 +6,7 @@ import ../share/condition { Condition }
 import ./access
 import ./corrections
 import ./state { Crate, Laptop, Note, Serial, State }
+import ./state_spec
 
 pub data LaptopDetails {
   serial: Serial,
@@ -40,6 +41,7 @@ export mutation update(
   corrected.last_hold = saved.last_hold
   corrections.check_laptop(db, id, saved, corrected)
   db.laptops.put(id, corrected)
+  proof state_spec.corrected_stays_broken(old db, db, id)
   record_of(id, corrected).details
 }
 

@@ -4,7 +4,7 @@ import ../share/parts { Part }
 import ../share/status { Status }
 import ./planner { Plan }
 import ./state { Laptop, State }
-import ./state_spec { is_valid, works_and_is_wiped }
+import ./state_spec { has_lost, is_valid, works_and_is_wiped }
 
 pub fn status_of(db: State, plan: Plan, id: Int, laptop: Laptop) -> Status {
   // It's "Ready to go" just when it works, is wiped, and is neither on a bench nor gone.
@@ -38,6 +38,8 @@ pub fn part_state(db: State, id: Int, laptop: Laptop, part: Part) -> PartState {
 }
 
 pub fn has_given(db: State, id: Int, part: Part) -> Bool {
+  claim if result { has_lost(db, id, part) }
+
   db.hold_with(id, part) is not none
     or (db.promised_to(id, part) is some(recipient_id) and is_repaired(db, recipient_id))
 }

@@ -15,7 +15,7 @@ import ./rules {
   is_in_capitals, keeps_only_wiped_storage, takes_only_wiped_storage, held_parts_stay_given,
   is_in_last_hold, stops_a_repaired_laptop,
 }
-import ./state_spec { is_valid, only_broken_give, takes }
+import ./state_spec { is_valid, is_taken, only_broken_give, takes, took }
 
 // A form shows the message that follows each `where`.
 pub type UserName = Text
@@ -132,9 +132,11 @@ pub State is store.Tables
 
 // The id of the laptop whose repair has this part, or has taken it.
 pub fn State.promised_to(self, donor_id: Int, part: Part) -> Int? {
-  claim if result is some(id) { takes(self, id, part, donor_id) }
-  claim if result is none {
-    every id: Int { not takes(self, id, part, donor_id) }
+  claim (result is not none) == is_taken(self, part, donor_id)
+  claim if result is some(id) {
+    takes(self, id, part, donor_id) or any arrival: Int {
+      took(self, arrival, part, donor_id) and @holds.row(arrival)?.laptop_id == id
+    }
   }
 
   @repairs.all_with_key(it => it.part, part_key(donor_id, part)).keys().first()
@@ -143,6 +145,13 @@ pub fn State.promised_to(self, donor_id: Int, part: Part) -> Int? {
 
 // The hold that has the repair which took this part.
 pub fn State.hold_with(self, donor_id: Int, part: Part) -> Hold? {
+  claim (result is none) == every arrival: Int { not took(self, arrival, part, donor_id) }
+  claim if result is some(hold) {
+    any arrival: Int {
+      took(self, arrival, part, donor_id) and @holds.row(arrival) == hold
+    }
+  }
+
   @holds.get(try @holds.all_with_key(it => it.part, part_key(donor_id, part)).keys().first())
 }
 
@@ -320,11 +329,12 @@ pub State is saved_state.Stored {
     if not tx.skips_proof {
       proved require if is_valid(before) { is_held }
 
-      // `invariants` guards these four as the server runs. Here they're proved without that.
+      // `invariants` guards these five as the server runs. Here they're proved without that.
       proved require if is_valid(before) { state_spec.no_part_promised_twice(after) }
       proved require if is_valid(before) { state_spec.no_donor_repaired(after) }
       proved require if is_valid(before) { state_spec.every_fault_fixed(after) }
       proved require if is_valid(before) { state_spec.only_wiped_storage_promised(after) }
+      proved require if is_valid(before) { state_spec.given_parts_stay_given(after) }
 
       // No laptop that works is taken apart.
       proved require if is_valid(before) and only_broken_give(before) { only_broken_give(after) }

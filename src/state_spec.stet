@@ -8,6 +8,17 @@ pub spec fn takes(db: State, id: Int, part: Part, donor_id: Int) -> Bool {
   db.repairs.row(id) is some(repair) and repair.sources.get(part) == donor_id
 }
 
+// Whether the repair that's kept in this hold took this part of `donor_id`.
+pub spec fn took(db: State, arrival: Int, part: Part, donor_id: Int) -> Bool {
+  db.holds.row(arrival) is some(hold) and hold.repair.sources.get(part) == donor_id
+}
+
+// Whether any repair has this part, or has ever taken it.
+pub spec fn is_taken(db: State, part: Part, donor_id: Int) -> Bool {
+  (any id: Int { takes(db, id, part, donor_id) })
+    or any arrival: Int { took(db, arrival, part, donor_id) }
+}
+
 pub spec fn no_part_promised_twice(db: State) -> Bool {
   every a: Int, b: Int, part: Part, donor_id: Int {
     if takes(db, a, part, donor_id) and takes(db, b, part, donor_id) { a == b }
@@ -56,10 +67,29 @@ spec fn share(db: State, a_id: Str, b_id: Str, part: Part) -> Bool {
     and a.types.get(part) == b.types.get(part)
 }
 
-// Each part has been replaced, or else works, is still in the laptop, and is wiped if it's storage.
+// A part that a laptop got before it was held back is in no other repair. Its donor is never
+// repaired or sent back, and still has it on record as working, and as wiped if it's storage.
+pub spec fn given_parts_stay_given(db: State) -> Bool {
+  every arrival: Int, part: Part, donor_id: Int {
+    if took(db, arrival, part, donor_id) {
+      (every id: Int { not takes(db, id, part, donor_id) })
+        and (every other: Int {
+          if took(db, other, part, donor_id) { other == arrival }
+        })
+        and db.repairs.row(donor_id) is none
+        and db.laptops.row(donor_id) is some(donor)
+        and not donor.has_left
+        and donor.condition.parts.get(part) == :working
+        and (part != :storage or donor.condition.is_wiped)
+    }
+  }
+}
+
+// Each part has been replaced since any hold, or else works, is still in the laptop, and is wiped
+// if it's storage.
 pub spec fn works_and_is_wiped(db: State, id: Int, laptop: Laptop) -> Bool {
   not laptop.condition.is_beyond_repair
-    and (every other: Int, part: Part { not takes(db, other, part, id) })
+    and (every part: Part { not is_taken(db, part, id) })
     and every part: Part {
       (db.repairs.row(id) is some(repair)
           and repair.finished_at is not none
@@ -74,6 +104,7 @@ pub spec fn is_valid(db: State) -> Bool {
     and no_donor_repaired(db)
     and only_wiped_storage_promised(db)
     and every_fault_fixed(db)
+    and given_parts_stay_given(db)
 }
 
 // This isn't part of `is_valid`, since a row that an earlier release saved may break it.
@@ -88,7 +119,12 @@ pub spec fn is_broken(db: State, id: Int) -> Bool {
   db.laptops.row(id) is some(laptop)
     and (laptop.condition.is_beyond_repair
       or (any part: Part { laptop.condition.parts.get(part) != :working })
-      or any other: Int, part: Part { has_given(db, id, part, other) })
+      or any part: Part { has_lost(db, id, part) })
+}
+
+pub spec fn has_lost(db: State, donor_id: Int, part: Part) -> Bool {
+  (any id: Int { has_given(db, donor_id, part, id) })
+    or any arrival: Int { took(db, arrival, part, donor_id) }
 }
 
 spec fn has_given(db: State, donor_id: Int, part: Part, id: Int) -> Bool {
@@ -99,6 +135,7 @@ spec fn has_given(db: State, donor_id: Int, part: Part, id: Int) -> Bool {
 pub proof fn stays_broken(before: State, after: State, id: Int) {
   require after.repairs.differs_only_at(before.repairs, id)
   require before.repairs.row(id)?.finished_at is none
+  require identical(after.holds, before.holds)
   require every other: Int {
     if before.laptops.row(other) is some(was) {
       after.laptops.row(other) is some(now)
@@ -115,6 +152,25 @@ pub proof fn stays_broken(before: State, after: State, id: Int) {
 
   prove every donor_id: Int, part: Part, other: Int {
     if has_given(before, donor_id, part, other) { has_given(after, donor_id, part, other) }
+  }
+}
+
+// Nor does a correction mend a donor, so long as it only clears the last fault of one that has lost
+// a part.
+pub proof fn corrected_stays_broken(before: State, after: State, id: Int) {
+  require after.laptops.differs_only_at(before.laptops, id)
+  require identical(after.repairs, before.repairs) and identical(after.holds, before.holds)
+  require before.laptops.row(id) is some(was)
+    and after.laptops.row(id) is some(now)
+    and (was.condition.is_faultless()
+      or not now.condition.is_faultless()
+      or (every part: Part { not is_taken(before, part, id) })
+      or any part: Part { has_lost(before, id, part) })
+
+  claim if only_broken_give(before) { only_broken_give(after) }
+
+  prove every donor_id: Int, part: Part {
+    if has_lost(before, donor_id, part) { has_lost(after, donor_id, part) }
   }
 }
 

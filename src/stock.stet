@@ -3,7 +3,7 @@ import ../share/parts { Part, PerPart }
 import ./planner { Machine, Proposal, Stock }
 import ./planner_spec { is_proposed, is_sound, may_be_opened }
 import ./state { Laptop, Repair, State }
-import ./state_spec { is_broken, is_complete, only_broken_give, takes }
+import ./state_spec { is_broken, is_complete, is_taken, only_broken_give }
 
 pub fn on_shelves(db: State) -> Stock {
   claim every id, machine in result { is_as_saved(db, id, machine) }
@@ -46,7 +46,7 @@ spec fn is_as_saved(db: State, id: Int, machine: Machine) -> Bool {
     and machine.condition == laptop.condition
     and every part: Part {
       machine.types.get(part) == model.types.get(part)
-        and machine.promised.get(part) == any other: Int { takes(db, other, part, id) }
+        and machine.promised.get(part) == is_taken(db, part, id)
     }
 }
 
@@ -69,7 +69,7 @@ pub proof fn opened_is_broken(db: State, stock: Stock) {
 
 // It's on the shelves, and gives no parts.
 pub spec fn is_free(db: State, id: Int) -> Bool {
-  is_on_shelves(db, id) and every other: Int, part: Part { not takes(db, other, part, id) }
+  is_on_shelves(db, id) and every part: Part { not is_taken(db, part, id) }
 }
 
 // So a proposed repair is never refused as already claimed, or as that of a donor.
