@@ -10,7 +10,7 @@ import urllib.request
 import uuid
 from concurrent.futures import ThreadPoolExecutor
 
-LAPTOPS = 5_000
+LAPTOPS = 10_000
 PARTS = ["screen", "keyboard", "battery", "storage"]
 ADMIN = {"email": "admin@example.com", "password": "a-long-password"}
 browser = urllib.request.build_opener(urllib.request.ProxyHandler({}))
@@ -82,6 +82,21 @@ def check_shortages():
     assert len(named) == call("bench/list", search="", page=1)["totals"]["waiting"] > 0
 
 
+def finish_and_hold_back(ticket):
+    laptop_id = ticket["laptop"]["id"]
+    if ticket["needs_wiping"]:
+        call("laptops/mark_wiped", seen=call("inventory/sheet", id=laptop_id)["record"])
+    call("repairs/finish", seen=ticket["claimed"])
+    repaired = call("holds/repaired", id=laptop_id)
+    was = repaired["condition"]
+    change = {"was": was, "now": {**was, "is_wiped": False}}
+    started = time.monotonic()
+    call("holds/hold_back", seen=repaired["claimed"], change=change)
+    took = time.monotonic() - started
+    assert call("inventory/sheet", id=laptop_id)["status"] == "needs_wiping"
+    return took
+
+
 def run(benches):
     sign_in_once_started()
     dice, models = random.Random(1), [add_model(number) for number in range(6)]
@@ -96,6 +111,9 @@ def run(benches):
     tickets = call("tickets/open")
     assert wins == len(tickets) == len(offers) == 20
     check_tickets(tickets)
+
+    print(f"The slowest hold took {max(map(finish_and_hold_back, tickets)):.2f} s.")
+    assert call("bench/list", search="", page=1)["totals"]["repaired"] == 20
     check_shortages()
 
 
