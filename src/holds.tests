@@ -364,6 +364,19 @@ test "the second person to hold it back is told why they can't" with test_tabs {
   })
 }
 
+test "a hold whose reply is lost is saved once, and ends on the laptop's screen" with test_tabs {
+  play(() => {
+    depot = repaired_depot()
+    tab = depot.bruno.open_tab("/laptops/{a}/hold-back")
+    tab.click("Keyboard: Faulty")
+    tab.set_network(:lost_reply(1))
+    tab.click("Hold it back")
+    wait(1m)
+    expect deeds(depot, a).count(it => it.contains("held it back")) == 1
+    expect tab.texts(css(".standing .badge")) == ["Can be fixed"]
+  })
+}
+
 test "if it's held back just as it's sent back, or held back by another, only one is saved" {
   set_time_limit(5m)
   is_sending = each(true, false)
