@@ -9,7 +9,7 @@ import ./planner_spec { is_proposed }
 import ./roles { Role }
 import ./rules
 import ./state { Repair, State }
-import ./state_spec { is_valid, only_broken_give }
+import ./state_spec { is_taken, is_valid, only_broken_give }
 import ./stock
 import ./tickets { Claim, claim_of }
 
@@ -58,6 +58,10 @@ export mutation claim_repair(_: User, edit db: State, edit tx: Tx, seen: Seen<Jo
   claimed = Repair { technician_id: tx.user_id, sources: proposal.sources, claimed_at: tx.now }
   proof stock.sound_is_complete(db, shelves, proposal, claimed)
   proof stock.opened_is_broken(db, shelves)
+  prove every part: Part {
+    if claimed.sources.get(part) is some(donor_id) { not is_taken(db, part, donor_id) }
+  }
+
   db.repairs.insert(id, claimed)
   proof state_spec.stays_broken(old db, db, id)
   proposal.sources

@@ -99,6 +99,7 @@ fn waiting_for(left: Stock, part: Part, part_type: Str) -> List<Int> {
       and it.types.get(part) == part_type
   })
 
+  prove ids.size == number_needed(left, part, part_type)
   prove every id, _ in left {
     if needs(left, id, part, part_type) { ids.has(id) }
   }
