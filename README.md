@@ -65,7 +65,7 @@ Every rule in the first list above is also checked on every change, apart from t
 - Which check-ins, corrections, wipes, holds, removals, changes to a model and sendings back are accepted, and what they save. The drawn days have all of those. That each refusal is explained is tested by examples.
 - That two serial numbers match if they differ only in capitals, invisible characters or the kind of space, and likewise two types of a part.
 - Every screen, and each laptop's history.
-- Races (src/races.tests). On the whole server, three drawn steps race, and have to end as some order of them would in the model, in about 200 runs of six races each. Three fixed races, for the last screens, for storage that's found unwiped and for a laptop that's held back as it's sent, get about 200 orders on the store alone, and about 10 on the whole server.
+- Races (src/races.tests). On the whole server, three drawn steps race, and have to end as some order of them would in the model, in about 200 runs of six races each. Three fixed races, for the last screens, for storage that's found unwiped and for a laptop that's held back as it's sent, get about 200 orders on the store alone, and 10 to 20 on the whole server.
 - Screens that are out of date, lost replies, crashes and restarts.
 - That visitors and people who have been disabled are refused, and that only engineers see email addresses. No table is private, since everyone at the depot may see all of the stock.
 - Size. The plan is made afresh for each request, in a time that grows with the square of the stock. With 10,000 laptops on the shelves, which is the most that the depot holds, the bench list took 0.6 s (test/large_depot.py).

@@ -1,13 +1,16 @@
+import calls { Edit, Seen }
 import server/access_test { Customer }
 import server/scenarios { TestClient, anonymous }
 import server/two_worlds
 import ./account { joined, signed_in }
-import ./depot { with_faults }
+import ./depot { Depot, claiming, with_faults }
+import ./holds
 import ./inventory
 import ./laptops { LaptopDetails }
 import ./main { play }
 import ./models
 import ./people { invited }
+import ./repairs
 
 // The whole depot works on the same stock, so every route is shared. This fails if a visitor or
 // someone who has left can use one, or if a role can use what's above it. It finds each export by
@@ -29,7 +32,23 @@ test "only staff can tell what a member's email address is" with scenarios {
       () => admin.post_call(Server.people.invite("Ann", "ann@example.com", :technician)),
       () => admin.post_call(Server.people.invite("Ann", "amy@example.com", :technician)),
     )
+    repair_and_hold_back(bo, admin)
   })
+}
+
+// The test above can't make up a hold or a removal, each of which has to match what's saved.
+fn repair_and_hold_back(user: TestClient, admin: TestClient) {
+  xo = admin.send(Server.models.add(models.model("XO", "Small")))
+  depot = Depot { elena: admin, ana: user, bruno: user, xo, mg: xo }
+  id = depot.add("A", with_faults([:screen]))
+  _ = depot.add("D", with_faults([:battery]))
+  _ = user.send(claiming(id, [:screen]))
+  user.send(Server.repairs.finish(depot.seen_claim(id)))
+  _ = user.send(
+    Server.holds.hold_back(depot.seen_claim(id), Edit.of(with_faults([]), with_faults([:screen])))
+  )
+  record = user.send(Server.inventory.sheet(id)).record
+  expect user.post_call(Server.laptops.remove(Seen.of(record))).status() == 403
 }
 
 // List what a lower role may use after `except`, so that a route that's added later is refused too.
