@@ -39,7 +39,7 @@ None.
 - Marking a laptop's storage as not wiped stops it from leaving. Once a finished repair has replaced its storage, that correction is refused instead, and the technician is told to hold it back.
 - A laptop can be held back once its repair is finished, until it's sent back. That records its condition now, and is refused unless a part is faulty or missing, its storage isn't wiped, or it's beyond repair.
 - A laptop that's held back is treated as one that has just been checked in with that condition, and counts as the latest to arrive. It's still one laptop, with its serial number, model, crate, note and history.
-- Its earlier repair stays finished, and counts in "Repaired so far". That repair's donors are never repaired, and their screens still show the parts as given to it.
+- Its earlier repair stays finished, and counts in "Repaired so far". That repair's donors are never repaired, and their screens still show the parts as given to it. Its own screen no longer shows those parts as replaced.
 - A mistaken hold is undone by correcting the record, which doesn't give back its old place in the order of arrival. It can only be held back again after another repair.
 - Of a hold and a sending back, or of two holds, that are made at once, just one succeeds.
 - Two models share a part if they have the same type of it. Capitals don't matter in a type or a model's name.
