@@ -43,5 +43,13 @@ pub fn PerPart.set<T>(edit self, part: Part, take value: T) {
   }
 }
 
-// The id of the laptop that each of a repair's parts comes from, or none for a part that stays.
-pub type Sources = PerPart<Int?>
+// Where a part comes from.
+pub type Source = donor(Int)  // a laptop's id
+
+pub fn Source.donor_id(self) -> Int? {
+  :donor(id) = self
+  id
+}
+
+// The source of each of a repair's parts, or none for a part that stays.
+pub type Sources = PerPart<Source?>

@@ -2,7 +2,7 @@
 import calls { Seen }
 import server/backend { Tx, User }
 import ../share/condition { Condition, Problem }
-import ../share/parts { Part, Sources }
+import ../share/parts { Part, Source, Sources }
 import ./access
 import ./planner
 import ./planner_spec { is_best_donor, is_spare }
@@ -50,7 +50,7 @@ export mutation report(
 
   // The donor's record is corrected, so that the bad part isn't offered again.
   claim if succeeds {
-    (old db).repairs.row(patient_id)?.sources.get(part) is some(bad_id)
+    (old db).repairs.row(patient_id)?.sources.get(part) is some(:donor(bad_id))
       and db.laptops.differs_only_at(old db.laptops, bad_id)
       and db.laptops.row(bad_id) is some(bad)
       and if problem == :not_wiped {
@@ -67,13 +67,14 @@ export mutation report(
 
   id = seen.value.laptop_id
   var repair = repairs.as_seen(db, tx, seen)
-  donor_id = repair.sources.get(part) else fail calls.invalid("This repair doesn't take that part.")
+  donor_id = repair.sources.get(part)?.donor_id()
+    else fail calls.invalid("This repair doesn't take that part.")
   if not problem.applies_to(part) { fail calls.invalid("Only storage is wiped.") }
 
   part_type = db.model_of(access.laptop(db, id)).types.get(part)
   substitute = planner.best_donor(stock.on_shelves(db), part, part_type)
   prove if substitute is some(it) { not is_taken(db, part, it) }
-  repair.sources.set(part, substitute)
+  repair.sources.set(part, substitute.map(it => Source.donor(it)))
   if substitute is none { db.repairs.remove(id) } else { db.repairs.put(id, repair) }
 
   donor = access.laptop_to_change(db, donor_id)
@@ -111,6 +112,10 @@ fn with_problem(take found: Condition, part: Part, problem: Problem) -> Conditio
 spec fn with_donor(repair: Repair, part: Part, donor_id: Int) -> Repair {
   Repair {
     ..repair,
-    sources: Sources.by(it => if it == part { donor_id } else { repair.sources.get(it) }),
+    sources: Sources.by(it => if it == part {
+      Source.donor(donor_id)
+    } else {
+      repair.sources.get(it)
+    }),
   }
 }

@@ -1,7 +1,7 @@
 // A slow, plain model of the whole depot, as a clerk might keep it on paper. It's written from
 // NOTES.md, and takes only types from the app, so that a slip in the app can't change both.
 import ../share/condition { Condition, Health, PartState, Problem }
-import ../share/parts { Part, PerPart, Sources }
+import ../share/parts { Part, PerPart, Source, Sources }
 import ../share/status { Status }
 import ./bench { Totals }
 
@@ -83,8 +83,8 @@ fn Books.type_of(self, item: Item, part: Part) -> Text {
 
 // The repair that has this part.
 fn Books.taker_of(self, item: Item, part: Part) -> Job? {
-  copy @items.first_where(it => it.job?.sources.get(part) == item.id)?.job
-    else copy try @earlier_jobs.first_where(job => job.sources.get(part) == item.id)
+  copy @items.first_where(it => it.job?.sources.get(part) == some(:donor(item.id)))?.job
+    else copy try @earlier_jobs.first_where(job => job.sources.get(part) == some(:donor(item.id)))
 }
 
 pub fn Books.taken_from(self, item: Item) -> List<Part> {
@@ -120,8 +120,8 @@ fn Books.holders(self, part: Part, part_type: Str) -> List<Item> {
     .reversed()
 }
 
-fn Books.donor_for(self, item: Item, part: Part) -> Int? {
-  @holders(part, @type_of(item, part)).first_where(it => it.is_usable(part))?.id
+fn Books.source_for(self, item: Item, part: Part) -> Source? {
+  :donor(try @holders(part, @type_of(item, part)).first_where(it => it.is_usable(part))?.id)
 }
 
 pub data Offer { id: Int, sources: Sources }
@@ -132,7 +132,7 @@ pub fn Books.planned(self) -> (List<Offer>, Books) {
   for item in @items.sorted_by(it => it.faults().size) {
     if not after.needs_repair(item) { continue }
     faults = item.faults()
-    sources = Sources.by(part => if faults.has(part) { after.donor_for(item, part) } else { none })
+    sources = Sources.by(part => if faults.has(part) { after.source_for(item, part) } else { none })
     if faults.any(part => sources.get(part) is none) { continue }
     after.put(Item { ..item, job: Job { number: 0, technician: :ana, sources } })
     offers.push(Offer { id: item.id, sources })
@@ -162,8 +162,8 @@ pub fn Books.after(self, step: Step) -> Books? {
     :report(seen, part, problem) => {
       (item, job) = try @job_to_change(step.who, seen)
       if problem == :not_wiped and part != :storage { return none }
-      var donor = try @item(try job.sources.get(part)), mended = copy job
-      mended.sources.set(part, @donor_for(item, part))
+      var donor = try @item(try job.sources.get(part)?.donor_id()), mended = copy job
+      mended.sources.set(part, @source_for(item, part))
       next.put(Item { ..item, job: if mended.sources.get(part) is none { none } else { mended } })
       if part == :storage and problem != :faulty { donor.record.found.is_wiped = false }
       if problem == :faulty { donor.record.found.parts.set(part, :faulty) }
@@ -249,7 +249,7 @@ fn Books.would_spoil(self, item: Item, corrected: Item) -> Bool {
 }
 
 fn Books.is_getting_other_models_screen(self, item: Item) -> Bool {
-  donor_id = item.job?.sources.screen else return false
+  donor_id = item.job?.sources.screen?.donor_id() else return false
   item.is_on_bench() and @item(donor_id)?.record.is_mg != item.record.is_mg
 }
 

@@ -59,7 +59,7 @@ fn check_is_not_taken_apart(db: State, id: Int, serial: Str) {
 // Until a laptop is held back, its record is about the storage that a repair has taken out of it.
 fn check_has_own_storage(db: State, id: Int, serial: Str) {
   repair = db.repairs.get(id) else return
-  donor_id = repair.sources.storage else return
+  donor_id = repair.sources.storage?.donor_id() else return
   if not repair.is_finished() { return }
   donor = access.laptop(db, donor_id).serial
   fail calls.invalid(

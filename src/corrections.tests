@@ -76,7 +76,7 @@ test "a donor that an earlier release left with no faults can still be moved to 
   donor = Laptop { serial: "B", model_id: "xo", crate: "C1", condition: with_faults([]), note: "" }
   db.laptops.insert(1, Laptop { ..donor, serial: "A", condition: with_faults([:screen]) })
   db.laptops.insert(2, donor)
-  sources = Sources.by(part => if part == :screen { 2 } else { none })
+  sources = Sources.by(part => if part == :screen { some(:donor(2)) } else { none })
   db.repairs.insert(1, Repair { technician_id: "ana", sources, claimed_at: Moment.epoch() })
   expect check_laptop(db, 2, donor, Laptop { ..donor, crate: "C2" }) succeeds
 }

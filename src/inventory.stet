@@ -97,7 +97,10 @@ export query sheet(user: User, db: State, id: Int) -> LaptopSheet {
 }
 
 fn other_end(db: State, id: Int, part: Part) -> Tag? {
-  if db.repairs.get(id) is some(repair) { return tag_of(db, try repair.sources.get(part)) }
+  if db.repairs.get(id) is some(repair) {
+    return tag_of(db, try repair.sources.get(part)?.donor_id())
+  }
+
   tag_of(db, try db.promised_to(id, part))
 }
 

@@ -90,7 +90,8 @@ fn repair_events(id: Int, was: Repair?, now: Repair?) -> List<(Int, Event)> {
   repair = now else return [(id, :released)]
   if was is none { return [(id, :claimed)] }
   if not repair.is_finished() { return [] }
-  var found = Part.all.filter_map(part => (try repair.sources.get(part), Event.taken(part)))
+  var found =
+    Part.all.filter_map(part => (try repair.sources.get(part)?.donor_id(), Event.taken(part)))
   found.push((id, :repaired))
   found
 }

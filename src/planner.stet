@@ -1,7 +1,7 @@
 // Works out which laptops can be fixed with parts from the others. It's a pure function of the
 // stock, and promises nothing: that happens when a technician claims one of its proposals.
 import ../share/condition { Condition }
-import ../share/parts { Part, PerPart, Sources }
+import ../share/parts { Part, PerPart, Source, Sources }
 import ./planner_spec {
   each_is_next, is_best_donor, has_best_donors, is_next, could_be_saved, each_lacks_a_part,
   faults_at, fewest_faults_first, fixes, is_set_aside, is_sound, is_spare, lacks_a_part,
@@ -94,7 +94,7 @@ fn find_sources(stock: Stock, patient: Machine) -> Sources? {
 
   sources = Sources.by(part => {
     if patient.condition.is_faulty(part) {
-      best_donor(stock, part, patient.types.get(part))
+      best_donor(stock, part, patient.types.get(part)).map(id => Source.donor(id))
     } else {
       none
     }
@@ -195,7 +195,8 @@ fn set_aside(edit stock: Stock, laptop_id: Int, sources: Sources) {
         and now.condition == was.condition
         and now.types == was.types
         and every part: Part {
-          now.promised.get(part) == (was.promised.get(part) or sources.get(part) == id)
+          now.promised.get(part)
+            == (was.promised.get(part) or sources.get(part) == some(:donor(id)))
         }
     } else {
       not stock.has(id)
@@ -209,7 +210,7 @@ fn set_aside(edit stock: Stock, laptop_id: Int, sources: Sources) {
   promise(edit stock, :storage, sources.storage)
 }
 
-fn promise(edit stock: Stock, part: Part, donor_id: Int?) {
+fn promise(edit stock: Stock, part: Part, source: Source?) {
   claim every other_id: Int {
     if (old stock).get(other_id) is some(was) {
       stock.get(other_id) is some(now)
@@ -217,13 +218,14 @@ fn promise(edit stock: Stock, part: Part, donor_id: Int?) {
         and now.condition == was.condition
         and now.types == was.types
         and every it: Part {
-          now.promised.get(it) == (was.promised.get(it) or (it == part and donor_id == other_id))
+          now.promised.get(it)
+            == (was.promised.get(it) or (it == part and source == some(:donor(other_id))))
         }
     } else {
       not stock.has(other_id)
     }
   }
 
-  id = donor_id else return
+  id = source?.donor_id() else return
   if edit stock.get(id) is some(donor) { donor.promised.set(part, true) }
 }

@@ -25,7 +25,7 @@ fn stock_of(machines: [Machine]) -> Stock {
 fn planned(conditions: [Condition]) -> List<Text> {
   plan(stock_of(conditions.map(found => machine(found)))).proposals.map(proposal => {
     moves =
-      Part.all.filter_map(part => proposal.sources.get(part).map(id => "{part.name} from {id}"))
+      Part.all.filter_map(part => "{part.name} from {try proposal.sources.get(part)?.donor_id()}")
     "{proposal.laptop_id}: {moves.join(", ")}"
   })
 }
@@ -59,7 +59,7 @@ test "ties go by arrival, and not by id" {
   var stock = stock_of([patient, patient, wreck, wreck])
   stock[1] = Machine { ..patient, arrival: 5 }
   stock[3] = Machine { ..wreck, arrival: 6 }
-  expect plan(stock).proposals.map(it => (it.laptop_id, it.sources.screen else 0))
+  expect plan(stock).proposals.map(it => (it.laptop_id, it.sources.screen?.donor_id() else 0))
     == [(2, 3), (1, 4)]
 }
 
@@ -156,7 +156,7 @@ fn compare_with_model(drawn: [Drawn]) {
   var moves = claimed_moves(drawn)
   for proposal in found.proposals {
     for part in Part.all {
-      donor_id = proposal.sources.get(part) else continue
+      donor_id = proposal.sources.get(part)?.donor_id() else continue
       moves.push(Move { part, donor: donor_id - 1, patient: proposal.laptop_id - 1 })
     }
   }

@@ -39,7 +39,7 @@ pub spec fn fixes(stock: Stock, patient: Machine, sources: Sources) -> Bool {
     if patient.condition.parts.get(part) == :working {
       sources.get(part) is none
     } else {
-      sources.get(part) is some(id)
+      sources.get(part) is some(:donor(id))
         and stock.get(id) is some(donor)
         and is_spare(donor, part, patient.types.get(part))
     }
@@ -68,7 +68,7 @@ pub spec fn no_part_twice(proposals: [Proposal]) -> Bool {
 pub spec fn no_donor_is_repaired(proposals: [Proposal]) -> Bool {
   every a in proposals {
     every b in proposals {
-      every part: Part { a.sources.get(part) != b.laptop_id }
+      every part: Part { a.sources.get(part) != some(:donor(b.laptop_id)) }
     }
   }
 }
@@ -100,7 +100,7 @@ pub spec fn is_proposed(proposals: [Proposal], id: Int) -> Bool {
 }
 
 pub spec fn takes_from(proposals: [Proposal], id: Int, part: Part) -> Bool {
-  any proposal in proposals { proposal.sources.get(part) == id }
+  any proposal in proposals { proposal.sources.get(part) == some(:donor(id)) }
 }
 
 // `left` is `stock` with the proposals' laptops taken out and their parts promised. Nothing else
@@ -159,7 +159,9 @@ pub spec fn is_best_donor(stock: Stock, id: Int, part: Part, part_type: Str) -> 
 
 pub spec fn has_best_donors(stock: Stock, patient: Machine, sources: Sources) -> Bool {
   every part: Part {
-    if sources.get(part) is some(id) { is_best_donor(stock, id, part, patient.types.get(part)) }
+    if sources.get(part) is some(:donor(id)) {
+      is_best_donor(stock, id, part, patient.types.get(part))
+    }
   }
 }
 
@@ -213,7 +215,7 @@ pub spec fn remains_of(left: Stock, stock: Stock) -> Bool {
 // The proposal's laptop is off the shelves, and its parts are marked as promised.
 pub spec fn is_set_aside(left: Stock, proposal: Proposal) -> Bool {
   not left.has(proposal.laptop_id) and every part: Part {
-    if proposal.sources.get(part) is some(id) {
+    if proposal.sources.get(part) is some(:donor(id)) {
       left.get(id) is some(donor) and donor.promised.get(part)
     }
   }

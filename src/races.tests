@@ -157,7 +157,8 @@ test "in any order of everyone's claims, two screens make two repairs"
 
     db = database.state()
     expect db.repairs.all().keys() == [1, 2]
-    expect db.repairs.all().values().filter_map(it => it.sources.screen).sorted() == [4, 5]
+    expect db.repairs.all().values().filter_map(it => it.sources.screen?.donor_id()).sorted()
+      == [4, 5]
     for i, has_won in wins {
       expect has_won == (db.repairs.get(3 - i / 3)?.technician_id == people[i % 3])
     }

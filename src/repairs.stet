@@ -59,7 +59,7 @@ export mutation claim_repair(_: User, edit db: State, edit tx: Tx, seen: Seen<Jo
   proof stock.sound_is_complete(db, shelves, proposal, claimed)
   proof stock.opened_is_broken(db, shelves)
   prove every part: Part {
-    if claimed.sources.get(part) is some(donor_id) { not is_taken(db, part, donor_id) }
+    if claimed.sources.get(part) is some(:donor(donor_id)) { not is_taken(db, part, donor_id) }
   }
 
   db.repairs.insert(id, claimed)

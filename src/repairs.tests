@@ -174,7 +174,7 @@ test "another technician can't finish or release a repair, but an engineer can" 
     expect tab.is_visible("Can be fixed")
     expect depot.ana.send(Server.repairs.finish(seen)) fails e
       and e.message == "That repair has been released."
-    expect depot.bruno.send(claiming(one, [:screen])).screen == wreck
+    expect depot.bruno.send(claiming(one, [:screen])).screen == some(:donor(wreck))
   })
 }
 

@@ -23,7 +23,7 @@ fn all_hold(db: State, ids: [Int], rule: fn(State, Int, Repair) -> Bool) -> Bool
 
 pub fn has_parts_to_itself(db: State, _id: Int, repair: Repair) -> Bool {
   Part.all.all(part => {
-    donor_id = repair.sources.get(part) else return true
+    donor_id = repair.sources.get(part)?.donor_id() else return true
     key = part_key(donor_id, part)
     db.repairs.count_by(it => it.part, key) + db.holds.count_by(it => it.part, key) == 1
   })
@@ -32,7 +32,7 @@ pub fn has_parts_to_itself(db: State, _id: Int, repair: Repair) -> Bool {
 pub fn is_apart_from_donors(db: State, id: Int, repair: Repair) -> Bool {
   not db.gives_parts(id)
     and not Part.all.any(
-      part => repair.sources.get(part) is some(donor_id) and db.repairs.has(donor_id)
+      part => repair.sources.get(part) is some(:donor(donor_id)) and db.repairs.has(donor_id)
     )
 }
 
@@ -41,7 +41,7 @@ pub fn fixes_every_fault(db: State, id: Int, repair: Repair) -> Bool {
   patient = db.laptops.get(id) else return false
   not patient.condition.is_beyond_repair and Part.all.all(part => {
     is_needed = patient.condition.is_faulty(part)
-    donor_id = repair.sources.get(part) else return not is_needed
+    donor_id = repair.sources.get(part)?.donor_id() else return not is_needed
     donor = db.laptops.get(donor_id) else return false
     fits = have_same_type(db, donor, patient, part)
     is_needed
@@ -58,7 +58,7 @@ fn have_same_type(db: State, a: Laptop, b: Laptop, part: Part) -> Bool {
 }
 
 pub fn takes_only_wiped_storage(db: State, _id: Int, repair: Repair) -> Bool {
-  donor_id = repair.sources.storage else return true
+  donor_id = repair.sources.storage?.donor_id() else return true
   db.laptops.get(donor_id)?.condition.is_wiped == true
 }
 
@@ -74,7 +74,7 @@ pub fn held_parts_stay_given(before: State, after: State) -> Bool {
 fn keeps_its_parts(db: State, saved: Hold?) -> Bool {
   hold = saved else return true
   has_parts_to_itself(db, hold.laptop_id, hold.repair) and Part.all.all(part => {
-    donor_id = hold.repair.sources.get(part) else return true
+    donor_id = hold.repair.sources.get(part)?.donor_id() else return true
     donor = db.laptops.get(donor_id) else return false
     donor.condition.is_usable(part) and not donor.has_left and not db.repairs.has(donor_id)
   })

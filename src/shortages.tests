@@ -201,7 +201,8 @@ fn counted(db: State, plan: planner.Plan, part: Part, part_type: Str) -> Figures
     if laptop.model_id != part_type { continue }
     match (status_of(db, plan, id, laptop), part_state(db, id, laptop, part)) {
       (:waiting, :faulty | :missing) => waiting.push(id)
-      (:for_parts, :working) if plan.proposals.all(it => it.sources.get(part) != id) => spare += 1
+      (:for_parts, :working) if plan.proposals.all(it => it.sources.get(part)?.donor_id() != id) =>
+        spare += 1
       else => {}
     }
   }

@@ -7,7 +7,7 @@ import server/store
 import ../share/capitals { in_capitals }
 import ../share/condition { Condition }
 import ../share/events { Event }
-import ../share/parts { Part, PerPart, Sources }
+import ../share/parts { Part, PerPart, Source, Sources }
 import ./journal
 import ./roles { Role }
 import ./rules {
@@ -76,16 +76,39 @@ pub data Repair {
   finished_at: Moment? = none,
 }
 
+pub Repair is store.Row {
+  version = 2
+
+  fn upgrade(take old: RepairV1) -> Repair {
+    Repair {
+      technician_id: old.technician_id,
+      sources: Sources.by(part => old.sources.get(part).map(id => Source.donor(id))),
+      claimed_at: old.claimed_at,
+      finished_at: old.finished_at,
+    }
+  }
+}
+
+// A repair as it was saved when every part came from a laptop.
+data RepairV1 {
+  technician_id: Text,
+  sources: PerPart<Int?>,
+  claimed_at: Moment,
+  finished_at: Moment? = none,
+}
+
+pub RepairV1 is store.Row
+
 pub fn Repair.is_finished(self) -> Bool { @finished_at is not none }
 
 // Names one part of one laptop.
 pub fn part_key(laptop_id: Int, part: Part) -> (Int, Int) { (laptop_id, Int(part)) }
 
 fn add_part_keys(edit index: store.Index<(Int, Int)>, sources: Sources) {
-  if sources.screen is some(id) { index.add(part_key(id, :screen)) }
-  if sources.keyboard is some(id) { index.add(part_key(id, :keyboard)) }
-  if sources.battery is some(id) { index.add(part_key(id, :battery)) }
-  if sources.storage is some(id) { index.add(part_key(id, :storage)) }
+  if sources.screen is some(:donor(id)) { index.add(part_key(id, :screen)) }
+  if sources.keyboard is some(:donor(id)) { index.add(part_key(id, :keyboard)) }
+  if sources.battery is some(:donor(id)) { index.add(part_key(id, :battery)) }
+  if sources.storage is some(:donor(id)) { index.add(part_key(id, :storage)) }
 }
 
 pub data RepairIndexes { part: store.Index<(Int, Int)>, open: store.Index<Moment> }

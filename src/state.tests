@@ -24,7 +24,7 @@ fn put_spelled(edit db: State, id: Int, serial: Serial, crate: Crate = "C1") {
 }
 
 fn repair_with(part: Part, donor_id: Int, technician_id: Str = "ana") -> Repair {
-  sources = Sources.by(it => if it == part { donor_id } else { none })
+  sources = Sources.by(it => if it == part { Source.donor(donor_id) } else { none })
   Repair { technician_id, sources, claimed_at: Moment.epoch() }
 }
 

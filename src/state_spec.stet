@@ -5,12 +5,12 @@ import ./state { Laptop, Repair, State }
 
 // Whether the repair of `id` has this part of `donor_id`.
 pub spec fn takes(db: State, id: Int, part: Part, donor_id: Int) -> Bool {
-  db.repairs.row(id) is some(repair) and repair.sources.get(part) == donor_id
+  db.repairs.row(id) is some(repair) and repair.sources.get(part) == some(:donor(donor_id))
 }
 
 // Whether the repair that's kept in this hold took this part of `donor_id`.
 pub spec fn took(db: State, arrival: Int, part: Part, donor_id: Int) -> Bool {
-  db.holds.row(arrival) is some(hold) and hold.repair.sources.get(part) == donor_id
+  db.holds.row(arrival) is some(hold) and hold.repair.sources.get(part) == some(:donor(donor_id))
 }
 
 // Whether any repair has this part, or has ever taken it.
@@ -53,7 +53,7 @@ pub spec fn is_complete(db: State, id: Int, repair: Repair) -> Bool {
 
 spec fn is_covered(db: State, patient: Laptop, repair: Repair, part: Part) -> Bool {
   is_working = patient.condition.parts.get(part) == :working
-  donor_id = repair.sources.get(part) else return is_working
+  :donor(donor_id) = repair.sources.get(part) else return is_working
   not is_working
     and db.laptops.row(donor_id) is some(donor)
     and not donor.has_left

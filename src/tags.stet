@@ -16,5 +16,5 @@ pub fn tag_of(db: State, id: Int) -> Tag {
 }
 
 pub fn moves_of(db: State, sources: Sources) -> List<Move> {
-  Part.all.filter_map(part => Move { part, donor: tag_of(db, try sources.get(part)) })
+  Part.all.filter_map(part => Move { part, donor: tag_of(db, try sources.get(part)?.donor_id()) })
 }

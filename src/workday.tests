@@ -277,5 +277,5 @@ pub fn screens_of(depot: Depot) -> Screens {
 }
 
 fn sources_of(moves: [Move]) -> Sources {
-  Sources.by(part => moves.first_where(move => move.part == part)?.donor.id)
+  Sources.by(part => some(:donor(try moves.first_where(move => move.part == part)?.donor.id)))
 }

@@ -1,43 +1,14 @@
 #!/usr/bin/env python3
 """Fills the built server with a large depot, and has several benches race for the same repairs."""
-import json
-import os
 import random
-import subprocess
 import time
 import urllib.error
-import urllib.request
-import uuid
 from concurrent.futures import ThreadPoolExecutor
+
+from support.client import call, serving
 
 LAPTOPS = 10_000
 PARTS = ["screen", "keyboard", "battery", "storage"]
-ADMIN = {"email": "admin@example.com", "password": "a-long-password"}
-browser = urllib.request.build_opener(urllib.request.ProxyHandler({}))
-session = {}
-
-
-def call(export, **arguments):
-    headers = {"Content-Type": "application/json", "Idempotency-Key": str(uuid.uuid4()), **session}
-    address = f"{os.environ['URL']}/_calls/{export}"
-    request = urllib.request.Request(address, json.dumps(arguments).encode(), headers)
-    request.add_header("Origin", os.environ["URL"])
-    with browser.open(request, timeout=60) as reply:
-        if export == "account/sign_in":
-            cookies = reply.headers.get_all("Set-Cookie")
-            session["Cookie"] = "; ".join(cookie.split(";")[0] for cookie in cookies)
-        return json.loads(reply.read() or "null")
-
-
-def sign_in_once_started():
-    for _ in range(300):
-        try:
-            return call("account/sign_in", **ADMIN)
-        except urllib.error.HTTPError:
-            raise
-        except OSError:
-            time.sleep(0.1)
-    raise SystemExit("The server didn't start.")
 
 
 def add_model(number):
@@ -98,7 +69,6 @@ def finish_and_hold_back(ticket):
 
 
 def run(benches):
-    sign_in_once_started()
     dice, models = random.Random(1), [add_model(number) for number in range(6)]
     laptops = [random_laptop(dice, number, models) for number in range(LAPTOPS)]
     list(benches.map(lambda details: call("laptops/check_in", details=details), laptops))
@@ -117,11 +87,5 @@ def run(benches):
     check_shortages()
 
 
-settings = {"ADMIN_EMAIL": ADMIN["email"], "ADMIN_PASSWORD": ADMIN["password"]}
-with open("server.log", "w") as log, ThreadPoolExecutor(8) as pool:
-    server = subprocess.Popen([os.environ["PROGRAM"]], env={**os.environ, **settings}, stderr=log)
-    try:
-        run(pool)
-    finally:
-        server.terminate()
-        server.wait()
+with serving(), ThreadPoolExecutor(8) as pool:
+    run(pool)

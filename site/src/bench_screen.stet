@@ -118,7 +118,7 @@ view OfferRow(offer: Offer) {
 
 fn claim_repair(take offer: Offer, take seen: calls.Seen<Job>) {
   sources = await Server.repairs.claim_repair(seen)
-  if offer.moves.any(move => sources.get(move.part) != move.donor.id) {
+  if offer.moves.any(move => sources.get(move.part) != some(:donor(move.donor.id))) {
     toasts.show(
       "The stock has changed, so check where this repair's parts now come from.",
       kind: :warning,
