@@ -4,7 +4,7 @@ import calls
 import server/backend { Tx, User }
 import ./account
 import ./roles { Role }
-import ./state { Laptop, Model, Repair, State }
+import ./state { Delivery, Laptop, Model, Repair, State }
 
 pub fn model(db: State, id: Str) -> Model {
   db.models.get(id) else fail calls.not_found("That model is no longer listed.")
@@ -12,6 +12,10 @@ pub fn model(db: State, id: Str) -> Model {
 
 pub fn laptop(db: State, id: Int) -> Laptop {
   db.laptops.get(id) else fail calls.not_found("That laptop isn't in the depot's records.")
+}
+
+pub fn delivery(db: State, id: Int) -> Delivery {
+  db.deliveries.get(id) else fail calls.not_found("That delivery isn't in the depot's records.")
 }
 
 pub fn laptop_to_change(db: State, id: Int) -> Laptop {

@@ -72,7 +72,7 @@ fn set_up_users(name: Str) -> Customer {
     (invited("clerk-{name}", :engineer), invited("left-{name}", :engineer))
   (disabled, disabled_id) = invited("disabled-{name}", :engineer)
   admin.send(Server.people.set_disabled(disabled_id, true))
-  check_in_a_laptop(name, user, admin)
+  stock_the_depot(name, user, admin)
   Customer {
     people: [user],
     staff: [copy admin, copy clerk],  // They may see every user's data.
@@ -90,11 +90,16 @@ fn set_up_users(name: Str) -> Customer {
   }
 }
 
-// The test copies these calls, since it can't work out that missing storage is never wiped.
-fn check_in_a_laptop(name: Str, user: TestClient, admin: TestClient) {
+// The test copies these calls, since it can't work out that missing storage is never wiped, or
+// that a delivery of storage has to be.
+fn stock_the_depot(name: Str, user: TestClient, admin: TestClient) {
   model_id = admin.send(Server.models.add(models.model("XO {name}", "Small")))
   var condition = with_faults([], is_wiped: false)
   condition.parts.storage = :missing
   details = LaptopDetails { serial: "S-{name}", model_id, crate: "C1", condition }
   _ = user.send(Server.inventory.sheet(user.send(Server.laptops.check_in(details))))
+  _ = Depot { elena: admin, ana: user, bruno: user, xo: model_id, mg: model_id }.deliver(
+    :storage,
+    9,
+  )
 }

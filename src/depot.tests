@@ -4,11 +4,13 @@ import server/scenarios { TestClient }
 import ../share/condition { Condition, Health }
 import ../share/parts { Part, PerPart, Sources }
 import ./account { joined }
+import ./deliveries { DeliveryDetails }
 import ./inventory
 import ./laptops { LaptopDetails }
 import ./models { model }
 import ./people { invited }
 import ./repairs { Job }
+import ./state { PartCount }
 import ./tickets { Claim }
 
 // Elena is an engineer, and Ana and Bruno are technicians. `xo` and `mg` are the ids of two models,
@@ -43,6 +45,12 @@ pub fn Depot.add(
 ) -> Int {
   details = LaptopDetails { serial, model_id: model_id else @xo, crate, condition }
   @ana.send(Server.laptops.check_in(details))
+}
+
+// Ana records a delivery that fits an XO. Returns its id.
+pub fn Depot.deliver(self, part: Part, count: PartCount, crate: Str = "S1") -> Int {
+  details = DeliveryDetails { part, part_type: "Small", count, crate, is_wiped: part == :storage }
+  @ana.send(Server.deliveries.record(details))
 }
 
 // The ids of the laptops in a stocked depot.

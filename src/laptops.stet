@@ -81,12 +81,16 @@ fn checked(db: State, id: Int, details: LaptopDetails) -> Laptop {
   // What was typed may no longer fit once it's in capitals, where ß becomes SS.
   serial = Serial.of(in_capitals(details.serial))
     else fail calls.invalid("Enter a serial number of up to 40 characters.", field: "serial")
-  crate = Crate.of(in_capitals(details.crate))
-    else fail calls.invalid("Name the crate, in up to 40 characters.", field: "crate")
+  crate = spelled_crate(details.crate)
 
   // A record that keeps its serial number can be corrected even if an older one shares it.
   if db.laptops.get(id)?.serial != serial { check_serial_is_free(db, id, serial) }
   Laptop { serial, model_id, crate, condition, note }
+}
+
+pub fn spelled_crate(typed: Str) -> Crate {
+  Crate.of(in_capitals(typed))
+    else fail calls.invalid("Name the crate, in up to 40 characters.", field: "crate")
 }
 
 fn check_serial_is_free(db: State, id: Int, serial: Str) {

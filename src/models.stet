@@ -63,24 +63,27 @@ fn tidied(db: State, id: Str, details: ModelDetails) -> state.Model {
 
   name = ModelName.of(as_it_looks(details.name))
     else fail calls.invalid("Enter a name of up to 60 characters.", field: "name")
+  deliveries = db.deliveries.all().values()
   var types = details.types
   for part in Part.all {
-    types.set(part, usual_spelling(others, part, details.types.get(part)))
+    known = others.map(it => copy it.types.get(part))
+      + deliveries.filter(it => it.part == part).map(it => it.part_type)
+    typed = details.types.get(part)
+    spelled = usual_spelling(known, typed)
+      else PartType.of(as_it_looks(typed))
+      else fail calls.invalid("Enter a type of up to 60 characters.", field: "types.{part.name}")
+    types.set(part, spelled)
   }
 
   state.Model { name, types }
 }
 
-// A capital or a stray space mustn't keep two models from sharing a part.
-fn usual_spelling(others: [state.Model], part: Part, typed: PartType) -> PartType {
+// A capital or a stray space mustn't keep a model from sharing a part with another, or from using
+// a delivery.
+pub fn usual_spelling(known: [PartType], typed: PartType) -> PartType? {
   // Older types may look alike, so a model keeps the one that it already shares.
-  if others.any(other => other.types.get(part) == typed) { return typed }
-  for other in others {
-    if is_same_name(other.types.get(part), typed) { return other.types.get(part) }
-  }
-
-  PartType.of(as_it_looks(typed))
-    else fail calls.invalid("Enter a type of up to 60 characters.", field: "types.{part.name}")
+  if known.has(typed) { return typed }
+  known.first_where(it => is_same_name(it, typed))
 }
 
 fn is_same_name(a: Str, b: Str) -> Bool {

@@ -5,6 +5,7 @@ import ./account
 import ./account_mail
 import ./bad_parts
 import ./bench
+import ./deliveries
 import ./dispatch
 import ./holds
 import ./inventory
@@ -30,6 +31,7 @@ pub fn add(edit router: backend.Router) {
   account.add_routes(edit router)
   bad_parts.add_routes(edit router)
   bench.add_routes(edit router)
+  deliveries.add_routes(edit router)
   dispatch.add_routes(edit router)
   holds.add_routes(edit router)
   inventory.add_routes(edit router)

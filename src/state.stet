@@ -133,6 +133,18 @@ pub HoldIndexes is store.Indexes<Int, Hold> {
 
 pub data Entry { event: Event, user_id: Text, at: Moment }
 
+pub type PartCount = Int where 1 <= it <= 500, "Enter a number from 1 to 500."
+
+// Loose parts of one type, which arrived together.
+pub data Delivery {
+  part: Part,
+  part_type: PartType,
+  count: PartCount,
+  crate: Crate,
+  is_wiped: Bool,
+  note: Note,
+} where part != :storage or is_wiped
+
 // Everyone at the depot works on the same stock, so anyone who is signed in may see all of this.
 pub type State {
   // By user id. Show these to others, and not email addresses.
@@ -149,6 +161,9 @@ pub type State {
 
   // By the laptop's id, and then in order.
   pub history: store.Table<(Int, Text), Entry> = store.Table(),
+
+  pub deliveries: store.Table<Int, Delivery> = store.Table(),  // by id, with the oldest first
+  pub last_delivery_id: Int = 0,
 }
 
 pub State is store.Tables
@@ -231,7 +246,18 @@ pub State is saved_state.Stored {
   // This runs after every change, whichever mutation, job or sign-up made it. If a rule is broken,
   // nothing is saved.
   fn rules(before: State, after: State, edit tx: saved_state.Tx) {
-    State { names, models, laptops, last_laptop_id, repairs, holds, history } = after
+    State {
+      names,
+      models,
+      laptops,
+      last_laptop_id,
+      repairs,
+      holds,
+      history,
+      deliveries,
+      last_delivery_id,
+    } = after
+
     is_engineer = tx.role >= Role.engineer.rank()
 
     only_own_name = names.all_changes(before.names, (member_id, _, _) => member_id == tx.user_id)
@@ -335,6 +361,7 @@ pub State is saved_state.Stored {
     // These two only look at what a change spells anew, since older records may break them.
     in_capitals = laptops.all_new_values(before.laptops, it => it.serial, is_in_capitals)
       and laptops.all_new_values(before.laptops, it => it.crate, is_in_capitals)
+      and deliveries.all_new_values(before.deliveries, it => it.crate, is_in_capitals)
     tx.guard_rule("serial numbers and crates are saved in capitals", in_capitals)
 
     only_once = laptops.all_changes(before.laptops, (id, was, saved) => {
@@ -348,6 +375,19 @@ pub State is saved_state.Stored {
     only_grows = history.all_old_rows(before.history, _ => false)
     kept_only_grows = tx.keeps_rule("the history is never changed", only_grows)
     proved require kept_only_grows
+
+    // The oldest delivery is used first.
+    newest_last = last_delivery_id >= before.last_delivery_id
+      and deliveries.all_changes(before.deliveries, (id, was, _) => {
+        was is not none or before.last_delivery_id < id <= last_delivery_id
+      })
+
+    kept_newest_last = tx.keeps_rule("ids count up as deliveries arrive", newest_last)
+    proved require kept_newest_last
+
+    as_delivered = deliveries.all_old_rows(before.deliveries, _ => false)
+    kept_as_delivered = tx.keeps_rule("a delivery is never edited or removed", as_delivered)
+    proved require kept_as_delivered
 
     if not tx.skips_proof {
       proved require if is_valid(before) { is_held }

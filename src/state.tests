@@ -28,6 +28,19 @@ fn repair_with(part: Part, donor_id: Int, technician_id: Str = "ana") -> Repair 
   Repair { technician_id, sources, claimed_at: Moment.epoch() }
 }
 
+fn deliver(edit db: State, id: Int, part: Part, count: PartCount, crate: Crate = "S1") {
+  db.deliveries.put(id, Delivery {
+    part,
+    part_type: "small",
+    count,
+    crate,
+    is_wiped: true,
+    note: "",
+  })
+
+  db.last_delivery_id = max(db.last_delivery_id, id)
+}
+
 fn finish(edit db: State, id: Int) {
   _ = db.repairs.update(id, repair => { repair.finished_at = Moment.epoch() })
 }
@@ -49,6 +62,7 @@ fn hold_back(edit db: State, id: Int, faults: [Part]) {
 // Ana has claimed the repair of 1, with the screen of 2. She has finished that of 7, with the
 // storage of 2. Neither 1 nor 4 has been wiped, and 8 has left. 9 and 10 are older records, whose
 // serial numbers differ only in capitals. 12 got the keyboard of 11, and was then held back.
+// Delivery 1 is of one screen.
 fn sample_state() -> State {
   var db = State {}
   db.models.insert("xo", model_with("small"))
@@ -72,6 +86,7 @@ fn sample_state() -> State {
   db.repairs.put(12, repair_with(:keyboard, 11))
   finish(edit db, 12)
   hold_back(edit db, 12, [:keyboard])
+  deliver(edit db, 1, :screen, 1)
   db.history.put((8, "a"), Entry { event: :wiped, user_id: "ana", at: Moment.epoch() })
   db
 }
@@ -249,6 +264,7 @@ test "serial numbers and crates are saved in capitals" {
   expect broken_by("ana", db => put_spelled(edit db, each(3, 20), "Ñ1", crate: "RÍO")) == ""
   expect broken_by("ana", db => put_spelled(edit db, each(3, 20), "ñ1")) == rule
   expect broken_by("ana", db => put_spelled(edit db, each(3, 20), "Ñ1", crate: "RíO")) == rule
+  expect broken_by("ana", db => deliver(edit db, 9, :screen, 1, crate: "RíO")) == rule
 }
 
 test "a serial number isn't checked in twice, however it's spelled, until its laptop has left" {
@@ -263,4 +279,17 @@ test "older records that share a serial number can still be worked on" {
     db.laptops.remove(10)
     put_spelled(edit db, 9, "ÑÚ9")
   }) == ""
+}
+
+test "ids count up as deliveries arrive" {
+  rule = "ids count up as deliveries arrive"
+  expect broken_by("ana", db => deliver(edit db, 9, :screen, 1)) == ""
+  expect broken_by("ana", db => deliver(edit db, 0, :screen, 1)) == rule
+  expect broken_by("ana", db => { db.last_delivery_id -= 1 }) == rule
+}
+
+test "a delivery is never edited or removed" {
+  rule = "a delivery is never edited or removed"
+  expect broken_by("elena", db => deliver(edit db, 1, :screen, 2)) == rule
+  expect broken_by("elena", db => db.deliveries.remove(1)) == rule
 }

@@ -1,0 +1,70 @@
+// The stock of loose parts, which is kept by delivery.
+import calls
+import fields
+import extra/data_table { Query, ServerPage }
+import server/backend { User }
+import ../share/parts { Part }
+import ./access
+import ./laptops
+import ./models
+import ./state { Crate, Delivery, Note, PartCount, PartType, State }
+
+// `is_wiped` only matters for storage, and new storage counts as wiped.
+pub data DeliveryDetails {
+  part: Part,
+  part_type: PartType,
+  count: PartCount,
+  crate: Crate,
+  is_wiped: Bool = false,
+  note: Note = "",
+}
+
+export mutation record(_: User, edit db: State, details: DeliveryDetails) -> Int {
+  DeliveryDetails { part, count, is_wiped, note, .. } = details
+  part_type = models.usual_spelling(listed_types(db, part), details.part_type)
+    else fail calls.invalid("No listed model has that type of {part.name}.", field: "part_type")
+  crate = laptops.spelled_crate(details.crate)
+  if part == :storage and not is_wiped {
+    fail calls.invalid("Storage is only taken in if it's new or has been wiped.", field: "is_wiped")
+  }
+
+  db.last_delivery_id += 1
+  db.deliveries.insert(db.last_delivery_id, Delivery {
+    part,
+    part_type,
+    count,
+    crate,
+    is_wiped,
+    note,
+  })
+
+  db.last_delivery_id
+}
+
+fn listed_types(db: State, part: Part) -> List<PartType> {
+  db.models.all().map(row => row.value().types.get(part))
+}
+
+pub data DeliveryRow {
+  key id: Int,
+  part: Part,
+  part_type: Text,
+  crate: Text,
+  note: Text,
+  count: Int,
+  fits_a_model: Bool,
+}
+
+pub DeliveryRow is fields.Fields
+
+// The newest comes first.
+export query list(_: User, db: State, asked: Query) -> ServerPage<DeliveryRow> {
+  ServerPage { rows, total, query } = asked.page_of(db.deliveries.all().reversed().keys())
+  ServerPage { rows: rows.map(id => row_of(db, id)), total, query }
+}
+
+fn row_of(db: State, id: Int) -> DeliveryRow {
+  Delivery { part, part_type, crate, note, count, .. } = access.delivery(db, id)
+  fits_a_model = listed_types(db, part).has(part_type)
+  DeliveryRow { id, part, part_type, crate, note, count, fits_a_model }
+}

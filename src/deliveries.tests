@@ -1,0 +1,76 @@
+import calls { Edit, Seen }
+import server/scenarios
+import ./depot { Depot, open_depot }
+import ./main { play }
+import ./models { model }
+
+with scenarios
+
+const screens = DeliveryDetails { part: :screen, part_type: "Small", count: 3, crate: "S1" }
+
+fn listed(depot: Depot) -> List<DeliveryRow> {
+  depot.ana.send(Server.deliveries.list(Query {})).rows
+}
+
+test "a delivery is spelled as its model and a check-in would be, and the newest is listed first" {
+  play(() => {
+    depot = open_depot()
+    typed = DeliveryDetails {
+      ..screens,
+      part_type: " sMALL\u{200b}",
+      crate: " río  1",
+      note: "Gift",
+    }
+
+    _ = depot.bruno.send(Server.deliveries.record(typed))
+    _ = depot.deliver(:battery, 500)
+    expect listed(depot).map(it => (it.part, it.part_type, it.count, it.crate, it.note))
+      == [(:battery, "Small", 500, "S1", ""), (:screen, "Small", 3, "RÍO 1", "Gift")]
+  })
+}
+
+test "a delivery is refused with its reason, and nothing is saved" {
+  play(() => {
+    depot = open_depot()
+    for count in [0, 501] {
+      body = `{"details":{"part":"screen","part_type":"Small","crate":"S1","count":` + "{count}}}"
+      reply = depot.ana.post("/_calls/deliveries/record", body)
+      expect reply.status() == 400 and reply.body.contains("Enter a number from 1 to 500.")
+    }
+
+    // The MG has large keyboards, but no model has a large screen.
+    expect depot.ana.send(Server.deliveries.record(DeliveryDetails {
+      ..screens,
+      part_type: "Large",
+    })) fails e and e.message == "No listed model has that type of screen."
+
+    expect depot.deliver(:screen, 1, crate: "\u{200e}") fails e and e.field == "crate"
+    expect depot.ana.send(Server.deliveries.record(DeliveryDetails {
+      ..screens,
+      part: :storage,
+    })) fails e and e.message == "Storage is only taken in if it's new or has been wiped."
+
+    expect listed(depot).is_empty()
+  })
+}
+
+test "a delivery keeps its type, and fits any model that's given that type, in any capitals" {
+  play(() => {
+    depot = open_depot()
+    _ = depot.deliver(:keyboard, 1)
+    fit = listed(depot)
+    expect fit[0].fits_a_model
+
+    (small, wide) = (model("XO", "Small"), model("XO", "Wide"))
+    _ = depot.elena.send(Server.models.update(depot.xo, Edit.of(small, wide)))
+    expect listed(depot) == [DeliveryRow { ..fit[0], fits_a_model: false }]
+
+    id = depot.elena.send(Server.models.add(model("XO 2", "SMALL")))
+    expect listed(depot) == fit
+
+    added =
+      depot.elena.send(Server.models.list()).first_where(it => it.id == id) else panic("listed")
+    depot.elena.send(Server.models.remove(Seen.of(added)))
+    expect not listed(depot)[0].fits_a_model
+  })
+}
