@@ -1,6 +1,7 @@
 import calls { Edit, Seen }
-import server/scenarios
-import ./depot { Depot, open_depot }
+import test_tabs { css }
+import server/scenarios { wait }
+import ./depot { Depot, open_depot, with_faults }
 import ./main { play }
 import ./models { model }
 
@@ -72,5 +73,71 @@ test "a delivery keeps its type, and fits any model that's given that type, in a
       depot.elena.send(Server.models.list()).first_where(it => it.id == id) else panic("listed")
     depot.elena.send(Server.models.remove(Seen.of(added)))
     expect not listed(depot)[0].fits_a_model
+  })
+}
+
+// ## The page
+
+test "the form says why it's refused, and storage needs its box ticked each time" with test_tabs {
+  play(() => {
+    tab = open_depot().ana.open_tab("/")
+    tab.click("Loose parts")
+    expect tab.is_visible("No deliveries have been recorded yet.")
+    tab.type("Part", "storage")
+    tab.type("Type", "SATA")
+    tab.type("Crate", "s1")
+    for (field, typed, refusal) in [
+      ("How many", "0", "Enter a number from 1 to 500."),
+      ("How many", "501", "Enter a number from 1 to 500."),
+      ("How many", "2", "No listed model has that type of storage."),
+      ("Type", "large", "Storage is only taken in if it's new or has been wiped."),
+    ] {
+      tab.type(field, typed)
+      tab.press("tab")
+      tab.click("Record the delivery")
+      expect tab.texts(css(".field-error")) == [refusal]
+    }
+
+    tab.click("This storage is new or has been wiped")
+    tab.press_in("Crate", "enter")
+    expect tab.is_focused("Note") and tab.is_visible("No deliveries have been recorded yet.")
+    tab.click("Record the delivery")
+    expect tab.texts(css("tbody td")) == ["Storage, Large", "S1", "2"]
+    tab.type("Part", "storage")
+    expect not tab.is_checked("This storage is new or has been wiped")
+  })
+}
+
+test "a shortage's card fills in the form, which is empty again once it's saved" with test_tabs {
+  play(() => {
+    depot = open_depot()
+    part_type = "10.1\" & 50% #2+"
+    model_id = depot.elena.send(Server.models.add(model("Odd", part_type)))
+    for serial in ["A", "B"] {
+      _ = depot.add(serial, with_faults([:battery]), model_id: model_id)
+    }
+
+    tab = depot.ana.open_tab("/shortages")
+    tab.click("Record a delivery of battery, {part_type}")
+    labels = ["Part", "Type", "How many", "Crate"]
+    expect labels.map(it => tab.value(it)) == ["battery", part_type, "2", ""]
+
+    tab.type("Crate", "s1")
+    tab.set_network(each(:ok, :lost_reply(1)))
+    tab.click("Record the delivery")
+    wait(1m)
+    expect listed(depot).map(it => (it.part, it.part_type, it.count)) == [(:battery, part_type, 2)]
+    expect labels.map(it => tab.value(it)) == ["screen", "", "", ""]
+  })
+}
+
+test "a long list of deliveries comes in pages" with test_tabs {
+  play(() => {
+    depot = open_depot()
+    for number in 1..=26 { _ = depot.deliver(:screen, 1, crate: "S{number}") }
+    tab = depot.ana.open_tab("/loose-parts")
+    expect tab.count(css("tbody tr")) == 25
+    tab.click("Next page")
+    expect tab.texts(css("tbody td:nth-child(2)")) == ["S1"]
   })
 }

@@ -6,6 +6,7 @@ import ./layout { Layout }
 import ./account_screen
 import ./bench_screen
 import ./check_in_screen
+import ./deliveries_screen
 import ./hold_screen
 import ./inventory_screen
 import ./laptop_editor

@@ -36,6 +36,7 @@ pub view Shell(children: view()) in Layout {
         <NavLink path="/check-in"><Icon name={icons.package_open}/>"Check in"</NavLink>
         <NavLink path="/laptops"><Icon name={icons.laptop}/>"Laptops"</NavLink>
         <NavLink path="/shortages"><Icon name={icons.hourglass}/>"Shortages"</NavLink>
+        <NavLink path="/loose-parts"><Icon name={icons.boxes}/>"Loose parts"</NavLink>
         <NavLink path="/models"><Icon name={icons.layers}/>"Models"</NavLink>
         if @is_staff {
           <NavLink path="/people"><Icon name={icons.users}/>"People"</NavLink>

@@ -66,11 +66,16 @@ view ModelFields(edit draft: Draft<ModelDetails>, all: [ListedModel], on.cancel)
   </footer>
 }
 
-view TypeField(part: Part, edit typed: Draft<PartType>, all: [ListedModel]) {
+pub view TypeField(
+  part: Part,
+  edit typed: Draft<PartType>,
+  all: [ListedModel],
+  label: Str? = none,
+) {
   live offered = known_types(all, part).filter(known => text_search.contains(known, @typed.text()))
 
   <div class="labeled">
-    <label for="type-{part.name}">{part.label}</label>
+    <label for="type-{part.name}">{label else part.label}</label>
     <combobox.Combobox
       id="type-{part.name}"
       form-part={edit @typed}

@@ -3,3 +3,4 @@
 .serials { --gap: .25rem 1rem; color: var(--muted-foreground) }
 .card p { margin: 0 0 .25rem }
 .to-wipe { padding-top: .75rem; border-top: 1px solid var(--border) }
+.record { justify-self: start; align-self: start }

@@ -41,6 +41,13 @@ view ShortageCard(shortage: Shortage) {
         <Serials laptops={shortage.to_wipe}/>
       </div>
     }
+    <a
+      class="button record"
+      href="/loose-parts?part={shortage.part.name}&part_type={shortage.part_type}&count={shortage.short}"
+      aria-label="Record a delivery of {shortage.part.name}, {shortage.part_type}"
+    >
+      "Record a delivery"
+    </a>
   </article>
 }
 
