@@ -43,11 +43,16 @@ pub fn PerPart.set<T>(edit self, part: Part, take value: T) {
   }
 }
 
-// Where a part comes from.
-pub type Source = donor(Int)  // a laptop's id
+// Where a part comes from, which is the id of a laptop or of a delivery.
+pub type Source = donor(Int) | loose(Int)
 
 pub fn Source.donor_id(self) -> Int? {
-  :donor(id) = self
+  :donor(id) = self else return none
+  id
+}
+
+pub fn Source.delivery_id(self) -> Int? {
+  :loose(id) = self else return none
   id
 }
 

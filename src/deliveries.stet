@@ -7,7 +7,7 @@ import ../share/parts { Part }
 import ./access
 import ./laptops
 import ./models
-import ./state { Crate, Delivery, Note, PartCount, PartType, State }
+import ./state { Crate, Delivery, Note, PartCount, PartType, State, Tally }
 
 // `is_wiped` only matters for storage, and new storage counts as wiped.
 pub data DeliveryDetails {
@@ -52,6 +52,7 @@ pub data DeliveryRow {
   crate: Text,
   note: Text,
   count: Int,
+  tally: Tally,
   fits_a_model: Bool,
 }
 
@@ -64,7 +65,17 @@ export query list(_: User, db: State, asked: Query) -> ServerPage<DeliveryRow> {
 }
 
 fn row_of(db: State, id: Int) -> DeliveryRow {
-  Delivery { part, part_type, crate, note, count, .. } = access.delivery(db, id)
+  delivery = access.delivery(db, id)
+  Delivery { part, part_type, crate, note, count, .. } = delivery
   fits_a_model = listed_types(db, part).has(part_type)
-  DeliveryRow { id, part, part_type, crate, note, count, fits_a_model }
+  DeliveryRow {
+    id,
+    part,
+    part_type,
+    crate,
+    note,
+    count,
+    tally: db.tally(id, delivery),
+    fits_a_model,
+  }
 }

@@ -102,7 +102,7 @@ test "the form says why it's refused, and storage needs its box ticked each time
     tab.press_in("Crate", "enter")
     expect tab.is_focused("Note") and tab.is_visible("No deliveries have been recorded yet.")
     tab.click("Record the delivery")
-    expect tab.texts(css("tbody td")) == ["Storage, Large", "S1", "2"]
+    expect tab.texts(css("tbody td")) == ["Storage, Large", "S1", "2", "2", "0", "0", "0"]
     tab.type("Part", "storage")
     expect not tab.is_checked("This storage is new or has been wiped")
   })

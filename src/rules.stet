@@ -1,7 +1,7 @@
 // The tests behind the rules that state.stet applies to every change.
 import unicode
-import ../share/parts { Part }
-import ./state { Hold, Laptop, Repair, State, part_key }
+import ../share/parts { Part, Source }
+import ./state { Delivery, Hold, Laptop, Repair, State, part_key }
 import ./state_spec { works_and_is_wiped }
 
 // Whether `rule` holds for each repair that a change could have spoiled. That's one that has been
@@ -41,25 +41,37 @@ pub fn fixes_every_fault(db: State, id: Int, repair: Repair) -> Bool {
   patient = db.laptops.get(id) else return false
   not patient.condition.is_beyond_repair and Part.all.all(part => {
     is_needed = patient.condition.is_faulty(part)
-    donor_id = repair.sources.get(part)?.donor_id() else return not is_needed
-    donor = db.laptops.get(donor_id) else return false
-    fits = have_same_type(db, donor, patient, part)
+    source = repair.sources.get(part) else return not is_needed
     is_needed
-      and not donor.has_left
-      and not donor.condition.is_faulty(part)
-      and (fits or repair.is_finished())
+      and has_one_that_works(db, source, part)
+      and (fits(db, source, patient, part) or repair.is_finished())
   })
 }
 
-fn have_same_type(db: State, a: Laptop, b: Laptop, part: Part) -> Bool {
-  db.models.get(a.model_id) is some(first)
-    and db.models.get(b.model_id) is some(second)
-    and first.types.get(part) == second.types.get(part)
+fn has_one_that_works(db: State, source: Source, part: Part) -> Bool {
+  match source {
+    :donor(id) =>
+      db.laptops.get(id) is some(it) and not it.has_left and not it.condition.is_faulty(part)
+    :loose(id) => db.deliveries.get(id)?.part == part
+  }
+}
+
+fn fits(db: State, source: Source, patient: Laptop, part: Part) -> Bool {
+  model = db.models.get(patient.model_id) else return false
+  match source {
+    :donor(id) => db.laptops.get(id) is some(donor)
+      and db.models.get(donor.model_id) is some(other)
+      and other.types.get(part) == model.types.get(part)
+    :loose(id) => db.deliveries.get(id) is some(it) and it.part_type == model.types.get(part)
+  }
 }
 
 pub fn takes_only_wiped_storage(db: State, _id: Int, repair: Repair) -> Bool {
-  donor_id = repair.sources.storage?.donor_id() else return true
-  db.laptops.get(donor_id)?.condition.is_wiped == true
+  match repair.sources.storage {
+    some(:donor(id)) => db.laptops.get(id)?.condition.is_wiped == true
+    some(:loose(id)) => db.deliveries.get(id)?.is_wiped == true
+    none => true
+  }
 }
 
 // The rules above, for each repair in `holds` that a change could have spoiled. Its own laptop has
@@ -78,6 +90,31 @@ fn keeps_its_parts(db: State, saved: Hold?) -> Bool {
     donor = db.laptops.get(donor_id) else return false
     donor.condition.is_usable(part) and not donor.has_left and not db.repairs.has(donor_id)
   })
+}
+
+// No delivery that a change has touched has given out more parts than it had.
+pub fn deliveries_add_up(before: State, after: State) -> Bool {
+  after.deliveries.all_changes(before.deliveries, (id, _, _) => has_enough(after, id))
+    and after.repairs.all_changes(before.repairs, (_, _, saved) => has_enough_for(after, saved))
+    and after.holds.all_changes(before.holds, (_, _, saved) => has_enough_for(after, saved?.repair))
+}
+
+fn has_enough_for(db: State, saved: Repair?) -> Bool {
+  repair = saved else return true
+  Part.all.all(part => {
+    id = repair.sources.get(part)?.delivery_id() else return true
+    has_enough(db, id)
+  })
+}
+
+fn has_enough(db: State, id: Int) -> Bool {
+  db.deliveries.get(id) is some(delivery) and db.tally(id, delivery).free >= 0
+}
+
+pub fn has_only_more_written_off(saved: Delivery, was: Delivery) -> Bool {
+  saved.written_off >= was.written_off
+    and (saved.part, saved.part_type, saved.count, saved.crate, saved.is_wiped, saved.note)
+      == (was.part, was.part_type, was.count, was.crate, was.is_wiped, was.note)
 }
 
 pub fn is_in_last_hold(db: State, id: Int, repair: Repair) -> Bool {

@@ -1,5 +1,6 @@
 // What the server saves, and the rules that it follows. Rows are held in memory, and each change is
 // synced to a log on disk before the reply is sent.
+import fields
 import unicode
 import server/members
 import server/saved_state
@@ -13,7 +14,7 @@ import ./roles { Role }
 import ./rules {
   all_affected, fixes_every_fault, has_parts_to_itself, is_apart_from_donors, is_fit_for_school,
   is_in_capitals, keeps_only_wiped_storage, takes_only_wiped_storage, held_parts_stay_given,
-  is_in_last_hold, stops_a_repaired_laptop,
+  is_in_last_hold, stops_a_repaired_laptop, deliveries_add_up, has_only_more_written_off,
 }
 import ./state_spec { is_valid, is_taken, only_broken_give, takes, took }
 
@@ -111,23 +112,42 @@ fn add_part_keys(edit index: store.Index<(Int, Int)>, sources: Sources) {
   if sources.storage is some(:donor(id)) { index.add(part_key(id, :storage)) }
 }
 
-pub data RepairIndexes { part: store.Index<(Int, Int)>, open: store.Index<Moment> }
+fn add_delivery_keys(edit index: store.Index<Int>, sources: Sources) {
+  if sources.screen is some(:loose(id)) { index.add(id) }
+  if sources.keyboard is some(:loose(id)) { index.add(id) }
+  if sources.battery is some(:loose(id)) { index.add(id) }
+  if sources.storage is some(:loose(id)) { index.add(id) }
+}
+
+// `promised` and `fitted` are by the id of a delivery.
+pub data RepairIndexes {
+  part: store.Index<(Int, Int)>,
+  open: store.Index<Moment>,
+  promised: store.Index<Int>,
+  fitted: store.Index<Int>,
+}
 
 pub RepairIndexes is store.Indexes<Int, Repair> {
   fn add_keys(edit self, _id: Int, repair: Repair) {
     add_part_keys(edit @part, repair.sources)
-    if not repair.is_finished() { @open.add(repair.claimed_at) }
+    if repair.is_finished() {
+      add_delivery_keys(edit @fitted, repair.sources)
+    } else {
+      @open.add(repair.claimed_at)
+      add_delivery_keys(edit @promised, repair.sources)
+    }
   }
 }
 
 // The condition and the finished repair that a laptop had on record until it was held back.
 pub data Hold { laptop_id: Int, condition: Condition, repair: Repair }
 
-pub data HoldIndexes { part: store.Index<(Int, Int)> }
+pub data HoldIndexes { part: store.Index<(Int, Int)>, fitted: store.Index<Int> }
 
 pub HoldIndexes is store.Indexes<Int, Hold> {
   fn add_keys(edit self, _arrival: Int, hold: Hold) {
     add_part_keys(edit @part, hold.repair.sources)
+    add_delivery_keys(edit @fitted, hold.repair.sources)
   }
 }
 
@@ -135,7 +155,8 @@ pub data Entry { event: Event, user_id: Text, at: Moment }
 
 pub type PartCount = Int where 1 <= it <= 500, "Enter a number from 1 to 500."
 
-// Loose parts of one type, which arrived together.
+// Loose parts of one type, which arrived together. Those that are promised or fitted are only
+// recorded in the repairs.
 pub data Delivery {
   part: Part,
   part_type: PartType,
@@ -143,7 +164,13 @@ pub data Delivery {
   crate: Crate,
   is_wiped: Bool,
   note: Note,
-} where part != :storage or is_wiped
+  written_off: Int = 0,
+} where (part != :storage or is_wiped) and 0 <= written_off <= count
+
+// What has become of a delivery's parts.
+pub data Tally { free: Int, promised: Int, fitted: Int, written_off: Int }
+
+pub Tally is fields.Fields
 
 // Everyone at the depot works on the same stock, so anyone who is signed in may see all of this.
 pub type State {
@@ -203,6 +230,13 @@ pub fn State.gives_parts(self, id: Int) -> Bool {
 
 pub fn State.is_in_a_repair(self, id: Int) -> Bool {
   @repairs.has(id) or @gives_parts(id) or @laptops.get(id)?.last_hold is not none
+}
+
+pub fn State.tally(self, id: Int, delivery: Delivery) -> Tally {
+  promised = @repairs.count_by(it => it.promised, id)
+  fitted = @repairs.count_by(it => it.fitted, id) + @holds.count_by(it => it.fitted, id)
+  written_off = delivery.written_off
+  Tally { free: delivery.count - promised - fitted - written_off, promised, fitted, written_off }
 }
 
 // The ids of the laptops at the depot that have this serial number, in any capitals.
@@ -385,7 +419,11 @@ pub State is saved_state.Stored {
     kept_newest_last = tx.keeps_rule("ids count up as deliveries arrive", newest_last)
     proved require kept_newest_last
 
-    as_delivered = deliveries.all_old_rows(before.deliveries, _ => false)
+    as_delivered = deliveries.all_changes(before.deliveries, (_, was, saved) => {
+      delivered = was else return true
+      saved is some(it) and has_only_more_written_off(it, delivered)
+    })
+
     kept_as_delivered = tx.keeps_rule("a delivery is never edited or removed", as_delivered)
     proved require kept_as_delivered
 
@@ -430,5 +468,6 @@ pub State is saved_state.Stored {
       all_affected(before, after, takes_only_wiped_storage),
     )
     checks.guard_rule("a held-back laptop's parts stay given", held_parts_stay_given(before, after))
+    checks.guard_rule("a delivery's parts add up", deliveries_add_up(before, after))
   }
 }

@@ -28,6 +28,15 @@ fn repair_with(part: Part, donor_id: Int, technician_id: Str = "ana") -> Repair 
   Repair { technician_id, sources, claimed_at: Moment.epoch() }
 }
 
+fn repair_from(part: Part, delivery_id: Int) -> Repair {
+  sources = Sources.by(it => if it == part { Source.loose(delivery_id) } else { none })
+  Repair { technician_id: "ana", sources, claimed_at: Moment.epoch() }
+}
+
+fn write_off(edit db: State, id: Int, count: Int) {
+  _ = db.deliveries.update(id, delivery => { delivery.written_off += count })
+}
+
 fn deliver(edit db: State, id: Int, part: Part, count: PartCount, crate: Crate = "S1") {
   db.deliveries.put(id, Delivery {
     part,
@@ -62,7 +71,7 @@ fn hold_back(edit db: State, id: Int, faults: [Part]) {
 // Ana has claimed the repair of 1, with the screen of 2. She has finished that of 7, with the
 // storage of 2. Neither 1 nor 4 has been wiped, and 8 has left. 9 and 10 are older records, whose
 // serial numbers differ only in capitals. 12 got the keyboard of 11, and was then held back.
-// Delivery 1 is of one screen.
+// Delivery 1 is of one screen. 2 is of two batteries, one of which has been written off.
 fn sample_state() -> State {
   var db = State {}
   db.models.insert("xo", model_with("small"))
@@ -87,6 +96,8 @@ fn sample_state() -> State {
   finish(edit db, 12)
   hold_back(edit db, 12, [:keyboard])
   deliver(edit db, 1, :screen, 1)
+  deliver(edit db, 2, :battery, 2)
+  write_off(edit db, 2, 1)
   db.history.put((8, "a"), Entry { event: :wiped, user_id: "ana", at: Moment.epoch() })
   db
 }
@@ -292,4 +303,27 @@ test "a delivery is never edited or removed" {
   rule = "a delivery is never edited or removed"
   expect broken_by("elena", db => deliver(edit db, 1, :screen, 2)) == rule
   expect broken_by("elena", db => db.deliveries.remove(1)) == rule
+  expect broken_by("elena", db => write_off(edit db, 2, -1)) == rule
+}
+
+test "a delivery's parts are promised, fitted or written off only once" {
+  rule = "a delivery's parts add up"
+  expect broken_by("ana", db => db.repairs.put(3, repair_from(:screen, 1))) == ""
+  expect broken_by("elena", db => write_off(edit db, 1, 1)) == ""
+  expect broken_by("ana", db => {
+    for id in [1, 3] { db.repairs.put(id, repair_from(:screen, 1)) }
+    if each(false, true) { finish(edit db, 3) }
+  }) == rule
+
+  expect broken_by("elena", db => {
+    db.repairs.put(1, repair_from(:screen, 1))
+    write_off(edit db, 1, 1)
+  }) == rule
+}
+
+test "a loose part has to be the part that's needed, and to fit" {
+  rule = "a repair fixes every fault"
+  expect broken_by("ana", db => db.repairs.put(4, repair_from(:battery, 2))) == ""
+  expect broken_by("ana", db => db.repairs.put(6, repair_from(:battery, 2))) == rule
+  expect broken_by("ana", db => db.repairs.put(3, repair_from(:screen, each(2, 99)))) == rule
 }

@@ -53,6 +53,15 @@ pub spec fn is_complete(db: State, id: Int, repair: Repair) -> Bool {
 
 spec fn is_covered(db: State, patient: Laptop, repair: Repair, part: Part) -> Bool {
   is_working = patient.condition.parts.get(part) == :working
+  if repair.sources.get(part) is some(:loose(delivery_id)) {
+    return not is_working
+      and db.deliveries.row(delivery_id) is some(delivery)
+      and delivery.part == part
+      and (repair.finished_at is not none
+        or (db.models.row(patient.model_id) is some(model)
+          and model.types.get(part) == delivery.part_type))
+  }
+
   :donor(donor_id) = repair.sources.get(part) else return is_working
   not is_working
     and db.laptops.row(donor_id) is some(donor)

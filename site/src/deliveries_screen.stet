@@ -63,6 +63,10 @@ fn columns() -> List<data_table.Column> {
     column("part", "Part", sortable: false, cell_class: "wrap"),
     column("crate", "Crate", sortable: false),
     column("count", "Delivered", sortable: false),
+    column("tally.free", "Free", sortable: false),
+    column("tally.promised", "Promised", sortable: false),
+    column("tally.fitted", "Fitted", sortable: false),
+    column("tally.written_off", "Written off", sortable: false),
   ]
 }
 
