@@ -1,4 +1,4 @@
-// The things that can happen to a laptop.
+// The things that can happen to a laptop, or to a delivery.
 import ./condition { Condition, Health }
 import ./parts { Part }
 
@@ -41,4 +41,16 @@ fn what_is_wrong(found: Condition) -> List<Text> {
   if found.parts.storage == :faulty and not found.is_wiped { wrong.push("storage not wiped") }
   if found.is_beyond_repair { wrong.push("beyond repair") }
   wrong
+}
+
+pub data WriteOff { count: Int, reason: Text }
+
+pub type DeliveryEvent = recorded | written_off(WriteOff)
+
+// These follow the name of whoever did it.
+pub fn DeliveryEvent.words(self) -> Text {
+  match self {
+    :recorded => "recorded the delivery"
+    :written_off(it) => "wrote off {it.count}: {it.reason}"
+  }
 }

@@ -38,6 +38,7 @@ a.serial:hover { text-decoration: underline }
 .laptop small, .moves small, .moves svg { color: var(--muted-foreground) }
 .moves { display: grid; gap: .3rem; margin: 0; padding: 0; list-style: none }
 .moves li { display: flex; flex-wrap: wrap; align-items: center; column-gap: .5rem }
+.note { white-space: pre-wrap; overflow-wrap: anywhere }
 .form-width { max-width: 40rem }
 .columns.fields { --column-width: 9rem; --gap: 1rem }
 .labeled { display: grid; gap: .35rem }

@@ -79,6 +79,7 @@ fn set_up_users(name: Str) -> Customer {
     staff_only: [
       "/_calls/people/*",
       "/_calls/laptops/remove",
+      "/_calls/deliveries/write_off",
       "/_calls/models/* except /_calls/models/list",
     ],
     refused: [

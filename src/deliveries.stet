@@ -1,10 +1,14 @@
 // The stock of loose parts, which is kept by delivery.
-import calls
+import calls { Seen }
 import fields
 import extra/data_table { Query, ServerPage }
-import server/backend { User }
+import server/backend { Staff, Tx, User }
+import ../share/capitals { as_it_looks }
+import ../share/events { DeliveryEvent, WriteOff }
 import ../share/parts { Part }
 import ./access
+import ./account
+import ./journal
 import ./laptops
 import ./models
 import ./state { Crate, Delivery, Note, PartCount, PartType, State, Tally }
@@ -45,6 +49,36 @@ fn listed_types(db: State, part: Part) -> List<PartType> {
   db.models.all().map(row => row.value().types.get(part))
 }
 
+// With this, two engineers who undo the same mistake don't both write it off.
+pub data WrittenOff { delivery_id: Int, so_far: Int }
+
+export mutation write_off(
+  _: Staff,
+  edit db: State,
+  edit tx: Tx,
+  seen: Seen<WrittenOff>,
+  count: PartCount,
+  reason: Note,
+) {
+  id = seen.value.delivery_id
+  delivery = access.delivery(db, id)
+  seen.check_unchanged(
+    WrittenOff { delivery_id: id, so_far: delivery.written_off },
+    message: "More of this delivery has been written off since you looked at it.",
+  )
+  free = db.tally(id, delivery).free
+  if count > free {
+    fail calls.invalid(
+      "Only free parts can be written off, and this delivery has {free}.",
+      field: "count",
+    )
+  }
+
+  if as_it_looks(reason).is_empty() { fail calls.invalid("Give a reason.", field: "reason") }
+  db.deliveries.put(id, Delivery { ..delivery, written_off: delivery.written_off + count })
+  journal.add_to_delivery(edit db, edit tx, id, :written_off(WriteOff { count, reason }))
+}
+
 pub data DeliveryRow {
   key id: Int,
   part: Part,
@@ -62,6 +96,25 @@ pub DeliveryRow is fields.Fields
 export query list(_: User, db: State, asked: Query) -> ServerPage<DeliveryRow> {
   ServerPage { rows, total, query } = asked.page_of(db.deliveries.all().reversed().keys())
   ServerPage { rows: rows.map(id => row_of(db, id)), total, query }
+}
+
+pub data DeliveryDeed { key id: Text, who: Text, event: DeliveryEvent, at: Moment }
+
+// The newest deed comes first.
+pub data DeliverySheet { delivery: DeliveryRow, history: List<DeliveryDeed> }
+
+export query sheet(_: User, db: State, id: Int) -> DeliverySheet {
+  history = db.delivery_history.all().under(id).reversed().map(row => {
+    entry = row.value()
+    DeliveryDeed {
+      id: row.key().1,
+      who: account.name_of(db, entry.user_id),
+      event: entry.event,
+      at: entry.at,
+    }
+  })
+
+  DeliverySheet { delivery: row_of(db, id), history }
 }
 
 fn row_of(db: State, id: Int) -> DeliveryRow {

@@ -1,7 +1,7 @@
 import calls { Edit, Seen }
 import test_tabs { css }
 import server/scenarios { wait }
-import ./depot { Depot, open_depot, with_faults }
+import ./depot { Depot, open_depot, with_faults, writing_off }
 import ./main { play }
 import ./models { model }
 
@@ -76,7 +76,51 @@ test "a delivery keeps its type, and fits any model that's given that type, in a
   })
 }
 
+test "a write-off is refused from a technician, for too many, with no reason, or a second time" {
+  play(() => {
+    depot = open_depot()
+    id = depot.deliver(:screen, 5)
+    depot.elena.send(writing_off(id, 2))
+    before = depot.ana.send(Server.deliveries.sheet(id))
+
+    expect depot.ana.send(writing_off(id, 1, so_far: 2)) fails e and e.kind is :forbidden
+    expect depot.elena.send(writing_off(id, 4, so_far: 2)) fails e
+      and e.message == "Only free parts can be written off, and this delivery has 3."
+    expect depot.elena.send(writing_off(id, 2)) fails e and e.message.contains("since you looked")
+    expect depot.elena.send(writing_off(id + 1, 1)) fails e and e.kind is :not_found
+    seen = Seen.of(WrittenOff { delivery_id: id, so_far: 2 })
+    for blank in ["", " ", "\u{200e}"] {
+      expect depot.elena.send(Server.deliveries.write_off(seen, 1, blank)) fails e
+        and e.message == "Give a reason."
+    }
+
+    expect depot.ana.send(Server.deliveries.sheet(id)) == before
+  })
+}
+
 // ## The page
+
+test "an engineer writes parts off, and the history says who and why" with test_tabs {
+  play(() => {
+    depot = open_depot()
+    id = depot.deliver(:screen, 5)
+    tab = depot.elena.open_tab("/loose-parts")
+    tab.click("Screen, Small")
+    for (count, reason) in [("2", "Counted twice"), ("1", "Cracked")] {
+      tab.type("How many", count)
+      tab.type("Reason", reason)
+      tab.click("Write off")
+    }
+
+    expect tab.texts(css(".stats dd")) == ["2", "0", "0", "3"]
+    expect tab.texts(css(".deed")) == [
+      "elena wrote off 1: Cracked",
+      "elena wrote off 2: Counted twice",
+      "ana recorded the delivery",
+    ]
+    expect not depot.ana.open_tab("/loose-parts/{id}").is_visible("Write off")
+  })
+}
 
 test "the form says why it's refused, and storage needs its box ticked each time" with test_tabs {
   play(() => {

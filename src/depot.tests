@@ -4,7 +4,7 @@ import server/scenarios { TestClient }
 import ../share/condition { Condition, Health }
 import ../share/parts { Part, PerPart, Sources }
 import ./account { joined }
-import ./deliveries { DeliveryDetails }
+import ./deliveries { DeliveryDetails, WrittenOff }
 import ./inventory
 import ./laptops { LaptopDetails }
 import ./models { model }
@@ -82,6 +82,16 @@ pub fn claiming(laptop_id: Int, faults: [Part]) -> ExportCall<Sources> {
 pub fn Depot.seen_claim(self, id: Int) -> Seen<Claim> {
   ticket = @ana.send(Server.tickets.for_laptop(id)) else panic("nobody has claimed it")
   Seen.of(ticket.claimed)
+}
+
+pub fn writing_off(delivery_id: Int, count: PartCount, so_far: Int = 0) -> ExportCall<()> {
+  Server.deliveries.write_off(Seen.of(WrittenOff { delivery_id, so_far }), count, "Lost")
+}
+
+// The numbers that are free, promised, fitted and written off.
+pub fn Depot.tally(self, delivery_id: Int) -> List<Int> {
+  it = @ana.send(Server.deliveries.sheet(delivery_id)).delivery.tally
+  [it.free, it.promised, it.fitted, it.written_off]
 }
 
 // Bruno corrects a record.

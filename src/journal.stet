@@ -1,12 +1,18 @@
-// Writes each laptop's history. It goes by what a change has saved, so no mutation can forget to.
+// Writes each laptop's history, and each delivery's. It goes by what a change has saved, so no
+// mutation can forget to. Only a write-off adds its own entry, since nothing else has its reason.
 import server/saved_state { Tx }
 import ../share/condition { Condition }
-import ../share/events { Event, Finding }
+import ../share/events { DeliveryEvent, Event, Finding }
 import ../share/parts { Part }
-import ./state { Entry, Hold, Laptop, Repair, State }
+import ./state { DeliveryEntry, Entry, Hold, Laptop, Repair, State }
 
 pub fn record_change(before: State, edit after: State, edit tx: Tx) {
-  claim identical(after, State { ..old after, history: after.history })
+  claim identical(after, State {
+    ..old after,
+    history: after.history,
+    delivery_history: after.delivery_history,
+  })
+
   claim keeps_history(old after, after)
 
   for (laptop_id, event) in events_between(before, after) {
@@ -14,13 +20,24 @@ pub fn record_change(before: State, edit after: State, edit tx: Tx) {
 
     after.history.insert((laptop_id, tx.new_id()), Entry { event, user_id: tx.user_id, at: tx.now })
   }
+
+  for (delivery_id, event) in delivery_events_between(before, after) {
+    invariant keeps_history(old after, after)
+
+    add_to_delivery(edit after, edit tx, delivery_id, event)
+  }
+}
+
+pub fn add_to_delivery(edit db: State, edit tx: Tx, id: Int, event: DeliveryEvent) {
+  entry = DeliveryEntry { event, user_id: tx.user_id, at: tx.now }
+  db.delivery_history.insert((id, tx.new_id()), entry)
 }
 
 spec fn keeps_history(before: State, after: State) -> Bool {
   every key: (Int, Text) {
-    if before.history.row(key) is not none {
-      identical(after.history.row(key), before.history.row(key))
-    }
+    (before.history.row(key) is none or identical(after.history.row(key), before.history.row(key)))
+      and (before.delivery_history.row(key) is none
+        or identical(after.delivery_history.row(key), before.delivery_history.row(key)))
   }
 }
 
@@ -93,5 +110,16 @@ fn repair_events(id: Int, was: Repair?, now: Repair?) -> List<(Int, Event)> {
   var found =
     Part.all.filter_map(part => (try repair.sources.get(part)?.donor_id(), Event.taken(part)))
   found.push((id, :repaired))
+  found
+}
+
+// Each event comes with the id of its delivery.
+fn delivery_events_between(before: State, after: State) -> List<(Int, DeliveryEvent)> {
+  var found = List<(Int, DeliveryEvent)>()
+  _ = after.deliveries.all_changes(before.deliveries, (id, was, _) => {
+    if was is none { found.push((id, :recorded)) }
+    true
+  })
+
   found
 }

@@ -7,7 +7,7 @@ import server/saved_state
 import server/store
 import ../share/capitals { in_capitals }
 import ../share/condition { Condition }
-import ../share/events { Event }
+import ../share/events { DeliveryEvent, Event }
 import ../share/parts { Part, PerPart, Source, Sources }
 import ./journal
 import ./roles { Role }
@@ -167,6 +167,8 @@ pub data Delivery {
   written_off: Int = 0,
 } where (part != :storage or is_wiped) and 0 <= written_off <= count
 
+pub data DeliveryEntry { event: DeliveryEvent, user_id: Text, at: Moment }
+
 // What has become of a delivery's parts.
 pub data Tally { free: Int, promised: Int, fitted: Int, written_off: Int }
 
@@ -191,6 +193,9 @@ pub type State {
 
   pub deliveries: store.Table<Int, Delivery> = store.Table(),  // by id, with the oldest first
   pub last_delivery_id: Int = 0,
+
+  // By the delivery's id, and then in order.
+  pub delivery_history: store.Table<(Int, Text), DeliveryEntry> = store.Table(),
 }
 
 pub State is store.Tables
@@ -290,6 +295,7 @@ pub State is saved_state.Stored {
       history,
       deliveries,
       last_delivery_id,
+      delivery_history,
     } = after
 
     is_engineer = tx.role >= Role.engineer.rank()
@@ -407,6 +413,7 @@ pub State is saved_state.Stored {
     proved require kept_only_once
 
     only_grows = history.all_old_rows(before.history, _ => false)
+      and delivery_history.all_old_rows(before.delivery_history, _ => false)
     kept_only_grows = tx.keeps_rule("the history is never changed", only_grows)
     proved require kept_only_grows
 
@@ -426,6 +433,14 @@ pub State is saved_state.Stored {
 
     kept_as_delivered = tx.keeps_rule("a delivery is never edited or removed", as_delivered)
     proved require kept_as_delivered
+
+    none_written_off = deliveries.all_changes(before.deliveries, (_, was, saved) => {
+      saved?.written_off == (was?.written_off else 0)
+    })
+
+    kept_none_written_off =
+      tx.keeps_rule("only an engineer can write off free parts", none_written_off or is_engineer)
+    proved require kept_none_written_off
 
     if not tx.skips_proof {
       proved require if is_valid(before) { is_held }

@@ -96,6 +96,8 @@ fn sample_state() -> State {
   finish(edit db, 12)
   hold_back(edit db, 12, [:keyboard])
   deliver(edit db, 1, :screen, 1)
+  entry = DeliveryEntry { event: :recorded, user_id: "ana", at: Moment.epoch() }
+  db.delivery_history.put((1, "a"), entry)
   deliver(edit db, 2, :battery, 2)
   write_off(edit db, 2, 1)
   db.history.put((8, "a"), Entry { event: :wiped, user_id: "ana", at: Moment.epoch() })
@@ -268,6 +270,8 @@ test "a held-back laptop's parts stay given, though it may give its own" {
 
 test "the history is never changed" {
   expect broken_by("elena", db => db.history.remove((8, "a"))) == "the history is never changed"
+  expect broken_by("elena", db => db.delivery_history.remove((1, "a")))
+    == "the history is never changed"
 }
 
 test "serial numbers and crates are saved in capitals" {
@@ -326,4 +330,9 @@ test "a loose part has to be the part that's needed, and to fit" {
   expect broken_by("ana", db => db.repairs.put(4, repair_from(:battery, 2))) == ""
   expect broken_by("ana", db => db.repairs.put(6, repair_from(:battery, 2))) == rule
   expect broken_by("ana", db => db.repairs.put(3, repair_from(:screen, each(2, 99)))) == rule
+}
+
+test "only an engineer can write off free parts" {
+  expect broken_by("ana", db => write_off(edit db, 1, 1))
+    == "only an engineer can write off free parts"
 }

@@ -7,6 +7,7 @@ import ./account_screen
 import ./bench_screen
 import ./check_in_screen
 import ./deliveries_screen
+import ./delivery_screen
 import ./hold_screen
 import ./inventory_screen
 import ./laptop_editor

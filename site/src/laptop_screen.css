@@ -1,4 +1,3 @@
-.note { white-space: pre-wrap; overflow-wrap: anywhere }
 .state { color: var(--state-color); font-weight: 500 }
 .state::first-letter { text-transform: uppercase }
 .state :global(a.serial) { text-decoration: underline }

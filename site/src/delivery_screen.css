@@ -1,0 +1,2 @@
+.list > li { align-items: center }
+.deed { overflow-wrap: anywhere }

@@ -1,0 +1,68 @@
+// One delivery: what has become of its parts, and who did what.
+import avatar { Avatar }
+import calls
+import widgets/relative_time { RelativeTime }
+import ../../src/account
+import ../../src/deliveries { DeliveryRow, WrittenOff }
+import ./layout { Field, Shell }
+
+view DeliveryScreen(id: Int) at "/loose-parts/{id}" in Shell {
+  live sheet = await Server.deliveries.sheet(id)
+  live is_engineer = await Server.account.is_staff()
+  live delivery = @sheet.delivery
+  live name = "{@delivery.part.label}, {@delivery.part_type}"
+
+  <title>{@name}</title>
+  <header>
+    <hgroup>
+      <h1>{@name}</h1>
+      <p>"{@delivery.count} delivered · crate {@delivery.crate}"</p>
+    </hgroup>
+    if not @delivery.fits_a_model { <span class="badge warning">"Fits no model"</span> }
+  </header>
+  if not @delivery.note.is_blank() { <p class="alert note">{@delivery.note}</p> }
+  <dl class="stats">
+    <div><dt>"Free"</dt><dd>"{@delivery.tally.free}"</dd></div>
+    <div><dt>"Promised"</dt><dd>"{@delivery.tally.promised}"</dd></div>
+    <div><dt>"Fitted"</dt><dd>"{@delivery.tally.fitted}"</dd></div>
+    <div><dt>"Written off"</dt><dd>"{@delivery.tally.written_off}"</dd></div>
+  </dl>
+  if @is_engineer { <WriteOffForm delivery={@delivery}/> }
+  <section>
+    <h2>"History"</h2>
+    <ul class="list history">
+      for deed in @sheet.history {
+        <li>
+          <Avatar name={deed.who}/>
+          <div class="deed">"{deed.who} {deed.event.words()}"</div>
+          <RelativeTime class="muted" at={deed.at} is_past={true}/>
+        </li>
+      }
+    </ul>
+  </section>
+}
+
+view WriteOffForm(delivery: DeliveryRow) {
+  live decision =
+    calls.deciding_on(WrittenOff { delivery_id: delivery.id, so_far: delivery.tally.written_off })
+
+  <section>
+    <h2>"Write off free parts"</h2>
+    <form
+      class="form-width"
+      on.submit={
+        await Server.deliveries.write_off(@decision.seen, form)
+        form.reset()
+      }
+    >
+      <p class="muted">
+        "Do this for parts that are lost or were recorded by mistake. It can't be undone."
+      </p>
+      <div class="columns fields">
+        <Field label="How many" name="count" inputmode="numeric" required/>
+        <div class="wide"><Field label="Reason" name="reason" required/></div>
+      </div>
+      <footer><button class="danger">"Write off"</button></footer>
+    </form>
+  </section>
+}
