@@ -40,7 +40,7 @@ export mutation report(
       and (old db).laptops.row(patient_id) is some(patient)
       and (old db).models.row(patient.model_id) is some(model)
       and if result is some(tag) {
-        is_best_donor(shelves, tag.id, part, model.types.get(part))
+        is_best_donor(shelves, tag.id, part, model.types.get(part), false)
           and db.repairs.row(patient_id) == with_donor(was, part, tag.id)
       } else {
         db.repairs.row(patient_id) is none
@@ -72,7 +72,8 @@ export mutation report(
   if not problem.applies_to(part) { fail calls.invalid("Only storage is wiped.") }
 
   part_type = db.model_of(access.laptop(db, id)).types.get(part)
-  substitute = planner.best_donor(stock.on_shelves(db), part, part_type)
+  substitute =
+    planner.best_source(stock.on_shelves(db), planner.Lots(), part, part_type)?.donor_id()
   prove if substitute is some(it) { not is_taken(db, part, it) }
   repair.sources.set(part, substitute.map(it => Source.donor(it)))
   if substitute is none { db.repairs.remove(id) } else { db.repairs.put(id, repair) }

@@ -18,7 +18,7 @@ pub data BenchList { totals: Totals, offers: List<Offer>, page_count: Int }
 const page_size = 20
 
 export query list(_: User, db: State, search: Text, page: Int) -> BenchList {
-  plan = planner.plan(stock.on_shelves(db))
+  plan = stock.planned(db)
   asked = Query { search, page, page_size }
   words = asked.search_words()
   var found = List<Offer>()

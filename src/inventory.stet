@@ -30,7 +30,7 @@ pub data LaptopRow {
 pub LaptopRow is fields.Fields
 
 export query list(_: User, db: State, asked: Query) -> ServerPage<LaptopRow> {
-  plan = planner.plan(stock.on_shelves(db))
+  plan = stock.planned(db)
   var found = db.laptops.all().map(row => row_of(db, plan, row.key(), row.value()))
   keep_matching(edit found, asked)
   found.sort_by(row => row.arrival)
@@ -86,7 +86,7 @@ export query sheet(user: User, db: State, id: Int) -> LaptopSheet {
   LaptopSheet {
     record: record_of(id, laptop),
     model: model.name,
-    status: status_of(db, planner.plan(stock.on_shelves(db)), id, laptop),
+    status: status_of(db, stock.planned(db), id, laptop),
     parts: PerPart.by(part => PartLine {
       part_type: model.types.get(part),
       state: part_state(db, id, laptop, part),

@@ -1,7 +1,7 @@
 // What makes a plan right, in the brief's own terms. It's written apart from the planner's helpers,
 // so that a slip in one of those can't change both.
-import ../share/parts { Part, Sources }
-import ./planner { Machine, Proposal, Stock }
+import ../share/parts { Part, Source, Sources }
+import ./planner { Lot, Lots, Machine, Proposal, Stock }
 
 pub spec fn faults_of(machine: Machine) -> Int {
   parts = machine.condition.parts
@@ -33,30 +33,55 @@ pub spec fn is_spare(donor: Machine, part: Part, part_type: Str) -> Bool {
     and (part != :storage or donor.condition.is_wiped)
 }
 
-// Each fault gets a spare, and no working part is replaced.
-pub spec fn fixes(stock: Stock, patient: Machine, sources: Sources) -> Bool {
+pub spec fn has_one(lot: Lot, part: Part, part_type: Str) -> Bool {
+  lot.part == part and lot.part_type == part_type and lot.free > 0
+}
+
+pub spec fn is_any_loose(lots: Lots, part: Part, part_type: Str) -> Bool {
+  any _, lot in lots { has_one(lot, part, part_type) }
+}
+
+// There's no spare in any laptop, and no loose one.
+pub spec fn has_none(stock: Stock, lots: Lots, part: Part, part_type: Str) -> Bool {
+  (every _, donor in stock { not is_spare(donor, part, part_type) })
+    and not is_any_loose(lots, part, part_type)
+}
+
+// Each fault gets a spare or a free loose part, and no working part is replaced.
+pub spec fn fixes(stock: Stock, lots: Lots, patient: Machine, sources: Sources) -> Bool {
   every part: Part {
-    if patient.condition.parts.get(part) == :working {
-      sources.get(part) is none
-    } else {
-      sources.get(part) is some(:donor(id))
-        and stock.get(id) is some(donor)
-        and is_spare(donor, part, patient.types.get(part))
+    is_working = patient.condition.parts.get(part) == :working
+    part_type = patient.types.get(part)
+    match sources.get(part) {
+      none => is_working
+      some(:donor(id)) =>
+        not is_working and stock.get(id) is some(donor) and is_spare(donor, part, part_type)
+      some(:loose(id)) =>
+        not is_working and lots.get(id) is some(lot) and has_one(lot, part, part_type)
     }
   }
 }
 
-pub spec fn is_sound(stock: Stock, proposal: Proposal) -> Bool {
+pub spec fn is_sound(stock: Stock, lots: Lots, proposal: Proposal) -> Bool {
   stock.get(proposal.laptop_id) is some(patient)
     and could_be_saved(patient)
-    and fixes(stock, patient, proposal.sources)
+    and fixes(stock, lots, patient, proposal.sources)
 }
 
-// They're for different laptops, and have no part in common.
+// They're for different laptops, and have no donor's part in common.
 pub spec fn are_apart(a: Proposal, b: Proposal) -> Bool {
   a.laptop_id != b.laptop_id and every part: Part {
-    a.sources.get(part) is none or a.sources.get(part) != b.sources.get(part)
+    a.sources.get(part) is not some(:donor(_)) or a.sources.get(part) != b.sources.get(part)
   }
+}
+
+// How many of this delivery's parts they use.
+pub spec fn number_drawn(proposals: [Proposal], id: Int, lot: Lot) -> Int {
+  proposals.count(proposal => proposal.sources.get(lot.part) == some(:loose(id)))
+}
+
+pub spec fn no_lot_overdrawn(lots: Lots, proposals: [Proposal]) -> Bool {
+  every id, lot in lots { number_drawn(proposals, id, lot) <= max(lot.free, 0) }
 }
 
 pub spec fn no_part_twice(proposals: [Proposal]) -> Bool {
@@ -81,17 +106,17 @@ pub spec fn fewest_faults_first(stock: Stock, proposals: [Proposal]) -> Bool {
   }
 }
 
-// No laptop has a spare for one of its faults.
-pub spec fn lacks_a_part(stock: Stock, patient: Machine) -> Bool {
+// There's no part at all for one of its faults.
+pub spec fn lacks_a_part(stock: Stock, lots: Lots, patient: Machine) -> Bool {
   any part: Part {
     patient.condition.parts.get(part) != :working
-      and every _, donor in stock { not is_spare(donor, part, patient.types.get(part)) }
+      and has_none(stock, lots, part, patient.types.get(part))
   }
 }
 
-pub spec fn each_lacks_a_part(left: Stock) -> Bool {
+pub spec fn each_lacks_a_part(left: Stock, lots: Lots) -> Bool {
   every _, machine in left {
-    if could_be_saved(machine) { lacks_a_part(left, machine) }
+    if could_be_saved(machine) { lacks_a_part(left, lots, machine) }
   }
 }
 
@@ -115,6 +140,20 @@ pub spec fn is_left_by(left: Stock, stock: Stock, proposals: [Proposal]) -> Bool
         and every part: Part {
           now.promised.get(part) == (was.promised.get(part) or takes_from(proposals, id, part))
         }
+    } else {
+      not left.has(id)
+    }
+  }
+}
+
+// `left` is `lots`, less the parts that the proposals use.
+pub spec fn are_lots_left_by(left: Lots, lots: Lots, proposals: [Proposal]) -> Bool {
+  every id: Int {
+    if lots.get(id) is some(was) {
+      left.get(id) is some(now)
+        and now.part == was.part
+        and now.part_type == was.part_type
+        and now.free == was.free - number_drawn(proposals, id, was)
     } else {
       not left.has(id)
     }
@@ -146,21 +185,52 @@ pub spec fn is_more_broken(a_id: Int, a: Machine, b_id: Int, b: Machine) -> Bool
   }
 }
 
-// This laptop has the part to spare, and is more broken than any other that has.
-pub spec fn is_best_donor(stock: Stock, id: Int, part: Part, part_type: Str) -> Bool {
+// With `only_salvage`, a laptop has to be beyond repair or already give parts.
+pub spec fn is_offered(donor: Machine, part: Part, part_type: Str, only_salvage: Bool) -> Bool {
+  is_spare(donor, part, part_type)
+    and (not only_salvage or donor.condition.is_beyond_repair or gives_parts(donor))
+}
+
+// This laptop offers the part, and is more broken than any other that does.
+pub spec fn is_best_donor(
+  stock: Stock,
+  id: Int,
+  part: Part,
+  part_type: Str,
+  only_salvage: Bool,
+) -> Bool {
   stock.get(id) is some(donor)
-    and is_spare(donor, part, part_type)
+    and is_offered(donor, part, part_type, only_salvage)
     and every other_id, other in stock {
-      if other_id != id and is_spare(other, part, part_type) {
+      if other_id != id and is_offered(other, part, part_type, only_salvage) {
         is_more_broken(id, donor, other_id, other)
       }
     }
 }
 
-pub spec fn has_best_donors(stock: Stock, patient: Machine, sources: Sources) -> Bool {
+// While a loose part is left, only salvage comes before it, and the oldest delivery is used first.
+pub spec fn is_best_source(
+  stock: Stock,
+  lots: Lots,
+  source: Source,
+  part: Part,
+  part_type: Str,
+) -> Bool {
+  match source {
+    :donor(id) => is_best_donor(stock, id, part, part_type, is_any_loose(lots, part, part_type))
+    :loose(id) => lots.get(id) is some(lot)
+      and has_one(lot, part, part_type)
+      and (every _, donor in stock { not is_offered(donor, part, part_type, true) })
+      and every other_id, other in lots {
+        if has_one(other, part, part_type) { id <= other_id }
+      }
+  }
+}
+
+pub spec fn has_best_sources(stock: Stock, lots: Lots, patient: Machine, sources: Sources) -> Bool {
   every part: Part {
-    if sources.get(part) is some(:donor(id)) {
-      is_best_donor(stock, id, part, patient.types.get(part))
+    if sources.get(part) is some(source) {
+      is_best_source(stock, lots, source, part, patient.types.get(part))
     }
   }
 }
@@ -171,22 +241,51 @@ pub spec fn goes_before(a_id: Int, a: Machine, b_id: Int, b: Machine) -> Bool {
 }
 
 // The repair that the rules choose next from this stock: no laptop that could be fixed is passed
-// over, and each part comes from the most broken.
-pub spec fn is_next(stock: Stock, proposal: Proposal) -> Bool {
+// over, and each part comes from the best source.
+pub spec fn is_next(stock: Stock, lots: Lots, proposal: Proposal) -> Bool {
   stock.get(proposal.laptop_id) is some(patient)
-    and has_best_donors(stock, patient, proposal.sources)
+    and has_best_sources(stock, lots, patient, proposal.sources)
     and every id, other in stock {
       if could_be_saved(other) and goes_before(id, other, proposal.laptop_id, patient) {
-        lacks_a_part(stock, other)
+        lacks_a_part(stock, lots, other)
       }
     }
 }
 
 // Each proposal is judged by what the ones before it leave.
-pub spec fn each_is_next(stock: Stock, proposals: [Proposal]) -> Bool {
+pub spec fn each_is_next(stock: Stock, lots: Lots, proposals: [Proposal]) -> Bool {
   every i in 0..proposals.size {
-    any then: Stock {
-      is_left_by(then, stock, proposals[..i]) and is_next(then, proposals[i])
+    any then: Stock, lots_then: Lots {
+      is_left_by(then, stock, proposals[..i])
+        and are_lots_left_by(lots_then, lots, proposals[..i])
+        and is_next(then, lots_then, proposals[i])
+    }
+  }
+}
+
+// The harm that the order of sources is there to prevent. A laptop that could still be saved only
+// loses a part once the earlier proposals have used every loose one of that type.
+pub spec fn opens_none_needlessly(stock: Stock, lots: Lots, proposals: [Proposal]) -> Bool {
+  every i in 0..proposals.size { is_not_needless(stock, lots, proposals[..i], proposals[i]) }
+}
+
+pub spec fn is_not_needless(
+  stock: Stock,
+  lots: Lots,
+  earlier: [Proposal],
+  proposal: Proposal,
+) -> Bool {
+  every part: Part {
+    if proposal.sources.get(part) is some(:donor(id))
+        and stock.get(id) is some(donor)
+        and not donor.condition.is_beyond_repair
+        and not gives_parts(donor)
+        and (every given: Part { not takes_from(earlier, id, given) }) {
+      every lot_id, lot in lots {
+        if lot.part == part and lot.part_type == donor.types.get(part) {
+          lot.free <= number_drawn(earlier, lot_id, lot)
+        }
+      }
     }
   }
 }
@@ -221,17 +320,40 @@ pub spec fn is_set_aside(left: Stock, proposal: Proposal) -> Bool {
   }
 }
 
-pub proof fn sound_in_whole_stock(left: Stock, stock: Stock, proposal: Proposal) {
-  require remains_of(left, stock) and is_sound(left, proposal)
-  claim is_sound(stock, proposal)
+// `left` is `lots`, perhaps with fewer parts free.
+pub spec fn lots_remain_of(left: Lots, lots: Lots) -> Bool {
+  every id, now in left {
+    lots.get(id) is some(was)
+      and now.part == was.part
+      and now.part_type == was.part_type
+      and now.free <= was.free
+  }
+}
+
+pub proof fn sound_in_whole_stock(
+  left: Stock,
+  lots_left: Lots,
+  stock: Stock,
+  lots: Lots,
+  proposal: Proposal,
+) {
+  require remains_of(left, stock) and lots_remain_of(lots_left, lots)
+  require is_sound(left, lots_left, proposal)
+  claim is_sound(stock, lots, proposal)
 }
 
 // Setting parts aside never makes a spare.
-pub proof fn still_lacks(left: Stock, earlier: Stock, id: Int) {
-  require remains_of(left, earlier)
+pub proof fn still_lacks(
+  left: Stock,
+  lots_left: Lots,
+  earlier: Stock,
+  earlier_lots: Lots,
+  id: Int,
+) {
+  require remains_of(left, earlier) and lots_remain_of(lots_left, earlier_lots)
   claim if left.get(id) is some(now)
       and earlier.get(id) is some(was)
-      and lacks_a_part(earlier, was) {
-    lacks_a_part(left, now)
+      and lacks_a_part(earlier, earlier_lots, was) {
+    lacks_a_part(left, lots_left, now)
   }
 }

@@ -21,7 +21,7 @@ pub data Job { laptop_id: Int, faults: List<Part> }
 // arrive together, the second only gets parts that the first has left.
 export mutation claim_repair(_: User, edit db: State, edit tx: Tx, seen: Seen<Job>) -> Sources {
   spec job = seen.value
-  spec proposals = planner.plan(stock.on_shelves(old db)).proposals
+  spec proposals = stock.planned(old db).proposals
   spec is_current = (old db).laptops.row(job.laptop_id)?.condition.faults() == job.faults
   claim succeeds
     == (stock.is_free(old db, job.laptop_id)
@@ -51,12 +51,13 @@ export mutation claim_repair(_: User, edit db: State, edit tx: Tx, seen: Seen<Jo
   }
 
   shelves = stock.on_shelves(db)
-  plan = planner.plan(shelves)
+  lots = planner.Lots()
+  plan = planner.plan(shelves, lots)
   proposal = plan.proposals.first_where(it => it.laptop_id == id) else fail calls.invalid(
     "{laptop.serial} isn't on the bench list now. The stock may have changed."
   )
   claimed = Repair { technician_id: tx.user_id, sources: proposal.sources, claimed_at: tx.now }
-  proof stock.sound_is_complete(db, shelves, proposal, claimed)
+  proof stock.sound_is_complete(db, shelves, lots, proposal, claimed)
   proof stock.opened_is_broken(db, shelves)
   prove every part: Part {
     if claimed.sources.get(part) is some(:donor(donor_id)) { not is_taken(db, part, donor_id) }

@@ -1,7 +1,7 @@
 // What the laptops that can't be fixed yet are waiting for.
 import server/backend { User }
 import ../share/parts { Part }
-import ./planner { Stock }
+import ./planner { Lots, Stock }
 import ./planner_spec { each_lacks_a_part }
 import ./shortages_spec {
   are_the_shortages, has_every_shortage, is_for, is_right, needs, none_is_forgotten, number_needed,
@@ -23,14 +23,14 @@ pub data Shortage {
 }
 
 export query list(_: User, db: State) -> List<Shortage> {
-  claim succeeds and are_the_shortages(planner.plan(stock.on_shelves(db)).left, result)
+  claim succeeds and are_the_shortages(stock.planned(db).left, result)
 
-  shortages_in(db, planner.plan(stock.on_shelves(db)).left)
+  shortages_in(db, stock.planned(db).left)
 }
 
 // The part of which the most are short comes first.
 fn shortages_in(db: State, left: Stock) -> List<Shortage> {
-  proved require each_lacks_a_part(left)
+  proved require each_lacks_a_part(left, Lots())
   claim are_the_shortages(left, result)
 
   found =

@@ -152,7 +152,7 @@ data Figures { part: Part, part_type: Text, short: Int, spare: Int, waiting: Lis
 
 test "the cards are what a count of the laptops gives" (arrivals: List<Arrival>) {
   db = depot_after(arrivals)
-  plan = planner.plan(stock.on_shelves(db))
+  plan = stock.planned(db)
   shown = shortages_in(db, plan.left).map(card => {
     Shortage { part, part_type, short, spare, waiting, .. } = card
     Figures { part, part_type, short, spare, waiting: waiting.map(tag => tag.id) }
@@ -181,7 +181,7 @@ fn depot_after(arrivals: [Arrival]) -> State {
     })
 
     if arrival.progress == :checked_in { continue }
-    proposals = planner.plan(stock.on_shelves(db)).proposals
+    proposals = stock.planned(db).proposals
     proposal = proposals.first_where(it => it.laptop_id == id) else continue
     db.repairs.insert(id, Repair {
       technician_id: "ana",

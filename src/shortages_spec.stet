@@ -1,7 +1,7 @@
 // What makes the shortages right, in the depot's own terms. `left` is the stock once every proposed
 // repair has its parts.
 import ../share/parts { Part }
-import ./planner { Stock }
+import ./planner { Lots, Stock }
 import ./planner_spec { could_be_saved, each_lacks_a_part, is_spare }
 import ./shortages { Shortage }
 
@@ -75,7 +75,7 @@ pub spec fn are_the_shortages(left: Stock, cards: [Shortage]) -> Bool {
 
 // A laptop only waits if there's no spare at all for one of its faults, so that part has a card.
 pub proof fn none_is_forgotten(left: Stock, cards: [Shortage]) {
-  require each_lacks_a_part(left) and has_every_shortage(left, cards)
+  require each_lacks_a_part(left, Lots()) and has_every_shortage(left, cards)
   require every card in cards { is_right(left, card) }
   claim names_all_that_wait(left, cards)
 

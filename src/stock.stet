@@ -1,9 +1,11 @@
 // What the planner has to work with: every laptop at the depot that has no repair.
 import ../share/parts { Part, PerPart }
-import ./planner { Machine, Proposal, Stock }
+import ./planner { Lots, Machine, Plan, Proposal, Stock }
 import ./planner_spec { is_proposed, is_sound, may_be_opened }
 import ./state { Laptop, Repair, State }
 import ./state_spec { is_broken, is_complete, is_taken, only_broken_give }
+
+pub fn planned(db: State) -> Plan { planner.plan(on_shelves(db), Lots()) }
 
 pub fn on_shelves(db: State) -> Stock {
   claim every id, machine in result { is_as_saved(db, id, machine) }
@@ -51,9 +53,15 @@ spec fn is_as_saved(db: State, id: Int, machine: Machine) -> Bool {
 }
 
 // So what's proved of a proposal is true of the repair that's saved for it.
-pub proof fn sound_is_complete(db: State, stock: Stock, proposal: Proposal, repair: Repair) {
+pub proof fn sound_is_complete(
+  db: State,
+  stock: Stock,
+  lots: Lots,
+  proposal: Proposal,
+  repair: Repair,
+) {
   require every id, machine in stock { is_as_saved(db, id, machine) }
-  require is_sound(stock, proposal) and repair.sources == proposal.sources
+  require is_sound(stock, lots, proposal) and repair.sources == proposal.sources
   claim is_complete(db, proposal.laptop_id, repair)
 }
 
@@ -73,8 +81,8 @@ pub spec fn is_free(db: State, id: Int) -> Bool {
 }
 
 // So a proposed repair is never refused as already claimed, or as that of a donor.
-pub proof fn proposed_is_free(db: State, stock: Stock, proposals: [Proposal], id: Int) {
+pub proof fn proposed_is_free(db: State, stock: Stock, lots: Lots, proposals: [Proposal], id: Int) {
   require every other, machine in stock { is_as_saved(db, other, machine) }
-  require every proposal in proposals { is_sound(stock, proposal) }
+  require every proposal in proposals { is_sound(stock, lots, proposal) }
   claim if is_proposed(proposals, id) { is_free(db, id) }
 }
