@@ -7,6 +7,7 @@ import ./rules
 import ./standing
 import ./state { Laptop, State }
 import ./state_spec { every_fault_fixed, has_lost, is_complete, is_taken }
+import ./tags
 
 pub fn check_laptop(db: State, id: Int, saved: Laptop, corrected: Laptop) {
   is_same_model = corrected.model_id == saved.model_id
@@ -59,11 +60,15 @@ fn check_is_not_taken_apart(db: State, id: Int, serial: Str) {
 // Until a laptop is held back, its record is about the storage that a repair has taken out of it.
 fn check_has_own_storage(db: State, id: Int, serial: Str) {
   repair = db.repairs.get(id) else return
-  donor_id = repair.sources.storage?.donor_id() else return
+  source = repair.sources.storage else return
   if not repair.is_finished() { return }
-  donor = access.laptop(db, donor_id).serial
+  origin = match tags.place_of(db, source) {
+    :laptop(donor) => "the storage from {donor.serial}"
+    :loose(it) => "loose storage from crate {it.crate}"
+  }
+
   fail calls.invalid(
-    "{serial} now has the storage from {donor}, and its repair is finished, so this can't be saved. "
+    "{serial} now has {origin}, and its repair is finished, so this can't be saved. "
       + "It's still listed as ready to go. If that storage isn't wiped, hold it back."
   )
 }

@@ -2,8 +2,10 @@
 import calls { Edit, ExportCall, Seen }
 import server/scenarios { TestClient }
 import ../share/condition { Condition, Health }
-import ../share/parts { Part, PerPart, Sources }
+import ../share/parts { Part, PerPart, Source, Sources }
+import ../share/status { Status }
 import ./account { joined }
+import ./bench
 import ./deliveries { DeliveryDetails, WrittenOff }
 import ./inventory
 import ./laptops { LaptopDetails }
@@ -11,6 +13,7 @@ import ./models { model }
 import ./people { invited }
 import ./repairs { Job }
 import ./state { PartCount }
+import ./tags { Move }
 import ./tickets { Claim }
 
 // Elena is an engineer, and Ana and Bruno are technicians. `xo` and `mg` are the ids of two models,
@@ -92,6 +95,32 @@ pub fn writing_off(delivery_id: Int, count: PartCount, so_far: Int = 0) -> Expor
 pub fn Depot.tally(self, delivery_id: Int) -> List<Int> {
   it = @ana.send(Server.deliveries.sheet(delivery_id)).delivery.tally
   [it.free, it.promised, it.fitted, it.written_off]
+}
+
+pub fn source_of(move: Move) -> Source {
+  match move.origin {
+    :laptop(donor) => :donor(donor.id)
+    :loose(loose) => :loose(loose.delivery_id)
+  }
+}
+
+pub fn Depot.status(self, id: Int) -> Status { @ana.send(Server.inventory.sheet(id)).status }
+
+// A line such as "A: screen from D, battery from crate S1" for each proposal.
+pub fn Depot.proposed(self) -> List<Text> {
+  @ana.send(Server.bench.list("", 1)).offers.map(offer => {
+    moves = offer.moves.map(move => match move.origin {
+      :laptop(donor) => "{move.part.name} from {donor.serial}"
+      :loose(loose) => "{move.part.name} from crate {loose.crate}"
+    })
+
+    "{offer.laptop.serial}: {moves.join(", ")}"
+  })
+}
+
+pub fn Depot.repair(self, id: Int, faults: [Part]) {
+  _ = @ana.send(claiming(id, faults))
+  @ana.send(Server.repairs.finish(@seen_claim(id)))
 }
 
 // Bruno corrects a record.

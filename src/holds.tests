@@ -4,7 +4,6 @@ import test_tabs { css }
 import server/scenarios { kill, start, wait }
 import ../share/condition { Condition }
 import ../share/parts { Part, PerPart, Sources }
-import ../share/status { Status }
 import ./bench
 import ./depot { Depot, claiming, correct, open_depot, with_faults }
 import ./dispatch
@@ -24,13 +23,8 @@ fn repaired_depot() -> Depot {
   depot = open_depot()
   _ = depot.add("A", with_faults([:storage]))
   _ = depot.add("D", with_faults([:screen], is_beyond_repair: true))
-  repair(depot, a, [:storage])
+  depot.repair(a, [:storage])
   depot
-}
-
-fn repair(depot: Depot, id: Int, faults: [Part]) {
-  _ = depot.ana.send(claiming(id, faults))
-  depot.ana.send(Server.repairs.finish(depot.seen_claim(id)))
 }
 
 // For a laptop that's ready to go.
@@ -40,16 +34,6 @@ fn holding(seen: Seen<Claim>, found: Condition) -> ExportCall<Condition> {
 
 fn hold_a(depot: Depot, found: Condition) {
   _ = depot.bruno.send(holding(depot.seen_claim(a), found))
-}
-
-fn status(depot: Depot, id: Int) -> Status { depot.ana.send(Server.inventory.sheet(id)).status }
-
-// A line such as "A: screen from D" for each proposal.
-fn proposed(depot: Depot) -> List<Text> {
-  depot.ana.send(Server.bench.list("", 1)).offers.map(offer => {
-    moves = offer.moves.map(move => "{move.part.name} from {move.donor.serial}")
-    "{offer.laptop.serial}: {moves.join(", ")}"
-  })
 }
 
 fn deeds(depot: Depot, id: Int) -> List<Text> {
@@ -84,7 +68,7 @@ test "whatever is wrong with a laptop that's ready to go, anyone can record it, 
     (depot, faults) = (open_depot(), Part.all.filter(part => was_replaced.get(part)))
     _ = depot.add("A", with_faults(faults))
     _ = depot.add("D", with_faults([], is_beyond_repair: true))
-    if not faults.is_empty() { repair(depot, a, faults) }
+    if not faults.is_empty() { depot.repair(a, faults) }
 
     tab = depot.bruno.open_tab("/laptops/{a}")
     expect tab.texts(css(".standing .badge")) == ["Ready to go"]
@@ -107,11 +91,11 @@ test "a laptop that's held back is repaired again, and is still one laptop" with
   play(() => {
     depot = repaired_depot()
     hold_a(depot, with_faults([:keyboard]))
-    expect proposed(depot) == ["A: keyboard from D"]
+    expect depot.proposed() == ["A: keyboard from D"]
     tab = depot.ana.open_tab("/")
     expect tab.texts(css(".stats dd")) == ["1", "0", "0", "1"]
 
-    repair(depot, a, [:keyboard])
+    depot.repair(a, [:keyboard])
     tab.reload()
     expect tab.texts(css(".stats dd")) == ["0", "0", "0", "2"]
     tab.visit("/laptops?sort=serial")
@@ -140,7 +124,7 @@ test "a hold frees no part, and the laptop keeps its serial number and its recor
   play(() => {
     depot = repaired_depot()
     hold_a(depot, with_faults([:storage]))
-    expect status(depot, a) == :waiting
+    expect depot.status(a) == :waiting
     cards = depot.ana.send(Server.shortages.list())
     expect cards.map(it => (it.part, it.short, it.waiting.map(tag => tag.id)))
       == [(:storage, 1, [a])]
@@ -154,7 +138,7 @@ test "a hold frees no part, and the laptop keeps its serial number and its recor
 
     // Though D could now be fixed with A's screen, it has given a part.
     correct(depot, d, it => { it.condition.is_beyond_repair = false })
-    expect proposed(depot).is_empty() and status(depot, d) == :for_parts
+    expect depot.proposed().is_empty() and depot.status(d) == :for_parts
   })
 }
 
@@ -162,13 +146,13 @@ test "a laptop that's held back may give parts, and then isn't repaired again" {
   play(() => {
     depot = repaired_depot()
     b = depot.add("B", with_faults([:screen]))
-    expect status(depot, b) == :waiting
+    expect depot.status(b) == :waiting
     hold_a(depot, with_faults([], is_beyond_repair: true))
-    expect status(depot, a) == :for_parts and proposed(depot) == ["B: screen from A"]
+    expect depot.status(a) == :for_parts and depot.proposed() == ["B: screen from A"]
 
-    repair(depot, b, [:screen])
+    depot.repair(b, [:screen])
     correct(depot, a, it => { it.condition = with_faults([:keyboard]) })
-    expect status(depot, a) == :for_parts and proposed(depot).is_empty()
+    expect depot.status(a) == :for_parts and depot.proposed().is_empty()
   })
 }
 
@@ -177,10 +161,10 @@ test "a laptop that's held back counts as the latest to arrive, even once it's c
   play(() => {
     depot = repaired_depot()
     _ = depot.add("B", with_faults([:keyboard]))
-    expect proposed(depot) == ["B: keyboard from D"]
+    expect depot.proposed() == ["B: keyboard from D"]
     hold_a(depot, with_faults([:keyboard]))
     correct(depot, a, it => { it.crate = "C9" })
-    expect proposed(depot) == ["B: keyboard from D"] and status(depot, a) == :waiting
+    expect depot.proposed() == ["B: keyboard from D"] and depot.status(a) == :waiting
 
     _ = depot.add("C", with_faults([:keyboard]))
     expect depot.ana.send(Server.shortages.list())[0].waiting.map(it => it.serial) == ["A", "C"]
@@ -200,7 +184,7 @@ test "only a repaired laptop that's still here is held back, and only if somethi
     _ = depot.ana.send(claiming(on_bench, [:keyboard]))
     ids = [a, d, on_bench, fine, offered]
     before = ids.map(id => (depot.ana.send(Server.inventory.sheet(id)), deeds(depot, id)))
-    expect status(depot, offered) == :proposed
+    expect depot.status(offered) == :proposed
 
     for laptop_id in [d, on_bench, fine, offered] {
       claimed = depot.ana.send(Server.tickets.for_laptop(laptop_id))?.claimed
@@ -216,7 +200,7 @@ test "only a repaired laptop that's still here is held back, and only if somethi
     depot.ana.send(Server.dispatch.send_back([a]))
     expect hold_a(depot, with_faults([:screen])) fails e
       and e.message == "A has already been sent back."
-    expect status(depot, a) == :sent_back
+    expect depot.status(a) == :sent_back
   })
 }
 
@@ -226,9 +210,9 @@ test "a hold outlasts a restart, and a correction undoes it" {
     hold_a(depot, with_faults([:keyboard]))
     kill()
     start([])
-    expect proposed(depot) == ["A: keyboard from D"]
+    expect depot.proposed() == ["A: keyboard from D"]
     correct(depot, a, it => { it.condition.parts.keyboard = :working })
-    expect status(depot, a) == :ready
+    expect depot.status(a) == :ready
     depot.ana.send(Server.dispatch.send_back([a]))
   })
 }
@@ -302,7 +286,7 @@ test "the form starts as the repair left it, and says why that can't be saved" w
 
     _ = depot.ana.send(Server.laptops.check_in(details))
     _ = depot.add("D", with_faults([], is_beyond_repair: true))
-    repair(depot, a, [:screen, :storage])
+    depot.repair(a, [:screen, :storage])
 
     tab = depot.bruno.open_tab("/laptops/{a}/hold-back")
     expect Part.all.all(part => tab.is_checked("{part.label}: Works"))
@@ -327,11 +311,11 @@ test "a hold doesn't mark storage as wiped by accident, and says who did on purp
   play(() => {
     depot = repaired_depot()
     hold_a(depot, with_faults([:keyboard]))
-    repair(depot, a, [:keyboard])
+    depot.repair(a, [:keyboard])
     late = holding(depot.seen_claim(a), with_faults([:battery]))
     correct(depot, a, it => { it.condition.is_wiped = false })
     expect depot.ana.send(late) fails e and e.message.contains("changed")
-    expect status(depot, a) == :needs_wiping
+    expect depot.status(a) == :needs_wiping
 
     tab = depot.ana.open_tab("/laptops/{a}")
     tab.click("Hold back")
@@ -357,10 +341,10 @@ test "the second person to hold it back is told why they can't" with test_tabs {
     expect tab.is_visible(refusal)
     expect depot.ana.send(late) fails e and e.message == refusal
 
-    repair(depot, a, [:keyboard])
+    depot.repair(a, [:keyboard])
     expect depot.ana.send(late) fails e
       and e.message == "A has been repaired again since you looked at it."
-    expect status(depot, a) == :ready
+    expect depot.status(a) == :ready
   })
 }
 

@@ -15,7 +15,7 @@ import ./planner
 import ./standing { part_state, status_of }
 import ./state { State }
 import ./stock
-import ./tags { Tag, tag_of }
+import ./tags { Place, place_of, tag_of }
 
 pub data LaptopRow {
   key id: Int,
@@ -69,8 +69,8 @@ fn keep_matching(edit rows: List<LaptopRow>, asked: Query) {
   )
 }
 
-// `other` is the laptop that a repair takes this part to, or brings its replacement from.
-pub data PartLine { part_type: Text, state: PartState, other: Tag? }
+// `other` is where a repair takes this part to, or brings its replacement from.
+pub data PartLine { part_type: Text, state: PartState, other: Place? }
 
 pub data LaptopSheet {
   record: LaptopRecord,
@@ -96,12 +96,9 @@ export query sheet(user: User, db: State, id: Int) -> LaptopSheet {
   }
 }
 
-fn other_end(db: State, id: Int, part: Part) -> Tag? {
-  if db.repairs.get(id) is some(repair) {
-    return tag_of(db, try repair.sources.get(part)?.donor_id())
-  }
-
-  tag_of(db, try db.promised_to(id, part))
+fn other_end(db: State, id: Int, part: Part) -> Place? {
+  if db.repairs.get(id) is some(repair) { return place_of(db, try repair.sources.get(part)) }
+  :laptop(tag_of(db, try db.promised_to(id, part)))
 }
 
 pub data Deed { key id: Text, who: Text, event: Event, at: Moment }

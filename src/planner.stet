@@ -51,8 +51,8 @@ pub fn Machine.can_give(self, part: Part, part_type: Str) -> Bool {
     and @types.get(part) == part_type
 }
 
-pub fn Lot.fits(self, part: Part, part_type: Str) -> Bool {
-  @part == part and @part_type == part_type
+pub fn Lot.can_give(self, part: Part, part_type: Str) -> Bool {
+  @free > 0 and @part == part and @part_type == part_type
 }
 
 // Laptops give parts in this order, from the highest down. NOTES.md has it in words.
@@ -90,7 +90,7 @@ fn oldest_lot(lots: Lots, part: Part, part_type: Str) -> Int? {
 
   var oldest: Int? = none
   for id, lot in lots {
-    if lot.free <= 0 or not lot.fits(part, part_type) { continue }
+    if not lot.can_give(part, part_type) { continue }
     if oldest is some(earlier) and earlier < id { continue }
     oldest = id
   }

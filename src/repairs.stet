@@ -13,7 +13,7 @@ import ./state_spec { is_taken, is_valid, only_broken_give }
 import ./stock
 import ./tickets { Claim, claim_of }
 
-// The work that a technician agrees to. The donors are left out, since a colleague's claim may
+// The work that a technician agrees to. The sources are left out, since a colleague's claim may
 // change them, and that shouldn't stop this one.
 pub data Job { laptop_id: Int, faults: List<Part> }
 
@@ -51,7 +51,7 @@ export mutation claim_repair(_: User, edit db: State, edit tx: Tx, seen: Seen<Jo
   }
 
   shelves = stock.on_shelves(db)
-  lots = planner.Lots()
+  lots = stock.loose(db)
   plan = planner.plan(shelves, lots)
   proposal = plan.proposals.first_where(it => it.laptop_id == id) else fail calls.invalid(
     "{laptop.serial} isn't on the bench list now. The stock may have changed."

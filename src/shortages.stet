@@ -23,21 +23,23 @@ pub data Shortage {
 }
 
 export query list(_: User, db: State) -> List<Shortage> {
-  claim succeeds and are_the_shortages(stock.planned(db).left, result)
+  spec planned = stock.planned(db)
+  claim succeeds and are_the_shortages(planned.left, planned.lots_left, result)
 
-  shortages_in(db, stock.planned(db).left)
+  plan = stock.planned(db)
+  shortages_in(db, plan.left, plan.lots_left)
 }
 
 // The part of which the most are short comes first.
-fn shortages_in(db: State, left: Stock) -> List<Shortage> {
-  proved require each_lacks_a_part(left, Lots())
-  claim are_the_shortages(left, result)
+fn shortages_in(db: State, left: Stock, lots: Lots) -> List<Shortage> {
+  proved require each_lacks_a_part(left, lots)
+  claim are_the_shortages(left, lots, result)
 
-  found =
-    wanted_parts(left).filter_map(((part, part_type)) => shortage_of(db, left, part, part_type))
-  prove has_every_shortage(left, found)
+  found = wanted_parts(left)
+    .filter_map(((part, part_type)) => shortage_of(db, left, lots, part, part_type))
+  prove has_every_shortage(left, lots, found)
   cards = found.sorted_by(it => (-it.short, Int(it.part), it.part_type[..]))
-  proof none_is_forgotten(left, cards)
+  proof none_is_forgotten(left, lots, cards)
   cards
 }
 
@@ -65,14 +67,15 @@ fn wanted_parts(left: Stock) -> List<(Part, Text)> {
 }
 
 // Returns none if there are enough spares.
-fn shortage_of(db: State, left: Stock, part: Part, part_type: Str) -> Shortage? {
-  claim (result is none) == (number_short(left, part, part_type) <= 0)
-  claim if result is some(card) { is_for(card, part, part_type) and is_right(left, card) }
+fn shortage_of(db: State, left: Stock, lots: Lots, part: Part, part_type: Str) -> Shortage? {
+  claim (result is none) == (number_short(left, lots, part, part_type) <= 0)
+  claim if result is some(card) { is_for(card, part, part_type) and is_right(left, lots, card) }
 
   ids = waiting_for(left, part, part_type)
 
   // A waiting laptop's parts don't count, since it would need them in order to be fixed.
   spare = left.count((_, it) => it.can_give(part, part_type) and not it.awaits_repair())
+    + lots.values().sum(lot => if lot.can_give(part, part_type) { lot.free } else { 0 })
   short = ids.size - spare
   if short <= 0 { return none }
   var wipeable = if part == :storage { unwiped_donors(left, part_type) } else { List<Int>() }

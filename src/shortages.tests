@@ -153,7 +153,7 @@ data Figures { part: Part, part_type: Text, short: Int, spare: Int, waiting: Lis
 test "the cards are what a count of the laptops gives" (arrivals: List<Arrival>) {
   db = depot_after(arrivals)
   plan = stock.planned(db)
-  shown = shortages_in(db, plan.left).map(card => {
+  shown = shortages_in(db, plan.left, plan.lots_left).map(card => {
     Shortage { part, part_type, short, spare, waiting, .. } = card
     Figures { part, part_type, short, spare, waiting: waiting.map(tag => tag.id) }
   })

@@ -1,11 +1,12 @@
-// What the planner has to work with: every laptop at the depot that has no repair.
+// What the planner has to work with: every laptop at the depot that has no repair, and the loose
+// parts that are free.
 import ../share/parts { Part, PerPart }
-import ./planner { Lots, Machine, Plan, Proposal, Stock }
+import ./planner { Lot, Lots, Machine, Plan, Proposal, Stock }
 import ./planner_spec { is_proposed, is_sound, may_be_opened }
 import ./state { Laptop, Repair, State }
 import ./state_spec { is_broken, is_complete, is_taken, only_broken_give }
 
-pub fn planned(db: State) -> Plan { planner.plan(on_shelves(db), Lots()) }
+pub fn planned(db: State) -> Plan { planner.plan(on_shelves(db), loose(db)) }
 
 pub fn on_shelves(db: State) -> Stock {
   claim every id, machine in result { is_as_saved(db, id, machine) }
@@ -23,6 +24,20 @@ pub fn on_shelves(db: State) -> Stock {
   }
 
   stock
+}
+
+// A delivery that has been used up is left out, so that old ones don't slow the planner.
+pub fn loose(db: State) -> Lots {
+  var lots = Lots()
+  for row in db.deliveries.all() {
+    (id, delivery) = (row.key(), row.value())
+    free = db.tally(id, delivery).free
+    if free > 0 {
+      lots[id] = Lot { part: delivery.part, part_type: delivery.part_type, free }
+    }
+  }
+
+  lots
 }
 
 fn as_machine(db: State, id: Int, laptop: Laptop) -> Machine {

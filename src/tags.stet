@@ -1,13 +1,18 @@
-// How the screens refer to a laptop.
+// How the screens refer to a laptop or a delivery.
 import ../share/condition { Condition }
-import ../share/parts { Part, Sources }
+import ../share/parts { Part, Source, Sources }
 import ./state { State }
 
 // Enough to find a laptop on the shelves, and to see how broken it is.
 pub data Tag { key id: Int, serial: Text, model: Text, crate: Text, condition: Condition }
 
+// Enough to find a loose part.
+pub data LooseTag { delivery_id: Int, part_type: Text, crate: Text }
+
+pub type Place = laptop(Tag) | loose(LooseTag)
+
 // One part of a repair, and where it comes from.
-pub data Move { key part: Part, donor: Tag }
+pub data Move { key part: Part, origin: Place }
 
 pub fn tag_of(db: State, id: Int) -> Tag {
   laptop = db.laptops.get(id) else panic("repairs and plans only name laptops that exist")
@@ -15,6 +20,16 @@ pub fn tag_of(db: State, id: Int) -> Tag {
   Tag { id, serial: laptop.serial, model, crate: laptop.crate, condition: laptop.condition }
 }
 
+pub fn place_of(db: State, source: Source) -> Place {
+  match source {
+    :donor(id) => :laptop(tag_of(db, id))
+    :loose(id) => {
+      delivery = db.deliveries.get(id) else panic("a delivery is never removed")
+      :loose(LooseTag { delivery_id: id, part_type: delivery.part_type, crate: delivery.crate })
+    }
+  }
+}
+
 pub fn moves_of(db: State, sources: Sources) -> List<Move> {
-  Part.all.filter_map(part => Move { part, donor: tag_of(db, try sources.get(part)?.donor_id()) })
+  Part.all.filter_map(part => Move { part, origin: place_of(db, try sources.get(part)) })
 }

@@ -9,7 +9,7 @@ import ../share/status { Status }
 import ./bad_parts
 import ./bench
 import ./books { Action, Books, Card, Item, Offer, OpenTicket, Person, Record, Row, Screens, Step }
-import ./depot { Depot, claiming, open_depot }
+import ./depot { Depot, claiming, open_depot, source_of }
 import ./dispatch
 import ./holds
 import ./inventory
@@ -277,5 +277,5 @@ pub fn screens_of(depot: Depot) -> Screens {
 }
 
 fn sources_of(moves: [Move]) -> Sources {
-  Sources.by(part => some(:donor(try moves.first_where(move => move.part == part)?.donor.id)))
+  Sources.by(part => source_of(try moves.first_where(move => move.part == part)))
 }

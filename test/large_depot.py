@@ -39,9 +39,10 @@ def try_to_claim(offer):
 
 def check_tickets(tickets):
     moves = [move for ticket in tickets for move in ticket["moves"]]
-    assert len({(move["donor"]["id"], move["part"]) for move in moves}) == len(moves)
-    assert not {move["donor"]["id"] for move in moves} & {it["laptop"]["id"] for it in tickets}
-    assert all(it["donor"]["condition"]["is_wiped"] for it in moves if it["part"] == "storage")
+    taken = [(it["origin"]["laptop"], it["part"]) for it in moves]
+    assert len({(donor["id"], part) for donor, part in taken}) == len(taken)
+    assert not {donor["id"] for donor, _ in taken} & {it["laptop"]["id"] for it in tickets}
+    assert all(donor["condition"]["is_wiped"] for donor, part in taken if part == "storage")
 
 
 def check_shortages():

@@ -13,12 +13,12 @@ WRECK, OPEN = 1, 4
 
 
 def donors(repair):
-    return [(move["part"], move["donor"]["serial"]) for move in repair["moves"]]
+    return [(move["part"], move["origin"]["laptop"]["serial"]) for move in repair["moves"]]
 
 
 def fates():
     lines = call("inventory/sheet", id=WRECK)["parts"].values()
-    return [(line["state"], line["other"]["serial"]) for line in lines if line.get("other")]
+    return [(line["state"], line["other"]["laptop"]["serial"]) for line in lines if line.get("other")]
 
 
 def check_plan():

@@ -4,8 +4,10 @@ import calls
 import router
 import extra/data_table/pagination { Pagination }
 import widgets/toasts
+import ../../share/parts { Source }
 import ../../src/bench { Offer, Totals }
 import ../../src/repairs { Job }
+import ../../src/tags { Place }
 import ../../src/tickets { Ticket }
 import ./labels { LaptopCard, LaptopLink, MoveList }
 import ./layout { Shell }
@@ -18,7 +20,9 @@ view BenchScreen(edit search: Text = "", edit page: Int = 1) at "/" in Shell {
   <header>
     <hgroup>
       <h1>"Bench list"</h1>
-      <p>"The fewest faults come first, and parts come from the most broken."</p>
+      <p>
+        "The fewest faults come first, and parts come from the most broken or from loose stock."
+      </p>
     </hgroup>
   </header>
   <Figures totals={@list.totals}/>
@@ -118,7 +122,7 @@ view OfferRow(offer: Offer) {
 
 fn claim_repair(take offer: Offer, take seen: calls.Seen<Job>) {
   sources = await Server.repairs.claim_repair(seen)
-  if offer.moves.any(move => sources.get(move.part) != some(:donor(move.donor.id))) {
+  if offer.moves.any(move => sources.get(move.part) != source_of(move.origin)) {
     toasts.show(
       "The stock has changed, so check where this repair's parts now come from.",
       kind: :warning,
@@ -127,4 +131,11 @@ fn claim_repair(take offer: Offer, take seen: calls.Seen<Job>) {
   }
 
   router.push("/laptops/{offer.laptop.id}")
+}
+
+fn source_of(origin: Place) -> Source {
+  match origin {
+    :laptop(donor) => :donor(donor.id)
+    :loose(loose) => :loose(loose.delivery_id)
+  }
 }

@@ -2,7 +2,7 @@
 import icons { Icon }
 import ../../share/parts { Part }
 import ../../share/status { Status }
-import ../../src/tags { Move, Tag }
+import ../../src/tags { LooseTag, Move, Tag }
 import ./drawing { Drawing }
 
 pub view PartIcon(part: Part) {
@@ -19,6 +19,10 @@ pub view PartName(part: Part) {
 }
 
 pub view LaptopLink(id: Int, serial: Str) { <a class="serial" href="/laptops/{id}">{serial}</a> }
+
+pub view CrateLink(loose: LooseTag) {
+  <a href="/loose-parts/{loose.delivery_id}">"crate {loose.crate}"</a>
+}
 
 pub view StatusBadge(status: Status) { <span class="badge {status.tone}">{status.label}</span> }
 
@@ -42,10 +46,17 @@ pub view MoveList(moves: [Move]) {
     for move in moves {
       <li>
         <PartIcon part={move.part}/>
-        <span class="route">
-          "{move.part.label} from " <LaptopLink id={move.donor.id} serial={move.donor.serial}/>
-        </span>
-        <small>"crate {move.donor.crate} · {move.donor.condition.summary()}"</small>
+        match move.origin {
+          :laptop(donor) => {
+            <span class="route">
+              "{move.part.label} from " <LaptopLink id={donor.id} serial={donor.serial}/>
+            </span>
+            <small>"crate {donor.crate} · {donor.condition.summary()}"</small>
+          }
+          :loose(loose) => {
+            <span class="route">"Loose {move.part.name} from " <CrateLink loose={loose}/></span>
+          }
+        }
       </li>
     }
   </ul>

@@ -6,7 +6,7 @@ import ../../share/parts { Part, PerPart }
 import ../../src/inventory { PartLine }
 import ../../src/tickets
 import ./drawing { Drawing }
-import ./labels { LaptopLink, PartIcon, StatusBadge }
+import ./labels { CrateLink, LaptopLink, PartIcon, StatusBadge }
 import ./laptop_buttons { RemoveButton, SendBackButton, WipeButton }
 import ./layout { Shell }
 import ./ticket { TicketCard }
@@ -82,13 +82,24 @@ view PartRow(part: Part, line: PartLine) {
     <div>{part.label} <small>{line.part_type}</small></div>
     <span class="state {line.state.name}">
       {line.state.label}
-      if line.other is some(other) {
-        match line.state {
-          :promised | :given => " to "
-          :replaced => " from "
-          else => ", with one promised from "
+      match line.other {
+        some(:laptop(other)) => {
+          match line.state {
+            :promised | :given => " to "
+            :replaced => " from "
+            else => ", with one promised from "
+          }
+          <LaptopLink id={other.id} serial={other.serial}/>
         }
-        <LaptopLink id={other.id} serial={other.serial}/>
+        some(:loose(loose)) => {
+          if line.state is :replaced {
+            " with a loose one from "
+          } else {
+            ", with a loose one promised from "
+          }
+          <CrateLink loose={loose}/>
+        }
+        none => {}
       }
     </span>
   </li>

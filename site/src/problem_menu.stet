@@ -14,7 +14,11 @@ pub view ProblemMenu(ticket: Ticket, move: Move) {
   live decision = calls.deciding_on(ticket.claimed)
 
   fn ask(problem: Problem) {
-    question = "Record that the {move.part.name} of {move.donor.serial} {problem.words}?"
+    question = match move.origin {
+      :laptop(donor) => "Record that the {move.part.name} of {donor.serial} {problem.words}?"
+      :loose(_) => "Record that this loose {move.part.name} {problem.words}, and write it off?"
+    }
+
     if await dialog.confirm(question, detail: consequence, accept: "Record it") {
       await report(@decision.seen, move, problem)
     }

@@ -7,7 +7,7 @@ import widgets/toasts
 import ../../src/repairs
 import ../../src/tags { Move }
 import ../../src/tickets { Ticket }
-import ./labels { LaptopLink, PartIcon }
+import ./labels { CrateLink, LaptopLink, PartIcon }
 import ./problem_menu { ProblemMenu }
 
 pub view TicketCard(ticket: Ticket) {
@@ -40,11 +40,20 @@ view MoveStep(ticket: Ticket, move: Move) {
   <li>
     <span class="step-icon promised"><PartIcon part={move.part}/></span>
     <div>
-      <span class="step">
-        "Take the {move.part.name} from "
-        <LaptopLink id={move.donor.id} serial={move.donor.serial}/>
-      </span>
-      <small>"{move.donor.model} in crate {move.donor.crate}"</small>
+      match move.origin {
+        :laptop(donor) => {
+          <span class="step">
+            "Take the {move.part.name} from " <LaptopLink id={donor.id} serial={donor.serial}/>
+          </span>
+          <small>"{donor.model} in crate {donor.crate}"</small>
+        }
+        :loose(loose) => {
+          <span class="step">
+            "Take the loose {move.part.name} from " <CrateLink loose={loose}/>
+          </span>
+          <small>{loose.part_type}</small>
+        }
+      }
     </div>
     if ticket.may_change { <ProblemMenu ticket={ticket} move={move}/> }
   </li>
