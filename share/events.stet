@@ -1,5 +1,5 @@
 // The things that can happen to a laptop, or to a delivery.
-import ./condition { Condition, Health }
+import ./condition { Condition, Health, Problem }
 import ./parts { Part }
 
 pub data Finding { part: Part, health: Health }
@@ -45,12 +45,13 @@ fn what_is_wrong(found: Condition) -> List<Text> {
 
 pub data WriteOff { count: Int, reason: Text }
 
-pub type DeliveryEvent = recorded | written_off(WriteOff)
+pub type DeliveryEvent = recorded | written_off(WriteOff) | reported(Problem)
 
-// These follow the name of whoever did it.
+// These follow the name of whoever did it, and come before that of any laptop.
 pub fn DeliveryEvent.words(self) -> Text {
   match self {
     :recorded => "recorded the delivery"
     :written_off(it) => "wrote off {it.count}: {it.reason}"
+    :reported(problem) => "wrote off one that {problem.words}, which was promised to"
   }
 }

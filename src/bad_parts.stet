@@ -4,19 +4,20 @@ import server/backend { Tx, User }
 import ../share/condition { Condition, Problem }
 import ../share/parts { Part, Source, Sources }
 import ./access
+import ./journal
 import ./planner
-import ./planner_spec { is_best_donor, is_spare }
+import ./planner_spec { has_none, is_best_source }
 import ./repairs
-import ./state { Laptop, Repair, State }
+import ./state { Delivery, Laptop, Repair, State }
 import ./state_spec {
   every_fault_fixed, given_parts_stay_given, is_taken, is_valid, only_broken_give,
 }
 import ./stock
-import ./tags { Tag, tag_of }
+import ./tags { Place, place_of }
 import ./tickets { Claim }
 
-// Corrects the donor's record, and returns the laptop that gives the part in its place. If there's
-// none, the repair could no longer fix every fault, so it's released.
+// Corrects the donor's record, or writes off the loose part, and returns where the repair gets
+// another. If there's none, it could no longer fix every fault, so it's released.
 export mutation report(
   _: User,
   edit db: State,
@@ -24,9 +25,10 @@ export mutation report(
   seen: Seen<Claim>,
   part: Part,
   problem: Problem,
-) -> Tag? {
+) -> Place? {
   spec patient_id = seen.value.laptop_id
   spec shelves = stock.on_shelves(old db)
+  spec lots = stock.loose(old db)
   claim if every_fault_fixed(old db) {
     succeeds
       == (repairs.is_theirs(old db, old tx, seen.value)
@@ -34,30 +36,37 @@ export mutation report(
         and (problem != :not_wiped or part == :storage))
   }
 
-  // The most broken laptop that has the part gives it, and the repair is only released if none has.
+  // The next part comes from the best source, and the repair is only released if there's none.
   claim if succeeds {
     (old db).repairs.row(patient_id) is some(was)
       and (old db).laptops.row(patient_id) is some(patient)
       and (old db).models.row(patient.model_id) is some(model)
-      and if result is some(tag) {
-        is_best_donor(shelves, tag.id, part, model.types.get(part), false)
-          and db.repairs.row(patient_id) == with_donor(was, part, tag.id)
+      and if result is some(place) {
+        is_best_source(shelves, lots, source_at(place), part, model.types.get(part))
+          and db.repairs.row(patient_id) is some(now)
+          and is_resupplied(was, now, part, source_at(place))
       } else {
-        db.repairs.row(patient_id) is none
-          and every _, other in shelves { not is_spare(other, part, model.types.get(part)) }
+        db.repairs.row(patient_id) is none and has_none(shelves, lots, part, model.types.get(part))
       }
   }
 
-  // The donor's record is corrected, so that the bad part isn't offered again.
+  // The bad part isn't offered again, and no other is lost with it.
   claim if succeeds {
-    (old db).repairs.row(patient_id)?.sources.get(part) is some(:donor(bad_id))
-      and db.laptops.differs_only_at(old db.laptops, bad_id)
-      and db.laptops.row(bad_id) is some(bad)
-      and if problem == :not_wiped {
-        part == :storage and not bad.condition.is_wiped
-      } else {
-        bad.condition.parts.get(part) != :working
-      }
+    match seen.value.sources.get(part) {
+      some(:donor(bad_id)) => db.laptops.differs_only_at(old db.laptops, bad_id)
+        and identical(db.deliveries, old db.deliveries)
+        and db.laptops.row(bad_id) is some(bad)
+        and if problem == :not_wiped {
+          part == :storage and not bad.condition.is_wiped
+        } else {
+          bad.condition.parts.get(part) != :working
+        }
+      some(:loose(bad_id)) => db.deliveries.differs_only_at(old db.deliveries, bad_id)
+        and identical(db.laptops, old db.laptops)
+        and (old db).deliveries.row(bad_id) is some(was)
+        and db.deliveries.row(bad_id)?.written_off == was.written_off + 1
+      none => false
+    }
   }
 
   claim db.repairs.differs_only_at(old db.repairs, patient_id)
@@ -67,26 +76,33 @@ export mutation report(
 
   id = seen.value.laptop_id
   var repair = repairs.as_seen(db, tx, seen)
-  donor_id = repair.sources.get(part)?.donor_id()
-    else fail calls.invalid("This repair doesn't take that part.")
+  source =
+    copy repair.sources.get(part) else fail calls.invalid("This repair doesn't take that part.")
   if not problem.applies_to(part) { fail calls.invalid("Only storage is wiped.") }
 
   part_type = db.model_of(access.laptop(db, id)).types.get(part)
-  substitute =
-    planner.best_source(stock.on_shelves(db), planner.Lots(), part, part_type)?.donor_id()
-  prove if substitute is some(it) { not is_taken(db, part, it) }
-  repair.sources.set(part, substitute.map(it => Source.donor(it)))
+  substitute = planner.best_source(stock.on_shelves(db), stock.loose(db), part, part_type)
+  prove if substitute is some(:donor(it)) { not is_taken(db, part, it) }
+  repair.sources.set(part, substitute)
+  repair.reports += 1
   if substitute is none { db.repairs.remove(id) } else { db.repairs.put(id, repair) }
 
-  donor = access.laptop_to_change(db, donor_id)
-  db.laptops.put(donor_id, Laptop {
-    ..donor,
-    condition: with_problem(donor.condition, part, problem),
-  })
+  match source {
+    :donor(donor_id) => {
+      donor = access.laptop_to_change(db, donor_id)
+      condition = with_problem(donor.condition, part, problem)
+      db.laptops.put(donor_id, Laptop { ..donor, condition })
+    }
+    :loose(delivery_id) => {
+      delivery = access.delivery(db, delivery_id)
+      db.deliveries.put(delivery_id, Delivery { ..delivery, written_off: delivery.written_off + 1 })
+      journal.add_to_delivery(edit db, edit tx, delivery_id, :reported(problem), laptop_id: id)
+    }
+  }
 
   proof stock.opened_is_broken(old db, shelves)
   proof state_spec.stays_broken(old db, db, id)
-  tag_of(db, try substitute)
+  place_of(db, try substitute)
 }
 
 fn with_problem(take found: Condition, part: Part, problem: Problem) -> Condition {
@@ -110,13 +126,19 @@ fn with_problem(take found: Condition, part: Part, problem: Problem) -> Conditio
   found
 }
 
-spec fn with_donor(repair: Repair, part: Part, donor_id: Int) -> Repair {
-  Repair {
-    ..repair,
-    sources: Sources.by(it => if it == part {
-      Source.donor(donor_id)
-    } else {
-      repair.sources.get(it)
-    }),
+spec fn source_at(place: Place) -> Source {
+  match place {
+    :laptop(tag) => :donor(tag.id)
+    :loose(tag) => :loose(tag.delivery_id)
   }
+}
+
+// Only that part's source has changed. The report is counted, so that nobody can make it again.
+spec fn is_resupplied(was: Repair, now: Repair, part: Part, source: Source) -> Bool {
+  now.reports == was.reports + 1
+    and now == Repair {
+      ..was,
+      sources: Sources.by(it => if it == part { source } else { was.sources.get(it) }),
+      reports: now.reports,
+    }
 }

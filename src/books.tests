@@ -8,7 +8,13 @@ import ./bench { Totals }
 pub type Person = ana | bruno | elena
 
 // `number` tells a repair from a later one of the same laptop.
-pub data Job { number: Int, technician: Person, sources: Sources, is_finished: Bool = false }
+pub data Job {
+  number: Int,
+  technician: Person,
+  sources: Sources,
+  is_finished: Bool = false,
+  reports: Int = 0,
+}
 
 // It's an XO unless it's an MG. Those two share no part, except perhaps their screens.
 pub data Record { is_mg: Bool, found: Condition }
@@ -164,6 +170,7 @@ pub fn Books.after(self, step: Step) -> Books? {
       if problem == :not_wiped and part != :storage { return none }
       var donor = try @item(try job.sources.get(part)?.donor_id()), mended = copy job
       mended.sources.set(part, @source_for(item, part))
+      mended.reports += 1
       next.put(Item { ..item, job: if mended.sources.get(part) is none { none } else { mended } })
       if part == :storage and problem != :faulty { donor.record.found.is_wiped = false }
       if problem == :faulty { donor.record.found.parts.set(part, :faulty) }

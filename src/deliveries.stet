@@ -98,7 +98,10 @@ export query list(_: User, db: State, asked: Query) -> ServerPage<DeliveryRow> {
   ServerPage { rows: rows.map(id => row_of(db, id)), total, query }
 }
 
-pub data DeliveryDeed { key id: Text, who: Text, event: DeliveryEvent, at: Moment }
+// `serial` is none if the laptop has since been removed.
+pub data Named { id: Int, serial: Text? }
+
+pub data DeliveryDeed { key id: Text, who: Text, event: DeliveryEvent, laptop: Named?, at: Moment }
 
 // The newest deed comes first.
 pub data DeliverySheet { delivery: DeliveryRow, history: List<DeliveryDeed> }
@@ -110,6 +113,7 @@ export query sheet(_: User, db: State, id: Int) -> DeliverySheet {
       id: row.key().1,
       who: account.name_of(db, entry.user_id),
       event: entry.event,
+      laptop: entry.laptop_id.map(it => Named { id: it, serial: db.laptops.get(it)?.serial }),
       at: entry.at,
     }
   })

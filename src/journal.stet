@@ -28,8 +28,14 @@ pub fn record_change(before: State, edit after: State, edit tx: Tx) {
   }
 }
 
-pub fn add_to_delivery(edit db: State, edit tx: Tx, id: Int, event: DeliveryEvent) {
-  entry = DeliveryEntry { event, user_id: tx.user_id, at: tx.now }
+pub fn add_to_delivery(
+  edit db: State,
+  edit tx: Tx,
+  id: Int,
+  event: DeliveryEvent,
+  laptop_id: Int? = none,
+) {
+  entry = DeliveryEntry { event, laptop_id, user_id: tx.user_id, at: tx.now }
   db.delivery_history.insert((id, tx.new_id()), entry)
 }
 

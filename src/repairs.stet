@@ -112,5 +112,6 @@ pub spec fn is_theirs(db: State, tx: Tx, claimed: Claim) -> Bool {
     and repair.finished_at is none
     and repair.claimed_at == claimed.claimed_at
     and repair.sources == claimed.sources
+    and repair.reports == claimed.reports
     and (repair.technician_id == tx.user_id or tx.role >= Role.engineer.rank())
 }

@@ -117,6 +117,13 @@ pub fn has_only_more_written_off(saved: Delivery, was: Delivery) -> Bool {
       == (was.part, was.part_type, was.count, was.crate, was.is_wiped, was.note)
 }
 
+// Whether the change has touched an open repair that had one of this delivery's parts.
+pub fn is_promise_changed(before: State, after: State, delivery_id: Int, part: Part) -> Bool {
+  not after.repairs.all_old_rows(before.repairs, repair => {
+    repair.is_finished() or repair.sources.get(part) != some(:loose(delivery_id))
+  })
+}
+
 pub fn is_in_last_hold(db: State, id: Int, repair: Repair) -> Bool {
   arrival = db.laptops.get(id)?.last_hold else return false
   db.holds.get(arrival) is some(hold) and hold.laptop_id == id and hold.repair == repair

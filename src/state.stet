@@ -15,6 +15,7 @@ import ./rules {
   all_affected, fixes_every_fault, has_parts_to_itself, is_apart_from_donors, is_fit_for_school,
   is_in_capitals, keeps_only_wiped_storage, takes_only_wiped_storage, held_parts_stay_given,
   is_in_last_hold, stops_a_repaired_laptop, deliveries_add_up, has_only_more_written_off,
+  is_promise_changed,
 }
 import ./state_spec { is_valid, is_taken, only_broken_give, takes, took }
 
@@ -75,6 +76,7 @@ pub data Repair {
   sources: Sources,
   claimed_at: Moment,
   finished_at: Moment? = none,
+  reports: Int = 0,  // of bad parts. A loose one may be replaced from the same delivery.
 }
 
 pub Repair is store.Row {
@@ -167,7 +169,7 @@ pub data Delivery {
   written_off: Int = 0,
 } where (part != :storage or is_wiped) and 0 <= written_off <= count
 
-pub data DeliveryEntry { event: DeliveryEvent, user_id: Text, at: Moment }
+pub data DeliveryEntry { event: DeliveryEvent, laptop_id: Int?, user_id: Text, at: Moment }
 
 // What has become of a delivery's parts.
 pub data Tally { free: Int, promised: Int, fitted: Int, written_off: Int }
@@ -434,8 +436,11 @@ pub State is saved_state.Stored {
     kept_as_delivered = tx.keeps_rule("a delivery is never edited or removed", as_delivered)
     proved require kept_as_delivered
 
-    none_written_off = deliveries.all_changes(before.deliveries, (_, was, saved) => {
-      saved?.written_off == (was?.written_off else 0)
+    // A technician's report writes off the one part that their repair had.
+    none_written_off = deliveries.all_changes(before.deliveries, (id, was, saved) => {
+      delivery = saved else return true
+      more = delivery.written_off - (was?.written_off else 0)
+      more == 0 or (more == 1 and is_promise_changed(before, after, id, delivery.part))
     })
 
     kept_none_written_off =

@@ -71,7 +71,8 @@ fn hold_back(edit db: State, id: Int, faults: [Part]) {
 // Ana has claimed the repair of 1, with the screen of 2. She has finished that of 7, with the
 // storage of 2. Neither 1 nor 4 has been wiped, and 8 has left. 9 and 10 are older records, whose
 // serial numbers differ only in capitals. 12 got the keyboard of 11, and was then held back.
-// Delivery 1 is of one screen. 2 is of two batteries, one of which has been written off.
+// Delivery 1 is of one screen. 2 is of two batteries, one of which has been written off. 3 is of
+// five keyboards, and Ana has claimed the repair of 14 with one of those.
 fn sample_state() -> State {
   var db = State {}
   db.models.insert("xo", model_with("small"))
@@ -96,10 +97,13 @@ fn sample_state() -> State {
   finish(edit db, 12)
   hold_back(edit db, 12, [:keyboard])
   deliver(edit db, 1, :screen, 1)
-  entry = DeliveryEntry { event: :recorded, user_id: "ana", at: Moment.epoch() }
+  entry = DeliveryEntry { event: :recorded, laptop_id: none, user_id: "ana", at: Moment.epoch() }
   db.delivery_history.put((1, "a"), entry)
   deliver(edit db, 2, :battery, 2)
   write_off(edit db, 2, 1)
+  deliver(edit db, 3, :keyboard, 5)
+  put_laptop(edit db, 14, [:keyboard])
+  db.repairs.put(14, repair_from(:keyboard, 3))
   db.history.put((8, "a"), Entry { event: :wiped, user_id: "ana", at: Moment.epoch() })
   db
 }
@@ -133,16 +137,16 @@ test "only an engineer can remove a laptop" {
 
 test "ids count up as laptops arrive" {
   rule = "ids count up as laptops arrive"
-  expect broken_by("ana", db => put_laptop(edit db, 14, [])) == ""
+  expect broken_by("ana", db => put_laptop(edit db, 15, [])) == ""
   expect broken_by("ana", db => put_laptop(edit db, 0, [])) == rule
   expect broken_by("ana", db => { db.last_laptop_id -= 1 }) == rule
   expect broken_by("ana", db => {
-    put_laptop(edit db, 14, [])
-    db.last_laptop_id = 13
+    put_laptop(edit db, 15, [])
+    db.last_laptop_id = 14
   }) == rule
 
   expect broken_by("ana", db => {
-    _ = db.laptops.update(12, it => { it.last_hold = each(none, some(1), some(14)) })
+    _ = db.laptops.update(12, it => { it.last_hold = each(none, some(1), some(15)) })
   }) == rule
 }
 
@@ -247,7 +251,7 @@ test "a hold keeps its repair as it was, and its laptop, for good" {
   expect broken_by("elena", db => db.holds.remove(13)) == rule
   expect broken_by("elena", db => {
     hold_back(edit db, 7, [:screen])
-    _ = db.holds.update(14, hold => { hold.repair.sources.storage = none })
+    _ = db.holds.update(15, hold => { hold.repair.sources.storage = none })
   }) == rule
 
   expect broken_by("elena", db => db.laptops.remove(12))
@@ -333,6 +337,14 @@ test "a loose part has to be the part that's needed, and to fit" {
 }
 
 test "only an engineer can write off free parts" {
-  expect broken_by("ana", db => write_off(edit db, 1, 1))
-    == "only an engineer can write off free parts"
+  rule = "only an engineer can write off free parts"
+  expect broken_by("ana", db => write_off(edit db, 1, 1)) == rule
+  for (count, broken) in [(1, ""), (2, rule)] {
+    expect broken_by("ana", db => {
+      db.repairs.remove(14)
+      write_off(edit db, 3, count)
+    }) == broken
+  }
+
+  expect broken_by("ana", db => write_off(edit db, 3, 1)) == rule
 }

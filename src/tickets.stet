@@ -8,7 +8,7 @@ import ./state { Repair, State }
 import ./tags { Move, Tag, moves_of, tag_of }
 
 // All that a decision about a repair depends on.
-pub data Claim { laptop_id: Int, claimed_at: Moment, sources: Sources }
+pub data Claim { laptop_id: Int, claimed_at: Moment, sources: Sources, reports: Int = 0 }
 
 pub data Ticket {
   claimed: Claim,
@@ -22,7 +22,12 @@ pub data Ticket {
 }
 
 pub fn claim_of(id: Int, repair: Repair) -> Claim {
-  Claim { laptop_id: id, claimed_at: repair.claimed_at, sources: repair.sources }
+  Claim {
+    laptop_id: id,
+    claimed_at: repair.claimed_at,
+    sources: repair.sources,
+    reports: repair.reports,
+  }
 }
 
 export query for_laptop(user: User, db: State, id: Int) -> Ticket? {

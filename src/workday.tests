@@ -242,7 +242,7 @@ fn seen_record(depot: Depot, item: Item) -> Seen<LaptopRecord> {
 
 fn seen_claim(item: Item, claimed_at: Moment) -> Seen<Claim> {
   sources = item.job?.sources else Sources.by(_ => none)
-  Seen.of(Claim { laptop_id: item.id, claimed_at, sources })
+  Seen.of(Claim { laptop_id: item.id, claimed_at, sources, reports: item.job?.reports else 0 })
 }
 
 fn mg(shares_screen: Bool) -> ModelDetails {

@@ -1,2 +1,3 @@
 .list > li { align-items: center }
 .deed { overflow-wrap: anywhere }
+.deed :global(a.serial) { text-decoration: underline }

@@ -4,6 +4,7 @@ import calls
 import widgets/relative_time { RelativeTime }
 import ../../src/account
 import ../../src/deliveries { DeliveryRow, WrittenOff }
+import ./labels { LaptopLink }
 import ./layout { Field, Shell }
 
 view DeliveryScreen(id: Int) at "/loose-parts/{id}" in Shell {
@@ -34,7 +35,16 @@ view DeliveryScreen(id: Int) at "/loose-parts/{id}" in Shell {
       for deed in @sheet.history {
         <li>
           <Avatar name={deed.who}/>
-          <div class="deed">"{deed.who} {deed.event.words()}"</div>
+          <div class="deed">
+            "{deed.who} {deed.event.words()}"
+            if deed.laptop is some(laptop) {
+              if laptop.serial is some(serial) {
+                " " <LaptopLink id={laptop.id} serial={serial}/>
+              } else {
+                " a laptop that has since been removed"
+              }
+            }
+          </div>
           <RelativeTime class="muted" at={deed.at} is_past={true}/>
         </li>
       }

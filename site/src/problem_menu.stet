@@ -34,11 +34,14 @@ pub view ProblemMenu(ticket: Ticket, move: Move) {
 
 fn report(take seen: calls.Seen<Claim>, take move: Move, problem: Problem) {
   substitute = await Server.bad_parts.report(seen, move.part, problem)
-  if substitute is some(donor) {
-    toasts.show("Take the {move.part.name} from {donor.serial} instead.")
-  } else {
-    news =
-      "There's no other {move.part.name}, so the repair is released. Put back any parts you took."
-    toasts.show(news, kind: :warning, duration: 0s)
+  match substitute {
+    some(:laptop(donor)) => toasts.show("Take the {move.part.name} from {donor.serial} instead.")
+    some(:loose(it)) =>
+      toasts.show("Take the next loose {move.part.name} from crate {it.crate} instead.")
+    none => {
+      news =
+        "There's no other {move.part.name}, so the repair is released. Put back any parts you took."
+      toasts.show(news, kind: :warning, duration: 0s)
+    }
   }
 }
