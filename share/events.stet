@@ -45,12 +45,15 @@ fn what_is_wrong(found: Condition) -> List<Text> {
 
 pub data WriteOff { count: Int, reason: Text }
 
-pub type DeliveryEvent = recorded | written_off(WriteOff) | reported(Problem)
+pub type DeliveryEvent = recorded | promised | freed | fitted | written_off(WriteOff) | reported(Problem)
 
 // These follow the name of whoever did it, and come before that of any laptop.
 pub fn DeliveryEvent.words(self) -> Text {
   match self {
     :recorded => "recorded the delivery"
+    :promised => "promised one to"
+    :freed => "freed the one that was promised to"
+    :fitted => "fitted one in"
     :written_off(it) => "wrote off {it.count}: {it.reason}"
     :reported(problem) => "wrote off one that {problem.words}, which was promised to"
   }

@@ -21,10 +21,10 @@ pub fn record_change(before: State, edit after: State, edit tx: Tx) {
     after.history.insert((laptop_id, tx.new_id()), Entry { event, user_id: tx.user_id, at: tx.now })
   }
 
-  for (delivery_id, event) in delivery_events_between(before, after) {
+  for (delivery_id, event, laptop_id) in delivery_events_between(before, after) {
     invariant keeps_history(old after, after)
 
-    add_to_delivery(edit after, edit tx, delivery_id, event)
+    add_to_delivery(edit after, edit tx, delivery_id, event, laptop_id: laptop_id)
   }
 }
 
@@ -119,11 +119,28 @@ fn repair_events(id: Int, was: Repair?, now: Repair?) -> List<(Int, Event)> {
   found
 }
 
-// Each event comes with the id of its delivery.
-fn delivery_events_between(before: State, after: State) -> List<(Int, DeliveryEvent)> {
-  var found = List<(Int, DeliveryEvent)>()
+// Each event comes with the id of its delivery, and that of any laptop.
+fn delivery_events_between(before: State, after: State) -> List<(Int, DeliveryEvent, Int?)> {
+  var found = List<(Int, DeliveryEvent, Int?)>()
   _ = after.deliveries.all_changes(before.deliveries, (id, was, _) => {
-    if was is none { found.push((id, :recorded)) }
+    if was is none { found.push((id, :recorded, none)) }
+    true
+  })
+
+  _ = after.repairs.all_changes(before.repairs, (id, was, now) => {
+    if was?.is_finished() == true { return true }  // It has moved to a hold.
+    for part in Part.all {
+      had = was?.sources.get(part)?.delivery_id()
+      has = now?.sources.get(part)?.delivery_id()
+
+      // A report may write one off, and take another from the same delivery.
+      is_lost = had is some(it)
+        and after.deliveries.get(it)?.written_off != before.deliveries.get(it)?.written_off
+      if had is some(it) and has != had and not is_lost { found.push((it, :freed, id)) }
+      if has is some(it) and (has != had or is_lost) { found.push((it, :promised, id)) }
+      if has is some(it) and now?.is_finished() == true { found.push((it, :fitted, id)) }
+    }
+
     true
   })
 

@@ -1,8 +1,15 @@
+import calls { Edit, Seen }
 import test_tabs { css }
 import server/scenarios
-import ./depot { spare, stocked_depot, two }
+import ./depot { claiming, open_depot, spare, stocked_depot, two, with_faults, writing_off }
 import ./main { play }
+import ./bad_parts
+import ./deliveries
 import ./dispatch
+import ./holds
+import ./inventory
+import ./laptops
+import ./repairs
 
 with scenarios
 
@@ -42,5 +49,49 @@ test "a laptop's history says who did what, with the newest first" with test_tab
       "ana marked its storage as wiped",
       "ana checked it in",
     ]
+  })
+}
+
+test "a delivery's history says who did what, and links to each laptop that's still on record"
+    with test_tabs {
+  play(() => {
+    depot = open_depot()
+    (screens, batteries) = (depot.deliver(:screen, 5), depot.deliver(:battery, 1))
+    b = depot.add("B", with_faults([:screen, :battery]))
+    _ = depot.bruno.send(claiming(b, [:screen, :battery]))
+    _ = depot.elena.send(Server.bad_parts.report(depot.seen_claim(b), :screen, :faulty))
+    _ = depot.bruno.send(Server.bad_parts.report(depot.seen_claim(b), :battery, :missing))
+    depot.elena.send(
+      Server.laptops.remove(Seen.of(depot.elena.send(Server.inventory.sheet(b)).record))
+    )
+
+    a = depot.add("A", with_faults([:screen]))
+    _ = depot.ana.send(claiming(a, [:screen]))
+    depot.elena.send(writing_off(screens, 1, so_far: 1))
+    depot.ana.send(Server.repairs.finish(depot.seen_claim(a)))
+    found = Edit.of(with_faults([]), with_faults([:keyboard]))
+    _ = depot.ana.send(Server.holds.hold_back(depot.seen_claim(a), found))
+
+    gone = "a laptop that has since been removed"
+    tab = depot.ana.open_tab("/loose-parts/{batteries}")
+    expect tab.texts(css(".deed")) == [
+      "bruno wrote off one that is missing, which was promised to {gone}",
+      "bruno promised one to {gone}",
+      "ana recorded the delivery",
+    ]
+
+    tab.visit("/loose-parts/{screens}")
+    expect tab.texts(css(".deed")) == [
+      "ana fitted one in A",
+      "elena wrote off 1: Lost",
+      "ana promised one to A",
+      "bruno freed the one that was promised to {gone}",
+      "elena promised one to {gone}",
+      "elena wrote off one that is faulty, which was promised to {gone}",
+      "bruno promised one to {gone}",
+      "ana recorded the delivery",
+    ]
+    tab.click(css(".history li:first-child a"))
+    expect tab.address() == "/laptops/{a}"
   })
 }
