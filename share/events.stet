@@ -45,7 +45,13 @@ fn what_is_wrong(found: Condition) -> List<Text> {
 
 pub data WriteOff { count: Int, reason: Text }
 
-pub type DeliveryEvent = recorded | promised | freed | fitted | written_off(WriteOff) | reported(Problem)
+pub type DeliveryEvent =
+  | recorded
+  | promised
+  | freed
+  | fitted
+  | written_off(WriteOff)
+  | reported(Problem)
 
 // These follow the name of whoever did it, and come before that of any laptop.
 pub fn DeliveryEvent.words(self) -> Text {

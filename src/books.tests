@@ -4,6 +4,7 @@ import ../share/condition { Condition, Health, PartState, Problem }
 import ../share/parts { Part, PerPart, Source, Sources }
 import ../share/status { Status }
 import ./bench { Totals }
+import ./state { Tally }
 
 pub type Person = ana | bruno | elena
 
@@ -27,15 +28,19 @@ pub data Item {
   was_held: Bool = false,
 }
 
+// The parts of one delivery.
+pub data Bin { id: Int, part: Part, part_type: Text, count: Int, written_off: Int = 0 }
+
 pub data Books {
   items: List<Item> = [],        // in the order that they arrived
   earlier_jobs: List<Job> = [],  // those of laptops that were then held back
+  bins: List<Bin> = [],          // in the order that they were delivered
   last_id: Int = 0,
   last_job: Int = 0,
   share_screens: Bool = true,
 }
 
-// Each Item is as the person's screen showed it, and may have changed since.
+// Each Item or Bin is as the person's screen showed it, and may have changed since.
 pub type Action =
   | check_in(Record)
   | claim_repair(Item)
@@ -48,6 +53,8 @@ pub type Action =
   | send_back(List<Item>)
   | remove(Item)
   | share_screens(Bool)
+  | deliver(Bin, is_wiped: Bool)
+  | write_off(Bin, count: Int)
 
 pub data Step { who: Person, action: Action }
 
@@ -111,6 +118,25 @@ pub fn Books.is_ready(self, item: Item) -> Bool {
   not (item.has_left or @is_broken(item) or item.is_on_bench() or item.has_unwiped_storage())
 }
 
+// ## Loose parts
+
+// The repairs, from before any hold too, that have one of its parts.
+fn Books.users_of(self, bin: Bin) -> List<Job> {
+  (@items.filter_map(it => copy it.job) + @earlier_jobs).filter(
+    job => job.sources.get(bin.part) == some(:loose(bin.id))
+  )
+}
+
+pub fn Books.free_in(self, bin: Bin) -> Int { bin.count - bin.written_off - @users_of(bin).size }
+
+fn Books.bins_with(self, part: Part, part_type: Str) -> List<Bin> {
+  @bins.filter(bin => bin.part == part and bin.part_type == part_type and @free_in(bin) > 0)
+}
+
+fn Books.fits_a_model(self, bin: Bin) -> Bool {
+  bin.part_type == "Small" or not (bin.part == :screen and @share_screens)
+}
+
 // ## The plan
 
 // The broken laptops whose part is free and of this type, with the most broken first, and
@@ -127,7 +153,11 @@ fn Books.holders(self, part: Part, part_type: Str) -> List<Item> {
 }
 
 fn Books.source_for(self, item: Item, part: Part) -> Source? {
-  :donor(try @holders(part, @type_of(item, part)).first_where(it => it.is_usable(part))?.id)
+  donors = @holders(part, @type_of(item, part)).filter(it => it.is_usable(part))
+  oldest =
+    copy @bins_with(part, @type_of(item, part)).first() else return :donor(try donors.first()?.id)
+  salvage = donors.first_where(it => @is_for_parts(it)) else return :loose(oldest.id)
+  :donor(salvage.id)
 }
 
 pub data Offer { id: Int, sources: Sources }
@@ -168,10 +198,17 @@ pub fn Books.after(self, step: Step) -> Books? {
     :report(seen, part, problem) => {
       (item, job) = try @job_to_change(step.who, seen)
       if problem == :not_wiped and part != :storage { return none }
-      var donor = try @item(try job.sources.get(part)?.donor_id()), mended = copy job
+      source = try job.sources.get(part)
+      var mended = copy job
       mended.sources.set(part, @source_for(item, part))
       mended.reports += 1
       next.put(Item { ..item, job: if mended.sources.get(part) is none { none } else { mended } })
+      if source is :loose(id) {
+        next.bins[id - 1].written_off += 1
+        return next
+      }
+
+      var donor = try @item(try source.donor_id())
       if part == :storage and problem != :faulty { donor.record.found.is_wiped = false }
       if problem == :faulty { donor.record.found.parts.set(part, :faulty) }
       if problem == :missing { donor.record.found.parts.set(part, :missing) }
@@ -221,7 +258,17 @@ pub fn Books.after(self, step: Step) -> Books? {
     :share_screens(do_share) => {
       if step.who != :elena or do_share == @share_screens { return none }
       if not do_share and @items.any(it => @is_getting_other_models_screen(it)) { return none }
+      if @items.any(it => is_mg_getting_loose_screen(it)) { return none }
       next.share_screens = do_share
+    }
+    :deliver(bin, is_wiped) => {
+      if not @fits_a_model(bin) or (bin.part == :storage and not is_wiped) { return none }
+      next.bins.push(Bin { ..bin, id: @bins.size + 1 })
+    }
+    :write_off(seen, count) => {
+      bin = try @bins.get(seen.id - 1)
+      if step.who != :elena or bin != seen or count > @free_in(bin) { return none }
+      next.bins[bin.id - 1].written_off += count
     }
   }
 
@@ -260,10 +307,16 @@ fn Books.is_getting_other_models_screen(self, item: Item) -> Bool {
   item.is_on_bench() and @item(donor_id)?.record.is_mg != item.record.is_mg
 }
 
+fn is_mg_getting_loose_screen(item: Item) -> Bool {
+  item.record.is_mg and item.is_on_bench() and item.job?.sources.screen is some(:loose(_))
+}
+
 // ## What the screens should show
 
 pub data Row { id: Int, status: Status, parts: PerPart<PartState> }
 pub data OpenTicket { id: Int, technician: Text, sources: Sources, needs_wiping: Bool }
+
+pub data BinRow { id: Int, tally: Tally, fits_a_model: Bool }
 
 pub data Card {
   part: Part,
@@ -281,6 +334,7 @@ pub data Screens {
   rows: List<Row>,
   tickets: List<OpenTicket>,
   cards: List<Card>,
+  bins: List<BinRow>,
 }
 
 pub fn Books.screens(self) -> Screens {
@@ -308,7 +362,14 @@ pub fn Books.screens(self) -> Screens {
     })
 
   cards = Part.all.flat_map(part => ["Large", "Small"].filter_map(it => planned.card(part, it)))
-  Screens { totals, offers, rows, tickets, cards: cards.sorted_by(card => -card.short) }
+  bins = @bins.reversed().map(bin => {
+    fitted = @users_of(bin).count(job => job.is_finished)
+    promised = @users_of(bin).count(job => not job.is_finished)
+    tally = Tally { free: @free_in(bin), promised, fitted, written_off: bin.written_off }
+    BinRow { id: bin.id, tally, fits_a_model: @fits_a_model(bin) }
+  })
+
+  Screens { totals, offers, rows, tickets, cards: cards.sorted_by(card => -card.short), bins }
 }
 
 fn Books.status(self, planned: Books, item: Item) -> Status {
@@ -345,6 +406,7 @@ fn Books.card(self, part: Part, part_type: Str) -> Card? {
     .map(it => it.id)
   holders = @holders(part, part_type)
   spare = holders.count(it => it.is_usable(part) and @is_for_parts(it))
+    + @bins_with(part, part_type).sum(bin => @free_in(bin))
   short = waiting.size - spare
   if short <= 0 { return none }
   var to_wipe = holders.filter(it => not it.is_usable(part)).map(it => it.id)

@@ -4,7 +4,6 @@ import server/scenarios
 import ./depot { claiming, open_depot, spare, stocked_depot, two, with_faults, writing_off }
 import ./main { play }
 import ./bad_parts
-import ./deliveries
 import ./dispatch
 import ./holds
 import ./inventory

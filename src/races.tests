@@ -11,6 +11,8 @@ import server/scenarios { wait }
 import ../share/condition { Condition }
 import ../share/parts { Part, PerPart }
 import ./books { Books, Step }
+import ./bad_parts
+import ./deliveries { DeliveryDetails }
 import ./depot { open_depot, with_faults }
 import ./dispatch
 import ./holds
@@ -83,8 +85,8 @@ fn order_matters(books: Books, a: Step, b: Step) -> Bool {
 }
 
 // ## On the store alone
-// These are the races of repairs.tests and corrections.tests. They call the same mutations, on the
-// real store and under its rules, but with no HTTP or sign-in, so they get many more orders.
+// These are the races that other files run on the whole server. They call the same mutations, on
+// the real store and under its rules, but with no HTTP or sign-in, so they get many more orders.
 
 // The ids count from 1.
 fn stock_store(conditions: [Condition]) {
@@ -128,6 +130,17 @@ fn try_to_hold(who: Str, claimed: Claim, found: Condition) -> Bool {
   database.change(rules.no_caller(), (db, tx) => {
     saved_state.act_as(edit tx, who)
     _ = holds.hold_back(fake_user(who), edit db, Seen.of(claimed), Edit.of(with_faults([]), found))
+  }) catch CallError(_) {
+    return false
+  }
+
+  true
+}
+
+fn try_to_report(claimed: Claim) -> Bool {
+  database.change(rules.no_caller(), (db, tx) => {
+    saved_state.act_as(edit tx, "ana")
+    _ = bad_parts.report(fake_user("ana"), edit db, edit tx, Seen.of(claimed), :screen, :faulty)
   }) catch CallError(_) {
     return false
   }
@@ -203,5 +216,29 @@ test "in any order, a repaired laptop is either sent back or held back, and only
     expect db.laptops.get(1)?.has_left == wins[0]
     expect wins.find(true).map(i => found[i]) == db.laptops.get(1)?.condition
     expect db.promised_to(2, :storage) == 1
+  }
+}
+
+test "in any order, the last loose part goes to a claim or to one of two reports"
+    with Fs, Disk, FileInfo, FileControl = FakeDisk.new() {
+  with saved_state.Store = database.open_in("data", store_options) {
+    stock_store([with_faults([:screen]), with_faults([:screen])])
+    delivered = DeliveryDetails { part: :screen, part_type: "Small", count: 2, crate: "S1" }
+    database.change(rules.no_caller(), (db, _) => {
+      _ = deliveries.record(fake_user("ana"), edit db, delivered)
+    })
+
+    expect try_to_claim("ana", 1, :screen)
+    claimed = claim_of(1, database.state().repairs.get(1) else panic("it has been claimed"))
+    wins = simulate(only: [], () => tasks.map_index(3, i => match i {
+      0 => try_to_claim("bruno", 2, :screen)
+      else => try_to_report(claimed)
+    }))
+
+    db = database.state()
+    expect wins[1] != wins[2]
+    expect db.repairs.all().keys() == [if wins[0] { 2 } else { 1 }]
+    expect db.tally(1, db.deliveries.get(1) else panic("it has been recorded"))
+      == state.Tally { free: 0, promised: 1, fitted: 0, written_off: 1 }
   }
 }

@@ -8,8 +8,11 @@ import ../share/parts { Part, PerPart, Sources }
 import ../share/status { Status }
 import ./bad_parts
 import ./bench
-import ./books { Action, Books, Card, Item, Offer, OpenTicket, Person, Record, Row, Screens, Step }
-import ./depot { Depot, claiming, open_depot, source_of }
+import ./books {
+  Action, Bin, BinRow, Books, Card, Item, Offer, OpenTicket, Person, Record, Row, Screens, Step,
+}
+import ./depot { Depot, claiming, open_depot, source_of, writing_off }
+import ./deliveries { DeliveryDetails }
 import ./dispatch
 import ./holds
 import ./inventory
@@ -21,7 +24,7 @@ import ./shortages
 import ./tags { Move }
 import ./tickets { Claim }
 
-const steps_in_a_day = 120
+const steps_in_a_day = 140
 
 test "after each step of a day's work, every status and total is as the books say" (seed: u32)
     with scenarios {
@@ -41,9 +44,9 @@ test "after each step of a day's work, every status and total is as the books sa
 }
 
 // The test above would pass just as well if nearly every step were refused.
-test "four days have every kind of step, both saved and refused, and every status" {
+test "ten days have every kind of step, both saved and refused, and every status" {
   var outcomes = Set<Text>(), statuses = Set<Status>(), held_statuses = Set<Status>()
-  for seed in 0..4 {
+  for seed in 0..10 {
     var books = Books {}, dice = random.new(seed)
     for _ in 0..steps_in_a_day {
       step = draw_step(books, edit dice)
@@ -58,13 +61,14 @@ test "four days have every kind of step, both saved and refused, and every statu
   }
 
   expect statuses == Set.of(Status.all) and held_statuses == statuses
-  expect outcomes.size == 2 * 11 - 1  // A check-in is never refused.
+  expect outcomes.size == 2 * 14 - 1  // A check-in is never refused.
 }
 
 fn kind_of(action: Action) -> Str {
   match action {
     :check_in(_) => "check in"
     :claim_repair(_) => "claim"
+    :report(item, part, _) if item.job?.sources.get(part) is some(:loose(_)) => "report loose"
     :report(_, _, _) => "report"
     :release(_) => "release"
     :finish(_) => "finish"
@@ -74,6 +78,8 @@ fn kind_of(action: Action) -> Str {
     :send_back(_) => "send back"
     :remove(_) => "remove"
     :share_screens(_) => "share screens"
+    :deliver(_, _) => "deliver"
+    :write_off(_, _) => "write off"
   }
 }
 
@@ -95,7 +101,7 @@ pub fn draw_step(books: Books, edit dice: Rng) -> Step {
 
   offers = books.planned().0
   on_bench = pick(books, edit dice, it => it.is_on_bench())
-  action: Action = match dice.below(22) {
+  action: Action = match dice.below(25) {
     0..=2 => :check_in(draw_record(edit dice))
     3..=7 => :claim_repair(pick(books, edit dice, it => offers.any(offer => offer.id == it.id)))
     8 | 9 => draw_report(on_bench, edit dice)
@@ -112,12 +118,15 @@ pub fn draw_step(books: Books, edit dice: Rng) -> Step {
     )
     18 => :remove(pick(books, edit dice, _ => true))
     19 | 20 => draw_hold(pick(books, edit dice, it => it.is_repaired()), edit dice)
+    21 | 22 => draw_delivery(edit dice)
+    23 if not books.bins.is_empty() =>
+      :write_off(books.bins[dice.below(books.bins.size)], 1 + dice.below(2))
     else => :share_screens(not books.share_screens)
   }
 
   usual: Person? = match action {
     :report(item, _, _) | :release(item) | :finish(item) => item.job?.technician
-    :remove(_) | :share_screens(_) => Person.elena
+    :remove(_) | :share_screens(_) | :write_off(_, _) => Person.elena
     else => none
   }
 
@@ -162,6 +171,13 @@ fn draw_report(item: Item, edit dice: Rng) -> Action {
   }
 
   :report(item, parts[dice.below(parts.size)], Problem.all[dice.below(3)])
+}
+
+// They're small, so that they run out.
+fn draw_delivery(edit dice: Rng) -> Action {
+  part_type = if dice.below(3) == 0 { "Large" } else { "Small" }
+  bin = Bin { id: 0, part: Part.all[dice.below(4)], part_type, count: 1 + dice.below(3) }
+  :deliver(bin, dice.below(3) > 0)
 }
 
 // Often no part is found to be bad, so that the wipe alone decides.
@@ -224,6 +240,10 @@ pub fn send(depot: Depot, step: Step, claimed_at: Moment, serial: Str) -> Bool {
     :remove(item) => client.post_call(Server.laptops.remove(seen_record(depot, item)))
     :share_screens(do_share) =>
       client.post_call(Server.models.update(depot.mg, Edit.of(mg(not do_share), mg(do_share))))
+    :deliver(Bin { part, part_type, count, .. }, is_wiped) => client.post_call(
+      Server.deliveries.record(DeliveryDetails { part, part_type, count, crate: "S1", is_wiped })
+    )
+    :write_off(bin, count) => client.post_call(writing_off(bin.id, count, so_far: bin.written_off))
   }
 
   // A 500 would mean that the mutation had left it to `State.rules` to stop the change.
@@ -273,6 +293,8 @@ pub fn screens_of(depot: Depot) -> Screens {
       waiting: it.waiting.map(tag => tag.id),
       to_wipe: it.to_wipe.map(tag => tag.id),
     }),
+    bins: depot.ana.send(Server.deliveries.list(Query { page_size: 100 })).rows
+      .map(it => BinRow { id: it.id, tally: it.tally, fits_a_model: it.fits_a_model }),
   }
 }
 
