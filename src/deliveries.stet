@@ -49,6 +49,8 @@ fn listed_types(db: State, part: Part) -> List<PartType> {
   db.models.all().map(row => row.value().types.get(part))
 }
 
+pub type Reason = Text where it.char_count() <= 500, "Keep the reason to 500 characters."
+
 // With this, two engineers who undo the same mistake don't both write it off.
 pub data WrittenOff { delivery_id: Int, so_far: Int }
 
@@ -58,7 +60,7 @@ export mutation write_off(
   edit tx: Tx,
   seen: Seen<WrittenOff>,
   count: PartCount,
-  reason: Note,
+  reason: Reason,
 ) {
   id = seen.value.delivery_id
   delivery = access.delivery(db, id)

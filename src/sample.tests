@@ -2,6 +2,7 @@
 import random
 import ../share/parts { Part, PerPart }
 import ./account { joined }
+import ./deliveries { DeliveryDetails }
 import ./depot { Depot, with_faults }
 import ./models { ModelDetails }
 import ./people { invited }
@@ -42,5 +43,16 @@ pub fn sample_depot(count: Int = 48) -> Depot {
     )
   }
 
+  bought: List<DeliveryDetails> = [
+    DeliveryDetails { part: :screen, part_type: "11.6 in eDP", count: 6, crate: "Estante-1" },
+    DeliveryDetails {
+      part: :battery,
+      part_type: "2-cell 5000 mAh",
+      count: 40,
+      crate: "Estante-2",
+      note: "Order 2027/014",
+    },
+  ]
+  for details in bought { _ = depot.ana.send(Server.deliveries.record(details)) }
   depot
 }

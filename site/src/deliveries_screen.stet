@@ -73,7 +73,7 @@ fn columns() -> List<data_table.Column> {
 view DeliveryName(row: DeliveryRow) {
   <div>
     <div class="row">
-      <a class="row-link" href="/loose-parts/{row.id}">"{row.part.label}, {row.part_type}"</a>
+      <a href="/loose-parts/{row.id}">"{row.part.label}, {row.part_type}"</a>
       if not row.fits_a_model { <span class="badge warning">"Fits no model"</span> }
     </div>
     if not row.note.is_blank() { <small>{row.note}</small> }

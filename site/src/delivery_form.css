@@ -1,0 +1,2 @@
+form { max-width: none }
+textarea { min-height: 0 }
