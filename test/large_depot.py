@@ -8,6 +8,8 @@ from concurrent.futures import ThreadPoolExecutor
 from support.client import call, serving
 
 LAPTOPS = 10_000
+NEW_LAPTOPS = 4
+DELIVERIES = 2_000
 PARTS = ["screen", "keyboard", "battery", "storage"]
 
 
@@ -39,7 +41,7 @@ def try_to_claim(offer):
 
 def check_tickets(tickets):
     moves = [move for ticket in tickets for move in ticket["moves"]]
-    taken = [(it["origin"]["laptop"], it["part"]) for it in moves]
+    taken = [(it["origin"]["laptop"], it["part"]) for it in moves if "laptop" in it["origin"]]
     assert len({(donor["id"], part) for donor, part in taken}) == len(taken)
     assert not {donor["id"] for donor, _ in taken} & {it["laptop"]["id"] for it in tickets}
     assert all(donor["condition"]["is_wiped"] for donor, part in taken if part == "storage")
@@ -69,14 +71,52 @@ def finish_and_hold_back(ticket):
     return took
 
 
+def timed(export, **arguments):
+    started = time.monotonic()
+    answer = call(export, **arguments)
+    print(f"{export} took {time.monotonic() - started:.2f} s.")
+    return answer
+
+
+def deliver(number):
+    details = {"part": PARTS[number % 4], "part_type": "Type 0", "count": 500, "crate": f"L{number}"}
+    return call("deliveries/record", details={**details, "is_wiped": True, "note": "n" * 500})
+
+
+def use_loose_parts(benches):
+    """The laptops of a new model have no salvage, and have to share 500 screens."""
+    list(benches.map(deliver, range(DELIVERIES)))
+    model_id = add_model(99)
+    details = {"part": "screen", "part_type": "Type 99", "count": 500, "crate": "NEW"}
+    delivery_id = timed("deliveries/record", details=details)
+    parts = {part: "faulty" if part == "screen" else "working" for part in PARTS}
+    condition = {"parts": parts, "is_wiped": True, "is_beyond_repair": False}
+    for number in range(NEW_LAPTOPS):
+        laptop = {"serial": f"N{number}", "model_id": model_id, "crate": "NEW", "condition": condition}
+        call("laptops/check_in", details=laptop)
+
+    offers = timed("bench/list", search="new", page=1)["offers"]
+    assert sum(benches.map(try_to_claim, offers * 2)) == NEW_LAPTOPS
+    claimed = call("tickets/for_laptop", id=offers[0]["laptop"]["id"])["claimed"]
+    timed("bad_parts/report", seen=claimed, part="screen", problem="faulty")
+    for so_far in range(1, 500 - NEW_LAPTOPS):
+        seen = {"delivery_id": delivery_id, "so_far": so_far}
+        call("deliveries/write_off", seen=seen, count=1, reason="r" * 500)
+
+    tally = timed("deliveries/sheet", id=delivery_id)["delivery"]["tally"]
+    assert tally == {"free": 0, "promised": NEW_LAPTOPS, "fitted": 0, "written_off": 500 - NEW_LAPTOPS}
+    assert timed("deliveries/list", asked={"page_size": 1000})["total"] == DELIVERIES + 1
+    check_shortages()
+
+
 def run(benches):
     dice, models = random.Random(1), [add_model(number) for number in range(6)]
-    laptops = [random_laptop(dice, number, models) for number in range(LAPTOPS)]
+    laptops = [random_laptop(dice, number, models) for number in range(LAPTOPS - NEW_LAPTOPS)]
     list(benches.map(lambda details: call("laptops/check_in", details=details), laptops))
 
     started = time.monotonic()
     offers = call("bench/list", search="", page=1)["offers"]
-    print(f"The bench list for {LAPTOPS} laptops took {time.monotonic() - started:.2f} s.")
+    print(f"The bench list for {len(laptops)} laptops took {time.monotonic() - started:.2f} s.")
 
     wins = sum(benches.map(try_to_claim, [offer for offer in offers for _ in range(3)]))
     tickets = call("tickets/open")
@@ -86,6 +126,7 @@ def run(benches):
     print(f"The slowest hold took {max(map(finish_and_hold_back, tickets)):.2f} s.")
     assert call("bench/list", search="", page=1)["totals"]["repaired"] == 20
     check_shortages()
+    use_loose_parts(benches)
 
 
 with serving(), ThreadPoolExecutor(8) as pool:
