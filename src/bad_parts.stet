@@ -4,13 +4,13 @@ import server/backend { Tx, User }
 import ../share/condition { Condition, Problem }
 import ../share/parts { Part, Source, Sources }
 import ./access
-import ./journal
+import ./deliveries
 import ./planner
 import ./planner_spec { has_none, is_best_source }
 import ./repairs
-import ./state { Delivery, Laptop, Repair, State }
+import ./state { Laptop, Repair, State }
 import ./state_spec {
-  every_fault_fixed, given_parts_stay_given, is_taken, is_valid, only_broken_give,
+  every_fault_fixed, is_taken, is_valid, no_delivery_overdrawn, only_broken_give, takes,
 }
 import ./stock
 import ./tags { Place, place_of }
@@ -70,12 +70,14 @@ export mutation report(
   }
 
   claim db.repairs.differs_only_at(old db.repairs, patient_id)
-  claim if succeeds and is_valid(old db) { every_fault_fixed(db) }
-  claim if succeeds and is_valid(old db) { given_parts_stay_given(db) }
+  claim if succeeds and is_valid(old db) { is_valid(db) }
   claim if succeeds and only_broken_give(old db) { only_broken_give(db) }
+  claim if succeeds and is_valid(old db) and no_delivery_overdrawn(old db) {
+    no_delivery_overdrawn(db)
+  }
 
   id = seen.value.laptop_id
-  var repair = repairs.as_seen(db, tx, seen)
+  repair = repairs.as_seen(db, tx, seen)
   source =
     copy repair.sources.get(part) else fail calls.invalid("This repair doesn't take that part.")
   if not problem.applies_to(part) { fail calls.invalid("Only storage is wiped.") }
@@ -83,26 +85,55 @@ export mutation report(
   part_type = db.model_of(access.laptop(db, id)).types.get(part)
   substitute = planner.best_source(stock.on_shelves(db), stock.loose(db), part, part_type)
   prove if substitute is some(:donor(it)) { not is_taken(db, part, it) }
-  repair.sources.set(part, substitute)
-  repair.reports += 1
-  if substitute is none { db.repairs.remove(id) } else { db.repairs.put(id, repair) }
+  prove if source is :donor(it) { takes(db, id, part, it) and substitute != source }
+  resupply(edit db, id, repair, part, substitute)
+  prove if is_valid(old db) { is_valid(db) }
+  prove if is_valid(old db) and source is :donor(it) {
+    not is_taken(db, part, it) and db.repairs.row(it) is none
+  }
 
   match source {
-    :donor(donor_id) => {
-      donor = access.laptop_to_change(db, donor_id)
-      condition = with_problem(donor.condition, part, problem)
-      db.laptops.put(donor_id, Laptop { ..donor, condition })
-    }
-    :loose(delivery_id) => {
-      delivery = access.delivery(db, delivery_id)
-      db.deliveries.put(delivery_id, Delivery { ..delivery, written_off: delivery.written_off + 1 })
-      journal.add_to_delivery(edit db, edit tx, delivery_id, :reported(problem), laptop_id: id)
-    }
+    :donor(donor_id) => correct_donor(edit db, donor_id, part, problem)
+    :loose(delivery_id) =>
+      deliveries.write_down(edit db, edit tx, delivery_id, 1, :reported(problem), laptop_id: id)
   }
 
   proof stock.opened_is_broken(old db, shelves)
   proof state_spec.stays_broken(old db, db, id)
+  proof state_spec.report_keeps_stock(old db, db, id, part, substitute)
   place_of(db, try substitute)
+}
+
+fn resupply(edit db: State, id: Int, take repair: Repair, part: Part, substitute: Source?) {
+  proved require db.repairs.row(id) == repair and repair.finished_at is none
+  claim identical(db, State { ..old db, repairs: db.repairs })
+  claim db.repairs.differs_only_at(old db.repairs, id)
+  claim if substitute is some(source) {
+    db.repairs.row(id) is some(now) and is_resupplied(old repair, now, part, source)
+  } else {
+    db.repairs.row(id) is none
+  }
+
+  repair.sources.set(part, substitute)
+  repair.reports += 1
+  if substitute is none { db.repairs.remove(id) } else { db.repairs.put(id, repair) }
+}
+
+fn correct_donor(edit db: State, id: Int, part: Part, problem: Problem) {
+  claim succeeds == ((old db).laptops.row(id)?.has_left == false)
+  claim identical(db, State { ..old db, laptops: db.laptops })
+  claim db.laptops.differs_only_at(old db.laptops, id)
+  claim if succeeds {
+    (old db).laptops.row(id) is some(was)
+      and db.laptops.row(id)
+        == Laptop { ..was, condition: with_problem(was.condition, part, problem) }
+  }
+
+  spec is_unused = not is_taken(old db, part, id) and (old db).repairs.row(id) is none
+  claim if is_valid(old db) and is_unused and problem.applies_to(part) { is_valid(db) }
+
+  donor = access.laptop_to_change(db, id)
+  db.laptops.put(id, Laptop { ..donor, condition: with_problem(donor.condition, part, problem) })
 }
 
 fn with_problem(take found: Condition, part: Part, problem: Problem) -> Condition {

@@ -11,7 +11,9 @@ import ./account
 import ./journal
 import ./laptops
 import ./models
+import ./rules
 import ./state { Crate, Delivery, Note, PartCount, PartType, State, Tally }
+import ./state_spec { is_valid, number_free }
 
 // `is_wiped` only matters for storage, and new storage counts as wiped.
 pub data DeliveryDetails {
@@ -24,6 +26,15 @@ pub data DeliveryDetails {
 }
 
 export mutation record(_: User, edit db: State, details: DeliveryDetails) -> Int {
+  claim if succeeds {
+    db.deliveries.differs_only_at(old db.deliveries, result)
+      and db.deliveries.row(result) is some(it)
+      and (it.part, it.count, it.written_off) == (details.part, details.count, 0)
+      and (it.part != :storage or details.is_wiped)
+  }
+
+  claim identical(db.repairs, old db.repairs) and identical(db.holds, old db.holds)
+
   DeliveryDetails { part, count, is_wiped, note, .. } = details
   part_type = models.usual_spelling(listed_types(db, part), details.part_type)
     else fail calls.invalid("No listed model has that type of {part.name}.", field: "part_type")
@@ -62,6 +73,19 @@ export mutation write_off(
   count: PartCount,
   reason: Reason,
 ) {
+  spec shown = seen.value
+  claim succeeds
+    == ((old db).deliveries.row(shown.delivery_id) is some(was)
+      and was.written_off == shown.so_far
+      and count <= number_free(old db, shown.delivery_id)
+      and not as_it_looks(reason).is_empty())
+  claim if succeeds {
+    db.deliveries.row(shown.delivery_id)?.written_off == shown.so_far + count
+  }
+
+  claim db.deliveries.differs_only_at(old db.deliveries, shown.delivery_id)
+  claim identical(db.repairs, old db.repairs) and identical(db.holds, old db.holds)
+
   id = seen.value.delivery_id
   delivery = access.delivery(db, id)
   seen.check_unchanged(
@@ -77,8 +101,36 @@ export mutation write_off(
   }
 
   if as_it_looks(reason).is_empty() { fail calls.invalid("Give a reason.", field: "reason") }
+  write_down(edit db, edit tx, id, count, :written_off(WriteOff { count, reason }))
+}
+
+// Writes parts off, with the entry in the history that says why.
+pub fn write_down(
+  edit db: State,
+  edit tx: Tx,
+  id: Int,
+  count: PartCount,
+  why: DeliveryEvent,
+  laptop_id: Int? = none,
+) {
+  claim succeeds == ((old db).deliveries.row(id) is not none)
+  claim identical(db, State {
+    ..old db,
+    deliveries: db.deliveries,
+    delivery_history: db.delivery_history,
+  })
+
+  claim db.deliveries.differs_only_at(old db.deliveries, id)
+  claim if is_valid(old db) { is_valid(db) }
+  claim if (old db).deliveries.row(id) is some(was) {
+    db.deliveries.row(id) is some(now)
+      and now.written_off == was.written_off + count
+      and rules.has_only_more_written_off(now, was)
+  }
+
+  delivery = access.delivery(db, id)
   db.deliveries.put(id, Delivery { ..delivery, written_off: delivery.written_off + count })
-  journal.add_to_delivery(edit db, edit tx, id, :written_off(WriteOff { count, reason }))
+  journal.add_to_delivery(edit db, edit tx, id, why, laptop_id: laptop_id)
 }
 
 pub data DeliveryRow {

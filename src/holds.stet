@@ -6,7 +6,8 @@ import ../share/parts { Part }
 import ./access
 import ./state { Hold, Laptop, Repair, State }
 import ./state_spec {
-  has_lost, is_taken, is_valid, only_broken_give, takes, took, works_and_is_wiped,
+  has_lost, is_taken, is_valid, number_fitted, number_free, only_broken_give, takes, took,
+  works_and_is_wiped,
 }
 import ./tickets { Claim, claim_of }
 
@@ -55,6 +56,11 @@ export mutation hold_back(
     is_taken(db, part, donor_id) == is_taken(old db, part, donor_id)
   }
 
+  claim every delivery_id: Int {
+    number_fitted(db, delivery_id) == number_fitted(old db, delivery_id)
+      and number_free(db, delivery_id) == number_free(old db, delivery_id)
+  }
+
   claim if is_valid(old db) and only_broken_give(old db) { only_broken_give(db) }
 
   id = seen.value.laptop_id
@@ -83,6 +89,14 @@ export mutation hold_back(
 
   prove every donor_id: Int, part: Part {
     if has_lost(old db, donor_id, part) { has_lost(db, donor_id, part) }
+  }
+
+  prove every delivery_id: Int {
+    number_fitted(db, delivery_id) == number_fitted(old db, delivery_id)
+      and number_free(db, delivery_id) == number_free(old db, delivery_id)
+  } by {
+    state_spec.indexes_agree(old db, delivery_id)
+    state_spec.indexes_agree(db, delivery_id)
   }
 
   found

@@ -240,10 +240,30 @@ pub fn plan(stock: Stock, lots: Lots) -> Plan {
 }
 
 fn draw(edit lots: Lots, sources: Sources) {
-  for part in Part.all {
-    id = sources.get(part)?.delivery_id() else continue
-    if edit lots.get(id) is some(lot) { lot.free -= 1 }
+  proved require every part: Part {
+    if sources.get(part) is some(:loose(id)) { lots.get(id)?.part == part }
   }
+
+  claim every id: Int {
+    if (old lots).get(id) is some(was) {
+      lots.get(id) is some(now)
+        and now.part == was.part
+        and now.part_type == was.part_type
+        and now.free == was.free - if sources.get(was.part) == some(:loose(id)) { 1 } else { 0 }
+    } else {
+      not lots.has(id)
+    }
+  }
+
+  draw_one(edit lots, sources.screen)
+  draw_one(edit lots, sources.keyboard)
+  draw_one(edit lots, sources.battery)
+  draw_one(edit lots, sources.storage)
+}
+
+fn draw_one(edit lots: Lots, source: Source?) {
+  id = source?.delivery_id() else return
+  if edit lots.get(id) is some(lot) { lot.free -= 1 }
 }
 
 fn set_aside(edit stock: Stock, laptop_id: Int, sources: Sources) {

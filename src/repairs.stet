@@ -9,7 +9,9 @@ import ./planner_spec { is_proposed }
 import ./roles { Role }
 import ./rules
 import ./state { Repair, State }
-import ./state_spec { is_taken, is_valid, only_broken_give }
+import ./state_spec {
+  draws_on, is_taken, is_valid, no_delivery_overdrawn, number_free, only_broken_give,
+}
 import ./stock
 import ./tickets { Claim, claim_of }
 
@@ -36,6 +38,7 @@ export mutation claim_repair(_: User, edit db: State, edit tx: Tx, seen: Seen<Jo
   claim db.repairs.differs_only_at(old db.repairs, job.laptop_id)
   claim if succeeds and is_valid(old db) { is_valid(db) }
   claim if succeeds and only_broken_give(old db) { only_broken_give(db) }
+  claim if succeeds and no_delivery_overdrawn(old db) { no_delivery_overdrawn(db) }
 
   id = seen.value.laptop_id
   laptop = access.laptop(db, id)
@@ -63,7 +66,12 @@ export mutation claim_repair(_: User, edit db: State, edit tx: Tx, seen: Seen<Jo
     if claimed.sources.get(part) is some(:donor(donor_id)) { not is_taken(db, part, donor_id) }
   }
 
+  prove every delivery_id: Int {
+    if draws_on(claimed.sources, delivery_id) { number_free(db, delivery_id) > 0 }
+  }
+
   db.repairs.insert(id, claimed)
+  proof state_spec.stays_in_stock(old db, db, id)
   proof state_spec.stays_broken(old db, db, id)
   proposal.sources
 }
@@ -79,6 +87,9 @@ export mutation finish(_: User, edit db: State, edit tx: Tx, seen: Seen<Claim>) 
   }
 
   claim db.repairs.differs_only_at(old db.repairs, claimed.laptop_id)
+  claim every delivery_id: Int {
+    number_free(db, delivery_id) == number_free(old db, delivery_id)
+  }
 
   id = seen.value.laptop_id
   repair = as_seen(db, tx, seen)
@@ -87,6 +98,11 @@ export mutation finish(_: User, edit db: State, edit tx: Tx, seen: Seen<Claim>) 
   }
 
   db.repairs.put(id, Repair { ..repair, finished_at: tx.now })
+  prove every delivery_id: Int {
+    number_free(db, delivery_id) == number_free(old db, delivery_id)
+  } by {
+    state_spec.counts_follow(old db, db, id, delivery_id)
+  }
 }
 
 // Gives the repair up, which frees its parts.
@@ -94,9 +110,20 @@ export mutation release(_: User, edit db: State, edit tx: Tx, seen: Seen<Claim>)
   claim succeeds == is_theirs(old db, old tx, seen.value)
   claim if succeeds { db.repairs.row(seen.value.laptop_id) is none }
   claim db.repairs.differs_only_at(old db.repairs, seen.value.laptop_id)
+  claim every delivery_id: Int {
+    is_freed = succeeds and draws_on(seen.value.sources, delivery_id)
+    number_free(db, delivery_id) == number_free(old db, delivery_id) + if is_freed { 1 } else { 0 }
+  }
 
   _ = as_seen(db, tx, seen)
   db.repairs.remove(seen.value.laptop_id)
+  prove every delivery_id: Int {
+    number_free(db, delivery_id)
+      == number_free(old db, delivery_id)
+        + if draws_on(seen.value.sources, delivery_id) { 1 } else { 0 }
+  } by {
+    state_spec.counts_follow(old db, db, seen.value.laptop_id, delivery_id)
+  }
 }
 
 // Returns the repair if the caller may change it, and it's still as their screen showed it.

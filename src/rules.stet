@@ -118,9 +118,10 @@ pub fn has_only_more_written_off(saved: Delivery, was: Delivery) -> Bool {
 }
 
 // Whether the change has touched an open repair that had one of this delivery's parts.
-pub fn is_promise_changed(before: State, after: State, delivery_id: Int, part: Part) -> Bool {
+pub fn is_promise_changed(before: State, after: State, delivery_id: Int) -> Bool {
   not after.repairs.all_old_rows(before.repairs, repair => {
-    repair.is_finished() or repair.sources.get(part) != some(:loose(delivery_id))
+    repair.is_finished()
+      or Part.all.all(part => repair.sources.get(part) != some(:loose(delivery_id)))
   })
 }
 

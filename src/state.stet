@@ -17,7 +17,10 @@ import ./rules {
   is_in_last_hold, stops_a_repaired_laptop, deliveries_add_up, has_only_more_written_off,
   is_promise_changed,
 }
-import ./state_spec { is_valid, is_taken, only_broken_give, takes, took }
+import ./state_spec {
+  is_valid, is_taken, only_broken_give, takes, took, no_delivery_overdrawn, number_fitted,
+  number_free, number_promised,
+}
 
 // A form shows the message that follows each `where`.
 pub type UserName = Text
@@ -240,6 +243,16 @@ pub fn State.is_in_a_repair(self, id: Int) -> Bool {
 }
 
 pub fn State.tally(self, id: Int, delivery: Delivery) -> Tally {
+  claim result.free + result.promised + result.fitted + result.written_off == delivery.count
+  claim result.promised >= 0 and result.fitted >= 0 and result.written_off >= 0
+  claim result.written_off == delivery.written_off
+  claim if @deliveries.row(id) == delivery and (result.free >= 0 or number_free(self, id) >= 0) {
+    result.free == number_free(self, id)
+      and result.promised == number_promised(self, id)
+      and result.fitted == number_fitted(self, id)
+  }
+
+  proof state_spec.indexes_agree(self, id)
   promised = @repairs.count_by(it => it.promised, id)
   fitted = @repairs.count_by(it => it.fitted, id) + @holds.count_by(it => it.fitted, id)
   written_off = delivery.written_off
@@ -440,7 +453,7 @@ pub State is saved_state.Stored {
     none_written_off = deliveries.all_changes(before.deliveries, (id, was, saved) => {
       delivery = saved else return true
       more = delivery.written_off - (was?.written_off else 0)
-      more == 0 or (more == 1 and is_promise_changed(before, after, id, delivery.part))
+      more == 0 or (more == 1 and is_promise_changed(before, after, id))
     })
 
     kept_none_written_off =
@@ -450,12 +463,15 @@ pub State is saved_state.Stored {
     if not tx.skips_proof {
       proved require if is_valid(before) { is_held }
 
-      // `invariants` guards these five as the server runs. Here they're proved without that.
+      // `invariants` guards these six as the server runs. Here they're proved without that.
       proved require if is_valid(before) { state_spec.no_part_promised_twice(after) }
       proved require if is_valid(before) { state_spec.no_donor_repaired(after) }
       proved require if is_valid(before) { state_spec.every_fault_fixed(after) }
       proved require if is_valid(before) { state_spec.only_wiped_storage_promised(after) }
       proved require if is_valid(before) { state_spec.given_parts_stay_given(after) }
+      proved require if is_valid(before) and no_delivery_overdrawn(before) {
+        no_delivery_overdrawn(after)
+      }
 
       // No laptop that works is taken apart.
       proved require if is_valid(before) and only_broken_give(before) { only_broken_give(after) }

@@ -1,7 +1,7 @@
 // The brief's rules, as statements about everything that's saved. state.stet has it proved that
 // every mutation keeps them. They read the rows themselves, and not through indexes or rules.stet.
-import ../share/parts { Part }
-import ./state { Laptop, Repair, State }
+import ../share/parts { Part, Source, Sources }
+import ./state { Hold, Laptop, Repair, State }
 
 // Whether the repair of `id` has this part of `donor_id`.
 pub spec fn takes(db: State, id: Int, part: Part, donor_id: Int) -> Bool {
@@ -35,6 +35,14 @@ pub spec fn only_wiped_storage_promised(db: State) -> Bool {
   every id: Int, donor_id: Int {
     if takes(db, id, :storage, donor_id) {
       db.laptops.row(donor_id) is some(donor) and donor.condition.is_wiped
+    }
+  }
+}
+
+pub spec fn only_wiped_loose_storage_promised(db: State) -> Bool {
+  every id: Int {
+    if db.repairs.row(id)?.sources.storage is some(:loose(delivery_id)) {
+      db.deliveries.row(delivery_id)?.is_wiped == true
     }
   }
 }
@@ -92,6 +100,102 @@ pub spec fn given_parts_stay_given(db: State) -> Bool {
         and (part != :storage or donor.condition.is_wiped)
     }
   }
+}
+
+// The repairs that have one of this delivery's parts, and are finished or not.
+spec fn repairs_using(db: State, delivery_id: Int, is_finished: Bool) -> SpecMap<Int, Repair> {
+  db.repairs.contents().filter((_, it) => {
+    (it.finished_at is not none) == is_finished and draws_on(it.sources, delivery_id)
+  })
+}
+
+spec fn holds_using(db: State, delivery_id: Int) -> SpecMap<Int, Hold> {
+  db.holds.contents().filter((_, it) => draws_on(it.repair.sources, delivery_id))
+}
+
+pub spec fn number_promised(db: State, delivery_id: Int) -> Int {
+  repairs_using(db, delivery_id, false).size()
+}
+
+// A part stays fitted even if its laptop is held back.
+pub spec fn number_fitted(db: State, delivery_id: Int) -> Int {
+  repairs_using(db, delivery_id, true).size() + holds_using(db, delivery_id).size()
+}
+
+pub spec fn number_drawn(db: State, delivery_id: Int) -> Int {
+  number_promised(db, delivery_id) + number_fitted(db, delivery_id)
+}
+
+// A delivery that hasn't been recorded has no parts to give.
+pub spec fn number_usable(db: State, delivery_id: Int) -> Int {
+  if db.deliveries.row(delivery_id) is some(it) { it.count - it.written_off } else { 0 }
+}
+
+pub spec fn number_free(db: State, delivery_id: Int) -> Int {
+  number_usable(db, delivery_id) - number_drawn(db, delivery_id)
+}
+
+pub spec fn no_delivery_overdrawn(db: State) -> Bool {
+  every delivery_id: Int { number_free(db, delivery_id) >= 0 }
+}
+
+pub spec fn draws_on(sources: Sources, delivery_id: Int) -> Bool {
+  loose = some(Source.loose(delivery_id))
+  sources.screen == loose
+    or sources.keyboard == loose
+    or sources.battery == loose
+    or sources.storage == loose
+}
+
+proof fn indexes_have_the_right_rows(db: State, delivery_id: Int, id: Int) {
+  claim db.repairs.rows_with(it => it.promised, delivery_id).has(id)
+    == (db.repairs.row(id) is some(it)
+      and it.finished_at is none
+      and draws_on(it.sources, delivery_id))
+  claim db.repairs.rows_with(it => it.fitted, delivery_id).has(id)
+    == (db.repairs.row(id) is some(it)
+      and it.finished_at is not none
+      and draws_on(it.sources, delivery_id))
+  claim db.holds.rows_with(it => it.fitted, delivery_id).has(id)
+    == (db.holds.row(id) is some(it) and draws_on(it.repair.sources, delivery_id))
+}
+
+// So the indexes can be trusted to count loose parts.
+pub proof fn indexes_agree(db: State, delivery_id: Int) {
+  spec promised = db.repairs.rows_with(it => it.promised, delivery_id)
+  spec fitted = db.repairs.rows_with(it => it.fitted, delivery_id)
+  spec held = db.holds.rows_with(it => it.fitted, delivery_id)
+  claim number_promised(db, delivery_id) == promised.size()
+  claim number_fitted(db, delivery_id) == fitted.size() + held.size()
+
+  prove every id: Int {
+    repairs_using(db, delivery_id, false).get(id) == promised.get(id)
+      and repairs_using(db, delivery_id, true).get(id) == fitted.get(id)
+      and holds_using(db, delivery_id).get(id) == held.get(id)
+  } by {
+    indexes_have_the_right_rows(db, delivery_id, id)
+  }
+
+  prove repairs_using(db, delivery_id, false) == promised
+  prove repairs_using(db, delivery_id, true) == fitted
+  prove holds_using(db, delivery_id) == held
+}
+
+// How many of this delivery's parts the repair has.
+pub spec fn share_of(repair: Repair?, delivery_id: Int) -> Int {
+  if repair is some(it) and draws_on(it.sources, delivery_id) { 1 } else { 0 }
+}
+
+// A change to one repair only moves the loose parts that it had, or has now.
+pub proof fn counts_follow(before: State, after: State, id: Int, delivery_id: Int) {
+  require after.repairs.differs_only_at(before.repairs, id) and identical(after.holds, before.holds)
+  claim number_drawn(after, delivery_id) - share_of(after.repairs.row(id), delivery_id)
+    == number_drawn(before, delivery_id) - share_of(before.repairs.row(id), delivery_id)
+
+  indexes_agree(before, delivery_id)
+  indexes_agree(after, delivery_id)
+  indexes_have_the_right_rows(before, delivery_id, id)
+  indexes_have_the_right_rows(after, delivery_id, id)
 }
 
 // Each part has been replaced since any hold, or else works, is still in the laptop, and is wiped
@@ -183,4 +287,53 @@ pub proof fn corrected_stays_broken(before: State, after: State, id: Int) {
   }
 }
 
-pub proof fn new_depot_is_valid() { claim is_valid(State {}) and only_broken_give(State {}) }
+pub proof fn new_depot_is_valid() {
+  claim is_valid(State {}) and only_broken_give(State {}) and no_delivery_overdrawn(State {})
+}
+
+// Loose storage is only recorded if it's wiped, so a repair that's complete has no other.
+pub proof fn loose_storage_is_wiped(db: State) {
+  claim if every_fault_fixed(db) { only_wiped_loose_storage_promised(db) }
+}
+
+// A repair may take any loose part that's free, and each one that's written off has to leave it.
+pub proof fn stays_in_stock(before: State, after: State, id: Int) {
+  require after.repairs.differs_only_at(before.repairs, id) and identical(after.holds, before.holds)
+  require every delivery_id: Int {
+    number_usable(before, delivery_id)
+        - number_usable(after, delivery_id)
+        + share_of(after.repairs.row(id), delivery_id)
+      <= share_of(before.repairs.row(id), delivery_id) + max(number_free(before, delivery_id), 0)
+  }
+
+  claim if no_delivery_overdrawn(before) { no_delivery_overdrawn(after) }
+
+  prove every delivery_id: Int {
+    if number_free(before, delivery_id) >= 0 { number_free(after, delivery_id) >= 0 }
+  } by {
+    counts_follow(before, after, id, delivery_id)
+  }
+}
+
+// A report gives up one part of a repair, which is written off if it's loose, and takes a free one.
+pub proof fn report_keeps_stock(before: State, after: State, id: Int, part: Part, next: Source?) {
+  require after.repairs.differs_only_at(before.repairs, id) and identical(after.holds, before.holds)
+  require before.repairs.row(id) is some(was)
+    and (every delivery_id: Int {
+      number_usable(after, delivery_id)
+          + (if was.sources.get(part) == some(:loose(delivery_id)) { 1 } else { 0 })
+        == number_usable(before, delivery_id)
+    })
+    and if after.repairs.row(id) is some(now) {
+      every it: Part {
+        now.sources.get(it) == if it == part { next } else { was.sources.get(it) }
+      }
+    }
+
+  require if next is some(:loose(delivery_id)) { number_free(before, delivery_id) > 0 }
+  claim if every_fault_fixed(before) and no_delivery_overdrawn(before) {
+    no_delivery_overdrawn(after)
+  }
+
+  if every_fault_fixed(before) { stays_in_stock(before, after, id) }
+}

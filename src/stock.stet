@@ -4,7 +4,7 @@ import ../share/parts { Part, PerPart }
 import ./planner { Lot, Lots, Machine, Plan, Proposal, Stock }
 import ./planner_spec { is_proposed, is_sound, may_be_opened }
 import ./state { Laptop, Repair, State }
-import ./state_spec { is_broken, is_complete, is_taken, only_broken_give }
+import ./state_spec { is_broken, is_complete, is_taken, number_free, only_broken_give }
 
 pub fn planned(db: State) -> Plan { planner.plan(on_shelves(db), loose(db)) }
 
@@ -28,8 +28,16 @@ pub fn on_shelves(db: State) -> Stock {
 
 // A delivery that has been used up is left out, so that old ones don't slow the planner.
 pub fn loose(db: State) -> Lots {
+  claim are_as_saved(db, result)
+  claim every id: Int { result.has(id) == (number_free(db, id) > 0) }
+
   var lots = Lots()
   for row in db.deliveries.all() {
+    invariant are_as_saved(db, lots)
+    invariant every id: Int {
+      if number_free(db, id) > 0 { lots.has(id) or _rest.rows_left().has(id) }
+    }
+
     (id, delivery) = (row.key(), row.value())
     free = db.tally(id, delivery).free
     if free > 0 {
@@ -67,6 +75,17 @@ spec fn is_as_saved(db: State, id: Int, machine: Machine) -> Bool {
     }
 }
 
+// And about each delivery.
+spec fn are_as_saved(db: State, lots: Lots) -> Bool {
+  every id, lot in lots {
+    db.deliveries.row(id) is some(delivery)
+      and lot.part == delivery.part
+      and lot.part_type == delivery.part_type
+      and lot.free == number_free(db, id)
+      and lot.free > 0
+  }
+}
+
 // So what's proved of a proposal is true of the repair that's saved for it.
 pub proof fn sound_is_complete(
   db: State,
@@ -76,6 +95,7 @@ pub proof fn sound_is_complete(
   repair: Repair,
 ) {
   require every id, machine in stock { is_as_saved(db, id, machine) }
+  require are_as_saved(db, lots)
   require is_sound(stock, lots, proposal) and repair.sources == proposal.sources
   claim is_complete(db, proposal.laptop_id, repair)
 }
