@@ -175,6 +175,19 @@ test "a shortage's card fills in the form, which is empty again once it's saved"
   })
 }
 
+test "a form that was left unsaved doesn't spill into another card's" with test_tabs {
+  play(() => {
+    depot = open_depot()
+    _ = depot.add("A", with_faults([:screen, :storage]))
+    tab = depot.ana.open_tab("/shortages")
+    tab.click("Record a delivery of screen, Small")
+    tab.type("How many", "7")
+    for link in ["Shortages", "Record a delivery of storage, Small"] { tab.click(link) }
+    expect ["Part", "How many"].map(it => tab.value(it)) == ["storage", "1"]
+    expect not tab.is_checked("This storage is new or has been wiped")
+  })
+}
+
 test "a long list of deliveries comes in pages" with test_tabs {
   play(() => {
     depot = open_depot()
