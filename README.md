@@ -1,8 +1,10 @@
 # Laptop Triage
 
-A repair depot's bench list. It works out which broken school laptops can be fixed with parts from the others.
+A repair depot's bench list. It works out which broken school laptops can be fixed with parts from the others, or with loose parts that have been bought.
 
 An engineer lists the models, and the screens, keyboards, batteries and storage that they share. Technicians check laptops in, claim a proposed repair, and get a ticket that names the laptop and crate that each part comes from. They can report a bad part and get another, finish the repair, and send the laptop back to school. If a repaired laptop turns out bad, anyone can hold it back, and it starts again as if it had just been checked in. The app also shows which parts are short, which storage is worth wiping, and who did what to each laptop. NOTES.md has the rules.
+
+Anyone can record a delivery on the Loose parts screen, or from a Shortages card. Repairs use salvage first, then loose parts, and only then open another laptop. Each delivery shows how many of its parts are free, promised, fitted and written off, and has its own history. It's never edited, so an engineer undoes a mistake by writing the parts off.
 
 Shortages lists what today's waiting laptops need, less what's spare. Getting just those parts may not fix them all: once parts arrive the plan is made afresh, and may take a waiting laptop apart.
 
@@ -17,65 +19,70 @@ Open http://127.0.0.1:8081, sign in, add a model, and invite your colleagues on 
 
 ## What's proved
 Of the repairs that are saved, whichever mutations are made (src/state_spec.stet and src/state.stet):
-- No part is promised twice.
+- No part is promised twice. A delivery's free, promised, fitted and written-off parts add up to the number delivered, and none is below zero.
+- A delivery is never edited or removed, and a write-off is never undone. Unless an engineer makes it, a change writes off at most one of a delivery's parts, and only along with a change to an open repair that had one.
 - No laptop both gives a part and has a repair, apart from repairs that were finished before it was held back.
 - A finished repair never changes. If its laptop is held back, its parts stay given, and their donors are never repaired.
 - A laptop only gives parts if it has a fault, is beyond repair, or has already lost a part to a finished repair.
 - Until its laptop is held back, a repair has a working part for every fault, and those parts fit for as long as it's open.
-- Storage is only promised if it's recorded as wiped. No repair is finished, and no laptop is sent back, with storage that isn't. Replacement storage goes by its donor's record.
+- Storage is only promised if it's recorded as wiped. No repair is finished, and no laptop is sent back, with storage that isn't. Replacement storage goes by its donor's record, or its delivery's.
 - No change marks a laptop's storage as not wiped and leaves it ready to go.
 - A laptop is only sent back if its record shows every part working, or replaced since it was last held back. Its record never changes after that.
 - Only a laptop whose repair is finished is held back. That always leaves it unfit to be sent, and it's never removed afterwards.
 - Nobody claims a repair in another's name, it keeps its technician, and only they or an engineer change it while it's open. Only an engineer changes the models or removes a laptop. An admin counts as an engineer.
 - No check-in or correction gives a laptop a serial number that matches another's at the depot. Which spellings match is only tested, and older records may already share one.
-- Numbers of arrival count up as laptops are checked in or held back, and nothing in a laptop's history is changed or removed.
+- Numbers of arrival count up as laptops are checked in or held back, and so do the ids of deliveries. Nothing in the history of either is changed or removed.
 
 Of the plan (src/stock.stet and src/planner_spec.stet):
-- The planner is given every laptop at the depot that has no repair since any hold, and no other, with its saved condition, types and arrival. A part is marked as promised just when a saved repair has it, even one from before a hold.
-- Each proposal fixes every fault with free, working parts that fit, and takes no unwiped storage. It only takes from a laptop that has a fault, is beyond repair or already gives parts.
-- No two proposals have the same part, and none repairs a laptop that another takes from.
+- The planner is given every laptop at the depot that has no repair since any hold, and no other, with its saved condition, types and arrival. A part is marked as promised just when a saved repair has it, even one from before a hold. It's also given every delivery that has parts free, with its part, its type and the number free.
+- Each proposal fixes every fault with free, working parts that fit, and takes no unwiped storage. A laptop is only taken from if it has a fault, is beyond repair or already gives parts.
+- No two proposals have the same part of a donor, and together they use no more of a delivery than is free. None repairs a laptop that another takes from.
 - Each proposal is for the laptop with the fewest faults, and then the earliest to arrive, of those that can be fixed with what the proposals before it leave.
-- Each part comes from the most broken laptop that then has one to spare, in the order that NOTES.md gives.
+- Each part comes from the most broken laptop that then has one to spare, in the order that NOTES.md gives. While a loose one is left, that only goes for laptops that are beyond repair or already give parts, and the oldest delivery comes next.
+- A laptop that isn't beyond repair, and gives nothing to a repair or an earlier proposal, only loses a part once the earlier proposals have used every loose one that fits.
 - The stock that the plan leaves is the stock that it was given, less the proposals' laptops and parts. No laptop in it could be fixed.
 
-Of a technician's calls (src/repairs.stet, src/bad_parts.stet and src/holds.stet):
-- A claim is accepted just when its laptop is proposed at that moment and has the faults that were shown. It saves and returns that proposal's donors.
+Of a technician's calls (src/repairs.stet, src/bad_parts.stet, src/holds.stet and src/deliveries.stet):
+- A claim is accepted just when its laptop is proposed at that moment and has the faults that were shown. It saves and returns that proposal's sources.
 - A release, a finish or a report is accepted just when the repair is open, is as it was shown, and is the caller's own or the caller is an engineer. A finish also needs wiped storage, and a report has to name a part that the repair takes, and a problem that it can have.
-- A report marks the donor's part as no good, and gets another from the most broken laptop that has one. The repair is only released if none has.
-- A hold frees no part. It makes its laptop the latest to arrive, keeps its serial number, model, crate and note, and changes no other laptop.
+- A release frees each of its loose parts, and a finish frees none.
+- A report marks the donor's part as no good, or writes off that one loose part. It gets another in the plan's order of sources, ahead of any proposal, and the repair is only released if there's none. The repair is then no longer as it was shown, so the same report isn't accepted again.
+- A hold frees no part, and its loose ones stay fitted. It makes its laptop the latest to arrive, keeps its serial number, model, crate and note, and changes no other laptop.
 - None of those five changes another repair.
+- An engineer's write-off is accepted just when that many are free, it has a reason, and none has been written off since it was shown. Neither it nor a new delivery changes any repair.
 
 Of what's shown (src/shortages_spec.stet and src/standing.stet):
-- A part has one card just when the laptops that the plan leaves waiting need more than are spare, and the card has the right numbers short and spare.
+- A part has one card just when the laptops that the plan leaves waiting need more than are spare, and the card has the right numbers short and spare. Loose parts that the plan leaves count as spare.
 - A card names just the waiting laptops that need its part, and every waiting laptop is on a card.
 - The card with the most short comes first.
 - A laptop's status is "Ready to go" just when it's at the depot, works, is wiped and isn't on a bench.
 
 ### Where the proofs stop
-- They end at what the server's functions save and return. Signing in, the network and the page are only tested, and so is the copying of the plan and the statuses into the lists and tickets.
+- They end at what the server's functions save and return. Signing in, the network and the page are only tested, and so is the copying of the plan, the statuses and each delivery's numbers into the lists and tickets.
 - They trust Stet's store, including that it makes changes one at a time, and say nothing of a call that panics.
-- They're about this release's changes. Rows that another release saved are checked at start-up instead, for the brief's four rules, that a held-back laptop's parts stay given, and that each laptop's model is listed. If one of those rows is a donor with no faults, it goes on giving parts, and that rule's proof says nothing until its repairs are released or one is finished.
+- They're about this release's changes. Rows that another release saved are checked at start-up instead, for the brief's four rules, that a held-back laptop's parts stay given, that each delivery's parts add up, and that each laptop's model is listed. If one of those rows is a donor with no faults, it goes on giving parts, and that rule's proof says nothing until its repairs are released or one is finished.
 
 ## What's checked as it runs
 Every rule in the first list above is also checked on every change, apart from the one on which laptops give parts. Two more are only checked in that way: that serial numbers and crates are saved in capitals, and that only an engineer sets someone else's name.
 
 ## What's only tested
-- The other statuses, the totals, the bench list, the tickets, how tied cards are ordered, and which storage to wipe. Drawn days of 120 steps run on the server, and after each step all of those are compared with a slow model of the depot (src/workday.tests and src/books.tests).
+- The other statuses, the totals, the bench list, the tickets, the list of deliveries, how tied cards are ordered, and which storage to wipe. Drawn days of 140 steps run on the server, and after each step all of those are compared with a slow model of the depot (src/workday.tests and src/books.tests).
 - That whatever is wrong with a laptop that's ready to go can be recorded from its screen. The test draws the repair and what's then found (src/holds.tests).
-- Which check-ins, corrections, wipes, holds, removals, changes to a model and sendings back are accepted, and what they save. The drawn days have all of those. That each refusal is explained is tested by examples.
-- That two serial numbers match if they differ only in capitals, invisible characters or the kind of space, and likewise two types of a part.
-- Every screen, and each laptop's history.
-- Races (src/races.tests). On the whole server, three drawn steps race, and have to end as some order of them would in the model, in about 200 runs of six races each. Three fixed races, for the last screens, for storage that's found unwiped and for a laptop that's held back as it's sent, get about 200 orders on the store alone, and 10 to 20 on the whole server.
+- Which check-ins, corrections, wipes, holds, removals, deliveries, changes to a model and sendings back are accepted, and what they save. The drawn days have all of those. That each refusal is explained is tested by examples.
+- That two serial numbers match if they differ only in capitals, invisible characters or the kind of space, and likewise two types of a part, in a model or a delivery.
+- Every screen, and what the history of a laptop or a delivery says.
+- Races (src/races.tests). On the whole server, three drawn steps race, and have to end as some order of them would in the model, in about 200 runs of six races each. Three fixed races, for the last screens, for storage that's found unwiped and for a laptop that's held back as it's sent, get about 200 orders on the store alone, and 10 to 20 on the whole server. For the last loose part, a claim races two reports on the store alone, and a write-off on the whole server.
+- That data from the last release opens, and gives the plan and the shortages that it gave then (test/old_depot.py).
 - Screens that are out of date, lost replies, crashes and restarts.
 - That visitors and people who have been disabled are refused, and that only engineers see email addresses. No table is private, since everyone at the depot may see all of the stock.
-- Size. The plan is made afresh for each request, in a time that grows with the square of the stock. With 10,000 laptops on the shelves, which is the most that the depot holds, the bench list took 0.6 s (test/large_depot.py).
+- Size. The plan is made afresh for each request, in a time that grows with the square of the stock. With 10,000 laptops on the shelves, which is the most that the depot holds, the bench list took 0.6 s, and about the same with 2,000 deliveries as well (test/large_depot.py).
 
 The app knows only what people record. It can't tell whether storage was really wiped, or a part really put back.
 
 ## Reading the code
-Start with src/state.stet, which has the data and its rules, then src/planner.stet, src/repairs.stet and src/holds.stet. src/access.stet says who may do what. The page starts in site/src/app.stet, and share/ has what both sides use.
+Start with src/state.stet, which has the data and its rules, then src/planner.stet, src/repairs.stet, src/holds.stet and src/deliveries.stet. src/access.stet says who may do what. The page starts in site/src/app.stet, and share/ has what both sides use.
 
-The page uses Stet's look, data tables, dialogs, toasts, menus, tooltips and combobox. The bench list takes only the data table's pagination, since its order is a rule and shouldn't be sorted away. There are no tabs, since a laptop's ticket, parts and history are read together. There are no keyboard shortcuts, since a barcode scanner types as a keyboard does, and could set them off.
+The page uses Stet's look, data tables, dialogs, toasts, menus, tooltips and combobox. The bench list takes only the data table's pagination, since its order is a rule and shouldn't be sorted away. For that reason the table of deliveries can't be sorted either. There are no tabs, since a laptop's ticket, parts and history are read together. There are no keyboard shortcuts, since a barcode scanner types as a keyboard does, and could set them off.
 
 ## Putting it online
 Stet's pages are experimental, and `stet doc KNOWN.pages` lists their known bugs.
@@ -85,5 +92,5 @@ For a hosting service, run `stet release --verify --target x86_64-linux-gnu` and
 - STET_BEHIND_PROXY=https says that a proxy in front of it handles TLS. With no proxy, as on a local network, set it to `none`. Passwords and cookies then travel unencrypted.
 - DATA is the folder that it saves in, which has to be on a disk that lasts. After the first start, set DATA_THERE=1, so that it won't start empty if that disk is missing. Back it up with `out/backup --from FOLDER --to NEW_FOLDER`, and never with cp.
 - ADMIN_EMAIL and ADMIN_PASSWORD add an admin. Use an address that's yours, since its mail can reset the password. If no admin can sign in, a new address adds another.
-- Once any laptop has been held back, a release from before "Hold back" won't start on the data, so going back to one takes a backup.
+- Once this release has saved a delivery or any repair, even one with no loose part, a release from before "Loose parts" won't start on the data, so going back to one takes a backup.
 - SMTP is the mail relay's HOST:PORT, and SMTP_LOGIN is user:password@HOST if it needs a login. MAIL_FROM is the sender's address, and SITE_URL is where a mail's links lead.
