@@ -61,6 +61,7 @@ export mutation hold_back(
       and number_free(db, delivery_id) == number_free(old db, delivery_id)
   }
 
+  claim if is_valid(old db) { is_valid(db) }
   claim if is_valid(old db) and only_broken_give(old db) { only_broken_give(db) }
 
   id = seen.value.laptop_id
@@ -91,12 +92,12 @@ export mutation hold_back(
     if has_lost(old db, donor_id, part) { has_lost(db, donor_id, part) }
   }
 
+  proof state_spec.held_parts_stay_taken(old db, db, id, arrival)
   prove every delivery_id: Int {
     number_fitted(db, delivery_id) == number_fitted(old db, delivery_id)
       and number_free(db, delivery_id) == number_free(old db, delivery_id)
   } by {
-    state_spec.indexes_agree(old db, delivery_id)
-    state_spec.indexes_agree(db, delivery_id)
+    state_spec.held_parts_stay_fitted(old db, db, id, arrival, delivery_id)
   }
 
   found

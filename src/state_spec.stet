@@ -337,3 +337,52 @@ pub proof fn report_keeps_stock(before: State, after: State, id: Int, part: Part
 
   if every_fault_fixed(before) { stays_in_stock(before, after, id) }
 }
+
+// The finished repair of `id` has moved to a new hold, and no other repair or hold has changed.
+pub spec fn has_moved_to_hold(before: State, after: State, id: Int, arrival: Int) -> Bool {
+  after.repairs.differs_only_at(before.repairs, id)
+    and after.holds.differs_only_at(before.holds, arrival)
+    and after.repairs.row(id) is none
+    and before.holds.row(arrival) is none
+    and after.holds.row(arrival) is some(hold)
+    and before.repairs.row(id) == hold.repair
+    and hold.repair.finished_at is not none
+}
+
+pub proof fn held_parts_stay_taken(before: State, after: State, id: Int, arrival: Int) {
+  require has_moved_to_hold(before, after, id, arrival)
+  require after.laptops.differs_only_at(before.laptops, id)
+  claim if is_valid(before) { given_parts_stay_given(after) }
+
+  prove every other: Int, part: Part, donor_id: Int {
+    took(after, other, part, donor_id)
+      == if other == arrival {
+        takes(before, id, part, donor_id)
+      } else {
+        took(before, other, part, donor_id)
+      }
+  }
+
+  prove every other: Int, part: Part, donor_id: Int {
+    takes(after, other, part, donor_id) == (other != id and takes(before, other, part, donor_id))
+  }
+}
+
+pub proof fn held_parts_stay_fitted(
+  before: State,
+  after: State,
+  id: Int,
+  arrival: Int,
+  delivery_id: Int,
+) {
+  require has_moved_to_hold(before, after, id, arrival)
+  claim number_promised(after, delivery_id) == number_promised(before, delivery_id)
+  claim number_fitted(after, delivery_id) == number_fitted(before, delivery_id)
+
+  indexes_agree(before, delivery_id)
+  indexes_agree(after, delivery_id)
+  indexes_have_the_right_rows(before, delivery_id, id)
+  indexes_have_the_right_rows(after, delivery_id, id)
+  indexes_have_the_right_rows(before, delivery_id, arrival)
+  indexes_have_the_right_rows(after, delivery_id, arrival)
+}
