@@ -316,7 +316,7 @@ fn is_mg_getting_loose_screen(item: Item) -> Bool {
 pub data Row { id: Int, status: Status, parts: PerPart<PartState> }
 pub data OpenTicket { id: Int, technician: Text, sources: Sources, needs_wiping: Bool }
 
-pub data BinRow { id: Int, tally: Tally, fits_a_model: Bool }
+pub data BinRow { id: Int, part: Part, part_type: Text, tally: Tally, fits_a_model: Bool }
 
 pub data Card {
   part: Part,
@@ -366,7 +366,13 @@ pub fn Books.screens(self) -> Screens {
     fitted = @users_of(bin).count(job => job.is_finished)
     promised = @users_of(bin).count(job => not job.is_finished)
     tally = Tally { free: @free_in(bin), promised, fitted, written_off: bin.written_off }
-    BinRow { id: bin.id, tally, fits_a_model: @fits_a_model(bin) }
+    BinRow {
+      id: bin.id,
+      part: bin.part,
+      part_type: bin.part_type,
+      tally,
+      fits_a_model: @fits_a_model(bin),
+    }
   })
 
   Screens { totals, offers, rows, tickets, cards: cards.sorted_by(card => -card.short), bins }

@@ -293,8 +293,13 @@ pub fn screens_of(depot: Depot) -> Screens {
       waiting: it.waiting.map(tag => tag.id),
       to_wipe: it.to_wipe.map(tag => tag.id),
     }),
-    bins: depot.ana.send(Server.deliveries.list(Query { page_size: 100 })).rows
-      .map(it => BinRow { id: it.id, tally: it.tally, fits_a_model: it.fits_a_model }),
+    bins: depot.ana.send(Server.deliveries.list(Query { page_size: 100 })).rows.map(it => BinRow {
+      id: it.id,
+      part: it.part,
+      part_type: it.part_type,
+      tally: it.tally,
+      fits_a_model: it.fits_a_model,
+    }),
   }
 }
 
