@@ -1,13 +1,13 @@
 # Notes
 
 ## Open questions
-- Should a claim that's made out of order open a laptop that only an unclaimed proposal takes from? Rule 12 counts a laptop as giving parts once an earlier proposal takes from it, as the order of sources does. So if the later repair is claimed first, it's the first to take from that laptop, though a loose part that fits is free. For now a claim gets what the list has.
+- May a laptop be repaired after a part has been taken out of it? It can be "For parts" only because an unclaimed proposal takes from it, or be marked as beyond repair by mistake. The brief says that a laptop that gives parts is never repaired, so for now it stays "For parts" for good, even if that part is never used. The form warns of that.
 
 ## Rules that must always hold
 1. No part is promised twice, even when two technicians claim repairs at once.
-2. Once a laptop gives parts it's never repaired, and one that's repaired gives no parts unless it has been held back since.
+2. Once a laptop gives parts it's never repaired, and a part that's taken out counts as given. One that's repaired gives no parts unless it has been held back since.
 3. A repair is proposed, or claimed, only if every fault can be fixed, each with a working part that fits.
-4. Storage that hasn't been wiped is never reused. It isn't promised to another laptop, and no laptop is finished or sent back with it inside. A laptop's own storage counts as reused, so its repair can be proposed and claimed, but not finished, before the wipe.
+4. Storage that hasn't been wiped is never reused. It isn't promised to another laptop or taken out, and no laptop is finished or sent back with it inside. A laptop's own storage counts as reused, so its repair can be proposed and claimed, but not finished, before the wipe.
 5. The laptops with the fewest faults are proposed first, and each part comes from the most broken laptop that has one to give, unless a loose part that fits is left. Then it comes from the most broken that's beyond repair or already gives parts, or else from the oldest delivery that has one left.
 6. A repair has one technician. Only they, or an engineer, can change it, and nobody can once it's finished.
 7. Shortages lists what today's waiting laptops need, less what's spare, and every waiting laptop is named on at least one card.
@@ -15,20 +15,21 @@
 9. A laptop that's held back doesn't leave until its record shows every part working or replaced since the hold, and the storage now in it wiped.
 10. Holding back never frees a part that a finished repair took, and never loses any history.
 11. For every delivery, the free, promised, fitted and written-off parts add up to the number delivered, and none is below zero, even when people act at once.
-12. While a loose part that fits is left, that part is never taken from a laptop that isn't beyond repair and gives nothing yet, to a claimed repair or an earlier proposal.
+12. While a loose part that fits is left, that part is never taken from a laptop that isn't beyond repair and gives nothing yet, to a claimed repair, an earlier proposal or the loose stock.
 13. A delivery is never edited or removed. Recording one, or an engineer's write-off, never changes a claimed repair.
-14. Data that an earlier release saved still opens, and a depot with no deliveries gets the plan and the shortages that it got before there were loose parts.
+14. Data that an earlier release saved still opens, with the same plan and shortages. A depot with no deliveries gets those that it got before there were loose parts.
+15. Loose stock gains a part that's taken out just when its laptop loses it, and only once, even when two people act at once. The laptop's record shows it as missing from then on.
 
 | Who | May see | May do |
 |-|-|-|
 | A visitor | The sign-in form | Nothing. People join by invitation |
-| A technician | Every model, laptop, repair and delivery, and their colleagues' names | Check laptops in, correct their records, record a wipe or a delivery, claim repairs, finish or release their own, hold back any repaired laptop, and send laptops back |
+| A technician | Every model, laptop, repair and delivery, and their colleagues' names | Check laptops in, correct their records, record a wipe or a delivery, take parts out, claim repairs, finish or release their own, hold back any repaired laptop, and send laptops back |
 | An engineer | Also everyone's email address | Also list models and what they share, finish or release anyone's repair, remove a laptop, write off free loose parts, and invite, disable or enable technicians, even one whom an admin disabled |
 | An admin | The same | Also give roles, and disable anyone else |
 
 ## Other rules
 - A proposal promises nothing. Parts are set aside when a repair is claimed, and any proposal can be claimed, not just the first.
-- A claim gets the donors and the deliveries that the plan has at that moment. If those aren't the ones that the list showed, the technician is told.
+- A claim gets the donors and the deliveries that the plan has at that moment. If those aren't the ones that the list showed, the technician is told. One that's made out of order gets what the list has, even if it's then the first to open a laptop while a loose part is free.
 - Among laptops with as many faults, the one that arrived first is proposed first. The plan follows this order even where another might fix more laptops.
 - The most broken laptop is one that's beyond repair, and then the one with the most parts that are faulty, missing or already promised. In a tie, one that already gives parts comes before one that could still be saved, and then the latest to arrive.
 - A laptop that can't be fixed today may give parts to one with more faults, if nothing more broken has the part and no loose one is left. The most broken gives first even if it's waiting, and one that's "For parts" has the part to spare.
@@ -37,7 +38,7 @@
 - A part is spare if it's in a laptop that's "For parts", works, is wiped if it's storage, and isn't promised, given or used by a proposal. One inside a waiting laptop isn't. A free loose part that no proposal uses is spare too.
 - A card names every waiting laptop that needs its part, and says how many are spare if any are. The most short comes first, then screens, keyboards, batteries and storage, and then the types by name.
 - A storage card names unwiped storage that would fit, from the most broken laptop down, up to the number short. That may be in a waiting laptop.
-- Releasing a repair frees its parts, which the technician is told to put back. A donor that then gives nothing can be repaired again.
+- Releasing a repair frees its parts, which the technician is told to put back. A donor that then gives nothing, and has had no part taken out, can be repaired again.
 - If a promised part turns out faulty, missing or unwiped, the donor's record is corrected, or that one loose part is written off with the problem as its reason. The repair gets another by rule 5, ahead of any proposal, or is released if there's none. A report, a finish or a release from a screen that doesn't show that report yet is refused.
 - A correction to a laptop or a model is refused if it would spoil a repair. The faults and the model of a repaired laptop can't be edited until it's held back.
 - Marking a laptop's storage as not wiped stops it from leaving. Once a finished repair has replaced its storage, that correction is refused instead, and the technician is told to hold it back.
@@ -68,3 +69,11 @@
 - An engineer's write-off takes a number of free parts and a reason, and can't be undone. It's refused if more of that delivery have been written off since their screen showed it. A reason, like a note, has up to 500 characters.
 - Deliveries are listed with the newest first. Each has a history of who did what and when, which links to each laptop unless that has been removed.
 - A delivery keeps its type when a model changes, and is marked while it fits no listed model. A model that's given a matching type takes the delivery's spelling, as it would another model's.
+
+### Taking a part out
+- A working part can be taken out of a laptop that's "For parts" at that moment. It's refused if a claimed repair has the part or a finished one took it, and for storage that isn't wiped. A part that's only proposed can be taken out.
+- It becomes the newest delivery, of one, with the type that the laptop's model has then. Its crate is spelled as at check-in, and Enter there only moves on.
+- Its laptop counts as already giving parts, so its other parts are used before loose ones. Storage that's taken out leaves its laptop's record as missing, and so not as wiped.
+- A correction is refused if it marks that part as anything but missing. The rest of the record can still be corrected, even the model, and the delivery keeps its own type and crate.
+- The two histories each have one entry for it, which links to the other.
+- Taking a part out doesn't make its laptop part of a repair, even once the part is fitted, so an engineer can still remove it. Its deliveries stay.
