@@ -4,10 +4,7 @@
 WRECK is beyond repair. Its storage went to HELD, which was then held back, and its keyboard went
 to DONE. Its screen is promised to OPEN. NEXT needs a battery and storage, and FIX a battery.
 """
-import pathlib
-import subprocess
-
-from support.client import call, serving
+from support.client import call, restore, serving
 
 WRECK, OPEN = 1, 4
 
@@ -30,9 +27,7 @@ def check_plan():
     ]
 
 
-saved = pathlib.Path(__file__).parent / "support" / "old_depot.tar.gz"
-pathlib.Path("data").mkdir()
-subprocess.run(["tar", "-xzof", saved, "-C", "data"], check=True)
+restore("old_depot.tar.gz")
 
 with serving():
     check_plan()

@@ -2,6 +2,7 @@
 import contextlib
 import json
 import os
+import pathlib
 import subprocess
 import time
 import urllib.error
@@ -35,6 +36,12 @@ def sign_in_once_started():
         except OSError:
             time.sleep(0.1)
     raise SystemExit("The server didn't start.")
+
+
+def restore(archive):
+    """Unpacks a store that an earlier release saved, for the server to start on."""
+    pathlib.Path("data").mkdir()
+    subprocess.run(["tar", "-xzof", pathlib.Path(__file__).parent / archive, "-C", "data"], check=True)
 
 
 @contextlib.contextmanager
