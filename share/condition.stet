@@ -44,6 +44,15 @@ pub fn Condition.repaired_with(self, sources: Sources) -> Condition {
   }
 }
 
+// The condition that's left once this part is taken out.
+pub fn Condition.without(self, part: Part) -> Condition {
+  Condition {
+    parts: PerPart<Health>.by(it => if it == part { :missing } else { @parts.get(it) }),
+    is_wiped: @is_wiped and part != :storage,
+    is_beyond_repair: @is_beyond_repair,
+  }
+}
+
 pub fn Condition.summary(self) -> Text {
   if @is_beyond_repair { "beyond repair" } else { @fault_count().with_noun("fault", "faults") }
 }

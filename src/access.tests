@@ -3,7 +3,7 @@ import server/access_test { Customer }
 import server/scenarios { TestClient, anonymous }
 import server/two_worlds
 import ./account { joined, signed_in }
-import ./depot { Depot, claiming, with_faults }
+import ./depot { Depot, claiming, taking_out, with_faults }
 import ./holds
 import ./inventory
 import ./laptops { LaptopDetails }
@@ -36,17 +36,18 @@ test "only staff can tell what a member's email address is" with scenarios {
   })
 }
 
-// The test above can't make up a hold or a removal, each of which has to match what's saved.
+// The test above can't make up a hold, a take-out or a removal, which have to match what's saved.
 fn repair_and_hold_back(user: TestClient, admin: TestClient) {
   xo = admin.send(Server.models.add(models.model("XO", "Small")))
   depot = Depot { elena: admin, ana: user, bruno: user, xo, mg: xo }
   id = depot.add("A", with_faults([:screen]))
-  _ = depot.add("D", with_faults([:battery]))
+  donor_id = depot.add("D", with_faults([:battery]))
   _ = user.send(claiming(id, [:screen]))
   user.send(Server.repairs.finish(depot.seen_claim(id)))
   _ = user.send(
     Server.holds.hold_back(depot.seen_claim(id), Edit.of(with_faults([]), with_faults([:screen])))
   )
+  _ = user.send(taking_out(donor_id, :keyboard))
   record = user.send(Server.inventory.sheet(id)).record
   expect user.post_call(Server.laptops.remove(Seen.of(record))).status() == 403
 }

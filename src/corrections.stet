@@ -1,4 +1,5 @@
-// Refuses a correction that would spoil a claimed repair, and says which repair is in the way.
+// Refuses a correction that would spoil a claimed repair, and says which repair is in the way. It
+// also refuses one that would bring back a part that has been taken out.
 import calls
 import ../share/parts { Part }
 import ./access
@@ -26,6 +27,12 @@ pub fn check_laptop(db: State, id: Int, saved: Laptop, corrected: Laptop) {
   }
 
   for part in Part.all {
+    if db.is_taken_out(id, part) and corrected.condition.parts.get(part) != :missing {
+      fail calls.invalid(
+        "The {part.name} of {saved.serial} has been taken out, so it has to stay marked as missing."
+      )
+    }
+
     recipient_id = db.promised_to(id, part) else continue
     if is_same_model and corrected.condition.is_usable(part) { continue }
     if not standing.has_given(db, id, part) { fail would_spoil(db, recipient_id) }

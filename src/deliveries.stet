@@ -43,16 +43,13 @@ export mutation record(_: User, edit db: State, details: DeliveryDetails) -> Int
     fail calls.invalid("Storage is only taken in if it's new or has been wiped.", field: "is_wiped")
   }
 
-  db.last_delivery_id += 1
-  db.deliveries.insert(db.last_delivery_id, Delivery {
-    part,
-    part_type,
-    count,
-    crate,
-    is_wiped,
-    note,
-  })
+  add(edit db, Delivery { part, part_type, count, crate, is_wiped, note })
+}
 
+// Saves it as the newest delivery, and returns its id.
+pub fn add(edit db: State, take delivery: Delivery) -> Int {
+  db.last_delivery_id += 1
+  db.deliveries.insert(db.last_delivery_id, delivery)
   db.last_delivery_id
 }
 

@@ -12,8 +12,10 @@ import ./laptops { LaptopDetails }
 import ./models { model }
 import ./people { invited }
 import ./repairs { Job }
-import ./state { PartCount }
+import ./shortages
+import ./state { Crate, PartCount }
 import ./tags { Move }
+import ./take_outs
 import ./tickets { Claim }
 
 // Elena is an engineer, and Ana and Bruno are technicians. `xo` and `mg` are the ids of two models,
@@ -89,6 +91,15 @@ pub fn Depot.seen_claim(self, id: Int) -> Seen<Claim> {
 
 pub fn writing_off(delivery_id: Int, count: PartCount, so_far: Int = 0) -> ExportCall<()> {
   Server.deliveries.write_off(Seen.of(WrittenOff { delivery_id, so_far }), count, "Lost")
+}
+
+pub fn taking_out(laptop_id: Int, part: Part, crate: Crate = "S1") -> ExportCall<Int> {
+  Server.take_outs.take_out(laptop_id, part, crate)
+}
+
+// The part, the number short and the number spare, of each card.
+pub fn Depot.shortages(self) -> List<(Part, Int, Int)> {
+  @ana.send(Server.shortages.list()).map(it => (it.part, it.short, it.spare))
 }
 
 // The numbers that are free, promised, fitted and written off.

@@ -15,7 +15,7 @@ pub data Machine {
   arrival: Int,  // A lower number arrived earlier.
   condition: Condition,
   types: PerPart<Text>,
-  promised: PerPart<Bool>,  // the parts that repairs have, or have taken
+  promised: PerPart<Bool>,  // the parts that repairs have or have taken, and any taken out
 }
 
 pub type Stock = Map<Int, Machine>  // by id

@@ -16,6 +16,7 @@ import ./repairs
 import ./reset
 import ./shortages
 import ./state { database }
+import ./take_outs
 import ./tickets
 
 // To keep one user from filling the server, add `calls_per_tenant` (`stet doc OVERLOAD`).
@@ -41,6 +42,7 @@ pub fn add(edit router: backend.Router) {
   repairs.add_routes(edit router)
   reset.add_routes(edit router)
   shortages.add_routes(edit router)
+  take_outs.add_routes(edit router)
   tickets.add_routes(edit router)
   backend.add_sign_out(edit router, database)
   router.background(() => account_mail.send_codes(database))

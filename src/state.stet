@@ -43,8 +43,8 @@ pub type Crate = Text
 
 pub type Note = Text where it.char_count() <= 500, "Keep the note to 500 characters."
 
-// `condition` is how the laptop was found, at check-in or when it was last held back. The parts
-// that have moved since are in the repairs.
+// `condition` is how the laptop was found, at check-in or when it was last held back, less any part
+// that has been taken out. The parts that repairs have moved since are in the repairs.
 pub data Laptop {
   serial: Serial,
   model_id: Text,
@@ -170,7 +170,19 @@ pub data Delivery {
   is_wiped: Bool,
   note: Note,
   written_off: Int = 0,
+
+  // The id of the laptop that it was taken out of. This is the only record of that, so the laptop
+  // can't lose the part without the stock gaining it.
+  taken_from: Int? = none,
 } where (part != :storage or is_wiped) and 0 <= written_off <= count
+
+pub data DeliveryIndexes { part: store.Index<(Int, Int)> }
+
+pub DeliveryIndexes is store.Indexes<Int, Delivery> {
+  fn add_keys(edit self, _id: Int, delivery: Delivery) {
+    if delivery.taken_from is some(laptop_id) { @part.add(part_key(laptop_id, delivery.part)) }
+  }
+}
 
 pub data DeliveryEntry { event: DeliveryEvent, laptop_id: Int?, user_id: Text, at: Moment }
 
@@ -196,7 +208,8 @@ pub type State {
   // By the laptop's id, and then in order.
   pub history: store.Table<(Int, Text), Entry> = store.Table(),
 
-  pub deliveries: store.Table<Int, Delivery> = store.Table(),  // by id, with the oldest first
+  // By id, with the oldest first.
+  pub deliveries: store.Table<Int, Delivery, store.InMemory, DeliveryIndexes> = store.Table(),
   pub last_delivery_id: Int = 0,
 
   // By the delivery's id, and then in order.
@@ -234,12 +247,21 @@ pub fn State.recipients_of(self, donor_id: Int) -> List<Int> {
   Part.all.filter_map(part => @promised_to(donor_id, part))
 }
 
-pub fn State.gives_parts(self, id: Int) -> Bool {
-  Part.all.any(part => @promised_to(id, part) is not none)
+// Whether this part has been taken out of the laptop, to be kept as a loose one.
+pub fn State.is_taken_out(self, id: Int, part: Part) -> Bool {
+  @deliveries.count_by(it => it.part, part_key(id, part)) > 0
 }
 
+pub fn State.gives_part(self, id: Int, part: Part) -> Bool {
+  @promised_to(id, part) is not none or @is_taken_out(id, part)
+}
+
+pub fn State.gives_parts(self, id: Int) -> Bool { Part.all.any(part => @gives_part(id, part)) }
+
 pub fn State.is_in_a_repair(self, id: Int) -> Bool {
-  @repairs.has(id) or @gives_parts(id) or @laptops.get(id)?.last_hold is not none
+  @repairs.has(id)
+    or Part.all.any(part => @promised_to(id, part) is not none)
+    or @laptops.get(id)?.last_hold is not none
 }
 
 pub fn State.tally(self, id: Int, delivery: Delivery) -> Tally {

@@ -54,7 +54,7 @@ fn as_machine(db: State, id: Int, laptop: Laptop) -> Machine {
     arrival: laptop.arrival(id),
     condition: laptop.condition,
     types: PerPart.by(part => Text(model.types.get(part))),
-    promised: PerPart.by(part => db.promised_to(id, part) is not none),
+    promised: PerPart.by(part => db.gives_part(id, part)),
   }
 }
 

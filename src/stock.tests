@@ -8,14 +8,8 @@ import ./holds
 import ./main { play }
 import ./models { model }
 import ./repairs
-import ./shortages
 
 with scenarios
-
-// The part, the number short and the number spare, of each card.
-fn shortages_of(depot: Depot) -> List<(Part, Int, Int)> {
-  depot.ana.send(Server.shortages.list()).map(it => (it.part, it.short, it.spare))
-}
 
 test "a loose part is proposed, promised, freed and fitted, and each screen says where it's from"
     with test_tabs {
@@ -30,7 +24,7 @@ test "a loose part is proposed, promised, freed and fitted, and each screen says
     tab.type("Crate", "s1")
     for button in ["Record the delivery", "Bench list"] { tab.click(button) }
     expect tab.texts(css(".route")) == ["Loose screen from crate S1"]
-    expect shortages_of(depot).is_empty() and depot.tally(1) == [3, 0, 0, 0]
+    expect depot.shortages().is_empty() and depot.tally(1) == [3, 0, 0, 0]
 
     tab.click("Claim A")
     expect tab.texts(css(".step")) == ["Take the loose screen from crate S1"]
@@ -65,7 +59,7 @@ test "a delivery saves a laptop from being taken apart" {
 
     _ = depot.deliver(:screen, 1)
     expect depot.proposed() == ["A: screen from crate S1"] and depot.status(b) == :waiting
-    expect shortages_of(depot) == [(:keyboard, 1, 0)]
+    expect depot.shortages() == [(:keyboard, 1, 0)]
 
     _ = depot.deliver(:keyboard, 1, crate: "K1")
     expect depot.proposed() == ["A: screen from crate S1", "B: keyboard from crate K1"]
@@ -89,11 +83,11 @@ test "loose parts are spare until a proposal uses them, perhaps beside a donor's
     for serial in ["A", "B", "C"] { _ = depot.add(serial, with_faults([:screen, :battery])) }
     _ = depot.deliver(:screen, 2)
     expect depot.proposed().is_empty()
-    expect shortages_of(depot) == [(:battery, 3, 0), (:screen, 1, 2)]
+    expect depot.shortages() == [(:battery, 3, 0), (:screen, 1, 2)]
 
     _ = depot.add("D", with_faults([:screen], is_beyond_repair: true))
     expect depot.proposed() == ["A: screen from crate S1, battery from D"]
-    expect shortages_of(depot) == [(:battery, 2, 0), (:screen, 1, 1)]
+    expect depot.shortages() == [(:battery, 2, 0), (:screen, 1, 1)]
   })
 }
 
@@ -107,7 +101,7 @@ test "loose storage counts as wiped, and a hold doesn't give it back" {
 
     found = Edit.of(with_faults([]), with_faults([:storage]))
     _ = depot.bruno.send(Server.holds.hold_back(depot.seen_claim(a), found))
-    expect depot.status(a) == :waiting and shortages_of(depot) == [(:storage, 1, 0)]
+    expect depot.status(a) == :waiting and depot.shortages() == [(:storage, 1, 0)]
     expect depot.tally(id) == [0, 0, 1, 0]
   })
 }

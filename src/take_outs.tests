@@ -1,0 +1,230 @@
+import calls { Edit, Seen }
+import extra/data_table { Query }
+import server/scenarios
+import ../share/condition { Health }
+import ./depot { Depot, claiming, correct, open_depot, taking_out, with_faults, writing_off }
+import ./deliveries { DeliveryRow }
+import ./dispatch
+import ./holds
+import ./inventory
+import ./main { play }
+import ./repairs
+
+with scenarios
+
+const wrecked = with_faults([], is_beyond_repair: true)
+
+fn listed(depot: Depot) -> List<DeliveryRow> {
+  depot.ana.send(Server.deliveries.list(Query {})).rows
+}
+
+// Returns the reason, once it has seen that nothing has changed.
+fn refusal(depot: Depot, id: Int, part: Part, crate: Crate = "S1") -> Text {
+  before = records(depot, id)
+  _ = depot.ana.send(taking_out(id, part, crate: crate)) catch e {
+    expect records(depot, id) == before
+    return e.message
+  }
+
+  panic("it was taken out")
+}
+
+fn records(
+  depot: Depot,
+  id: Int,
+) -> (inventory.LaptopSheet, List<inventory.Deed>, List<DeliveryRow>) {
+  sheet = depot.ana.send(Server.inventory.sheet(id))
+  (sheet, depot.ana.send(Server.inventory.history(id)), listed(depot))
+}
+
+test "a part becomes a delivery of one, of its own type, and is all that its laptop loses" {
+  play(() => {
+    depot = open_depot()
+    d = depot.add("D", wrecked, model_id: depot.mg)
+    (part, part_type) = each((Part.screen, "Small"), (:battery, "Large"), (:storage, "Large"))
+    id = depot.ana.send(taking_out(d, part, crate: " río  1"))
+    expect listed(depot).map(it => (it.id, it.part, it.part_type, it.count, it.crate))
+      == [(id, part, part_type, 1, "RÍO 1")]
+
+    parts = depot.ana.send(Server.inventory.sheet(d)).parts
+    for it in Part.all {
+      expect parts.get(it).state == if it == part { :missing } else { :working }
+    }
+  })
+}
+
+test "a proposal follows its part to the crate" {
+  play(() => {
+    depot = open_depot()
+    part = each(Part.screen, :storage)
+    (a, d) = (depot.add("A", with_faults([part])), depot.add("D", wrecked))
+    expect depot.proposed() == ["A: {part.name} from D"]
+    id = depot.ana.send(taking_out(d, part))
+    expect depot.proposed() == ["A: {part.name} from crate S1"]
+    depot.repair(a, [part])
+    expect depot.status(a) == :ready and depot.tally(id) == [0, 0, 1, 0]
+  })
+}
+
+test "it's used after salvage and older deliveries" {
+  play(() => {
+    depot = open_depot()
+    for serial in ["A", "B", "C"] { _ = depot.add(serial, with_faults([:screen])) }
+    (d, _) = (depot.add("D", wrecked), depot.add("E", wrecked))
+    _ = depot.deliver(:screen, 1)
+    _ = depot.ana.send(taking_out(d, :screen, crate: "S2"))
+    expect depot.proposed()
+      == ["A: screen from E", "B: screen from crate S1", "C: screen from crate S2"]
+  })
+}
+
+test "a spare is still one spare once it's taken out" {
+  play(() => {
+    depot = open_depot()
+    for serial in ["A", "B"] { _ = depot.add(serial, with_faults([:screen, :battery])) }
+    d = depot.add("D", with_faults([:battery], is_beyond_repair: true))
+    expect depot.shortages() == [(:battery, 2, 0), (:screen, 1, 1)]
+    _ = depot.ana.send(taking_out(d, :screen))
+    expect depot.shortages() == [(:battery, 2, 0), (:screen, 1, 1)]
+  })
+}
+
+// ## Refusals
+
+test "it's refused for every other status" {
+  play(() => {
+    depot = open_depot()
+    _ = depot.deliver(:battery, 2)
+    (sent, claimed) = (depot.add("A", with_faults([])), depot.add("B", with_faults([:battery])))
+    depot.ana.send(Server.dispatch.send_back([sent]))
+    _ = depot.ana.send(claiming(claimed, [:battery]))
+    for (id, status) in [
+      (sent, "Sent back"),
+      (claimed, "On a bench"),
+      (depot.add("C", with_faults([])), "Ready to go"),
+      (depot.add("D", with_faults([], is_wiped: false)), "Needs wiping"),
+      (depot.add("E", with_faults([:battery])), "Can be fixed"),
+      (depot.add("F", with_faults([:keyboard]), model_id: depot.mg), "Waiting for parts"),
+    ] {
+      expect refusal(depot, id, :screen).ends_with("is listed as \"{status}\".")
+    }
+
+    expect depot.ana.send(taking_out(99, :screen)) fails e and e.kind is :not_found
+  })
+}
+
+test "it's refused for a part that's faulty, missing or unwiped, and without a crate" {
+  play(() => {
+    depot = open_depot()
+    var found = with_faults([:keyboard], is_wiped: false, is_beyond_repair: true)
+    found.parts.battery = :missing
+    d = depot.add("D", found)
+    for (part, state) in [
+      (Part.keyboard, "faulty"),
+      (:battery, "missing"),
+      (:storage, "not wiped"),
+    ] {
+      expect refusal(depot, d, part)
+        == "The {part.name} of D is {state}, so it can't be kept as a loose part."
+    }
+
+    no_crate = "Name the crate, in up to 40 characters."
+    expect refusal(depot, d, :screen, crate: "\u{200e}") == no_crate
+    for blank in ["", " "] {
+      body = `{"part":"screen",` + "\"id\":{d},\"crate\":\"{blank}\"}"
+      reply = depot.ana.post("/_calls/take_outs/take_out", body)
+      expect reply.status() == 400 and reply.body.contains(no_crate)
+    }
+
+    expect listed(depot).is_empty()
+    _ = depot.bruno.send(taking_out(d, :screen))
+    expect refusal(depot, d, :screen) == "The screen of D has already been taken out."
+  })
+}
+
+test "it's refused for a part that a repair has, even once that laptop is held back" {
+  play(() => {
+    depot = open_depot()
+    (a, d) = (depot.add("A", with_faults([:screen])), depot.add("D", wrecked))
+    _ = depot.bruno.send(claiming(a, [:screen]))
+    expect refusal(depot, d, :screen) == "The screen of D is promised to bruno's repair of A."
+    _ = depot.ana.send(taking_out(d, :battery))
+
+    depot.bruno.send(Server.repairs.finish(depot.seen_claim(a)))
+    expect refusal(depot, d, :screen) == "The screen of D has already been given to A."
+    _ = depot.ana.send(
+      Server.holds.hold_back(depot.seen_claim(a), Edit.of(with_faults([]), wrecked))
+    )
+    expect refusal(depot, d, :screen) == "The screen of D has already been given to A."
+
+    // That screen is now in A, which can give it up again.
+    _ = depot.ana.send(taking_out(a, :screen))
+    expect listed(depot).map(it => it.part) == [:screen, :battery]
+  })
+}
+
+// ## The laptop afterwards
+
+test "a correction can't bring the part back, and the delivery keeps its crate and type" {
+  play(() => {
+    depot = open_depot()
+    d = depot.add("D", wrecked)
+    _ = depot.ana.send(taking_out(d, :battery))
+    before = listed(depot)
+    expect correct(depot, d, it => { it.condition.parts.battery = each(:working, :faulty) }) fails e
+      and e.message == "The battery of D has been taken out, so it has to stay marked as missing."
+
+    correct(depot, d, it => { (it.crate, it.model_id) = ("C9", depot.mg) })
+    for health in [Health.missing, :working] {
+      correct(depot, d, it => { it.condition.parts.screen = health })
+    }
+
+    expect listed(depot) == before
+  })
+}
+
+test "a laptop that was only proposed as a donor is never repaired once a part is taken out" {
+  play(() => {
+    depot = open_depot()
+    _ = depot.add("A", with_faults([:screen]))
+    b = depot.add("B", with_faults([:keyboard]))
+    id = depot.ana.send(taking_out(b, :screen))
+    expect depot.proposed() == ["A: screen from crate S1"] and depot.shortages().is_empty()
+
+    depot.elena.send(writing_off(id, 1))
+    for part in Part.all { _ = depot.deliver(part, 5, crate: "S2") }
+    expect depot.proposed() == ["A: screen from crate S2"] and depot.status(b) == :for_parts
+    expect depot.ana.send(claiming(b, [:screen, :keyboard])) fails e
+      and e.message == "B gives parts to other laptops, so it won't be repaired."
+
+    // It's salvage now, which comes before loose parts.
+    _ = depot.add("C", with_faults([:battery]))
+    expect depot.proposed() == ["A: screen from crate S2", "C: battery from B"]
+  })
+}
+
+test "nor is one that turns out not to be beyond repair, even with its own part" {
+  play(() => {
+    depot = open_depot()
+    d = depot.add("D", wrecked)
+    _ = depot.ana.send(taking_out(d, :screen))
+    correct(depot, d, it => { it.condition.is_beyond_repair = false })
+    expect depot.proposed().is_empty() and depot.status(d) == :for_parts
+  })
+}
+
+test "an engineer can still remove the laptop, even while its part is promised" {
+  play(() => {
+    depot = open_depot()
+    (a, d) = (depot.add("A", with_faults([:screen])), depot.add("D", wrecked))
+    id = depot.ana.send(taking_out(d, :screen))
+    _ = depot.ana.send(claiming(a, [:screen]))
+    sheet = depot.elena.send(Server.inventory.sheet(d))
+    expect sheet.may_remove
+    removing = Server.laptops.remove(Seen.of(sheet.record))
+    expect depot.ana.send(removing) fails e and e.kind is :forbidden
+    depot.elena.send(removing)
+    depot.ana.send(Server.repairs.finish(depot.seen_claim(a)))
+    expect depot.tally(id) == [0, 0, 1, 0]
+  })
+}
