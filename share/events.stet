@@ -4,6 +4,8 @@ import ./parts { Part }
 
 pub data Finding { part: Part, health: Health }
 
+pub data TakeOut { part: Part, delivery_id: Int }
+
 pub type Event =
   | checked_in
   | found(Finding)
@@ -16,8 +18,9 @@ pub type Event =
   | taken(Part)
   | sent_back
   | held_back(Condition)
+  | taken_out(TakeOut)
 
-// These follow the name of whoever did it.
+// These follow the name of whoever did it, and come before that of any crate.
 pub fn Event.words(self) -> Text {
   match self {
     :checked_in => "checked it in"
@@ -31,6 +34,7 @@ pub fn Event.words(self) -> Text {
     :taken(part) => "used its {part.name} in a repair"
     :sent_back => "sent it back to school"
     :held_back(found) => "held it back: {what_is_wrong(found).join(", ")}"
+    :taken_out(it) => "took its {it.part.name} out, to"
   }
 }
 
@@ -52,6 +56,7 @@ pub type DeliveryEvent =
   | fitted
   | written_off(WriteOff)
   | reported(Problem)
+  | taken_out
 
 // These follow the name of whoever did it, and come before that of any laptop.
 pub fn DeliveryEvent.words(self) -> Text {
@@ -62,5 +67,6 @@ pub fn DeliveryEvent.words(self) -> Text {
     :fitted => "fitted one in"
     :written_off(it) => "wrote off {it.count}: {it.reason}"
     :reported(problem) => "wrote off one that {problem.words}, which was promised to"
+    :taken_out => "took it out of"
   }
 }

@@ -15,7 +15,7 @@ import ./planner
 import ./standing { part_state, status_of }
 import ./state { State }
 import ./stock
-import ./tags { Place, place_of, tag_of }
+import ./tags { LooseTag, Place, loose_tag_of, place_of, tag_of }
 
 pub data LaptopRow {
   key id: Int,
@@ -101,7 +101,8 @@ fn other_end(db: State, id: Int, part: Part) -> Place? {
   :laptop(tag_of(db, try db.promised_to(id, part)))
 }
 
-pub data Deed { key id: Text, who: Text, event: Event, at: Moment }
+// `loose` is where a part that was taken out went.
+pub data Deed { key id: Text, who: Text, event: Event, loose: LooseTag?, at: Moment }
 
 // The newest comes first.
 export query history(_: User, db: State, id: Int) -> List<Deed> {
@@ -111,6 +112,7 @@ export query history(_: User, db: State, id: Int) -> List<Deed> {
       id: row.key().1,
       who: account.name_of(db, entry.user_id),
       event: entry.event,
+      loose: if entry.event is :taken_out(it) { loose_tag_of(db, it.delivery_id) } else { none },
       at: entry.at,
     }
   })

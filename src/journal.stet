@@ -2,7 +2,7 @@
 // mutation can forget to. Only a write-off adds its own entry, since nothing else has its reason.
 import server/saved_state { Tx }
 import ../share/condition { Condition }
-import ../share/events { DeliveryEvent, Event, Finding }
+import ../share/events { DeliveryEvent, Event, Finding, TakeOut }
 import ../share/parts { Part }
 import ./state { DeliveryEntry, Entry, Hold, Laptop, Repair, State }
 
@@ -57,7 +57,7 @@ fn events_between(before: State, after: State) -> List<(Int, Event)> {
         and after.holds.get(arrival) is some(hold) {
       hold_events(hold, laptop.condition)
     } else {
-      laptop_events(was, laptop)
+      laptop_events(was.map(it => less_taken_out(after, id, it)), laptop)
     }
 
     found.append(events.map(event => (id, event)))
@@ -69,7 +69,24 @@ fn events_between(before: State, after: State) -> List<(Int, Event)> {
     true
   })
 
+  _ = after.deliveries.all_changes(before.deliveries, (delivery_id, was, now) => {
+    if was is none and now is some(delivery) and delivery.taken_from is some(id) {
+      found.push((id, :taken_out(TakeOut { part: delivery.part, delivery_id })))
+    }
+
+    true
+  })
+
   found
+}
+
+// Taking a part out has its own event, so that part isn't also found missing, or not wiped.
+fn less_taken_out(db: State, id: Int, take laptop: Laptop) -> Laptop {
+  for part in Part.all {
+    if db.is_taken_out(id, part) { laptop.condition = laptop.condition.without(part) }
+  }
+
+  laptop
 }
 
 // A hold's own event says what was wrong, but not who vouched for storage that had been unwiped.
@@ -122,8 +139,12 @@ fn repair_events(id: Int, was: Repair?, now: Repair?) -> List<(Int, Event)> {
 // Each event comes with the id of its delivery, and that of any laptop.
 fn delivery_events_between(before: State, after: State) -> List<(Int, DeliveryEvent, Int?)> {
   var found = List<(Int, DeliveryEvent, Int?)>()
-  _ = after.deliveries.all_changes(before.deliveries, (id, was, _) => {
-    if was is none { found.push((id, :recorded, none)) }
+  _ = after.deliveries.all_changes(before.deliveries, (id, was, now) => {
+    origin = now?.taken_from
+    if was is none {
+      found.push((id, if origin is none { :recorded } else { :taken_out }, origin))
+    }
+
     true
   })
 

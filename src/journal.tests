@@ -1,7 +1,9 @@
 import calls { Edit, Seen }
 import test_tabs { css }
 import server/scenarios
-import ./depot { claiming, open_depot, spare, stocked_depot, two, with_faults, writing_off }
+import ./depot {
+  claiming, open_depot, spare, stocked_depot, taking_out, two, with_faults, writing_off,
+}
 import ./main { play }
 import ./bad_parts
 import ./dispatch
@@ -92,5 +94,45 @@ test "a delivery's history says who did what, and links to each laptop that's st
     ]
     tab.click(css(".history li:first-child a"))
     expect tab.address() == "/laptops/{a}"
+  })
+}
+
+test "a take-out is one entry in each history, and the delivery's outlasts the laptop"
+    with test_tabs {
+  play(() => {
+    depot = open_depot()
+    _ = depot.deliver(:screen, 1)
+    d = depot.add("D", with_faults([], is_beyond_repair: true))
+    battery = depot.ana.send(taking_out(d, :battery, crate: "B1"))
+    _ = depot.bruno.send(taking_out(d, :storage))
+    tab = depot.elena.open_tab("/laptops/{d}")
+    for button in ["Edit", "Screen: Missing", "Save"] { tab.click(button) }
+    expect tab.texts(css(".deed")) == [
+      "elena found the screen missing",
+      "bruno took its storage out, to crate S1",
+      "ana took its battery out, to crate B1",
+      "ana marked its storage as wiped",
+      "ana checked it in",
+    ]
+
+    tab.click("crate B1")
+    expect tab.address() == "/loose-parts/{battery}"
+    expect tab.texts(css(".deed")) == ["ana took it out of D"]
+
+    for button in ["D", "Remove", "Remove it"] { tab.click(button) }
+    tab.visit("/loose-parts/{battery}")
+    expect tab.texts(css(".stats dd")) == ["1", "0", "0", "0"]
+    expect tab.texts(css(".deed")) == ["ana took it out of a laptop that has since been removed"]
+  })
+}
+
+test "writing off a part that was taken out adds nothing to its laptop's history" {
+  play(() => {
+    depot = open_depot()
+    d = depot.add("D", with_faults([], is_beyond_repair: true))
+    id = depot.ana.send(taking_out(d, :screen))
+    before = depot.ana.send(Server.inventory.history(d))
+    depot.elena.send(writing_off(id, 1))
+    expect depot.ana.send(Server.inventory.history(d)) == before
   })
 }

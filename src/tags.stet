@@ -20,13 +20,15 @@ pub fn tag_of(db: State, id: Int) -> Tag {
   Tag { id, serial: laptop.serial, model, crate: laptop.crate, condition: laptop.condition }
 }
 
+pub fn loose_tag_of(db: State, id: Int) -> LooseTag {
+  delivery = db.deliveries.get(id) else panic("a delivery is never removed")
+  LooseTag { delivery_id: id, part_type: delivery.part_type, crate: delivery.crate }
+}
+
 pub fn place_of(db: State, source: Source) -> Place {
   match source {
     :donor(id) => :laptop(tag_of(db, id))
-    :loose(id) => {
-      delivery = db.deliveries.get(id) else panic("a delivery is never removed")
-      :loose(LooseTag { delivery_id: id, part_type: delivery.part_type, crate: delivery.crate })
-    }
+    :loose(id) => :loose(loose_tag_of(db, id))
   }
 }
 

@@ -68,7 +68,10 @@ view LaptopScreen(id: Int) at "/laptops/{id}" in Shell {
       for deed in @deeds {
         <li>
           <Avatar name={deed.who}/>
-          <div class="deed">"{deed.who} {deed.event.words()}"</div>
+          <div class="deed">
+            "{deed.who} {deed.event.words()}"
+            if deed.loose is some(loose) { " " <CrateLink loose={loose}/> }
+          </div>
           <RelativeTime class="muted" at={deed.at} is_past={true}/>
         </li>
       }
