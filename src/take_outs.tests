@@ -1,6 +1,7 @@
 import calls { Edit, Seen }
+import test_tabs { css }
 import extra/data_table { Query }
-import server/scenarios
+import server/scenarios { kill, start, wait }
 import ../share/condition { Health }
 import ./depot { Depot, claiming, correct, open_depot, taking_out, with_faults, writing_off }
 import ./deliveries { DeliveryRow }
@@ -226,5 +227,79 @@ test "an engineer can still remove the laptop, even while its part is promised" 
     depot.elena.send(removing)
     depot.ana.send(Server.repairs.finish(depot.seen_claim(a)))
     expect depot.tally(id) == [0, 0, 1, 0]
+  })
+}
+
+// ## The page
+
+test "a part is taken out from its laptop's screen, and each history links to the other"
+    with test_tabs {
+  play(() => {
+    depot = open_depot()
+    d = depot.add("D", wrecked)
+    tab = depot.ana.open_tab("/laptops/{d}")
+    tab.click("Take out the screen")
+    expect tab.has_text(css("dialog"), "This can't be undone.")
+    tab.type("Crate", "cañada 1")
+    tab.set_network(each(:ok, :lost_reply(1)))
+    tab.click("Take it out")
+    wait(1m)
+    expect not tab.is_visible(css("dialog"))
+    if each(false, true) {
+      kill()
+      start([])
+      tab.reload()
+    }
+
+    expect tab.texts(css(".parts .state")) == ["missing", "works", "works", "works"]
+    expect not tab.is_visible("Take out the screen") and tab.count(css(".parts button")) == 3
+    expect tab.texts(css(".deed"))[0] == "ana took its screen out, to crate CAÑADA 1"
+    tab.click("crate CAÑADA 1")
+    expect tab.texts(css(".deed")) == ["ana took it out of D"]
+    tab.click("D")
+    expect tab.address() == "/laptops/{d}"
+    tab.click("Loose parts")
+    expect tab.texts(css("tbody td")) == ["Screen, Small", "CAÑADA 1", "1", "1", "0", "0", "0"]
+  })
+}
+
+test "it's only offered for a part that could be taken out" with test_tabs {
+  play(() => {
+    depot = open_depot()
+    a = depot.add("A", with_faults([:screen]))
+    d = depot.add("D", with_faults([:keyboard], is_wiped: false, is_beyond_repair: true))
+    _ = depot.ana.send(claiming(a, [:screen]))
+    tab = depot.bruno.open_tab("/laptops/{a}")
+    expect tab.count(css(".parts button")) == 0
+    tab.visit("/laptops/{d}")
+    expect tab.count(css(".parts button")) == 1 and tab.is_visible("Take out the battery")
+    for button in ["Mark as wiped", "It's wiped"] { tab.click(button) }
+    expect tab.is_visible("Take out the storage")
+  })
+}
+
+test "the form says why it's refused, and neither Enter nor Cancel saves it" with test_tabs {
+  play(() => {
+    depot = open_depot()
+    d = depot.add("D", wrecked)
+    tab = depot.ana.open_tab("/laptops/{d}")
+    tab.click("Take out the battery")
+    tab.type("Crate", " ")
+    tab.click("Take it out")
+    expect tab.texts(css(".field-error")) == ["Name the crate, in up to 40 characters."]
+    tab.type("Crate", "B1")
+    tab.press_in("Crate", "enter")
+    expect tab.is_focused("Take it out")
+    tab.click("Cancel")
+    expect listed(depot).is_empty()
+
+    tab.click("Take out the screen")
+    expect tab.value("Crate") == ""
+    tab.type("Crate", "S1")
+    _ = depot.bruno.send(taking_out(d, :screen, crate: "S2"))
+    wait(5s)
+    tab.click("Take it out")
+    expect tab.has_text(css("dialog"), "The screen of D has already been taken out.")
+    expect listed(depot).map(it => it.crate) == ["S2"]
   })
 }

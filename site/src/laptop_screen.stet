@@ -9,6 +9,7 @@ import ./drawing { Drawing }
 import ./labels { CrateLink, LaptopLink, PartIcon, StatusBadge }
 import ./laptop_buttons { RemoveButton, SendBackButton, WipeButton }
 import ./layout { Shell }
+import ./take_out_form { TakeOutForm }
 import ./ticket { TicketCard }
 
 view LaptopScreen(id: Int) at "/laptops/{id}" in Shell {
@@ -16,6 +17,7 @@ view LaptopScreen(id: Int) at "/laptops/{id}" in Shell {
   live repair = await Server.tickets.for_laptop(id)
   live deeds = await Server.inventory.history(id)
   live details = @sheet.record.details
+  var taking_out: Part? = none
 
   <title>{@details.serial}</title>
   <header>
@@ -58,9 +60,20 @@ view LaptopScreen(id: Int) at "/laptops/{id}" in Shell {
         if @details.condition.is_beyond_repair { <strong class="danger">"Beyond repair"</strong> }
       </div>
       <ul class="list wide parts">
-        for part in Part.all { <PartRow part={part} line={@sheet.parts.get(part)}/> }
+        for part in Part.all {
+          <PartRow
+            part={part}
+            line={@sheet.parts.get(part)}
+            is_for_parts={@sheet.status is :for_parts}
+            on.take_out={@taking_out = part}
+          />
+        }
       </ul>
     </div>
+    // It stays open if a colleague gets there first, so that the refusal can say so.
+    if @taking_out is some(part) {
+      <TakeOutForm id={id} serial={@details.serial} part={part} on.close={@taking_out = none}/>
+    }
   </section>
   <section>
     <h2>"History"</h2>
@@ -79,7 +92,7 @@ view LaptopScreen(id: Int) at "/laptops/{id}" in Shell {
   </section>
 }
 
-view PartRow(part: Part, line: PartLine) {
+view PartRow(part: Part, line: PartLine, is_for_parts: Bool, on.take_out) {
   <li>
     <PartIcon part={part}/>
     <div>{part.label} <small>{line.part_type}</small></div>
@@ -105,5 +118,10 @@ view PartRow(part: Part, line: PartLine) {
         none => {}
       }
     </span>
+    if is_for_parts and line.state is :working {
+      <button class="small" aria-label="Take out the {part.name}" on.click={on.take_out()}>
+        "Take out"
+      </button>
+    }
   </li>
 }
