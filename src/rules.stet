@@ -113,8 +113,38 @@ fn has_enough(db: State, id: Int) -> Bool {
 
 pub fn has_only_more_written_off(saved: Delivery, was: Delivery) -> Bool {
   saved.written_off >= was.written_off
+    and saved.taken_from == was.taken_from
     and (saved.part, saved.part_type, saved.count, saved.crate, saved.is_wiped, saved.note)
       == (was.part, was.part_type, was.count, was.crate, was.is_wiped, was.note)
+}
+
+// The new delivery is the one part that this change has taken out of the laptop. It was fit to use
+// until then, and no repair had it.
+pub fn is_what_was_lost(before: State, after: State, id: Int, delivery: Delivery) -> Bool {
+  delivery.count == 1
+    and before.laptops.get(id) is some(was)
+    and was.condition.is_usable(delivery.part)
+    and before.promised_to(id, delivery.part) is none
+    and before.models.get(was.model_id) is some(model)
+    and model.types.get(delivery.part) == delivery.part_type
+    and after.laptops.get(id)?.condition.parts.get(delivery.part) == :missing
+}
+
+// A part that has been taken out is in one delivery, and is missing from any record of its laptop.
+pub fn taken_out_parts_stay_out(before: State, after: State) -> Bool {
+  after.laptops.all_changes(before.laptops, (id, _, _) => lacks_what_was_taken_out(after, id))
+    and after.deliveries.all_changes(before.deliveries, (_, _, saved) => {
+      id = saved?.taken_from else return true
+      lacks_what_was_taken_out(after, id)
+    })
+}
+
+fn lacks_what_was_taken_out(db: State, id: Int) -> Bool {
+  Part.all.all(part => match db.deliveries.count_by(it => it.part, part_key(id, part)) {
+    0 => true
+    1 => not db.laptops.has(id) or db.laptops.get(id)?.condition.parts.get(part) == :missing
+    else => false
+  })
 }
 
 // Whether the change has touched an open repair that had one of this delivery's parts.

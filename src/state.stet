@@ -15,7 +15,7 @@ import ./rules {
   all_affected, fixes_every_fault, has_parts_to_itself, is_apart_from_donors, is_fit_for_school,
   is_in_capitals, keeps_only_wiped_storage, takes_only_wiped_storage, held_parts_stay_given,
   is_in_last_hold, stops_a_repaired_laptop, deliveries_add_up, has_only_more_written_off,
-  is_promise_changed,
+  is_promise_changed, is_what_was_lost, taken_out_parts_stay_out,
 }
 import ./state_spec {
   is_valid, is_taken, only_broken_give, takes, took, no_delivery_overdrawn, number_fitted,
@@ -482,6 +482,15 @@ pub State is saved_state.Stored {
       tx.keeps_rule("only an engineer can write off free parts", none_written_off or is_engineer)
     proved require kept_none_written_off
 
+    as_lost = deliveries.all_changes(before.deliveries, (_, was, saved) => {
+      delivery = saved else return true
+      id = delivery.taken_from else return true
+      was is not none or is_what_was_lost(before, after, id, delivery)
+    })
+
+    kept_as_lost = tx.keeps_rule("loose stock gains just the part that a laptop loses", as_lost)
+    proved require kept_as_lost
+
     if not tx.skips_proof {
       proved require if is_valid(before) { is_held }
 
@@ -527,5 +536,6 @@ pub State is saved_state.Stored {
     )
     checks.guard_rule("a held-back laptop's parts stay given", held_parts_stay_given(before, after))
     checks.guard_rule("a delivery's parts add up", deliveries_add_up(before, after))
+    checks.guard_rule("a part that's taken out stays out", taken_out_parts_stay_out(before, after))
   }
 }

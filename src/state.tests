@@ -50,6 +50,17 @@ fn deliver(edit db: State, id: Int, part: Part, count: PartCount, crate: Crate =
   db.last_delivery_id = max(db.last_delivery_id, id)
 }
 
+// The delivery alone, which is 9 unless it's given an id.
+fn deliver_from(edit db: State, laptop_id: Int, part: Part, id: Int = 9, count: PartCount = 1) {
+  deliver(edit db, id, part, count)
+  _ = db.deliveries.update(id, delivery => { delivery.taken_from = laptop_id })
+}
+
+fn take_out(edit db: State, laptop_id: Int, part: Part, id: Int = 9, count: PartCount = 1) {
+  deliver_from(edit db, laptop_id, part, id: id, count: count)
+  _ = db.laptops.update(laptop_id, it => { it.condition = it.condition.without(part) })
+}
+
 fn finish(edit db: State, id: Int) {
   _ = db.repairs.update(id, repair => { repair.finished_at = Moment.epoch() })
 }
@@ -72,7 +83,8 @@ fn hold_back(edit db: State, id: Int, faults: [Part]) {
 // storage of 2. Neither 1 nor 4 has been wiped, and 8 has left. 9 and 10 are older records, whose
 // serial numbers differ only in capitals. 12 got the keyboard of 11, and was then held back.
 // Delivery 1 is of one screen. 2 is of two batteries, one of which has been written off. 3 is of
-// five keyboards, and Ana has claimed the repair of 14 with one of those.
+// five keyboards, and Ana has claimed the repair of 14 with one of those. 4 is the battery that
+// was taken out of 15.
 fn sample_state() -> State {
   var db = State {}
   db.models.insert("xo", model_with("small"))
@@ -104,6 +116,8 @@ fn sample_state() -> State {
   deliver(edit db, 3, :keyboard, 5)
   put_laptop(edit db, 14, [:keyboard])
   db.repairs.put(14, repair_from(:keyboard, 3))
+  put_laptop(edit db, 15, [])
+  take_out(edit db, 15, :battery, id: 4)
   db.history.put((8, "a"), Entry { event: :wiped, user_id: "ana", at: Moment.epoch() })
   db
 }
@@ -137,16 +151,16 @@ test "only an engineer can remove a laptop" {
 
 test "ids count up as laptops arrive" {
   rule = "ids count up as laptops arrive"
-  expect broken_by("ana", db => put_laptop(edit db, 15, [])) == ""
+  expect broken_by("ana", db => put_laptop(edit db, 16, [])) == ""
   expect broken_by("ana", db => put_laptop(edit db, 0, [])) == rule
   expect broken_by("ana", db => { db.last_laptop_id -= 1 }) == rule
   expect broken_by("ana", db => {
-    put_laptop(edit db, 15, [])
-    db.last_laptop_id = 14
+    put_laptop(edit db, 16, [])
+    db.last_laptop_id = 15
   }) == rule
 
   expect broken_by("ana", db => {
-    _ = db.laptops.update(12, it => { it.last_hold = each(none, some(1), some(15)) })
+    _ = db.laptops.update(12, it => { it.last_hold = each(none, some(1), some(16)) })
   }) == rule
 }
 
@@ -251,7 +265,7 @@ test "a hold keeps its repair as it was, and its laptop, for good" {
   expect broken_by("elena", db => db.holds.remove(13)) == rule
   expect broken_by("elena", db => {
     hold_back(edit db, 7, [:screen])
-    _ = db.holds.update(15, hold => { hold.repair.sources.storage = none })
+    _ = db.holds.update(16, hold => { hold.repair.sources.storage = none })
   }) == rule
 
   expect broken_by("elena", db => db.laptops.remove(12))
@@ -312,6 +326,7 @@ test "a delivery is never edited or removed" {
   expect broken_by("elena", db => deliver(edit db, 1, :screen, 2)) == rule
   expect broken_by("elena", db => db.deliveries.remove(1)) == rule
   expect broken_by("elena", db => write_off(edit db, 2, -1)) == rule
+  expect broken_by("elena", db => deliver(edit db, 4, :battery, 1)) == rule
 }
 
 test "a delivery's parts are promised, fitted or written off only once" {
@@ -347,4 +362,38 @@ test "only an engineer can write off free parts" {
   }
 
   expect broken_by("ana", db => write_off(edit db, 3, 1)) == rule
+}
+
+test "loose stock gains just the part that a laptop loses" {
+  rule = "loose stock gains just the part that a laptop loses"
+  expect broken_by("ana", db => take_out(edit db, each(2, 3), :battery)) == ""
+  expect broken_by("ana", db => deliver_from(edit db, each(3, 99), :battery)) == rule
+  expect broken_by("ana", db => take_out(edit db, 3, :battery, count: 2)) == rule
+
+  // These are faulty, unwiped, promised, given, already out, and of another type.
+  for (id, part) in [
+    (3, Part.screen),
+    (4, :storage),
+    (2, :screen),
+    (11, :keyboard),
+    (15, :battery),
+    (6, :screen),
+  ] {
+    expect broken_by("ana", db => take_out(edit db, id, part)) == rule
+  }
+}
+
+test "a part that's taken out stays out, though its laptop may be removed" {
+  rule = "a part that's taken out stays out"
+  expect broken_by("elena", db => db.laptops.remove(15)) == ""
+  expect broken_by("ana", db => put_laptop(edit db, 15, [each(:battery, :screen)])) == rule
+  expect broken_by("ana", db => {
+    for id in [8, 9] { take_out(edit db, 3, :battery, id: id) }
+  }) == rule
+}
+
+test "a laptop that has had a part taken out is never repaired, whichever comes first" {
+  rule = "a laptop that gives parts is never repaired"
+  expect broken_by("ana", db => db.repairs.put(15, repair_from(:battery, each(2, 4)))) == rule
+  expect broken_by("ana", db => take_out(edit db, each(1, 7), :battery)) == rule
 }
