@@ -26,6 +26,7 @@ pub data Item {
   job: Job? = none,
   has_left: Bool = false,
   was_held: Bool = false,
+  taken_out: List<Part> = [],
 }
 
 // The parts of one delivery.
@@ -55,6 +56,7 @@ pub type Action =
   | share_screens(Bool)
   | deliver(Bin, is_wiped: Bool)
   | write_off(Bin, count: Int)
+  | take_out(Item, Part)
 
 pub data Step { who: Person, action: Action }
 
@@ -104,8 +106,12 @@ pub fn Books.taken_from(self, item: Item) -> List<Part> {
   Part.all.filter(part => @taker_of(item, part) is not none)
 }
 
-fn Books.is_for_parts(self, item: Item) -> Bool {
-  item.record.found.is_beyond_repair or not @taken_from(item).is_empty()
+pub fn Books.gives_parts(self, item: Item) -> Bool {
+  not @taken_from(item).is_empty() or not item.taken_out.is_empty()
+}
+
+pub fn Books.is_for_parts(self, item: Item) -> Bool {
+  item.record.found.is_beyond_repair or @gives_parts(item)
 }
 
 fn Books.is_broken(self, item: Item) -> Bool {
@@ -147,7 +153,7 @@ fn Books.holders(self, part: Part, part_type: Str) -> List<Item> {
     .filter(it => @is_broken(it) and @taker_of(it, part) is none)
     .sorted_by(it => {
       taken = @taken_from(it).size
-      (it.record.found.is_beyond_repair, it.faults().size + taken, taken > 0)
+      (it.record.found.is_beyond_repair, it.faults().size + taken, @gives_parts(it))
     })
     .reversed()
 }
@@ -223,6 +229,7 @@ pub fn Books.after(self, step: Step) -> Books? {
     :correct(seen, record) => {
       item = try @record_to_change(seen)
       if @would_spoil(item, Item { ..item, record }) { return none }
+      if item.taken_out.any(part => record.found.parts.get(part) != :missing) { return none }
       next.put(Item { ..item, record })
       is_marked_unwiped = item.record.found.is_wiped and not record.found.is_wiped
       if is_marked_unwiped and next.is_ready(Item { ..item, record }) { return none }
@@ -269,6 +276,18 @@ pub fn Books.after(self, step: Step) -> Books? {
       bin = try @bins.get(seen.id - 1)
       if step.who != :elena or bin != seen or count > @free_in(bin) { return none }
       next.bins[bin.id - 1].written_off += count
+    }
+    :take_out(seen, part) => {
+      var item = try @item(seen.id)
+      if @status(@planned().1, item) != :for_parts or @state_of(item, part) != :working {
+        return none
+      }
+
+      next.bins.push(Bin { id: @bins.size + 1, part, part_type: @type_of(item, part), count: 1 })
+      if part == :storage { item.record.found.is_wiped = false }
+      item.record.found.parts.set(part, :missing)
+      item.taken_out.push(part)
+      next.put(item)
     }
   }
 

@@ -21,6 +21,7 @@ import ./main { play }
 import ./repairs { Job }
 import ./roles { Role }
 import ./state { Laptop, Model, PartType, database, store_options }
+import ./take_outs
 import ./tickets { Claim, claim_of }
 import ./workday { claimed_at, do_step, draw_step, screens_of, send }
 
@@ -148,6 +149,17 @@ fn try_to_report(claimed: Claim) -> Bool {
   true
 }
 
+fn try_to_take_out(who: Str, id: Int) -> Bool {
+  database.change(rules.no_caller(), (db, tx) => {
+    saved_state.act_as(edit tx, who)
+    _ = take_outs.take_out(fake_user(who), edit db, id, :screen, "S1")
+  }) catch CallError(_) {
+    return false
+  }
+
+  true
+}
+
 fn try_to_send(id: Int) -> Bool {
   database.change(rules.no_caller(), (db, _) => dispatch.send_back(fake_user("ana"), edit db, [
     id,
@@ -240,5 +252,26 @@ test "in any order, the last loose part goes to a claim or to one of two reports
     expect db.repairs.all().keys() == [if wins[0] { 2 } else { 1 }]
     expect db.tally(1, db.deliveries.get(1) else panic("it has been recorded"))
       == state.Tally { free: 0, promised: 1, fitted: 0, written_off: 1 }
+  }
+}
+
+test "in any order, a screen is claimed in its laptop, or taken out once and then claimed"
+    with Fs, Disk, FileInfo, FileControl = FakeDisk.new() {
+  with saved_state.Store = database.open_in("data", store_options) {
+    stock_store([with_faults([:screen]), with_faults([], is_beyond_repair: true)])
+    wins = simulate(only: [], () => tasks.map_index(3, i => match i {
+      0 => try_to_claim("carla", 1, :screen)
+      else => try_to_take_out(["ana", "bruno"][i - 1], 2)
+    }))
+
+    db = database.state()
+    expect wins[0] and not (wins[1] and wins[2])
+    (source, health) =
+      (db.repairs.get(1)?.sources.screen, db.laptops.get(2)?.condition.parts.screen)
+    if wins[1] or wins[2] {
+      expect db.deliveries.size() == 1 and source == some(:loose(1)) and health == :missing
+    } else {
+      expect db.deliveries.size() == 0 and source == some(:donor(2)) and health == :working
+    }
   }
 }

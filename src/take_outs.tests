@@ -1,4 +1,5 @@
 import calls { Edit, Seen }
+import tasks
 import test_tabs { css }
 import extra/data_table { Query }
 import server/scenarios { kill, start, wait }
@@ -161,6 +162,23 @@ test "it's refused for a part that a repair has, even once that laptop is held b
     // That screen is now in A, which can give it up again.
     _ = depot.ana.send(taking_out(a, :screen))
     expect listed(depot).map(it => it.part) == [:screen, :battery]
+  })
+}
+
+test "if two people take out a part at the same moment, just one does" {
+  set_time_limit(5m)
+  play(() => {
+    depot = open_depot()
+    d = depot.add("D", wrecked)
+    simulate(only: [], () => {
+      statuses = tasks.all(
+        () => depot.ana.post_call(taking_out(d, :screen, crate: "S1")).status(),
+        () => depot.bruno.post_call(taking_out(d, :screen, crate: "S2")).status(),
+      )
+
+      expect statuses == (200, 400) or statuses == (400, 200)
+      expect listed(depot).map(it => it.crate) == [if statuses.0 == 200 { "S1" } else { "S2" }]
+    })
   })
 }
 

@@ -11,7 +11,7 @@ import ./bench
 import ./books {
   Action, Bin, BinRow, Books, Card, Item, Offer, OpenTicket, Person, Record, Row, Screens, Step,
 }
-import ./depot { Depot, claiming, open_depot, source_of, writing_off }
+import ./depot { Depot, claiming, open_depot, source_of, taking_out, writing_off }
 import ./deliveries { DeliveryDetails }
 import ./dispatch
 import ./holds
@@ -61,7 +61,7 @@ test "ten days have every kind of step, both saved and refused, and every status
   }
 
   expect statuses == Set.of(Status.all) and held_statuses == statuses
-  expect outcomes.size == 2 * 14 - 1  // A check-in is never refused.
+  expect outcomes.size == 2 * 15 - 1  // A check-in is never refused.
 }
 
 fn kind_of(action: Action) -> Str {
@@ -80,6 +80,7 @@ fn kind_of(action: Action) -> Str {
     :share_screens(_) => "share screens"
     :deliver(_, _) => "deliver"
     :write_off(_, _) => "write off"
+    :take_out(_, _) => "take out"
   }
 }
 
@@ -99,16 +100,16 @@ pub fn draw_step(books: Books, edit dice: Rng) -> Step {
     return Step { who: :ana, action: :check_in(draw_record(edit dice)) }
   }
 
-  offers = books.planned().0
+  (offers, planned) = books.planned()
   on_bench = pick(books, edit dice, it => it.is_on_bench())
-  action: Action = match dice.below(25) {
+  action: Action = match dice.below(27) {
     0..=2 => :check_in(draw_record(edit dice))
     3..=7 => :claim_repair(pick(books, edit dice, it => offers.any(offer => offer.id == it.id)))
     8 | 9 => draw_report(on_bench, edit dice)
     10 => :release(on_bench)
     11 | 12 => :finish(on_bench)
     13 | 14 => draw_correction(
-      pick(books, edit dice, it => not books.taken_from(it).is_empty() or it.job is not none),
+      pick(books, edit dice, it => books.gives_parts(it) or it.job is not none),
       edit dice,
     )
     15 => draw_correction(pick(books, edit dice, _ => true), edit dice)
@@ -121,6 +122,8 @@ pub fn draw_step(books: Books, edit dice: Rng) -> Step {
     21 | 22 => draw_delivery(edit dice)
     23 if not books.bins.is_empty() =>
       :write_off(books.bins[dice.below(books.bins.size)], 1 + dice.below(2))
+    24 | 25 =>
+      :take_out(pick(books, edit dice, it => planned.is_for_parts(it)), Part.all[dice.below(4)])
     else => :share_screens(not books.share_screens)
   }
 
@@ -244,6 +247,7 @@ pub fn send(depot: Depot, step: Step, claimed_at: Moment, serial: Str) -> Bool {
       Server.deliveries.record(DeliveryDetails { part, part_type, count, crate: "S1", is_wiped })
     )
     :write_off(bin, count) => client.post_call(writing_off(bin.id, count, so_far: bin.written_off))
+    :take_out(item, part) => client.post_call(taking_out(item.id, part))
   }
 
   // A 500 would mean that the mutation had left it to `State.rules` to stop the change.
