@@ -105,13 +105,32 @@ def use_loose_parts(benches):
 
     tally = timed("deliveries/sheet", id=delivery_id)["delivery"]["tally"]
     assert tally == {"free": 0, "promised": NEW_LAPTOPS, "fitted": 0, "written_off": 500 - NEW_LAPTOPS}
-    assert timed("deliveries/list", asked={"page_size": 1000})["total"] == DELIVERIES + 1
+    assert timed("deliveries/list", asked={"page_size": 1000})["total"] == DELIVERIES + 1 + len(PARTS)
     check_shortages()
+
+
+def try_to_take_out(laptop_id, part):
+    try:
+        return call("take_outs/take_out", id=laptop_id, part=part, crate="c" * 40)
+    except urllib.error.HTTPError as refusal:
+        reason = refusal.read().decode()
+        assert "has already been taken out" in reason, reason
+        return None
+
+
+def strip_a_laptop(benches, laptop_id):
+    """Two benches go for each part but the screen."""
+    timed("take_outs/take_out", id=laptop_id, part="screen", crate="S1")
+    made = list(filter(None, benches.map(try_to_take_out, [laptop_id] * 6, PARTS[1:] * 2)))
+    assert sorted(call("deliveries/sheet", id=it)["delivery"]["part"] for it in made) == sorted(PARTS[1:])
+    sheet = timed("inventory/sheet", id=laptop_id)
+    assert [line["state"] for line in sheet["parts"].values()] == ["missing"] * 4
+    assert sum("loose" in deed for deed in timed("inventory/history", id=laptop_id)) == 4
 
 
 def run(benches):
     dice, models = random.Random(1), [add_model(number) for number in range(6)]
-    laptops = [random_laptop(dice, number, models) for number in range(LAPTOPS - NEW_LAPTOPS)]
+    laptops = [random_laptop(dice, number, models) for number in range(LAPTOPS - NEW_LAPTOPS - 1)]
     list(benches.map(lambda details: call("laptops/check_in", details=details), laptops))
 
     started = time.monotonic()
@@ -126,6 +145,9 @@ def run(benches):
     print(f"The slowest hold took {max(map(finish_and_hold_back, tickets)):.2f} s.")
     assert call("bench/list", search="", page=1)["totals"]["repaired"] == 20
     check_shortages()
+    condition = {"parts": dict.fromkeys(PARTS, "working"), "is_wiped": True, "is_beyond_repair": True}
+    wreck = {"serial": "WRECK", "model_id": models[0], "crate": "C1", "condition": condition}
+    strip_a_laptop(benches, call("laptops/check_in", details=wreck))
     use_loose_parts(benches)
 
 

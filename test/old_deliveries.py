@@ -6,6 +6,8 @@ WRECK is beyond repair. BARE was checked in with no screen or battery, and STUCK
 """
 from support.client import call, restore, serving
 
+WRECK = 3
+
 
 def source(move):
     origin = move["origin"]
@@ -32,3 +34,9 @@ with serving():
     sheet = call("deliveries/sheet", id=1)
     assert sheet["delivery"]["tally"] == {"free": 1, "promised": 1, "fitted": 1, "written_off": 1}
     assert [it["event"] for it in sheet["history"][1:]] == ["promised", "fitted", "promised", "recorded"]
+    assert call("take_outs/take_out", id=WRECK, part="keyboard", crate="k1") == 2
+
+with serving():
+    check_plan()
+    assert call("inventory/sheet", id=WRECK)["parts"]["keyboard"]["state"] == "missing"
+    assert call("deliveries/sheet", id=2)["history"][0]["laptop"]["serial"] == "WRECK"
