@@ -46,6 +46,10 @@ pub fn Condition.repaired_with(self, sources: Sources) -> Condition {
 
 // The condition that's left once this part is taken out.
 pub fn Condition.without(self, part: Part) -> Condition {
+  // `take_out` and its own claims both call this, so only these would notice a slip in it.
+  claim result.parts.get(part) == :missing and result.is_beyond_repair == @is_beyond_repair
+  claim every other: Part { other == part or result.state_of(other) == @state_of(other) }
+
   Condition {
     parts: PerPart<Health>.by(it => if it == part { :missing } else { @parts.get(it) }),
     is_wiped: @is_wiped and part != :storage,

@@ -10,7 +10,8 @@ import ./planner_spec { has_none, is_best_source }
 import ./repairs
 import ./state { Laptop, Repair, State }
 import ./state_spec {
-  every_fault_fixed, is_taken, is_valid, no_delivery_overdrawn, only_broken_give, takes,
+  every_fault_fixed, is_taken, is_taken_out, is_valid, no_delivery_overdrawn, only_broken_give,
+  takes,
 }
 import ./stock
 import ./tags { Place, place_of }
@@ -71,7 +72,7 @@ export mutation report(
 
   claim db.repairs.differs_only_at(old db.repairs, patient_id)
   claim if succeeds and is_valid(old db) { is_valid(db) }
-  claim if succeeds and only_broken_give(old db) { only_broken_give(db) }
+  claim if succeeds and is_valid(old db) and only_broken_give(old db) { only_broken_give(db) }
   claim if succeeds and is_valid(old db) and no_delivery_overdrawn(old db) {
     no_delivery_overdrawn(db)
   }
@@ -89,7 +90,7 @@ export mutation report(
   resupply(edit db, id, repair, part, substitute)
   prove if is_valid(old db) { is_valid(db) }
   prove if is_valid(old db) and source is :donor(it) {
-    not is_taken(db, part, it) and db.repairs.row(it) is none
+    not is_taken(db, part, it) and not is_taken_out(db, part, it) and db.repairs.row(it) is none
   }
 
   match source {
@@ -129,7 +130,9 @@ fn correct_donor(edit db: State, id: Int, part: Part, problem: Problem) {
         == Laptop { ..was, condition: with_problem(was.condition, part, problem) }
   }
 
-  spec is_unused = not is_taken(old db, part, id) and (old db).repairs.row(id) is none
+  spec is_unused = not is_taken(old db, part, id)
+    and not is_taken_out(old db, part, id)
+    and (old db).repairs.row(id) is none
   claim if is_valid(old db) and is_unused and problem.applies_to(part) { is_valid(db) }
 
   donor = access.laptop_to_change(db, id)

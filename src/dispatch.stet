@@ -33,11 +33,13 @@ fn send_one(edit db: State, id: Int) {
   db.laptops.put(id, Laptop { ..laptop, has_left: true })
 }
 
-// The laptop hasn't been touched, or else was still here, keeps its condition and is fit to leave.
+// The laptop hasn't been touched, or else was still here, is fit to leave, and keeps its
+// condition and serial number.
 spec fn is_same_or_fit(before: State, after: State, id: Int) -> Bool {
   identical(after.laptops.row(id), before.laptops.row(id))
     or (before.laptops.row(id)?.has_left == false
       and after.laptops.row(id) is some(sent)
       and before.laptops.row(id)?.condition == sent.condition
+      and before.laptops.row(id)?.serial == sent.serial
       and works_and_is_wiped(after, id, sent))
 }

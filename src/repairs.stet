@@ -37,7 +37,7 @@ export mutation claim_repair(_: User, edit db: State, edit tx: Tx, seen: Seen<Jo
 
   claim db.repairs.differs_only_at(old db.repairs, job.laptop_id)
   claim if succeeds and is_valid(old db) { is_valid(db) }
-  claim if succeeds and only_broken_give(old db) { only_broken_give(db) }
+  claim if succeeds and is_valid(old db) and only_broken_give(old db) { only_broken_give(db) }
   claim if succeeds and no_delivery_overdrawn(old db) { no_delivery_overdrawn(db) }
 
   id = seen.value.laptop_id
@@ -71,6 +71,7 @@ export mutation claim_repair(_: User, edit db: State, edit tx: Tx, seen: Seen<Jo
   }
 
   db.repairs.insert(id, claimed)
+  prove if is_valid(old db) { state_spec.taken_out_parts_stay_out(db) }
   proof state_spec.stays_in_stock(old db, db, id)
   proof state_spec.stays_broken(old db, db, id)
   proposal.sources

@@ -139,12 +139,14 @@ pub fn taken_out_parts_stay_out(before: State, after: State) -> Bool {
     })
 }
 
+// Its id has to be used up, or a later laptop could be given it.
 fn lacks_what_was_taken_out(db: State, id: Int) -> Bool {
-  Part.all.all(part => match db.deliveries.count_by(it => it.part, part_key(id, part)) {
-    0 => true
-    1 => not db.laptops.has(id) or db.laptops.get(id)?.condition.parts.get(part) == :missing
-    else => false
-  })
+  id <= db.last_laptop_id
+    and Part.all.all(part => match db.deliveries.count_by(it => it.part, part_key(id, part)) {
+      0 => true
+      1 => not db.laptops.has(id) or db.laptops.get(id)?.condition.parts.get(part) == :missing
+      else => false
+    })
 }
 
 // Whether the change has touched an open repair that had one of this delivery's parts.

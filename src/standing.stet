@@ -3,8 +3,9 @@ import ../share/condition { PartState }
 import ../share/parts { Part }
 import ../share/status { Status }
 import ./planner { Plan }
+import ./planner_spec { could_be_saved }
 import ./state { Laptop, State }
-import ./state_spec { has_lost, is_valid, works_and_is_wiped }
+import ./state_spec { has_lost, is_taken, is_taken_out, is_valid, works_and_is_wiped }
 
 pub fn status_of(db: State, plan: Plan, id: Int, laptop: Laptop) -> Status {
   // It's "Ready to go" just when it works, is wiped, and is neither on a bench nor gone.
@@ -13,6 +14,15 @@ pub fn status_of(db: State, plan: Plan, id: Int, laptop: Laptop) -> Status {
     (result == :ready)
       == (works_and_is_wiped(db, id, laptop) and not is_on_bench and not laptop.has_left)
   }
+
+  // It's "For parts" just when it's on the shelves and isn't whole, and the plan can't save it.
+  spec gives = any part: Part { is_taken(db, part, id) or is_taken_out(db, part, id) }
+  claim (result == :for_parts)
+    == (not laptop.has_left
+      and db.repairs.row(id) is none
+      and (gives or not laptop.condition.is_faultless())
+      and plan.left.get(id) is some(it)
+      and not could_be_saved(it))
 
   if laptop.has_left { return :sent_back }
   if works(db, id, laptop) {

@@ -19,7 +19,7 @@ import ./rules {
 }
 import ./state_spec {
   is_valid, is_taken, only_broken_give, takes, took, no_delivery_overdrawn, number_fitted,
-  number_free, number_promised,
+  number_free, number_promised, is_taken_out,
 }
 
 // A form shows the message that follows each `where`.
@@ -249,6 +249,8 @@ pub fn State.recipients_of(self, donor_id: Int) -> List<Int> {
 
 // Whether this part has been taken out of the laptop, to be kept as a loose one.
 pub fn State.is_taken_out(self, id: Int, part: Part) -> Bool {
+  claim result == is_taken_out(self, part, id)
+
   @deliveries.count_by(it => it.part, part_key(id, part)) > 0
 }
 
@@ -494,12 +496,13 @@ pub State is saved_state.Stored {
     if not tx.skips_proof {
       proved require if is_valid(before) { is_held }
 
-      // `invariants` guards these six as the server runs. Here they're proved without that.
+      // `invariants` guards these seven as the server runs. Here they're proved without that.
       proved require if is_valid(before) { state_spec.no_part_promised_twice(after) }
       proved require if is_valid(before) { state_spec.no_donor_repaired(after) }
       proved require if is_valid(before) { state_spec.every_fault_fixed(after) }
       proved require if is_valid(before) { state_spec.only_wiped_storage_promised(after) }
       proved require if is_valid(before) { state_spec.given_parts_stay_given(after) }
+      proved require if is_valid(before) { state_spec.taken_out_parts_stay_out(after) }
       proved require if is_valid(before) and no_delivery_overdrawn(before) {
         no_delivery_overdrawn(after)
       }

@@ -102,6 +102,31 @@ pub spec fn given_parts_stay_given(db: State) -> Bool {
   }
 }
 
+// Whether this delivery is that part of the laptop `id`.
+pub spec fn came_out(db: State, delivery_id: Int, part: Part, id: Int) -> Bool {
+  db.deliveries.row(delivery_id) is some(it) and it.taken_from == id and it.part == part
+}
+
+pub spec fn is_taken_out(db: State, part: Part, id: Int) -> Bool {
+  any delivery_id: Int { came_out(db, delivery_id, part, id) }
+}
+
+// A part that has been taken out is in no other delivery. Its laptop is never repaired, and has the
+// part missing for as long as it's on record. Nor can a later laptop be given that one's id.
+pub spec fn taken_out_parts_stay_out(db: State) -> Bool {
+  (every id: Int { db.laptops.row(id) is none or id <= db.last_laptop_id })
+    and every delivery_id: Int, part: Part, id: Int {
+      if came_out(db, delivery_id, part, id) {
+        (every other: Int {
+          if came_out(db, other, part, id) { other == delivery_id }
+        })
+          and db.repairs.row(id) is none
+          and id <= db.last_laptop_id
+          and if db.laptops.row(id) is some(it) { it.condition.parts.get(part) == :missing }
+      }
+    }
+}
+
 // The repairs that have one of this delivery's parts, and are finished or not.
 spec fn repairs_using(db: State, delivery_id: Int, is_finished: Bool) -> SpecMap<Int, Repair> {
   db.repairs.contents().filter((_, it) => {
@@ -202,7 +227,9 @@ pub proof fn counts_follow(before: State, after: State, id: Int, delivery_id: In
 // if it's storage.
 pub spec fn works_and_is_wiped(db: State, id: Int, laptop: Laptop) -> Bool {
   not laptop.condition.is_beyond_repair
-    and (every part: Part { not is_taken(db, part, id) })
+    and (every part: Part {
+      not is_taken(db, part, id) and not is_taken_out(db, part, id)
+    })
     and every part: Part {
       (db.repairs.row(id) is some(repair)
           and repair.finished_at is not none
@@ -218,6 +245,7 @@ pub spec fn is_valid(db: State) -> Bool {
     and only_wiped_storage_promised(db)
     and every_fault_fixed(db)
     and given_parts_stay_given(db)
+    and taken_out_parts_stay_out(db)
 }
 
 // This isn't part of `is_valid`, since a row that an earlier release saved may break it.
@@ -385,4 +413,25 @@ pub proof fn held_parts_stay_fitted(
   indexes_have_the_right_rows(after, delivery_id, id)
   indexes_have_the_right_rows(before, delivery_id, arrival)
   indexes_have_the_right_rows(after, delivery_id, arrival)
+}
+
+// A spare part has moved from a laptop that has no repair to a new delivery.
+pub proof fn take_out_is_valid(before: State, after: State, delivery_id: Int, part: Part, id: Int) {
+  require identical(after, State {
+    ..before,
+    laptops: after.laptops,
+    deliveries: after.deliveries,
+    last_delivery_id: after.last_delivery_id,
+  })
+
+  require after.deliveries.differs_only_at(before.deliveries, delivery_id)
+  require before.deliveries.row(delivery_id) is none and came_out(after, delivery_id, part, id)
+  require after.laptops.differs_only_at(before.laptops, id) and before.repairs.row(id) is none
+  require before.laptops.row(id) is some(was)
+    and after.laptops.row(id) == Laptop { ..was, condition: was.condition.without(part) }
+  require not is_taken(before, part, id) and not is_taken_out(before, part, id)
+  claim if is_valid(before) { is_valid(after) }
+  claim if only_broken_give(before) { only_broken_give(after) }
+
+  stays_broken(before, after, id)
 }

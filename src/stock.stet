@@ -2,9 +2,14 @@
 // parts that are free.
 import ../share/parts { Part, PerPart }
 import ./planner { Lot, Lots, Machine, Plan, Proposal, Stock }
-import ./planner_spec { is_proposed, is_sound, may_be_opened }
+import ./planner_spec {
+  could_be_saved, faults_of, is_left_by, is_proposed, is_sound, may_be_opened, no_donor_is_repaired,
+  takes_from,
+}
 import ./state { Laptop, Repair, State }
-import ./state_spec { is_broken, is_complete, is_taken, number_free, only_broken_give }
+import ./state_spec {
+  is_broken, is_complete, is_taken, is_taken_out, is_valid, number_free, only_broken_give,
+}
 
 pub fn planned(db: State) -> Plan { planner.plan(on_shelves(db), loose(db)) }
 
@@ -71,7 +76,7 @@ spec fn is_as_saved(db: State, id: Int, machine: Machine) -> Bool {
     and machine.condition == laptop.condition
     and every part: Part {
       machine.types.get(part) == model.types.get(part)
-        and machine.promised.get(part) == is_taken(db, part, id)
+        and machine.promised.get(part) == (is_taken(db, part, id) or is_taken_out(db, part, id))
     }
 }
 
@@ -103,7 +108,7 @@ pub proof fn sound_is_complete(
 // So the planner only opens a laptop for its promised part if it's broken as well.
 pub proof fn opened_is_broken(db: State, stock: Stock) {
   require every id, machine in stock { is_as_saved(db, id, machine) }
-  claim if only_broken_give(db) {
+  claim if is_valid(db) and only_broken_give(db) {
     every id, machine in stock {
       if may_be_opened(machine) { is_broken(db, id) }
     }
@@ -112,7 +117,9 @@ pub proof fn opened_is_broken(db: State, stock: Stock) {
 
 // It's on the shelves, and gives no parts.
 pub spec fn is_free(db: State, id: Int) -> Bool {
-  is_on_shelves(db, id) and every part: Part { not is_taken(db, part, id) }
+  is_on_shelves(db, id) and every part: Part {
+    not is_taken(db, part, id) and not is_taken_out(db, part, id)
+  }
 }
 
 // So a proposed repair is never refused as already claimed, or as that of a donor.
@@ -120,4 +127,43 @@ pub proof fn proposed_is_free(db: State, stock: Stock, lots: Lots, proposals: [P
   require every other, machine in stock { is_as_saved(db, other, machine) }
   require every proposal in proposals { is_sound(stock, lots, proposal) }
   claim if is_proposed(proposals, id) { is_free(db, id) }
+}
+
+// It's on the shelves, and is beyond repair or gives parts, even if that's only proposed so far.
+pub spec fn is_for_parts(db: State, proposals: [Proposal], id: Int) -> Bool {
+  is_on_shelves(db, id)
+    and (db.laptops.row(id)?.condition.is_beyond_repair == true or any part: Part {
+      is_taken(db, part, id) or is_taken_out(db, part, id) or takes_from(proposals, id, part)
+    })
+}
+
+// So those are just the laptops that aren't whole, and that the plan leaves with no hope of repair.
+pub proof fn salvage_is_for_parts(
+  db: State,
+  stock: Stock,
+  lots: Lots,
+  plan: Plan,
+  id: Int,
+  laptop: Laptop,
+) {
+  require db.laptops.row(id) == laptop and stock.has(id) == is_on_shelves(db, id)
+  require if stock.get(id) is some(machine) { is_as_saved(db, id, machine) }
+  require every proposal in plan.proposals { is_sound(stock, lots, proposal) }
+  require no_donor_is_repaired(plan.proposals) and is_left_by(plan.left, stock, plan.proposals)
+
+  spec gives = any part: Part { is_taken(db, part, id) or is_taken_out(db, part, id) }
+  claim is_for_parts(db, plan.proposals, id)
+    == (is_on_shelves(db, id)
+      and (gives or not laptop.condition.is_faultless())
+      and plan.left.get(id) is some(it)
+      and not could_be_saved(it))
+
+  prove if stock.get(id) is some(it) { faults_of(it) == laptop.condition.fault_count() }
+  prove every part: Part {
+    if takes_from(plan.proposals, id, part) {
+      not is_proposed(plan.proposals, id) and stock.get(id) is some(it) and may_be_opened(it)
+    }
+  }
+
+  prove if is_proposed(plan.proposals, id) { stock.get(id) is some(it) and could_be_saved(it) }
 }
