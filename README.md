@@ -6,6 +6,8 @@ An engineer lists the models, and the screens, keyboards, batteries and storage 
 
 Anyone can record a delivery on the Loose parts screen, or from a Shortages card. Repairs use salvage first, then loose parts, and only then open another laptop. Each delivery shows how many of its parts are free, promised, fitted and written off, and has its own history. It's never edited, so an engineer undoes a mistake by writing the parts off.
 
+On the screen of a laptop that's "For parts", anyone can take out a working part and name a crate for it. It becomes a delivery of one, and the laptop shows it as missing and is never repaired. A part that a repair has can't be taken out, and nor can storage that isn't wiped.
+
 Shortages lists what today's waiting laptops need, less what's spare. Getting just those parts may not fix them all: once parts arrive the plan is made afresh, and may take a waiting laptop apart.
 
 ## Starting it
@@ -22,8 +24,9 @@ Of the repairs that are saved, whichever mutations are made (src/state_spec.stet
 - No part is promised twice. A delivery's free, promised, fitted and written-off parts add up to the number delivered, and none is below zero.
 - A delivery is never edited or removed, and a write-off is never undone. Unless an engineer makes it, a change writes off at most one of a delivery's parts, and only along with a change to an open repair that had one.
 - No laptop both gives a part and has a repair, apart from repairs that were finished before it was held back.
+- A part that's taken out becomes a delivery of one, of its model's type, in the change that marks it as missing. Until then it was on record as working, and as wiped if it's storage, and no repair had it. It's in no other delivery, it stays missing while its laptop is on record, and that laptop is never repaired.
 - A finished repair never changes. If its laptop is held back, its parts stay given, and their donors are never repaired.
-- A laptop only gives parts if it has a fault, is beyond repair, or has already lost a part to a finished repair.
+- A laptop only gives parts to a repair if it has a fault, is beyond repair, or has already lost a part to a finished repair.
 - Until its laptop is held back, a repair has a working part for every fault, and those parts fit for as long as it's open.
 - Storage is only promised if it's recorded as wiped. No repair is finished, and no laptop is sent back, with storage that isn't. Replacement storage goes by its donor's record, or its delivery's.
 - No change marks a laptop's storage as not wiped and leaves it ready to go.
@@ -34,15 +37,15 @@ Of the repairs that are saved, whichever mutations are made (src/state_spec.stet
 - Numbers of arrival count up as laptops are checked in or held back, and so do the ids of deliveries. Nothing in the history of either is changed or removed.
 
 Of the plan (src/stock.stet and src/planner_spec.stet):
-- The planner is given every laptop at the depot that has no repair since any hold, and no other, with its saved condition, types and arrival. A part is marked as promised just when a saved repair has it, even one from before a hold. It's also given every delivery that has parts free, with its part, its type and the number free.
+- The planner is given every laptop at the depot that has no repair since any hold, and no other, with its saved condition, types and arrival. A part is marked as promised just when it has been taken out or a saved repair has it, even one from before a hold. It's also given every delivery that has parts free, with its part, its type and the number free.
 - Each proposal fixes every fault with free, working parts that fit, and takes no unwiped storage. A laptop is only taken from if it has a fault, is beyond repair or already gives parts.
 - No two proposals have the same part of a donor, and together they use no more of a delivery than is free. None repairs a laptop that another takes from.
 - Each proposal is for the laptop with the fewest faults, and then the earliest to arrive, of those that can be fixed with what the proposals before it leave.
 - Each part comes from the most broken laptop that then has one to spare, in the order that NOTES.md gives. While a loose one is left, that only goes for laptops that are beyond repair or already give parts, and the oldest delivery comes next.
-- A laptop that isn't beyond repair, and gives nothing to a repair or an earlier proposal, only loses a part once the earlier proposals have used every loose one that fits.
+- A laptop that isn't beyond repair, and gives nothing to a repair, an earlier proposal or the loose stock, only loses a part once the earlier proposals have used every loose one that fits.
 - The stock that the plan leaves is the stock that it was given, less the proposals' laptops and parts. No laptop in it could be fixed.
 
-Of a technician's calls (src/repairs.stet, src/bad_parts.stet, src/holds.stet and src/deliveries.stet):
+Of a technician's calls (src/repairs.stet, src/bad_parts.stet, src/holds.stet, src/deliveries.stet and src/take_outs.stet):
 - A claim is accepted just when its laptop is proposed at that moment and has the faults that were shown. It saves and returns that proposal's sources.
 - A release, a finish or a report is accepted just when the repair is open, is as it was shown, and is the caller's own or the caller is an engineer. A finish also needs wiped storage, and a report has to name a part that the repair takes, and a problem that it can have.
 - A release frees each of its loose parts, and a finish frees none.
@@ -50,6 +53,7 @@ Of a technician's calls (src/repairs.stet, src/bad_parts.stet, src/holds.stet an
 - A hold frees no part, and its loose ones stay fitted. It makes its laptop the latest to arrive, keeps its serial number, model, crate and note, and changes no other laptop.
 - None of those five changes another repair.
 - An engineer's write-off is accepted just when that many are free, it has a reason, and none has been written off since it was shown. Neither it nor a new delivery changes any repair.
+- A take-out is accepted just when it names a crate, the part is as the first list says, and its laptop is on the shelves and is beyond repair or gives parts, if only to a proposal. It adds one free part in that crate, and changes no repair, no other delivery and nothing else in any laptop's record. A refusal changes nothing.
 
 Of what's shown (src/shortages_spec.stet and src/standing.stet):
 - A part has one card just when the laptops that the plan leaves waiting need more than are spare, and the card has the right numbers short and spare. Loose parts that the plan leaves count as spare.
@@ -60,7 +64,7 @@ Of what's shown (src/shortages_spec.stet and src/standing.stet):
 ### Where the proofs stop
 - They end at what the server's functions save and return. Signing in, the network and the page are only tested, and so is the copying of the plan, the statuses and each delivery's numbers into the lists and tickets.
 - They trust Stet's store, including that it makes changes one at a time, and say nothing of a call that panics.
-- They're about this release's changes. Rows that another release saved are checked at start-up instead, for the brief's four rules, that a held-back laptop's parts stay given, that each delivery's parts add up, and that each laptop's model is listed. If one of those rows is a donor with no faults, it goes on giving parts, and that rule's proof says nothing until its repairs are released or one is finished.
+- They're about this release's changes. Rows that another release saved are checked at start-up instead, for the brief's four rules, that a held-back laptop's parts stay given, that a part that's taken out stays out, that each delivery's parts add up, and that each laptop's model is listed. If one of those rows is a donor with no faults, it goes on giving parts, and that rule's proof says nothing until its repairs are released or one is finished.
 
 ## What's checked as it runs
 Every rule in the first list above is also checked on every change, apart from the one on which laptops give parts. Two more are only checked in that way: that serial numbers and crates are saved in capitals, and that only an engineer sets someone else's name.
@@ -68,19 +72,19 @@ Every rule in the first list above is also checked on every change, apart from t
 ## What's only tested
 - The other statuses, the totals, the bench list, the tickets, the list of deliveries, how tied cards are ordered, and which storage to wipe. Drawn days of 140 steps run on the server, and after each step all of those are compared with a slow model of the depot (src/workday.tests and src/books.tests).
 - That whatever is wrong with a laptop that's ready to go can be recorded from its screen. The test draws the repair and what's then found (src/holds.tests).
-- Which check-ins, corrections, wipes, holds, removals, deliveries, changes to a model and sendings back are accepted, and what they save. The drawn days have all of those. That each refusal is explained is tested by examples.
+- Which check-ins, corrections, wipes, holds, removals, deliveries, changes to a model and sendings back are accepted, and what they save. The drawn days have all of those, and take-outs. That each refusal is explained is tested by examples.
 - That two serial numbers match if they differ only in capitals, invisible characters or the kind of space, and likewise two types of a part, in a model or a delivery.
 - Every screen, and what the history of a laptop or a delivery says.
-- Races (src/races.tests). On the whole server, three drawn steps race, and have to end as some order of them would in the model, in about 200 runs of six races each. Three fixed races, for the last screens, for storage that's found unwiped and for a laptop that's held back as it's sent, get about 200 orders on the store alone, and 10 to 20 on the whole server. For the last loose part, a claim races two reports on the store alone, and a write-off on the whole server.
-- That data from the last release opens, and gives the plan and the shortages that it gave then (test/old_depot.py).
+- Races (src/races.tests). On the whole server, three drawn steps race, and have to end as some order of them would in the model, in about 200 runs of six races each. Three fixed races, for the last screens, for storage that's found unwiped and for a laptop that's held back as it's sent, get about 200 orders on the store alone, and 10 to 20 on the whole server. For the last loose part, a claim races two reports on the store alone, and a write-off on the whole server. Two take-outs of one part race each other on the whole server, and a claim as well on the store alone.
+- That data from the last two releases opens, and gives the plan and the shortages that it gave then (test/old_depot.py and test/old_deliveries.py).
 - Screens that are out of date, lost replies, crashes and restarts.
 - That visitors and people who have been disabled are refused, and that only engineers see email addresses. No table is private, since everyone at the depot may see all of the stock.
-- Size. The plan is made afresh for each request, in a time that grows with the square of the stock. With 10,000 laptops on the shelves, which is the most that the depot holds, the bench list took 0.6 s, and about the same with 2,000 deliveries as well (test/large_depot.py).
+- Size. The plan is made afresh for each request, in a time that grows with the square of the stock. With 10,000 laptops on the shelves, which is the most that the depot holds, the bench list took 0.6 s, and about the same with 2,000 deliveries as well, and so did a take-out (test/large_depot.py). Each part that's taken out is a delivery of its own, and with 40,000 that were free, each of those took 1.8 s in a run by hand.
 
-The app knows only what people record. It can't tell whether storage was really wiped, or a part really put back.
+The app knows only what people record. It can't tell whether storage was really wiped, or a part really taken out or put back.
 
 ## Reading the code
-Start with src/state.stet, which has the data and its rules, then src/planner.stet, src/repairs.stet, src/holds.stet and src/deliveries.stet. src/access.stet says who may do what. The page starts in site/src/app.stet, and share/ has what both sides use.
+Start with src/state.stet, which has the data and its rules, then src/planner.stet, src/repairs.stet, src/holds.stet, src/deliveries.stet and src/take_outs.stet. src/access.stet says who may do what. The page starts in site/src/app.stet, and share/ has what both sides use.
 
 The page uses Stet's look, data tables, dialogs, toasts, menus, tooltips and combobox. The bench list takes only the data table's pagination, since its order is a rule and shouldn't be sorted away. For that reason the table of deliveries can't be sorted either. There are no tabs, since a laptop's ticket, parts and history are read together. There are no keyboard shortcuts, since a barcode scanner types as a keyboard does, and could set them off.
 
@@ -92,5 +96,5 @@ For a hosting service, run `stet release --verify --target x86_64-linux-gnu` and
 - STET_BEHIND_PROXY=https says that a proxy in front of it handles TLS. With no proxy, as on a local network, set it to `none`. Passwords and cookies then travel unencrypted.
 - DATA is the folder that it saves in, which has to be on a disk that lasts. After the first start, set DATA_THERE=1, so that it won't start empty if that disk is missing. Back it up with `out/backup --from FOLDER --to NEW_FOLDER`, and never with cp.
 - ADMIN_EMAIL and ADMIN_PASSWORD add an admin. Use an address that's yours, since its mail can reset the password. If no admin can sign in, a new address adds another.
-- Once this release has saved a delivery or any repair, even one with no loose part, a release from before "Loose parts" won't start on the data, so going back to one takes a backup.
+- Once this release has saved a delivery or any repair, even one with no loose part, a release from before "Loose parts" won't start on the data, so going back to one takes a backup. Once a part has been taken out, the same goes for any release from before "Take out".
 - SMTP is the mail relay's HOST:PORT, and SMTP_LOGIN is user:password@HOST if it needs a login. MAIL_FROM is the sender's address, and SITE_URL is where a mail's links lead.
