@@ -92,6 +92,8 @@ export mutation finish(_: User, edit db: State, edit tx: Tx, seen: Seen<Claim>) 
     number_free(db, delivery_id) == number_free(old db, delivery_id)
   }
 
+  claim if only_broken_give(old db) { only_broken_give(db) }
+
   id = seen.value.laptop_id
   repair = as_seen(db, tx, seen)
   if not rules.keeps_only_wiped_storage(db, id, repair) {
@@ -99,6 +101,7 @@ export mutation finish(_: User, edit db: State, edit tx: Tx, seen: Seen<Claim>) 
   }
 
   db.repairs.put(id, Repair { ..repair, finished_at: tx.now })
+  proof state_spec.stays_broken(old db, db, id)
   prove every delivery_id: Int {
     number_free(db, delivery_id) == number_free(old db, delivery_id)
   } by {
@@ -116,8 +119,11 @@ export mutation release(_: User, edit db: State, edit tx: Tx, seen: Seen<Claim>)
     number_free(db, delivery_id) == number_free(old db, delivery_id) + if is_freed { 1 } else { 0 }
   }
 
+  claim if only_broken_give(old db) { only_broken_give(db) }
+
   _ = as_seen(db, tx, seen)
   db.repairs.remove(seen.value.laptop_id)
+  proof state_spec.stays_broken(old db, db, seen.value.laptop_id)
   prove every delivery_id: Int {
     number_free(db, delivery_id)
       == number_free(old db, delivery_id)
