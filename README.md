@@ -53,7 +53,7 @@ Of a technician's calls (src/repairs.stet, src/bad_parts.stet, src/holds.stet, s
 - A hold frees no part, and its loose ones stay fitted. It makes its laptop the latest to arrive, keeps its serial number, model, crate and note, and changes no other laptop.
 - None of those five changes another repair.
 - An engineer's write-off is accepted just when that many are free, it has a reason, and none has been written off since it was shown. Neither it nor a new delivery changes any repair.
-- A take-out is accepted just when it names a crate, the part is as the first list says, and its laptop is on the shelves and is beyond repair or gives parts, if only to a proposal. It adds one free part in that crate, and changes no repair, no other delivery and nothing else in any laptop's record. A refusal changes nothing.
+- A take-out is accepted just when it names a crate, the part works, is wiped if it's storage and hasn't been promised, given or taken out, and its laptop is on the shelves and is beyond repair or gives parts, if only to a proposal. It adds one free part in that crate, and marks that part as missing. It changes no other part, laptop or delivery, and no repair. A refusal changes nothing.
 
 Of what's shown (src/shortages_spec.stet and src/standing.stet):
 - A part has one card just when the laptops that the plan leaves waiting need more than are spare, and the card has the right numbers short and spare. Loose parts that the plan leaves count as spare.

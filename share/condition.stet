@@ -48,7 +48,11 @@ pub fn Condition.repaired_with(self, sources: Sources) -> Condition {
 pub fn Condition.without(self, part: Part) -> Condition {
   // `take_out` and its own claims both call this, so only these would notice a slip in it.
   claim result.parts.get(part) == :missing and result.is_beyond_repair == @is_beyond_repair
-  claim every other: Part { other == part or result.state_of(other) == @state_of(other) }
+  claim every other: Part {
+    other == part or result.parts.get(other) == @parts.get(other)
+  }
+
+  claim part == :storage or result.is_wiped == @is_wiped
 
   Condition {
     parts: PerPart<Health>.by(it => if it == part { :missing } else { @parts.get(it) }),
