@@ -20,11 +20,13 @@ Open http://127.0.0.1:8081, sign in, add a model, and invite your colleagues on 
     stet test --thorough --scripts
 
 ## What's proved
-Of the repairs that are saved, whichever mutations are made (src/state_spec.stet and src/state.stet):
+A donor is a laptop that gives parts. The plan is the list of proposed repairs, and a report says that a promised part is bad.
+
+Of everything that's saved, whatever anyone does (src/state_spec.stet and src/state.stet):
 - No part is promised twice. A delivery's free, promised, fitted and written-off parts add up to the number delivered, and none is below zero.
-- A delivery is never edited or removed, and a write-off is never undone. Unless an engineer makes it, a change writes off at most one of a delivery's parts, and only along with a change to an open repair that had one.
+- A delivery is never edited or removed, and a write-off is never undone. A technician can write off only one of its parts at a time, and only while changing an open repair that had one.
 - No laptop both gives a part and has a repair, apart from repairs that were finished before it was held back.
-- A part that's taken out becomes a delivery of one, of its model's type, in the change that marks it as missing. Until then it was on record as working, and as wiped if it's storage, and no repair had it. It's in no other delivery, it stays missing while its laptop is on record, and that laptop is never repaired.
+- A part is only taken out if no repair has it, and it's on record as working, and as wiped if it's storage. It becomes just one delivery of one, of its model's type, as it's marked as missing. It stays missing, and its laptop is never repaired.
 - A finished repair never changes. If its laptop is held back, its parts stay given, and their donors are never repaired.
 - A laptop only gives parts to a repair if it has a fault, is beyond repair, or has already lost a part to a finished repair.
 - Until its laptop is held back, a repair has a working part for every fault, and those parts fit for as long as it's open.
@@ -34,7 +36,8 @@ Of the repairs that are saved, whichever mutations are made (src/state_spec.stet
 - Only a laptop whose repair is finished is held back. That always leaves it unfit to be sent, and it's never removed afterwards.
 - Nobody claims a repair in another's name, it keeps its technician, and only they or an engineer change it while it's open. Only an engineer changes the models or removes a laptop. An admin counts as an engineer.
 - No check-in or correction gives a laptop a serial number that matches another's at the depot. Which spellings match is only tested, and older records may already share one.
-- Numbers of arrival count up as laptops are checked in or held back, and so do the ids of deliveries. Nothing in the history of either is changed or removed.
+- A laptop that's checked in or held back comes after all earlier ones, and so does a new delivery.
+- Nothing in a laptop's or a delivery's history is changed or removed.
 
 Of the plan (src/stock.stet and src/planner_spec.stet):
 - The planner is given every laptop at the depot that has no repair since any hold, and no other, with its saved condition, types and arrival. A part is marked as promised just when it has been taken out or a saved repair has it, even one from before a hold. It's also given every delivery that has parts free, with its part, its type and the number free.
@@ -42,18 +45,19 @@ Of the plan (src/stock.stet and src/planner_spec.stet):
 - No two proposals have the same part of a donor, and together they use no more of a delivery than is free. None repairs a laptop that another takes from.
 - Each proposal is for the laptop with the fewest faults, and then the earliest to arrive, of those that can be fixed with what the proposals before it leave.
 - Each part comes from the most broken laptop that then has one to spare, in the order that NOTES.md gives. While a loose one is left, that only goes for laptops that are beyond repair or already give parts, and the oldest delivery comes next.
-- A laptop that isn't beyond repair, and gives nothing to a repair, an earlier proposal or the loose stock, only loses a part once the earlier proposals have used every loose one that fits.
+- No proposal opens a laptop that could still be saved, unless the proposals before it use every loose part that fits. A repair that's claimed out of order keeps the list's sources, so it may open one while a loose part is still free.
 - The stock that the plan leaves is the stock that it was given, less the proposals' laptops and parts. No laptop in it could be fixed.
 
-Of a technician's calls (src/repairs.stet, src/bad_parts.stet, src/holds.stet, src/deliveries.stet and src/take_outs.stet):
+Of what people do (src/repairs.stet, src/bad_parts.stet, src/holds.stet, src/deliveries.stet and src/take_outs.stet):
 - A claim is accepted just when its laptop is proposed at that moment and has the faults that were shown. It saves and returns that proposal's sources.
 - A release, a finish or a report is accepted just when the repair is open, is as it was shown, and is the caller's own or the caller is an engineer. A finish also needs wiped storage, and a report has to name a part that the repair takes, and a problem that it can have.
 - A release frees each of its loose parts, and a finish frees none.
 - A report marks the donor's part as no good, or writes off that one loose part. It gets another in the plan's order of sources, ahead of any proposal, and the repair is only released if there's none. The repair is then no longer as it was shown, so the same report isn't accepted again.
 - A hold frees no part, and its loose ones stay fitted. It makes its laptop the latest to arrive, keeps its serial number, model, crate and note, and changes no other laptop.
-- None of those five changes another repair.
+- No claim, release, finish, report or hold changes another repair.
 - An engineer's write-off is accepted just when that many are free, it has a reason, and none has been written off since it was shown. Neither it nor a new delivery changes any repair.
-- A take-out is accepted just when it names a crate, the part works, is wiped if it's storage and hasn't been promised, given or taken out, and its laptop is on the shelves and is beyond repair or gives parts, if only to a proposal. It adds one free part in that crate, and marks that part as missing. It changes no other part, laptop or delivery, and no repair. A refusal changes nothing.
+- A take-out is accepted just when it names a crate, its laptop is "For parts", and the part works, is wiped if it's storage, and hasn't been promised, given or taken out. A laptop is "For parts" if it's beyond repair or gives parts, even if only to a proposal.
+- A take-out adds one free part in that crate, and marks that part as missing. It changes no other part, laptop or delivery, and no repair. One that's refused changes nothing.
 
 Of what's shown (src/shortages_spec.stet and src/standing.stet):
 - A part has one card just when the laptops that the plan leaves waiting need more than are spare, and the card has the right numbers short and spare. Loose parts that the plan leaves count as spare.
@@ -62,12 +66,15 @@ Of what's shown (src/shortages_spec.stet and src/standing.stet):
 - A laptop's status is "Ready to go" just when it's at the depot, works, is wiped and isn't on a bench.
 
 ### Where the proofs stop
-- They end at what the server's functions save and return. Signing in, the network and the page are only tested, and so is the copying of the plan, the statuses and each delivery's numbers into the lists and tickets.
+- They go by the records. That storage is only recorded as wiped when someone says so is only tested. A part that's taken out keeps the type and the wipe that were on record then, even if those were wrong. A laptop that's removed and checked in again is a new one, and may be repaired even if a part was taken out of it.
+- "Accepted" means that the action itself doesn't refuse. The checks in the next section run after it, and it's only tested that they let every good change through.
+- They end at what the server's functions save and return. Signing in, who has which role, the network and the page are only tested, and so is the copying of the plan, the statuses and each delivery's numbers into the lists and tickets.
 - They trust Stet's store, including that it makes changes one at a time, and say nothing of a call that panics.
-- They're about this release's changes. Rows that another release saved are checked at start-up instead, for the brief's four rules, that a held-back laptop's parts stay given, that a part that's taken out stays out, that each delivery's parts add up, and that each laptop's model is listed. If one of those rows is a donor with no faults, it goes on giving parts, and that rule's proof says nothing until its repairs are released or one is finished.
+- They're about this release's changes. Data that another release saved is checked at start-up instead: for the four rules in SPEC.md's third paragraph, that parts which were given or taken out stay so, that each delivery adds up, and that each laptop's model is listed.
+- Older data may have a donor with no faults, which goes on giving parts. Until its repairs are released or one is finished, it isn't proved that only broken laptops give parts.
 
 ## What's checked as it runs
-Every rule in the first list above is also checked on every change, apart from the one on which laptops give parts. Two more are only checked in that way: that serial numbers and crates are saved in capitals, and that only an engineer sets someone else's name.
+Every rule in the first list above is also checked on every change, apart from the rule that only broken laptops give parts. Two more are only checked in that way: that serial numbers and crates are saved in capitals, and that only an engineer sets someone else's name.
 
 ## What's only tested
 - The other statuses, the totals, the bench list, the tickets, the list of deliveries, how tied cards are ordered, and which storage to wipe. Drawn days of 140 steps run on the server, and after each step all of those are compared with a slow model of the depot (src/workday.tests and src/books.tests).
