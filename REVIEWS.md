@@ -24,7 +24,7 @@ Each of these was seen, and none breaks a written rule.
 - **A full depot can be slower than README.md's 0.6 s.** With 10,000 unwiped laptops of one model, each with faulty storage and two other faults, the bench list, Shortages, Laptops and a laptop's screen each took 2.7 to 2.9 s. The last of ten bench lists at once took 5.3 s.
 
 ### What was tried
-- On the built server, about 11,500 random calls of 13 kinds, by three people and four at a time, with one of each four repeated. After each round the plan, the shortages, the statuses and each delivery's numbers and history agreed with a model that was written for this review. No call got a 500, and nothing changed over 48 kills and restarts.
+- On the built server, about 11,500 random calls of 14 kinds, by three people and four at a time, with one of each four repeated. After each round the plan, the shortages, the statuses and each delivery's numbers and history agreed with a model that was written for this review. No call got a 500, and nothing changed over 48 kills and restarts.
 - Four stores that the first release saved, with misspelled and twin serial numbers. Each opened with the same statuses and tickets, and passed the same random calls. A store that had lost its last 20 KB was refused as damaged.
 - Visitors, technicians and engineers calling what they may not, inviting an address that's taken, and two admins demoting each other at once.
 - In the page: lost replies and reloads, forms and confirmations that a colleague overtakes, taking out twice, odd addresses and model names, and the longest text at a phone's width, where a crate of 40 wide letters runs off a laptop's heading.
