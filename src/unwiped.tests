@@ -1,8 +1,14 @@
 // Anyone who learns that storage isn't wiped can stop it from leaving, wherever it is.
+import calls { Edit }
 import test_tabs { BrowserTab, css }
 import server/scenarios { kill, start }
+import ../share/parts { Part }
 import ./depot { Depot, claiming, open_depot, taking_out, with_faults }
 import ./main { play }
+import ./repairs
+import ./holds
+import ./inventory
+import ./dispatch
 
 with scenarios
 
@@ -70,4 +76,78 @@ test "a technician stops a drive that was taken out" with test_tabs {
     expect tab.has_text(css("#notices"), "None of these drives is free.")
     expect depot.tally(id) == [0, 0, 0, 1]
   })
+}
+
+// ## Wherever it comes from, and however far it has got
+
+type Origin = own | donor | delivered | taken_out
+type Stage = proposed | claimed | finished | held_back
+
+// The rules only judge what's recorded, so they'd all be kept by an app that refused bad news. A's
+// screen is faulty too, and there's just one drive that it could leave with.
+test "until a laptop is sent back, anyone can stop the storage that's meant for it" with test_tabs {
+  set_time_limit(5m)
+  origin: Origin = each(:own, :donor, :delivered, :taken_out)
+  stage: Stage = each(:proposed, :claimed, :finished, :held_back)
+  play(() => {
+    depot = open_depot()
+    faults: List<Part> = if origin == :own { [:screen] } else { [:screen, :storage] }
+    _ = depot.add("A", with_faults(faults))
+    drive_screen = supply_drive(depot, origin)
+    _ = depot.deliver(:screen, 2)
+    if stage != :proposed { _ = depot.ana.send(claiming(a, faults)) }
+    if stage is :finished | :held_back {
+      depot.ana.send(Server.repairs.finish(depot.seen_claim(a)))
+    }
+
+    if stage == :held_back {
+      found = Edit.of(with_faults([]), with_faults([:screen]))
+      _ = depot.ana.send(Server.holds.hold_back(depot.seen_claim(a), found))
+    }
+
+    tab = [depot.ana, depot.bruno, depot.elena][each(0, 1, 2)].open_tab("/laptops/{a}")
+    if stage == :proposed { tab.visit(drive_screen) }
+    say_it_is_not_wiped(tab)
+    expect not gets_sent_back(depot)
+  })
+}
+
+// Without this, the test above would pass if nothing could ever be sent back.
+test "the same laptop is sent back if nobody stops its storage" {
+  origin: Origin = each(:own, :donor, :delivered, :taken_out)
+  play(() => {
+    depot = open_depot()
+    _ = depot.add("A", with_faults(if origin == :own { [] } else { [:storage] }))
+    _ = supply_drive(depot, origin)
+    expect gets_sent_back(depot)
+  })
+}
+
+// Returns the address of the screen that the drive is on while it's free.
+fn supply_drive(depot: Depot, origin: Origin) -> Text {
+  match origin {
+    :own => "/laptops/{a}"
+    :donor => "/laptops/{depot.add("D", with_faults([:screen], is_beyond_repair: true))}"
+    :delivered => "/loose-parts/{depot.deliver(:storage, 1)}"
+    :taken_out => "/loose-parts/{depot.ana.send(taking_out(depot.add("D", wrecked), :storage))}"
+  }
+}
+
+// It uses whatever this screen offers.
+fn say_it_is_not_wiped(tab: BrowserTab) {
+  if tab.is_visible("Problem with the storage") { return report_on_ticket(tab) }
+  if tab.is_visible("Report one as not wiped") { return report_on_delivery(tab) }
+  tab.click(if tab.is_visible("Hold back") { "Hold back" } else { "Edit" })
+  for target in ["Its storage has been wiped", css("form .primary")] { tab.click(target) }
+}
+
+// Ana hasn't heard, and takes A as far as the app lets her.
+fn gets_sent_back(depot: Depot) -> Bool {
+  faults = depot.ana.send(Server.inventory.sheet(a)).record.details.condition.faults()
+  _ = depot.ana.post_call(claiming(a, faults))
+  if depot.status(a) == :on_bench {
+    _ = depot.ana.post_call(Server.repairs.finish(depot.seen_claim(a)))
+  }
+
+  depot.ana.post_call(Server.dispatch.send_back([a])).status() < 300
 }
