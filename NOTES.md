@@ -9,7 +9,7 @@
 3. A repair is proposed, or claimed, only if every fault can be fixed, each with a working part that fits.
 4. Storage that hasn't been wiped is never reused. It isn't promised to another laptop or taken out, and no laptop is finished or sent back with it inside. A laptop's own storage counts as reused, so its repair can be proposed and claimed, but not finished, before the wipe.
 5. The laptops with the fewest faults are proposed first, and each part comes from the most broken laptop that has one to give, unless a loose part that fits is left. Then it comes from the most broken that's beyond repair or already gives parts, or else from the oldest delivery that has one left.
-6. A repair has one technician. Only they, or an engineer, can change it, and nobody can once it's finished.
+6. A repair has one technician. Only they, or an engineer, can change it, except that anyone can report its storage as not wiped. Nobody can once it's finished.
 7. Shortages lists what today's waiting laptops need, less what's spare, and every waiting laptop is named on at least one card.
 8. Two serial numbers that differ only in capitals, or in what can't be seen, can't both be checked in at once.
 9. A laptop that's held back doesn't leave until its record shows every part working or replaced since the hold, and the storage now in it wiped.
@@ -19,11 +19,12 @@
 13. A delivery is never edited or removed. Recording one, or an engineer's write-off, never changes a claimed repair.
 14. Data that an earlier release saved still opens, with the same plan and shortages. A depot with no deliveries gets those that it got before there were loose parts.
 15. Loose stock gains a part that's taken out just when its laptop loses it, and only once, even when two people act at once. The laptop's record shows it as missing from then on.
+16. Until a laptop is sent back, anyone who learns that the storage meant for it isn't wiped can stop that storage from leaving.
 
 | Who | May see | May do |
 |-|-|-|
 | A visitor | The sign-in form | Nothing. People join by invitation |
-| A technician | Every model, laptop, repair and delivery, and their colleagues' names | Check laptops in, correct their records, record a wipe or a delivery, take parts out, claim repairs, finish or release their own, hold back any repaired laptop, and send laptops back |
+| A technician | Every model, laptop, repair and delivery, and their colleagues' names | Check laptops in, correct their records, record a wipe or a delivery, take parts out, claim repairs, finish or release their own, report any open repair's storage as not wiped, hold back any repaired laptop, and send laptops back |
 | An engineer | Also everyone's email address | Also list models and what they share, finish or release anyone's repair, remove a laptop, write off free loose parts, and invite, disable or enable technicians, even one whom an admin disabled |
 | An admin | The same | Also give roles, and disable anyone else |
 
@@ -40,6 +41,8 @@
 - A storage card names unwiped storage that would fit, from the most broken laptop down, up to the number short. That may be in a waiting laptop.
 - Releasing a repair frees its parts, which the technician is told to put back. A donor that then gives nothing, and has had no part taken out, can be repaired again.
 - If a promised part turns out faulty, missing or unwiped, the donor's record is corrected, or that one loose part is written off with the problem as its reason. The repair gets another by rule 5, ahead of any proposal, or is released if there's none. A report, a finish or a release from a screen that doesn't show that report yet is refused.
+- Anyone can report that an open repair's storage isn't wiped, which does what its technician's own report does. Whoever makes it, the history of the laptop that's being repaired names them and the storage, and while that repair is open, its ticket does too and says that it must come out. Both name the donor or the crate as it was at that moment.
+- Unticking a donor's wipe is refused while a repair has its storage. The refusal says to report it on that repair, or once that's finished, to hold its laptop back, or to untick that one's box if it's already held back.
 - A correction to a laptop or a model is refused if it would spoil a repair. The faults and the model of a repaired laptop can't be edited until it's held back.
 - Marking a laptop's storage as not wiped stops it from leaving. Once a finished repair has replaced its storage, that correction is refused instead, and the technician is told to hold it back.
 - A laptop can be held back once its repair is finished, until it's sent back. That records its condition now, and is refused unless a part is faulty or missing, its storage isn't wiped, or it's beyond repair.

@@ -6,6 +6,17 @@ pub data Finding { part: Part, health: Health }
 
 pub data TakeOut { part: Part, delivery_id: Int }
 
+// Storage as a ticket named it, by its donor's serial number or by its crate. That donor may have
+// been removed since.
+pub type Drive = donor(Text) | loose(Text)
+
+pub fn Drive.words(self) -> Text {
+  match self {
+    :donor(serial) => "the storage from {serial}"
+    :loose(crate) => "the loose storage from crate {crate}"
+  }
+}
+
 pub type Event =
   | checked_in
   | found(Finding)
@@ -19,6 +30,7 @@ pub type Event =
   | sent_back
   | held_back(Condition)
   | taken_out(TakeOut)
+  | reported_unwiped(Drive)
 
 // These follow the name of whoever did it, and come before that of any crate.
 pub fn Event.words(self) -> Text {
@@ -35,6 +47,7 @@ pub fn Event.words(self) -> Text {
     :sent_back => "sent it back to school"
     :held_back(found) => "held it back: {what_is_wrong(found).join(", ")}"
     :taken_out(it) => "took its {it.part.name} out, to"
+    :reported_unwiped(drive) => "reported that {drive.words()} isn't wiped"
   }
 }
 

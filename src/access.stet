@@ -2,6 +2,7 @@
 // stock. An export that's only for engineers takes `Staff`.
 import calls
 import server/backend { Tx, User }
+import ../share/condition { Problem }
 import ./account
 import ./roles { Role }
 import ./state { Delivery, Laptop, Model, Repair, State }
@@ -36,7 +37,30 @@ pub fn may_change(repair: Repair, user_id: Str, rank: Int) -> Bool {
   not repair.is_finished() and (repair.technician_id == user_id or rank >= Role.engineer.rank())
 }
 
+// Whoever learns that storage isn't wiped has to be able to stop it.
+pub fn may_report(repair: Repair, problem: Problem, user_id: Str, rank: Int) -> Bool {
+  may_change(repair, user_id, rank) or (problem == :not_wiped and not repair.is_finished())
+}
+
 pub fn repair_to_change(db: State, tx: Tx, id: Int) -> Repair {
+  repair = open_repair(db, id)
+  if not may_change(repair, tx.user_id, tx.role) { fail not_theirs(db, repair) }
+  repair
+}
+
+pub fn repair_to_report_on(db: State, tx: Tx, id: Int, problem: Problem) -> Repair {
+  if problem == :not_wiped and db.repairs.get(id)?.is_finished() == true {
+    fail calls.invalid(
+      "That repair has already been finished. If its storage isn't wiped, hold the laptop back."
+    )
+  }
+
+  repair = open_repair(db, id)
+  if not may_report(repair, problem, tx.user_id, tx.role) { fail not_theirs(db, repair) }
+  repair
+}
+
+fn open_repair(db: State, id: Int) -> Repair {
   repair = db.repairs.get(id) else {
     was_held_back = db.laptops.get(id)?.last_hold is not none
     ending = if was_held_back { "finished or released" } else { "released" }
@@ -44,11 +68,11 @@ pub fn repair_to_change(db: State, tx: Tx, id: Int) -> Repair {
   }
 
   if repair.is_finished() { fail calls.invalid("That repair has already been finished.") }
-  if not may_change(repair, tx.user_id, tx.role) {
-    fail calls.forbidden(
-      "Only {account.name_of(db, repair.technician_id)} or an engineer can change that repair."
-    )
-  }
-
   repair
+}
+
+fn not_theirs(db: State, repair: Repair) -> calls.CallError {
+  calls.forbidden(
+    "Only {account.name_of(db, repair.technician_id)} or an engineer can change that repair."
+  )
 }

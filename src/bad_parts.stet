@@ -2,9 +2,11 @@
 import calls { Seen }
 import server/backend { Tx, User }
 import ../share/condition { Condition, Problem }
+import ../share/events { Drive }
 import ../share/parts { Part, Source, Sources }
 import ./access
 import ./deliveries
+import ./journal
 import ./planner
 import ./planner_spec { has_none, is_best_source }
 import ./repairs
@@ -15,7 +17,7 @@ import ./state_spec {
 }
 import ./stock
 import ./tags { Place, place_of }
-import ./tickets { Claim }
+import ./tickets { Claim, claim_of }
 
 // Corrects the donor's record, or writes off the loose part, and returns where the repair gets
 // another. If there's none, it could no longer fix every fault, so it's released.
@@ -32,9 +34,12 @@ export mutation report(
   spec lots = stock.loose(old db)
   claim if every_fault_fixed(old db) {
     succeeds
-      == (repairs.is_theirs(old db, old tx, seen.value)
-        and seen.value.sources.get(part) is not none
-        and (problem != :not_wiped or part == :storage))
+      == (seen.value.sources.get(part) is not none
+        and if problem == :not_wiped {
+          part == :storage and repairs.is_open_as_shown(old db, seen.value)
+        } else {
+          repairs.is_theirs(old db, old tx, seen.value)
+        })
   }
 
   // The next part comes from the best source, and the repair is only released if there's none.
@@ -78,7 +83,8 @@ export mutation report(
   }
 
   id = seen.value.laptop_id
-  repair = repairs.as_seen(db, tx, seen)
+  repair = access.repair_to_report_on(db, tx, id, problem)
+  seen.check_unchanged(claim_of(id, repair))
   source =
     copy repair.sources.get(part) else fail calls.invalid("This repair doesn't take that part.")
   if not problem.applies_to(part) { fail calls.invalid("Only storage is wiped.") }
@@ -97,6 +103,11 @@ export mutation report(
     :donor(donor_id) => correct_donor(edit db, donor_id, part, problem)
     :loose(delivery_id) =>
       deliveries.write_down(edit db, edit tx, delivery_id, 1, :reported(problem), laptop_id: id)
+  }
+
+  // The ticket warns of this, since the drive may have been fitted already.
+  if problem == :not_wiped {
+    journal.add_to_laptop(edit db, edit tx, id, :reported_unwiped(drive_at(place_of(db, source))))
   }
 
   proof stock.opened_is_broken(old db, shelves)
@@ -158,6 +169,13 @@ fn with_problem(take found: Condition, part: Part, problem: Problem) -> Conditio
   }
 
   found
+}
+
+fn drive_at(place: Place) -> Drive {
+  match place {
+    :laptop(donor) => :donor(donor.serial)
+    :loose(it) => :loose(it.crate)
+  }
 }
 
 spec fn source_at(place: Place) -> Source {

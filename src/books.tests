@@ -1,6 +1,7 @@
 // A slow, plain model of the whole depot, as a clerk might keep it on paper. It's written from
 // NOTES.md, and takes only types from the app, so that a slip in the app can't change both.
 import ../share/condition { Condition, Health, PartState, Problem }
+import ../share/events { Drive }
 import ../share/parts { Part, PerPart, Source, Sources }
 import ../share/status { Status }
 import ./bench { Totals }
@@ -15,6 +16,7 @@ pub data Job {
   sources: Sources,
   is_finished: Bool = false,
   reports: Int = 0,
+  unwiped: List<(Person, Source)> = [],  // who reported which storage, with the newest first
 }
 
 // It's an XO unless it's an MG. Those two share no part, except perhaps their screens.
@@ -202,12 +204,18 @@ pub fn Books.after(self, step: Step) -> Books? {
       next.put(Item { ..item, job })
     }
     :report(seen, part, problem) => {
-      (item, job) = try @job_to_change(step.who, seen)
+      (item, job) = try if problem == :not_wiped {
+        @open_job(seen)
+      } else {
+        @job_to_change(step.who, seen)
+      }
+
       if problem == :not_wiped and part != :storage { return none }
       source = try job.sources.get(part)
       var mended = copy job
       mended.sources.set(part, @source_for(item, part))
       mended.reports += 1
+      if problem == :not_wiped { mended.unwiped.insert(0, (step.who, source)) }
       next.put(Item { ..item, job: if mended.sources.get(part) is none { none } else { mended } })
       if source is :loose(id) {
         next.bins[id - 1].written_off += 1
@@ -294,11 +302,15 @@ pub fn Books.after(self, step: Step) -> Books? {
   next
 }
 
-fn Books.job_to_change(self, who: Person, seen: Item) -> (Item, Job)? {
+fn Books.open_job(self, seen: Item) -> (Item, Job)? {
   item = try @item(seen.id)
   job = try copy item.job
-  if job != seen.job or job.is_finished or (who != job.technician and who != :elena) { return none }
+  if job != seen.job or job.is_finished { return none }
   (item, job)
+}
+
+fn Books.job_to_change(self, who: Person, seen: Item) -> (Item, Job)? {
+  if who == seen.job?.technician or who == :elena { @open_job(seen) } else { none }
 }
 
 fn Books.record_to_change(self, seen: Item) -> Item? {
@@ -333,7 +345,14 @@ fn is_mg_getting_loose_screen(item: Item) -> Bool {
 // ## What the screens should show
 
 pub data Row { id: Int, status: Status, parts: PerPart<PartState> }
-pub data OpenTicket { id: Int, technician: Text, sources: Sources, needs_wiping: Bool }
+
+pub data OpenTicket {
+  id: Int,
+  technician: Text,
+  sources: Sources,
+  needs_wiping: Bool,
+  unwiped: List<(Text, Drive)>,
+}
 
 pub data BinRow { id: Int, part: Part, part_type: Text, tally: Tally, fits_a_model: Bool }
 
@@ -377,7 +396,8 @@ pub fn Books.screens(self) -> Screens {
     .filter_map(item => {
       Job { technician, sources, .. } = try item.job
       needs_wiping = item.has_unwiped_storage()
-      OpenTicket { id: item.id, technician: technician.name, sources, needs_wiping }
+      unwiped = (try item.job).unwiped.map(((who, source)) => (Text(who.name), drive_from(source)))
+      OpenTicket { id: item.id, technician: technician.name, sources, needs_wiping, unwiped }
     })
 
   cards = Part.all.flat_map(part => ["Large", "Small"].filter_map(it => planned.card(part, it)))
@@ -395,6 +415,14 @@ pub fn Books.screens(self) -> Screens {
   })
 
   Screens { totals, offers, rows, tickets, cards: cards.sorted_by(card => -card.short), bins }
+}
+
+// Each laptop is named for its id, and every loose part is in one crate.
+fn drive_from(source: Source) -> Drive {
+  match source {
+    :donor(id) => :donor("L{id}")
+    :loose(_) => :loose("S1")
+  }
 }
 
 fn Books.status(self, planned: Books, item: Item) -> Status {

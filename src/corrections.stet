@@ -24,6 +24,7 @@ pub fn check_laptop(db: State, id: Int, saved: Laptop, corrected: Laptop) {
 
   if saved.condition.is_wiped and not corrected.condition.is_wiped {
     check_has_own_storage(db, id, saved.serial)
+    if corrected.condition.parts.storage != :missing { check_storage_is_not_promised(db, id) }
   }
 
   for part in Part.all {
@@ -77,6 +78,33 @@ fn check_has_own_storage(db: State, id: Int, serial: Str) {
   fail calls.invalid(
     "{serial} now has {origin}, and its repair is finished, so this can't be saved. "
       + "It's still listed as ready to go. If that storage isn't wiped, hold it back."
+  )
+}
+
+// Once a repair has this laptop's storage, it's stopped from the screen of the one that it's for.
+fn check_storage_is_not_promised(db: State, id: Int) {
+  recipient_id = db.promised_to(id, :storage) else return
+  recipient = access.laptop(db, recipient_id)
+  serial = recipient.serial
+  if not standing.has_given(db, id, :storage) {
+    repair = db.repairs.get(recipient_id) else panic("a promised part has a repair")
+    technician = account.name_of(db, repair.technician_id)
+    fail calls.invalid(
+      "This storage is promised to {technician}'s repair of {serial}. If it isn't wiped, "
+        + "open {serial} and report it on that repair, under \"Problem?\"."
+    )
+  }
+
+  if recipient.has_left { return }
+  way = if standing.is_held_back(db, recipient_id, recipient) {
+    "untick its box"
+  } else {
+    "hold it back"
+  }
+
+  fail calls.invalid(
+    "That can't be changed, since it's part of the finished repair of {serial}. "
+      + "If {serial} still has that storage, {way}."
   )
 }
 

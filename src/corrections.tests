@@ -89,7 +89,7 @@ test "storage that has been reused can't be recorded as unwiped" {
     _ = depot.ana.send(claiming(patient, [:storage]))
     depot.ana.send(Server.repairs.finish(depot.seen_claim(patient)))
     expect correct(depot, donor, it => { it.condition.is_wiped = false }) fails e
-      and e.message.contains("finished repair of A")
+      and e.message.ends_with("finished repair of A. If A still has that storage, hold it back.")
   })
 }
 

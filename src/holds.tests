@@ -244,7 +244,9 @@ test "a refusal doesn't take a laptop's earlier repair for a later one, or for o
 
     _ = depot.ana.send(claiming(a, [:keyboard]))
     expect correct(depot, d, it => { it.condition.is_wiped = false }) fails e
-      and e.message.ends_with("part of the finished repair of A.")
+      and e.message.ends_with(
+        "part of the finished repair of A. If A still has that storage, untick its box."
+      )
     expect correct(depot, d, it => { it.condition.parts.keyboard = :faulty }) fails e
       and e.message.contains("ana's repair of A, which has to be released")
   })

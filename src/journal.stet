@@ -1,5 +1,6 @@
 // Writes each laptop's history, and each delivery's. It goes by what a change has saved, so no
-// mutation can forget to. Only a write-off adds its own entry, since nothing else has its reason.
+// mutation can forget to. A write-off and a report of unwiped storage add their own entries, since
+// nothing else that's saved says why they were made.
 import server/saved_state { Tx }
 import ../share/condition { Condition }
 import ../share/events { DeliveryEvent, Event, Finding, TakeOut }
@@ -18,7 +19,7 @@ pub fn record_change(before: State, edit after: State, edit tx: Tx) {
   for (laptop_id, event) in events_between(before, after) {
     invariant keeps_history(old after, after)
 
-    after.history.insert((laptop_id, tx.new_id()), Entry { event, user_id: tx.user_id, at: tx.now })
+    add_to_laptop(edit after, edit tx, laptop_id, event)
   }
 
   for (delivery_id, event, laptop_id) in delivery_events_between(before, after) {
@@ -26,6 +27,10 @@ pub fn record_change(before: State, edit after: State, edit tx: Tx) {
 
     add_to_delivery(edit after, edit tx, delivery_id, event, laptop_id: laptop_id)
   }
+}
+
+pub fn add_to_laptop(edit db: State, edit tx: Tx, id: Int, event: Event) {
+  db.history.insert((id, tx.new_id()), Entry { event, user_id: tx.user_id, at: tx.now })
 }
 
 pub fn add_to_delivery(

@@ -134,18 +134,23 @@ export mutation release(_: User, edit db: State, edit tx: Tx, seen: Seen<Claim>)
 }
 
 // Returns the repair if the caller may change it, and it's still as their screen showed it.
-pub fn as_seen(db: State, tx: Tx, seen: Seen<Claim>) -> Repair {
+fn as_seen(db: State, tx: Tx, seen: Seen<Claim>) -> Repair {
   repair = access.repair_to_change(db, tx, seen.value.laptop_id)
   seen.check_unchanged(claim_of(seen.value.laptop_id, repair))
   repair
 }
 
-// The repair is open and as they saw it, and the caller is its technician or an engineer.
-pub spec fn is_theirs(db: State, tx: Tx, claimed: Claim) -> Bool {
+pub spec fn is_open_as_shown(db: State, claimed: Claim) -> Bool {
   db.repairs.row(claimed.laptop_id) is some(repair)
     and repair.finished_at is none
     and repair.claimed_at == claimed.claimed_at
     and repair.sources == claimed.sources
     and repair.reports == claimed.reports
+}
+
+// The repair is open and as they saw it, and the caller is its technician or an engineer.
+pub spec fn is_theirs(db: State, tx: Tx, claimed: Claim) -> Bool {
+  is_open_as_shown(db, claimed)
+    and db.repairs.row(claimed.laptop_id) is some(repair)
     and (repair.technician_id == tx.user_id or tx.role >= Role.engineer.rank())
 }

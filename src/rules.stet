@@ -1,6 +1,6 @@
 // The tests behind the rules that state.stet applies to every change.
 import unicode
-import ../share/parts { Part, Source }
+import ../share/parts { Part, Source, Sources }
 import ./state { Delivery, Hold, Laptop, Repair, State, part_key }
 import ./state_spec { works_and_is_wiped }
 
@@ -155,6 +155,23 @@ pub fn is_promise_changed(before: State, after: State, delivery_id: Int) -> Bool
     repair.is_finished()
       or Part.all.all(part => repair.sources.get(part) != some(:loose(delivery_id)))
   })
+}
+
+// The repair's storage has been marked as not wiped, or written off if it's loose. The repair has
+// been released, or else the report is counted and only its storage has changed.
+pub fn only_stops_its_storage(before: State, after: State, was: Repair, saved: Repair?) -> Bool {
+  is_stopped = match was.sources.storage {
+    some(:donor(id)) => after.laptops.get(id)?.condition.is_wiped == false
+    some(:loose(id)) =>
+      after.deliveries.get(id)?.written_off != before.deliveries.get(id)?.written_off
+    none => false
+  }
+
+  now = saved else return is_stopped
+  sources = Sources { ..was.sources, storage: now.sources.storage }
+  is_stopped
+    and now.reports > was.reports
+    and now == Repair { ..was, sources, reports: now.reports }
 }
 
 pub fn is_in_last_hold(db: State, id: Int, repair: Repair) -> Bool {

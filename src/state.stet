@@ -15,7 +15,7 @@ import ./rules {
   all_affected, fixes_every_fault, has_parts_to_itself, is_apart_from_donors, is_fit_for_school,
   is_in_capitals, keeps_only_wiped_storage, takes_only_wiped_storage, held_parts_stay_given,
   is_in_last_hold, stops_a_repaired_laptop, deliveries_add_up, has_only_more_written_off,
-  is_promise_changed, is_what_was_lost, taken_out_parts_stay_out,
+  is_promise_changed, is_what_was_lost, taken_out_parts_stay_out, only_stops_its_storage,
 }
 import ./state_spec {
   is_valid, is_taken, only_broken_give, takes, took, no_delivery_overdrawn, number_fitted,
@@ -369,10 +369,15 @@ pub State is saved_state.Stored {
     kept_in_own_name = tx.keeps_rule("nobody claims a repair for someone else", in_own_name)
     proved require kept_in_own_name
 
-    only_own =
-      repairs.all_old_rows(before.repairs, it => it.is_finished() or it.technician_id == tx.user_id)
+    only_own = repairs.all_changes(before.repairs, (_, was, saved) => {
+      repair = was else return true
+      repair.is_finished()
+        or repair.technician_id == tx.user_id
+        or only_stops_its_storage(before, after, repair, saved)
+    })
+
     kept_only_own = tx.keeps_rule(
-      "only its technician or an engineer can change a repair",
+      "only its technician or an engineer can change a repair, except to stop its storage",
       only_own or is_engineer,
     )
     proved require kept_only_own

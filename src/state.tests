@@ -126,9 +126,14 @@ fn sample_state() -> State {
 // only engineer.
 fn broken_by(user_id: Str, make_edit: fn(edit State)) -> Text {
   before = sample_state()
-  role: Role = if user_id == "elena" { :engineer } else { :technician }
-  var after = copy before, tx = saved_state.fake_tx(user_id, Moment.epoch(), role.rank())
+  var after = copy before
   make_edit(edit after)
+  broken_between(user_id, before, after)
+}
+
+fn broken_between(user_id: Str, before: State, after: State) -> Text {
+  role: Role = if user_id == "elena" { :engineer } else { :technician }
+  var tx = saved_state.fake_tx(user_id, Moment.epoch(), role.rank())
   saved_state.run_rules(before, after, edit tx)
   if tx.broken_rule is some(rule) { "{rule.text()}" } else { "" }
 }
@@ -215,6 +220,40 @@ test "a repair is its technician's, until it's finished" {
   expect broken_by(each("ana", "elena"), db => db.repairs.remove(1)) == ""
   expect broken_by("bruno", db => db.repairs.remove(1)).contains("only its technician")
   expect broken_by(each("ana", "elena"), db => db.repairs.remove(7)).contains("finished repair")
+}
+
+test "a colleague changes an open repair only to stop its storage" {
+  rule = "only its technician or an engineer can change a repair, except to stop its storage"
+  source: Source = each(:donor(3), :loose(9))
+  var before = sample_state()
+  for id in [8, 9] { deliver(edit before, id, :storage, 1) }
+  put_laptop(edit before, 5, [:screen, :storage])
+  sources = Sources { screen: :donor(4), keyboard: none, battery: none, storage: source }
+  was = Repair { technician_id: "ana", sources, claimed_at: Moment.epoch() }
+  before.repairs.put(5, was)
+
+  now = Repair { ..was, sources: Sources { ..sources, storage: :loose(8) }, reports: 1 }
+  changes: List<(Repair?, Str)> = [
+    (none, ""),
+    (now, ""),
+    (Repair { ..now, reports: 0 }, rule),
+    (Repair { ..now, finished_at: Moment.epoch() }, rule),
+    (Repair { ..now, sources: Sources { ..now.sources, screen: :loose(1) } }, rule),
+  ]
+
+  for (saved, broken) in changes {
+    var after = copy before
+    if saved is some(repair) { after.repairs.put(5, repair) } else { after.repairs.remove(5) }
+    expect broken_between("bruno", before, after) == rule
+
+    if source is :loose(id) {
+      write_off(edit after, id, 1)
+    } else {
+      put_laptop(edit after, 3, [:screen], is_wiped: false)
+    }
+
+    expect broken_between("bruno", before, after) == broken
+  }
 }
 
 test "not even an engineer can take a repair over without releasing it" {

@@ -1,5 +1,7 @@
 // What's shown of a repair once it has been claimed.
 import server/backend { User }
+import ../share/condition { Problem }
+import ../share/events { Drive }
 import ../share/parts { Sources }
 import ./access
 import ./account
@@ -10,14 +12,19 @@ import ./tags { Move, Tag, moves_of, tag_of }
 // All that a decision about a repair depends on.
 pub data Claim { laptop_id: Int, claimed_at: Moment, sources: Sources, reports: Int = 0 }
 
+// Storage that this repair had, until `who` reported that it isn't wiped.
+pub data UnwipedReport { key id: Text, who: Text, drive: Drive }
+
 pub data Ticket {
   claimed: Claim,
   laptop: Tag,
   moves: List<Move>,
   needs_wiping: Bool,
+  unwiped: List<UnwipedReport>,
   technician: Text,
   is_mine: Bool,
   may_change: Bool,
+  may_report: List<Problem>,
   finished_at: Moment?,
 }
 
@@ -45,9 +52,25 @@ fn ticket_of(db: State, user: User, id: Int, repair: Repair) -> Ticket {
     laptop: tag_of(db, id),
     moves: moves_of(db, repair.sources),
     needs_wiping: not rules.keeps_only_wiped_storage(db, id, repair),
+    unwiped: reported_since_claim(db, id),
     technician: account.name_of(db, repair.technician_id),
     is_mine: repair.technician_id == user.id,
     may_change: access.may_change(repair, user.id, user.role),
+    may_report: Problem.all.filter(it => access.may_report(repair, it, user.id, user.role)),
     finished_at: repair.finished_at,
   }
+}
+
+// The newest comes first.
+fn reported_since_claim(db: State, id: Int) -> List<UnwipedReport> {
+  var found = List<UnwipedReport>()
+  for row in db.history.all().under(id).reversed() {
+    entry = row.value()
+    if entry.event is :claimed { break }
+    if entry.event is :reported_unwiped(drive) {
+      found.push(UnwipedReport { id: row.key().1, who: account.name_of(db, entry.user_id), drive })
+    }
+  }
+
+  found
 }

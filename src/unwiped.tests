@@ -1,14 +1,20 @@
 // Anyone who learns that storage isn't wiped can stop it from leaving, wherever it is.
-import calls { Edit }
-import test_tabs { BrowserTab, css }
-import server/scenarios { kill, start }
+import calls { Edit, ExportCall, Seen }
+import tasks
+import test_tabs { BrowserTab, css, role }
+import server/scenarios { kill, start, wait }
+import ../share/condition { Problem }
 import ../share/parts { Part }
-import ./depot { Depot, claiming, open_depot, taking_out, with_faults }
+import ./depot { Depot, claiming, correct, open_depot, taking_out, with_faults }
 import ./main { play }
+import ./tags { Place }
 import ./repairs
 import ./holds
 import ./inventory
 import ./dispatch
+import ./tickets
+import ./bad_parts
+import ./laptops
 
 with scenarios
 
@@ -57,6 +63,133 @@ test "a colleague reports a repair's storage, and its ticket says that it must c
       "bruno reported that the storage from E isn't wiped. If it has been fitted, it must come out.",
     ]
     expect own.texts(css(".deed"))[0] == "bruno reported that the storage from E isn't wiped"
+  })
+}
+
+fn warnings(depot: Depot) -> List<Text> {
+  ticket = depot.ana.send(Server.tickets.for_laptop(a)) else panic("it has been claimed")
+  ticket.unwiped.map(it => "{it.who}: {it.drive.words()}")
+}
+
+fn reporting(depot: Depot, problem: Problem = :not_wiped) -> ExportCall<Place?> {
+  Server.bad_parts.report(depot.seen_claim(a), :storage, problem)
+}
+
+test "a colleague gets no other right over a repair" with test_tabs {
+  play(() => {
+    depot = depot_with(["D", "E"])
+    correct(depot, a, it => { it.condition.parts.screen = :faulty })
+    _ = depot.ana.send(claiming(a, [:screen, :storage]))
+    _ = depot.bruno.send(reporting(depot))
+    seen = depot.seen_claim(a)
+    replies = [
+      depot.bruno.post_call(Server.repairs.finish(seen)),
+      depot.bruno.post_call(Server.repairs.release(seen)),
+      depot.bruno.post_call(reporting(depot, problem: :faulty)),
+      depot.bruno.post_call(reporting(depot, problem: :missing)),
+      depot.bruno.post_call(Server.bad_parts.report(seen, :screen, :not_wiped)),
+    ]
+    expect replies.map(it => it.status()) == [403, 403, 403, 403, 400]
+    expect depot.seen_claim(a).value == seen.value
+
+    tab = depot.bruno.open_tab("/laptops/{a}")
+    expect not ["Problem with the screen", "Finish the repair", "Release"].any(
+      it => tab.is_visible(it)
+    )
+    tab.click("Problem with the storage")
+    expect tab.texts(role(:menuitem)).filter(it => it.starts_with("It ")) == ["It isn't wiped"]
+  })
+}
+
+test "a finish is refused from a screen that didn't show the report" with test_tabs {
+  play(() => {
+    depot = depot_with(["D", "E"])
+    _ = depot.ana.send(claiming(a, [:storage]))
+    tab = depot.ana.open_tab("/laptops/{a}")
+    tab.click("Finish the repair")
+    _ = depot.bruno.send(reporting(depot))
+    wait(each(0s, 20s))  // The page may or may not have caught up.
+    tab.click("It's repaired")
+    expect depot.status(a) == :on_bench and tab.count(css(".ticket .alert")) == 1
+
+    for button in ["Finish the repair", "It's repaired"] { tab.click(button) }
+    expect depot.status(a) == :ready
+  })
+}
+
+test "a ticket keeps every report, even once that donor is removed, and a later repair has none" {
+  play(() => {
+    depot = depot_with(["D"])
+    _ = depot.deliver(:storage, 3)
+    _ = depot.ana.send(claiming(a, [:storage]))
+    _ = depot.bruno.send(reporting(depot))
+    depot.elena.send(
+      Server.laptops.remove(Seen.of(depot.elena.send(Server.inventory.sheet(d)).record))
+    )
+    _ = depot.ana.send(reporting(depot))
+    _ = depot.ana.send(reporting(depot, problem: :faulty))
+    expect warnings(depot) == ["ana: the loose storage from crate S1", "bruno: the storage from D"]
+
+    depot.ana.send(Server.repairs.release(depot.seen_claim(a)))
+    _ = depot.ana.send(claiming(a, [:storage]))
+    expect warnings(depot).is_empty()
+  })
+}
+
+test "a colleague's report of the only drive releases the repair" with test_tabs {
+  play(() => {
+    depot = depot_with([])
+    id = depot.deliver(:storage, 1)
+    _ = depot.ana.send(claiming(a, [:storage]))
+    tab = depot.bruno.open_tab("/laptops/{a}")
+    report_on_ticket(tab)
+    expect tab.has_text(css(".toast"), "Tell ana, who may have fitted it.")
+    expect tab.is_visible("Waiting for parts") and depot.tally(id) == [0, 0, 0, 1]
+    expect tab.texts(css(".deed"))[..2] == [
+      "bruno released its repair",
+      "bruno reported that the loose storage from crate S1 isn't wiped",
+    ]
+  })
+}
+
+test "of a report and a finish at once, one succeeds, and the drive is stopped either way" {
+  set_time_limit(5m)
+  play(() => {
+    depot = depot_with([])
+    id = depot.deliver(:storage, 1)
+    _ = depot.ana.send(claiming(a, [:storage]))
+    (seen, report) = (depot.seen_claim(a), reporting(depot))
+    (reported, finished) = simulate(
+      only: [],
+      () => tasks.all(
+        () => depot.bruno.post_call(report).status() < 300,
+        () => depot.ana.post_call(Server.repairs.finish(seen)).status() < 300,
+      ),
+    )
+
+    expect reported != finished
+    expect depot.tally(id) == if reported { [0, 0, 0, 1] } else { [0, 0, 1, 0] }
+    if finished {
+      found = Edit.of(with_faults([]), with_faults([], is_wiped: false))
+      _ = depot.bruno.send(Server.holds.hold_back(seen, found))
+    }
+
+    expect not gets_sent_back(depot)
+  })
+}
+
+test "someone whose report comes just after the finish is told to hold the laptop back"
+    with test_tabs {
+  play(() => {
+    depot = depot_with(["D"])
+    _ = depot.ana.send(claiming(a, [:storage]))
+    tab = depot.bruno.open_tab("/laptops/{a}")
+    for button in ["Problem with the storage", "It isn't wiped"] { tab.click(button) }
+    depot.ana.send(Server.repairs.finish(depot.seen_claim(a)))
+    wait(each(0s, 20s))  // The page may or may not have caught up.
+    tab.click("Record it")
+    expect tab.has_text(css("#notices"), "If its storage isn't wiped, hold the laptop back.")
+    expect tab.is_visible("Hold back")
   })
 }
 

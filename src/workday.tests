@@ -51,7 +51,7 @@ test "ten days have every kind of step, both saved and refused, and every status
     for _ in 0..steps_in_a_day {
       step = draw_step(books, edit dice)
       next = books.after(step)
-      outcomes.add("{kind_of(step.action)} {if next is none { "refused" } else { "saved" }}")
+      outcomes.add("{kind_of(step)} {if next is none { "refused" } else { "saved" }}")
       if next is some(changed) { books = changed }
       for i, row in books.screens().rows {
         statuses.add(row.status)
@@ -61,13 +61,15 @@ test "ten days have every kind of step, both saved and refused, and every status
   }
 
   expect statuses == Set.of(Status.all) and held_statuses == statuses
-  expect outcomes.size == 2 * 15 - 1  // A check-in is never refused.
+  expect outcomes.size == 2 * 16 - 1  // A check-in is never refused.
 }
 
-fn kind_of(action: Action) -> Str {
-  match action {
+fn kind_of(step: Step) -> Str {
+  match step.action {
     :check_in(_) => "check in"
     :claim_repair(_) => "claim"
+    :report(item, _, _) if step.who != :elena and step.who != item.job?.technician =>
+      "report a colleague's"
     :report(item, part, _) if item.job?.sources.get(part) is some(:loose(_)) => "report loose"
     :report(_, _, _) => "report"
     :release(_) => "release"
@@ -102,7 +104,7 @@ pub fn draw_step(books: Books, edit dice: Rng) -> Step {
 
   (offers, planned) = books.planned()
   on_bench = pick(books, edit dice, it => it.is_on_bench())
-  action: Action = match dice.below(27) {
+  action: Action = match dice.below(29) {
     0..=2 => :check_in(draw_record(edit dice))
     3..=7 => :claim_repair(pick(books, edit dice, it => offers.any(offer => offer.id == it.id)))
     8 | 9 => draw_report(on_bench, edit dice)
@@ -124,10 +126,16 @@ pub fn draw_step(books: Books, edit dice: Rng) -> Step {
       :write_off(books.bins[dice.below(books.bins.size)], 1 + dice.below(2))
     24 | 25 =>
       :take_out(pick(books, edit dice, it => planned.is_for_parts(it)), Part.all[dice.below(4)])
+    26 | 27 => :report(
+      pick(books, edit dice, it => it.is_on_bench() and it.faults().has(:storage)),
+      :storage,
+      :not_wiped,
+    )
     else => :share_screens(not books.share_screens)
   }
 
   usual: Person? = match action {
+    :report(_, :storage, :not_wiped) => none
     :report(item, _, _) | :release(item) | :finish(item) => item.job?.technician
     :remove(_) | :share_screens(_) | :write_off(_, _) => Person.elena
     else => none
@@ -288,6 +296,7 @@ pub fn screens_of(depot: Depot) -> Screens {
       technician: it.technician,
       sources: sources_of(it.moves),
       needs_wiping: it.needs_wiping,
+      unwiped: it.unwiped.map(report => (report.who, report.drive)),
     }),
     cards: depot.ana.send(Server.shortages.list()).map(it => Card {
       part: it.part,

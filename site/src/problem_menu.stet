@@ -8,10 +8,9 @@ import ../../src/bad_parts
 import ../../src/tags { Move }
 import ../../src/tickets { Claim, Ticket }
 
-const consequence = "You'll be given another if there is one. If not, the repair is released."
-
 pub view ProblemMenu(ticket: Ticket, move: Move) {
   live decision = calls.deciding_on(ticket.claimed)
+  live problems = ticket.may_report.filter(problem => problem.applies_to(move.part))
 
   fn ask(problem: Problem) {
     question = match move.origin {
@@ -19,22 +18,31 @@ pub view ProblemMenu(ticket: Ticket, move: Move) {
       :loose(_) => "Record that this loose {move.part.name} {problem.words}, and write it off?"
     }
 
+    who = if ticket.may_change { "You'll" } else { "{ticket.technician} will" }
+    consequence = "{who} be given another if there is one. If not, the repair is released."
     if await dialog.confirm(question, detail: consequence, accept: "Record it") {
-      await report(@decision.seen, move, problem)
+      await report(@decision.seen, ticket, move, problem)
     }
   }
 
+  if @problems.is_empty() { return }
   <menus.Menu class="ghost small" aria-label="Problem with the {move.part.name}">
     view label() { "Problem?" }
-    for problem in Problem.all if problem.applies_to(move.part) {
+    for problem in @problems {
       <menus.MenuItem on.click={await ask(problem)}>"It {problem.words}"</menus.MenuItem>
     }
   </menus.Menu>
 }
 
-fn report(take seen: calls.Seen<Claim>, take move: Move, problem: Problem) {
+fn report(take seen: calls.Seen<Claim>, take ticket: Ticket, take move: Move, problem: Problem) {
   substitute = await Server.bad_parts.report(seen, move.part, problem)
   match substitute {
+    some(_) if not ticket.may_change => toasts.show("{ticket.technician}'s ticket now says so.")
+    none if not ticket.may_change => {
+      news = "There's no other storage, so the repair is released. Tell {ticket.technician}, "
+        + "who may have fitted it."
+      toasts.show(news, kind: :warning, duration: 0s)
+    }
     some(:laptop(donor)) => toasts.show("Take the {move.part.name} from {donor.serial} instead.")
     some(:loose(it)) =>
       toasts.show("Take the next loose {move.part.name} from crate {it.crate} instead.")

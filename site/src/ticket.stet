@@ -18,6 +18,12 @@ pub view TicketCard(ticket: Ticket) {
       </h2>
       <p>"Claimed " <RelativeTime at={ticket.claimed.claimed_at} is_past={true}/></p>
     </hgroup>
+    for report in ticket.unwiped {
+      <p class="alert danger">
+        "{report.who} reported that {report.drive.words()} isn't wiped. "
+        "If it has been fitted, it must come out."
+      </p>
+    }
     <ol class="list">
       for move in ticket.moves { <MoveStep ticket={ticket} move={move}/> }
       if ticket.needs_wiping {
@@ -55,7 +61,7 @@ view MoveStep(ticket: Ticket, move: Move) {
         }
       }
     </div>
-    if ticket.may_change { <ProblemMenu ticket={ticket} move={move}/> }
+    <ProblemMenu ticket={ticket} move={move}/>
   </li>
 }
 
