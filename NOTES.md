@@ -16,7 +16,7 @@
 10. Holding back never frees a part that a finished repair took, and never loses any history.
 11. For every delivery, the free, promised, fitted and written-off parts add up to the number delivered, and none is below zero, even when people act at once.
 12. While a loose part that fits is left, that part is never taken from a laptop that isn't beyond repair and gives nothing yet, to a claimed repair, an earlier proposal or the loose stock.
-13. A delivery is never edited or removed. Recording one, or an engineer's write-off, never changes a claimed repair.
+13. A delivery is never edited or removed. Recording one, or writing off free parts, never changes a claimed repair.
 14. Data that an earlier release saved still opens, with the same plan and shortages. A depot with no deliveries gets those that it got before there were loose parts.
 15. Loose stock gains a part that's taken out just when its laptop loses it, and only once, even when two people act at once. The laptop's record shows it as missing from then on.
 16. Until a laptop is sent back, anyone who learns that the storage meant for it isn't wiped can stop that storage from leaving.
@@ -24,7 +24,7 @@
 | Who | May see | May do |
 |-|-|-|
 | A visitor | The sign-in form | Nothing. People join by invitation |
-| A technician | Every model, laptop, repair and delivery, and their colleagues' names | Check laptops in, correct their records, record a wipe or a delivery, take parts out, claim repairs, finish or release their own, report any open repair's storage as not wiped, hold back any repaired laptop, and send laptops back |
+| A technician | Every model, laptop, repair and delivery, and their colleagues' names | Check laptops in, correct their records, record a wipe or a delivery, take parts out, claim repairs, finish or release their own, report any open repair's storage or one free drive as not wiped, hold back any repaired laptop, and send laptops back |
 | An engineer | Also everyone's email address | Also list models and what they share, finish or release anyone's repair, remove a laptop, write off free loose parts, and invite, disable or enable technicians, even one whom an admin disabled |
 | An admin | The same | Also give roles, and disable anyone else |
 
@@ -70,6 +70,7 @@
 - Claiming promises a loose part, releasing frees it, and finishing fits it for good, even if the laptop is then held back.
 - The bench list, the ticket and the laptop's screen say when a part is loose, and name its crate.
 - An engineer's write-off takes a number of free parts and a reason, and can't be undone. It's refused if more of that delivery have been written off since their screen showed it. A reason, like a note, has up to 500 characters.
+- On the screen of a delivery of storage, anyone can report one free drive as not wiped. After a confirmation it's written off, with the reason "Not wiped". That's refused if none is free, or if more have been written off since their screen showed it.
 - Deliveries are listed with the newest first. Each has a history of who did what and when, which links to each laptop unless that has been removed.
 - A delivery keeps its type when a model changes, and is marked while it fits no listed model. A model that's given a matching type takes the delivery's spelling, as it would another model's.
 

@@ -58,6 +58,7 @@ pub type Action =
   | share_screens(Bool)
   | deliver(Bin, is_wiped: Bool)
   | write_off(Bin, count: Int)
+  | report_unwiped(Bin)
   | take_out(Item, Part)
 
 pub data Step { who: Person, action: Action }
@@ -284,6 +285,11 @@ pub fn Books.after(self, step: Step) -> Books? {
       bin = try @bins.get(seen.id - 1)
       if step.who != :elena or bin != seen or count > @free_in(bin) { return none }
       next.bins[bin.id - 1].written_off += count
+    }
+    :report_unwiped(seen) => {
+      bin = try @bins.get(seen.id - 1)
+      if bin.part != :storage or bin != seen or @free_in(bin) == 0 { return none }
+      next.bins[bin.id - 1].written_off += 1
     }
     :take_out(seen, part) => {
       var item = try @item(seen.id)

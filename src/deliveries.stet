@@ -59,7 +59,7 @@ fn listed_types(db: State, part: Part) -> List<PartType> {
 
 pub type Reason = Text where it.char_count() <= 500, "Keep the reason to 500 characters."
 
-// With this, two engineers who undo the same mistake don't both write it off.
+// With this, two people who have found the same mistake don't both write it off.
 pub data WrittenOff { delivery_id: Int, so_far: Int }
 
 export mutation write_off(
@@ -84,12 +84,7 @@ export mutation write_off(
   claim identical(db.repairs, old db.repairs) and identical(db.holds, old db.holds)
 
   id = seen.value.delivery_id
-  delivery = access.delivery(db, id)
-  seen.check_unchanged(
-    WrittenOff { delivery_id: id, so_far: delivery.written_off },
-    message: "More of this delivery has been written off since you looked at it.",
-  )
-  free = db.tally(id, delivery).free
+  free = db.tally(id, as_seen(db, seen)).free
   if count > free {
     fail calls.invalid(
       "Only free parts can be written off, and this delivery has {free}.",
@@ -99,6 +94,44 @@ export mutation write_off(
 
   if as_it_looks(reason).is_empty() { fail calls.invalid("Give a reason.", field: "reason") }
   write_down(edit db, edit tx, id, count, :written_off(WriteOff { count, reason }))
+}
+
+// Writes off one free drive. Anyone may, since whoever learns of it has to be able to stop it.
+export mutation report_unwiped(_: User, edit db: State, edit tx: Tx, seen: Seen<WrittenOff>) {
+  spec shown = seen.value
+  claim succeeds
+    == ((old db).deliveries.row(shown.delivery_id) is some(was)
+      and was.part == :storage
+      and was.written_off == shown.so_far
+      and number_free(old db, shown.delivery_id) > 0)
+  claim if succeeds {
+    db.deliveries.row(shown.delivery_id)?.written_off == shown.so_far + 1
+  }
+
+  claim db.deliveries.differs_only_at(old db.deliveries, shown.delivery_id)
+  claim identical(db.repairs, old db.repairs) and identical(db.holds, old db.holds)
+
+  id = seen.value.delivery_id
+  delivery = as_seen(db, seen)
+  if delivery.part != :storage { fail calls.invalid("Only storage is wiped.") }
+  if db.tally(id, delivery).free <= 0 {
+    fail calls.invalid(
+      "None of these drives is free. If one is promised, report it on that laptop's repair. "
+        + "If it's fitted, hold that laptop back."
+    )
+  }
+
+  write_down(edit db, edit tx, id, 1, :written_off(WriteOff { count: 1, reason: "Not wiped" }))
+}
+
+fn as_seen(db: State, seen: Seen<WrittenOff>) -> Delivery {
+  id = seen.value.delivery_id
+  delivery = access.delivery(db, id)
+  seen.check_unchanged(
+    WrittenOff { delivery_id: id, so_far: delivery.written_off },
+    message: "More of this delivery has been written off since you looked at it.",
+  )
+  delivery
 }
 
 // Writes parts off, with the entry in the history that says why.

@@ -93,6 +93,10 @@ pub fn writing_off(delivery_id: Int, count: PartCount, so_far: Int = 0) -> Expor
   Server.deliveries.write_off(Seen.of(WrittenOff { delivery_id, so_far }), count, "Lost")
 }
 
+pub fn reporting_unwiped(delivery_id: Int, so_far: Int = 0) -> ExportCall<()> {
+  Server.deliveries.report_unwiped(Seen.of(WrittenOff { delivery_id, so_far }))
+}
+
 pub fn taking_out(laptop_id: Int, part: Part, crate: Crate = "S1") -> ExportCall<Int> {
   Server.take_outs.take_out(laptop_id, part, crate)
 }

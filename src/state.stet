@@ -478,15 +478,18 @@ pub State is saved_state.Stored {
     kept_as_delivered = tx.keeps_rule("a delivery is never edited or removed", as_delivered)
     proved require kept_as_delivered
 
-    // A technician's report writes off the one part that their repair had.
+    // A technician's report writes off the one part that a repair had, or one free drive.
     none_written_off = deliveries.all_changes(before.deliveries, (id, was, saved) => {
       delivery = saved else return true
       more = delivery.written_off - (was?.written_off else 0)
-      more == 0 or (more == 1 and is_promise_changed(before, after, id))
+      more == 0
+        or (more == 1 and (delivery.part == :storage or is_promise_changed(before, after, id)))
     })
 
-    kept_none_written_off =
-      tx.keeps_rule("only an engineer can write off free parts", none_written_off or is_engineer)
+    kept_none_written_off = tx.keeps_rule(
+      "only an engineer can write off free parts, except for one drive",
+      none_written_off or is_engineer,
+    )
     proved require kept_none_written_off
 
     as_lost = deliveries.all_changes(before.deliveries, (_, was, saved) => {

@@ -391,7 +391,7 @@ test "a loose part has to be the part that's needed, and to fit" {
 }
 
 test "only an engineer can write off free parts" {
-  rule = "only an engineer can write off free parts"
+  rule = "only an engineer can write off free parts, except for one drive"
   expect broken_by("ana", db => write_off(edit db, 1, 1)) == rule
   for (count, broken) in [(1, ""), (2, rule)] {
     expect broken_by("ana", db => {
@@ -401,6 +401,12 @@ test "only an engineer can write off free parts" {
   }
 
   expect broken_by("ana", db => write_off(edit db, 3, 1)) == rule
+  for (count, broken) in [(1, ""), (2, rule)] {
+    expect broken_by("ana", db => {
+      deliver(edit db, 9, :storage, 5)
+      write_off(edit db, 9, count)
+    }) == broken
+  }
 }
 
 test "loose stock gains just the part that a laptop loses" {

@@ -5,7 +5,9 @@ import test_tabs { BrowserTab, css, role }
 import server/scenarios { kill, start, wait }
 import ../share/condition { Problem }
 import ../share/parts { Part }
-import ./depot { Depot, claiming, correct, open_depot, taking_out, with_faults }
+import ./depot {
+  Depot, claiming, correct, open_depot, reporting_unwiped, taking_out, with_faults, writing_off,
+}
 import ./main { play }
 import ./tags { Place }
 import ./repairs
@@ -208,6 +210,61 @@ test "a technician stops a drive that was taken out" with test_tabs {
     report_on_delivery(tab)
     expect tab.has_text(css("#notices"), "None of these drives is free.")
     expect depot.tally(id) == [0, 0, 0, 1]
+  })
+}
+
+test "of two people who report a free drive at once, only one writes it off" {
+  set_time_limit(5m)
+  play(() => {
+    depot = open_depot()
+    id = depot.deliver(:storage, 5)
+    people = [depot.ana, depot.bruno]
+    replies =
+      simulate(only: [], () => tasks.map_index(2, i => people[i].post_call(reporting_unwiped(id))))
+    expect replies.count(it => it.status() < 300) == 1 and depot.tally(id) == [4, 0, 0, 1]
+  })
+}
+
+test "a drive isn't written off without a confirmation, or if another was since it was shown"
+    with test_tabs {
+  play(() => {
+    depot = open_depot()
+    id = depot.deliver(:storage, 5)
+    tab = depot.bruno.open_tab("/loose-parts/{id}")
+    for button in ["Report one as not wiped", "Cancel", "Report one as not wiped"] {
+      tab.click(button)
+    }
+
+    depot.ana.send(reporting_unwiped(id))
+    wait(each(0s, 20s))  // The page may or may not have caught up.
+    tab.click("Write it off")
+    expect tab.count(css("#notices *")) > 0 and depot.tally(id) == [4, 0, 0, 1]
+
+    tab.set_network(:lost_reply(1))
+    report_on_delivery(tab)
+    wait(1m)
+    expect depot.tally(id) == [3, 0, 0, 2]
+  })
+}
+
+test "a technician can't write off a screen, two drives in one go, or a drive that's promised"
+    with test_tabs {
+  play(() => {
+    depot = depot_with([])
+    (promised, drives, screens) =
+      (depot.deliver(:storage, 1), depot.deliver(:storage, 5), depot.deliver(:screen, 5))
+    _ = depot.ana.send(claiming(a, [:storage]))
+    expect depot.bruno.send(reporting_unwiped(promised)) fails refusal
+      and refusal.message.contains("report it on that laptop's repair")
+    expect depot.bruno.send(reporting_unwiped(screens)) fails refusal
+      and refusal.message == "Only storage is wiped."
+    for (id, count) in [(screens, 1), (drives, 2)] {
+      expect depot.bruno.post_call(writing_off(id, count)).status() == 403
+    }
+
+    expect [promised, drives, screens].map(id => depot.tally(id))
+      == [[0, 1, 0, 0], [5, 0, 0, 0], [5, 0, 0, 0]]
+    expect not depot.bruno.open_tab("/loose-parts/{screens}").is_visible("Report one as not wiped")
   })
 }
 

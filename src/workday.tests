@@ -11,7 +11,9 @@ import ./bench
 import ./books {
   Action, Bin, BinRow, Books, Card, Item, Offer, OpenTicket, Person, Record, Row, Screens, Step,
 }
-import ./depot { Depot, claiming, open_depot, source_of, taking_out, writing_off }
+import ./depot {
+  Depot, claiming, open_depot, reporting_unwiped, source_of, taking_out, writing_off,
+}
 import ./deliveries { DeliveryDetails }
 import ./dispatch
 import ./holds
@@ -61,7 +63,7 @@ test "ten days have every kind of step, both saved and refused, and every status
   }
 
   expect statuses == Set.of(Status.all) and held_statuses == statuses
-  expect outcomes.size == 2 * 16 - 1  // A check-in is never refused.
+  expect outcomes.size == 2 * 17 - 1  // A check-in is never refused.
 }
 
 fn kind_of(step: Step) -> Str {
@@ -82,6 +84,7 @@ fn kind_of(step: Step) -> Str {
     :share_screens(_) => "share screens"
     :deliver(_, _) => "deliver"
     :write_off(_, _) => "write off"
+    :report_unwiped(_) => "report a free drive"
     :take_out(_, _) => "take out"
   }
 }
@@ -104,7 +107,7 @@ pub fn draw_step(books: Books, edit dice: Rng) -> Step {
 
   (offers, planned) = books.planned()
   on_bench = pick(books, edit dice, it => it.is_on_bench())
-  action: Action = match dice.below(29) {
+  action: Action = match dice.below(30) {
     0..=2 => :check_in(draw_record(edit dice))
     3..=7 => :claim_repair(pick(books, edit dice, it => offers.any(offer => offer.id == it.id)))
     8 | 9 => draw_report(on_bench, edit dice)
@@ -131,6 +134,7 @@ pub fn draw_step(books: Books, edit dice: Rng) -> Step {
       :storage,
       :not_wiped,
     )
+    28 if not books.bins.is_empty() => :report_unwiped(books.bins[dice.below(books.bins.size)])
     else => :share_screens(not books.share_screens)
   }
 
@@ -255,6 +259,7 @@ pub fn send(depot: Depot, step: Step, claimed_at: Moment, serial: Str) -> Bool {
       Server.deliveries.record(DeliveryDetails { part, part_type, count, crate: "S1", is_wiped })
     )
     :write_off(bin, count) => client.post_call(writing_off(bin.id, count, so_far: bin.written_off))
+    :report_unwiped(bin) => client.post_call(reporting_unwiped(bin.id, so_far: bin.written_off))
     :take_out(item, part) => client.post_call(taking_out(item.id, part))
   }
 

@@ -1,6 +1,7 @@
 // One delivery: what has become of its parts, and who did what.
 import avatar { Avatar }
 import calls
+import widgets/dialog
 import widgets/relative_time { RelativeTime }
 import ../../src/account
 import ../../src/deliveries { DeliveryRow, WrittenOff }
@@ -20,6 +21,7 @@ view DeliveryScreen(id: Int) at "/loose-parts/{id}" in Shell {
       <p>"{@delivery.count} delivered · crate {@delivery.crate}"</p>
     </hgroup>
     if not @delivery.fits_a_model { <span class="badge warning">"Fits no model"</span> }
+    if @delivery.part is :storage { <UnwipedButton delivery={@delivery}/> }
   </header>
   if not @delivery.note.is_blank() { <p class="alert note">{@delivery.note}</p> }
   <dl class="stats">
@@ -52,9 +54,29 @@ view DeliveryScreen(id: Int) at "/loose-parts/{id}" in Shell {
   </section>
 }
 
+fn written_off(delivery: DeliveryRow) -> WrittenOff {
+  WrittenOff { delivery_id: delivery.id, so_far: delivery.tally.written_off }
+}
+
+view UnwipedButton(delivery: DeliveryRow) {
+  live decision = calls.deciding_on(written_off(delivery))
+
+  fn report() {
+    if await dialog.confirm(
+      "Write off one free drive as not wiped?",
+      detail: "Take it out of crate {delivery.crate}, so that nobody fits it. This can't be undone.",
+      accept: "Write it off",
+      is_destructive: true,
+    ) {
+      await Server.deliveries.report_unwiped(@decision.seen)
+    }
+  }
+
+  <button on.click={await report()}>"Report one as not wiped"</button>
+}
+
 view WriteOffForm(delivery: DeliveryRow) {
-  live decision =
-    calls.deciding_on(WrittenOff { delivery_id: delivery.id, so_far: delivery.tally.written_off })
+  live decision = calls.deciding_on(written_off(delivery))
 
   <section>
     <h2>"Write off free parts"</h2>
