@@ -59,3 +59,63 @@ test "a crate that's half typed when the reply comes can be finished" with test_
     expect ["Serial number", "Crate"].map(it => tab.value(it)) == ["", "C2"]
   })
 }
+
+// ## Whatever is done, and whenever the replies come
+
+type CrateName = c1 | c2 | c3
+type Choice = crate(CrateName) | model(is_mg: Bool) | pause
+type Lag = none_at_all | late_request | late_reply | lost_reply
+
+// What's done between one press of the button and the next. A save takes about one and a half
+// pauses.
+data Turn { before_serial: [Choice; 2], after_serial: [Choice; 2], looks_away: Bool, lag: Lag }
+
+test "each laptop is checked in with the crate and the model that were last chosen" (
+  turns: [Turn; 4],
+) with test_tabs {
+  set_time_limit(5m)
+  play(() => {
+    depot = open_depot()
+    tab = depot.ana.open_tab("/check-in")
+    fill_in(tab, "", "XO", "C1")
+    var model = "XO", crate = "C1", expected = List<Text>()
+    for i, turn in turns {
+      for choice in turn.before_serial { choose(tab, choice, edit model, edit crate) }
+      if turn.looks_away {
+        tab.click("Laptops")
+        wait(10s)
+        tab.click("Check in")
+      }
+
+      tab.type("Serial number", "S{i}")
+      for choice in turn.after_serial { choose(tab, choice, edit model, edit crate) }
+      wait(10s)  // The button takes no press until the last save has been answered.
+      tab.set_network(match turn.lag {
+        :none_at_all => :ok
+        :late_request => :late_request(3s)
+        :late_reply => :late_reply(3s)
+        :lost_reply => :lost_reply(1)
+      })
+
+      tab.click(save)
+      expected.push("S{i} {model} {crate}")
+    }
+
+    wait(10s)
+    expect List.filled_by(turns.size, i => saved(depot, i + 1)) == expected
+  })
+}
+
+fn choose(tab: BrowserTab, choice: Choice, edit model: Text, edit crate: Text) {
+  match choice {
+    :crate(name) => {
+      crate = name.name.upper_ascii()
+      tab.type("Crate", crate)
+    }
+    :model(is_mg) => {
+      model = if is_mg { "MG" } else { "XO" }
+      tab.type("Model", model)
+    }
+    :pause => wait(2s)
+  }
+}
