@@ -20,6 +20,7 @@
 14. Data that an earlier release saved still opens, with the same plan and shortages. A depot with no deliveries gets those that it got before there were loose parts.
 15. Loose stock gains a part that's taken out just when its laptop loses it, and only once, even when two people act at once. The laptop's record shows it as missing from then on.
 16. Until a laptop is sent back, anyone who learns that the storage meant for it isn't wiped can stop that storage from leaving.
+17. A laptop is checked in with the crate and the model that were last chosen, however slow the network is.
 
 | Who | May see | May do |
 |-|-|-|
@@ -55,6 +56,7 @@
 - Every letter of a serial number or a crate is saved in capitals, with its accent, at check-in and in a correction. So "ñ1" is "Ñ1", which isn't "N1". The limit of 40 characters applies to the capitals, where ß is SS.
 - An older record keeps its spelling until it's corrected, and its serial number counts as taken in any spelling that matches. Two older records that share one both stay, and both may give parts, but a correction to one that isn't spelled by these rules is refused until either gets another serial number, is removed or has left.
 - A serial number can only be checked in again once that laptop has been sent back, and then gets a new record.
+- At check-in, the crate and the model stay as they were last chosen, until the page is reloaded, and can be changed while a save is under way. A serial number that's typed then is entered once the save is done. If they've left that field by then, or pressed Enter, or the save is refused, a notice quotes it instead. Nothing else is taken during a save.
 - At check-in, storage counts as not wiped until its box is ticked. Missing storage can't be marked as wiped. For the sake of scanners, Enter only saves a laptop from the button. In the crate or the serial number, it moves on.
 - If any of the laptops that are sent back together isn't ready, none is sent. The record of one that has left can't be changed.
 - A laptop that's part of a repair, or has been held back, can't be removed, and nor can a model that any laptop has.

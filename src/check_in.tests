@@ -1,5 +1,5 @@
 // Checking in one laptop after another, without waiting for the network.
-import test_tabs { BrowserTab }
+import test_tabs { BrowserTab, css }
 import server/scenarios { wait }
 import ./depot { Depot, open_depot }
 import ./inventory
@@ -53,10 +53,48 @@ test "a crate that's half typed when the reply comes can be finished" with test_
     fill_in(tab, "S1", "XO", "C1")
     tab.set_network(:late_request(3s))
     tab.click(save)
+    wait(each(0s, 2s))
     tab.type("Crate", "C")
     wait(5s)
     tab.press("2")
     expect ["Serial number", "Crate"].map(it => tab.value(it)) == ["", "C2"]
+    expect tab.count(css("#notices")) == 0
+  })
+}
+
+test "nothing else of a saved laptop comes back, even after a visit to another screen or a reload"
+    with test_tabs {
+  play(() => {
+    tab = open_depot().ana.open_tab("/check-in")
+    fill_in(tab, "S1", "XO", "C1")
+    tab.type("Note", "Cracked")
+    for target in ["Screen: Faulty", "Its storage has been wiped", save] { tab.click(target) }
+    match each(0, 1, 2, 3) {
+      0 => {}
+      1 => for link in ["Laptops", "Check in"] { tab.click(link) }
+      2 => {
+        tab.click("Laptops")
+        tab.back()
+      }
+      else => tab.reload()
+    }
+
+    expect tab.value("Serial number") == "" and tab.value("Note") == ""
+    expect tab.is_checked("Screen: Works") and not tab.is_checked("Its storage has been wiped")
+    expect tab.count(css("#notices")) == 0
+  })
+}
+
+test "a crate or a model that's refused says why at its own field" with test_tabs {
+  play(() => {
+    tab = open_depot().ana.open_tab("/check-in")
+    fill_in(tab, "S1", "Choose…", "C1")
+    tab.click(save)
+    expect tab.texts(css(".fields .field-error")) == ["This is required."]
+      and tab.is_focused("Model")
+    fill_in(tab, "S1", "XO", "ß".repeat(21))
+    tab.click(save)
+    expect tab.texts(css(".fields .field-error")) == ["Name the crate, in up to 40 characters."]
   })
 }
 
@@ -96,6 +134,15 @@ test "each laptop is checked in with the crate and the model that were last chos
         :late_reply => :late_reply(3s)
         :lost_reply => :lost_reply(1)
       })
+
+      // A serial number that's left before the reply comes is quoted, and the next press is
+      // stopped.
+      if tab.value("Serial number") == "" and turn.after_serial.any(it => it != :pause) {
+        expect tab.has_text(css("#notices"), "didn't take what you typed: “S{i}”")
+        tab.type("Serial number", "S{i}")
+        tab.click(save)
+        wait(3s)
+      }
 
       tab.click(save)
       expected.push("S{i} {model} {crate}")

@@ -7,7 +7,7 @@ import ../../src/laptops { LaptopDetails }
 import ../../src/models { ListedModel }
 import ./drawing { Drawing }
 import ./labels { LaptopLink }
-import ./laptop_fields { LaptopFields }
+import ./laptop_fields { CrateAndModel, LaptopFields, form_id }
 import ./layout { Shell }
 
 data CheckedIn { key id: Int, details: LaptopDetails }
@@ -23,6 +23,11 @@ const unexamined = Condition {
 
 // The newest is first. They're kept while the technician visits other screens.
 var recent: List<CheckedIn> = []
+
+// The crate and the model that were last chosen are kept in the same way.
+data Carried { crate: Text = "", model_id: Text = "" }
+
+var carried = Carried {}
 
 view CheckInScreen() at "/check-in" in Shell {
   live choices = await Server.models.list()
@@ -44,29 +49,45 @@ view CheckInScreen() at "/check-in" in Shell {
 view CheckInDesk(choices: [ListedModel]) {
   var draft = Draft<LaptopDetails>.blank().preset((edit next) => {
     next.condition.set(unexamined)
-    if @recent.first() is some(last) {
-      next.crate.set(last.details.crate)
-      next.model_id.set(last.details.model_id)
-    }
+    editing.enter(edit next.crate, @carried.crate)
+    editing.enter(edit next.model_id, @carried.model_id)
   })
 
   live found = @draft.condition.value()
     else Condition { ..unexamined, parts: @draft.condition.parts.value() else unexamined.parts }
 
+  live chosen = Carried { crate: @draft.crate.text(), model_id: @draft.model_id.text() }
+
+  task carry_over {
+    restart on @chosen
+    @carried = @chosen
+  }
+
+  // This leaves the crate and the model alone, which `form.reset()` wouldn't.
+  fn start_next() {
+    editing.enter(edit @draft.serial, "")
+    @draft.condition.set(unexamined)
+    @draft.note.set("")
+  }
+
   <div class="columns">
-    <form
-      class="card wide"
-      edits={edit @draft}
-      key="new"
-      on.submit={
-        await check_in(form)
-        form.reset()
-        Window.focus("serial")
-      }
-    >
-      <LaptopFields draft={edit @draft} choices={choices}/>
-      <footer><button class="primary">"Save and check in the next"</button></footer>
-    </form>
+    <div class="card wide stack">
+      // A form takes no entry while it's being saved, so these two are drawn outside it.
+      <CrateAndModel draft={edit @draft} choices={choices}/>
+      <form
+        edits={edit @draft}
+        key="new"
+        id={form_id}
+        on.submit={
+          Window.focus("serial")  // By the time of the reply, they may be typing a crate.
+          await check_in(form)
+          start_next()
+        }
+      >
+        <LaptopFields draft={edit @draft}/>
+        <footer><button class="primary">"Save and check in the next"</button></footer>
+      </form>
+    </div>
     <aside class="stack">
       <div class="portrait wide-only">
         <Drawing states={@found.states()} is_beyond_repair={@found.is_beyond_repair}/>

@@ -4,7 +4,7 @@ import router
 import ../../src/inventory
 import ../../src/laptops
 import ../../src/models
-import ./laptop_fields { LaptopFields }
+import ./laptop_fields { CrateAndModel, LaptopFields, form_id }
 import ./layout { Shell }
 
 view LaptopEditor(id: Int) at "/laptops/{id}/edit" in Shell {
@@ -15,6 +15,7 @@ view LaptopEditor(id: Int) at "/laptops/{id}/edit" in Shell {
   <title>"Edit {@sheet.record.details.serial}"</title>
   <h1>"Edit " <span class="serial">{@sheet.record.details.serial}</span></h1>
   <form
+    id={form_id}
     class="card form-width"
     edits={edit @draft}
     key={id}
@@ -23,7 +24,8 @@ view LaptopEditor(id: Int) at "/laptops/{id}/edit" in Shell {
       router.push("/laptops/{id}")
     }
   >
-    <LaptopFields draft={edit @draft} choices={@choices}/>
+    <CrateAndModel draft={edit @draft} choices={@choices}/>
+    <LaptopFields draft={edit @draft}/>
     <footer>
       <button class="primary">"Save"</button>
       <button type="button" on.click={router.push("/laptops/{id}")}>"Cancel"</button>

@@ -7,26 +7,33 @@ import ../../src/models { ListedModel }
 import ./labels { PartName }
 import ./layout { Field }
 
-// A barcode scanner ends with Enter, which mustn't save a laptop that nobody has looked at yet. A
-// scan can land in any field, so none of them lets Enter send the form.
-pub view LaptopFields(edit draft: Draft<LaptopDetails>, choices: [ListedModel]) {
+pub const form_id = "laptop"
+
+// These belong to the form that has `form_id`, wherever they're drawn.
+pub view CrateAndModel(edit draft: Draft<LaptopDetails>, choices: [ListedModel]) {
   <div class="columns fields">
     <Field
       label="Crate"
       value={edit @draft.crate}
+      form={form_id}
       required
       on.keydown.enter.prevent={Window.focus("serial")}
     />
     <div>
       <label>
         "Model"
-        <select value={edit @draft.model_id} required on.keydown.enter.prevent={}>
+        <select form={form_id} value={edit @draft.model_id} required on.keydown.enter.prevent={}>
           <option value="">"Choose…"</option>
           for model in choices { <option value={model.id}>{model.details.name}</option> }
         </select>
       </label>
     </div>
   </div>
+}
+
+// A barcode scanner ends with Enter, which mustn't save a laptop that nobody has looked at yet. A
+// scan can land in any field, so none of them lets Enter send the form.
+pub view LaptopFields(edit draft: Draft<LaptopDetails>) {
   <Field
     label="Serial number"
     id="serial"
