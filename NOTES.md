@@ -58,6 +58,7 @@
 - A serial number can only be checked in again once that laptop has been sent back, and then gets a new record.
 - At check-in, the crate and the model stay as they were last chosen, until the page is reloaded, and can be changed while a save is under way. A serial number that's typed then is entered once the save is done. If they've left that field by then, or pressed Enter, or the save is refused, a notice quotes it instead. Nothing else is taken during a save.
 - At check-in, storage counts as not wiped until its box is ticked. Missing storage can't be marked as wiped. For the sake of scanners, Enter only saves a laptop from the button. In the crate or the serial number, it moves on.
+- Wherever plain Enter doesn't save, nor does Enter with Shift, Ctrl, Alt or Meta. Those never save from a field for a part's type.
 - If any of the laptops that are sent back together isn't ready, none is sent. The record of one that has left can't be changed.
 - A laptop that's part of a repair, or has been held back, can't be removed, and nor can a model that any laptop has.
 - The depot holds at most 10,000 laptops, but more aren't refused.

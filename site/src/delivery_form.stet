@@ -5,6 +5,7 @@ import widgets/toasts
 import ../../share/parts { Part }
 import ../../src/deliveries { DeliveryDetails }
 import ../../src/models { ListedModel }
+import ./enter { stop_enter }
 import ./layout { Field }
 import ./model_forms { TypeField }
 
@@ -46,7 +47,7 @@ pub view DeliveryForm(part: Part, part_type: Str, count: Int?, all: [ListedModel
         label="Crate"
         value={edit @draft.crate}
         required
-        on.keydown.enter.prevent={Window.focus("note")}
+        on.keydown={stop_enter(event, next: "note")}
       />
     </div>
     <div>

@@ -4,6 +4,7 @@ import ../../share/condition { Condition, Health }
 import ../../share/parts { Part }
 import ../../src/laptops { LaptopDetails }
 import ../../src/models { ListedModel }
+import ./enter { stop_enter }
 import ./labels { PartName }
 import ./layout { Field }
 
@@ -17,12 +18,12 @@ pub view CrateAndModel(edit draft: Draft<LaptopDetails>, choices: [ListedModel])
       value={edit @draft.crate}
       form={form_id}
       required
-      on.keydown.enter.prevent={Window.focus("serial")}
+      on.keydown={stop_enter(event, next: "serial")}
     />
     <div>
       <label>
         "Model"
-        <select form={form_id} value={edit @draft.model_id} required on.keydown.enter.prevent={}>
+        <select form={form_id} value={edit @draft.model_id} required on.keydown={stop_enter(event)}>
           <option value="">"Choose…"</option>
           for model in choices { <option value={model.id}>{model.details.name}</option> }
         </select>
@@ -31,8 +32,7 @@ pub view CrateAndModel(edit draft: Draft<LaptopDetails>, choices: [ListedModel])
   </div>
 }
 
-// A barcode scanner ends with Enter, which mustn't save a laptop that nobody has looked at yet. A
-// scan can land in any field, so none of them lets Enter send the form.
+// A scan can land in any of a laptop's fields, so none of them lets Enter send the form.
 pub view LaptopFields(edit draft: Draft<LaptopDetails>) {
   <Field
     label="Serial number"
@@ -41,23 +41,23 @@ pub view LaptopFields(edit draft: Draft<LaptopDetails>) {
     value={edit @draft.serial}
     required
     autocomplete="off"
-    on.keydown.enter.prevent={Window.focus("health-screen-working")}
+    on.keydown={stop_enter(event, next: "health-screen-working")}
   />
   <ConditionFields draft={edit @draft.condition}/>
   <div><label>"Note" <textarea value={edit @draft.note}></textarea></label></div>
 }
 
 pub view ConditionFields(edit draft: Draft<Condition>) {
-  <div on.keydown.enter.prevent={}>
+  <div on.keydown={stop_enter(event)}>
     <HealthField part={:screen} health={edit @draft.parts.screen}/>
     <HealthField part={:keyboard} health={edit @draft.parts.keyboard}/>
     <HealthField part={:battery} health={edit @draft.parts.battery}/>
     <HealthField part={:storage} health={edit @draft.parts.storage}/>
   </div>
-  <label on.keydown.enter.prevent={}>
+  <label on.keydown={stop_enter(event)}>
     <input type="checkbox" checked={edit @draft.is_wiped}/>"Its storage has been wiped"
   </label>
-  <label on.keydown.enter.prevent={}>
+  <label on.keydown={stop_enter(event)}>
     <input type="checkbox" checked={edit @draft.is_beyond_repair}/>
     "It's beyond repair (dead mainboard or broken case)"
   </label>

@@ -6,6 +6,7 @@ import widgets/dialog
 import ../../share/parts { Part }
 import ../../src/models { ListedModel, ModelDetails }
 import ../../src/state { PartType }
+import ./enter { stop_enter }
 import ./layout { Field }
 
 // The names of the models that have this type of a part.
@@ -74,7 +75,8 @@ pub view TypeField(
 ) {
   live offered = known_types(all, part).filter(known => text_search.contains(known, @typed.text()))
 
-  <div class="labeled">
+  // Only plain Enter picks a suggestion. With another key, it would save what's half typed.
+  <div class="labeled" on.keydown={if event.shift or event.ctrl or event.alt or event.meta { stop_enter(event) }}>
     <label for="type-{part.name}">{label else part.label}</label>
     <combobox.Combobox
       id="type-{part.name}"

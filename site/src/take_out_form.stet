@@ -3,6 +3,7 @@ import widgets/dialog
 import widgets/toasts
 import ../../share/parts { Part }
 import ../../src/take_outs
+import ./enter { stop_enter }
 import ./layout { Field }
 
 pub view TakeOutForm(id: Int, serial: Str, part: Part, on.close) {
@@ -18,13 +19,12 @@ pub view TakeOutForm(id: Int, serial: Str, part: Part, on.close) {
       <p class="muted">
         "This can't be undone. It becomes a loose part, and this laptop will never be repaired."
       </p>
-      // A scanner ends with Enter, which mustn't save what nobody has looked at.
       <Field
         label="Crate"
         name="crate"
         required
         autofocus
-        on.keydown.enter.prevent={Window.focus("take-out")}
+        on.keydown={stop_enter(event, next: "take-out")}
       />
       <footer>
         <button id="take-out" class="danger">"Take it out"</button>
