@@ -72,6 +72,8 @@ test "Enter with Shift or Ctrl doesn't save a check-in, a take-out or a delivery
   })
 }
 
+const most_fields = 18
+
 const with_other_keys: [Str] = [
   "shift+enter", "ctrl+enter", "alt+enter", "meta+enter", "ctrl+shift+enter",
 ]
@@ -84,8 +86,9 @@ test "in any field where plain Enter doesn't save, it doesn't with another key h
     depot = depot_with_wreck()
     tab = filled_in(depot, form)
     before = records(depot)
-    place = each(0..10)
+    place = each(0..=most_fields)
     if not go_to_field(tab, form, place) { return }
+    expect place < most_fields
     tab.press("enter")
     if records(depot) != before { return }
     for key in with_other_keys {
