@@ -21,6 +21,7 @@
 15. Loose stock gains a part that's taken out just when its laptop loses it, and only once, even when two people act at once. The laptop's record shows it as missing from then on.
 16. Until a laptop is sent back, anyone who learns that the storage meant for it isn't wiped can stop that storage from leaving.
 17. A laptop is checked in with the crate and the model that were last chosen, however slow the network is.
+18. A laptop at the depot is found on Laptops by the text that its serial number was entered with.
 
 | Who | May see | May do |
 |-|-|-|
@@ -54,6 +55,7 @@
 - Two models share a part if they have the same type of it. Capitals don't matter in a type or a model's name.
 - In a serial number, a crate, a type or a model's name, invisible characters and outer spaces are dropped, and any run of spaces becomes one. A space still counts, so "A 1" isn't "A1".
 - Every letter of a serial number or a crate is saved in capitals, with its accent, at check-in and in a correction. So "ñ1" is "Ñ1", which isn't "N1". The limit of 40 characters applies to the capitals, where ß is SS.
+- The searches on Laptops and the bench list ignore capitals, accents and whatever check-in drops, in older records too. So do the suggestions for a type.
 - An older record keeps its spelling until it's corrected, and its serial number counts as taken in any spelling that matches. Two older records that share one both stay, and both may give parts, but a correction to one that isn't spelled by these rules is refused until either gets another serial number, is removed or has left.
 - A serial number can only be checked in again once that laptop has been sent back, and then gets a new record.
 - At check-in, the crate and the model stay as they were last chosen, until the page is reloaded, and can be changed while a save is under way. A serial number that's typed then is entered once the save is done. If they've left that field by then, or pressed Enter, or the save is refused, a notice quotes it instead. Nothing else is taken during a save.

@@ -1,8 +1,8 @@
 // The bench list, which has the repairs that can be claimed, in the order to do them.
-import text_search
 import extra/data_table { Query }
 import server/backend { User }
 import ./planner
+import ./search { Search }
 import ./state { State }
 import ./stock
 import ./tags { Move, Tag, moves_of, tag_of }
@@ -20,11 +20,11 @@ const page_size = 20
 export query list(_: User, db: State, search: Text, page: Int) -> BenchList {
   plan = stock.planned(db)
   asked = Query { search, page, page_size }
-  words = asked.search_words()
+  wanted = Search(search)
   var found = List<Offer>()
   for index, proposal in plan.proposals {
     laptop = tag_of(db, proposal.laptop_id)
-    if has_words(laptop, words) {
+    if wanted.finds(laptop.serial, laptop.model, laptop.crate) {
       found.push(Offer { place: index + 1, laptop, moves: moves_of(db, proposal.sources) })
     }
   }
@@ -34,10 +34,6 @@ export query list(_: User, db: State, search: Text, page: Int) -> BenchList {
     offers: asked.page_of(found).rows,
     page_count: found.size.ceil_div(page_size),
   }
-}
-
-fn has_words(laptop: Tag, words: [Text]) -> Bool {
-  words.all(word => text_search.contains("{laptop.serial} {laptop.model} {laptop.crate}", word))
 }
 
 fn totals_of(db: State, plan: planner.Plan) -> Totals {

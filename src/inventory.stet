@@ -1,6 +1,5 @@
 // What the depot knows about its laptops.
 import fields
-import text_search
 import extra/data_table { Query, ServerPage }
 import extra/text_order
 import server/backend { User }
@@ -12,6 +11,7 @@ import ./access
 import ./account
 import ./laptops { LaptopRecord, record_of }
 import ./planner
+import ./search { Search }
 import ./standing { part_state, status_of }
 import ./state { State }
 import ./stock
@@ -60,13 +60,11 @@ fn row_of(db: State, plan: planner.Plan, id: Int, laptop: state.Laptop) -> Lapto
 }
 
 fn keep_matching(edit rows: List<LaptopRow>, asked: Query) {
-  words = asked.search_words()
+  wanted = Search(asked.search)
   (statuses, models) = (asked.filter_values("status"), asked.filter_values("model"))
   rows.retain(row => statuses.is_empty() or statuses.has(row.status.name))
   rows.retain(row => models.is_empty() or models.has(row.model))
-  rows.retain(
-    row => words.all(word => text_search.contains("{row.serial} {row.model} {row.crate}", word))
-  )
+  rows.retain(row => wanted.finds(row.serial, row.model, row.crate))
 }
 
 // `other` is where a repair takes this part to, or brings its replacement from.

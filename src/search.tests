@@ -31,6 +31,14 @@ test "both searches find a laptop by text that has invisible characters" with te
   })
 }
 
+test "a type that's pasted with invisible characters is still suggested" with test_tabs {
+  play(() => {
+    tab = open_depot().ana.open_tab("/loose-parts")
+    tab.type("Type", "\u{feff}sm\u{200b}all")
+    expect tab.has_text(css("[role=listbox]"), "Small")
+  })
+}
+
 // ## Whatever the text is
 
 // The laptop is proposed for repair. It's saved as check-in spells it, or as it was typed, which an

@@ -3,6 +3,7 @@ import editing { Draft }
 import text_search
 import widgets/combobox
 import widgets/dialog
+import ../../share/capitals { as_it_looks }
 import ../../share/parts { Part }
 import ../../src/models { ListedModel, ModelDetails }
 import ../../src/state { PartType }
@@ -73,7 +74,7 @@ pub view TypeField(
   all: [ListedModel],
   label: Str? = none,
 ) {
-  live offered = known_types(all, part).filter(known => text_search.contains(known, @typed.text()))
+  live offered = known_types(all, part).filter(known => text_search.contains(as_it_looks(known), as_it_looks(@typed.text())))
 
   // Only plain Enter picks a suggestion. With another key, it would save what's half typed.
   <div class="labeled" on.keydown={if event.shift or event.ctrl or event.alt or event.meta { stop_enter(event) }}>
