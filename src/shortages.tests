@@ -8,6 +8,7 @@ import ./standing { part_state, status_of }
 import ./state { Laptop, Model, PartType, Repair }
 import ./bench
 import ./repairs
+import ./models
 
 with scenarios
 
@@ -139,6 +140,25 @@ test "storage is spare once it's wiped, and only as much as is short is to be wi
       == [batteries, "Storage, Small | 2 short | 3 needed, 1 spare | S1 S2 S3 | D4 D3"]
     for button in ["D4", "Mark as wiped", "It's wiped"] { tab.click(button) }
     expect cards(tab) == [batteries, "Storage, Small | 1 short | 3 needed, 2 spare | S1 S2 S3 | D3"]
+  })
+}
+
+test "tied cards go by the names of their types, whatever their capitals" with test_tabs {
+  play(() => {
+    depot = open_depot()
+    ids = ["NVMe", "mSATA", "eMMC 32"].map(
+      it => depot.elena.send(Server.models.add(models.model(it, it)))
+    )
+    for i, model_id in ids {
+      _ = depot.add("A{i}", with_faults([:storage]), model_id: model_id)
+    }
+
+    tab = depot.ana.open_tab("/shortages")
+    expect tab.texts(css("article h2")) == ["Storage, eMMC 32", "Storage, mSATA", "Storage, NVMe"]
+
+    _ = depot.add("B", with_faults([:storage]), model_id: ids[0])
+    tab.reload()
+    expect tab.texts(css("article h2")) == ["Storage, NVMe", "Storage, eMMC 32", "Storage, mSATA"]
   })
 }
 
