@@ -1,4 +1,7 @@
+import random
 import test_tabs { BrowserTab, css }
+import unicode
+import server/backend { fake_user }
 import server/scenarios
 import ../share/condition { Condition }
 import ../share/parts { PerPart }
@@ -160,6 +163,49 @@ test "tied cards go by the names of their types, whatever their capitals" with t
     tab.reload()
     expect tab.texts(css("article h2")) == ["Storage, NVMe", "Storage, eMMC 32", "Storage, mSATA"]
   })
+}
+
+// These are in order. An older record may have any capitals, and characters that can't be seen.
+const type_names: [Str] = ["a b", "a c", "ab", "b", "emmc 32", "msata", "nvme", "ñ a", "ñ b"]
+
+data Spelling { has_capital: [Bool; 8], unseen: Unseen }
+type Unseen = nothing | zero_width_space | outer_space | double_space
+
+fn spelled(name: Str, spelling: Spelling) -> Text {
+  var text = "", at = 0
+  for c in name.chars {
+    text.add(if spelling.has_capital[at] { unicode.upper("{c}") } else { "{c}" })
+    at += 1
+  }
+
+  match spelling.unseen {
+    :nothing => text
+    :zero_width_space => "\u{200b}{text}"
+    :outer_space => " {text}"
+    :double_space => text.replace(" ", "  ")
+  }
+}
+
+test "how the types are spelled doesn't change the order of their cards" (
+  spellings: [Spelling; 9],
+  seed: u32,
+) {
+  types = List.filled_by(type_names.size, i => spelled(type_names[i], spellings[i]))
+  var db = State {}, arrivals = copy types, dice = random.new(seed)
+  dice.shuffle(edit arrivals)
+  for id, name in arrivals {
+    db.models.insert(name, Model { name: "M{id}", types: PerPart<PartType>.by(_ => name) })
+    condition = with_faults([:storage])
+    db.laptops.insert(id, Laptop {
+      serial: "L{id}",
+      model_id: name,
+      crate: "C1",
+      condition,
+      note: "",
+    })
+  }
+
+  expect list(fake_user("ana"), db).map(card => card.part_type) == types
 }
 
 // ## A slow, plain model
