@@ -39,7 +39,7 @@
 - A laptop with no faults never gives parts. So a donor's last fault can't be cleared until the repairs that take from it are released, or one of them is finished. A missing part counts as a fault. One that's beyond repair is never proposed, but gives parts.
 - Shortages counts each part and type once every proposed repair has its parts. The number short is how many waiting laptops have it faulty or missing, less the number spare, and there's a card only if that's above zero.
 - A part is spare if it's in a laptop that's "For parts", works, is wiped if it's storage, and isn't promised, given or used by a proposal. One inside a waiting laptop isn't. A free loose part that no proposal uses is spare too.
-- A card names every waiting laptop that needs its part, and says how many are spare if any are. The most short comes first, then screens, keyboards, batteries and storage, and then the types by name.
+- A card names every waiting laptop that needs its part, and says how many are spare if any are. The most short comes first, then screens, keyboards, batteries and storage, and then the types by name, where capitals and what can't be seen don't count.
 - A storage card names unwiped storage that would fit, from the most broken laptop down, up to the number short. That may be in a waiting laptop.
 - Releasing a repair frees its parts, which the technician is told to put back. A donor that then gives nothing, and has had no part taken out, can be repaired again.
 - If a promised part turns out faulty, missing or unwiped, the donor's record is corrected, or that one loose part is written off with the problem as its reason. The repair gets another by rule 5, ahead of any proposal, or is released if there's none. A report, a finish or a release from a screen that doesn't show that report yet is refused.

@@ -4,6 +4,9 @@ import unicode
 // Some keyboards send an accent apart from its letter, so `nfc` joins the two.
 pub fn in_capitals(typed: Str) -> Text { unicode.nfc(unicode.upper(as_it_looks(typed))) }
 
+// Models and types are compared and ordered by this, since their capitals don't matter.
+pub fn name_key(name: Str) -> Text { unicode.name_key(as_it_looks(name)) }
+
 // Pasting and scanning can bring characters that nobody sees, and a page shows any run of spaces
 // as one.
 pub fn as_it_looks(typed: Str) -> Text {

@@ -1,9 +1,8 @@
 // The models that the depot handles, and the parts that they share.
 import calls { Edit, Seen }
 import fields
-import unicode
 import server/backend { Staff, Tx, User }
-import ../share/capitals { as_it_looks }
+import ../share/capitals { as_it_looks, name_key }
 import ../share/parts { Part, PerPart }
 import ./access
 import ./corrections
@@ -21,7 +20,7 @@ fn listed(id: Str, saved: state.Model) -> ListedModel {
 
 export query list(_: User, db: State) -> List<ListedModel> {
   all = db.models.all().map(row => listed(row.key(), row.value()))
-  all.sorted_by(model => unicode.name_key(model.details.name))
+  all.sorted_by(model => name_key(model.details.name))
 }
 
 export mutation add(_: Staff, edit db: State, edit tx: Tx, details: ModelDetails) -> Text {
@@ -86,6 +85,4 @@ pub fn usual_spelling(known: [PartType], typed: PartType) -> PartType? {
   known.first_where(it => is_same_name(it, typed))
 }
 
-fn is_same_name(a: Str, b: Str) -> Bool {
-  unicode.name_key(as_it_looks(a)) == unicode.name_key(as_it_looks(b))
-}
+fn is_same_name(a: Str, b: Str) -> Bool { name_key(a) == name_key(b) }

@@ -1,4 +1,5 @@
 import test_tabs { css }
+import unicode
 import server/scenarios { anonymous }
 import ./account { joined }
 import ./main { play }

@@ -1,5 +1,6 @@
 // What the laptops that can't be fixed yet are waiting for.
 import server/backend { User }
+import ../share/capitals { name_key }
 import ../share/parts { Part }
 import ./planner { Lots, Stock }
 import ./planner_spec { each_lacks_a_part }
@@ -38,7 +39,7 @@ fn shortages_in(db: State, left: Stock, lots: Lots) -> List<Shortage> {
   found = wanted_parts(left)
     .filter_map(((part, part_type)) => shortage_of(db, left, lots, part, part_type))
   prove has_every_shortage(left, lots, found)
-  cards = found.sorted_by(it => (-it.short, Int(it.part), it.part_type[..]))
+  cards = found.sorted_by(it => (-it.short, Int(it.part), name_key(it.part_type), it.part_type[..]))
   proof none_is_forgotten(left, lots, cards)
   cards
 }

@@ -162,6 +162,10 @@ test "tied cards go by the names of their types, whatever their capitals" with t
     _ = depot.add("B", with_faults([:storage]), model_id: ids[0])
     tab.reload()
     expect tab.texts(css("article h2")) == ["Storage, NVMe", "Storage, eMMC 32", "Storage, mSATA"]
+
+    tab.visit("/loose-parts")
+    tab.type("Type", "m")
+    expect tab.texts(css("[role=option] small")) == ["eMMC 32", "mSATA", "NVMe", "MG, XO"]
   })
 }
 

@@ -3,7 +3,7 @@ import editing { Draft }
 import text_search
 import widgets/combobox
 import widgets/dialog
-import ../../share/capitals { as_it_looks }
+import ../../share/capitals { as_it_looks, name_key }
 import ../../share/parts { Part }
 import ../../src/models { ListedModel, ModelDetails }
 import ../../src/state { PartType }
@@ -74,10 +74,14 @@ pub view TypeField(
   all: [ListedModel],
   label: Str? = none,
 ) {
-  live offered = known_types(all, part).filter(known => text_search.contains(as_it_looks(known), as_it_looks(@typed.text())))
+  live offered = known_types(all, part)
+    .filter(known => text_search.contains(as_it_looks(known), as_it_looks(@typed.text())))
 
   // Only plain Enter picks a suggestion. With another key, it would save what's half typed.
-  <div class="labeled" on.keydown={if event.shift or event.ctrl or event.alt or event.meta { stop_enter(event) }}>
+  <div
+    class="labeled"
+    on.keydown={if event.shift or event.ctrl or event.alt or event.meta { stop_enter(event) }}
+  >
     <label for="type-{part.name}">{label else part.label}</label>
     <combobox.Combobox
       id="type-{part.name}"
@@ -102,5 +106,5 @@ fn known_types(all: [ListedModel], part: Part) -> List<Text> {
     if not known.has(part_type) { known.push(part_type) }
   }
 
-  known.sorted()
+  known.sorted_by(name_key)
 }
