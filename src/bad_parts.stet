@@ -75,6 +75,17 @@ export mutation report(
     }
   }
 
+  // Storage that isn't wiped is never swapped without a word of who reported it.
+  claim if succeeds and problem == :not_wiped {
+    any key: (Int, Text) {
+      key.0 == patient_id
+        and (old db).history.row(key) is none
+        and db.history.row(key) is some(entry)
+        and entry.event is :reported_unwiped(_)
+        and entry.user_id == tx.user_id
+    }
+  }
+
   claim db.repairs.differs_only_at(old db.repairs, patient_id)
   claim if succeeds and is_valid(old db) { is_valid(db) }
   claim if succeeds and is_valid(old db) and only_broken_give(old db) { only_broken_give(db) }

@@ -5,8 +5,8 @@ import ../share/parts { Part }
 import ./planner { Lots, Stock }
 import ./planner_spec { each_lacks_a_part }
 import ./shortages_spec {
-  are_the_shortages, has_every_shortage, is_for, is_right, needs, none_is_forgotten, number_needed,
-  number_short,
+  are_the_shortages, has_every_shortage, is_for, is_right, needs, no_card_twice, none_is_forgotten,
+  number_needed, number_short,
 }
 import ./state { State }
 import ./stock
@@ -38,8 +38,9 @@ fn shortages_in(db: State, left: Stock, lots: Lots) -> List<Shortage> {
 
   found = wanted_parts(left)
     .filter_map(((part, part_type)) => shortage_of(db, left, lots, part, part_type))
-  prove has_every_shortage(left, lots, found)
+  prove has_every_shortage(left, lots, found) and no_card_twice(found)
   cards = found.sorted_by(it => (-it.short, Int(it.part), name_key(it.part_type), it.part_type[..]))
+  prove no_card_twice(cards)
   proof none_is_forgotten(left, lots, cards)
   cards
 }

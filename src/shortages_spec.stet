@@ -1,5 +1,6 @@
 // What makes the shortages right, in the depot's own terms. `left` and `lots` are the stock once
 // every proposed repair has its parts.
+import ../share/capitals { name_key }
 import ../share/parts { Part }
 import ./planner { Lots, Stock }
 import ./planner_spec { could_be_saved, each_lacks_a_part, has_none, has_one, is_spare }
@@ -60,7 +61,7 @@ pub spec fn names_all_that_wait(left: Stock, cards: [Shortage]) -> Bool {
   }
 }
 
-spec fn no_card_twice(cards: [Shortage]) -> Bool {
+pub spec fn no_card_twice(cards: [Shortage]) -> Bool {
   every j in 0..cards.size {
     every i in 0..j { not is_for(cards[i], cards[j].part, cards[j].part_type) }
   }
@@ -71,7 +72,13 @@ pub spec fn are_the_shortages(left: Stock, lots: Lots, cards: [Shortage]) -> Boo
     and has_every_shortage(left, lots, cards)
     and no_card_twice(cards)
     and names_all_that_wait(left, cards)
-    and every i in 1..cards.size { cards[i - 1].short >= cards[i].short }
+    and every i in 1..cards.size { may_come_before(cards[i - 1], cards[i]) }
+}
+
+spec fn may_come_before(a: Shortage, b: Shortage) -> Bool {
+  if a.short != b.short { return a.short > b.short }
+  if a.part != b.part { return Int(a.part) < Int(b.part) }
+  name_key(a.part_type) <= name_key(b.part_type)
 }
 
 // A laptop only waits if there's no spare at all for one of its faults, so that part has a card.
