@@ -10,6 +10,7 @@ from support.client import call, serving
 LAPTOPS = 10_000
 NEW_LAPTOPS = 4
 DELIVERIES = 2_000
+REPORTS = 20
 PARTS = ["screen", "keyboard", "battery", "storage"]
 
 
@@ -109,6 +110,32 @@ def use_loose_parts(benches):
     check_shortages()
 
 
+def stop_drives():
+    """A laptop of a new model is given one drive after another, and only the last of 500 is wiped."""
+    model_id = add_model(999)
+    details = {"part": "storage", "part_type": "Type 999", "count": 500, "crate": "c" * 40}
+    delivery_id = call("deliveries/record", details={**details, "is_wiped": True})
+    parts = {part: "faulty" if part == "storage" else "working" for part in PARTS}
+    condition = {"parts": parts, "is_wiped": True, "is_beyond_repair": False}
+    serial = "UY\u200bñ\x1d1"
+    laptop = {"serial": serial, "model_id": model_id, "crate": "C1", "condition": condition}
+    laptop_id = call("laptops/check_in", details=laptop)
+    assert timed("inventory/list", asked={"search": serial})["total"] == 1
+    [offer] = timed("bench/list", search=serial, page=1)["offers"]
+    assert try_to_claim(offer)
+
+    for _ in range(REPORTS):
+        claimed = call("tickets/for_laptop", id=laptop_id)["claimed"]
+        call("bad_parts/report", seen=claimed, part="storage", problem="not_wiped")
+
+    assert len(timed("tickets/for_laptop", id=laptop_id)["unwiped"]) == REPORTS
+    for so_far in range(REPORTS, 499):
+        call("deliveries/report_unwiped", seen={"delivery_id": delivery_id, "so_far": so_far})
+
+    tally = call("deliveries/sheet", id=delivery_id)["delivery"]["tally"]
+    assert tally == {"free": 0, "promised": 1, "fitted": 0, "written_off": 499}
+
+
 def try_to_take_out(laptop_id, part):
     try:
         return call("take_outs/take_out", id=laptop_id, part=part, crate="c" * 40)
@@ -130,7 +157,7 @@ def strip_a_laptop(benches, laptop_id):
 
 def run(benches):
     dice, models = random.Random(1), [add_model(number) for number in range(6)]
-    laptops = [random_laptop(dice, number, models) for number in range(LAPTOPS - NEW_LAPTOPS - 1)]
+    laptops = [random_laptop(dice, number, models) for number in range(LAPTOPS - NEW_LAPTOPS - 2)]
     list(benches.map(lambda details: call("laptops/check_in", details=details), laptops))
 
     started = time.monotonic()
@@ -149,6 +176,7 @@ def run(benches):
     wreck = {"serial": "WRECK", "model_id": models[0], "crate": "C1", "condition": condition}
     strip_a_laptop(benches, call("laptops/check_in", details=wreck))
     use_loose_parts(benches)
+    stop_drives()
 
 
 with serving(), ThreadPoolExecutor(8) as pool:
