@@ -1,8 +1,5 @@
 # Notes
 
-## Open questions
-- May a laptop be repaired after a part has been taken out of it? It can be "For parts" only because an unclaimed proposal takes from it, or be marked as beyond repair by mistake. The brief says that a laptop that gives parts is never repaired, so for now it stays "For parts" for good, even if that part is never used. The form warns of that.
-
 ## Rules that must always hold
 1. No part is promised twice, even when two technicians claim repairs at once.
 2. Once a laptop gives parts it's never repaired, and a part that's taken out counts as given. One that's repaired gives no parts unless it has been held back since.
@@ -17,7 +14,7 @@
 11. For every delivery, the free, promised, fitted and written-off parts add up to the number delivered, and none is below zero, even when people act at once.
 12. While a loose part that fits is left, that part is never taken from a laptop that isn't beyond repair and gives nothing yet, to a claimed repair, an earlier proposal or the loose stock.
 13. A delivery is never edited or removed. Recording one, or writing off free parts, never changes a claimed repair.
-14. Data that an earlier release saved still opens, with the same plan and shortages. A depot with no deliveries gets those that it got before there were loose parts.
+14. Data that an earlier release saved still opens, with the same plan and shortages, apart from the order of tied cards. A depot with no deliveries gets those that it got before there were loose parts.
 15. Loose stock gains a part that's taken out just when its laptop loses it, and only once, even when two people act at once. The laptop's record shows it as missing from then on.
 16. Until a laptop is sent back, anyone who learns that the storage meant for it isn't wiped can stop that storage from leaving.
 17. A laptop is checked in with the crate and the model that were last chosen, however slow the network is.
@@ -43,7 +40,7 @@
 - A storage card names unwiped storage that would fit, from the most broken laptop down, up to the number short. That may be in a waiting laptop.
 - Releasing a repair frees its parts, which the technician is told to put back. A donor that then gives nothing, and has had no part taken out, can be repaired again.
 - If a promised part turns out faulty, missing or unwiped, the donor's record is corrected, or that one loose part is written off with the problem as its reason. The repair gets another by rule 5, ahead of any proposal, or is released if there's none. A report, a finish or a release from a screen that doesn't show that report yet is refused.
-- Anyone can report that an open repair's storage isn't wiped, which does what its technician's own report does. Whoever makes it, the history of the laptop that's being repaired names them and the storage, and while that repair is open, its ticket does too and says that it must come out. Both name the donor or the crate as it was at that moment.
+- Anyone can report that an open repair's storage isn't wiped, which does what its technician's own report does. Whoever makes it, the history of the laptop that's being repaired names them and the storage, and while that repair is open, its ticket does too and says that it must come out. Both name the donor or the crate as it was at that moment. If a colleague's report releases the repair, there's no ticket left, so they're asked to tell its technician.
 - Unticking a donor's wipe is refused while a repair has its storage. The refusal says to report it on that repair, or once that's finished, to hold its laptop back, or to untick that one's box if it's already held back.
 - A correction to a laptop or a model is refused if it would spoil a repair. The faults and the model of a repaired laptop can't be edited until it's held back.
 - Marking a laptop's storage as not wiped stops it from leaving. Once a finished repair has replaced its storage, that correction is refused instead, and the technician is told to hold it back.
@@ -54,7 +51,7 @@
 - Of a hold and a sending back, or of two holds, that are made at once, just one succeeds.
 - Two models share a part if they have the same type of it. Capitals don't matter in a type or a model's name.
 - In a serial number, a crate, a type or a model's name, invisible characters and outer spaces are dropped, and any run of spaces becomes one. A space still counts, so "A 1" isn't "A1".
-- Every letter of a serial number or a crate is saved in capitals, with its accent, at check-in and in a correction. So "ñ1" is "Ñ1", which isn't "N1". The limit of 40 characters applies to the capitals, where ß is SS.
+- Every letter of a serial number or a crate is saved in capitals, with its accent, at check-in and in a correction. So "ñ1" is "Ñ1", which isn't "N1". The limit of 40 characters applies to the capitals, where ß is SS. It also counts the text as it was typed, with any spaces or invisible characters that would be dropped.
 - The searches on Laptops and the bench list ignore capitals, accents and whatever check-in drops, in older records too. So do the suggestions for a type.
 - An older record keeps its spelling until it's corrected, and its serial number counts as taken in any spelling that matches. Two older records that share one both stay, and both may give parts, but a correction to one that isn't spelled by these rules is refused until either gets another serial number, is removed or has left.
 - A serial number can only be checked in again once that laptop has been sent back, and then gets a new record.
@@ -83,6 +80,7 @@
 - A working part can be taken out of a laptop that's "For parts" at that moment. It's refused if a claimed repair has the part or a finished one took it, and for storage that isn't wiped. A part that's only proposed can be taken out.
 - It becomes the newest delivery, of one, with the type that the laptop's model has then. Its crate is spelled as at check-in, and Enter there only moves on.
 - Its laptop counts as already giving parts, so its other parts are used before loose ones. Storage that's taken out leaves its laptop's record as missing, and so not as wiped.
+- Its laptop is never repaired, and stays "For parts" for good. That holds even if the part is never used, or the laptop was only "For parts" for an unclaimed proposal or by mistake. The form warns of that.
 - A correction is refused if it marks that part as anything but missing. The rest of the record can still be corrected, even the model, and the delivery keeps its own type and crate.
 - The two histories each have one entry for it, which links to the other.
 - Taking a part out doesn't make its laptop part of a repair, even once the part is fitted, so an engineer can still remove it. Its deliveries stay.

@@ -8,7 +8,20 @@ Anyone can record a delivery on the Loose parts screen, or from a Shortages card
 
 On the screen of a laptop that's "For parts", anyone can take out a working part and name a crate for it. It becomes a delivery of one, and the laptop shows it as missing and is never repaired. A part that a repair has can't be taken out, and nor can storage that isn't wiped.
 
+Anyone who learns that storage isn't wiped can stop it. If an open repair has it, they report it under "Problem?" on that repair's ticket, which then warns its technician. If it's a free loose drive, they report it on its delivery's screen. If the repair is finished, they hold the laptop back. Otherwise they untick the box in its laptop's record.
+
 Shortages lists what today's waiting laptops need, less what's spare. Getting just those parts may not fix them all: once parts arrive the plan is made afresh, and may take a waiting laptop apart.
+
+## Limits
+- **Scanning.** A second scan in "Take out" presses its button. At check-in, a scan that lands in Model can change the model, and one with a space in it can tick the box that has the focus.
+- **Typing during a save.** At check-in, a serial number that's scanned with its Enter, or left for another field, before the last laptop has been saved has to be entered again. A notice says so.
+- **Length.** Spaces and invisible characters count towards the 40 of a serial number or a crate, even if they'd be dropped. On a phone, a very long crate can run off a laptop's heading.
+- **Unwiped drives.** Nothing lists an unwiped drive that a repair has replaced, or one in a laptop that an engineer has removed. Reporting one loose drive casts no doubt on the rest of its delivery. While a repair is replacing a laptop's storage, that laptop's own box is about the old drive, so unticking it doesn't stop the new one.
+- **Wrong models.** A donor's model can't be corrected once a repair has one of its parts, even if that would still fit. A part that has been taken out keeps its type if its laptop's model is corrected.
+- **Taking a part out.** That laptop is never repaired, even if no repair turns out to need it. But if it's removed and checked in again, the app forgets that it gave a part.
+- **Ticks on Laptops** only last while their rows are on the page. Turning the page drops them, and a colleague's check-in can, so check the number before you send laptops back.
+- **Invitations.** Disabling someone leaves open those that they sent, and People doesn't say who sent each. One that can't be delivered, as to an address with ñ in it, only shows in the server's log.
+- **Speed.** A full depot's screens usually take about 0.6 s. With 10,000 unwiped laptops of one model that all wait for parts, they took nearly 3 s, and longer with several people at once.
 
 ## Starting it
 
@@ -24,7 +37,7 @@ A donor is a laptop that gives parts. The plan is the list of proposed repairs, 
 
 Of everything that's saved, whatever anyone does (src/state_spec.stet and src/state.stet):
 - No part is promised twice. A delivery's free, promised, fitted and written-off parts add up to the number delivered, and none is below zero.
-- A delivery is never edited or removed, and a write-off is never undone. A technician can write off only one of its parts at a time, and only while changing an open repair that had one.
+- A delivery is never edited or removed, and a write-off is never undone. A technician can write off only one of its parts at a time, and unless it's storage, only while changing an open repair that had one.
 - No laptop both gives a part and has a repair, apart from repairs that were finished before it was held back.
 - A part is only taken out if no repair has it, and it's on record as working, and as wiped if it's storage. It becomes just one delivery of one, of its model's type, as it's marked as missing. It stays missing, and its laptop is never repaired.
 - A finished repair never changes. If its laptop is held back, its parts stay given, and their donors are never repaired.
@@ -34,7 +47,7 @@ Of everything that's saved, whatever anyone does (src/state_spec.stet and src/st
 - No change marks a laptop's storage as not wiped and leaves it ready to go.
 - A laptop is only sent back if its record shows every part working, or replaced since it was last held back. Its record never changes after that.
 - Only a laptop whose repair is finished is held back. That always leaves it unfit to be sent, and it's never removed afterwards.
-- Nobody claims a repair in another's name, it keeps its technician, and only they or an engineer change it while it's open. Only an engineer changes the models or removes a laptop. An admin counts as an engineer.
+- Nobody claims a repair in another's name, it keeps its technician, and only they or an engineer change it while it's open. The one exception is a change that marks its storage as not wiped or writes that off, which can only swap that part or release the repair. Only an engineer changes the models or removes a laptop. An admin counts as an engineer.
 - No check-in or correction gives a laptop a serial number that matches another's at the depot. Which spellings match is only tested, and older records may already share one.
 - A laptop that's checked in or held back comes after all earlier ones, and so does a new delivery.
 - Nothing in a laptop's or a delivery's history is changed or removed.
@@ -50,19 +63,20 @@ Of the plan (src/stock.stet and src/planner_spec.stet):
 
 Of what people do (src/repairs.stet, src/bad_parts.stet, src/holds.stet, src/deliveries.stet and src/take_outs.stet):
 - A claim is accepted just when its laptop is proposed at that moment and has the faults that were shown. It saves and returns that proposal's sources.
-- A release, a finish or a report is accepted just when the repair is open, is as it was shown, and is the caller's own or the caller is an engineer. A finish also needs wiped storage, and a report has to name a part that the repair takes, and a problem that it can have.
+- A release, a finish or a report is accepted just when the repair is open, is as it was shown, and is the caller's own or the caller is an engineer. A finish also needs wiped storage, and a report has to name a part that the repair takes, and a problem that it can have. A report that its storage isn't wiped is accepted from anyone, and adds an entry in their name to that laptop's history. Which drive the entry names, and that the ticket shows it, are only tested.
 - A release frees each of its loose parts, and a finish frees none.
 - A report marks the donor's part as no good, or writes off that one loose part. It gets another in the plan's order of sources, ahead of any proposal, and the repair is only released if there's none. The repair is then no longer as it was shown, so the same report isn't accepted again.
 - A hold frees no part, and its loose ones stay fitted. It makes its laptop the latest to arrive, keeps its serial number, model, crate and note, and changes no other laptop.
 - No claim, release, finish, report or hold changes another repair.
 - An engineer's write-off is accepted just when that many are free, it has a reason, and none has been written off since it was shown. Neither it nor a new delivery changes any repair.
+- Anyone's report of a free drive is accepted just when the delivery is of storage, has one free, and has had none written off since it was shown. It writes off just one, and changes no other delivery and no repair.
 - A take-out is accepted just when it names a crate, its laptop is "For parts", and the part works, is wiped if it's storage, and hasn't been promised, given or taken out. A laptop is "For parts" if it's beyond repair or gives parts, even if only to a proposal.
 - A take-out adds one free part in that crate, and marks that part as missing. It changes no other part, laptop or delivery, and no repair. One that's refused changes nothing.
 
 Of what's shown (src/shortages_spec.stet and src/standing.stet):
 - A part has one card just when the laptops that the plan leaves waiting need more than are spare, and the card has the right numbers short and spare. Loose parts that the plan leaves count as spare.
 - A card names just the waiting laptops that need its part, and every waiting laptop is on a card.
-- The card with the most short comes first.
+- The card with the most short comes first, and ties go by the part and then by the type's name. That capitals and invisible characters don't count in that name is only tested.
 - A laptop's status is "Ready to go" just when it's at the depot, works, is wiped and isn't on a bench.
 
 ### Where the proofs stop
@@ -77,13 +91,17 @@ Of what's shown (src/shortages_spec.stet and src/standing.stet):
 Every rule in the first list above is also checked on every change, apart from the rule that only broken laptops give parts. Two more are only checked in that way: that serial numbers and crates are saved in capitals, and that only an engineer sets someone else's name.
 
 ## What's only tested
-- The other statuses, the totals, the bench list, the tickets, the list of deliveries, how tied cards are ordered, and which storage to wipe. Drawn days of 140 steps run on the server, and after each step all of those are compared with a slow model of the depot (src/workday.tests and src/books.tests).
+- The other statuses, the totals, the bench list, the tickets, the list of deliveries, and which storage to wipe. Drawn days of 140 steps run on the server, and after each step all of those are compared with a slow model of the depot (src/workday.tests and src/books.tests).
 - That whatever is wrong with a laptop that's ready to go can be recorded from its screen. The test draws the repair and what's then found (src/holds.tests).
+- That anyone can stop a laptop's storage from the screens, wherever it comes from and however far the repair has got (src/unwiped.tests).
+- That each laptop is checked in with the crate and the model that were last chosen. The test draws what's changed, and which replies are late or lost (src/check_in.tests).
+- That Enter with another key doesn't save where plain Enter doesn't, in each field of the forms for a laptop, a hold, a take-out, a delivery and a model (src/enter.tests).
+- That both searches find a laptop by the text that its serial number was entered with, for every character that check-in drops or changes (src/search.tests).
 - Which check-ins, corrections, wipes, holds, removals, deliveries, changes to a model and sendings back are accepted, and what they save. The drawn days have all of those, and take-outs. That each refusal is explained is tested by examples.
 - That two serial numbers match if they differ only in capitals, invisible characters or the kind of space, and likewise two types of a part, in a model or a delivery.
 - Every screen, and what the history of a laptop or a delivery says.
-- Races (src/races.tests). On the whole server, three drawn steps race, and have to end as some order of them would in the model, in about 200 runs of six races each. Three fixed races, for the last screens, for storage that's found unwiped and for a laptop that's held back as it's sent, get about 200 orders on the store alone, and 10 to 20 on the whole server. For the last loose part, a claim races two reports on the store alone, and a write-off on the whole server. Two take-outs of one part race each other on the whole server, and a claim as well on the store alone.
-- That data from the last two releases opens, and gives the plan and the shortages that it gave then (test/old_depot.py and test/old_deliveries.py).
+- Races (src/races.tests). On the whole server, three drawn steps race, and have to end as some order of them would in the model, in about 200 runs of six races each. Three fixed races, for the last screens, for storage that's found unwiped and for a laptop that's held back as it's sent, get about 200 orders on the store alone, and 10 to 20 on the whole server. For the last loose part, a claim races two reports on the store alone, and a write-off on the whole server. Two take-outs of one part race each other on the whole server, and a claim as well on the store alone. A report of unwiped storage races a finish, and two reports of a free drive race each other, on the whole server.
+- That data from the last three releases opens. That of the earlier two gives the plan and the shortages that it gave then (test/old_depot.py and test/old_deliveries.py), and the latest has its tied cards put in order and its drives stopped (test/old_take_outs.py).
 - Screens that are out of date, lost replies, crashes and restarts.
 - That visitors and people who have been disabled are refused, and that only engineers see email addresses. No table is private, since everyone at the depot may see all of the stock.
 - Size. The plan is made afresh for each request, in a time that grows with the square of the stock. With 10,000 laptops on the shelves, which is the most that the depot holds, the bench list took 0.6 s, and about the same with 2,000 deliveries as well, and so did a take-out (test/large_depot.py). Each part that's taken out is a delivery of its own, and with 40,000 that were free, each of those took 1.8 s in a run by hand.
@@ -103,5 +121,5 @@ For a hosting service, run `stet release --verify --target x86_64-linux-gnu` and
 - STET_BEHIND_PROXY=https says that a proxy in front of it handles TLS. With no proxy, as on a local network, set it to `none`. Passwords and cookies then travel unencrypted.
 - DATA is the folder that it saves in, which has to be on a disk that lasts. After the first start, set DATA_THERE=1, so that it won't start empty if that disk is missing. Back it up with `out/backup --from FOLDER --to NEW_FOLDER`, and never with cp.
 - ADMIN_EMAIL and ADMIN_PASSWORD add an admin. Use an address that's yours, since its mail can reset the password. If no admin can sign in, a new address adds another.
-- Once this release has saved a delivery or any repair, even one with no loose part, a release from before "Loose parts" won't start on the data, so going back to one takes a backup. Once a part has been taken out, the same goes for any release from before "Take out".
+- Once this release has saved a delivery or any repair, even one with no loose part, a release from before "Loose parts" won't start on the data, so going back to one takes a backup. Once a part has been taken out, the same goes for any release from before "Take out", and once a repair's storage has been reported as not wiped, for any from before its ticket warned of that.
 - SMTP is the mail relay's HOST:PORT, and SMTP_LOGIN is user:password@HOST if it needs a login. MAIL_FROM is the sender's address, and SITE_URL is where a mail's links lead.
