@@ -3,7 +3,7 @@ import editing { Draft }
 import text_search
 import widgets/combobox
 import widgets/dialog
-import ../../share/capitals { as_it_looks, name_key }
+import ../../share/capitals { as_it_looks }
 import ../../share/parts { Part }
 import ../../src/models { ListedModel, ModelDetails }
 import ../../src/state { PartType }
@@ -106,5 +106,5 @@ fn known_types(all: [ListedModel], part: Part) -> List<Text> {
     if not known.has(part_type) { known.push(part_type) }
   }
 
-  known.sorted_by(name_key)
+  known.sorted_by(it => text_search.fold(as_it_looks(it)))
 }
