@@ -27,7 +27,7 @@ Shortages lists what today's waiting laptops need, less what's spare. Getting ju
 
     ADMIN_EMAIL=you@example.com ADMIN_PASSWORD=a-long-password stet run --watch
 
-Open http://127.0.0.1:8081, sign in, add a model, and invite your colleagues on the People screen. `stet run` prints the mail that it would send. The server also starts with no settings, but nobody can sign in until it has had an admin, since people only join by invitation. Any admin can demote or disable another. Watching and testing need Node 22.15 or later.
+Open http://127.0.0.1:8081, sign in, add a model, and invite your colleagues on the People screen. `stet run` prints the mail that it would send. The server also starts with no settings, but nobody can sign in until it has had an admin, since people only join by invitation. Any admin can demote or disable another. Watching and testing need Node 22.15 or later, and a few tests of the keyboard need Chromium.
 
     stet prove --thorough
     stet test --thorough --scripts
