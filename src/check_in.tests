@@ -98,6 +98,98 @@ test "a crate or a model that's refused says why at its own field" with test_tab
   })
 }
 
+// ## What looks wrong
+
+// The look draws a field in red if the browser finds fault with it, as well as if it's refused.
+const red = ":user-invalid, [aria-invalid=true]"
+
+fn looks_right(tab: BrowserTab) -> Bool { tab.count(css("{red}, .field-error, .form-error")) == 0 }
+
+// The serial number, the model and the crate that the form has.
+fn shown(depot: Depot, tab: BrowserTab) -> Text {
+  model = if tab.value("Model") == depot.xo {
+    "XO"
+  } else if tab.value("Model") == depot.mg {
+    "MG"
+  } else {
+    "none"
+  }
+
+  "{tab.value("Serial number")} {model} {tab.value("Crate")}"
+}
+
+test "no field is red after a save, or while the crate is changed for the next" with test_tabs {
+  play(() => {
+    depot = open_depot()
+    tab = depot.ana.open_tab("/check-in")
+    tab.resize(each(1280, 390), 800)
+    fill_in(tab, "S1", "XO", "C1")
+    tab.click(save)
+    expect shown(depot, tab) == " XO C1" and tab.is_focused("Serial number")
+    expect looks_right(tab)
+
+    for crate in ["", "C2"] {
+      tab.type("Crate", crate)
+      expect looks_right(tab)
+    }
+
+    tab.type("Serial number", "S2")
+    tab.click(save)
+    expect saved(depot, 2) == "S2 XO C2" and looks_right(tab)
+  })
+}
+
+test "a serial number that's refused is marked and says why, until one is saved" with test_tabs {
+  play(() => {
+    depot = open_depot()
+    tab = depot.ana.open_tab("/check-in")
+    fill_in(tab, "S1", "XO", "C1")
+    for _ in 0..2 { tab.click(save) }
+    expect tab.attribute("Serial number", "aria-invalid") == "true"
+    expect tab.texts(css(".field-error")) == ["Enter a serial number of up to 40 characters."]
+
+    tab.type("Serial number", "S1")
+    tab.click(save)
+    expect tab.attribute("Serial number", "aria-invalid") == "true"
+    expect tab.texts(css(".field-error")) == ["S1 is already checked in, in crate C1."]
+
+    tab.type("Serial number", "S2")
+    tab.click(save)
+    expect saved(depot, 2) == "S2 XO C1" and looks_right(tab)
+  })
+}
+
+test "no field is red after a save during which the crate and the model were changed"
+    with test_tabs {
+  play(() => {
+    depot = open_depot()
+    tab = depot.ana.open_tab("/check-in")
+    fill_in(tab, "S1", "XO", "C1")
+    tab.set_network(:late_request(3s))
+    tab.click(save)
+    tab.type("Crate", "C2")
+    tab.type("Model", "MG")
+    wait(5s)
+    expect saved(depot, 1) == "S1 XO C1" and shown(depot, tab) == " MG C2"
+    expect looks_right(tab)
+  })
+}
+
+test "no field is red after a save during which the next serial number was typed" with test_tabs {
+  play(() => {
+    depot = open_depot()
+    tab = depot.ana.open_tab("/check-in")
+    fill_in(tab, "S1", "MG", "C2")
+    tab.click("Its storage has been wiped")
+    tab.set_network(:late_request(3s))
+    tab.click(save)
+    tab.type("Serial number", "S2")
+    wait(5s)
+    expect saved(depot, 1) == "S1 MG C2" and shown(depot, tab) == "S2 MG C2"
+    expect not tab.is_checked("Its storage has been wiped") and looks_right(tab)
+  })
+}
+
 // ## Whatever is done, and whenever the replies come
 
 type CrateName = c1 | c2 | c3
