@@ -1,7 +1,7 @@
 // Checking in one laptop after another, without waiting for the network.
 import test_tabs { BrowserTab, css }
 import server/scenarios { wait }
-import ./depot { Depot, open_depot }
+import ./depot { Depot, open_depot, with_faults }
 import ./inventory
 import ./main { play }
 
@@ -59,6 +59,20 @@ test "a crate that's half typed when the reply comes can be finished" with test_
     tab.press("2")
     expect ["Serial number", "Crate"].map(it => tab.value(it)) == ["", "C2"]
     expect tab.count(css("#notices")) == 0
+  })
+}
+
+test "a crate that's selected when the reply comes is still replaced by what's typed next"
+    with test_tabs {
+  play(() => {
+    tab = open_depot().ana.open_tab("/check-in")
+    fill_in(tab, "S1", "XO", "C1")
+    tab.set_network(:late_request(3s))
+    tab.click(save)
+    tab.press_in("Crate", "ctrl+a")
+    wait(5s)
+    tab.press("2")
+    expect tab.value("Crate") == "2"
   })
 }
 
@@ -190,6 +204,42 @@ test "no field is red after a save during which the next serial number was typed
   })
 }
 
+// The app's other forms that stay on the screen once they're saved.
+type OtherForm = delivery | write_off | invitation | password
+
+test "nor is a field red after any other form is saved" with test_tabs {
+  form: OtherForm = each(:delivery, :write_off, :invitation, :password)
+  play(() => {
+    depot = open_depot()
+    (address, entries, button): (Text, List<(Str, Str)>, Str) = match form {
+      :delivery => (
+        "/loose-parts",
+        [("Type", "Small"), ("How many", "2"), ("Crate", "S1")],
+        "Record the delivery",
+      )
+      :write_off => (
+        "/loose-parts/{depot.deliver(:screen, 2)}",
+        [("How many", "1"), ("Reason", "Lost")],
+        "Write off",
+      )
+      :invitation =>
+        ("/people", [("Their name", "ann"), ("Their email", "ann@example.com")], "Invite")
+      :password => (
+        "/account",
+        [("Current password", "a-password"), ("New password", "another-password")],
+        "Change password",
+      )
+    }
+
+    tab = depot.elena.open_tab(address)
+    tab.click(button)
+    expect not looks_right(tab)
+    for (field, text) in entries { tab.type(field, text) }
+    tab.click(button)
+    expect entries.all(((field, _)) => tab.value(field) == "") and looks_right(tab)
+  })
+}
+
 // ## Whatever is done, and whenever the replies come
 
 type CrateName = c1 | c2 | c3
@@ -220,12 +270,7 @@ test "each laptop is checked in with the crate and the model that were last chos
       tab.type("Serial number", "S{i}")
       for choice in turn.after_serial { choose(tab, choice, edit model, edit crate) }
       wait(10s)  // The button takes no press until the last save has been answered.
-      tab.set_network(match turn.lag {
-        :none_at_all => :ok
-        :late_request => :late_request(3s)
-        :late_reply => :late_reply(3s)
-        :lost_reply => :lost_reply(1)
-      })
+      set_lag(tab, turn.lag)
 
       // A serial number that's left before the reply comes is quoted, and the next press is
       // stopped.
@@ -257,4 +302,87 @@ fn choose(tab: BrowserTab, choice: Choice, edit model: Text, edit crate: Text) {
     }
     :pause => wait(2s)
   }
+}
+
+fn set_lag(tab: BrowserTab, lag: Lag) {
+  tab.set_network(match lag {
+    :none_at_all => :ok
+    :late_request => :late_request(3s)
+    :late_reply => :late_reply(3s)
+    :lost_reply => :lost_reply(1)
+  })
+}
+
+type Mistake = no_serial | taken_serial | long_serial | no_crate | long_crate | no_model | long_note
+
+// None of these is a mistake.
+type Fidget = retype_crate | change_model | erase_serial | next_field | pause
+
+// The fidgets begin as soon as the button has been pressed, so some come before the reply.
+data Attempt { mistake: Mistake?, lag: Lag, fidgets: [Fidget; 4] }
+
+test "a field looks wrong just from when it's refused until a laptop is saved" (
+  attempts: [Attempt; 3],
+) with test_tabs {
+  set_time_limit(5m)
+  play(() => {
+    depot = open_depot()
+    _ = depot.add("TAKEN", with_faults([]))
+    tab = depot.ana.open_tab("/check-in")
+    for i, attempt in attempts {
+      if attempt.mistake is some(mistake) {
+        fill_in(tab, "S{i}", "XO", "C1")
+        (field, text) = entry_for(mistake)
+        tab.type(field, text)
+        press_save(tab)
+        expect tab.count(css(red)) == 1 and tab.attribute(field, "aria-invalid") == "true"
+        expect tab.count(css(".field-error")) == 1
+        tab.type("Note", "")
+      }
+
+      fill_in(tab, "S{i}", "XO", "C1")
+      set_lag(tab, attempt.lag)
+      press_save(tab)
+      for fidget in attempt.fidgets { fidget_with(tab, fidget) }
+      wait(10s)
+      expect saved(depot, i + 2) == "S{i} XO C1" and looks_right(tab)
+      tab.set_network(:ok)
+    }
+  })
+}
+
+// If the form missed a key during the last save, it stops one press to say so.
+fn press_save(tab: BrowserTab) {
+  tab.click(save)
+  if not tab.has_text(css("form"), "was missed while the form was busy") { return }
+  wait(3s)
+  tab.click(save)
+}
+
+fn entry_for(mistake: Mistake) -> (Text, Text) {
+  match mistake {
+    :no_serial => ("Serial number", "")
+    :taken_serial => ("Serial number", "taken")
+    :long_serial => ("Serial number", "S".repeat(41))
+    :no_crate => ("Crate", "")
+    :long_crate => ("Crate", "ß".repeat(21))
+    :no_model => ("Model", "Choose…")
+    :long_note => ("Note", "n".repeat(501))
+  }
+}
+
+fn fidget_with(tab: BrowserTab, fidget: Fidget) {
+  match fidget {
+    :retype_crate => {
+      tab.type("Crate", "")
+      expect looks_right(tab)
+      tab.type("Crate", "C2")
+    }
+    :change_model => tab.type("Model", "MG")
+    :erase_serial => for key in ["x", "backspace"] { tab.press_in("Serial number", key) }
+    :next_field => tab.press("tab")
+    :pause => wait(2s)
+  }
+
+  expect looks_right(tab)
 }
