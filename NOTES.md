@@ -19,6 +19,7 @@
 16. Until a laptop is sent back, anyone who learns that the storage meant for it isn't wiped can stop that storage from leaving.
 17. A laptop is checked in with the crate and the model that were last chosen, however slow the network is.
 18. A laptop at the depot is found on Laptops by the text that its serial number was entered with.
+19. After a check-in that's saved, no field looks wrong until someone makes a new mistake.
 
 | Who | May see | May do |
 |-|-|-|
@@ -56,6 +57,7 @@
 - An older record keeps its spelling until it's corrected, and its serial number counts as taken in any spelling that matches. Two older records that share one both stay, and both may give parts, but a correction to one that isn't spelled by these rules is refused until either gets another serial number, is removed or has left.
 - A serial number can only be checked in again once that laptop has been sent back, and then gets a new record.
 - At check-in, the crate and the model stay as they were last chosen, until the page is reloaded, and can be changed while a save is under way. A serial number that's typed then is entered once the save is done. If they've left that field by then, or pressed Enter, or the save is refused, a notice quotes it instead. Nothing else is taken during a save.
+- A field that's refused is marked, with its reason. At check-in and in a correction, an empty crate or serial number is only marked once someone tries to save it.
 - At check-in, storage counts as not wiped until its box is ticked. Missing storage can't be marked as wiped. For the sake of scanners, Enter only saves a laptop from the button. In the crate or the serial number, it moves on.
 - Wherever plain Enter doesn't save, nor does Enter with Shift, Ctrl, Alt or Meta. Those never save from a field for a part's type.
 - If any of the laptops that are sent back together isn't ready, none is sent. The record of one that has left can't be changed.

@@ -1,4 +1,7 @@
 // The fields of a laptop's record, for checking it in, correcting it or holding it back.
+//
+// The crate and the serial number don't say `required`, since their types refuse a blank. Check-in's
+// form is never reset, so after one save the browser would mark either in red whenever it's empty.
 import editing { Draft }
 import ../../share/condition { Condition, Health }
 import ../../share/parts { Part }
@@ -17,7 +20,7 @@ pub view CrateAndModel(edit draft: Draft<LaptopDetails>, choices: [ListedModel])
       label="Crate"
       value={edit @draft.crate}
       form={form_id}
-      required
+      aria-required="true"
       on.keydown={stop_enter(event, next: "serial")}
     />
     <div>
@@ -39,7 +42,7 @@ pub view LaptopFields(edit draft: Draft<LaptopDetails>) {
     id="serial"
     class="serial"
     value={edit @draft.serial}
-    required
+    aria-required="true"
     autocomplete="off"
     on.keydown={stop_enter(event, next: "health-screen-working")}
   />
