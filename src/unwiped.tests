@@ -2,9 +2,10 @@
 import calls { Edit, ExportCall, Seen }
 import tasks
 import test_tabs { BrowserTab, css, role }
-import server/scenarios { kill, start, wait }
+import server/scenarios { TestClient, kill, start, wait }
 import ../share/condition { Problem }
 import ../share/parts { Part }
+import ./account { signed_in }
 import ./depot {
   Depot, claiming, correct, open_depot, reporting_unwiped, taking_out, with_faults, writing_off,
 }
@@ -265,6 +266,81 @@ test "a technician can't write off a screen, two drives in one go, or a drive th
     expect [promised, drives, screens].map(id => depot.tally(id))
       == [[0, 1, 0, 0], [5, 0, 0, 0], [5, 0, 0, 0]]
     expect not depot.bruno.open_tab("/loose-parts/{screens}").is_visible("Report one as not wiped")
+  })
+}
+
+// ## What the reporter is told
+
+type Person = ana | bruno | elena | admin
+
+fn client(depot: Depot, person: Person) -> TestClient {
+  match person {
+    :ana => copy depot.ana
+    :bruno => copy depot.bruno
+    :elena => copy depot.elena
+    :admin => signed_in("admin")
+  }
+}
+
+const released = "There's no other storage, so the repair is released."
+
+// A toast ends with the button that dismisses it.
+fn is_told(tab: BrowserTab, news: Str) -> Bool { tab.texts(css(".toast")) == ["{news} ×"] }
+
+test "whoever releases a colleague's repair is asked to tell them, until that's dismissed"
+    with test_tabs {
+  (reporter, technician): (Person, Person) = each((:elena, :ana), (:admin, :ana), (:bruno, :elena))
+  play(() => {
+    depot = depot_with(["D"])
+    _ = client(depot, technician).send(claiming(a, [:storage]))
+    tab = client(depot, reporter).open_tab("/laptops/{a}")
+    for button in ["Problem with the storage", "It isn't wiped"] { tab.click(button) }
+    expect tab.has_text(role(:dialog), "{technician.name} will be given another if there is one.")
+
+    tab.click("Record it")
+    wait(1h)
+    expect tab.is_visible("Waiting for parts")
+    expect is_told(tab, "{released} Tell {technician.name}, who may have fitted it.")
+    tab.click("Dismiss")
+    wait(1s)
+    expect tab.count(css(".toast")) == 0
+  })
+}
+
+test "an engineer who reports a technician's storage is told that their ticket says so"
+    with test_tabs {
+  play(() => {
+    depot = depot_with(["D", "E"])
+    _ = depot.ana.send(claiming(a, [:storage]))
+    tab = depot.elena.open_tab("/laptops/{a}")
+    report_on_ticket(tab)
+    expect is_told(tab, "ana's ticket now says so.")
+
+    own = depot.ana.open_tab("/laptops/{a}")
+    expect own.is_visible("Your repair") and own.texts(css(".step")) == ["Take the storage from D"]
+    expect warnings(depot) == ["elena: the storage from E"]
+  })
+}
+
+test "an engineer who reports their own repair's storage is told to put its parts back"
+    with test_tabs {
+  play(() => {
+    depot = depot_with(["D"])
+    _ = depot.elena.send(claiming(a, [:storage]))
+    tab = depot.elena.open_tab("/laptops/{a}")
+    report_on_ticket(tab)
+    expect is_told(tab, "{released} Put back any parts you took.")
+  })
+}
+
+test "an engineer who reports a technician's storage as faulty is told where to get another"
+    with test_tabs {
+  play(() => {
+    depot = depot_with(["D", "E"])
+    _ = depot.ana.send(claiming(a, [:storage]))
+    tab = depot.elena.open_tab("/laptops/{a}")
+    for button in ["Problem with the storage", "It is faulty", "Record it"] { tab.click(button) }
+    expect is_told(tab, "Take the storage from D instead.")
   })
 }
 
