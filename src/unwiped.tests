@@ -2,7 +2,7 @@
 import calls { Edit, ExportCall, Seen }
 import tasks
 import test_tabs { BrowserTab, css, role }
-import server/scenarios { TestClient, kill, start, wait }
+import server/scenarios { TestClient, becomes_true, kill, start, wait }
 import ../share/condition { Problem }
 import ../share/parts { Part }
 import ./account { signed_in }
@@ -271,7 +271,12 @@ test "a technician can't write off a screen, two drives in one go, or a drive th
 
 // ## What the reporter is told
 
-type Person = ana | bruno | elena | admin
+table Person | called: Str {
+  ana        | "ana"
+  bruno      | "bruno"
+  elena      | "elena"
+  admin      | "Admin"
+}
 
 fn client(depot: Depot, person: Person) -> TestClient {
   match person {
@@ -295,12 +300,12 @@ test "whoever releases a colleague's repair is asked to tell them, until that's 
     _ = client(depot, technician).send(claiming(a, [:storage]))
     tab = client(depot, reporter).open_tab("/laptops/{a}")
     for button in ["Problem with the storage", "It isn't wiped"] { tab.click(button) }
-    expect tab.has_text(role(:dialog), "{technician.name} will be given another if there is one.")
+    expect tab.has_text(role(:dialog), "{technician.called} will be given another if there is one.")
 
     tab.click("Record it")
     wait(1h)
     expect tab.is_visible("Waiting for parts")
-    expect is_told(tab, "{released} Tell {technician.name}, who may have fitted it.")
+    expect is_told(tab, "{released} Tell {technician.called}, who may have fitted it.")
     tab.click("Dismiss")
     wait(1s)
     expect tab.count(css(".toast")) == 0
@@ -342,6 +347,49 @@ test "an engineer who reports a technician's storage as faulty is told where to 
     for button in ["Problem with the storage", "It is faulty", "Record it"] { tab.click(button) }
     expect is_told(tab, "Take the storage from D instead.")
   })
+}
+
+type Spare = no_other | in_donor | loose
+
+// The ticket may go from the screen before a slow or lost reply comes.
+test "what's said of a report goes by its problem and whose repair it is, and not by anyone's role"
+    with test_tabs {
+  set_time_limit(5m)
+  technician: Person = each(:ana, :elena, :admin)
+  reporter: Person = each(:ana, :bruno, :elena, :admin)
+  problem: Problem = each(:not_wiped, :faulty, :missing)
+  spare: Spare = each(:no_other, :in_donor, :loose)
+  if reporter != technician and reporter is :ana | :bruno and problem != :not_wiped { return }
+  play(() => {
+    depot = depot_with(["D"])
+    _ = client(depot, technician).send(claiming(a, [:storage]))
+    if spare == :in_donor { _ = depot.add("E", wrecked) }
+    if spare == :loose { _ = depot.deliver(:storage, 1) }
+    is_passed_on = problem == :not_wiped and reporter != technician
+
+    tab = client(depot, reporter).open_tab("/laptops/{a}")
+    for button in ["Problem with the storage", "It {problem.words}"] { tab.click(button) }
+    who = if is_passed_on { "{technician.called} will" } else { "You'll" }
+    expect tab.has_text(role(:dialog), "{who} be given another if there is one.")
+
+    if is_passed_on and spare == :no_other {
+      tab.set_network(each(:ok, :late_reply(3s), :lost_reply(1)))
+    }
+
+    tab.click("Record it")
+    news = news_of(spare, is_passed_on, technician.called)
+    expect becomes_true(10s, () => is_told(tab, news))
+  })
+}
+
+fn news_of(spare: Spare, is_passed_on: Bool, technician: Str) -> Text {
+  match (spare, is_passed_on) {
+    (:no_other, true) => "{released} Tell {technician}, who may have fitted it."
+    (_, true) => "{technician}'s ticket now says so."
+    (:no_other, false) => "{released} Put back any parts you took."
+    (:in_donor, false) => "Take the storage from E instead."
+    (:loose, false) => "Take the next loose storage from crate S1 instead."
+  }
 }
 
 // ## Wherever it comes from, and however far it has got
