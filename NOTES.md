@@ -20,6 +20,7 @@
 17. A laptop is checked in with the crate and the model that were last chosen, however slow the network is.
 18. A laptop at the depot is found on Laptops by the text that its serial number was entered with.
 19. After a check-in that's saved, no field looks wrong until someone makes a new mistake.
+20. Whoever releases someone else's repair by reporting its storage as not wiped is asked to tell its technician.
 
 | Who | May see | May do |
 |-|-|-|
@@ -41,7 +42,8 @@
 - A storage card names unwiped storage that would fit, from the most broken laptop down, up to the number short. That may be in a waiting laptop.
 - Releasing a repair frees its parts, which the technician is told to put back. A donor that then gives nothing, and has had no part taken out, can be repaired again.
 - If a promised part turns out faulty, missing or unwiped, the donor's record is corrected, or that one loose part is written off with the problem as its reason. The repair gets another by rule 5, ahead of any proposal, or is released if there's none. A report, a finish or a release from a screen that doesn't show that report yet is refused.
-- Anyone can report that an open repair's storage isn't wiped, which does what its technician's own report does. Whoever makes it, the history of the laptop that's being repaired names them and the storage, and while that repair is open, its ticket does too and says that it must come out. Both name the donor or the crate as it was at that moment. If a colleague's report releases the repair, there's no ticket left, so they're asked to tell its technician.
+- Anyone can report that an open repair's storage isn't wiped, which does what its technician's own report does. Whoever makes it, the history of the laptop that's being repaired names them and the storage, and while that repair is open, its ticket does too and says that it must come out. Both name the donor or the crate as it was at that moment. If the repair isn't theirs, whatever their role, they're told that its technician's ticket now says so. If it's released, there's no ticket left, so they're asked to tell its technician, and that stays until it's dismissed.
+- An engineer who reports a faulty or missing part on someone else's repair gets the words that its technician would.
 - Unticking a donor's wipe is refused while a repair has its storage. The refusal says to report it on that repair, or once that's finished, to hold its laptop back, or to untick that one's box if it's already held back.
 - A correction to a laptop or a model is refused if it would spoil a repair. The faults and the model of a repaired laptop can't be edited until it's held back.
 - Marking a laptop's storage as not wiped stops it from leaving. Once a finished repair has replaced its storage, that correction is refused instead, and the technician is told to hold it back.

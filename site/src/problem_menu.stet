@@ -18,7 +18,7 @@ pub view ProblemMenu(ticket: Ticket, move: Move) {
       :loose(_) => "Record that this loose {move.part.name} {problem.words}, and write it off?"
     }
 
-    who = if ticket.may_change { "You'll" } else { "{ticket.technician} will" }
+    who = if is_for_technician(ticket, problem) { "{ticket.technician} will" } else { "You'll" }
     consequence = "{who} be given another if there is one. If not, the repair is released."
     if await dialog.confirm(question, detail: consequence, accept: "Record it") {
       await report(@decision.seen, ticket, move, problem)
@@ -34,11 +34,18 @@ pub view ProblemMenu(ticket: Ticket, move: Move) {
   </menus.Menu>
 }
 
+// Whether the news has to reach someone other than the reporter. An engineer may change any repair,
+// but it's still its technician who may have fitted the drive.
+fn is_for_technician(ticket: Ticket, problem: Problem) -> Bool {
+  problem == :not_wiped and not ticket.is_mine
+}
+
 fn report(take seen: calls.Seen<Claim>, take ticket: Ticket, take move: Move, problem: Problem) {
   substitute = await Server.bad_parts.report(seen, move.part, problem)
   match substitute {
-    some(_) if not ticket.may_change => toasts.show("{ticket.technician}'s ticket now says so.")
-    none if not ticket.may_change => {
+    some(_) if is_for_technician(ticket, problem) =>
+      toasts.show("{ticket.technician}'s ticket now says so.")
+    none if is_for_technician(ticket, problem) => {
       news = "There's no other storage, so the repair is released. Tell {ticket.technician}, "
         + "who may have fitted it."
       toasts.show(news, kind: :warning, duration: 0s)
