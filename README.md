@@ -95,6 +95,8 @@ Every rule in the first list above is also checked on every change, apart from t
 - That whatever is wrong with a laptop that's ready to go can be recorded from its screen. The test draws the repair and what's then found (src/holds.tests).
 - That anyone can stop a laptop's storage from the screens, wherever it comes from and however far the repair has got (src/unwiped.tests).
 - That each laptop is checked in with the crate and the model that were last chosen. The test draws what's changed, and which replies are late or lost (src/check_in.tests).
+- That no field at check-in looks wrong after a save, and one that's refused is marked and says why. The test draws the mistakes, the late or lost replies, and what's done with the fields meanwhile. The other forms that stay on the screen after a save have an example each (src/check_in.tests).
+- That whoever releases a colleague's repair by reporting its storage as not wiped is asked to tell them. The words are tested for each role on each side, each problem with storage, and each place that the next drive can come from (src/unwiped.tests).
 - That Enter with another key doesn't save where plain Enter doesn't, in each field of the forms for a laptop, a hold, a take-out, a delivery and a model (src/enter.tests).
 - That both searches find a laptop by the text that its serial number was entered with, for every character that check-in drops or changes (src/search.tests).
 - Which check-ins, corrections, wipes, holds, removals, deliveries, changes to a model and sendings back are accepted, and what they save. The drawn days have all of those, and take-outs. That each refusal is explained is tested by examples.

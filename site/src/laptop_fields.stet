@@ -1,7 +1,8 @@
 // The fields of a laptop's record, for checking it in, correcting it or holding it back.
 //
-// The crate and the serial number don't say `required`, since their types refuse a blank. Check-in's
-// form is never reset, so after one save the browser would mark either in red whenever it's empty.
+// The crate and the serial number don't say `required`, since their types refuse a blank.
+// Check-in's form is never reset, so after one save the browser would mark either in red whenever
+// it's empty.
 import editing { Draft }
 import ../../share/condition { Condition, Health }
 import ../../share/parts { Part }
