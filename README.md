@@ -31,6 +31,7 @@ Open http://127.0.0.1:8081, sign in, add a model, and invite your colleagues on 
 
     stet prove --thorough
     stet test --thorough --scripts
+    stet build && slow/large_depot.py
 
 ## What's proved
 A donor is a laptop that gives parts. The plan is the list of proposed repairs, and a report says that a promised part is bad.
@@ -106,7 +107,7 @@ Every rule in the first list above is also checked on every change, apart from t
 - That data from the last three releases opens. That of the earlier two gives the plan and the shortages that it gave then (test/old_depot.py and test/old_deliveries.py), and the latest has its tied cards put in order and its drives stopped (test/old_take_outs.py).
 - Screens that are out of date, lost replies, crashes and restarts.
 - That visitors and people who have been disabled are refused, and that only engineers see email addresses. No table is private, since everyone at the depot may see all of the stock.
-- Size. The plan is made afresh for each request, in a time that grows with the square of the stock. With 10,000 laptops on the shelves, which is the most that the depot holds, the bench list took 0.6 s, and about the same with 2,000 deliveries as well, and so did a take-out (test/large_depot.py). Each part that's taken out is a delivery of its own, and with 40,000 that were free, each of those took 1.8 s in a run by hand.
+- Size. The plan is made afresh for each request, in a time that grows with the square of the stock. With 10,000 laptops on the shelves, which is the most that the depot holds, the bench list took 0.6 s, and about the same with 2,000 deliveries as well, and so did a take-out (slow/large_depot.py). Each part that's taken out is a delivery of its own, and with 40,000 that were free, each of those took 1.8 s in a run by hand.
 
 The app knows only what people record. It can't tell whether storage was really wiped, or a part really taken out or put back.
 

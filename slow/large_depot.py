@@ -1,10 +1,19 @@
 #!/usr/bin/env python3
-"""Fills the built server with a large depot, and has several benches race for the same repairs."""
+"""Fills the built server with a large depot, and has several benches race for the same repairs.
+
+It takes over a minute, so the gate leaves it out. Run `stet build && slow/large_depot.py`.
+"""
+import os
+import pathlib
 import random
+import sys
+import tempfile
 import time
 import urllib.error
 from concurrent.futures import ThreadPoolExecutor
 
+PROJECT = pathlib.Path(__file__).resolve().parent.parent
+sys.path.insert(0, str(PROJECT / "test"))
 from support.client import call, serving
 
 LAPTOPS = 10_000
@@ -179,5 +188,10 @@ def run(benches):
     stop_drives()
 
 
-with serving(), ThreadPoolExecutor(8) as pool:
-    run(pool)
+port = os.environ.setdefault("PORT", "8089")
+os.environ.update(PROGRAM=str(PROJECT / "tmp/main"), URL=f"http://127.0.0.1:{port}")
+with tempfile.TemporaryDirectory() as folder:
+    os.chdir(folder)
+    os.environ["DATA"] = "data"
+    with serving(), ThreadPoolExecutor(8) as pool:
+        run(pool)
