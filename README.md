@@ -2,7 +2,7 @@
 
 A repair depot's bench list. It works out which broken school laptops can be fixed with parts from the others, or with loose parts that have been bought.
 
-An engineer lists the models, and the screens, keyboards, batteries and storage that they share. Technicians check laptops in, claim a proposed repair, and get a ticket that names the laptop and crate that each part comes from. They can report a bad part and get another, finish the repair, and send the laptop back to school. If a repaired laptop turns out bad, anyone can hold it back, and it starts again as if it had just been checked in. The app also shows which parts are short, which storage is worth wiping, and who did what to each laptop. NOTES.md has the rules.
+An engineer lists the models, and the screens, keyboards, batteries and storage that they share. Technicians check laptops in, claim a proposed repair, and get a ticket that names the laptop and crate that each part comes from. They can report a bad part and get another, finish the repair, and send the laptop back to school. If a repaired laptop turns out bad, anyone can hold it back, and it starts again as if it had just been checked in. The app also shows which parts are short, which storage is worth wiping, and who did what to each laptop. The app is in English, and NOTES.md has its rules.
 
 Anyone can record a delivery on the Loose parts screen, or from a Shortages card. Repairs use salvage first, then loose parts, and only then open another laptop. Each delivery shows how many of its parts are free, promised, fitted and written off, and has its own history. It's never edited, so an engineer undoes a mistake by writing the parts off.
 
@@ -107,7 +107,7 @@ Every rule in the first list above is also checked on every change, apart from t
 - That data from the last three releases opens. That of the earlier two gives the plan and the shortages that it gave then (test/old_depot.py and test/old_deliveries.py), and the latest has its tied cards put in order and its drives stopped (test/old_take_outs.py).
 - Screens that are out of date, lost replies, crashes and restarts.
 - That visitors and people who have been disabled are refused, and that only engineers see email addresses. No table is private, since everyone at the depot may see all of the stock.
-- Size. The plan is made afresh for each request, in a time that grows with the square of the stock. With 10,000 laptops on the shelves, which is the most that the depot holds, the bench list took 0.6 s, and about the same with 2,000 deliveries as well, and so did a take-out (slow/large_depot.py). Each part that's taken out is a delivery of its own, and with 40,000 that were free, each of those took 1.8 s in a run by hand.
+- Size. The plan is made afresh for each request, in a time that grows with the square of the stock. With 10,000 laptops on the shelves, which is the most that the depot holds, though more aren't refused, the bench list took 0.6 s, and about the same with 2,000 deliveries as well, and so did a take-out (slow/large_depot.py). Each part that's taken out is a delivery of its own, and with 40,000 that were free, each of those took 1.8 s in a run by hand.
 
 The app knows only what people record. It can't tell whether storage was really wiped, or a part really taken out or put back.
 
@@ -119,7 +119,7 @@ The page uses Stet's look, data tables, dialogs, toasts, menus, tooltips and com
 ## Putting it online
 Stet's pages are experimental, and `stet doc KNOWN.pages` lists their known bugs.
 
-For a hosting service, run `stet release --verify --target x86_64-linux-gnu` and then `stet deploy docker`, which adds a Dockerfile and out/backup. Ship everything in out/, and give it these settings. `stet doc DEPLOY BACKUPS` has the rest.
+For a hosting service, run `stet release --verify --target x86_64-linux-gnu` and then `stet deploy docker`, which adds a Dockerfile and out/backup. Ship everything in out/, and give it these settings. `stet doc DEPLOY BACKUPS` has the rest. The toolchain that this was written with can't verify a release or run `stet deploy docker`, so those steps, and restoring from a backup, haven't been tried.
 - HOST=0.0.0.0 serves other machines, and PORT is 8080 by default. HOSTS lists the names that people call it by, separated by commas, such as notes.example.com or a router's nas.lan or nas.fritz.box. The server refuses any other, apart from an address or a local name such as localhost.
 - STET_BEHIND_PROXY=https says that a proxy in front of it handles TLS. With no proxy, as on a local network, set it to `none`. Passwords and cookies then travel unencrypted.
 - DATA is the folder that it saves in, which has to be on a disk that lasts. After the first start, set DATA_THERE=1, so that it won't start empty if that disk is missing. Back it up with `out/backup --from FOLDER --to NEW_FOLDER`, and never with cp.
