@@ -99,6 +99,22 @@ test "nothing else of a saved laptop comes back, even after a visit to another s
   })
 }
 
+test "the last five laptops are listed, until the page is reloaded" with test_tabs {
+  play(() => {
+    tab = open_depot(share_screens: false).ana.open_tab("/check-in")
+    for number in 1..=6 {
+      fill_in(tab, "s{number}", "XO", "C1")
+      tab.click(save)
+    }
+
+    expect tab.texts(css(".recent a")) == ["S6", "S5", "S4", "S3", "S2"]
+    for link in ["Shortages", "Check in"] { tab.click(link) }
+    expect tab.texts(css(".recent a")) == ["S6", "S5", "S4", "S3", "S2"]
+    tab.reload()
+    expect tab.is_visible(save) and tab.count(css(".recent a")) == 0
+  })
+}
+
 test "a crate or a model that's refused says why at its own field" with test_tabs {
   play(() => {
     tab = open_depot().ana.open_tab("/check-in")
@@ -201,6 +217,22 @@ test "no field is red after a save during which the next serial number was typed
     wait(5s)
     expect saved(depot, 1) == "S1 MG C2" and shown(depot, tab) == "S2 MG C2"
     expect not tab.is_checked("Its storage has been wiped") and looks_right(tab)
+  })
+}
+
+test "in a correction, an empty crate is only marked once someone tries to save it" with test_tabs {
+  play(() => {
+    depot = open_depot(share_screens: false)
+    a = depot.add("A", with_faults([]))
+    tab = depot.ana.open_tab("/laptops/{a}/edit")
+    tab.type("Crate", "")
+    tab.press("tab")
+    expect looks_right(tab)
+
+    tab.click("Save")
+    expect tab.count(css(red)) == 1 and tab.attribute("Crate", "aria-invalid") == "true"
+    expect tab.texts(css(".field-error")) == ["Name the crate, in up to 40 characters."]
+    expect depot.ana.send(Server.inventory.sheet(a)).record.details.crate == "C1"
   })
 }
 

@@ -2,11 +2,15 @@ import calls { Edit, Seen }
 import tasks
 import test_tabs { css }
 import server/scenarios
+import ../share/condition { Condition }
 import ../share/parts { Sources }
-import ./depot { claiming, correct, fine, one, open_depot, stocked_depot, with_faults, wreck }
+import ./depot {
+  claiming, correct, fine, one, open_depot, stocked_depot, taking_out, with_faults, wreck,
+}
 import ./laptops { LaptopDetails }
 import ./main { play }
 import ./state { Repair }
+import ./dispatch
 import ./inventory
 import ./repairs
 import ./models
@@ -90,6 +94,54 @@ test "storage that has been reused can't be recorded as unwiped" {
     depot.ana.send(Server.repairs.finish(depot.seen_claim(patient)))
     expect correct(depot, donor, it => { it.condition.is_wiped = false }) fails e
       and e.message.ends_with("finished repair of A. If A still has that storage, hold it back.")
+  })
+}
+
+test "once reused storage has left the depot, the refusal gives no way to stop it" {
+  play(() => {
+    depot = open_depot(share_screens: false)
+    a = depot.add("A", with_faults([:storage]))
+    d = depot.add("D", with_faults([], is_beyond_repair: true))
+    depot.repair(a, [:storage])
+    depot.ana.send(Server.dispatch.send_back([a]))
+    expect correct(depot, d, it => { it.condition.is_wiped = false }) fails e
+      and e.message == "That can't be changed, since it's part of the finished repair of A."
+    correct(depot, d, it => { it.crate = "C2" })
+    expect depot.ana.send(Server.inventory.sheet(d)).record.details.crate == "C2"
+
+    // With no advice to give, it no longer comes before the refusals of the other parts.
+    _ = depot.ana.send(taking_out(d, :screen))
+    unwiped = with_faults([], is_wiped: false, is_beyond_repair: true)
+    expect correct(depot, d, it => { it.condition = unwiped }) fails e
+      and e.message.starts_with("The screen of D has been taken out")
+  })
+}
+
+test "of several reasons to refuse, the wipe of promised storage comes first, and then each part" {
+  play(() => {
+    depot = open_depot(share_screens: false)
+    a = depot.add("A", with_faults([:screen, :storage]))
+    d = depot.add("D", with_faults([], is_beyond_repair: true))
+    _ = depot.ana.send(claiming(a, [:screen, :storage]))
+    _ = depot.ana.send(taking_out(d, :keyboard))
+    spoils = "That would spoil ana's repair of A, which has to be released first."
+    refusals: List<(Condition, Text)> = [
+      (
+        with_faults([:screen], is_wiped: false, is_beyond_repair: true),
+        "This storage is promised to ana's repair of A. If it isn't wiped, open A and report it "
+          + "on that repair, under \"Problem?\".",
+      ),
+      (with_faults([:screen], is_beyond_repair: true), spoils),
+      (
+        with_faults([:storage], is_beyond_repair: true),
+        "The keyboard of D has been taken out, so it has to stay marked as missing.",
+      ),
+      (with_faults([], is_beyond_repair: true).without(:keyboard).without(:storage), spoils),
+    ]
+
+    for (found, refusal) in refusals {
+      expect correct(depot, d, it => { it.condition = found }) fails e and e.message == refusal
+    }
   })
 }
 

@@ -19,13 +19,13 @@ import ./take_outs
 import ./tickets { Claim }
 
 // Elena is an engineer, and Ana and Bruno are technicians. `xo` and `mg` are the ids of two models,
-// which share their screens and nothing else.
+// which share no part, except perhaps their screens.
 pub data Depot { elena: TestClient, ana: TestClient, bruno: TestClient, xo: Text, mg: Text }
 
-pub fn open_depot() -> Depot {
+pub fn open_depot(share_screens: Bool = true) -> Depot {
   (elena, _) = invited("elena", :engineer)
   var larger = model("MG", "Large")
-  larger.types.screen = "Small"
+  if share_screens { larger.types.screen = "Small" }
   xo = elena.send(Server.models.add(model("XO", "Small")))
   mg = elena.send(Server.models.add(larger))
   Depot { elena, ana: joined("ana"), bruno: joined("bruno"), xo, mg }

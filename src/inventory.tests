@@ -1,7 +1,7 @@
 import calls { Edit }
 import test_tabs { css }
 import server/scenarios
-import ./depot { fine, one, spare, stocked_depot, stuck, two, with_faults, wreck }
+import ./depot { fine, one, open_depot, spare, stocked_depot, stuck, two, with_faults, wreck }
 import ./main { play }
 import ./bench
 import ./dispatch
@@ -53,6 +53,24 @@ test "the list of laptops can be searched, filtered, sorted and paged" with test
     expect tab.texts(serials) == ["STUCK", "ONE"]
     tab.visit("/laptops?sort=serial&page_size=4&page=2")
     expect tab.texts(serials) == ["TWO", "WRECK"]
+  })
+}
+
+test "ties in an order go by arrival, and the descending order is its exact reverse"
+    with test_tabs {
+  play(() => {
+    depot = open_depot(share_screens: false)
+    _ = depot.add("A", with_faults([]), crate: "C10")
+    _ = depot.add("B", with_faults([:screen]), model_id: depot.mg, crate: "C2")
+    _ = depot.add("C", with_faults([:screen]), crate: "C2")
+    _ = depot.add("D", with_faults([], is_beyond_repair: true))
+    tab = depot.ana.open_tab("/")
+    for (field, serials) in [("model", "B A C D"), ("crate", "D B C A"), ("status", "C B D A")] {
+      tab.visit("/laptops?sort={field}")
+      expect tab.texts(css("tbody .serial")).join(" ") == serials
+      tab.visit("/laptops?sort=-{field}")
+      expect tab.texts(css("tbody .serial")).reversed().join(" ") == serials
+    }
   })
 }
 

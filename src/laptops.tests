@@ -3,7 +3,7 @@ import test_tabs { css }
 import unicode
 import server/scenarios
 import ../share/parts { Part, PerPart }
-import ./depot { open_depot, with_faults }
+import ./depot { Depot, open_depot, with_faults }
 import ./main { play }
 import ./models
 import ./inventory
@@ -74,6 +74,24 @@ test "a laptop needs a listed model, which then can't be removed" {
     expect depot.elena.send(Server.models.remove(calls.Seen.of(xo))) fails e
       and e.message == "Laptops of this model have been checked in, so it has to stay."
   })
+}
+
+test "missing storage can't be wiped, and a second wipe adds nothing to the history" {
+  play(() => {
+    depot = open_depot(share_screens: false)
+    (a, b) = (
+      depot.add("A", with_faults([]).without(:storage)),
+      depot.add("B", with_faults([], is_wiped: false)),
+    )
+    expect mark_as_wiped(depot, a) fails e and e.message == "A has no storage to wipe."
+    for _ in 0..2 { mark_as_wiped(depot, b) }
+    expect depot.ana.send(Server.inventory.history(b)).map(it => it.event) == [:wiped, :checked_in]
+  })
+}
+
+fn mark_as_wiped(depot: Depot, id: Int) {
+  record = depot.ana.send(Server.inventory.sheet(id)).record
+  depot.ana.send(Server.laptops.mark_wiped(Seen.of(record)))
 }
 
 test "each choice at check-in is drawn and saved for the right part" with test_tabs {

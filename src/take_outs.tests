@@ -144,6 +144,26 @@ test "it's refused for a part that's faulty, missing or unwiped, and without a c
   })
 }
 
+test "its crate has to fit once it's in capitals, as does a delivery's" {
+  play(() => {
+    depot = open_depot(share_screens: false)
+    d = depot.add("D", wrecked)
+    (too_long, longest, no_crate) =
+      ("ß".repeat(21), "ß".repeat(20), "Name the crate, in up to 40 characters.")
+    expect depot.deliver(:screen, 1, crate: too_long) fails e
+      and e.field == "crate"
+      and e.message == no_crate
+    expect depot.ana.send(taking_out(d, :screen, crate: too_long)) fails e
+      and e.field == "crate"
+      and e.message == no_crate
+    expect depot.ana.send(Server.inventory.sheet(d)).parts.screen.state == :working
+
+    _ = depot.deliver(:screen, 1, crate: longest)
+    _ = depot.ana.send(taking_out(d, :screen, crate: longest))
+    expect listed(depot).map(it => it.crate) == ["S".repeat(40), "S".repeat(40)]
+  })
+}
+
 test "it's refused for a part that a repair has, even once that laptop is held back" {
   play(() => {
     depot = open_depot()
