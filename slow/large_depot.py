@@ -14,18 +14,13 @@ from concurrent.futures import ThreadPoolExecutor
 
 PROJECT = pathlib.Path(__file__).resolve().parent.parent
 sys.path.insert(0, str(PROJECT / "test"))
+from support.benches import PARTS, add_model, race_for, try_to_claim
 from support.client import call, serving
 
 LAPTOPS = 10_000
 NEW_LAPTOPS = 4
 DELIVERIES = 2_000
 REPORTS = 20
-PARTS = ["screen", "keyboard", "battery", "storage"]
-
-
-def add_model(number):
-    types = {part: f"Type {number // (1 + index % 3)}" for index, part in enumerate(PARTS)}
-    return call("models/add", details={"name": f"Model {number}", "types": types})
 
 
 def random_laptop(dice, number, models):
@@ -36,25 +31,6 @@ def random_laptop(dice, number, models):
     }
     model_id = dice.choice(models)
     return {"serial": f"S{number}", "model_id": model_id, "crate": "C1", "condition": condition}
-
-
-def try_to_claim(offer):
-    job = {"laptop_id": offer["laptop"]["id"], "faults": [move["part"] for move in offer["moves"]]}
-    try:
-        call("repairs/claim_repair", seen=job)
-        return True
-    except urllib.error.HTTPError as refusal:
-        reason = refusal.read().decode()
-        assert "has already claimed" in reason, reason
-        return False
-
-
-def check_tickets(tickets):
-    moves = [move for ticket in tickets for move in ticket["moves"]]
-    taken = [(it["origin"]["laptop"], it["part"]) for it in moves if "laptop" in it["origin"]]
-    assert len({(donor["id"], part) for donor, part in taken}) == len(taken)
-    assert not {donor["id"] for donor, _ in taken} & {it["laptop"]["id"] for it in tickets}
-    assert all(donor["condition"]["is_wiped"] for donor, part in taken if part == "storage")
 
 
 def check_shortages():
@@ -173,10 +149,8 @@ def run(benches):
     offers = call("bench/list", search="", page=1)["offers"]
     print(f"The bench list for {len(laptops)} laptops took {time.monotonic() - started:.2f} s.")
 
-    wins = sum(benches.map(try_to_claim, [offer for offer in offers for _ in range(3)]))
-    tickets = call("tickets/open")
-    assert wins == len(tickets) == len(offers) == 20
-    check_tickets(tickets)
+    tickets = race_for(benches, offers)
+    assert len(tickets) == 20
 
     print(f"The slowest hold took {max(map(finish_and_hold_back, tickets)):.2f} s.")
     assert call("bench/list", search="", page=1)["totals"]["repaired"] == 20
