@@ -3,16 +3,14 @@ import calls { Seen }
 import fields
 import extra/data_table { Query, ServerPage }
 import server/backend { Staff, Tx, User }
-import ../share/capitals { as_it_looks }
 import ../share/events { DeliveryEvent, WriteOff }
 import ../share/parts { Part }
+import ../share/spelling { Crate, PartType, as_it_looks, spelled_crate, usual_spelling }
 import ./access
 import ./account
 import ./journal
-import ./laptops
-import ./models
 import ./rules
-import ./state { Crate, Delivery, Note, PartCount, PartType, State, Tally }
+import ./state { Delivery, Note, PartCount, State, Tally }
 import ./state_spec { is_valid, number_free }
 
 // `is_wiped` only matters for storage, and new storage counts as wiped.
@@ -36,9 +34,9 @@ export mutation record(_: User, edit db: State, details: DeliveryDetails) -> Int
   claim identical(db.repairs, old db.repairs) and identical(db.holds, old db.holds)
 
   DeliveryDetails { part, count, is_wiped, note, .. } = details
-  part_type = models.usual_spelling(listed_types(db, part), details.part_type)
+  part_type = usual_spelling(listed_types(db, part), details.part_type)
     else fail calls.invalid("No listed model has that type of {part.name}.", field: "part_type")
-  crate = laptops.spelled_crate(details.crate)
+  crate = spelled_crate(details.crate)
   if part == :storage and not is_wiped {
     fail calls.invalid("Storage is only taken in if it's new or has been wiped.", field: "is_wiped")
   }

@@ -3,6 +3,7 @@ import calls { Edit, ExportCall, Seen }
 import server/scenarios { TestClient }
 import ../share/condition { Condition, Health }
 import ../share/parts { Part, PerPart, Source, Sources }
+import ../share/spelling { Crate }
 import ../share/status { Status }
 import ./account { joined }
 import ./bench
@@ -13,7 +14,7 @@ import ./models { model }
 import ./people { invited }
 import ./repairs { Job }
 import ./shortages
-import ./state { Crate, PartCount }
+import ./state { PartCount }
 import ./tags { Move }
 import ./take_outs
 import ./tickets { Claim }

@@ -1,11 +1,11 @@
 // Checking laptops in, and keeping their records right.
 import calls { Edit, Seen }
 import server/backend { Staff, User }
-import ../share/capitals { in_capitals }
 import ../share/condition { Condition }
+import ../share/spelling { Crate, Serial, spelled_crate, spelled_serial }
 import ./access
 import ./corrections
-import ./state { Crate, Laptop, Note, Serial, State }
+import ./state { Laptop, Note, State }
 import ./state_spec
 
 pub data LaptopDetails {
@@ -78,19 +78,12 @@ fn checked(db: State, id: Int, details: LaptopDetails) -> Laptop {
     fail calls.invalid("Choose one of the listed models.", field: "model_id")
   }
 
-  // What was typed may no longer fit once it's in capitals, where ß becomes SS.
-  serial = Serial.of(in_capitals(details.serial))
-    else fail calls.invalid("Enter a serial number of up to 40 characters.", field: "serial")
+  serial = spelled_serial(details.serial)
   crate = spelled_crate(details.crate)
 
   // A record that keeps its serial number can be corrected even if an older one shares it.
   if db.laptops.get(id)?.serial != serial { check_serial_is_free(db, id, serial) }
   Laptop { serial, model_id, crate, condition, note }
-}
-
-pub fn spelled_crate(typed: Str) -> Crate {
-  Crate.of(in_capitals(typed))
-    else fail calls.invalid("Name the crate, in up to 40 characters.", field: "crate")
 }
 
 fn check_serial_is_free(db: State, id: Int, serial: Str) {

@@ -3,12 +3,12 @@ import test_tabs { css }
 import unicode
 import server/scenarios
 import ../share/parts { Part, PerPart }
+import ../share/spelling { PartType, has_no_small_letters, in_capitals, serial_key }
 import ./depot { Depot, open_depot, with_faults }
+import ./inventory
 import ./main { play }
 import ./models
-import ./inventory
-import ./rules { is_in_capitals }
-import ./state { Model, PartType, serial_key }
+import ./state { Model }
 
 with scenarios
 
@@ -235,13 +235,15 @@ test "text that no longer fits once it's in capitals is refused at its field" {
   db = saved_with([])
   expect checked(db, 1, details_of("ß".repeat(20))).serial == "S".repeat(40)
   unfit = "ß".repeat(21)
-  expect checked(db, 1, details_of(unfit)) fails e and e.field == "serial"
-  expect checked(db, 1, details_of("A1", crate: unfit)) fails e and e.field == "crate"
+  expect checked(db, 1, details_of(unfit)) fails e
+    and e == calls.invalid("Enter a serial number of up to 40 characters.", field: "serial")
+  expect checked(db, 1, details_of("A1", crate: unfit)) fails e
+    and e == calls.invalid("Name the crate, in up to 40 characters.", field: "crate")
 }
 
 test "any text is saved in capitals, and keeps its key and its spelling after that" (typed: Text) {
   saved = in_capitals(typed)
-  expect is_in_capitals(saved) and in_capitals(saved) == saved
+  expect has_no_small_letters(saved) and in_capitals(saved) == saved
   expect serial_key(saved) == serial_key(typed)
 }
 
@@ -257,7 +259,7 @@ test "no character that can't be seen tells two serial numbers or two crates apa
 test "every letter is saved as a capital, and has the same key in either case" {
   for pair in unicode.case_pairs().chunks(2) {
     (one, other) = ("{Char(pair[0])}", "{Char(pair[1])}")
-    expect is_in_capitals(in_capitals(one)) and is_in_capitals(in_capitals(other))
+    expect has_no_small_letters(in_capitals(one)) and has_no_small_letters(in_capitals(other))
     expect serial_key(in_capitals(one)) == serial_key(other)
   }
 }

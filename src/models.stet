@@ -2,11 +2,13 @@
 import calls { Edit, Seen }
 import fields
 import server/backend { Staff, Tx, User }
-import ../share/capitals { as_it_looks, name_key }
 import ../share/parts { Part, PerPart }
+import ../share/spelling {
+  ModelName, PartType, is_same_name, name_key, spelled_model_name, spelled_type,
+}
 import ./access
 import ./corrections
-import ./state { ModelName, PartType, State }
+import ./state { State }
 
 pub data ModelDetails { name: ModelName, types: PerPart<PartType> }
 pub data ListedModel { key id: Text, details: ModelDetails }
@@ -60,29 +62,14 @@ fn tidied(db: State, id: Str, details: ModelDetails) -> state.Model {
     fail calls.invalid("That model is already listed.", field: "name")
   }
 
-  name = ModelName.of(as_it_looks(details.name))
-    else fail calls.invalid("Enter a name of up to 60 characters.", field: "name")
+  name = spelled_model_name(details.name)
   deliveries = db.deliveries.all().values()
   var types = details.types
   for part in Part.all {
     known = others.map(it => copy it.types.get(part))
       + deliveries.filter(it => it.part == part).map(it => it.part_type)
-    typed = details.types.get(part)
-    spelled = usual_spelling(known, typed)
-      else PartType.of(as_it_looks(typed))
-      else fail calls.invalid("Enter a type of up to 60 characters.", field: "types.{part.name}")
-    types.set(part, spelled)
+    types.set(part, spelled_type(known, details.types.get(part), "types.{part.name}"))
   }
 
   state.Model { name, types }
 }
-
-// A capital or a stray space mustn't keep a model from sharing a part with another, or from using
-// a delivery.
-pub fn usual_spelling(known: [PartType], typed: PartType) -> PartType? {
-  // Older types may look alike, so a model keeps the one that it already shares.
-  if known.has(typed) { return typed }
-  known.first_where(it => is_same_name(it, typed))
-}
-
-fn is_same_name(a: Str, b: Str) -> Bool { name_key(a) == name_key(b) }

@@ -101,8 +101,10 @@ test "no character that can't be seen tells two models or two types apart" {
 }
 
 test "a name or a type that only looks blank is refused at its field" {
-  expect tidied(State {}, "new", model("\u{200e}", "B")) fails e and e.field == "name"
-  expect tidied(State {}, "new", model("A", "\u{200e}")) fails e and e.field == "types.screen"
+  expect tidied(State {}, "new", model("\u{200e}", "B")) fails e
+    and e == calls.invalid("Enter a name of up to 60 characters.", field: "name")
+  expect tidied(State {}, "new", model("A", "\u{200e}")) fails e
+    and e == calls.invalid("Enter a type of up to 60 characters.", field: "types.screen")
 }
 
 test "a model keeps the type that it shares, even if an older one looks the same" {

@@ -10,8 +10,9 @@ import server/saved_state
 import server/scenarios { wait }
 import ../share/condition { Condition }
 import ../share/parts { Part, PerPart }
-import ./books { Books, Step }
+import ../share/spelling { PartType }
 import ./bad_parts
+import ./books { Books, Step }
 import ./deliveries { DeliveryDetails }
 import ./depot { open_depot, with_faults }
 import ./dispatch
@@ -20,7 +21,7 @@ import ./laptops { LaptopDetails }
 import ./main { play }
 import ./repairs { Job }
 import ./roles { Role }
-import ./state { Laptop, Model, PartType, database, store_options }
+import ./state { Model, database, store_options }
 import ./take_outs
 import ./tickets { Claim, claim_of }
 import ./workday { claimed_at, do_step, draw_step, screens_of, send }

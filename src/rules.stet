@@ -1,5 +1,4 @@
 // The tests behind the rules that state.stet applies to every change.
-import unicode
 import ../share/parts { Part, Source, Sources }
 import ./state { Delivery, Hold, Laptop, Repair, State, part_key }
 import ./state_spec { works_and_is_wiped }
@@ -208,5 +207,3 @@ pub fn is_fit_for_school(db: State, id: Int, laptop: Laptop) -> Bool {
         and repair.sources.get(part) is not none)
   })
 }
-
-pub fn is_in_capitals(text: Str) -> Bool { unicode.upper(text) == text }

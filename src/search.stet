@@ -1,7 +1,7 @@
 // Searching for laptops, on the bench list and on Laptops.
 import text_search
 import extra/data_table { Query }
-import ../share/capitals { in_capitals }
+import ../share/spelling { in_capitals }
 
 pub type Search { words: List<Text> }
 

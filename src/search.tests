@@ -4,15 +4,15 @@ import test_tabs { css }
 import extra/data_table { Query }
 import server/backend { fake_user }
 import server/scenarios { wait }
-import ../share/capitals { in_capitals }
 import ../share/parts { PerPart }
+import ../share/spelling { PartType, Serial }
 import ./bench
 import ./deliveries
 import ./depot { open_depot, with_faults }
 import ./inventory
 import ./laptops { LaptopDetails }
 import ./main { play }
-import ./state { Delivery, Model, PartType, Serial, State }
+import ./state { Delivery, Model, State }
 
 with scenarios
 

@@ -1,7 +1,7 @@
 // What the laptops that can't be fixed yet are waiting for.
 import server/backend { User }
-import ../share/capitals { name_key }
 import ../share/parts { Part }
+import ../share/spelling { name_key }
 import ./planner { Lots, Stock }
 import ./planner_spec { each_lacks_a_part }
 import ./shortages_spec {

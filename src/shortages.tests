@@ -5,13 +5,14 @@ import server/backend { fake_user }
 import server/scenarios
 import ../share/condition { Condition }
 import ../share/parts { PerPart }
+import ../share/spelling { PartType }
+import ./bench
 import ./depot { Depot, claiming, open_depot, with_faults }
 import ./main { play }
-import ./standing { part_state, status_of }
-import ./state { Laptop, Model, PartType, Repair }
-import ./bench
-import ./repairs
 import ./models
+import ./repairs
+import ./standing { part_state, status_of }
+import ./state { Laptop, Model, Repair }
 
 with scenarios
 

@@ -1,7 +1,7 @@
 // What makes the shortages right, in the depot's own terms. `left` and `lots` are the stock once
 // every proposed repair has its parts.
-import ../share/capitals { name_key }
 import ../share/parts { Part }
+import ../share/spelling { name_key }
 import ./planner { Lots, Stock }
 import ./planner_spec { could_be_saved, each_lacks_a_part, has_none, has_one, is_spare }
 import ./shortages { Shortage }

@@ -1,45 +1,33 @@
 // What the server saves, and the rules that it follows. Rows are held in memory, and each change is
 // synced to a log on disk before the reply is sent.
 import fields
-import unicode
 import server/members
 import server/saved_state
 import server/store
-import ../share/capitals { in_capitals }
 import ../share/condition { Condition }
 import ../share/events { DeliveryEvent, Event }
 import ../share/parts { Part, PerPart, Source, Sources }
+import ../share/spelling { Crate, ModelName, PartType, Serial, has_no_small_letters, serial_key }
 import ./journal
 import ./roles { Role }
 import ./rules {
-  all_affected, fixes_every_fault, has_parts_to_itself, is_apart_from_donors, is_fit_for_school,
-  is_in_capitals, keeps_only_wiped_storage, takes_only_wiped_storage, held_parts_stay_given,
-  is_in_last_hold, stops_a_repaired_laptop, deliveries_add_up, has_only_more_written_off,
-  is_promise_changed, is_what_was_lost, taken_out_parts_stay_out, only_stops_its_storage,
+  all_affected, deliveries_add_up, fixes_every_fault, has_only_more_written_off,
+  has_parts_to_itself, held_parts_stay_given, is_apart_from_donors, is_fit_for_school,
+  is_in_last_hold, is_promise_changed, is_what_was_lost, keeps_only_wiped_storage,
+  only_stops_its_storage, stops_a_repaired_laptop, taken_out_parts_stay_out,
+  takes_only_wiped_storage,
 }
 import ./state_spec {
-  is_valid, is_taken, only_broken_give, takes, took, no_delivery_overdrawn, number_fitted,
-  number_free, number_promised, is_taken_out,
+  is_taken, is_taken_out, is_valid, no_delivery_overdrawn, number_fitted, number_free,
+  number_promised, only_broken_give, takes, took,
 }
 
 // A form shows the message that follows each `where`.
 pub type UserName = Text
   where not it.is_blank() and it.char_count() <= 100, "Enter a name of up to 100 characters."
 
-pub type ModelName = Text
-  where not it.is_blank() and it.char_count() <= 60, "Enter a name of up to 60 characters."
-
-pub type PartType = Text
-  where not it.is_blank() and it.char_count() <= 60, "Enter a type of up to 60 characters."
-
 // Two models share a part if they have the same type of it.
 pub data Model { name: ModelName, types: PerPart<PartType> }
-
-pub type Serial = Text
-  where not it.is_blank() and it.char_count() <= 40, "Enter a serial number of up to 40 characters."
-
-pub type Crate = Text
-  where not it.is_blank() and it.char_count() <= 40, "Name the crate, in up to 40 characters."
 
 pub type Note = Text where it.char_count() <= 500, "Keep the note to 500 characters."
 
@@ -57,9 +45,6 @@ pub data Laptop {
 
 // A lower number arrived earlier. A laptop that's held back counts as arriving again.
 pub fn Laptop.arrival(self, id: Int) -> Int { @last_hold else id }
-
-// Serial numbers that differ only in capitals, or in what can't be seen, have the same key.
-pub fn serial_key(serial: Str) -> Text { unicode.name_key(in_capitals(serial)) }
 
 // `serial_key` isn't unique, since older records may share one. `State.rules` lets no more do so.
 pub data LaptopIndexes { serial_key: store.Index<Text>, model: store.Index<Text> }
@@ -443,10 +428,10 @@ pub State is saved_state.Stored {
     proved require kept_only_present
 
     // These two only look at what a change spells anew, since older records may break them.
-    in_capitals = laptops.all_new_values(before.laptops, it => it.serial, is_in_capitals)
-      and laptops.all_new_values(before.laptops, it => it.crate, is_in_capitals)
-      and deliveries.all_new_values(before.deliveries, it => it.crate, is_in_capitals)
-    tx.guard_rule("serial numbers and crates are saved in capitals", in_capitals)
+    are_capitals = laptops.all_new_values(before.laptops, it => it.serial, has_no_small_letters)
+      and laptops.all_new_values(before.laptops, it => it.crate, has_no_small_letters)
+      and deliveries.all_new_values(before.deliveries, it => it.crate, has_no_small_letters)
+    tx.guard_rule("serial numbers and crates are saved in capitals", are_capitals)
 
     only_once = laptops.all_changes(before.laptops, (id, was, saved) => {
       laptop = saved else return true

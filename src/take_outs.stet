@@ -1,14 +1,13 @@
 // Taking a part out of a laptop that's for parts, to keep it as a loose one.
 import calls
 import server/backend { User }
-import ../share/capitals { in_capitals }
 import ../share/parts { Part }
+import ../share/spelling { Crate, in_capitals, spelled_crate }
 import ./access
 import ./account
 import ./deliveries
-import ./laptops
 import ./standing
-import ./state { Crate, Delivery, Laptop, State }
+import ./state { Delivery, Laptop, State }
 import ./state_spec {
   is_taken, is_taken_out, is_valid, no_delivery_overdrawn, number_drawn, number_free,
   only_broken_give, works_and_is_wiped,
@@ -58,7 +57,7 @@ export mutation take_out(_: User, edit db: State, id: Int, part: Part, crate: Cr
     part,
     part_type: db.model_of(laptop).types.get(part),
     count: 1,
-    crate: laptops.spelled_crate(crate),
+    crate: spelled_crate(crate),
     is_wiped: part == :storage,
     note: "",
     taken_from: id,

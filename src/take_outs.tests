@@ -11,6 +11,7 @@ import ./holds
 import ./inventory
 import ./main { play }
 import ./repairs
+import ./laptops
 
 with scenarios
 

@@ -1,8 +1,8 @@
 // Where a technician works through a crate, one laptop after another.
 import editing { Draft }
-import ../../share/capitals { in_capitals }
 import ../../share/condition { Condition, Health }
 import ../../share/parts { PerPart }
+import ../../share/spelling { in_capitals }
 import ../../src/laptops { LaptopDetails }
 import ../../src/models { ListedModel }
 import ./drawing { Drawing }

@@ -3,10 +3,9 @@ import editing { Draft }
 import text_search
 import widgets/combobox
 import widgets/dialog
-import ../../share/capitals { as_it_looks }
 import ../../share/parts { Part }
+import ../../share/spelling { PartType, as_it_looks }
 import ../../src/models { ListedModel, ModelDetails }
-import ../../src/state { PartType }
 import ./enter { stop_enter }
 import ./layout { Field }
 
