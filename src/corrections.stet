@@ -3,44 +3,23 @@
 import calls
 import ../share/parts { Part }
 import ./access
-import ./account
 import ./rules
 import ./standing
-import ./state { Laptop, State }
+import ./state { Laptop, Recipient, Repair, State }
 import ./state_spec { every_fault_fixed, has_lost, is_complete, is_taken }
-import ./tags
+import ./tags { repair_name, serial_of }
 
+// A correction may have several things wrong with it, and is only told of the first.
 pub fn check_laptop(db: State, id: Int, saved: Laptop, corrected: Laptop) {
-  is_same_model = corrected.model_id == saved.model_id
-  has_same_faults = corrected.condition.parts == saved.condition.parts
-    and corrected.condition.is_beyond_repair == saved.condition.is_beyond_repair
-  if db.repairs.get(id) is some(repair) and not (is_same_model and has_same_faults) {
-    if not repair.is_finished() { fail would_spoil(db, id) }
-    fail calls.invalid(
-      "That can't be changed, since it's part of the finished repair of {saved.serial}. "
-        + "If something is wrong with it, hold it back."
-    )
-  }
-
+  check_its_own_repair(db, id, saved, corrected)
   if saved.condition.is_wiped and not corrected.condition.is_wiped {
     check_has_own_storage(db, id, saved.serial)
-    if corrected.condition.parts.storage != :missing { check_storage_is_not_promised(db, id) }
+    if corrected.condition.parts.storage != :missing { check_is_not_stopped_elsewhere(db, id) }
   }
 
   for part in Part.all {
-    if db.is_taken_out(id, part) and corrected.condition.parts.get(part) != :missing {
-      fail calls.invalid(
-        "The {part.name} of {saved.serial} has been taken out, so it has to stay marked as missing."
-      )
-    }
-
-    recipient_id = db.promised_to(id, part) else continue
-    if is_same_model and corrected.condition.is_usable(part) { continue }
-    if not standing.has_given(db, id, part) { fail would_spoil(db, recipient_id) }
-    recipient = access.laptop(db, recipient_id).serial
-    fail calls.invalid(
-      "That can't be changed, since it's part of the finished repair of {recipient}."
-    )
+    check_stays_taken_out(db, id, saved.serial, corrected, part)
+    check_still_suits_its_recipient(db, id, saved, corrected, part)
   }
 
   if corrected.condition.is_faultless() and not saved.condition.is_faultless() {
@@ -48,21 +27,15 @@ pub fn check_laptop(db: State, id: Int, saved: Laptop, corrected: Laptop) {
   }
 }
 
-// A laptop that works gives no parts. One that has already lost a part is broken all the same.
-fn check_is_not_taken_apart(db: State, id: Int, serial: Str) {
-  claim if succeeds and any part: Part { is_taken(db, part, id) } {
-    any part: Part { has_lost(db, id, part) }
-  }
-
-  if Part.all.any(part => standing.has_given(db, id, part)) { return }
-  recipient_id = db.recipients_of(id).first() else return
-  repair = db.repairs.get(recipient_id) else panic("a promised part has a repair")
-  technician = account.name_of(db, repair.technician_id)
-  recipient = access.laptop(db, recipient_id).serial
-  fail calls.invalid(
-    "{serial} would have no faults, so {technician}'s repair of {recipient}, which takes from it, "
-      + "has to be released first."
-  )
+// A repair is for the model and the faults that were on record when it was claimed.
+fn check_its_own_repair(db: State, id: Int, saved: Laptop, corrected: Laptop) {
+  repair = db.repairs.get(id) else return
+  is_same_job = corrected.model_id == saved.model_id
+    and corrected.condition.parts == saved.condition.parts
+    and corrected.condition.is_beyond_repair == saved.condition.is_beyond_repair
+  if is_same_job { return }
+  if not repair.is_finished() { fail would_spoil(db, id, repair) }
+  fail calls.invalid("{too_late(saved.serial)} If something is wrong with it, hold it back.")
 }
 
 // Until a laptop is held back, its record is about the storage that a repair has taken out of it.
@@ -82,29 +55,61 @@ fn check_has_own_storage(db: State, id: Int, serial: Str) {
 }
 
 // Once a repair has this laptop's storage, it's stopped from the screen of the one that it's for.
-fn check_storage_is_not_promised(db: State, id: Int) {
-  recipient_id = db.promised_to(id, :storage) else return
-  recipient = access.laptop(db, recipient_id)
-  serial = recipient.serial
-  if not standing.has_given(db, id, :storage) {
-    repair = db.repairs.get(recipient_id) else panic("a promised part has a repair")
-    technician = account.name_of(db, repair.technician_id)
+// If that one has left there's no advice to give, and `check_still_suits_its_recipient` refuses
+// this as it would any other change to a part that has been given.
+fn check_is_not_stopped_elsewhere(db: State, id: Int) {
+  recipient = db.recipient_of(id, :storage) else return
+  laptop = access.laptop(db, recipient.id)
+  if not laptop.has_left {
+    fail calls.invalid(how_to_stop_storage(db, recipient, laptop))
+  }
+}
+
+fn how_to_stop_storage(db: State, recipient: Recipient, laptop: Laptop) -> Text {
+  if not recipient.repair.is_finished() {
+    return "This storage is promised to {repair_name(db, recipient.id, recipient.repair)}. If it "
+      + "isn't wiped, open {laptop.serial} and report it on that repair, under \"Problem?\"."
+  }
+
+  is_held_back = standing.is_held_back(db, recipient.id, laptop)
+  way = if is_held_back { "untick its box" } else { "hold it back" }
+  "{too_late(laptop.serial)} If {laptop.serial} still has that storage, {way}."
+}
+
+fn check_stays_taken_out(db: State, id: Int, serial: Str, corrected: Laptop, part: Part) {
+  if db.is_taken_out(id, part) and corrected.condition.parts.get(part) != :missing {
     fail calls.invalid(
-      "This storage is promised to {technician}'s repair of {serial}. If it isn't wiped, "
-        + "open {serial} and report it on that repair, under \"Problem?\"."
+      "The {part.name} of {serial} has been taken out, so it has to stay marked as missing."
     )
   }
+}
 
-  if recipient.has_left { return }
-  way = if standing.is_held_back(db, recipient_id, recipient) {
-    "untick its box"
-  } else {
-    "hold it back"
+// A part that a repair has stays on record as usable, and as that of the same model.
+fn check_still_suits_its_recipient(
+  db: State,
+  id: Int,
+  saved: Laptop,
+  corrected: Laptop,
+  part: Part,
+) {
+  recipient = db.recipient_of(id, part) else return
+  if corrected.model_id == saved.model_id and corrected.condition.is_usable(part) { return }
+  if not recipient.repair.is_finished() { fail would_spoil(db, recipient.id, recipient.repair) }
+  fail calls.invalid(too_late(serial_of(db, recipient.id)))
+}
+
+// A laptop that works gives no parts. One that has already lost a part is broken all the same.
+fn check_is_not_taken_apart(db: State, id: Int, serial: Str) {
+  claim if succeeds and any part: Part { is_taken(db, part, id) } {
+    any part: Part { has_lost(db, id, part) }
   }
 
+  recipients = db.recipients_of(id)
+  if recipients.any(it => it.repair.is_finished()) { return }
+  recipient = recipients.first() else return
   fail calls.invalid(
-    "That can't be changed, since it's part of the finished repair of {serial}. "
-      + "If {serial} still has that storage, {way}."
+    "{serial} would have no faults, so {repair_name(db, recipient.id, recipient.repair)}, "
+      + "which takes from it, has to be released first."
   )
 }
 
@@ -119,16 +124,14 @@ pub fn check_parts_still_fit(db: State) {
     }
 
     repair = db.repairs.get(id) else continue
-    if not rules.fixes_every_fault(db, id, repair) { fail would_spoil(db, id) }
+    if not rules.fixes_every_fault(db, id, repair) { fail would_spoil(db, id, repair) }
   }
 }
 
-// For a repair that's still open.
-fn would_spoil(db: State, repair_id: Int) -> calls.CallError {
-  serial = access.laptop(db, repair_id).serial
-  repair = db.repairs.get(repair_id) else panic("only a claimed repair can be spoiled")
-  technician = account.name_of(db, repair.technician_id)
-  calls.invalid(
-    "That would spoil {technician}'s repair of {serial}, which has to be released first."
-  )
+fn would_spoil(db: State, id: Int, open: Repair) -> calls.CallError {
+  calls.invalid("That would spoil {repair_name(db, id, open)}, which has to be released first.")
+}
+
+fn too_late(serial: Str) -> Text {
+  "That can't be changed, since it's part of the finished repair of {serial}."
 }

@@ -9,7 +9,6 @@ import ./depot {
 }
 import ./laptops { LaptopDetails }
 import ./main { play }
-import ./state { Repair }
 import ./dispatch
 import ./inventory
 import ./repairs

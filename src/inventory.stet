@@ -96,7 +96,7 @@ export query sheet(user: User, db: State, id: Int) -> LaptopSheet {
 
 fn other_end(db: State, id: Int, part: Part) -> Place? {
   if db.repairs.get(id) is some(repair) { return place_of(db, try repair.sources.get(part)) }
-  :laptop(tag_of(db, try db.promised_to(id, part)))
+  :laptop(tag_of(db, try db.recipient_of(id, part)?.id))
 }
 
 // `loose` is where a part that was taken out went.

@@ -228,7 +228,7 @@ test "in any order, a repaired laptop is either sent back or held back, and only
     expect wins.count(it => it) == 1
     expect db.laptops.get(1)?.has_left == wins[0]
     expect wins.find(true).map(i => found[i]) == db.laptops.get(1)?.condition
-    expect db.promised_to(2, :storage) == 1
+    expect db.recipient_of(2, :storage)?.id == 1
   }
 }
 

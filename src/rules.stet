@@ -12,7 +12,8 @@ pub fn all_affected(before: State, after: State, rule: fn(State, Int, Repair) ->
 
   after.repairs.all_changes(before.repairs, (id, _, _) => all_hold(after, [id], rule))
     and after.laptops.all_changes(before.laptops, (id, _, _) => {
-      all_hold(after, [id], rule) and all_hold(after, after.recipients_of(id), rule)
+      all_hold(after, [id], rule)
+        and all_hold(after, after.recipients_of(id).map(it => it.id), rule)
     })
 }
 
@@ -123,7 +124,7 @@ pub fn is_what_was_lost(before: State, after: State, id: Int, delivery: Delivery
   delivery.count == 1
     and before.laptops.get(id) is some(was)
     and was.condition.is_usable(delivery.part)
-    and before.promised_to(id, delivery.part) is none
+    and before.recipient_of(id, delivery.part) is none
     and before.models.get(was.model_id) is some(model)
     and model.types.get(delivery.part) == delivery.part_type
     and after.laptops.get(id)?.condition.parts.get(delivery.part) == :missing

@@ -5,7 +5,7 @@ import ../share/status { Status }
 import ./planner { Plan }
 import ./planner_spec { could_be_saved }
 import ./state { Laptop, State }
-import ./state_spec { has_lost, is_taken, is_taken_out, is_valid, works_and_is_wiped }
+import ./state_spec { is_taken, is_taken_out, is_valid, works_and_is_wiped }
 
 pub fn status_of(db: State, plan: Plan, id: Int, laptop: Laptop) -> Status {
   // It's "Ready to go" just when it works, is wiped, and is neither on a bench nor gone.
@@ -41,17 +41,12 @@ pub fn works(db: State, id: Int, laptop: Laptop) -> Bool {
 }
 
 pub fn part_state(db: State, id: Int, laptop: Laptop, part: Part) -> PartState {
-  if has_given(db, id, part) { return :given }
-  if db.promised_to(id, part) is not none { return :promised }
+  if db.recipient_of(id, part) is some(it) {
+    return if it.repair.is_finished() { :given } else { :promised }
+  }
+
   if laptop.condition.is_faulty(part) and is_repaired(db, id) { return :replaced }
   laptop.condition.state_of(part)
-}
-
-pub fn has_given(db: State, id: Int, part: Part) -> Bool {
-  claim if result { has_lost(db, id, part) }
-
-  db.hold_with(id, part) is not none
-    or (db.promised_to(id, part) is some(recipient_id) and is_repaired(db, recipient_id))
 }
 
 // Whether it has been held back, and not repaired since.

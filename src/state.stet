@@ -203,17 +203,25 @@ pub type State {
 
 pub State is store.Tables
 
-// The id of the laptop whose repair has this part, or has taken it.
-pub fn State.promised_to(self, donor_id: Int, part: Part) -> Int? {
+// A laptop that's getting a donor's part, or has got it, and the repair that it's for. That may be
+// from before the laptop was held back.
+pub data Recipient { id: Int, repair: Repair }
+
+// Returns none if no repair has this part, or has ever had it fitted.
+pub fn State.recipient_of(self, donor_id: Int, part: Part) -> Recipient? {
   claim (result is not none) == is_taken(self, part, donor_id)
-  claim if result is some(id) {
-    takes(self, id, part, donor_id) or any arrival: Int {
-      took(self, arrival, part, donor_id) and @holds.row(arrival)?.laptop_id == id
+  claim if result is some(it) {
+    (takes(self, it.id, part, donor_id) and @repairs.row(it.id) == it.repair) or any arrival: Int {
+      took(self, arrival, part, donor_id) and @holds.row(arrival)?.laptop_id == it.id
     }
   }
 
-  @repairs.all_with_key(it => it.part, part_key(donor_id, part)).keys().first()
-    else @hold_with(donor_id, part)?.laptop_id
+  if @repairs.all_with_key(it => it.part, part_key(donor_id, part)).keys().first() is some(id) {
+    return Recipient { id, repair: @repairs.get(id) else panic("an index only has saved rows") }
+  }
+
+  Hold { laptop_id, repair, .. } = take try @hold_with(donor_id, part)
+  Recipient { id: laptop_id, repair }
 }
 
 // The hold that has the repair which took this part.
@@ -228,8 +236,8 @@ pub fn State.hold_with(self, donor_id: Int, part: Part) -> Hold? {
   @holds.get(try @holds.all_with_key(it => it.part, part_key(donor_id, part)).keys().first())
 }
 
-pub fn State.recipients_of(self, donor_id: Int) -> List<Int> {
-  Part.all.filter_map(part => @promised_to(donor_id, part))
+pub fn State.recipients_of(self, donor_id: Int) -> List<Recipient> {
+  Part.all.filter_map(part => @recipient_of(donor_id, part))
 }
 
 // Whether this part has been taken out of the laptop, to be kept as a loose one.
@@ -240,14 +248,14 @@ pub fn State.is_taken_out(self, id: Int, part: Part) -> Bool {
 }
 
 pub fn State.gives_part(self, id: Int, part: Part) -> Bool {
-  @promised_to(id, part) is not none or @is_taken_out(id, part)
+  @recipient_of(id, part) is not none or @is_taken_out(id, part)
 }
 
 pub fn State.gives_parts(self, id: Int) -> Bool { Part.all.any(part => @gives_part(id, part)) }
 
 pub fn State.is_in_a_repair(self, id: Int) -> Bool {
   @repairs.has(id)
-    or Part.all.any(part => @promised_to(id, part) is not none)
+    or Part.all.any(part => @recipient_of(id, part) is not none)
     or @laptops.get(id)?.last_hold is not none
 }
 

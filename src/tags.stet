@@ -1,7 +1,8 @@
-// How the screens refer to a laptop or a delivery.
+// How the screens and the refusals refer to a laptop, a delivery or a repair.
 import ../share/condition { Condition }
 import ../share/parts { Part, Source, Sources }
-import ./state { State }
+import ./account
+import ./state { Repair, State }
 
 // Enough to find a laptop on the shelves, and to see how broken it is.
 pub data Tag { key id: Int, serial: Text, model: Text, crate: Text, condition: Condition }
@@ -34,4 +35,11 @@ pub fn place_of(db: State, source: Source) -> Place {
 
 pub fn moves_of(db: State, sources: Sources) -> List<Move> {
   Part.all.filter_map(part => Move { part, origin: place_of(db, try sources.get(part)) })
+}
+
+pub fn serial_of(db: State, id: Int) -> Text { tag_of(db, id).serial }
+
+// Such as "Ana's repair of UY123".
+pub fn repair_name(db: State, id: Int, repair: Repair) -> Text {
+  "{account.name_of(db, repair.technician_id)}'s repair of {serial_of(db, id)}"
 }

@@ -4,7 +4,6 @@ import server/backend { User }
 import ../share/parts { Part }
 import ../share/spelling { Crate, in_capitals, spelled_crate }
 import ./access
-import ./account
 import ./deliveries
 import ./standing
 import ./state { Delivery, Laptop, State }
@@ -13,6 +12,7 @@ import ./state_spec {
   only_broken_give, works_and_is_wiped,
 }
 import ./stock
+import ./tags { repair_name, serial_of }
 
 // Returns the id of the part's delivery. Changes happen one at a time, so of two people who take
 // out the same part, the second finds that it's gone.
@@ -93,15 +93,14 @@ fn check_is_spare(db: State, id: Int, laptop: Laptop, part: Part) {
 
   named = "The {part.name} of {laptop.serial}"
   if db.is_taken_out(id, part) { fail calls.invalid("{named} has already been taken out.") }
-  if db.promised_to(id, part) is some(recipient_id) {
-    recipient = access.laptop(db, recipient_id).serial
-    if standing.has_given(db, id, part) {
-      fail calls.invalid("{named} has already been given to {recipient}.")
-    }
-
-    repair = db.repairs.get(recipient_id) else panic("a promised part has a repair")
-    technician = account.name_of(db, repair.technician_id)
-    fail calls.invalid("{named} is promised to {technician}'s repair of {recipient}.")
+  if db.recipient_of(id, part) is some(it) {
+    fail calls.invalid(
+      if it.repair.is_finished() {
+        "{named} has already been given to {serial_of(db, it.id)}."
+      } else {
+        "{named} is promised to {repair_name(db, it.id, it.repair)}."
+      }
+    )
   }
 
   if not laptop.condition.is_usable(part) {
