@@ -12,8 +12,8 @@ import ./planner_spec { has_none, is_best_source }
 import ./repairs
 import ./state { Laptop, Repair, State }
 import ./state_spec {
-  every_fault_fixed, is_taken, is_taken_out, is_valid, no_delivery_overdrawn, only_broken_give,
-  takes,
+  every_fault_fixed, is_promised_or_given, is_taken_out, is_valid, no_delivery_overdrawn,
+  only_broken_give, repair_has,
 }
 import ./stock
 import ./tags { Place, place_of }
@@ -102,18 +102,20 @@ export mutation report(
 
   part_type = db.model_of(access.laptop(db, id)).types.get(part)
   substitute = planner.best_source(stock.on_shelves(db), stock.loose(db), part, part_type)
-  prove if substitute is some(:donor(it)) { not is_taken(db, part, it) }
-  prove if source is :donor(it) { takes(db, id, part, it) and substitute != source }
+  prove if substitute is some(:donor(it)) { not is_promised_or_given(db, part, it) }
+  prove if source is :donor(it) { repair_has(db, id, part, it) and substitute != source }
   resupply(edit db, id, repair, part, substitute)
   prove if is_valid(old db) { is_valid(db) }
   prove if is_valid(old db) and source is :donor(it) {
-    not is_taken(db, part, it) and not is_taken_out(db, part, it) and db.repairs.row(it) is none
+    not is_promised_or_given(db, part, it)
+      and not is_taken_out(db, part, it)
+      and db.repairs.row(it) is none
   }
 
   match source {
     :donor(donor_id) => correct_donor(edit db, donor_id, part, problem)
     :loose(delivery_id) =>
-      deliveries.write_down(edit db, edit tx, delivery_id, 1, :reported(problem), laptop_id: id)
+      deliveries.save_write_off(edit db, edit tx, delivery_id, 1, :reported(problem), laptop_id: id)
   }
 
   // The ticket warns of this, since the drive may have been fitted already.
@@ -152,7 +154,7 @@ fn correct_donor(edit db: State, id: Int, part: Part, problem: Problem) {
         == Laptop { ..was, condition: with_problem(was.condition, part, problem) }
   }
 
-  spec is_unused = not is_taken(old db, part, id)
+  spec is_unused = not is_promised_or_given(old db, part, id)
     and not is_taken_out(old db, part, id)
     and (old db).repairs.row(id) is none
   claim if is_valid(old db) and is_unused and problem.applies_to(part) { is_valid(db) }

@@ -100,17 +100,17 @@ fn Books.type_of(self, item: Item, part: Part) -> Text {
 }
 
 // The repair that has this part.
-fn Books.taker_of(self, item: Item, part: Part) -> Job? {
+fn Books.job_with(self, item: Item, part: Part) -> Job? {
   copy @items.first_where(it => it.job?.sources.get(part) == some(:donor(item.id)))?.job
     else copy try @earlier_jobs.first_where(job => job.sources.get(part) == some(:donor(item.id)))
 }
 
-pub fn Books.taken_from(self, item: Item) -> List<Part> {
-  Part.all.filter(part => @taker_of(item, part) is not none)
+pub fn Books.parts_in_repairs(self, item: Item) -> List<Part> {
+  Part.all.filter(part => @job_with(item, part) is not none)
 }
 
 pub fn Books.gives_parts(self, item: Item) -> Bool {
-  not @taken_from(item).is_empty() or not item.taken_out.is_empty()
+  not @parts_in_repairs(item).is_empty() or not item.taken_out.is_empty()
 }
 
 pub fn Books.is_for_parts(self, item: Item) -> Bool {
@@ -153,10 +153,10 @@ fn Books.fits_a_model(self, bin: Bin) -> Bool {
 fn Books.holders(self, part: Part, part_type: Str) -> List<Item> {
   @items
     .filter(it => @type_of(it, part) == part_type and not it.faults().has(part))
-    .filter(it => @is_broken(it) and @taker_of(it, part) is none)
+    .filter(it => @is_broken(it) and @job_with(it, part) is none)
     .sorted_by(it => {
-      taken = @taken_from(it).size
-      (it.record.found.is_beyond_repair, it.faults().size + taken, @gives_parts(it))
+      in_repairs = @parts_in_repairs(it).size
+      (it.record.found.is_beyond_repair, it.faults().size + in_repairs, @gives_parts(it))
     })
     .reversed()
 }
@@ -268,7 +268,7 @@ pub fn Books.after(self, step: Step) -> Books? {
     :remove(seen) => {
       item = try @record_to_change(seen)
       if step.who != :elena or item.job is not none or item.was_held { return none }
-      if not @taken_from(item).is_empty() { return none }
+      if not @parts_in_repairs(item).is_empty() { return none }
       next.items.retain(it => it.id != item.id)
     }
     :share_screens(do_share) => {
@@ -332,11 +332,11 @@ fn Books.would_spoil(self, item: Item, corrected: Item) -> Bool {
       or now.found.is_beyond_repair
   }
 
-  taken = @taken_from(item)
+  in_repairs = @parts_in_repairs(item)
   is_whole = corrected.faults().is_empty()
     and not now.found.is_beyond_repair
-    and taken.all(part => @taker_of(item, part)?.is_finished == false)
-  taken.any(part => is_whole or was.is_mg != now.is_mg or not corrected.is_usable(part))
+    and in_repairs.all(part => @job_with(item, part)?.is_finished == false)
+  in_repairs.any(part => is_whole or was.is_mg != now.is_mg or not corrected.is_usable(part))
 }
 
 fn Books.is_getting_other_models_screen(self, item: Item) -> Bool {
@@ -443,7 +443,7 @@ fn Books.status(self, planned: Books, item: Item) -> Status {
 }
 
 fn Books.state_of(self, item: Item, part: Part) -> PartState {
-  if @taker_of(item, part) is some(job) {
+  if @job_with(item, part) is some(job) {
     return if job.is_finished { :given } else { :promised }
   }
 

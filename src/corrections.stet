@@ -6,7 +6,7 @@ import ./access
 import ./rules
 import ./standing
 import ./state { Laptop, Recipient, Repair, State }
-import ./state_spec { every_fault_fixed, has_lost, is_complete, is_taken }
+import ./state_spec { every_fault_fixed, has_lost, is_complete, is_promised_or_given }
 import ./tags { repair_name, serial_of }
 
 // A correction may have several things wrong with it, and is only told of the first.
@@ -23,7 +23,7 @@ pub fn check_laptop(db: State, id: Int, saved: Laptop, corrected: Laptop) {
   }
 
   if corrected.condition.is_faultless() and not saved.condition.is_faultless() {
-    check_is_not_taken_apart(db, id, saved.serial)
+    check_donor_stays_broken(db, id, saved.serial)
   }
 }
 
@@ -99,8 +99,8 @@ fn check_still_suits_its_recipient(
 }
 
 // A laptop that works gives no parts. One that has already lost a part is broken all the same.
-fn check_is_not_taken_apart(db: State, id: Int, serial: Str) {
-  claim if succeeds and any part: Part { is_taken(db, part, id) } {
+fn check_donor_stays_broken(db: State, id: Int, serial: Str) {
+  claim if succeeds and any part: Part { is_promised_or_given(db, part, id) } {
     any part: Part { has_lost(db, id, part) }
   }
 

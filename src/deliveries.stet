@@ -91,7 +91,7 @@ export mutation write_off(
   }
 
   if as_it_looks(reason).is_empty() { fail calls.invalid("Give a reason.", field: "reason") }
-  write_down(edit db, edit tx, id, count, :written_off(WriteOff { count, reason }))
+  save_write_off(edit db, edit tx, id, count, :written_off(WriteOff { count, reason }))
 }
 
 // Writes off one free drive. Anyone may, since whoever learns of it has to be able to stop it.
@@ -119,7 +119,7 @@ export mutation report_unwiped(_: User, edit db: State, edit tx: Tx, seen: Seen<
     )
   }
 
-  write_down(edit db, edit tx, id, 1, :written_off(WriteOff { count: 1, reason: "Not wiped" }))
+  save_write_off(edit db, edit tx, id, 1, :written_off(WriteOff { count: 1, reason: "Not wiped" }))
 }
 
 fn as_seen(db: State, seen: Seen<WrittenOff>) -> Delivery {
@@ -132,8 +132,9 @@ fn as_seen(db: State, seen: Seen<WrittenOff>) -> Delivery {
   delivery
 }
 
-// Writes parts off, with the entry in the history that says why.
-pub fn write_down(
+// Saves a write-off or a report that its caller has already checked, with the entry in the history
+// that says why.
+pub fn save_write_off(
   edit db: State,
   edit tx: Tx,
   id: Int,

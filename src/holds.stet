@@ -6,8 +6,8 @@ import ../share/parts { Part }
 import ./access
 import ./state { Hold, Laptop, Repair, State }
 import ./state_spec {
-  has_lost, is_taken, is_valid, number_fitted, number_free, only_broken_give, takes, took,
-  works_and_is_wiped,
+  has_lost, held_repair_has, is_promised_or_given, is_valid, number_fitted, number_free,
+  only_broken_give, repair_has, works_and_is_wiped,
 }
 import ./tickets { Claim, claim_of }
 
@@ -53,7 +53,7 @@ export mutation hold_back(
   }
 
   claim every part: Part, donor_id: Int {
-    is_taken(db, part, donor_id) == is_taken(old db, part, donor_id)
+    is_promised_or_given(db, part, donor_id) == is_promised_or_given(old db, part, donor_id)
   }
 
   claim every delivery_id: Int {
@@ -85,7 +85,7 @@ export mutation hold_back(
   db.laptops.put(id, Laptop { ..laptop, condition: found, last_hold: arrival })
   db.last_laptop_id = arrival
   prove every donor_id: Int, part: Part {
-    if takes(old db, id, part, donor_id) { took(db, arrival, part, donor_id) }
+    if repair_has(old db, id, part, donor_id) { held_repair_has(db, arrival, part, donor_id) }
   }
 
   prove every donor_id: Int, part: Part {

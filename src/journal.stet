@@ -2,6 +2,7 @@
 // mutation can forget to. A write-off and a report of unwiped storage add their own entries, since
 // nothing else that's saved says why they were made.
 import server/saved_state { Tx }
+import server/store
 import ../share/condition { Condition }
 import ../share/events { DeliveryEvent, Event, Finding, TakeOut }
 import ../share/parts { Part }
@@ -52,11 +53,25 @@ spec fn keeps_history(before: State, after: State) -> Bool {
   }
 }
 
+// A table can't list the rows that a change has touched, but `all_changes` tests each of those and
+// reads no others. It would stop at a row that failed, and test that one again, so every row
+// passes.
+fn for_each_change<V: Copy + Owned + Equal, By: store.Indexes<Int, V>>(
+  before: store.Table<Int, V, store.InMemory, By>,
+  after: store.Table<Int, V, store.InMemory, By>,
+  visit: fn(Int, V?, V?),
+) {
+  _ = after.all_changes(before, (id, was, now) => {
+    visit(id, was, now)
+    true
+  })
+}
+
 // Each event comes with the id of its laptop.
 fn events_between(before: State, after: State) -> List<(Int, Event)> {
   var found = List<(Int, Event)>()
-  _ = after.laptops.all_changes(before.laptops, (id, was, now) => {
-    laptop = now else return true
+  for_each_change(before.laptops, after.laptops, (id, was, now) => {
+    laptop = now else return
     events = if laptop.last_hold != was?.last_hold
         and laptop.last_hold is some(arrival)
         and after.holds.get(arrival) is some(hold) {
@@ -66,20 +81,16 @@ fn events_between(before: State, after: State) -> List<(Int, Event)> {
     }
 
     found.append(events.map(event => (id, event)))
-    true
   })
 
-  _ = after.repairs.all_changes(before.repairs, (id, was, now) => {
+  for_each_change(before.repairs, after.repairs, (id, was, now) => {
     found.append(repair_events(id, was, now))
-    true
   })
 
-  _ = after.deliveries.all_changes(before.deliveries, (delivery_id, was, now) => {
+  for_each_change(before.deliveries, after.deliveries, (delivery_id, was, now) => {
     if was is none and now is some(delivery) and delivery.taken_from is some(id) {
       found.push((id, :taken_out(TakeOut { part: delivery.part, delivery_id })))
     }
-
-    true
   })
 
   found
@@ -144,30 +155,26 @@ fn repair_events(id: Int, was: Repair?, now: Repair?) -> List<(Int, Event)> {
 // Each event comes with the id of its delivery, and that of any laptop.
 fn delivery_events_between(before: State, after: State) -> List<(Int, DeliveryEvent, Int?)> {
   var found = List<(Int, DeliveryEvent, Int?)>()
-  _ = after.deliveries.all_changes(before.deliveries, (id, was, now) => {
+  for_each_change(before.deliveries, after.deliveries, (id, was, now) => {
     origin = now?.taken_from
     if was is none {
       found.push((id, if origin is none { :recorded } else { :taken_out }, origin))
     }
-
-    true
   })
 
-  _ = after.repairs.all_changes(before.repairs, (id, was, now) => {
-    if was?.is_finished() == true { return true }  // It has moved to a hold.
+  for_each_change(before.repairs, after.repairs, (id, was, now) => {
+    if was?.is_finished() == true { return }  // It has moved to a hold.
     for part in Part.all {
       had = was?.sources.get(part)?.delivery_id()
       has = now?.sources.get(part)?.delivery_id()
 
       // A report may write one off, and take another from the same delivery.
-      is_lost = had is some(it)
+      is_written_off = had is some(it)
         and after.deliveries.get(it)?.written_off != before.deliveries.get(it)?.written_off
-      if had is some(it) and has != had and not is_lost { found.push((it, :freed, id)) }
-      if has is some(it) and (has != had or is_lost) { found.push((it, :promised, id)) }
+      if had is some(it) and has != had and not is_written_off { found.push((it, :freed, id)) }
+      if has is some(it) and (has != had or is_written_off) { found.push((it, :promised, id)) }
       if has is some(it) and now?.is_finished() == true { found.push((it, :fitted, id)) }
     }
-
-    true
   })
 
   found

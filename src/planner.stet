@@ -3,11 +3,11 @@
 import ../share/condition { Condition }
 import ../share/parts { Part, PerPart, Source, Sources }
 import ./planner_spec {
-  each_is_next, is_best_donor, is_next, could_be_saved, each_lacks_a_part, faults_at,
-  fewest_faults_first, fixes, is_set_aside, is_sound, lacks_a_part, no_donor_is_repaired,
-  no_part_twice, remains_of, sound_in_whole_stock, still_lacks, is_left_by, is_place_of, is_offered,
-  has_one, is_best_source, has_best_sources, has_none, lots_remain_of, are_lots_left_by,
-  no_lot_overdrawn, opens_none_needlessly,
+  are_lots_left_by, could_be_saved, each_is_next, each_lacks_a_part, faults_at, fewest_faults_first,
+  fixes, has_best_sources, has_none, has_one, is_best_donor, is_best_source, is_left_by, is_next,
+  is_offered, is_place_of, is_set_aside, is_sound, lacks_a_part, lots_remain_of,
+  no_donor_is_repaired, no_lot_overdrawn, no_part_twice, opens_none_needlessly, remains_of,
+  sound_in_whole_stock, still_lacks,
 }
 
 // A laptop that's on the shelves.
@@ -15,7 +15,7 @@ pub data Machine {
   arrival: Int,  // A lower number arrived earlier.
   condition: Condition,
   types: PerPart<Text>,
-  promised: PerPart<Bool>,  // the parts that repairs have or have taken, and any taken out
+  spoken_for: PerPart<Bool>,  // the parts that are promised, given or taken out
 }
 
 pub type Stock = Map<Int, Machine>  // by id
@@ -30,7 +30,7 @@ pub data Proposal { laptop_id: Int, sources: Sources }
 // `left` and `lots_left` are what the stock would be once all the proposals had been claimed.
 pub data Plan { proposals: List<Proposal>, left: Stock, lots_left: Lots }
 
-pub fn Machine.is_donor(self) -> Bool { Part.all.any(part => @promised.get(part)) }
+pub fn Machine.is_donor(self) -> Bool { Part.all.any(part => @spoken_for.get(part)) }
 
 pub fn Machine.awaits_repair(self) -> Bool {
   @condition.fault_count() > 0 and not @condition.is_beyond_repair and not @is_donor()
@@ -46,7 +46,7 @@ pub fn Machine.is_broken(self) -> Bool {
 
 pub fn Machine.can_give(self, part: Part, part_type: Str) -> Bool {
   @condition.is_usable(part)
-    and not @promised.get(part)
+    and not @spoken_for.get(part)
     and @is_broken()
     and @types.get(part) == part_type
 }
@@ -61,7 +61,7 @@ pub data Rank { is_beyond_repair: Bool, lost: Int, is_donor: Bool, arrival: Int,
 pub Rank is Ordered
 
 pub fn brokenness(id: Int, machine: Machine) -> Rank {
-  lost = Part.all.count(part => machine.condition.is_faulty(part) or machine.promised.get(part))
+  lost = Part.all.count(part => machine.condition.is_faulty(part) or machine.spoken_for.get(part))
   Rank {
     is_beyond_repair: machine.condition.is_beyond_repair,
     lost,
@@ -274,8 +274,8 @@ fn set_aside(edit stock: Stock, laptop_id: Int, sources: Sources) {
         and now.condition == was.condition
         and now.types == was.types
         and every part: Part {
-          now.promised.get(part)
-            == (was.promised.get(part) or sources.get(part) == some(:donor(id)))
+          now.spoken_for.get(part)
+            == (was.spoken_for.get(part) or sources.get(part) == some(:donor(id)))
         }
     } else {
       not stock.has(id)
@@ -283,13 +283,13 @@ fn set_aside(edit stock: Stock, laptop_id: Int, sources: Sources) {
   }
 
   _ = stock.swap_remove(laptop_id)
-  promise(edit stock, :screen, sources.screen)
-  promise(edit stock, :keyboard, sources.keyboard)
-  promise(edit stock, :battery, sources.battery)
-  promise(edit stock, :storage, sources.storage)
+  set_part_aside(edit stock, :screen, sources.screen)
+  set_part_aside(edit stock, :keyboard, sources.keyboard)
+  set_part_aside(edit stock, :battery, sources.battery)
+  set_part_aside(edit stock, :storage, sources.storage)
 }
 
-fn promise(edit stock: Stock, part: Part, source: Source?) {
+fn set_part_aside(edit stock: Stock, part: Part, source: Source?) {
   claim every other_id: Int {
     if (old stock).get(other_id) is some(was) {
       stock.get(other_id) is some(now)
@@ -297,8 +297,8 @@ fn promise(edit stock: Stock, part: Part, source: Source?) {
         and now.condition == was.condition
         and now.types == was.types
         and every it: Part {
-          now.promised.get(it)
-            == (was.promised.get(it) or (it == part and source == some(:donor(other_id))))
+          now.spoken_for.get(it)
+            == (was.spoken_for.get(it) or (it == part and source == some(:donor(other_id))))
         }
     } else {
       not stock.has(other_id)
@@ -306,5 +306,5 @@ fn promise(edit stock: Stock, part: Part, source: Source?) {
   }
 
   id = source?.donor_id() else return
-  if edit stock.get(id) is some(donor) { donor.promised.set(part, true) }
+  if edit stock.get(id) is some(donor) { donor.spoken_for.set(part, true) }
 }

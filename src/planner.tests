@@ -7,7 +7,7 @@ fn machine(found: Condition, part_type: Str = "small") -> Machine {
     arrival: 0,
     condition: found,
     types: PerPart.by(_ => Text(part_type)),
-    promised: PerPart.by(_ => false),
+    spoken_for: PerPart.by(_ => false),
   }
 }
 
@@ -165,7 +165,7 @@ fn Drawn.machine(self) -> Machine {
     arrival: 0,
     condition: Condition { parts, is_wiped, is_beyond_repair: @is_beyond_repair },
     types: PerPart.by(part => "{@is_large.get(part)}"),
-    promised: PerPart.by(part => @has_promised(part)),
+    spoken_for: PerPart.by(part => @has_promised(part)),
   }
 }
 
@@ -216,8 +216,8 @@ fn compare_with_model(drawn: [Drawn], lots: [DrawnLot]) {
   var left = Stock()
   for index, laptop in drawn {
     if moves.any(move => move.patient == index) { continue }
-    promised = PerPart.by(part => moves.any(move => move.donor == index and move.part == part))
-    left[index + 1] = Machine { ..laptop.machine(), arrival: index + 1, promised }
+    spoken_for = PerPart.by(part => moves.any(move => move.donor == index and move.part == part))
+    left[index + 1] = Machine { ..laptop.machine(), arrival: index + 1, spoken_for }
   }
 
   expect found.left == left

@@ -13,7 +13,7 @@ pub spec fn faults_at(stock: Stock, id: Int) -> Int {
 }
 
 pub spec fn gives_parts(machine: Machine) -> Bool {
-  any part: Part { machine.promised.get(part) }
+  any part: Part { machine.spoken_for.get(part) }
 }
 
 pub spec fn could_be_saved(machine: Machine) -> Bool {
@@ -29,7 +29,7 @@ pub spec fn is_spare(donor: Machine, part: Part, part_type: Str) -> Bool {
   may_be_opened(donor)
     and donor.condition.parts.get(part) == :working
     and donor.types.get(part) == part_type
-    and not donor.promised.get(part)
+    and not donor.spoken_for.get(part)
     and (part != :storage or donor.condition.is_wiped)
 }
 
@@ -76,12 +76,12 @@ pub spec fn are_apart(a: Proposal, b: Proposal) -> Bool {
 }
 
 // How many of this delivery's parts they use.
-pub spec fn number_drawn(proposals: [Proposal], id: Int, lot: Lot) -> Int {
+pub spec fn number_proposed(proposals: [Proposal], id: Int, lot: Lot) -> Int {
   proposals.count(proposal => proposal.sources.get(lot.part) == some(:loose(id)))
 }
 
 pub spec fn no_lot_overdrawn(lots: Lots, proposals: [Proposal]) -> Bool {
-  every id, lot in lots { number_drawn(proposals, id, lot) <= max(lot.free, 0) }
+  every id, lot in lots { number_proposed(proposals, id, lot) <= max(lot.free, 0) }
 }
 
 pub spec fn no_part_twice(proposals: [Proposal]) -> Bool {
@@ -124,11 +124,11 @@ pub spec fn is_proposed(proposals: [Proposal], id: Int) -> Bool {
   any proposal in proposals { proposal.laptop_id == id }
 }
 
-pub spec fn takes_from(proposals: [Proposal], id: Int, part: Part) -> Bool {
+pub spec fn is_part_proposed(proposals: [Proposal], id: Int, part: Part) -> Bool {
   any proposal in proposals { proposal.sources.get(part) == some(:donor(id)) }
 }
 
-// `left` is `stock` with the proposals' laptops taken out and their parts promised. Nothing else
+// `left` is `stock` with the proposals' laptops removed and their parts spoken for. Nothing else
 // has changed.
 pub spec fn is_left_by(left: Stock, stock: Stock, proposals: [Proposal]) -> Bool {
   every id: Int {
@@ -138,7 +138,8 @@ pub spec fn is_left_by(left: Stock, stock: Stock, proposals: [Proposal]) -> Bool
         and now.condition == was.condition
         and now.types == was.types
         and every part: Part {
-          now.promised.get(part) == (was.promised.get(part) or takes_from(proposals, id, part))
+          now.spoken_for.get(part)
+            == (was.spoken_for.get(part) or is_part_proposed(proposals, id, part))
         }
     } else {
       not left.has(id)
@@ -153,7 +154,7 @@ pub spec fn are_lots_left_by(left: Lots, lots: Lots, proposals: [Proposal]) -> B
       left.get(id) is some(now)
         and now.part == was.part
         and now.part_type == was.part_type
-        and now.free == was.free - number_drawn(proposals, id, was)
+        and now.free == was.free - number_proposed(proposals, id, was)
     } else {
       not left.has(id)
     }
@@ -162,7 +163,7 @@ pub spec fn are_lots_left_by(left: Lots, lots: Lots, proposals: [Proposal]) -> B
 
 spec fn parts_lost(machine: Machine) -> Int {
   [Part.screen, :keyboard, :battery, :storage].count(part => {
-    machine.condition.parts.get(part) != :working or machine.promised.get(part)
+    machine.condition.parts.get(part) != :working or machine.spoken_for.get(part)
   })
 }
 
@@ -280,10 +281,10 @@ pub spec fn is_not_needless(
         and stock.get(id) is some(donor)
         and not donor.condition.is_beyond_repair
         and not gives_parts(donor)
-        and (every given: Part { not takes_from(earlier, id, given) }) {
+        and (every given: Part { not is_part_proposed(earlier, id, given) }) {
       every lot_id, lot in lots {
         if lot.part == part and lot.part_type == donor.types.get(part) {
-          lot.free <= number_drawn(earlier, lot_id, lot)
+          lot.free <= number_proposed(earlier, lot_id, lot)
         }
       }
     }
@@ -297,7 +298,7 @@ pub spec fn is_place_of(stock: Stock, entry: (Int, Int, Int)) -> Bool {
   entry.0 == faults_at(stock, entry.2) and stock.get(entry.2)?.arrival == entry.1
 }
 
-// `left` is `stock` with some laptops taken out, and perhaps more parts promised.
+// `left` is `stock` with some laptops removed, and perhaps more parts spoken for.
 pub spec fn remains_of(left: Stock, stock: Stock) -> Bool {
   every id, now in left {
     stock.get(id) is some(was)
@@ -306,16 +307,16 @@ pub spec fn remains_of(left: Stock, stock: Stock) -> Bool {
       and now.types == was.types
       and may_be_opened(now) == may_be_opened(was)
       and every part: Part {
-        if was.promised.get(part) { now.promised.get(part) }
+        if was.spoken_for.get(part) { now.spoken_for.get(part) }
       }
   }
 }
 
-// The proposal's laptop is off the shelves, and its parts are marked as promised.
+// The proposal's laptop is off the shelves, and its parts are spoken for.
 pub spec fn is_set_aside(left: Stock, proposal: Proposal) -> Bool {
   not left.has(proposal.laptop_id) and every part: Part {
     if proposal.sources.get(part) is some(:donor(id)) {
-      left.get(id) is some(donor) and donor.promised.get(part)
+      left.get(id) is some(donor) and donor.spoken_for.get(part)
     }
   }
 }

@@ -10,7 +10,7 @@ import ./roles { Role }
 import ./rules
 import ./state { Repair, State }
 import ./state_spec {
-  draws_on, is_taken, is_valid, no_delivery_overdrawn, number_free, only_broken_give,
+  draws_on, is_promised_or_given, is_valid, no_delivery_overdrawn, number_free, only_broken_give,
 }
 import ./stock
 import ./tickets { Claim, claim_of }
@@ -63,7 +63,9 @@ export mutation claim_repair(_: User, edit db: State, edit tx: Tx, seen: Seen<Jo
   proof stock.sound_is_complete(db, shelves, lots, proposal, claimed)
   proof stock.opened_is_broken(db, shelves)
   prove every part: Part {
-    if claimed.sources.get(part) is some(:donor(donor_id)) { not is_taken(db, part, donor_id) }
+    if claimed.sources.get(part) is some(:donor(donor_id)) {
+      not is_promised_or_given(db, part, donor_id)
+    }
   }
 
   prove every delivery_id: Int {

@@ -5,7 +5,7 @@ import ../share/status { Status }
 import ./planner { Plan }
 import ./planner_spec { could_be_saved }
 import ./state { Laptop, State }
-import ./state_spec { is_taken, is_taken_out, is_valid, works_and_is_wiped }
+import ./state_spec { is_promised_or_given, is_taken_out, is_valid, works_and_is_wiped }
 
 pub fn status_of(db: State, plan: Plan, id: Int, laptop: Laptop) -> Status {
   // It's "Ready to go" just when it works, is wiped, and is neither on a bench nor gone.
@@ -16,7 +16,10 @@ pub fn status_of(db: State, plan: Plan, id: Int, laptop: Laptop) -> Status {
   }
 
   // It's "For parts" just when it's on the shelves and isn't whole, and the plan can't save it.
-  spec gives = any part: Part { is_taken(db, part, id) or is_taken_out(db, part, id) }
+  spec gives = any part: Part {
+    is_promised_or_given(db, part, id) or is_taken_out(db, part, id)
+  }
+
   claim (result == :for_parts)
     == (not laptop.has_left
       and db.repairs.row(id) is none

@@ -18,8 +18,8 @@ import ./rules {
   takes_only_wiped_storage,
 }
 import ./state_spec {
-  is_taken, is_taken_out, is_valid, no_delivery_overdrawn, number_fitted, number_free,
-  number_promised, only_broken_give, takes, took,
+  held_repair_has, is_promised_or_given, is_taken_out, is_valid, no_delivery_overdrawn,
+  number_fitted, number_free, number_promised, only_broken_give, repair_has,
 }
 
 // A form shows the message that follows each `where`.
@@ -209,11 +209,12 @@ pub data Recipient { id: Int, repair: Repair }
 
 // Returns none if no repair has this part, or has ever had it fitted.
 pub fn State.recipient_of(self, donor_id: Int, part: Part) -> Recipient? {
-  claim (result is not none) == is_taken(self, part, donor_id)
+  claim (result is not none) == is_promised_or_given(self, part, donor_id)
   claim if result is some(it) {
-    (takes(self, it.id, part, donor_id) and @repairs.row(it.id) == it.repair) or any arrival: Int {
-      took(self, arrival, part, donor_id) and @holds.row(arrival)?.laptop_id == it.id
-    }
+    (repair_has(self, it.id, part, donor_id) and @repairs.row(it.id) == it.repair)
+      or any arrival: Int {
+        held_repair_has(self, arrival, part, donor_id) and @holds.row(arrival)?.laptop_id == it.id
+      }
   }
 
   if @repairs.all_with_key(it => it.part, part_key(donor_id, part)).keys().first() is some(id) {
@@ -224,12 +225,13 @@ pub fn State.recipient_of(self, donor_id: Int, part: Part) -> Recipient? {
   Recipient { id: laptop_id, repair }
 }
 
-// The hold that has the repair which took this part.
+// The hold that has the repair which fitted this part.
 pub fn State.hold_with(self, donor_id: Int, part: Part) -> Hold? {
-  claim (result is none) == every arrival: Int { not took(self, arrival, part, donor_id) }
+  claim (result is none)
+    == every arrival: Int { not held_repair_has(self, arrival, part, donor_id) }
   claim if result is some(hold) {
     any arrival: Int {
-      took(self, arrival, part, donor_id) and @holds.row(arrival) == hold
+      held_repair_has(self, arrival, part, donor_id) and @holds.row(arrival) == hold
     }
   }
 

@@ -4,36 +4,36 @@ import ../share/parts { Part, Source, Sources }
 import ./state { Hold, Laptop, Repair, State }
 
 // Whether the repair of `id` has this part of `donor_id`.
-pub spec fn takes(db: State, id: Int, part: Part, donor_id: Int) -> Bool {
+pub spec fn repair_has(db: State, id: Int, part: Part, donor_id: Int) -> Bool {
   db.repairs.row(id) is some(repair) and repair.sources.get(part) == some(:donor(donor_id))
 }
 
-// Whether the repair that's kept in this hold took this part of `donor_id`.
-pub spec fn took(db: State, arrival: Int, part: Part, donor_id: Int) -> Bool {
+// Whether the repair that's kept in this hold has this part of `donor_id`.
+pub spec fn held_repair_has(db: State, arrival: Int, part: Part, donor_id: Int) -> Bool {
   db.holds.row(arrival) is some(hold) and hold.repair.sources.get(part) == some(:donor(donor_id))
 }
 
-// Whether any repair has this part, or has ever taken it.
-pub spec fn is_taken(db: State, part: Part, donor_id: Int) -> Bool {
-  (any id: Int { takes(db, id, part, donor_id) })
-    or any arrival: Int { took(db, arrival, part, donor_id) }
+// Whether any repair has this part, even one from before a hold.
+pub spec fn is_promised_or_given(db: State, part: Part, donor_id: Int) -> Bool {
+  (any id: Int { repair_has(db, id, part, donor_id) })
+    or any arrival: Int { held_repair_has(db, arrival, part, donor_id) }
 }
 
 pub spec fn no_part_promised_twice(db: State) -> Bool {
   every a: Int, b: Int, part: Part, donor_id: Int {
-    if takes(db, a, part, donor_id) and takes(db, b, part, donor_id) { a == b }
+    if repair_has(db, a, part, donor_id) and repair_has(db, b, part, donor_id) { a == b }
   }
 }
 
 pub spec fn no_donor_repaired(db: State) -> Bool {
   every id: Int, part: Part, donor_id: Int {
-    if takes(db, id, part, donor_id) { db.repairs.row(donor_id) is none }
+    if repair_has(db, id, part, donor_id) { db.repairs.row(donor_id) is none }
   }
 }
 
 pub spec fn only_wiped_storage_promised(db: State) -> Bool {
   every id: Int, donor_id: Int {
-    if takes(db, id, :storage, donor_id) {
+    if repair_has(db, id, :storage, donor_id) {
       db.laptops.row(donor_id) is some(donor) and donor.condition.is_wiped
     }
   }
@@ -88,10 +88,10 @@ spec fn share(db: State, a_id: Str, b_id: Str, part: Part) -> Bool {
 // repaired or sent back, and still has it on record as working, and as wiped if it's storage.
 pub spec fn given_parts_stay_given(db: State) -> Bool {
   every arrival: Int, part: Part, donor_id: Int {
-    if took(db, arrival, part, donor_id) {
-      (every id: Int { not takes(db, id, part, donor_id) })
+    if held_repair_has(db, arrival, part, donor_id) {
+      (every id: Int { not repair_has(db, id, part, donor_id) })
         and (every other: Int {
-          if took(db, other, part, donor_id) { other == arrival }
+          if held_repair_has(db, other, part, donor_id) { other == arrival }
         })
         and db.repairs.row(donor_id) is none
         and db.laptops.row(donor_id) is some(donor)
@@ -147,7 +147,7 @@ pub spec fn number_fitted(db: State, delivery_id: Int) -> Int {
   repairs_using(db, delivery_id, true).size() + holds_using(db, delivery_id).size()
 }
 
-pub spec fn number_drawn(db: State, delivery_id: Int) -> Int {
+pub spec fn number_promised_or_fitted(db: State, delivery_id: Int) -> Int {
   number_promised(db, delivery_id) + number_fitted(db, delivery_id)
 }
 
@@ -157,7 +157,7 @@ pub spec fn number_usable(db: State, delivery_id: Int) -> Int {
 }
 
 pub spec fn number_free(db: State, delivery_id: Int) -> Int {
-  number_usable(db, delivery_id) - number_drawn(db, delivery_id)
+  number_usable(db, delivery_id) - number_promised_or_fitted(db, delivery_id)
 }
 
 pub spec fn no_delivery_overdrawn(db: State) -> Bool {
@@ -214,8 +214,9 @@ pub spec fn share_of(repair: Repair?, delivery_id: Int) -> Int {
 // A change to one repair only moves the loose parts that it had, or has now.
 pub proof fn counts_follow(before: State, after: State, id: Int, delivery_id: Int) {
   require after.repairs.differs_only_at(before.repairs, id) and identical(after.holds, before.holds)
-  claim number_drawn(after, delivery_id) - share_of(after.repairs.row(id), delivery_id)
-    == number_drawn(before, delivery_id) - share_of(before.repairs.row(id), delivery_id)
+  claim number_promised_or_fitted(after, delivery_id) - share_of(after.repairs.row(id), delivery_id)
+    == number_promised_or_fitted(before, delivery_id)
+      - share_of(before.repairs.row(id), delivery_id)
 
   indexes_agree(before, delivery_id)
   indexes_agree(after, delivery_id)
@@ -228,7 +229,7 @@ pub proof fn counts_follow(before: State, after: State, id: Int, delivery_id: In
 pub spec fn works_and_is_wiped(db: State, id: Int, laptop: Laptop) -> Bool {
   not laptop.condition.is_beyond_repair
     and (every part: Part {
-      not is_taken(db, part, id) and not is_taken_out(db, part, id)
+      not is_promised_or_given(db, part, id) and not is_taken_out(db, part, id)
     })
     and every part: Part {
       (db.repairs.row(id) is some(repair)
@@ -251,7 +252,7 @@ pub spec fn is_valid(db: State) -> Bool {
 // This isn't part of `is_valid`, since a row that an earlier release saved may break it.
 pub spec fn only_broken_give(db: State) -> Bool {
   every id: Int, part: Part, donor_id: Int {
-    if takes(db, id, part, donor_id) { is_broken(db, donor_id) }
+    if repair_has(db, id, part, donor_id) { is_broken(db, donor_id) }
   }
 }
 
@@ -265,11 +266,11 @@ pub spec fn is_broken(db: State, id: Int) -> Bool {
 
 pub spec fn has_lost(db: State, donor_id: Int, part: Part) -> Bool {
   (any id: Int { has_given(db, donor_id, part, id) })
-    or any arrival: Int { took(db, arrival, part, donor_id) }
+    or any arrival: Int { held_repair_has(db, arrival, part, donor_id) }
 }
 
 spec fn has_given(db: State, donor_id: Int, part: Part, id: Int) -> Bool {
-  takes(db, id, part, donor_id) and db.repairs.row(id)?.finished_at is not none
+  repair_has(db, id, part, donor_id) and db.repairs.row(id)?.finished_at is not none
 }
 
 // Changing a repair that isn't finished, or finding another fault, mends no laptop.
@@ -305,7 +306,7 @@ pub proof fn corrected_stays_broken(before: State, after: State, id: Int) {
     and after.laptops.row(id) is some(now)
     and (was.condition.is_faultless()
       or not now.condition.is_faultless()
-      or (every part: Part { not is_taken(before, part, id) })
+      or (every part: Part { not is_promised_or_given(before, part, id) })
       or any part: Part { has_lost(before, id, part) })
 
   claim if only_broken_give(before) { only_broken_give(after) }
@@ -383,16 +384,17 @@ pub proof fn held_parts_stay_taken(before: State, after: State, id: Int, arrival
   claim if is_valid(before) { given_parts_stay_given(after) }
 
   prove every other: Int, part: Part, donor_id: Int {
-    took(after, other, part, donor_id)
+    held_repair_has(after, other, part, donor_id)
       == if other == arrival {
-        takes(before, id, part, donor_id)
+        repair_has(before, id, part, donor_id)
       } else {
-        took(before, other, part, donor_id)
+        held_repair_has(before, other, part, donor_id)
       }
   }
 
   prove every other: Int, part: Part, donor_id: Int {
-    takes(after, other, part, donor_id) == (other != id and takes(before, other, part, donor_id))
+    repair_has(after, other, part, donor_id)
+      == (other != id and repair_has(before, other, part, donor_id))
   }
 }
 
@@ -429,7 +431,7 @@ pub proof fn take_out_is_valid(before: State, after: State, delivery_id: Int, pa
   require after.laptops.differs_only_at(before.laptops, id) and before.repairs.row(id) is none
   require before.laptops.row(id) is some(was)
     and after.laptops.row(id) == Laptop { ..was, condition: was.condition.without(part) }
-  require not is_taken(before, part, id) and not is_taken_out(before, part, id)
+  require not is_promised_or_given(before, part, id) and not is_taken_out(before, part, id)
   claim if is_valid(before) { is_valid(after) }
   claim if only_broken_give(before) { only_broken_give(after) }
 

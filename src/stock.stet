@@ -3,12 +3,13 @@
 import ../share/parts { Part, PerPart }
 import ./planner { Lot, Lots, Machine, Plan, Proposal, Stock }
 import ./planner_spec {
-  could_be_saved, faults_of, is_left_by, is_proposed, is_sound, may_be_opened, no_donor_is_repaired,
-  takes_from,
+  could_be_saved, faults_of, is_left_by, is_part_proposed, is_proposed, is_sound, may_be_opened,
+  no_donor_is_repaired,
 }
 import ./state { Laptop, Repair, State }
 import ./state_spec {
-  is_broken, is_complete, is_taken, is_taken_out, is_valid, number_free, only_broken_give,
+  is_broken, is_complete, is_promised_or_given, is_taken_out, is_valid, number_free,
+  only_broken_give,
 }
 
 pub fn planned(db: State) -> Plan { planner.plan(on_shelves(db), loose(db)) }
@@ -59,7 +60,7 @@ fn as_machine(db: State, id: Int, laptop: Laptop) -> Machine {
     arrival: laptop.arrival(id),
     condition: laptop.condition,
     types: PerPart.by(part => Text(model.types.get(part))),
-    promised: PerPart.by(part => db.gives_part(id, part)),
+    spoken_for: PerPart.by(part => db.gives_part(id, part)),
   }
 }
 
@@ -76,7 +77,8 @@ spec fn is_as_saved(db: State, id: Int, machine: Machine) -> Bool {
     and machine.condition == laptop.condition
     and every part: Part {
       machine.types.get(part) == model.types.get(part)
-        and machine.promised.get(part) == (is_taken(db, part, id) or is_taken_out(db, part, id))
+        and machine.spoken_for.get(part)
+          == (is_promised_or_given(db, part, id) or is_taken_out(db, part, id))
     }
 }
 
@@ -105,7 +107,7 @@ pub proof fn sound_is_complete(
   claim is_complete(db, proposal.laptop_id, repair)
 }
 
-// So the planner only opens a laptop for its promised part if it's broken as well.
+// So the planner only opens a laptop for having a part spoken for if it's broken as well.
 pub proof fn opened_is_broken(db: State, stock: Stock) {
   require every id, machine in stock { is_as_saved(db, id, machine) }
   claim if is_valid(db) and only_broken_give(db) {
@@ -118,7 +120,7 @@ pub proof fn opened_is_broken(db: State, stock: Stock) {
 // It's on the shelves, and gives no parts.
 pub spec fn is_free(db: State, id: Int) -> Bool {
   is_on_shelves(db, id) and every part: Part {
-    not is_taken(db, part, id) and not is_taken_out(db, part, id)
+    not is_promised_or_given(db, part, id) and not is_taken_out(db, part, id)
   }
 }
 
@@ -133,7 +135,9 @@ pub proof fn proposed_is_free(db: State, stock: Stock, lots: Lots, proposals: [P
 pub spec fn is_for_parts(db: State, proposals: [Proposal], id: Int) -> Bool {
   is_on_shelves(db, id)
     and (db.laptops.row(id)?.condition.is_beyond_repair == true or any part: Part {
-      is_taken(db, part, id) or is_taken_out(db, part, id) or takes_from(proposals, id, part)
+      is_promised_or_given(db, part, id)
+        or is_taken_out(db, part, id)
+        or is_part_proposed(proposals, id, part)
     })
 }
 
@@ -151,7 +155,10 @@ pub proof fn salvage_is_for_parts(
   require every proposal in plan.proposals { is_sound(stock, lots, proposal) }
   require no_donor_is_repaired(plan.proposals) and is_left_by(plan.left, stock, plan.proposals)
 
-  spec gives = any part: Part { is_taken(db, part, id) or is_taken_out(db, part, id) }
+  spec gives = any part: Part {
+    is_promised_or_given(db, part, id) or is_taken_out(db, part, id)
+  }
+
   claim is_for_parts(db, plan.proposals, id)
     == (is_on_shelves(db, id)
       and (gives or not laptop.condition.is_faultless())
@@ -160,7 +167,7 @@ pub proof fn salvage_is_for_parts(
 
   prove if stock.get(id) is some(it) { faults_of(it) == laptop.condition.fault_count() }
   prove every part: Part {
-    if takes_from(plan.proposals, id, part) {
+    if is_part_proposed(plan.proposals, id, part) {
       not is_proposed(plan.proposals, id) and stock.get(id) is some(it) and may_be_opened(it)
     }
   }

@@ -8,8 +8,8 @@ import ./deliveries
 import ./standing
 import ./state { Delivery, Laptop, State }
 import ./state_spec {
-  is_taken, is_taken_out, is_valid, no_delivery_overdrawn, number_drawn, number_free,
-  only_broken_give, works_and_is_wiped,
+  is_promised_or_given, is_taken_out, is_valid, no_delivery_overdrawn, number_free,
+  number_promised_or_fitted, only_broken_give, works_and_is_wiped,
 }
 import ./stock
 import ./tags { repair_name, serial_of }
@@ -19,7 +19,7 @@ import ./tags { repair_name, serial_of }
 export mutation take_out(_: User, edit db: State, id: Int, part: Part, crate: Crate) -> Int {
   claim succeeds
     == (stock.is_for_parts(old db, stock.planned(old db).proposals, id)
-      and is_spare(old db, id, part)
+      and is_fit_to_take_out(old db, id, part)
       and Crate.of(in_capitals(crate)) is not none)
 
   // The stock gains the part just when the laptop loses it, and nothing else changes.
@@ -52,7 +52,7 @@ export mutation take_out(_: User, edit db: State, id: Int, part: Part, crate: Cr
 
   laptop = access.laptop(db, id)
   check_is_for_parts(db, id, laptop)
-  check_is_spare(db, id, laptop, part)
+  check_is_fit_to_take_out(db, id, laptop, part)
   delivery = Delivery {
     part,
     part_type: db.model_of(laptop).types.get(part),
@@ -66,7 +66,10 @@ export mutation take_out(_: User, edit db: State, id: Int, part: Part, crate: Cr
   db.laptops.put(id, Laptop { ..laptop, condition: laptop.condition.without(part) })
   delivery_id = deliveries.add(edit db, delivery)
   proof state_spec.take_out_is_valid(old db, db, delivery_id, part, id)
-  prove every other: Int { number_drawn(db, other) == number_drawn(old db, other) }
+  prove every other: Int {
+    number_promised_or_fitted(db, other) == number_promised_or_fitted(old db, other)
+  }
+
   delivery_id
 }
 
@@ -87,9 +90,9 @@ fn check_is_for_parts(db: State, id: Int, laptop: Laptop) {
 }
 
 // A donor's record goes on showing a part as working after a repair has it.
-fn check_is_spare(db: State, id: Int, laptop: Laptop, part: Part) {
+fn check_is_fit_to_take_out(db: State, id: Int, laptop: Laptop, part: Part) {
   proved require db.laptops.row(id) == laptop
-  claim succeeds == is_spare(db, id, part)
+  claim succeeds == is_fit_to_take_out(db, id, part)
 
   named = "The {part.name} of {laptop.serial}"
   if db.is_taken_out(id, part) { fail calls.invalid("{named} has already been taken out.") }
@@ -110,10 +113,10 @@ fn check_is_spare(db: State, id: Int, laptop: Laptop, part: Part) {
 }
 
 // It works, is still there for the taking, and is wiped if it's storage.
-spec fn is_spare(db: State, id: Int, part: Part) -> Bool {
+spec fn is_fit_to_take_out(db: State, id: Int, part: Part) -> Bool {
   db.laptops.row(id) is some(laptop)
     and laptop.condition.parts.get(part) == :working
     and (part != :storage or laptop.condition.is_wiped)
-    and not is_taken(db, part, id)
+    and not is_promised_or_given(db, part, id)
     and not is_taken_out(db, part, id)
 }
