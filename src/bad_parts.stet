@@ -11,6 +11,7 @@ import ./planner
 import ./planner_spec { has_none, is_best_source }
 import ./repairs
 import ./state { Laptop, Repair, State }
+import ./state_lemmas
 import ./state_spec {
   every_fault_fixed, is_promised_or_given, is_taken_out, is_valid, no_delivery_overdrawn,
   only_broken_give, repair_has,
@@ -124,8 +125,8 @@ export mutation report(
   }
 
   proof stock.opened_is_broken(old db, shelves)
-  proof state_spec.stays_broken(old db, db, id)
-  proof state_spec.report_keeps_stock(old db, db, id, part, substitute)
+  proof state_lemmas.stays_broken(old db, db, id)
+  proof state_lemmas.report_keeps_stock(old db, db, id, part, substitute)
   place_of(db, try substitute)
 }
 

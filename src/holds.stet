@@ -5,6 +5,7 @@ import ../share/condition { Condition }
 import ../share/parts { Part }
 import ./access
 import ./state { Hold, Laptop, Repair, State }
+import ./state_lemmas
 import ./state_spec {
   has_lost, held_repair_has, is_promised_or_given, is_valid, number_fitted, number_free,
   only_broken_give, repair_has, works_and_is_wiped,
@@ -92,12 +93,12 @@ export mutation hold_back(
     if has_lost(old db, donor_id, part) { has_lost(db, donor_id, part) }
   }
 
-  proof state_spec.held_parts_stay_taken(old db, db, id, arrival)
+  proof state_lemmas.hold_keeps_parts_given(old db, db, id, arrival)
   prove every delivery_id: Int {
     number_fitted(db, delivery_id) == number_fitted(old db, delivery_id)
       and number_free(db, delivery_id) == number_free(old db, delivery_id)
   } by {
-    state_spec.held_parts_stay_fitted(old db, db, id, arrival, delivery_id)
+    state_lemmas.hold_keeps_parts_fitted(old db, db, id, arrival, delivery_id)
   }
 
   found

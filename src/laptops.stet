@@ -6,7 +6,7 @@ import ../share/spelling { Crate, Serial, spelled_crate, spelled_serial }
 import ./access
 import ./corrections
 import ./state { Laptop, Note, State }
-import ./state_spec
+import ./state_lemmas
 
 pub data LaptopDetails {
   serial: Serial,
@@ -41,7 +41,7 @@ export mutation update(
   corrected.last_hold = saved.last_hold
   corrections.check_laptop(db, id, saved, corrected)
   db.laptops.put(id, corrected)
-  proof state_spec.corrected_stays_broken(old db, db, id)
+  proof state_lemmas.corrected_stays_broken(old db, db, id)
   record_of(id, corrected).details
 }
 

@@ -9,6 +9,7 @@ import ./planner_spec { is_proposed }
 import ./roles { Role }
 import ./rules
 import ./state { Repair, State }
+import ./state_lemmas
 import ./state_spec {
   draws_on, is_promised_or_given, is_valid, no_delivery_overdrawn, number_free, only_broken_give,
 }
@@ -74,8 +75,8 @@ export mutation claim_repair(_: User, edit db: State, edit tx: Tx, seen: Seen<Jo
 
   db.repairs.insert(id, claimed)
   prove if is_valid(old db) { state_spec.taken_out_parts_stay_out(db) }
-  proof state_spec.stays_in_stock(old db, db, id)
-  proof state_spec.stays_broken(old db, db, id)
+  proof state_lemmas.stays_in_stock(old db, db, id)
+  proof state_lemmas.stays_broken(old db, db, id)
   proposal.sources
 }
 
@@ -103,11 +104,11 @@ export mutation finish(_: User, edit db: State, edit tx: Tx, seen: Seen<Claim>) 
   }
 
   db.repairs.put(id, Repair { ..repair, finished_at: tx.now })
-  proof state_spec.stays_broken(old db, db, id)
+  proof state_lemmas.stays_broken(old db, db, id)
   prove every delivery_id: Int {
     number_free(db, delivery_id) == number_free(old db, delivery_id)
   } by {
-    state_spec.counts_follow(old db, db, id, delivery_id)
+    state_lemmas.counts_follow(old db, db, id, delivery_id)
   }
 }
 
@@ -125,13 +126,13 @@ export mutation release(_: User, edit db: State, edit tx: Tx, seen: Seen<Claim>)
 
   _ = as_seen(db, tx, seen)
   db.repairs.remove(seen.value.laptop_id)
-  proof state_spec.stays_broken(old db, db, seen.value.laptop_id)
+  proof state_lemmas.stays_broken(old db, db, seen.value.laptop_id)
   prove every delivery_id: Int {
     number_free(db, delivery_id)
       == number_free(old db, delivery_id)
         + if draws_on(seen.value.sources, delivery_id) { 1 } else { 0 }
   } by {
-    state_spec.counts_follow(old db, db, seen.value.laptop_id, delivery_id)
+    state_lemmas.counts_follow(old db, db, seen.value.laptop_id, delivery_id)
   }
 }
 

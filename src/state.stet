@@ -17,6 +17,7 @@ import ./rules {
   only_stops_its_storage, stops_a_repaired_laptop, taken_out_parts_stay_out,
   takes_only_wiped_storage,
 }
+import ./state_lemmas
 import ./state_spec {
   held_repair_has, is_promised_or_given, is_taken_out, is_valid, no_delivery_overdrawn,
   number_fitted, number_free, number_promised, only_broken_give, repair_has,
@@ -271,7 +272,7 @@ pub fn State.tally(self, id: Int, delivery: Delivery) -> Tally {
       and result.fitted == number_fitted(self, id)
   }
 
-  proof state_spec.indexes_agree(self, id)
+  proof state_lemmas.indexes_agree(self, id)
   promised = @repairs.count_by(it => it.promised, id)
   fitted = @repairs.count_by(it => it.fitted, id) + @holds.count_by(it => it.fitted, id)
   written_off = delivery.written_off

@@ -7,6 +7,7 @@ import ./access
 import ./deliveries
 import ./standing
 import ./state { Delivery, Laptop, State }
+import ./state_lemmas
 import ./state_spec {
   is_promised_or_given, is_taken_out, is_valid, no_delivery_overdrawn, number_free,
   number_promised_or_fitted, only_broken_give, works_and_is_wiped,
@@ -65,7 +66,7 @@ export mutation take_out(_: User, edit db: State, id: Int, part: Part, crate: Cr
 
   db.laptops.put(id, Laptop { ..laptop, condition: laptop.condition.without(part) })
   delivery_id = deliveries.add(edit db, delivery)
-  proof state_spec.take_out_is_valid(old db, db, delivery_id, part, id)
+  proof state_lemmas.take_out_is_valid(old db, db, delivery_id, part, id)
   prove every other: Int {
     number_promised_or_fitted(db, other) == number_promised_or_fitted(old db, other)
   }
