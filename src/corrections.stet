@@ -3,7 +3,7 @@
 import calls
 import ../share/parts { Part }
 import ./access
-import ./rules
+import ./rules/repair_rules
 import ./standing
 import ./state { Laptop, Recipient, Repair, State }
 import ./state_spec { every_fault_fixed, has_lost, is_complete, is_promised_or_given }
@@ -124,7 +124,7 @@ pub fn check_parts_still_fit(db: State) {
     }
 
     repair = db.repairs.get(id) else continue
-    if not rules.fixes_every_fault(db, id, repair) { fail would_spoil(db, id, repair) }
+    if not repair_rules.fixes_every_fault(db, id, repair) { fail would_spoil(db, id, repair) }
   }
 }
 

@@ -9,7 +9,7 @@ import ../share/spelling { Crate, PartType, as_it_looks, spelled_crate, usual_sp
 import ./access
 import ./account
 import ./journal
-import ./rules
+import ./rules/delivery_rules
 import ./state { Delivery, Note, PartCount, State, Tally }
 import ./state_spec { is_valid, number_free }
 
@@ -154,7 +154,7 @@ pub fn save_write_off(
   claim if (old db).deliveries.row(id) is some(was) {
     db.deliveries.row(id) is some(now)
       and now.written_off == was.written_off + count
-      and rules.has_only_more_written_off(now, was)
+      and delivery_rules.has_only_more_written_off(now, was)
   }
 
   delivery = access.delivery(db, id)

@@ -2,7 +2,7 @@
 import calls
 import server/backend { User }
 import ./access
-import ./rules
+import ./rules/laptop_rules
 import ./standing
 import ./state { Laptop, State }
 import ./state_spec { every_fault_fixed, works_and_is_wiped }
@@ -19,7 +19,7 @@ export mutation send_back(_: User, edit db: State, ids: List<Int>) {
 
 fn send_one(edit db: State, id: Int) {
   laptop = access.laptop_to_change(db, id)
-  if not rules.is_fit_for_school(db, id, laptop) {
+  if not laptop_rules.is_fit_for_school(db, id, laptop) {
     reason = if standing.works(db, id, laptop) {
       "hasn't been wiped"
     } else {

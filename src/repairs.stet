@@ -7,7 +7,7 @@ import ./account
 import ./planner { Proposal }
 import ./planner_spec { is_proposed }
 import ./roles { Role }
-import ./rules
+import ./rules/repair_rules
 import ./state { Repair, State }
 import ./state_lemmas
 import ./state_spec {
@@ -99,7 +99,7 @@ export mutation finish(_: User, edit db: State, edit tx: Tx, seen: Seen<Claim>) 
 
   id = seen.value.laptop_id
   repair = as_seen(db, tx, seen)
-  if not rules.keeps_only_wiped_storage(db, id, repair) {
+  if not repair_rules.keeps_only_wiped_storage(db, id, repair) {
     fail calls.invalid("Wipe this laptop's storage before you finish its repair.")
   }
 

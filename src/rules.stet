@@ -1,210 +1,108 @@
-// The tests behind the rules that state.stet applies to every change.
-import ../share/parts { Part, Source, Sources }
-import ./state { Delivery, Hold, Laptop, Repair, State, part_key }
-import ./state_spec { works_and_is_wiped }
+// Every rule about saved data, with its number in NOTES.md. A change that breaks one saves nothing,
+// whichever mutation, job or sign-up made it. The guards are in rules/, and rules.tests breaks each
+// one on purpose.
+//
+// Some of NOTES.md's rules are also, or only, about what's worked out or shown:
+// - 1 to 5 are claimed of the plan by `planner.plan`, in the terms of planner_spec.stet.
+// - 7 is claimed by `bad_parts.report` and `deliveries.report_unwiped`. unwiped.tests has the rest.
+// - 10 is claimed by the mutations in deliveries.stet, which change no repair.
+// - 13 is claimed by `shortages.list`, in the terms of shortages_spec.stet.
+// - 14 is tested in search.tests, 15 and 16 in check_in.tests, and 17 by test/old_*.py.
+part of state
 
-// Whether `rule` holds for each repair that a change could have spoiled. That's one that has been
-// saved, one whose laptop or donor has been, or any of them if a model has.
-pub fn all_affected(before: State, after: State, rule: fn(State, Int, Repair) -> Bool) -> Bool {
-  if not after.models.all_old_rows(before.models, _ => false) {
-    return all_hold(after, after.repairs.all().keys(), rule)
+import ./journal
+import ./rules/delivery_rules
+import ./rules/hold_rules
+import ./rules/laptop_rules
+import ./rules/people_rules
+import ./rules/record_rules
+import ./rules/repair_rules
+import ./state_spec { is_valid, no_delivery_overdrawn, only_broken_give }
+
+pub State is saved_state.Stored {
+  keeps_members = true
+  keeps_jobs = true
+  staff_role = Role.engineer.rank()  // The lowest rank for an export that takes `Staff`.
+
+  fn add_to_change(before: State, edit after: State, edit tx: saved_state.Tx) {
+    journal.record_change(before, edit after, edit tx)
   }
 
-  after.repairs.all_changes(before.repairs, (id, _, _) => all_hold(after, [id], rule))
-    and after.laptops.all_changes(before.laptops, (id, _, _) => {
-      all_hold(after, [id], rule)
-        and all_hold(after, after.recipients_of(id).map(it => it.id), rule)
-    })
-}
+  // How rows may change. A guard that has a `proved require` is also proved of every change.
+  fn rules(before: State, after: State, edit tx: saved_state.Tx) {
+    // A new table won't compile until it's listed here, so that its rules aren't forgotten.
+    State {
+      names: _,
+      models: _,
+      laptops: _,
+      last_laptop_id: _,
+      repairs: _,
+      holds: _,
+      history: _,
+      deliveries: _,
+      last_delivery_id: _,
+      delivery_history: _,
+    } = after
 
-fn all_hold(db: State, ids: [Int], rule: fn(State, Int, Repair) -> Bool) -> Bool {
-  ids.all(id => if db.repairs.get(id) is some(repair) { rule(db, id, repair) } else { true })
-}
+    // The first four go with the table of roles.
+    people_rules.guard_who_sets_names(before, after, edit tx)
+    people_rules.guard_who_changes_models(before, after, edit tx)
+    people_rules.guard_who_removes_laptops(before, after, edit tx)
+    people_rules.guard_who_writes_off(before, after, edit tx)
+    people_rules.guard_who_claims(before, after, edit tx)           // rule 6
+    people_rules.guard_who_changes_repairs(before, after, edit tx)  // rule 6
 
-pub fn has_parts_to_itself(db: State, _id: Int, repair: Repair) -> Bool {
-  Part.all.all(part => {
-    donor_id = repair.sources.get(part)?.donor_id() else return true
-    key = part_key(donor_id, part)
-    db.repairs.count_by(it => it.part, key) + db.holds.count_by(it => it.part, key) == 1
-  })
-}
+    repair_rules.guard_repair_keeps_technician(before, after, edit tx)    // rule 6
+    repair_rules.guard_finished_repair_unchanged(before, after, edit tx)  // rules 6 and 8
+    repair_rules.guard_finished_only_if_wiped(before, after, edit tx)     // rule 4
 
-pub fn is_apart_from_donors(db: State, id: Int, repair: Repair) -> Bool {
-  not db.gives_parts(id)
-    and not Part.all.any(
-      part => repair.sources.get(part) is some(:donor(donor_id)) and db.repairs.has(donor_id)
-    )
-}
+    hold_rules.guard_hold_stops_laptop(before, after, edit tx)        // rule 8
+    hold_rules.guard_held_laptop_not_removed(before, after, edit tx)  // rule 8
 
-// Correcting a model doesn't undo a finished repair, so only an open one's parts have to fit.
-pub fn fixes_every_fault(db: State, id: Int, repair: Repair) -> Bool {
-  patient = db.laptops.get(id) else return false
-  not patient.condition.is_beyond_repair and Part.all.all(part => {
-    is_needed = patient.condition.is_faulty(part)
-    source = repair.sources.get(part) else return not is_needed
-    is_needed
-      and has_one_that_works(db, source, part)
-      and (fits(db, source, patient, part) or repair.is_finished())
-  })
-}
+    laptop_rules.guard_ids_count_up(before, after, edit tx)        // for rule 5
+    laptop_rules.guard_leaves_only_if_fit(before, after, edit tx)  // rules 4 and 8
+    laptop_rules.guard_unwiped_not_ready(before, after, edit tx)   // rule 7
+    laptop_rules.guard_unchanged_once_left(before, after, edit tx)
+    laptop_rules.guard_serial_checked_in_once(before, after, edit tx)  // rule 12
 
-fn has_one_that_works(db: State, source: Source, part: Part) -> Bool {
-  match source {
-    :donor(id) =>
-      db.laptops.get(id) is some(it) and not it.has_left and not it.condition.is_faulty(part)
-    :loose(id) => db.deliveries.get(id)?.part == part
-  }
-}
+    delivery_rules.guard_ids_count_up(before, after, edit tx)              // for rule 5
+    delivery_rules.guard_never_edited(before, after, edit tx)              // rule 10
+    delivery_rules.guard_gains_what_was_taken_out(before, after, edit tx)  // rules 4 and 11
 
-fn fits(db: State, source: Source, patient: Laptop, part: Part) -> Bool {
-  model = db.models.get(patient.model_id) else return false
-  match source {
-    :donor(id) => db.laptops.get(id) is some(donor)
-      and db.models.get(donor.model_id) is some(other)
-      and other.types.get(part) == model.types.get(part)
-    :loose(id) => db.deliveries.get(id) is some(it) and it.part_type == model.types.get(part)
-  }
-}
+    record_rules.guard_saved_in_capitals(before, after, edit tx)
+    record_rules.guard_history_unchanged(before, after, edit tx)  // rule 8
 
-pub fn takes_only_wiped_storage(db: State, _id: Int, repair: Repair) -> Bool {
-  match repair.sources.storage {
-    some(:donor(id)) => db.laptops.get(id)?.condition.is_wiped == true
-    some(:loose(id)) => db.deliveries.get(id)?.is_wiped == true
-    none => true
-  }
-}
+    // `invariants` guards the first seven as the server runs, under the same names. Here they're
+    // proved without that. Stet only passes the guards' proofs on to each mutation from a function
+    // that has a `proved require` of its own, so these have to stay in this one.
+    if not tx.skips_proof {
+      proved require if is_valid(before) { state_spec.no_part_promised_twice(after) }
+      proved require if is_valid(before) { state_spec.no_donor_repaired(after) }
+      proved require if is_valid(before) { state_spec.every_fault_fixed(after) }
+      proved require if is_valid(before) { state_spec.only_wiped_storage_promised(after) }
+      proved require if is_valid(before) { state_spec.given_parts_stay_given(after) }
+      proved require if is_valid(before) { state_spec.taken_out_parts_stay_out(after) }
+      proved require if is_valid(before) and no_delivery_overdrawn(before) {
+        no_delivery_overdrawn(after)
+      }
 
-// The rules above, for each repair in `holds` that a change could have spoiled. Its own laptop has
-// started again, so only its donors are looked at.
-pub fn held_parts_stay_given(before: State, after: State) -> Bool {
-  after.holds.all_changes(before.holds, (_, _, saved) => keeps_its_parts(after, saved))
-    and after.laptops.all_changes(before.laptops, (id, _, _) => {
-      Part.all.all(part => keeps_its_parts(after, after.hold_with(id, part)))
-    })
-}
-
-fn keeps_its_parts(db: State, saved: Hold?) -> Bool {
-  hold = saved else return true
-  has_parts_to_itself(db, hold.laptop_id, hold.repair) and Part.all.all(part => {
-    donor_id = hold.repair.sources.get(part)?.donor_id() else return true
-    donor = db.laptops.get(donor_id) else return false
-    donor.condition.is_usable(part) and not donor.has_left and not db.repairs.has(donor_id)
-  })
-}
-
-// No delivery that a change has touched has given out more parts than it had.
-pub fn deliveries_add_up(before: State, after: State) -> Bool {
-  after.deliveries.all_changes(before.deliveries, (id, _, _) => has_enough(after, id))
-    and after.repairs.all_changes(before.repairs, (_, _, saved) => has_enough_for(after, saved))
-    and after.holds.all_changes(before.holds, (_, _, saved) => has_enough_for(after, saved?.repair))
-}
-
-fn has_enough_for(db: State, saved: Repair?) -> Bool {
-  repair = saved else return true
-  Part.all.all(part => {
-    id = repair.sources.get(part)?.delivery_id() else return true
-    has_enough(db, id)
-  })
-}
-
-fn has_enough(db: State, id: Int) -> Bool {
-  db.deliveries.get(id) is some(delivery) and db.tally(id, delivery).free >= 0
-}
-
-pub fn has_only_more_written_off(saved: Delivery, was: Delivery) -> Bool {
-  saved.written_off >= was.written_off
-    and saved.taken_from == was.taken_from
-    and (saved.part, saved.part_type, saved.count, saved.crate, saved.is_wiped, saved.note)
-      == (was.part, was.part_type, was.count, was.crate, was.is_wiped, was.note)
-}
-
-// The new delivery is the one part that this change has taken out of the laptop. It was fit to use
-// until then, and no repair had it.
-pub fn is_what_was_lost(before: State, after: State, id: Int, delivery: Delivery) -> Bool {
-  delivery.count == 1
-    and before.laptops.get(id) is some(was)
-    and was.condition.is_usable(delivery.part)
-    and before.recipient_of(id, delivery.part) is none
-    and before.models.get(was.model_id) is some(model)
-    and model.types.get(delivery.part) == delivery.part_type
-    and after.laptops.get(id)?.condition.parts.get(delivery.part) == :missing
-}
-
-// A part that has been taken out is in one delivery, and is missing from any record of its laptop.
-pub fn taken_out_parts_stay_out(before: State, after: State) -> Bool {
-  after.laptops.all_changes(before.laptops, (id, _, _) => lacks_what_was_taken_out(after, id))
-    and after.deliveries.all_changes(before.deliveries, (_, _, saved) => {
-      id = saved?.taken_from else return true
-      lacks_what_was_taken_out(after, id)
-    })
-}
-
-// Its id has to be used up, or a later laptop could be given it.
-fn lacks_what_was_taken_out(db: State, id: Int) -> Bool {
-  id <= db.last_laptop_id
-    and Part.all.all(part => match db.deliveries.count_by(it => it.part, part_key(id, part)) {
-      0 => true
-      1 => not db.laptops.has(id) or db.laptops.get(id)?.condition.parts.get(part) == :missing
-      else => false
-    })
-}
-
-// Whether the change has touched an open repair that had one of this delivery's parts.
-pub fn is_promise_changed(before: State, after: State, delivery_id: Int) -> Bool {
-  not after.repairs.all_old_rows(before.repairs, repair => {
-    repair.is_finished()
-      or Part.all.all(part => repair.sources.get(part) != some(:loose(delivery_id)))
-  })
-}
-
-// The repair's storage has been marked as not wiped, or written off if it's loose. The repair has
-// been released, or else the report is counted and only its storage has changed.
-pub fn only_stops_its_storage(before: State, after: State, was: Repair, saved: Repair?) -> Bool {
-  is_stopped = match was.sources.storage {
-    some(:donor(id)) => after.laptops.get(id)?.condition.is_wiped == false
-    some(:loose(id)) =>
-      after.deliveries.get(id)?.written_off != before.deliveries.get(id)?.written_off
-    none => false
+      // This one has no guard, since a row that an earlier release saved may break it.
+      proved require if is_valid(before) and only_broken_give(before) { only_broken_give(after) }
+    }
   }
 
-  now = saved else return is_stopped
-  sources = Sources { ..was.sources, storage: now.sources.storage }
-  is_stopped
-    and now.reports > was.reports
-    and now == Repair { ..was, sources, reports: now.reports }
-}
+  // How rows agree with one another. A new release also tests these on all the rows that it finds.
+  fn invariants(before: State, after: State, edit checks: saved_state.Checks) {
+    is_listed = laptop_rules.is_every_model_listed(before, after)
+    kept = checks.keeps_rule("every laptop's model is listed", is_listed)
+    proved require kept
 
-pub fn is_in_last_hold(db: State, id: Int, repair: Repair) -> Bool {
-  arrival = db.laptops.get(id)?.last_hold else return false
-  db.holds.get(arrival) is some(hold) and hold.laptop_id == id and hold.repair == repair
-}
-
-// The hold has taken a finished repair off its laptop, which is now here and not fit to leave.
-pub fn stops_a_repaired_laptop(before: State, after: State, hold: Hold) -> Bool {
-  id = hold.laptop_id
-  before.repairs.get(id) == hold.repair
-    and hold.repair.is_finished()
-    and not after.repairs.has(id)
-    and after.laptops.get(id) is some(laptop)
-    and not is_fit_for_school(after, id, laptop)
-}
-
-// Whether the storage that the laptop ends up with is another's, or else has been wiped.
-pub fn keeps_only_wiped_storage(db: State, id: Int, repair: Repair) -> Bool {
-  claim if result and repair.sources.storage is none {
-    db.laptops.row(id) is some(it) and it.condition.is_wiped
+    repair_rules.guard_no_part_promised_twice(before, after, edit checks)       // rule 1
+    repair_rules.guard_no_donor_repaired(before, after, edit checks)            // rule 2
+    repair_rules.guard_every_fault_fixed(before, after, edit checks)            // rule 3
+    repair_rules.guard_only_wiped_storage_promised(before, after, edit checks)  // rule 4
+    hold_rules.guard_given_parts_stay_given(before, after, edit checks)         // rule 8
+    delivery_rules.guard_no_delivery_overdrawn(before, after, edit checks)      // rule 9
+    delivery_rules.guard_taken_out_parts_stay_out(before, after, edit checks)   // rule 11
   }
-
-  repair.sources.storage is not none or db.laptops.get(id)?.condition.is_wiped == true
-}
-
-pub fn is_fit_for_school(db: State, id: Int, laptop: Laptop) -> Bool {
-  claim result == works_and_is_wiped(db, id, laptop)
-
-  not laptop.condition.is_beyond_repair and not db.gives_parts(id) and Part.all.all(part => {
-    laptop.condition.is_usable(part)
-      or (db.repairs.get(id) is some(repair)
-        and repair.is_finished()
-        and repair.sources.get(part) is not none)
-  })
 }

@@ -1,5 +1,7 @@
-// What the server saves, and the rules that it follows. Rows are held in memory, and each change is
-// synced to a log on disk before the reply is sent.
+// What the server saves. Rows are held in memory, and each change is synced to a log on disk before
+// the reply is sent. rules.stet has the rules that every change has to keep.
+part rules
+
 import fields
 import server/members
 import server/saved_state
@@ -7,20 +9,12 @@ import server/store
 import ../share/condition { Condition }
 import ../share/events { DeliveryEvent, Event }
 import ../share/parts { Part, PerPart, Source, Sources }
-import ../share/spelling { Crate, ModelName, PartType, Serial, has_no_small_letters, serial_key }
-import ./journal
+import ../share/spelling { Crate, ModelName, PartType, Serial, serial_key }
 import ./roles { Role }
-import ./rules {
-  all_affected, deliveries_add_up, fixes_every_fault, has_only_more_written_off,
-  has_parts_to_itself, held_parts_stay_given, is_apart_from_donors, is_fit_for_school,
-  is_in_last_hold, is_promise_changed, is_what_was_lost, keeps_only_wiped_storage,
-  only_stops_its_storage, stops_a_repaired_laptop, taken_out_parts_stay_out,
-  takes_only_wiped_storage,
-}
 import ./state_lemmas
 import ./state_spec {
-  held_repair_has, is_promised_or_given, is_taken_out, is_valid, no_delivery_overdrawn,
-  number_fitted, number_free, number_promised, only_broken_give, repair_has,
+  has_lost, held_repair_has, is_promised_or_given, is_taken_out, number_fitted, number_free,
+  number_promised, repair_has,
 }
 
 // A form shows the message that follows each `where`.
@@ -47,7 +41,7 @@ pub data Laptop {
 // A lower number arrived earlier. A laptop that's held back counts as arriving again.
 pub fn Laptop.arrival(self, id: Int) -> Int { @last_hold else id }
 
-// `serial_key` isn't unique, since older records may share one. `State.rules` lets no more do so.
+// `serial_key` isn't unique, since older records may share one. A rule lets no more do so.
 pub data LaptopIndexes { serial_key: store.Index<Text>, model: store.Index<Text> }
 
 pub LaptopIndexes is store.Indexes<Int, Laptop> {
@@ -218,6 +212,8 @@ pub fn State.recipient_of(self, donor_id: Int, part: Part) -> Recipient? {
       }
   }
 
+  claim if result is some(it) and it.repair.is_finished() { has_lost(self, donor_id, part) }
+
   if @repairs.all_with_key(it => it.part, part_key(donor_id, part)).keys().first() is some(id) {
     return Recipient { id, repair: @repairs.get(id) else panic("an index only has saved rows") }
   }
@@ -306,243 +302,4 @@ pub const store_options: saved_state.Options = saved_state.Options {
     // the rest, so say that in your README.
     top_role: Role.admin.rank(),
   },
-}
-
-pub State is saved_state.Stored {
-  keeps_members = true
-  keeps_jobs = true
-  staff_role = Role.engineer.rank()  // The lowest rank for an export that takes `Staff`.
-
-  fn add_to_change(before: State, edit after: State, edit tx: saved_state.Tx) {
-    journal.record_change(before, edit after, edit tx)
-  }
-
-  // This runs after every change, whichever mutation, job or sign-up made it. If a rule is broken,
-  // nothing is saved.
-  fn rules(before: State, after: State, edit tx: saved_state.Tx) {
-    State {
-      names,
-      models,
-      laptops,
-      last_laptop_id,
-      repairs,
-      holds,
-      history,
-      deliveries,
-      last_delivery_id,
-      delivery_history,
-    } = after
-
-    is_engineer = tx.role >= Role.engineer.rank()
-
-    only_own_name = names.all_changes(before.names, (member_id, _, _) => member_id == tx.user_id)
-    tx.guard_rule("only an engineer can set someone else's name", only_own_name or is_engineer)
-
-    same_models = models.all_changes(before.models, (_, _, _) => false)
-    kept_models =
-      tx.keeps_rule("only an engineer can change the models", same_models or is_engineer)
-    proved require kept_models
-
-    none_removed = laptops.all_changes(before.laptops, (_, _, saved) => saved is not none)
-    kept_none_removed =
-      tx.keeps_rule("only an engineer can remove a laptop", none_removed or is_engineer)
-    proved require kept_none_removed
-
-    // The planner goes by the order of arrival, and the history is kept by id.
-    in_order = last_laptop_id >= before.last_laptop_id
-      and laptops.all_changes(before.laptops, (id, was, saved) => {
-        laptop = saved else return true
-        (was is not none or before.last_laptop_id < id <= last_laptop_id)
-          and (was?.last_hold == laptop.last_hold
-            or (laptop.last_hold is some(it) and before.last_laptop_id < it <= last_laptop_id))
-      })
-
-    kept_in_order = tx.keeps_rule("ids count up as laptops arrive", in_order)
-    proved require kept_in_order
-
-    in_own_name =
-      repairs.all_new_values(before.repairs, it => it.technician_id, id => id == tx.user_id)
-    kept_in_own_name = tx.keeps_rule("nobody claims a repair for someone else", in_own_name)
-    proved require kept_in_own_name
-
-    only_own = repairs.all_changes(before.repairs, (_, was, saved) => {
-      repair = was else return true
-      repair.is_finished()
-        or repair.technician_id == tx.user_id
-        or only_stops_its_storage(before, after, repair, saved)
-    })
-
-    kept_only_own = tx.keeps_rule(
-      "only its technician or an engineer can change a repair, except to stop its storage",
-      only_own or is_engineer,
-    )
-    proved require kept_only_own
-
-    same_technician = repairs.all_changes(before.repairs, (_, was, saved) => {
-      was is none or saved is none or was?.technician_id == saved?.technician_id
-    })
-
-    kept_same_technician = tx.keeps_rule("a repair keeps its technician", same_technician)
-    proved require kept_same_technician
-
-    // It may only move to its laptop's hold, and stays there for good.
-    only_open = holds.all_old_rows(before.holds, _ => false)
-      and repairs.all_changes(before.repairs, (id, was, saved) => {
-        repair = was else return true
-        not repair.is_finished() or (saved is none and is_in_last_hold(after, id, repair))
-      })
-
-    kept_only_open = tx.keeps_rule("a finished repair is never changed", only_open)
-    proved require kept_only_open
-
-    holds_stop = holds.all_changes(before.holds, (_, _, saved) => {
-      hold = saved else return true
-      stops_a_repaired_laptop(before, after, hold)
-    })
-
-    kept_holds_stop = tx.keeps_rule("a hold stops a repaired laptop from leaving", holds_stop)
-    proved require kept_holds_stop
-
-    held_stay = laptops.all_changes(before.laptops, (_, was, saved) => {
-      was?.last_hold is none or saved is not none
-    })
-
-    kept_held_stay = tx.keeps_rule("a laptop that has been held back isn't removed", held_stay)
-    proved require kept_held_stay
-
-    wiped_first = repairs.all_changes(before.repairs, (id, _, saved) => {
-      repair = saved else return true
-      not repair.is_finished() or keeps_only_wiped_storage(after, id, repair)
-    })
-
-    kept_wiped_first = tx.keeps_rule("a repair isn't finished with unwiped storage", wiped_first)
-    proved require kept_wiped_first
-
-    leaves_fit = laptops.all_changes(before.laptops, (id, _, saved) => {
-      laptop = saved else return true
-      not laptop.has_left or is_fit_for_school(after, id, laptop)
-    })
-
-    kept_leaves_fit = tx.keeps_rule("a laptop only leaves if it works and is wiped", leaves_fit)
-    proved require kept_leaves_fit
-
-    is_held = laptops.all_changes(before.laptops, (id, was, saved) => {
-      laptop = saved else return true
-      is_news = was?.condition.is_wiped == true and not laptop.condition.is_wiped
-      not (is_news and is_fit_for_school(after, id, laptop))
-    })
-
-    tx.guard_rule("a laptop isn't left ready to go once it's marked as not wiped", is_held)
-
-    only_present = laptops.all_old_rows(before.laptops, laptop => not laptop.has_left)
-    kept_only_present = tx.keeps_rule("a laptop that has left is never changed", only_present)
-    proved require kept_only_present
-
-    // These two only look at what a change spells anew, since older records may break them.
-    are_capitals = laptops.all_new_values(before.laptops, it => it.serial, has_no_small_letters)
-      and laptops.all_new_values(before.laptops, it => it.crate, has_no_small_letters)
-      and deliveries.all_new_values(before.deliveries, it => it.crate, has_no_small_letters)
-    tx.guard_rule("serial numbers and crates are saved in capitals", are_capitals)
-
-    only_once = laptops.all_changes(before.laptops, (id, was, saved) => {
-      laptop = saved else return true
-      was?.serial == laptop.serial or after.holders_of(laptop.serial).all(it => it == id)
-    })
-
-    kept_only_once = tx.keeps_rule("a serial number isn't checked in twice", only_once)
-    proved require kept_only_once
-
-    only_grows = history.all_old_rows(before.history, _ => false)
-      and delivery_history.all_old_rows(before.delivery_history, _ => false)
-    kept_only_grows = tx.keeps_rule("the history is never changed", only_grows)
-    proved require kept_only_grows
-
-    // The oldest delivery is used first.
-    newest_last = last_delivery_id >= before.last_delivery_id
-      and deliveries.all_changes(before.deliveries, (id, was, _) => {
-        was is not none or before.last_delivery_id < id <= last_delivery_id
-      })
-
-    kept_newest_last = tx.keeps_rule("ids count up as deliveries arrive", newest_last)
-    proved require kept_newest_last
-
-    as_delivered = deliveries.all_changes(before.deliveries, (_, was, saved) => {
-      delivered = was else return true
-      saved is some(it) and has_only_more_written_off(it, delivered)
-    })
-
-    kept_as_delivered = tx.keeps_rule("a delivery is never edited or removed", as_delivered)
-    proved require kept_as_delivered
-
-    // A technician's report writes off the one part that a repair had, or one free drive.
-    none_written_off = deliveries.all_changes(before.deliveries, (id, was, saved) => {
-      delivery = saved else return true
-      more = delivery.written_off - (was?.written_off else 0)
-      more == 0
-        or (more == 1 and (delivery.part == :storage or is_promise_changed(before, after, id)))
-    })
-
-    kept_none_written_off = tx.keeps_rule(
-      "only an engineer can write off free parts, except for one drive",
-      none_written_off or is_engineer,
-    )
-    proved require kept_none_written_off
-
-    as_lost = deliveries.all_changes(before.deliveries, (_, was, saved) => {
-      delivery = saved else return true
-      id = delivery.taken_from else return true
-      was is not none or is_what_was_lost(before, after, id, delivery)
-    })
-
-    kept_as_lost = tx.keeps_rule("loose stock gains just the part that a laptop loses", as_lost)
-    proved require kept_as_lost
-
-    if not tx.skips_proof {
-      proved require if is_valid(before) { is_held }
-
-      // `invariants` guards these seven as the server runs. Here they're proved without that.
-      proved require if is_valid(before) { state_spec.no_part_promised_twice(after) }
-      proved require if is_valid(before) { state_spec.no_donor_repaired(after) }
-      proved require if is_valid(before) { state_spec.every_fault_fixed(after) }
-      proved require if is_valid(before) { state_spec.only_wiped_storage_promised(after) }
-      proved require if is_valid(before) { state_spec.given_parts_stay_given(after) }
-      proved require if is_valid(before) { state_spec.taken_out_parts_stay_out(after) }
-      proved require if is_valid(before) and no_delivery_overdrawn(before) {
-        no_delivery_overdrawn(after)
-      }
-
-      // No laptop that works is taken apart.
-      proved require if is_valid(before) and only_broken_give(before) { only_broken_give(after) }
-    }
-  }
-
-  // These are also tested on all the rows that a new release finds.
-  fn invariants(before: State, after: State, edit checks: saved_state.Checks) {
-    State { models, laptops, .. } = after
-    has_model = laptops.all_new_values(
-      before.laptops,
-      laptop => laptop.model_id,
-      id => models.has(id),
-    )
-      and models.all_changes(
-        before.models,
-        (id, _, _) => models.has(id) or laptops.count_by(it => it.model, id) == 0,
-      )
-    kept_has_model = checks.keeps_rule("every laptop's model is listed", has_model)
-    proved require kept_has_model
-
-    checks.guard_rule("no part is promised twice", all_affected(before, after, has_parts_to_itself))
-    checks.guard_rule(
-      "a laptop that gives parts is never repaired",
-      all_affected(before, after, is_apart_from_donors),
-    )
-    checks.guard_rule("a repair fixes every fault", all_affected(before, after, fixes_every_fault))
-    checks.guard_rule(
-      "unwiped storage is never promised",
-      all_affected(before, after, takes_only_wiped_storage),
-    )
-    checks.guard_rule("a held-back laptop's parts stay given", held_parts_stay_given(before, after))
-    checks.guard_rule("a delivery's parts add up", deliveries_add_up(before, after))
-    checks.guard_rule("a part that's taken out stays out", taken_out_parts_stay_out(before, after))
-  }
 }

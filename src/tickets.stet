@@ -5,7 +5,7 @@ import ../share/events { Drive }
 import ../share/parts { Sources }
 import ./access
 import ./account
-import ./rules
+import ./rules/repair_rules
 import ./state { Repair, State }
 import ./tags { Move, Tag, moves_of, tag_of }
 
@@ -51,7 +51,7 @@ fn ticket_of(db: State, user: User, id: Int, repair: Repair) -> Ticket {
     claimed: claim_of(id, repair),
     laptop: tag_of(db, id),
     moves: moves_of(db, repair.sources),
-    needs_wiping: not rules.keeps_only_wiped_storage(db, id, repair),
+    needs_wiping: not repair_rules.keeps_only_wiped_storage(db, id, repair),
     unwiped: reported_since_claim(db, id),
     technician: account.name_of(db, repair.technician_id),
     is_mine: repair.technician_id == user.id,

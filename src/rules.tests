@@ -1,6 +1,10 @@
 // These tests break each rule on purpose. The mutations never do, so nothing else would notice if a
 // rule were weakened or removed.
+import ../share/parts { Part, PerPart, Source, Sources }
+import ../share/spelling { Crate, PartType, Serial }
 import ./depot { with_faults }
+import ./roles { Role }
+import ./state { Delivery, DeliveryEntry, Entry, Hold, Laptop, Model, PartCount, Repair }
 
 fn model_with(part_type: PartType) -> Model {
   Model { name: "A model", types: PerPart<PartType>.by(_ => part_type) }
