@@ -4,6 +4,7 @@ import server/backend { Tx, User }
 import ../share/condition { Condition, Problem }
 import ../share/events { Drive }
 import ../share/parts { Part, Source, Sources }
+import ../share/places { Place }
 import ./access
 import ./deliveries
 import ./journal
@@ -17,7 +18,7 @@ import ./state_spec {
   only_broken_give, repair_has,
 }
 import ./stock
-import ./tags { Place, place_of }
+import ./tags { place_of }
 import ./tickets { Claim, claim_of }
 
 // Corrects the donor's record, or writes off the loose part, and returns where the repair gets

@@ -1,11 +1,12 @@
 // The bench list, which has the repairs that can be claimed, in the order to do them.
 import extra/data_table { Query }
 import server/backend { User }
+import ../share/places { Move, Tag }
 import ./planner
 import ./search { Search }
 import ./state { State }
 import ./stock
-import ./tags { Move, Tag, moves_of, tag_of }
+import ./tags { moves_of, tag_of }
 
 // `place` is its position in the whole list, counting from 1.
 pub data Offer { place: Int, laptop: Tag, moves: List<Move> }

@@ -2,7 +2,7 @@
 import calls { Edit, ExportCall, Seen }
 import server/scenarios { TestClient }
 import ../share/condition { Condition, Health }
-import ../share/parts { Part, PerPart, Source, Sources }
+import ../share/parts { Part, PerPart, Sources }
 import ../share/spelling { Crate }
 import ../share/status { Status }
 import ./account { joined }
@@ -15,7 +15,6 @@ import ./people { invited }
 import ./repairs { Job }
 import ./shortages
 import ./state { PartCount }
-import ./tags { Move }
 import ./take_outs
 import ./tickets { Claim }
 
@@ -111,13 +110,6 @@ pub fn Depot.shortages(self) -> List<(Part, Int, Int)> {
 pub fn Depot.tally(self, delivery_id: Int) -> List<Int> {
   it = @ana.send(Server.deliveries.sheet(delivery_id)).delivery.tally
   [it.free, it.promised, it.fitted, it.written_off]
-}
-
-pub fn source_of(move: Move) -> Source {
-  match move.origin {
-    :laptop(donor) => :donor(donor.id)
-    :loose(loose) => :loose(loose.delivery_id)
-  }
 }
 
 pub fn Depot.status(self, id: Int) -> Status { @ana.send(Server.inventory.sheet(id)).status }

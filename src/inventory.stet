@@ -6,6 +6,7 @@ import server/backend { User }
 import ../share/condition { PartState }
 import ../share/events { Event }
 import ../share/parts { Part, PerPart }
+import ../share/places { LooseTag, Place }
 import ../share/status { Status }
 import ./access
 import ./account
@@ -15,7 +16,7 @@ import ./search { Search }
 import ./standing { part_state, status_of }
 import ./state { State }
 import ./stock
-import ./tags { LooseTag, Place, loose_tag_of, place_of, tag_of }
+import ./tags { loose_tag_of, place_of, tag_of }
 
 pub data LaptopRow {
   key id: Int,

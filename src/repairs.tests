@@ -1,13 +1,13 @@
 import tasks
 import test_tabs { css }
 import server/scenarios { becomes_true, kill, start, wait }
+import ./bench
 import ./depot {
-  claiming, fine, one, open_depot, source_of, spare, stocked_depot, stuck, two, with_faults, wreck,
+  claiming, fine, one, open_depot, spare, stocked_depot, stuck, two, with_faults, wreck,
 }
+import ./inventory
 import ./main { play }
 import ./tickets
-import ./bench
-import ./inventory
 
 with scenarios
 
@@ -58,7 +58,8 @@ test "when everyone claims everything at once, two screens make two repairs" {
         tasks.map_index(9, i => people[i % 3].post_call(claiming(patients[2 - i / 3], [:screen])))
       expect replies.count(reply => reply.status() == 200) == 2
       expect replies.all(reply => reply.status() < 500)
-      promised = depot.ana.send(Server.tickets.open()).map(ticket => source_of(ticket.moves[0]))
+      promised =
+        depot.ana.send(Server.tickets.open()).map(ticket => ticket.moves[0].origin.source())
       expect promised.filter_map(it => it.donor_id()).sorted() == donors
     })
   })
@@ -113,7 +114,7 @@ test "a claim is made once whatever the network does, and outlasts a restart" wi
     expect tab.is_visible("Your repair") and not tab.has_text(css("body"), "already claimed")
     kill()
     start([])
-    expect depot.bruno.send(Server.tickets.open()).map(it => source_of(it.moves[0]))
+    expect depot.bruno.send(Server.tickets.open()).map(it => it.moves[0].origin.source())
       == [:donor(wreck)]
     expect depot.bruno.send(Server.inventory.sheet(wreck)).parts.screen.state == :promised
   })
@@ -127,7 +128,7 @@ test "a claim is saved whole and once, even if the server crashes or its disk fa
     _ = simulate(() => same_call.post_call(claiming(two, [:keyboard, :battery])))
     _ = same_call.send(claiming(two, [:keyboard, :battery]))
     moves = depot.bruno.send(Server.tickets.open()).flat_map(ticket => copy ticket.moves)
-    expect moves.map(source_of) == [:donor(spare), :donor(spare)]
+    expect moves.map(move => move.origin.source()) == [:donor(spare), :donor(spare)]
   })
 }
 

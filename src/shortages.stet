@@ -1,6 +1,7 @@
 // What the laptops that can't be fixed yet are waiting for.
 import server/backend { User }
 import ../share/parts { Part }
+import ../share/places { Tag }
 import ../share/spelling { name_key }
 import ./planner { Lots, Stock }
 import ./planner_spec { each_lacks_a_part }
@@ -10,7 +11,7 @@ import ./shortages_spec {
 }
 import ./state { State }
 import ./stock
-import ./tags { Tag, tag_of }
+import ./tags { tag_of }
 
 // `short` is how many more it would take to give one to each laptop in `waiting`, after the `spare`
 // ones. `to_wipe` has the broken laptops whose storage would do once it's wiped, up to that number.

@@ -1,19 +1,8 @@
 // How the screens and the refusals refer to a laptop, a delivery or a repair.
-import ../share/condition { Condition }
 import ../share/parts { Part, Source, Sources }
+import ../share/places { LooseTag, Move, Place, Tag }
 import ./account
 import ./state { Repair, State }
-
-// Enough to find a laptop on the shelves, and to see how broken it is.
-pub data Tag { key id: Int, serial: Text, model: Text, crate: Text, condition: Condition }
-
-// Enough to find a loose part.
-pub data LooseTag { delivery_id: Int, part_type: Text, crate: Text }
-
-pub type Place = laptop(Tag) | loose(LooseTag)
-
-// One part of a repair, and where it comes from.
-pub data Move { key part: Part, origin: Place }
 
 pub fn tag_of(db: State, id: Int) -> Tag {
   laptop = db.laptops.get(id) else panic("repairs and plans only name laptops that exist")

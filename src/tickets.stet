@@ -3,11 +3,12 @@ import server/backend { User }
 import ../share/condition { Problem }
 import ../share/events { Drive }
 import ../share/parts { Sources }
+import ../share/places { Move, Tag }
 import ./access
 import ./account
 import ./rules/repair_rules
 import ./state { Repair, State }
-import ./tags { Move, Tag, moves_of, tag_of }
+import ./tags { moves_of, tag_of }
 
 // All that a decision about a repair depends on.
 pub data Claim { laptop_id: Int, claimed_at: Moment, sources: Sources, reports: Int = 0 }

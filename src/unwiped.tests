@@ -5,19 +5,19 @@ import test_tabs { BrowserTab, css, role }
 import server/scenarios { TestClient, becomes_true, kill, start, wait }
 import ../share/condition { Problem }
 import ../share/parts { Part }
+import ../share/places { Place }
 import ./account { signed_in }
+import ./bad_parts
 import ./depot {
   Depot, claiming, correct, open_depot, reporting_unwiped, taking_out, with_faults, writing_off,
 }
-import ./main { play }
-import ./tags { Place }
-import ./repairs
+import ./dispatch
 import ./holds
 import ./inventory
-import ./dispatch
-import ./tickets
-import ./bad_parts
 import ./laptops
+import ./main { play }
+import ./repairs
+import ./tickets
 
 with scenarios
 

@@ -5,16 +5,15 @@ import extra/data_table { Query }
 import server/scenarios { Reply, TestClient, kill, start, wait }
 import ../share/condition { Condition, Health, Problem }
 import ../share/parts { Part, PerPart, Sources }
+import ../share/places { Move }
 import ../share/status { Status }
 import ./bad_parts
 import ./bench
 import ./books {
   Action, Bin, BinRow, Books, Card, Item, Offer, OpenTicket, Person, Record, Row, Screens, Step,
 }
-import ./depot {
-  Depot, claiming, open_depot, reporting_unwiped, source_of, taking_out, writing_off,
-}
 import ./deliveries { DeliveryDetails }
+import ./depot { Depot, claiming, open_depot, reporting_unwiped, taking_out, writing_off }
 import ./dispatch
 import ./holds
 import ./inventory
@@ -23,7 +22,6 @@ import ./main { play }
 import ./models { ModelDetails, model }
 import ./repairs
 import ./shortages
-import ./tags { Move }
 import ./tickets { Claim }
 
 const steps_in_a_day = 140
@@ -322,5 +320,5 @@ pub fn screens_of(depot: Depot) -> Screens {
 }
 
 fn sources_of(moves: [Move]) -> Sources {
-  Sources.by(part => source_of(try moves.first_where(move => move.part == part)))
+  Sources.by(part => moves.first_where(move => move.part == part)?.origin.source())
 }

@@ -4,10 +4,8 @@ import calls
 import router
 import extra/data_table/pagination { Pagination }
 import widgets/toasts
-import ../../share/parts { Source }
 import ../../src/bench { Offer, Totals }
 import ../../src/repairs { Job }
-import ../../src/tags { Place }
 import ../../src/tickets { Ticket }
 import ./labels { LaptopCard, LaptopLink, MoveList }
 import ./layout { Shell }
@@ -122,7 +120,7 @@ view OfferRow(offer: Offer) {
 
 fn claim_repair(take offer: Offer, take seen: calls.Seen<Job>) {
   sources = await Server.repairs.claim_repair(seen)
-  if offer.moves.any(move => sources.get(move.part) != source_of(move.origin)) {
+  if offer.moves.any(move => sources.get(move.part) != move.origin.source()) {
     toasts.show(
       "The stock has changed, so check where this repair's parts now come from.",
       kind: :warning,
@@ -131,11 +129,4 @@ fn claim_repair(take offer: Offer, take seen: calls.Seen<Job>) {
   }
 
   router.push("/laptops/{offer.laptop.id}")
-}
-
-fn source_of(origin: Place) -> Source {
-  match origin {
-    :laptop(donor) => :donor(donor.id)
-    :loose(loose) => :loose(loose.delivery_id)
-  }
 }

@@ -14,9 +14,9 @@ view DeliveriesScreen(
   edit page: Int = 1,
   edit page_size: Int = 25,
 ) at "/loose-parts" in Shell {
-  live found = await Server.deliveries.list(Query { page: @page, page_size: @page_size })
+  live found = await Server.deliveries.list(query_of(@page, @page_size))
   live all_models = await Server.models.list()
-  live asked = Query { page: @page, page_size: @page_size }
+  live asked = query_of(@page, @page_size)
   live table = data_table.table(
     @found.rows,
     row => "{row.id}",
@@ -56,6 +56,9 @@ view DeliveriesScreen(
     <data_table.Footer table={@table}/>
   </section>
 }
+
+// An awaited query's arguments can't use a live value, so the screen calls this for both.
+fn query_of(page: Int, page_size: Int) -> Query { Query { page, page_size } }
 
 // The newest always comes first.
 fn columns() -> List<data_table.Column> {

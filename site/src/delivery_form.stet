@@ -7,7 +7,7 @@ import ../../src/deliveries { DeliveryDetails }
 import ../../src/models { ListedModel }
 import ./enter { stop_enter }
 import ./layout { Field }
-import ./model_forms { TypeField }
+import ./type_field { TypeField }
 
 // It starts with the part, the type and the number that it's given, which a shortage may have.
 pub view DeliveryForm(part: Part, part_type: Str, count: Int?, all: [ListedModel]) {

@@ -1,10 +1,9 @@
 // One delivery: what has become of its parts, and who did what.
-import avatar { Avatar }
 import calls
 import widgets/dialog
-import widgets/relative_time { RelativeTime }
 import ../../src/account
 import ../../src/deliveries { DeliveryRow, WrittenOff }
+import ./history { DeedRow, History }
 import ./labels { LaptopLink }
 import ./layout { Field, Shell }
 
@@ -31,27 +30,19 @@ view DeliveryScreen(id: Int) at "/loose-parts/{id}" in Shell {
     <div><dt>"Written off"</dt><dd>"{@delivery.tally.written_off}"</dd></div>
   </dl>
   if @is_engineer { <WriteOffForm delivery={@delivery}/> }
-  <section>
-    <h2>"History"</h2>
-    <ul class="list history">
-      for deed in @sheet.history {
-        <li>
-          <Avatar name={deed.who}/>
-          <div class="deed">
-            "{deed.who} {deed.event.words()}"
-            if deed.laptop is some(laptop) {
-              if laptop.serial is some(serial) {
-                " " <LaptopLink id={laptop.id} serial={serial}/>
-              } else {
-                " a laptop that has since been removed"
-              }
-            }
-          </div>
-          <RelativeTime class="muted" at={deed.at} is_past={true}/>
-        </li>
-      }
-    </ul>
-  </section>
+  <History>
+    for deed in @sheet.history {
+      <DeedRow who={deed.who} words={deed.event.words()} at={deed.at}>
+        if deed.laptop is some(laptop) {
+          if laptop.serial is some(serial) {
+            " " <LaptopLink id={laptop.id} serial={serial}/>
+          } else {
+            " a laptop that has since been removed"
+          }
+        }
+      </DeedRow>
+    }
+  </History>
 }
 
 fn written_off(delivery: DeliveryRow) -> WrittenOff {

@@ -17,23 +17,9 @@ view InventoryScreen(
   edit page: Int = 1,
   edit page_size: Int = 25,
 ) at "/laptops" in Shell {
-  live found = await Server.inventory.list(Query {
-    search: @search,
-    filter: @filter,
-    sort: @sort,
-    page: @page,
-    page_size: @page_size,
-  })
-
+  live found = await Server.inventory.list(query_of(@search, @filter, @sort, @page, @page_size))
   live all_models = await Server.models.list()
-  live asked = Query {
-    search: @search,
-    filter: @filter,
-    sort: @sort,
-    page: @page,
-    page_size: @page_size,
-  }
-
+  live asked = query_of(@search, @filter, @sort, @page, @page_size)
   live table = data_table.table(
     @found.rows,
     row => "{row.id}",
@@ -67,6 +53,11 @@ view InventoryScreen(
     }
   </data_table.DataTable>
   <tooltips.Tooltips/>
+}
+
+// An awaited query's arguments can't use a live value, so the screen calls this for both.
+fn query_of(search: Str, filter: Str, sort: Str, page: Int, page_size: Int) -> Query {
+  Query { search, filter, sort, page, page_size }
 }
 
 fn columns(all_models: [ListedModel]) -> List<data_table.Column> {

@@ -1,8 +1,8 @@
 // Small pieces that name a part or a laptop in the same way on every screen.
 import icons { Icon }
 import ../../share/parts { Part }
+import ../../share/places { LooseTag, Move, Tag }
 import ../../share/status { Status }
-import ../../src/tags { LooseTag, Move, Tag }
 import ./drawing { Drawing }
 
 pub view PartIcon(part: Part) {

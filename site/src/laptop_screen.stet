@@ -1,11 +1,10 @@
 // One laptop: where it stands, and what has become of each part.
-import avatar { Avatar }
 import icons { Icon }
-import widgets/relative_time { RelativeTime }
 import ../../share/parts { Part, PerPart }
 import ../../src/inventory { PartLine }
 import ../../src/tickets
 import ./drawing { Drawing }
+import ./history { DeedRow, History }
 import ./labels { CrateLink, LaptopLink, PartIcon, StatusBadge }
 import ./laptop_buttons { RemoveButton, SendBackButton, WipeButton }
 import ./layout { Shell }
@@ -75,21 +74,13 @@ view LaptopScreen(id: Int) at "/laptops/{id}" in Shell {
       <TakeOutForm id={id} serial={@details.serial} part={part} on.close={@taking_out = none}/>
     }
   </section>
-  <section>
-    <h2>"History"</h2>
-    <ul class="list history">
-      for deed in @deeds {
-        <li>
-          <Avatar name={deed.who}/>
-          <div class="deed">
-            "{deed.who} {deed.event.words()}"
-            if deed.loose is some(loose) { " " <CrateLink loose={loose}/> }
-          </div>
-          <RelativeTime class="muted" at={deed.at} is_past={true}/>
-        </li>
-      }
-    </ul>
-  </section>
+  <History>
+    for deed in @deeds {
+      <DeedRow who={deed.who} words={deed.event.words()} at={deed.at}>
+        if deed.loose is some(loose) { " " <CrateLink loose={loose}/> }
+      </DeedRow>
+    }
+  </History>
 }
 
 view PartRow(part: Part, line: PartLine, is_for_parts: Bool, on.take_out) {

@@ -7,7 +7,8 @@ import ../../share/parts { Part }
 import ../../src/account
 import ../../src/models { ListedModel }
 import ./layout { Shell }
-import ./model_forms { ModelEditor, NewModelForm, names_with }
+import ./model_forms { ModelEditor, NewModelForm }
+import ./type_field { names_with }
 
 view ModelsScreen() at "/models" in Shell {
   live all = await Server.models.list()

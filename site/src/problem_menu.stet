@@ -4,8 +4,8 @@ import widgets/dialog
 import widgets/menus
 import widgets/toasts
 import ../../share/condition { Problem }
+import ../../share/places { Move }
 import ../../src/bad_parts
-import ../../src/tags { Move }
 import ../../src/tickets { Claim, Ticket }
 
 pub view ProblemMenu(ticket: Ticket, move: Move) {

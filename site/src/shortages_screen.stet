@@ -1,6 +1,6 @@
 // The parts that the depot is short of, and the laptops that are waiting for them.
+import ../../share/places { Tag }
 import ../../src/shortages { Shortage }
-import ../../src/tags { Tag }
 import ./labels { LaptopLink, PartIcon }
 import ./layout { Shell }
 

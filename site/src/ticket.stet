@@ -4,8 +4,8 @@ import router
 import widgets/dialog
 import widgets/relative_time { RelativeTime }
 import widgets/toasts
+import ../../share/places { Move }
 import ../../src/repairs
-import ../../src/tags { Move }
 import ../../src/tickets { Ticket }
 import ./labels { CrateLink, LaptopLink, PartIcon }
 import ./problem_menu { ProblemMenu }
