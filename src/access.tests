@@ -3,7 +3,8 @@ import server/access_test { Customer }
 import server/scenarios { TestClient, anonymous }
 import server/two_worlds
 import ./account { joined, signed_in }
-import ./depot { Depot, claiming, taking_out, with_faults }
+import ./depot { Depot, claiming, taking_out }
+import ./fixtures { with_faults }
 import ./holds
 import ./inventory
 import ./laptops { LaptopDetails }
@@ -38,7 +39,7 @@ test "only staff can tell what a member's email address is" with scenarios {
 
 // The test above can't make up a hold, a take-out or a removal, which have to match what's saved.
 fn repair_and_hold_back(user: TestClient, admin: TestClient) {
-  xo = admin.send(Server.models.add(models.model("XO", "Small")))
+  xo = admin.send(Server.models.add(fixtures.model("XO", "Small")))
   depot = Depot { elena: admin, ana: user, bruno: user, xo, mg: xo }
   id = depot.add("A", with_faults([:screen]))
   donor_id = depot.add("D", with_faults([:battery]))
@@ -95,7 +96,7 @@ fn set_up_users(name: Str) -> Customer {
 // The test copies these calls, since it can't work out that missing storage is never wiped, or
 // that a delivery of storage has to be.
 fn stock_the_depot(name: Str, user: TestClient, admin: TestClient) {
-  model_id = admin.send(Server.models.add(models.model("XO {name}", "Small")))
+  model_id = admin.send(Server.models.add(fixtures.model("XO {name}", "Small")))
   var condition = with_faults([], is_wiped: false)
   condition.parts.storage = :missing
   details = LaptopDetails { serial: "S-{name}", model_id, crate: "C1", condition }

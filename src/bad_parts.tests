@@ -1,8 +1,9 @@
 import test_tabs { css }
 import server/scenarios { wait }
-import ./depot { claiming, one, open_depot, spare, stocked_depot, two, with_faults, wreck }
-import ./main { play }
+import ./depot { claiming, one, open_depot, spare, stocked_depot, two, wreck }
+import ./fixtures { with_faults, wrecked, wrecked_with }
 import ./inventory
+import ./main { play }
 
 with scenarios
 
@@ -40,8 +41,8 @@ test "storage that turns out to be no good isn't offered again" {
   play(() => {
     depot = open_depot()
     patient = depot.add("A", with_faults([:storage]))
-    _ = depot.add("B", with_faults([], is_beyond_repair: true))
-    _ = depot.add("C", with_faults([], is_wiped: false, is_beyond_repair: true))
+    _ = depot.add("B", wrecked)
+    _ = depot.add("C", wrecked_with([], is_wiped: false))
     _ = depot.ana.send(claiming(patient, [:storage]))
     problem: Problem = each(:faulty, :missing, :not_wiped)
     expect depot.ana.send(Server.bad_parts.report(depot.seen_claim(patient), :storage, problem))
@@ -112,7 +113,7 @@ test "after a report, the next part is salvage, then loose, then another laptop'
     _ = depot.add("B", with_faults([:screen]))
     whole = depot.add("C", with_faults([:keyboard, :battery]))
     second = depot.deliver(:screen, 1)
-    dead = depot.add("D", with_faults([:keyboard, :battery], is_beyond_repair: true))
+    dead = depot.add("D", wrecked_with([:keyboard, :battery]))
     for next in [Source.donor(dead), :loose(second), :donor(whole)] {
       _ = depot.ana.send(Server.bad_parts.report(depot.seen_claim(a), :screen, :faulty))
       expect depot.seen_claim(a).value.sources.screen == next

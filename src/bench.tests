@@ -1,6 +1,7 @@
 import test_tabs { css }
 import server/scenarios
-import ./depot { open_depot, stocked_depot, with_faults }
+import ./depot { open_depot, stocked_depot }
+import ./fixtures { with_faults, wrecked }
 import ./main { play }
 
 with scenarios
@@ -35,9 +36,7 @@ test "an empty list says so, and a long one comes in pages" with test_tabs {
     tab = depot.ana.open_tab("/")
     expect tab.is_visible("No laptop can be fixed with the parts in stock.")
     for number in 1..=21 { _ = depot.add("A{number}", with_faults([:screen])) }
-    for number in 1..=21 {
-      _ = depot.add("B{number}", with_faults([], is_beyond_repair: true))
-    }
+    for number in 1..=21 { _ = depot.add("B{number}", wrecked) }
 
     tab.reload()
     expect tab.count(css(".offer")) == 20

@@ -1,7 +1,8 @@
 // Checking in one laptop after another, without waiting for the network.
 import test_tabs { BrowserTab, css }
 import server/scenarios { wait }
-import ./depot { Depot, open_depot, with_faults }
+import ./depot { Depot, open_depot }
+import ./fixtures { with_faults }
 import ./inventory
 import ./main { play }
 

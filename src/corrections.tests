@@ -4,15 +4,14 @@ import test_tabs { css }
 import server/scenarios
 import ../share/condition { Condition }
 import ../share/parts { Sources }
-import ./depot {
-  claiming, correct, fine, one, open_depot, stocked_depot, taking_out, with_faults, wreck,
-}
+import ./depot { claiming, correct, fine, one, open_depot, stocked_depot, taking_out, wreck }
+import ./dispatch
+import ./fixtures { with_faults, wrecked, wrecked_with }
+import ./inventory
 import ./laptops { LaptopDetails }
 import ./main { play }
-import ./dispatch
-import ./inventory
-import ./repairs
 import ./models
+import ./repairs
 
 with scenarios
 
@@ -65,7 +64,7 @@ test "a donor that has lost a part may turn out to have no other fault" {
     depot = open_depot()
     (first, second) =
       (depot.add("A", with_faults([:screen])), depot.add("B", with_faults([:battery])))
-    donor = depot.add("C", with_faults([], is_beyond_repair: true))
+    donor = depot.add("C", wrecked)
     _ = depot.ana.send(claiming(first, [:screen]))
     _ = depot.ana.send(claiming(second, [:battery]))
     depot.ana.send(Server.repairs.finish(depot.seen_claim(first)))
@@ -100,7 +99,7 @@ test "once reused storage has left the depot, the refusal gives no way to stop i
   play(() => {
     depot = open_depot(share_screens: false)
     a = depot.add("A", with_faults([:storage]))
-    d = depot.add("D", with_faults([], is_beyond_repair: true))
+    d = depot.add("D", wrecked)
     depot.repair(a, [:storage])
     depot.ana.send(Server.dispatch.send_back([a]))
     expect correct(depot, d, it => { it.condition.is_wiped = false }) fails e
@@ -110,7 +109,7 @@ test "once reused storage has left the depot, the refusal gives no way to stop i
 
     // With no advice to give, it no longer comes before the refusals of the other parts.
     _ = depot.ana.send(taking_out(d, :screen))
-    unwiped = with_faults([], is_wiped: false, is_beyond_repair: true)
+    unwiped = wrecked_with([], is_wiped: false)
     expect correct(depot, d, it => { it.condition = unwiped }) fails e
       and e.message.starts_with("The screen of D has been taken out")
   })
@@ -120,22 +119,22 @@ test "of several reasons to refuse, the wipe of promised storage comes first, an
   play(() => {
     depot = open_depot(share_screens: false)
     a = depot.add("A", with_faults([:screen, :storage]))
-    d = depot.add("D", with_faults([], is_beyond_repair: true))
+    d = depot.add("D", wrecked)
     _ = depot.ana.send(claiming(a, [:screen, :storage]))
     _ = depot.ana.send(taking_out(d, :keyboard))
     spoils = "That would spoil ana's repair of A, which has to be released first."
     refusals: List<(Condition, Text)> = [
       (
-        with_faults([:screen], is_wiped: false, is_beyond_repair: true),
+        wrecked_with([:screen], is_wiped: false),
         "This storage is promised to ana's repair of A. If it isn't wiped, open A and report it "
           + "on that repair, under \"Problem?\".",
       ),
-      (with_faults([:screen], is_beyond_repair: true), spoils),
+      (wrecked_with([:screen]), spoils),
       (
-        with_faults([:storage], is_beyond_repair: true),
+        wrecked_with([:storage]),
         "The keyboard of D has been taken out, so it has to stay marked as missing.",
       ),
-      (with_faults([], is_beyond_repair: true).without(:keyboard).without(:storage), spoils),
+      (wrecked.without(:keyboard).without(:storage), spoils),
     ]
 
     for (found, refusal) in refusals {

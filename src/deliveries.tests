@@ -1,9 +1,10 @@
 import calls { Edit, Seen }
 import test_tabs { css }
 import server/scenarios { wait }
-import ./depot { Depot, open_depot, with_faults, writing_off }
+import ./depot { Depot, open_depot, writing_off }
+import ./fixtures { model, with_faults }
 import ./main { play }
-import ./models { model }
+import ./models
 
 with scenarios
 

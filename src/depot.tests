@@ -1,16 +1,17 @@
 // Helpers that set up a depot for a scene.
 import calls { Edit, ExportCall, Seen }
 import server/scenarios { TestClient }
-import ../share/condition { Condition, Health }
-import ../share/parts { Part, PerPart, Sources }
+import ../share/condition { Condition }
+import ../share/parts { Part, Sources }
 import ../share/spelling { Crate }
 import ../share/status { Status }
 import ./account { joined }
 import ./bench
 import ./deliveries { DeliveryDetails, WrittenOff }
+import ./fixtures { model, with_faults }
 import ./inventory
 import ./laptops { LaptopDetails }
-import ./models { model }
+import ./models
 import ./people { invited }
 import ./repairs { Job }
 import ./shortages
@@ -29,15 +30,6 @@ pub fn open_depot(share_screens: Bool = true) -> Depot {
   xo = elena.send(Server.models.add(model("XO", "Small")))
   mg = elena.send(Server.models.add(larger))
   Depot { elena, ana: joined("ana"), bruno: joined("bruno"), xo, mg }
-}
-
-pub fn with_faults(
-  faults: [Part],
-  is_wiped: Bool = true,
-  is_beyond_repair: Bool = false,
-) -> Condition {
-  parts = PerPart<Health>.by(part => if faults.has(part) { :faulty } else { :working })
-  Condition { parts, is_wiped, is_beyond_repair }
 }
 
 // Ana checks in a laptop, which is an XO unless a model is given. Returns its id.

@@ -1,11 +1,12 @@
 import calls { Edit, Seen }
 import test_tabs { css }
 import server/scenarios
-import ./depot { claiming, fine, one, stocked_depot, stuck, with_faults, wreck }
-import ./main { play }
-import ./repairs
+import ./depot { claiming, fine, one, stocked_depot, stuck, wreck }
+import ./fixtures { with_faults }
 import ./inventory
 import ./laptops
+import ./main { play }
+import ./repairs
 
 with scenarios
 

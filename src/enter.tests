@@ -3,7 +3,8 @@ import test_tabs { BrowserTab, css }
 import extra/data_table { Query }
 import server/scenarios
 import ./deliveries
-import ./depot { Depot, open_depot, with_faults }
+import ./depot { Depot, open_depot }
+import ./fixtures { model, with_faults, wrecked }
 import ./inventory
 import ./main { play }
 import ./models
@@ -24,7 +25,7 @@ const repaired = 2
 
 fn depot_with_wreck() -> Depot {
   depot = open_depot()
-  _ = depot.add("D", with_faults([], is_beyond_repair: true))
+  _ = depot.add("D", wrecked)
   depot.repair(depot.add("R", with_faults([:battery])), [:battery])
   depot
 }

@@ -5,8 +5,9 @@ import server/scenarios { kill, start, wait }
 import ../share/condition { Condition }
 import ../share/parts { Part, PerPart, Sources }
 import ./bench
-import ./depot { Depot, claiming, correct, open_depot, with_faults }
+import ./depot { Depot, claiming, correct, open_depot }
 import ./dispatch
+import ./fixtures { with_faults, wrecked, wrecked_with }
 import ./inventory
 import ./laptops { LaptopDetails }
 import ./main { play }
@@ -22,7 +23,7 @@ const d = 2
 fn repaired_depot() -> Depot {
   depot = open_depot()
   _ = depot.add("A", with_faults([:storage]))
-  _ = depot.add("D", with_faults([:screen], is_beyond_repair: true))
+  _ = depot.add("D", wrecked_with([:screen]))
   depot.repair(a, [:storage])
   depot
 }
@@ -67,7 +68,7 @@ test "whatever is wrong with a laptop that's ready to go, anyone can record it, 
   play(() => {
     (depot, faults) = (open_depot(), Part.all.filter(part => was_replaced.get(part)))
     _ = depot.add("A", with_faults(faults))
-    _ = depot.add("D", with_faults([], is_beyond_repair: true))
+    _ = depot.add("D", wrecked)
     if not faults.is_empty() { depot.repair(a, faults) }
 
     tab = depot.bruno.open_tab("/laptops/{a}")
@@ -113,7 +114,7 @@ test "a laptop that's held back is repaired again, and is still one laptop" with
       "ana checked it in",
     ]
 
-    hold_a(depot, with_faults([:battery, :storage], is_wiped: false, is_beyond_repair: true))
+    hold_a(depot, wrecked_with([:battery, :storage], is_wiped: false))
     expect deeds(depot, a)[0]
       == "bruno held it back: battery faulty, storage faulty, storage not wiped, beyond repair"
     expect depot.ana.send(Server.bench.list("", 1)).totals.repaired == 2
@@ -147,7 +148,7 @@ test "a laptop that's held back may give parts, and then isn't repaired again" {
     depot = repaired_depot()
     b = depot.add("B", with_faults([:screen]))
     expect depot.status(b) == :waiting
-    hold_a(depot, with_faults([], is_beyond_repair: true))
+    hold_a(depot, wrecked)
     expect depot.status(a) == :for_parts and depot.proposed() == ["B: screen from A"]
 
     depot.repair(b, [:screen])
@@ -287,7 +288,7 @@ test "the form starts as the repair left it, and says why that can't be saved" w
     }
 
     _ = depot.ana.send(Server.laptops.check_in(details))
-    _ = depot.add("D", with_faults([], is_beyond_repair: true))
+    _ = depot.add("D", wrecked)
     depot.repair(a, [:screen, :storage])
 
     tab = depot.bruno.open_tab("/laptops/{a}/hold-back")

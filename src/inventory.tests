@@ -1,11 +1,12 @@
 import calls { Edit }
 import test_tabs { css }
 import server/scenarios
-import ./depot { fine, one, open_depot, spare, stocked_depot, stuck, two, with_faults, wreck }
-import ./main { play }
 import ./bench
+import ./depot { fine, one, open_depot, spare, stocked_depot, stuck, two, wreck }
 import ./dispatch
+import ./fixtures { with_faults, wrecked, wrecked_with }
 import ./laptops
+import ./main { play }
 
 with scenarios
 
@@ -13,7 +14,7 @@ test "each laptop's status follows from its record and the plan" {
   play(() => {
     depot = stocked_depot()
     unwiped = depot.add("UNWIPED", with_faults([], is_wiped: false))
-    dead = depot.add("DEAD", with_faults(Part.all, is_beyond_repair: true))
+    dead = depot.add("DEAD", wrecked_with(Part.all))
     ids = [one, two, wreck, spare, stuck, fine, unwiped, dead]
     expect ids.map(id => depot.ana.send(Server.inventory.sheet(id)).status)
       == [:proposed, :proposed, :for_parts, :for_parts, :waiting, :ready, :needs_wiping, :for_parts]
@@ -63,7 +64,7 @@ test "ties in an order go by arrival, and the descending order is its exact reve
     _ = depot.add("A", with_faults([]), crate: "C10")
     _ = depot.add("B", with_faults([:screen]), model_id: depot.mg, crate: "C2")
     _ = depot.add("C", with_faults([:screen]), crate: "C2")
-    _ = depot.add("D", with_faults([], is_beyond_repair: true))
+    _ = depot.add("D", wrecked)
     tab = depot.ana.open_tab("/")
     for (field, serials) in [("model", "B A C D"), ("crate", "D B C A"), ("status", "C B D A")] {
       tab.visit("/laptops?sort={field}")

@@ -1,15 +1,14 @@
 import calls { Edit, Seen }
 import test_tabs { css }
 import server/scenarios
-import ./depot {
-  claiming, open_depot, spare, stocked_depot, taking_out, two, with_faults, writing_off,
-}
-import ./main { play }
 import ./bad_parts
+import ./depot { claiming, open_depot, spare, stocked_depot, taking_out, two, writing_off }
 import ./dispatch
+import ./fixtures { with_faults, wrecked }
 import ./holds
 import ./inventory
 import ./laptops
+import ./main { play }
 import ./repairs
 
 with scenarios
@@ -102,7 +101,7 @@ test "a take-out is one entry in each history, and the delivery's outlasts the l
   play(() => {
     depot = open_depot()
     _ = depot.deliver(:screen, 1)
-    d = depot.add("D", with_faults([], is_beyond_repair: true))
+    d = depot.add("D", wrecked)
     battery = depot.ana.send(taking_out(d, :battery, crate: "B1"))
     _ = depot.bruno.send(taking_out(d, :storage))
     tab = depot.elena.open_tab("/laptops/{d}")
@@ -129,7 +128,7 @@ test "a take-out is one entry in each history, and the delivery's outlasts the l
 test "writing off a part that was taken out adds nothing to its laptop's history" {
   play(() => {
     depot = open_depot()
-    d = depot.add("D", with_faults([], is_beyond_repair: true))
+    d = depot.add("D", wrecked)
     id = depot.ana.send(taking_out(d, :screen))
     before = depot.ana.send(Server.inventory.history(d))
     depot.elena.send(writing_off(id, 1))

@@ -2,13 +2,13 @@ import tasks
 import test_tabs { css }
 import unicode
 import server/scenarios
-import ../share/parts { Part, PerPart }
-import ../share/spelling { PartType, has_no_small_letters, in_capitals, serial_key }
-import ./depot { Depot, open_depot, with_faults }
+import ../share/parts { Part }
+import ../share/spelling { has_no_small_letters, in_capitals, serial_key }
+import ./depot { Depot, open_depot }
+import ./fixtures { lookalikes, put_model, with_faults, wrecked_with }
 import ./inventory
 import ./main { play }
 import ./models
-import ./state { Model }
 
 with scenarios
 
@@ -111,7 +111,7 @@ test "each choice at check-in is drawn and saved for the right part" with test_t
       and tab.count(css(".piece.faulty")) == 1
     tab.click("Save and check in the next")
     expect depot.ana.send(Server.inventory.sheet(1)).record.details.condition
-      == with_faults([part], is_wiped: false, is_beyond_repair: true)
+      == wrecked_with([part], is_wiped: false)
   })
 }
 
@@ -207,7 +207,7 @@ fn details_of(serial: Serial, crate: Crate = "C1") -> LaptopDetails {
 // Records that have kept the spelling that they were saved with. Their ids count from 1.
 fn saved_with(serials: [Serial]) -> State {
   var db = State {}
-  db.models.insert("xo", Model { name: "XO", types: PerPart<PartType>.by(_ => "Small") })
+  put_model(edit db, "xo", "XO", "Small")
   for index, serial in serials {
     laptop = Laptop { serial, model_id: "xo", crate: "RíO", condition: with_faults([]), note: "" }
     db.laptops.insert(index + 1, laptop)
@@ -249,7 +249,7 @@ test "any text is saved in capitals, and keeps its key and its spelling after th
 
 test "no character that can't be seen tells two serial numbers or two crates apart" {
   db = saved_with([])
-  for typed in models.lookalikes() {
+  for typed in lookalikes() {
     saved = checked(db, 1, details_of(typed, crate: typed))
     expect saved.serial == "A 1" and saved.crate == "A 1"
     expect serial_key(typed) == serial_key("A 1")  // An older record may be spelled that way.

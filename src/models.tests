@@ -1,7 +1,7 @@
 import test_tabs { css }
-import unicode
 import server/scenarios { anonymous }
 import ./account { joined }
+import ./fixtures { lookalikes, model, put_model }
 import ./main { play }
 import ./people { invited }
 
@@ -12,11 +12,6 @@ test "a new depot has no models, and a visitor can't ask for them" with test_tab
     expect joined("ana").open_tab("/models").is_visible("No models are listed yet.")
     expect anonymous().send(Server.models.list()) fails e and e.kind is :signed_out
   })
-}
-
-// A model whose four parts are all of this type.
-pub fn model(name: ModelName, part_type: PartType) -> ModelDetails {
-  ModelDetails { name, types: PerPart<PartType>.by(_ => part_type) }
 }
 
 test "an engineer lists a model, and sees which parts it shares" with test_tabs {
@@ -76,21 +71,6 @@ test "types that look the same are shared, and names that look the same are refu
   })
 }
 
-// Every way to make "A 1" look just the same, with one more character or another kind of space.
-pub fn lookalikes() -> List<Text> {
-  var found = List<Text>()
-  for code in 0..0xe1000 {
-    c = Char.of(u32(code)) else continue
-    if c.is_space() {
-      found.extend(["{c}A 1{c}", "A{c}1", "A {c}1"])
-    } else if unicode.is_default_ignorable(c) or code < 0x20 or 0x7f <= code < 0xa0 {
-      found.extend(["{c} A 1", "A{c} 1", "A {c} 1", "A 1{c}"])
-    }
-  }
-
-  found
-}
-
 test "no character that can't be seen tells two models or two types apart" {
   var db = State {}
   db.models.insert("first", tidied(db, "first", model("A 1", "A 1")))
@@ -110,7 +90,7 @@ test "a name or a type that only looks blank is refused at its field" {
 test "a model keeps the type that it shares, even if an older one looks the same" {
   var db = State {}
   for (id, part_type) in [("a", "10  in"), ("b", "10 in"), ("c", "10 in")] {
-    db.models.insert(id, state.Model { name: id, types: model(id, part_type).types })
+    put_model(edit db, id, id, part_type)
   }
 
   expect tidied(db, "c", model("C", "10 in")).types.screen == "10 in"

@@ -1,6 +1,6 @@
 import random
 import ../share/condition { Health }
-import ./depot { with_faults }
+import ./fixtures { with_faults, wrecked, wrecked_with }
 
 fn machine(found: Condition, part_type: Str = "small") -> Machine {
   Machine {
@@ -65,8 +65,7 @@ test "a scarce part goes to the laptop that has waited longest" {
 }
 
 test "ties go by arrival, and not by id" {
-  (patient, wreck) =
-    (machine(with_faults([:screen])), machine(with_faults([], is_beyond_repair: true)))
+  (patient, wreck) = (machine(with_faults([:screen])), machine(wrecked))
   var stock = stock_of([patient, patient, wreck, wreck])
   stock[1] = Machine { ..patient, arrival: 5 }
   stock[3] = Machine { ..wreck, arrival: 6 }
@@ -85,8 +84,8 @@ test "a laptop that can't be fixed in full holds no part back" {
 
 test "storage is only taken once it has been wiped" {
   needy = with_faults([:storage])
-  expect planned([needy, with_faults([], is_wiped: false, is_beyond_repair: true)]).is_empty()
-  expect planned([needy, with_faults([], is_beyond_repair: true)]) == ["1: storage from 2"]
+  expect planned([needy, wrecked_with([], is_wiped: false)]).is_empty()
+  expect planned([needy, wrecked]) == ["1: storage from 2"]
 }
 
 test "a working laptop gives nothing, and nor does one whose part doesn't fit" {
@@ -97,7 +96,7 @@ test "a working laptop gives nothing, and nor does one whose part doesn't fit" {
 
 test "a laptop that's beyond repair is never proposed, and gives first" {
   expect planned([
-    with_faults([:battery], is_beyond_repair: true),
+    wrecked_with([:battery]),
     with_faults([:screen]),
     with_faults([:keyboard, :storage]),
   ]) == ["2: screen from 1", "3: keyboard from 1, storage from 1"]

@@ -9,19 +9,19 @@ import server/rules
 import server/saved_state
 import server/scenarios { wait }
 import ../share/condition { Condition }
-import ../share/parts { Part, PerPart }
-import ../share/spelling { PartType }
+import ../share/parts { Part }
 import ./bad_parts
 import ./books { Books, Step }
 import ./deliveries { DeliveryDetails }
-import ./depot { open_depot, with_faults }
+import ./depot { open_depot }
 import ./dispatch
+import ./fixtures { put_model, with_faults, wrecked }
 import ./holds
 import ./laptops { LaptopDetails }
 import ./main { play }
 import ./repairs { Job }
 import ./roles { Role }
-import ./state { Model, database, store_options }
+import ./state { database, store_options }
 import ./take_outs
 import ./tickets { Claim, claim_of }
 import ./workday { claimed_at, do_step, draw_step, screens_of, send }
@@ -93,7 +93,7 @@ fn order_matters(books: Books, a: Step, b: Step) -> Bool {
 // The ids count from 1.
 fn stock_store(conditions: [Condition]) {
   http.as_staff(Role.engineer.rank(), engineer => database.change(engineer, (db, _) => {
-    db.models.insert("xo", Model { name: "XO", types: PerPart<PartType>.by(_ => "Small") })
+    put_model(edit db, "xo", "XO", "Small")
     for index, condition in conditions {
       _ = laptops.check_in(fake_user("ana"), edit db, details(index + 1, condition))
     }
@@ -174,7 +174,7 @@ fn try_to_send(id: Int) -> Bool {
 test "in any order of everyone's claims, two screens make two repairs"
     with Fs, Disk, FileInfo, FileControl = FakeDisk.new() {
   with saved_state.Store = database.open_in("data", store_options) {
-    (patient, wreck) = (with_faults([:screen]), with_faults([], is_beyond_repair: true))
+    (patient, wreck) = (with_faults([:screen]), wrecked)
     stock_store([patient, patient, patient, wreck, wreck])
     people = ["ana", "bruno", "carla"]
     wins = simulate(only: [], () => {
@@ -210,7 +210,7 @@ test "in any order, storage is either claimed or recorded as unwiped"
 test "in any order, a repaired laptop is either sent back or held back, and only once"
     with Fs, Disk, FileInfo, FileControl = FakeDisk.new() {
   with saved_state.Store = database.open_in("data", store_options) {
-    stock_store([with_faults([:storage]), with_faults([], is_beyond_repair: true)])
+    stock_store([with_faults([:storage]), wrecked])
     expect try_to_claim("ana", 1, :storage)
     claimed = claim_of(1, database.state().repairs.get(1) else panic("it has been claimed"))
     database.change(rules.no_caller(), (db, tx) => {
@@ -259,7 +259,7 @@ test "in any order, the last loose part goes to a claim or to one of two reports
 test "in any order, a screen is claimed in its laptop, or taken out once and then claimed"
     with Fs, Disk, FileInfo, FileControl = FakeDisk.new() {
   with saved_state.Store = database.open_in("data", store_options) {
-    stock_store([with_faults([:screen]), with_faults([], is_beyond_repair: true)])
+    stock_store([with_faults([:screen]), wrecked])
     wins = simulate(only: [], () => tasks.map_index(3, i => match i {
       0 => try_to_claim("carla", 1, :screen)
       else => try_to_take_out(["ana", "bruno"][i - 1], 2)

@@ -2,9 +2,8 @@ import tasks
 import test_tabs { css }
 import server/scenarios { becomes_true, kill, start, wait }
 import ./bench
-import ./depot {
-  claiming, fine, one, open_depot, spare, stocked_depot, stuck, two, with_faults, wreck,
-}
+import ./depot { claiming, fine, one, open_depot, spare, stocked_depot, stuck, two, wreck }
+import ./fixtures { with_faults, wrecked }
 import ./inventory
 import ./main { play }
 import ./tickets
@@ -51,7 +50,7 @@ test "when everyone claims everything at once, two screens make two repairs" {
   play(() => {
     depot = open_depot()
     patients = ["A", "B", "C"].map(serial => depot.add(serial, with_faults([:screen])))
-    donors = ["X", "Y"].map(serial => depot.add(serial, with_faults([], is_beyond_repair: true)))
+    donors = ["X", "Y"].map(serial => depot.add(serial, wrecked))
     people = [depot.ana, depot.bruno, depot.elena]
     simulate(only: [], () => {
       replies =
@@ -71,7 +70,7 @@ test "a claim whose donor has changed meanwhile goes through, and says so" with 
     tab = depot.bruno.open_tab("/")
     tab.set_network(:late_request(2s))
     tab.click("Claim ONE")
-    _ = depot.add("DEAD", with_faults([], is_beyond_repair: true))
+    _ = depot.add("DEAD", wrecked)
     expect becomes_true(20s, () => tab.texts(css(".step")) == ["Take the screen from DEAD"])
     expect tab.has_text(css(".toast"), "The stock has changed")
   })
@@ -97,7 +96,7 @@ test "a donor isn't repaired even when parts for it arrive" {
   play(() => {
     depot = stocked_depot()
     _ = depot.ana.send(claiming(two, [:keyboard, :battery]))
-    _ = depot.add("DEAD", with_faults([], is_beyond_repair: true))
+    _ = depot.add("DEAD", wrecked)
     expect depot.ana.send(Server.bench.list("spare", 1)).offers.is_empty()
     expect depot.bruno.send(claiming(spare, [:screen, :storage])) fails e
       and e.message == "SPARE gives parts to other laptops, so it won't be repaired."

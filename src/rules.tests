@@ -1,14 +1,10 @@
 // These tests break each rule on purpose. The mutations never do, so nothing else would notice if a
 // rule were weakened or removed.
-import ../share/parts { Part, PerPart, Source, Sources }
-import ../share/spelling { Crate, PartType, Serial }
-import ./depot { with_faults }
+import ../share/parts { Part, Source, Sources }
+import ../share/spelling { Crate, Serial }
+import ./fixtures { put_model, with_faults }
 import ./roles { Role }
-import ./state { Delivery, DeliveryEntry, Entry, Hold, Laptop, Model, PartCount, Repair }
-
-fn model_with(part_type: PartType) -> Model {
-  Model { name: "A model", types: PerPart<PartType>.by(_ => part_type) }
-}
+import ./state { Delivery, DeliveryEntry, Entry, Hold, Laptop, PartCount, Repair }
 
 fn put_laptop(
   edit db: State,
@@ -91,8 +87,8 @@ fn hold_back(edit db: State, id: Int, faults: [Part]) {
 // was taken out of 15.
 fn sample_state() -> State {
   var db = State {}
-  db.models.insert("xo", model_with("small"))
-  db.models.insert("mg", model_with("large"))
+  put_model(edit db, "xo", "A model", "small")
+  put_model(edit db, "mg", "A model", "large")
   put_laptop(edit db, 1, [:screen], is_wiped: false)
   put_laptop(edit db, 2, [:keyboard])
   put_laptop(edit db, 3, [:screen])
@@ -148,8 +144,8 @@ test "only an engineer can set someone else's name" {
 }
 
 test "only an engineer can change the models" {
-  expect broken_by("elena", db => db.models.put("new", model_with("small"))) == ""
-  expect broken_by("ana", db => db.models.put(each("new", "mg"), model_with("small")))
+  expect broken_by("elena", db => put_model(edit db, "new", "A model", "small")) == ""
+  expect broken_by("ana", db => put_model(edit db, each("new", "mg"), "A model", "small"))
     .contains("change the models")
 }
 

@@ -3,7 +3,8 @@ import random
 import ../share/parts { Part, PerPart }
 import ./account { joined }
 import ./deliveries { DeliveryDetails }
-import ./depot { Depot, with_faults }
+import ./depot { Depot }
+import ./fixtures { with_faults }
 import ./models { ModelDetails }
 import ./people { invited }
 

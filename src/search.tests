@@ -4,15 +4,15 @@ import test_tabs { css }
 import extra/data_table { Query }
 import server/backend { fake_user }
 import server/scenarios { wait }
-import ../share/parts { PerPart }
-import ../share/spelling { PartType, Serial }
+import ../share/spelling { Serial }
 import ./bench
 import ./deliveries
-import ./depot { open_depot, with_faults }
+import ./depot { open_depot }
+import ./fixtures { put_model, with_faults, wrecked }
 import ./inventory
 import ./laptops { LaptopDetails }
 import ./main { play }
-import ./state { Delivery, Model, State }
+import ./state { Delivery, State }
 
 with scenarios
 
@@ -21,7 +21,7 @@ test "both searches find a laptop by text that has invisible characters" with te
   play(() => {
     depot = open_depot()
     _ = depot.add("UY\u{200b}123", with_faults([:screen]))
-    _ = depot.add("D", with_faults([], is_beyond_repair: true))
+    _ = depot.add("D", wrecked)
     tab = depot.ana.open_tab(address)
     for typed in ["UY\u{200b}123", "\u{feff}uy123", "UY\u{1d}123", "UY124"] {
       tab.type("Search", typed)
@@ -46,7 +46,7 @@ test "a type that's pasted with invisible characters is still suggested" with te
 fn is_found_by(typed: Str) -> Bool {
   serial = Serial.of(typed) else return true
   var db = State {}
-  db.models.insert("xo", Model { name: "XO", types: PerPart<PartType>.by(_ => "Small") })
+  put_model(edit db, "xo", "XO", "Small")
   (ana, condition) = (fake_user("ana"), with_faults([:screen]))
   details = LaptopDetails { serial, model_id: "xo", crate: "C1", condition }
   id = laptops.check_in(ana, edit db, details) catch calls.CallError(_) { return true }

@@ -4,15 +4,14 @@ import unicode
 import server/backend { fake_user }
 import server/scenarios
 import ../share/condition { Condition }
-import ../share/parts { PerPart }
-import ../share/spelling { PartType }
 import ./bench
-import ./depot { Depot, claiming, open_depot, with_faults }
+import ./depot { Depot, claiming, open_depot }
+import ./fixtures { model, put_model, with_faults, wrecked_with }
 import ./main { play }
 import ./models
 import ./repairs
 import ./standing { part_state, status_of }
-import ./state { Laptop, Model, Repair }
+import ./state { Laptop, Repair }
 
 with scenarios
 
@@ -25,15 +24,11 @@ test "shortages count what's lacking after the proposals, and say what to wipe" 
     // A gets the only spare keyboard. There's a battery for C, so it's only short of a keyboard.
     for serial in ["A", "B"] { _ = depot.add(serial, with_faults([:keyboard])) }
     _ = depot.add("C", with_faults([:keyboard, :battery]))
-    _ = depot.add("DEAD-XO", with_faults([], is_wiped: false, is_beyond_repair: true))
+    _ = depot.add("DEAD-XO", wrecked_with([], is_wiped: false))
     _ = depot.add("D", with_faults([:storage]), model_id: depot.mg)
     _ = depot.add("WORKS", with_faults([], is_wiped: false), model_id: depot.mg)
     for serial in ["DEAD-1", "DEAD-2"] {
-      _ = depot.add(
-        serial,
-        with_faults([], is_wiped: false, is_beyond_repair: true),
-        model_id: depot.mg,
-      )
+      _ = depot.add(serial, wrecked_with([], is_wiped: false), model_id: depot.mg)
     }
 
     tab.reload()
@@ -73,7 +68,7 @@ fn depot_with_spare_screens(wrecks: Int) -> Depot {
   depot = open_depot()
   for n in 1..=5 { _ = depot.add("A{n}", with_faults([:screen, :battery])) }
   for n in 1..=wrecks {
-    _ = depot.add("W{n}", with_faults([:keyboard, :battery, :storage], is_beyond_repair: true))
+    _ = depot.add("W{n}", wrecked_with([:keyboard, :battery, :storage]))
   }
 
   depot
@@ -134,7 +129,7 @@ test "storage is spare once it's wiped, and only as much as is short is to be wi
     depot = open_depot()
     for n in 1..=3 { _ = depot.add("S{n}", with_faults([:storage, :battery])) }
     for n in 1..=4 {
-      found = with_faults([:screen, :keyboard, :battery], is_wiped: n == 1, is_beyond_repair: true)
+      found = wrecked_with([:screen, :keyboard, :battery], is_wiped: n == 1)
       _ = depot.add("D{n}", found)
     }
 
@@ -150,9 +145,7 @@ test "storage is spare once it's wiped, and only as much as is short is to be wi
 test "tied cards go by the names of their types, whatever their capitals" with test_tabs {
   play(() => {
     depot = open_depot()
-    ids = ["NVMe", "mSATA", "eMMC 32"].map(
-      it => depot.elena.send(Server.models.add(models.model(it, it)))
-    )
+    ids = ["NVMe", "mSATA", "eMMC 32"].map(it => depot.elena.send(Server.models.add(model(it, it))))
     for i, model_id in ids {
       _ = depot.add("A{i}", with_faults([:storage]), model_id: model_id)
     }
@@ -199,7 +192,7 @@ test "how the types are spelled doesn't change the order of their cards" (
   var db = State {}, arrivals = copy types, dice = random.new(seed)
   dice.shuffle(edit arrivals)
   for id, name in arrivals {
-    db.models.insert(name, Model { name: "M{id}", types: PerPart<PartType>.by(_ => name) })
+    put_model(edit db, name, "M{id}", name)
     condition = with_faults([:storage])
     db.laptops.insert(id, Laptop {
       serial: "L{id}",
@@ -237,9 +230,7 @@ test "the cards are what a count of the laptops gives" (arrivals: List<Arrival>)
 // arrival.
 fn depot_after(arrivals: [Arrival]) -> State {
   var db = State {}
-  for size in ["large", "small"] {
-    db.models.insert(size, Model { name: size, types: PerPart<PartType>.by(_ => size) })
-  }
+  for size in ["large", "small"] { put_model(edit db, size, size, size) }
 
   for id, arrival in arrivals {
     model_id = if arrival.is_large { "large" } else { "small" }

@@ -3,10 +3,11 @@ import calls { Edit }
 import tasks
 import test_tabs { css }
 import server/scenarios { becomes_true, kill, start }
-import ./depot { Depot, claiming, correct, open_depot, with_faults, writing_off }
+import ./depot { claiming, correct, open_depot, writing_off }
+import ./fixtures { model, with_faults, wrecked, wrecked_with }
 import ./holds
 import ./main { play }
-import ./models { model }
+import ./models
 import ./repairs
 
 with scenarios
@@ -70,7 +71,7 @@ test "salvage is used first, and then the oldest delivery" {
   play(() => {
     depot = open_depot()
     for serial in ["A", "B", "C"] { _ = depot.add(serial, with_faults([:screen])) }
-    _ = depot.add("D", with_faults([], is_beyond_repair: true))
+    _ = depot.add("D", wrecked)
     for crate in ["S1", "S2"] { _ = depot.deliver(:screen, 1, crate: crate) }
     expect depot.proposed()
       == ["A: screen from D", "B: screen from crate S1", "C: screen from crate S2"]
@@ -85,7 +86,7 @@ test "loose parts are spare until a proposal uses them, perhaps beside a donor's
     expect depot.proposed().is_empty()
     expect depot.shortages() == [(:battery, 3, 0), (:screen, 1, 2)]
 
-    _ = depot.add("D", with_faults([:screen], is_beyond_repair: true))
+    _ = depot.add("D", wrecked_with([:screen]))
     expect depot.proposed() == ["A: screen from crate S1, battery from D"]
     expect depot.shortages() == [(:battery, 2, 0), (:screen, 1, 1)]
   })

@@ -4,18 +4,17 @@ import test_tabs { css }
 import extra/data_table { Query }
 import server/scenarios { kill, start, wait }
 import ../share/condition { Health }
-import ./depot { Depot, claiming, correct, open_depot, taking_out, with_faults, writing_off }
 import ./deliveries { DeliveryRow }
+import ./depot { Depot, claiming, correct, open_depot, taking_out, writing_off }
 import ./dispatch
+import ./fixtures { with_faults, wrecked, wrecked_with }
 import ./holds
 import ./inventory
+import ./laptops
 import ./main { play }
 import ./repairs
-import ./laptops
 
 with scenarios
-
-const wrecked = with_faults([], is_beyond_repair: true)
 
 fn listed(depot: Depot) -> List<DeliveryRow> {
   depot.ana.send(Server.deliveries.list(Query {})).rows
@@ -85,7 +84,7 @@ test "a spare is still one spare once it's taken out" {
   play(() => {
     depot = open_depot()
     for serial in ["A", "B"] { _ = depot.add(serial, with_faults([:screen, :battery])) }
-    d = depot.add("D", with_faults([:battery], is_beyond_repair: true))
+    d = depot.add("D", wrecked_with([:battery]))
     expect depot.shortages() == [(:battery, 2, 0), (:screen, 1, 1)]
     _ = depot.ana.send(taking_out(d, :screen))
     expect depot.shortages() == [(:battery, 2, 0), (:screen, 1, 1)]
@@ -119,7 +118,7 @@ test "it's refused for every other status" {
 test "it's refused for a part that's faulty, missing or unwiped, and without a crate" {
   play(() => {
     depot = open_depot()
-    var found = with_faults([:keyboard], is_wiped: false, is_beyond_repair: true)
+    var found = wrecked_with([:keyboard], is_wiped: false)
     found.parts.battery = :missing
     d = depot.add("D", found)
     for (part, state) in [
@@ -306,7 +305,7 @@ test "it's only offered for a part that could be taken out" with test_tabs {
   play(() => {
     depot = open_depot()
     a = depot.add("A", with_faults([:screen]))
-    d = depot.add("D", with_faults([:keyboard], is_wiped: false, is_beyond_repair: true))
+    d = depot.add("D", wrecked_with([:keyboard], is_wiped: false))
     _ = depot.ana.send(claiming(a, [:screen]))
     tab = depot.bruno.open_tab("/laptops/{a}")
     expect tab.count(css(".parts button")) == 0

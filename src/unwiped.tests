@@ -8,10 +8,9 @@ import ../share/parts { Part }
 import ../share/places { Place }
 import ./account { signed_in }
 import ./bad_parts
-import ./depot {
-  Depot, claiming, correct, open_depot, reporting_unwiped, taking_out, with_faults, writing_off,
-}
+import ./depot { Depot, claiming, correct, open_depot, reporting_unwiped, taking_out, writing_off }
 import ./dispatch
+import ./fixtures { with_faults, wrecked, wrecked_with }
 import ./holds
 import ./inventory
 import ./laptops
@@ -24,8 +23,6 @@ with scenarios
 const a = 1
 const d = 2
 const e = 3
-
-const wrecked = with_faults([], is_beyond_repair: true)
 
 // A has faulty storage, and the others are beyond repair.
 fn depot_with(donors: [Str]) -> Depot {
@@ -441,7 +438,7 @@ test "the same laptop is sent back if nobody stops its storage" {
 fn supply_drive(depot: Depot, origin: Origin) -> Text {
   match origin {
     :own => "/laptops/{a}"
-    :donor => "/laptops/{depot.add("D", with_faults([:screen], is_beyond_repair: true))}"
+    :donor => "/laptops/{depot.add("D", wrecked_with([:screen]))}"
     :delivered => "/loose-parts/{depot.deliver(:storage, 1)}"
     :taken_out => "/loose-parts/{depot.ana.send(taking_out(depot.add("D", wrecked), :storage))}"
   }

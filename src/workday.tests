@@ -15,11 +15,12 @@ import ./books {
 import ./deliveries { DeliveryDetails }
 import ./depot { Depot, claiming, open_depot, reporting_unwiped, taking_out, writing_off }
 import ./dispatch
+import ./fixtures { model }
 import ./holds
 import ./inventory
 import ./laptops { LaptopDetails, LaptopRecord }
 import ./main { play }
-import ./models { ModelDetails, model }
+import ./models { ModelDetails }
 import ./repairs
 import ./shortages
 import ./tickets { Claim }
