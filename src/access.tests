@@ -3,15 +3,13 @@ import server/access_test { Customer }
 import server/scenarios { TestClient, anonymous }
 import server/two_worlds
 import ./account { joined, signed_in }
-import ./depot { Depot, claiming, taking_out }
+import ./depot { Depot, taking_out }
 import ./fixtures { with_faults }
-import ./holds
 import ./inventory
 import ./laptops { LaptopDetails }
 import ./main { play }
 import ./models
 import ./people { invited }
-import ./repairs
 
 // The whole depot works on the same stock, so every route is shared. This fails if a visitor or
 // someone who has left can use one, or if a role can use what's above it. It finds each export by
@@ -43,13 +41,10 @@ fn repair_and_hold_back(user: TestClient, admin: TestClient) {
   depot = Depot { elena: admin, ana: user, bruno: user, xo, mg: xo }
   id = depot.add("A", with_faults([:screen]))
   donor_id = depot.add("D", with_faults([:battery]))
-  _ = user.send(claiming(id, [:screen]))
-  user.send(Server.repairs.finish(depot.seen_claim(id)))
-  _ = user.send(
-    Server.holds.hold_back(depot.seen_claim(id), Edit.of(with_faults([]), with_faults([:screen])))
-  )
+  depot.repair(id, [:screen])
+  depot.hold_back(id, with_faults([:screen]))
   _ = user.send(taking_out(donor_id, :keyboard))
-  record = user.send(Server.inventory.sheet(id)).record
+  record = depot.sheet(id).record
   expect user.post_call(Server.laptops.remove(Seen.of(record))).status() == 403
 }
 

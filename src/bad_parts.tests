@@ -2,7 +2,6 @@ import test_tabs { css }
 import server/scenarios { wait }
 import ./depot { claiming, one, open_depot, spare, stocked_depot, two, wreck }
 import ./fixtures { with_faults, wrecked, wrecked_with }
-import ./inventory
 import ./main { play }
 
 with scenarios
@@ -17,8 +16,8 @@ test "a faulty part is replaced from the next most broken laptop" with test_tabs
 
     expect tab.texts(css(".step")) == ["Take the screen from TWO"]
     expect tab.has_text(css(".toast"), "Take the screen from TWO instead.")
-    expect depot.ana.send(Server.inventory.sheet(wreck)).parts.screen.state == :faulty
-    expect depot.ana.send(Server.inventory.sheet(two)).status == :for_parts
+    expect depot.sheet(wreck).parts.screen.state == :faulty
+    expect depot.status(two) == :for_parts
   })
 }
 
@@ -47,7 +46,7 @@ test "storage that turns out to be no good isn't offered again" {
     problem: Problem = each(:faulty, :missing, :not_wiped)
     expect depot.ana.send(Server.bad_parts.report(depot.seen_claim(patient), :storage, problem))
       is none
-    expect depot.ana.send(Server.inventory.sheet(patient)).status == :waiting
+    expect depot.status(patient) == :waiting
   })
 }
 

@@ -5,9 +5,8 @@ import ../share/events { Drive }
 import ../share/parts { Part, PerPart, Source, Sources }
 import ../share/status { Status }
 import ./bench { Totals }
+import ./depot { Person }
 import ./state { Tally }
-
-pub type Person = ana | bruno | elena
 
 // `number` tells a repair from a later one of the same laptop.
 pub data Job {
@@ -267,12 +266,12 @@ pub fn Books.after(self, step: Step) -> Books? {
     }
     :remove(seen) => {
       item = try @record_to_change(seen)
-      if step.who != :elena or item.job is not none or item.was_held { return none }
+      if not step.who.is_engineer or item.job is not none or item.was_held { return none }
       if not @parts_in_repairs(item).is_empty() { return none }
       next.items.retain(it => it.id != item.id)
     }
     :share_screens(do_share) => {
-      if step.who != :elena or do_share == @share_screens { return none }
+      if not step.who.is_engineer or do_share == @share_screens { return none }
       if not do_share and @items.any(it => @is_getting_other_models_screen(it)) { return none }
       if @items.any(it => is_mg_getting_loose_screen(it)) { return none }
       next.share_screens = do_share
@@ -283,7 +282,7 @@ pub fn Books.after(self, step: Step) -> Books? {
     }
     :write_off(seen, count) => {
       bin = try @bins.get(seen.id - 1)
-      if step.who != :elena or bin != seen or count > @free_in(bin) { return none }
+      if not step.who.is_engineer or bin != seen or count > @free_in(bin) { return none }
       next.bins[bin.id - 1].written_off += count
     }
     :report_unwiped(seen) => {
@@ -316,7 +315,7 @@ fn Books.open_job(self, seen: Item) -> (Item, Job)? {
 }
 
 fn Books.job_to_change(self, who: Person, seen: Item) -> (Item, Job)? {
-  if who == seen.job?.technician or who == :elena { @open_job(seen) } else { none }
+  if who == seen.job?.technician or who.is_engineer { @open_job(seen) } else { none }
 }
 
 fn Books.record_to_change(self, seen: Item) -> Item? {
@@ -402,8 +401,9 @@ pub fn Books.screens(self) -> Screens {
     .filter_map(item => {
       Job { technician, sources, .. } = try item.job
       needs_wiping = item.has_unwiped_storage()
-      unwiped = (try item.job).unwiped.map(((who, source)) => (Text(who.name), drive_from(source)))
-      OpenTicket { id: item.id, technician: technician.name, sources, needs_wiping, unwiped }
+      unwiped =
+        (try item.job).unwiped.map(((who, source)) => (Text(who.called), drive_from(source)))
+      OpenTicket { id: item.id, technician: technician.called, sources, needs_wiping, unwiped }
     })
 
   cards = Part.all.flat_map(part => ["Large", "Small"].filter_map(it => planned.card(part, it)))

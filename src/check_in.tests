@@ -3,7 +3,6 @@ import test_tabs { BrowserTab, css }
 import server/scenarios { wait }
 import ./depot { Depot, open_depot }
 import ./fixtures { with_faults }
-import ./inventory
 import ./main { play }
 
 with scenarios
@@ -18,7 +17,7 @@ fn fill_in(tab: BrowserTab, serial: Str, model: Str, crate: Str) {
 
 // The serial number, the model and the crate that it was saved with.
 fn saved(depot: Depot, id: Int) -> Text {
-  sheet = depot.ana.send(Server.inventory.sheet(id))
+  sheet = depot.sheet(id)
   "{sheet.record.details.serial} {sheet.model} {sheet.record.details.crate}"
 }
 
@@ -233,7 +232,7 @@ test "in a correction, an empty crate is only marked once someone tries to save 
     tab.click("Save")
     expect tab.count(css(red)) == 1 and tab.attribute("Crate", "aria-invalid") == "true"
     expect tab.texts(css(".field-error")) == ["Name the crate, in up to 40 characters."]
-    expect depot.ana.send(Server.inventory.sheet(a)).record.details.crate == "C1"
+    expect depot.details(a).crate == "C1"
   })
 }
 

@@ -39,7 +39,7 @@ test "a correction can't spoil a claimed repair, though others go through" {
       and e.message == refusal
     correct(depot, one, it => { it.crate = "C9" })
     correct(depot, wreck, it => { it.condition = with_faults([:battery]) })
-    expect depot.ana.send(Server.inventory.sheet(wreck)).status == :for_parts
+    expect depot.status(wreck) == :for_parts
   })
 }
 
@@ -55,7 +55,7 @@ test "a donor that turns out to have no faults isn't taken apart" {
 
     depot.ana.send(Server.repairs.release(depot.seen_claim(patient)))
     correct(depot, donor, it => { it.condition = with_faults([]) })
-    expect depot.ana.send(Server.inventory.sheet(donor)).status == :ready
+    expect depot.status(donor) == :ready
   })
 }
 
@@ -67,9 +67,9 @@ test "a donor that has lost a part may turn out to have no other fault" {
     donor = depot.add("C", wrecked)
     _ = depot.ana.send(claiming(first, [:screen]))
     _ = depot.ana.send(claiming(second, [:battery]))
-    depot.ana.send(Server.repairs.finish(depot.seen_claim(first)))
+    depot.finish(first)
     correct(depot, donor, it => { it.condition = with_faults([]) })
-    expect depot.ana.send(Server.inventory.sheet(donor)).status == :for_parts
+    expect depot.status(donor) == :for_parts
   })
 }
 
@@ -88,8 +88,7 @@ test "storage that has been reused can't be recorded as unwiped" {
     depot = open_depot()
     (patient, donor) =
       (depot.add("A", with_faults([:storage])), depot.add("B", with_faults([:screen])))
-    _ = depot.ana.send(claiming(patient, [:storage]))
-    depot.ana.send(Server.repairs.finish(depot.seen_claim(patient)))
+    depot.repair(patient, [:storage])
     expect correct(depot, donor, it => { it.condition.is_wiped = false }) fails e
       and e.message.ends_with("finished repair of A. If A still has that storage, hold it back.")
   })
@@ -105,7 +104,7 @@ test "once reused storage has left the depot, the refusal gives no way to stop i
     expect correct(depot, d, it => { it.condition.is_wiped = false }) fails e
       and e.message == "That can't be changed, since it's part of the finished repair of A."
     correct(depot, d, it => { it.crate = "C2" })
-    expect depot.ana.send(Server.inventory.sheet(d)).record.details.crate == "C2"
+    expect depot.details(d).crate == "C2"
 
     // With no advice to give, it no longer comes before the refusals of the other parts.
     _ = depot.ana.send(taking_out(d, :screen))
@@ -148,12 +147,11 @@ test "a laptop isn't left ready to go after someone records its storage as unwip
     depot = open_depot()
     patient = depot.add("A", with_faults([:storage]))
     _ = depot.add("B", with_faults([:screen]))
-    _ = depot.ana.send(claiming(patient, [:storage]))
-    depot.ana.send(Server.repairs.finish(depot.seen_claim(patient)))
+    depot.repair(patient, [:storage])
     tab = depot.bruno.open_tab("/laptops/{patient}/edit")
     for button in ["Its storage has been wiped", "Save"] { tab.click(button) }
     expect tab.has_text(css("form"), "A now has the storage from B, and its repair is finished")
-    expect depot.ana.send(Server.inventory.sheet(patient)).record.details.condition.is_wiped
+    expect depot.details(patient).condition.is_wiped
     correct(depot, patient, it => { it.crate = "C9" })
   })
 }
@@ -168,7 +166,7 @@ test "two models can't stop sharing a part while an open repair relies on it" {
     updating = Server.models.update(depot.mg, Edit.of(saved, corrected))
     expect depot.elena.send(updating) fails e and e.message.contains("ana's repair of ONE")
     expect depot.elena.send(Server.models.list())[0].details == saved
-    depot.ana.send(Server.repairs.finish(depot.seen_claim(one)))
+    depot.finish(one)
     expect depot.elena.send(updating) == corrected
   })
 }
@@ -184,14 +182,14 @@ test "only an engineer removes a laptop, and not one that a repair needs" with t
         and e.message.contains("is part of a repair")
     }
 
-    unused = depot.ana.send(Server.inventory.sheet(fine))
+    unused = depot.sheet(fine)
     expect not unused.may_remove
     expect depot.ana.send(Server.laptops.remove(Seen.of(unused.record))) fails e
       and e.kind is :forbidden
     tab = depot.elena.open_tab("/laptops/{fine}")
     tab.click("Remove")
     tab.click("Remove it")
-    expect depot.ana.send(Server.inventory.sheet(fine)) fails e and e.kind is :not_found
+    expect depot.sheet(fine) fails e and e.kind is :not_found
     expect depot.add("FINE", with_faults([])) == fine + 1
   })
 }

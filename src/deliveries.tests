@@ -1,7 +1,7 @@
 import calls { Edit, Seen }
 import test_tabs { css }
 import server/scenarios { wait }
-import ./depot { Depot, open_depot, writing_off }
+import ./depot { open_depot, writing_off }
 import ./fixtures { model, with_faults }
 import ./main { play }
 import ./models
@@ -9,10 +9,6 @@ import ./models
 with scenarios
 
 const screens = DeliveryDetails { part: :screen, part_type: "Small", count: 3, crate: "S1" }
-
-fn listed(depot: Depot) -> List<DeliveryRow> {
-  depot.ana.send(Server.deliveries.list(Query {})).rows
-}
 
 test "a delivery is spelled as its model and a check-in would be, and the newest is listed first" {
   play(() => {
@@ -26,7 +22,7 @@ test "a delivery is spelled as its model and a check-in would be, and the newest
 
     _ = depot.bruno.send(Server.deliveries.record(typed))
     _ = depot.deliver(:battery, 500)
-    expect listed(depot).map(it => (it.part, it.part_type, it.count, it.crate, it.note))
+    expect depot.deliveries().map(it => (it.part, it.part_type, it.count, it.crate, it.note))
       == [(:battery, "Small", 500, "S1", ""), (:screen, "Small", 3, "RÍO 1", "Gift")]
   })
 }
@@ -52,7 +48,7 @@ test "a delivery is refused with its reason, and nothing is saved" {
       part: :storage,
     })) fails e and e.message == "Storage is only taken in if it's new or has been wiped."
 
-    expect listed(depot).is_empty()
+    expect depot.deliveries().is_empty()
   })
 }
 
@@ -60,20 +56,20 @@ test "a delivery keeps its type, and fits any model that's given that type, in a
   play(() => {
     depot = open_depot()
     _ = depot.deliver(:keyboard, 1)
-    fit = listed(depot)
+    fit = depot.deliveries()
     expect fit[0].fits_a_model
 
     (small, wide) = (model("XO", "Small"), model("XO", "Wide"))
     _ = depot.elena.send(Server.models.update(depot.xo, Edit.of(small, wide)))
-    expect listed(depot) == [DeliveryRow { ..fit[0], fits_a_model: false }]
+    expect depot.deliveries() == [DeliveryRow { ..fit[0], fits_a_model: false }]
 
     id = depot.elena.send(Server.models.add(model("XO 2", "SMALL")))
-    expect listed(depot) == fit
+    expect depot.deliveries() == fit
 
     added =
       depot.elena.send(Server.models.list()).first_where(it => it.id == id) else panic("listed")
     depot.elena.send(Server.models.remove(Seen.of(added)))
-    expect not listed(depot)[0].fits_a_model
+    expect not depot.deliveries()[0].fits_a_model
   })
 }
 
@@ -171,7 +167,8 @@ test "a shortage's card fills in the form, which is empty again once it's saved"
     tab.set_network(each(:ok, :lost_reply(1)))
     tab.click("Record the delivery")
     wait(1m)
-    expect listed(depot).map(it => (it.part, it.part_type, it.count)) == [(:battery, part_type, 2)]
+    expect depot.deliveries().map(it => (it.part, it.part_type, it.count))
+      == [(:battery, part_type, 2)]
     expect labels.map(it => tab.value(it)) == ["screen", "", "", ""]
   })
 }

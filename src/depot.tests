@@ -1,15 +1,17 @@
 // Helpers that set up a depot for a scene.
 import calls { Edit, ExportCall, Seen }
+import extra/data_table { Query }
 import server/scenarios { TestClient }
 import ../share/condition { Condition }
 import ../share/parts { Part, Sources }
 import ../share/spelling { Crate }
 import ../share/status { Status }
-import ./account { joined }
+import ./account { joined, signed_in }
 import ./bench
-import ./deliveries { DeliveryDetails, WrittenOff }
+import ./deliveries { DeliveryDetails, DeliveryRow, WrittenOff }
 import ./fixtures { model, with_faults }
-import ./inventory
+import ./holds
+import ./inventory { LaptopSheet }
 import ./laptops { LaptopDetails }
 import ./models
 import ./people { invited }
@@ -31,6 +33,25 @@ pub fn open_depot(share_screens: Bool = true) -> Depot {
   mg = elena.send(Server.models.add(larger))
   Depot { elena, ana: joined("ana"), bruno: joined("bruno"), xo, mg }
 }
+
+// The admin isn't signed in until a scene asks for them.
+pub table Person | called: Str | is_engineer: Bool {
+  ana            | "ana"       | false
+  bruno          | "bruno"     | false
+  elena          | "elena"     | true
+  admin          | "Admin"     | true
+}
+
+pub fn Depot.client(self, person: Person) -> TestClient {
+  match person {
+    :ana => copy @ana
+    :bruno => copy @bruno
+    :elena => copy @elena
+    :admin => signed_in("admin")
+  }
+}
+
+// ## Stocking it
 
 // Ana checks in a laptop, which is an XO unless a model is given. Returns its id.
 pub fn Depot.add(
@@ -71,14 +92,10 @@ pub fn stocked_depot() -> Depot {
   depot
 }
 
+// ## Calls that anyone can be made to send
+
 pub fn claiming(laptop_id: Int, faults: [Part]) -> ExportCall<Sources> {
   Server.repairs.claim_repair(Seen.of(Job { laptop_id, faults }))
-}
-
-// A repair as it is now, to pass to a mutation.
-pub fn Depot.seen_claim(self, id: Int) -> Seen<Claim> {
-  ticket = @ana.send(Server.tickets.for_laptop(id)) else panic("nobody has claimed it")
-  Seen.of(ticket.claimed)
 }
 
 pub fn writing_off(delivery_id: Int, count: PartCount, so_far: Int = 0) -> ExportCall<()> {
@@ -93,18 +110,47 @@ pub fn taking_out(laptop_id: Int, part: Part, crate: Crate = "S1") -> ExportCall
   Server.take_outs.take_out(laptop_id, part, crate)
 }
 
-// The part, the number short and the number spare, of each card.
-pub fn Depot.shortages(self) -> List<(Part, Int, Int)> {
-  @ana.send(Server.shortages.list()).map(it => (it.part, it.short, it.spare))
+// For a laptop whose repair left it ready to go.
+pub fn holding(seen: Seen<Claim>, found: Condition) -> ExportCall<Condition> {
+  Server.holds.hold_back(seen, Edit.of(with_faults([]), found))
 }
 
-// The numbers that are free, promised, fitted and written off.
-pub fn Depot.tally(self, delivery_id: Int) -> List<Int> {
-  it = @ana.send(Server.deliveries.sheet(delivery_id)).delivery.tally
-  [it.free, it.promised, it.fitted, it.written_off]
+// ## Everyday work
+
+// Ana claims a repair and finishes it.
+pub fn Depot.repair(self, id: Int, faults: [Part]) {
+  _ = @ana.send(claiming(id, faults))
+  @finish(id)
 }
 
-pub fn Depot.status(self, id: Int) -> Status { @ana.send(Server.inventory.sheet(id)).status }
+pub fn Depot.finish(self, id: Int) { @ana.send(Server.repairs.finish(@seen_claim(id))) }
+
+// Bruno holds back a laptop that's ready to go.
+pub fn Depot.hold_back(self, id: Int, found: Condition) {
+  _ = @bruno.send(holding(@seen_claim(id), found))
+}
+
+// Bruno corrects a record.
+pub fn correct(depot: Depot, id: Int, change: fn(edit LaptopDetails)) {
+  saved = depot.bruno.send(Server.inventory.sheet(id)).record.details
+  var corrected = copy saved
+  change(edit corrected)
+  _ = depot.bruno.send(Server.laptops.update(id, Edit.of(saved, corrected)))
+}
+
+// ## What Ana is shown
+
+pub fn Depot.sheet(self, id: Int) -> LaptopSheet { @ana.send(Server.inventory.sheet(id)) }
+
+pub fn Depot.status(self, id: Int) -> Status { @sheet(id).status }
+
+pub fn Depot.details(self, id: Int) -> LaptopDetails { @sheet(id).record.details }
+
+// A repair as it is now, to pass to a mutation.
+pub fn Depot.seen_claim(self, id: Int) -> Seen<Claim> {
+  ticket = @ana.send(Server.tickets.for_laptop(id)) else panic("nobody has claimed it")
+  Seen.of(ticket.claimed)
+}
 
 // A line such as "A: screen from D, battery from crate S1" for each proposal.
 pub fn Depot.proposed(self) -> List<Text> {
@@ -118,15 +164,18 @@ pub fn Depot.proposed(self) -> List<Text> {
   })
 }
 
-pub fn Depot.repair(self, id: Int, faults: [Part]) {
-  _ = @ana.send(claiming(id, faults))
-  @ana.send(Server.repairs.finish(@seen_claim(id)))
+// The part, the number short and the number spare, of each card.
+pub fn Depot.shortages(self) -> List<(Part, Int, Int)> {
+  @ana.send(Server.shortages.list()).map(it => (it.part, it.short, it.spare))
 }
 
-// Bruno corrects a record.
-pub fn correct(depot: Depot, id: Int, change: fn(edit LaptopDetails)) {
-  saved = depot.bruno.send(Server.inventory.sheet(id)).record.details
-  var corrected = copy saved
-  change(edit corrected)
-  _ = depot.bruno.send(Server.laptops.update(id, Edit.of(saved, corrected)))
+// The first page of them, with the newest first.
+pub fn Depot.deliveries(self) -> List<DeliveryRow> {
+  @ana.send(Server.deliveries.list(Query {})).rows
+}
+
+// The numbers that are free, promised, fitted and written off.
+pub fn Depot.tally(self, delivery_id: Int) -> List<Int> {
+  it = @ana.send(Server.deliveries.sheet(delivery_id)).delivery.tally
+  [it.free, it.promised, it.fitted, it.written_off]
 }

@@ -3,18 +3,15 @@ import test_tabs { css }
 import server/scenarios
 import ./depot { claiming, fine, one, stocked_depot, stuck, wreck }
 import ./fixtures { with_faults }
-import ./inventory
 import ./laptops
 import ./main { play }
-import ./repairs
 
 with scenarios
 
 test "laptops that work are sent back, one at a time or several together" with test_tabs {
   play(() => {
     depot = stocked_depot()
-    _ = depot.ana.send(claiming(one, [:screen]))
-    depot.ana.send(Server.repairs.finish(depot.seen_claim(one)))
+    depot.repair(one, [:screen])
     tab = depot.bruno.open_tab("/laptops/{depot.add("GOOD", with_faults([]))}")
     tab.click("Send back")
     tab.click("Send")
@@ -38,7 +35,7 @@ test "one laptop that's broken, on a bench or unwiped stops the whole lot" {
         and e.message.ends_with("so nothing was sent back.")
     }
 
-    expect depot.ana.send(Server.inventory.sheet(fine)).status == :ready
+    expect depot.status(fine) == :ready
   })
 }
 
@@ -46,7 +43,7 @@ test "a laptop that has left keeps its record, and gets a new one if it returns"
   play(() => {
     depot = stocked_depot()
     depot.ana.send(Server.dispatch.send_back([fine]))
-    record = depot.ana.send(Server.inventory.sheet(fine)).record
+    record = depot.sheet(fine).record
     refusal = "FINE has already been sent back."
     expect depot.ana.send(
       Server.laptops.update(fine, Edit.of(record.details, record.details))

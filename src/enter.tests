@@ -2,7 +2,6 @@
 import test_tabs { BrowserTab, css }
 import extra/data_table { Query }
 import server/scenarios
-import ./deliveries
 import ./depot { Depot, open_depot }
 import ./fixtures { model, with_faults, wrecked }
 import ./inventory
@@ -52,7 +51,7 @@ fn filled_in(depot: Depot, form: Form) -> BrowserTab {
 fn records(depot: Depot) -> (List<inventory.LaptopRow>, Int, List<models.ListedModel>) {
   (
     depot.ana.send(Server.inventory.list(Query {})).rows,
-    depot.ana.send(Server.deliveries.list(Query {})).total,
+    depot.deliveries().size,
     depot.ana.send(Server.models.list()),
   )
 }

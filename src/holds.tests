@@ -5,7 +5,7 @@ import server/scenarios { kill, start, wait }
 import ../share/condition { Condition }
 import ../share/parts { Part, PerPart, Sources }
 import ./bench
-import ./depot { Depot, claiming, correct, open_depot }
+import ./depot { Depot, claiming, correct, holding, open_depot }
 import ./dispatch
 import ./fixtures { with_faults, wrecked, wrecked_with }
 import ./inventory
@@ -26,15 +26,6 @@ fn repaired_depot() -> Depot {
   _ = depot.add("D", wrecked_with([:screen]))
   depot.repair(a, [:storage])
   depot
-}
-
-// For a laptop that's ready to go.
-fn holding(seen: Seen<Claim>, found: Condition) -> ExportCall<Condition> {
-  Server.holds.hold_back(seen, Edit.of(with_faults([]), found))
-}
-
-fn hold_a(depot: Depot, found: Condition) {
-  _ = depot.bruno.send(holding(depot.seen_claim(a), found))
 }
 
 fn deeds(depot: Depot, id: Int) -> List<Text> {
@@ -82,7 +73,7 @@ test "whatever is wrong with a laptop that's ready to go, anyone can record it, 
 
     tab.click(css("form .primary"))
 
-    expect depot.ana.send(Server.inventory.sheet(a)).record.details.condition == found
+    expect depot.details(a).condition == found
     expect depot.ana.send(Server.dispatch.send_back([a])) fails e
       and e.message.ends_with("so nothing was sent back.")
   })
@@ -91,7 +82,7 @@ test "whatever is wrong with a laptop that's ready to go, anyone can record it, 
 test "a laptop that's held back is repaired again, and is still one laptop" with test_tabs {
   play(() => {
     depot = repaired_depot()
-    hold_a(depot, with_faults([:keyboard]))
+    depot.hold_back(a, with_faults([:keyboard]))
     expect depot.proposed() == ["A: keyboard from D"]
     tab = depot.ana.open_tab("/")
     expect tab.texts(css(".stats dd")) == ["1", "0", "0", "1"]
@@ -114,7 +105,7 @@ test "a laptop that's held back is repaired again, and is still one laptop" with
       "ana checked it in",
     ]
 
-    hold_a(depot, wrecked_with([:battery, :storage], is_wiped: false))
+    depot.hold_back(a, wrecked_with([:battery, :storage], is_wiped: false))
     expect deeds(depot, a)[0]
       == "bruno held it back: battery faulty, storage faulty, storage not wiped, beyond repair"
     expect depot.ana.send(Server.bench.list("", 1)).totals.repaired == 2
@@ -124,7 +115,7 @@ test "a laptop that's held back is repaired again, and is still one laptop" with
 test "a hold frees no part, and the laptop keeps its serial number and its record" {
   play(() => {
     depot = repaired_depot()
-    hold_a(depot, with_faults([:storage]))
+    depot.hold_back(a, with_faults([:storage]))
     expect depot.status(a) == :waiting
     cards = depot.ana.send(Server.shortages.list())
     expect cards.map(it => (it.part, it.short, it.waiting.map(tag => tag.id)))
@@ -148,7 +139,7 @@ test "a laptop that's held back may give parts, and then isn't repaired again" {
     depot = repaired_depot()
     b = depot.add("B", with_faults([:screen]))
     expect depot.status(b) == :waiting
-    hold_a(depot, wrecked)
+    depot.hold_back(a, wrecked)
     expect depot.status(a) == :for_parts and depot.proposed() == ["B: screen from A"]
 
     depot.repair(b, [:screen])
@@ -163,7 +154,7 @@ test "a laptop that's held back counts as the latest to arrive, even once it's c
     depot = repaired_depot()
     _ = depot.add("B", with_faults([:keyboard]))
     expect depot.proposed() == ["B: keyboard from D"]
-    hold_a(depot, with_faults([:keyboard]))
+    depot.hold_back(a, with_faults([:keyboard]))
     correct(depot, a, it => { it.crate = "C9" })
     expect depot.proposed() == ["B: keyboard from D"] and depot.status(a) == :waiting
 
@@ -184,7 +175,7 @@ test "only a repaired laptop that's still here is held back, and only if somethi
     offered = depot.add("P", with_faults([:battery]))
     _ = depot.ana.send(claiming(on_bench, [:keyboard]))
     ids = [a, d, on_bench, fine, offered]
-    before = ids.map(id => (depot.ana.send(Server.inventory.sheet(id)), deeds(depot, id)))
+    before = ids.map(id => (depot.sheet(id), deeds(depot, id)))
     expect depot.status(offered) == :proposed
 
     for laptop_id in [d, on_bench, fine, offered] {
@@ -194,12 +185,12 @@ test "only a repaired laptop that's still here is held back, and only if somethi
         and e.message.ends_with("hasn't been repaired, so it can't be held back.")
     }
 
-    expect hold_a(depot, with_faults([])) fails e
+    expect depot.hold_back(a, with_faults([])) fails e
       and e.message.starts_with("A can only be held back if")
-    expect ids.map(id => (depot.ana.send(Server.inventory.sheet(id)), deeds(depot, id))) == before
+    expect ids.map(id => (depot.sheet(id), deeds(depot, id))) == before
 
     depot.ana.send(Server.dispatch.send_back([a]))
-    expect hold_a(depot, with_faults([:screen])) fails e
+    expect depot.hold_back(a, with_faults([:screen])) fails e
       and e.message == "A has already been sent back."
     expect depot.status(a) == :sent_back
   })
@@ -208,7 +199,7 @@ test "only a repaired laptop that's still here is held back, and only if somethi
 test "a hold outlasts a restart, and a correction undoes it" {
   play(() => {
     depot = repaired_depot()
-    hold_a(depot, with_faults([:keyboard]))
+    depot.hold_back(a, with_faults([:keyboard]))
     kill()
     start([])
     expect depot.proposed() == ["A: keyboard from D"]
@@ -221,7 +212,7 @@ test "a hold outlasts a restart, and a correction undoes it" {
 test "a correction that a repaired laptop can't have says to hold it back" {
   play(() => {
     depot = repaired_depot()
-    before = depot.ana.send(Server.inventory.sheet(a))
+    before = depot.sheet(a)
     for change in 0..4 {
       expect correct(depot, a, it => match change {
         0 => it.condition.parts.keyboard = :faulty
@@ -231,7 +222,7 @@ test "a correction that a repaired laptop can't have says to hold it back" {
       }) fails e and e.message.ends_with("hold it back.")
     }
 
-    expect depot.ana.send(Server.inventory.sheet(a)) == before
+    expect depot.sheet(a) == before
   })
 }
 
@@ -239,7 +230,7 @@ test "a refusal doesn't take a laptop's earlier repair for a later one, or for o
   play(() => {
     depot = repaired_depot()
     earlier = depot.seen_claim(a)
-    hold_a(depot, with_faults([:keyboard]))
+    depot.hold_back(a, with_faults([:keyboard]))
     expect depot.elena.send(Server.repairs.release(earlier)) fails e
       and e.message == "That repair has been finished or released."
 
@@ -302,7 +293,7 @@ test "the form starts as the repair left it, and says why that can't be saved" w
     expect tab.texts(css(".history .deed"))[..2]
       == ["bruno held it back: battery missing", "ana finished its repair"]
     expect not tab.is_visible("Hold back")
-    saved = depot.ana.send(Server.inventory.sheet(a)).record.details
+    saved = depot.details(a)
     expect LaptopDetails { ..saved, condition: arrived } == details
   })
 }
@@ -313,7 +304,7 @@ test "a hold doesn't mark storage as wiped by accident, and says who did on purp
     with test_tabs {
   play(() => {
     depot = repaired_depot()
-    hold_a(depot, with_faults([:keyboard]))
+    depot.hold_back(a, with_faults([:keyboard]))
     depot.repair(a, [:keyboard])
     late = holding(depot.seen_claim(a), with_faults([:battery]))
     correct(depot, a, it => { it.condition.is_wiped = false })
@@ -338,7 +329,7 @@ test "the second person to hold it back is told why they can't" with test_tabs {
     late = holding(depot.seen_claim(a), with_faults([:keyboard]))
     tab = depot.ana.open_tab("/laptops/{a}/hold-back")
     tab.click("Keyboard: Faulty")
-    hold_a(depot, with_faults([:keyboard]))
+    depot.hold_back(a, with_faults([:keyboard]))
     wait(5s)
     refusal = "A has already been held back, and hasn't been repaired since."
     expect tab.is_visible(refusal)
@@ -378,7 +369,7 @@ test "if it's held back just as it's sent back, or held back by another, only on
       })
 
       expect statuses.sorted() == [200, 400]
-      sheet = depot.ana.send(Server.inventory.sheet(a))
+      sheet = depot.sheet(a)
       expect (sheet.status, sheet.record.details.condition.faults()) == match statuses[0] {
         200 => (:waiting, [:screen])
         _ if is_sending => (:sent_back, [:storage])

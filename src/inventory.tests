@@ -16,7 +16,7 @@ test "each laptop's status follows from its record and the plan" {
     unwiped = depot.add("UNWIPED", with_faults([], is_wiped: false))
     dead = depot.add("DEAD", wrecked_with(Part.all))
     ids = [one, two, wreck, spare, stuck, fine, unwiped, dead]
-    expect ids.map(id => depot.ana.send(Server.inventory.sheet(id)).status)
+    expect ids.map(id => depot.status(id))
       == [:proposed, :proposed, :for_parts, :for_parts, :waiting, :ready, :needs_wiping, :for_parts]
   })
 }

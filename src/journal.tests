@@ -5,11 +5,9 @@ import ./bad_parts
 import ./depot { claiming, open_depot, spare, stocked_depot, taking_out, two, writing_off }
 import ./dispatch
 import ./fixtures { with_faults, wrecked }
-import ./holds
 import ./inventory
 import ./laptops
 import ./main { play }
-import ./repairs
 
 with scenarios
 
@@ -68,9 +66,8 @@ test "a delivery's history says who did what, and links to each laptop that's st
     a = depot.add("A", with_faults([:screen]))
     _ = depot.ana.send(claiming(a, [:screen]))
     depot.elena.send(writing_off(screens, 1, so_far: 1))
-    depot.ana.send(Server.repairs.finish(depot.seen_claim(a)))
-    found = Edit.of(with_faults([]), with_faults([:keyboard]))
-    _ = depot.ana.send(Server.holds.hold_back(depot.seen_claim(a), found))
+    depot.finish(a)
+    depot.hold_back(a, with_faults([:keyboard]))
 
     gone = "a laptop that has since been removed"
     tab = depot.ana.open_tab("/loose-parts/{batteries}")

@@ -90,7 +90,7 @@ test "missing storage can't be wiped, and a second wipe adds nothing to the hist
 }
 
 fn mark_as_wiped(depot: Depot, id: Int) {
-  record = depot.ana.send(Server.inventory.sheet(id)).record
+  record = depot.sheet(id).record
   depot.ana.send(Server.laptops.mark_wiped(Seen.of(record)))
 }
 
@@ -110,8 +110,7 @@ test "each choice at check-in is drawn and saved for the right part" with test_t
     expect tab.count(css(".dead .piece.{part.name}.faulty")) == 1
       and tab.count(css(".piece.faulty")) == 1
     tab.click("Save and check in the next")
-    expect depot.ana.send(Server.inventory.sheet(1)).record.details.condition
-      == wrecked_with([part], is_wiped: false)
+    expect depot.details(1).condition == wrecked_with([part], is_wiped: false)
   })
 }
 
@@ -159,7 +158,7 @@ test "a crate has one name, in capitals with its accents" with test_tabs {
     tab.visit("/laptops/{id}/edit")
     tab.type("Crate", "Cañada Nieto")
     tab.click("Save")
-    expect depot.ana.send(Server.inventory.sheet(id)).record.details.crate == "CAÑADA NIETO"
+    expect depot.details(id).crate == "CAÑADA NIETO"
   })
 }
 
@@ -178,7 +177,7 @@ test "an accented serial number is saved in capitals, and only checked in once" 
     tab.type("Serial number", "N1")
     tab.click("Save and check in the next")
     expect tab.texts(css(".recent a")) == ["N1", "Ñ1"]
-    expect depot.ana.send(Server.inventory.sheet(1)).record.details.serial == "Ñ1"
+    expect depot.details(1).serial == "Ñ1"
 
     tab.visit("/laptops/2/edit")
     tab.type("Serial number", "ñ1")

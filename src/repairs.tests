@@ -139,8 +139,7 @@ test "a repair is only finished once the laptop's own storage has been wiped" wi
     tab = depot.ana.open_tab("/")
     tab.click("Claim TWO")
     expect tab.is_disabled("Finish the repair")
-    expect depot.ana.send(Server.repairs.finish(depot.seen_claim(two))) fails e
-      and e.message.starts_with("Wipe this")
+    expect depot.finish(two) fails e and e.message.starts_with("Wipe this")
     for button in ["Mark as wiped", "It's wiped", "Finish the repair", "It's repaired"] {
       tab.click(button)
     }

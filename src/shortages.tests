@@ -9,7 +9,6 @@ import ./depot { Depot, claiming, open_depot }
 import ./fixtures { model, put_model, with_faults, wrecked_with }
 import ./main { play }
 import ./models
-import ./repairs
 import ./standing { part_state, status_of }
 import ./state { Laptop, Repair }
 
@@ -105,7 +104,7 @@ test "a part isn't spare once it's proposed, promised or given" with test_tabs {
     expect cards(tab) == none_spare
     _ = depot.ana.send(claiming(id, [:screen]))
     expect cards(tab) == none_spare
-    depot.ana.send(Server.repairs.finish(depot.seen_claim(id)))
+    depot.finish(id)
     expect cards(tab) == none_spare
   })
 }

@@ -5,7 +5,6 @@ import test_tabs { css }
 import server/scenarios { becomes_true, kill, start }
 import ./depot { claiming, correct, open_depot, writing_off }
 import ./fixtures { model, with_faults, wrecked, wrecked_with }
-import ./holds
 import ./main { play }
 import ./models
 import ./repairs
@@ -100,8 +99,7 @@ test "loose storage counts as wiped, and a hold doesn't give it back" {
     depot.repair(a, [:storage])
     expect depot.status(a) == :ready
 
-    found = Edit.of(with_faults([]), with_faults([:storage]))
-    _ = depot.bruno.send(Server.holds.hold_back(depot.seen_claim(a), found))
+    depot.hold_back(a, with_faults([:storage]))
     expect depot.status(a) == :waiting and depot.shortages() == [(:storage, 1, 0)]
     expect depot.tally(id) == [0, 0, 1, 0]
   })

@@ -1,24 +1,18 @@
 import calls { Edit, Seen }
 import tasks
 import test_tabs { css }
-import extra/data_table { Query }
 import server/scenarios { kill, start, wait }
 import ../share/condition { Health }
 import ./deliveries { DeliveryRow }
 import ./depot { Depot, claiming, correct, open_depot, taking_out, writing_off }
 import ./dispatch
 import ./fixtures { with_faults, wrecked, wrecked_with }
-import ./holds
 import ./inventory
 import ./laptops
 import ./main { play }
 import ./repairs
 
 with scenarios
-
-fn listed(depot: Depot) -> List<DeliveryRow> {
-  depot.ana.send(Server.deliveries.list(Query {})).rows
-}
 
 // Returns the reason, once it has seen that nothing has changed.
 fn refusal(depot: Depot, id: Int, part: Part, crate: Crate = "S1") -> Text {
@@ -35,8 +29,8 @@ fn records(
   depot: Depot,
   id: Int,
 ) -> (inventory.LaptopSheet, List<inventory.Deed>, List<DeliveryRow>) {
-  sheet = depot.ana.send(Server.inventory.sheet(id))
-  (sheet, depot.ana.send(Server.inventory.history(id)), listed(depot))
+  sheet = depot.sheet(id)
+  (sheet, depot.ana.send(Server.inventory.history(id)), depot.deliveries())
 }
 
 test "a part becomes a delivery of one, of its own type, and is all that its laptop loses" {
@@ -45,10 +39,10 @@ test "a part becomes a delivery of one, of its own type, and is all that its lap
     d = depot.add("D", wrecked, model_id: depot.mg)
     (part, part_type) = each((Part.screen, "Small"), (:battery, "Large"), (:storage, "Large"))
     id = depot.ana.send(taking_out(d, part, crate: " río  1"))
-    expect listed(depot).map(it => (it.id, it.part, it.part_type, it.count, it.crate))
+    expect depot.deliveries().map(it => (it.id, it.part, it.part_type, it.count, it.crate))
       == [(id, part, part_type, 1, "RÍO 1")]
 
-    parts = depot.ana.send(Server.inventory.sheet(d)).parts
+    parts = depot.sheet(d).parts
     for it in Part.all {
       expect parts.get(it).state == if it == part { :missing } else { :working }
     }
@@ -138,7 +132,7 @@ test "it's refused for a part that's faulty, missing or unwiped, and without a c
       expect reply.status() == 400 and reply.body.contains(no_crate)
     }
 
-    expect listed(depot).is_empty()
+    expect depot.deliveries().is_empty()
     _ = depot.bruno.send(taking_out(d, :screen))
     expect refusal(depot, d, :screen) == "The screen of D has already been taken out."
   })
@@ -156,11 +150,11 @@ test "its crate has to fit once it's in capitals, as does a delivery's" {
     expect depot.ana.send(taking_out(d, :screen, crate: too_long)) fails e
       and e.field == "crate"
       and e.message == no_crate
-    expect depot.ana.send(Server.inventory.sheet(d)).parts.screen.state == :working
+    expect depot.sheet(d).parts.screen.state == :working
 
     _ = depot.deliver(:screen, 1, crate: longest)
     _ = depot.ana.send(taking_out(d, :screen, crate: longest))
-    expect listed(depot).map(it => it.crate) == ["S".repeat(40), "S".repeat(40)]
+    expect depot.deliveries().map(it => it.crate) == ["S".repeat(40), "S".repeat(40)]
   })
 }
 
@@ -174,14 +168,12 @@ test "it's refused for a part that a repair has, even once that laptop is held b
 
     depot.bruno.send(Server.repairs.finish(depot.seen_claim(a)))
     expect refusal(depot, d, :screen) == "The screen of D has already been given to A."
-    _ = depot.ana.send(
-      Server.holds.hold_back(depot.seen_claim(a), Edit.of(with_faults([]), wrecked))
-    )
+    depot.hold_back(a, wrecked)
     expect refusal(depot, d, :screen) == "The screen of D has already been given to A."
 
     // That screen is now in A, which can give it up again.
     _ = depot.ana.send(taking_out(a, :screen))
-    expect listed(depot).map(it => it.part) == [:screen, :battery]
+    expect depot.deliveries().map(it => it.part) == [:screen, :battery]
   })
 }
 
@@ -197,7 +189,7 @@ test "if two people take out a part at the same moment, just one does" {
       )
 
       expect statuses == (200, 400) or statuses == (400, 200)
-      expect listed(depot).map(it => it.crate) == [if statuses.0 == 200 { "S1" } else { "S2" }]
+      expect depot.deliveries().map(it => it.crate) == [if statuses.0 == 200 { "S1" } else { "S2" }]
     })
   })
 }
@@ -209,7 +201,7 @@ test "a correction can't bring the part back, and the delivery keeps its crate a
     depot = open_depot()
     d = depot.add("D", wrecked)
     _ = depot.ana.send(taking_out(d, :battery))
-    before = listed(depot)
+    before = depot.deliveries()
     expect correct(depot, d, it => { it.condition.parts.battery = each(:working, :faulty) }) fails e
       and e.message == "The battery of D has been taken out, so it has to stay marked as missing."
 
@@ -218,7 +210,7 @@ test "a correction can't bring the part back, and the delivery keeps its crate a
       correct(depot, d, it => { it.condition.parts.screen = health })
     }
 
-    expect listed(depot) == before
+    expect depot.deliveries() == before
   })
 }
 
@@ -263,7 +255,7 @@ test "an engineer can still remove the laptop, even while its part is promised" 
     removing = Server.laptops.remove(Seen.of(sheet.record))
     expect depot.ana.send(removing) fails e and e.kind is :forbidden
     depot.elena.send(removing)
-    depot.ana.send(Server.repairs.finish(depot.seen_claim(a)))
+    depot.finish(a)
     expect depot.tally(id) == [0, 0, 1, 0]
   })
 }
@@ -329,7 +321,7 @@ test "the form says why it's refused, and neither Enter nor Cancel saves it" wit
     tab.press_in("Crate", "enter")
     expect tab.is_focused("Take it out")
     tab.click("Cancel")
-    expect listed(depot).is_empty()
+    expect depot.deliveries().is_empty()
 
     tab.click("Take out the screen")
     expect tab.value("Crate") == ""
@@ -338,6 +330,6 @@ test "the form says why it's refused, and neither Enter nor Cancel saves it" wit
     wait(5s)
     tab.click("Take it out")
     expect tab.has_text(css("dialog"), "The screen of D has already been taken out.")
-    expect listed(depot).map(it => it.crate) == ["S2"]
+    expect depot.deliveries().map(it => it.crate) == ["S2"]
   })
 }

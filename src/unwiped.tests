@@ -6,12 +6,12 @@ import server/scenarios { TestClient, becomes_true, kill, start, wait }
 import ../share/condition { Problem }
 import ../share/parts { Part }
 import ../share/places { Place }
-import ./account { signed_in }
 import ./bad_parts
-import ./depot { Depot, claiming, correct, open_depot, reporting_unwiped, taking_out, writing_off }
+import ./depot {
+  Depot, Person, claiming, correct, open_depot, reporting_unwiped, taking_out, writing_off,
+}
 import ./dispatch
 import ./fixtures { with_faults, wrecked, wrecked_with }
-import ./holds
 import ./inventory
 import ./laptops
 import ./main { play }
@@ -169,10 +169,7 @@ test "of a report and a finish at once, one succeeds, and the drive is stopped e
 
     expect reported != finished
     expect depot.tally(id) == if reported { [0, 0, 0, 1] } else { [0, 0, 1, 0] }
-    if finished {
-      found = Edit.of(with_faults([]), with_faults([], is_wiped: false))
-      _ = depot.bruno.send(Server.holds.hold_back(seen, found))
-    }
+    if finished { depot.hold_back(a, with_faults([], is_wiped: false)) }
 
     expect not gets_sent_back(depot)
   })
@@ -185,7 +182,7 @@ test "someone whose report comes just after the finish is told to hold the lapto
     _ = depot.ana.send(claiming(a, [:storage]))
     tab = depot.bruno.open_tab("/laptops/{a}")
     for button in ["Problem with the storage", "It isn't wiped"] { tab.click(button) }
-    depot.ana.send(Server.repairs.finish(depot.seen_claim(a)))
+    depot.finish(a)
     wait(each(0s, 20s))  // The page may or may not have caught up.
     tab.click("Record it")
     expect tab.has_text(css("#notices"), "If its storage isn't wiped, hold the laptop back.")
@@ -268,22 +265,6 @@ test "a technician can't write off a screen, two drives in one go, or a drive th
 
 // ## What the reporter is told
 
-table Person | called: Str {
-  ana        | "ana"
-  bruno      | "bruno"
-  elena      | "elena"
-  admin      | "Admin"
-}
-
-fn client(depot: Depot, person: Person) -> TestClient {
-  match person {
-    :ana => copy depot.ana
-    :bruno => copy depot.bruno
-    :elena => copy depot.elena
-    :admin => signed_in("admin")
-  }
-}
-
 const released = "There's no other storage, so the repair is released."
 
 // A toast ends with the button that dismisses it.
@@ -294,8 +275,8 @@ test "whoever releases a colleague's repair is asked to tell them, until that's 
   (reporter, technician): (Person, Person) = each((:elena, :ana), (:admin, :ana), (:bruno, :elena))
   play(() => {
     depot = depot_with(["D"])
-    _ = client(depot, technician).send(claiming(a, [:storage]))
-    tab = client(depot, reporter).open_tab("/laptops/{a}")
+    _ = depot.client(technician).send(claiming(a, [:storage]))
+    tab = depot.client(reporter).open_tab("/laptops/{a}")
     for button in ["Problem with the storage", "It isn't wiped"] { tab.click(button) }
     expect tab.has_text(role(:dialog), "{technician.called} will be given another if there is one.")
 
@@ -359,12 +340,12 @@ test "what's said of a report goes by its problem and whose repair it is, and no
   if reporter != technician and reporter is :ana | :bruno and problem != :not_wiped { return }
   play(() => {
     depot = depot_with(["D"])
-    _ = client(depot, technician).send(claiming(a, [:storage]))
+    _ = depot.client(technician).send(claiming(a, [:storage]))
     if spare == :in_donor { _ = depot.add("E", wrecked) }
     if spare == :loose { _ = depot.deliver(:storage, 1) }
     is_passed_on = problem == :not_wiped and reporter != technician
 
-    tab = client(depot, reporter).open_tab("/laptops/{a}")
+    tab = depot.client(reporter).open_tab("/laptops/{a}")
     for button in ["Problem with the storage", "It {problem.words}"] { tab.click(button) }
     who = if is_passed_on { "{technician.called} will" } else { "You'll" }
     expect tab.has_text(role(:dialog), "{who} be given another if there is one.")
@@ -407,16 +388,10 @@ test "until a laptop is sent back, anyone can stop the storage that's meant for 
     drive_screen = supply_drive(depot, origin)
     _ = depot.deliver(:screen, 2)
     if stage != :proposed { _ = depot.ana.send(claiming(a, faults)) }
-    if stage is :finished | :held_back {
-      depot.ana.send(Server.repairs.finish(depot.seen_claim(a)))
-    }
+    if stage is :finished | :held_back { depot.finish(a) }
+    if stage == :held_back { depot.hold_back(a, with_faults([:screen])) }
 
-    if stage == :held_back {
-      found = Edit.of(with_faults([]), with_faults([:screen]))
-      _ = depot.ana.send(Server.holds.hold_back(depot.seen_claim(a), found))
-    }
-
-    tab = [depot.ana, depot.bruno, depot.elena][each(0, 1, 2)].open_tab("/laptops/{a}")
+    tab = depot.client(each(:ana, :bruno, :elena)).open_tab("/laptops/{a}")
     if stage == :proposed { tab.visit(drive_screen) }
     say_it_is_not_wiped(tab)
     expect not gets_sent_back(depot)
@@ -454,7 +429,7 @@ fn say_it_is_not_wiped(tab: BrowserTab) {
 
 // Ana hasn't heard, and takes A as far as the app lets her.
 fn gets_sent_back(depot: Depot) -> Bool {
-  faults = depot.ana.send(Server.inventory.sheet(a)).record.details.condition.faults()
+  faults = depot.details(a).condition.faults()
   _ = depot.ana.post_call(claiming(a, faults))
   if depot.status(a) == :on_bench {
     _ = depot.ana.post_call(Server.repairs.finish(depot.seen_claim(a)))

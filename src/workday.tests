@@ -10,10 +10,10 @@ import ../share/status { Status }
 import ./bad_parts
 import ./bench
 import ./books {
-  Action, Bin, BinRow, Books, Card, Item, Offer, OpenTicket, Person, Record, Row, Screens, Step,
+  Action, Bin, BinRow, Books, Card, Item, Offer, OpenTicket, Record, Row, Screens, Step,
 }
 import ./deliveries { DeliveryDetails }
-import ./depot { Depot, claiming, open_depot, reporting_unwiped, taking_out, writing_off }
+import ./depot { Depot, Person, claiming, open_depot, reporting_unwiped, taking_out, writing_off }
 import ./dispatch
 import ./fixtures { model }
 import ./holds
@@ -69,7 +69,7 @@ fn kind_of(step: Step) -> Str {
   match step.action {
     :check_in(_) => "check in"
     :claim_repair(_) => "claim"
-    :report(item, _, _) if step.who != :elena and step.who != item.job?.technician =>
+    :report(item, _, _) if not step.who.is_engineer and step.who != item.job?.technician =>
       "report a colleague's"
     :report(item, part, _) if item.job?.sources.get(part) is some(:loose(_)) => "report loose"
     :report(_, _, _) => "report"
@@ -144,7 +144,7 @@ pub fn draw_step(books: Books, edit dice: Rng) -> Step {
     else => none
   }
 
-  anyone = Person.all[dice.below(3)]
+  anyone = [Person.ana, :bruno, :elena][dice.below(3)]
   Step { who: if dice.below(3) > 0 { usual else anyone } else { anyone }, action }
 }
 
@@ -233,7 +233,7 @@ pub fn claimed_at(depot: Depot, step: Step) -> Moment {
 
 // Returns false if the step is refused. `serial` is for a check-in.
 pub fn send(depot: Depot, step: Step, claimed_at: Moment, serial: Str) -> Bool {
-  client = [depot.ana, depot.bruno, depot.elena][Int(step.who)]
+  client = depot.client(step.who)
   reply = match step.action {
     :check_in(record) => client.post_call(Server.laptops.check_in(details(depot, serial, record)))
     :claim_repair(item) => client.post_call(claiming(item.id, item.faults()))
