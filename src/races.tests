@@ -1,9 +1,10 @@
 // Several people act at the same moment, each from the same screen.
 import calls { CallError, Edit, Seen }
+import error
 import random { Rng }
 import system { FakeDisk }
 import tasks
-import server/backend { fake_user }
+import server/backend { Tx, User, fake_user }
 import server/http
 import server/rules
 import server/saved_state
@@ -21,7 +22,7 @@ import ./laptops { LaptopDetails }
 import ./main { play }
 import ./repairs { Job }
 import ./roles { Role }
-import ./state { database, store_options }
+import ./state { State, database, store_options }
 import ./take_outs
 import ./tickets { Claim, claim_of }
 import ./workday { claimed_at, do_step, draw_step, screens_of, send }
@@ -104,71 +105,25 @@ fn details(id: Int, condition: Condition) -> LaptopDetails {
   LaptopDetails { serial: "L{id}", model_id: "xo", crate: "C1", condition }
 }
 
-// These return false if the mutation refuses. A broken rule fails the test.
+// Returns false if the mutation refuses. A broken rule fails the test.
+fn try_as(who: Str, mutate: fn(User, edit State, edit Tx) fails CallError | error.Error) -> Bool {
+  database.change(rules.no_caller(), (db, tx) => {
+    saved_state.act_as(edit tx, who)
+    mutate(fake_user(who), edit db, edit tx)
+  }) catch CallError(_) {
+    return false
+  }
+
+  true
+}
+
 fn try_to_claim(who: Str, laptop_id: Int, part: Part) -> Bool {
   seen = Seen.of(Job { laptop_id, faults: [part] })
-  database.change(rules.no_caller(), (db, tx) => {
-    saved_state.act_as(edit tx, who)
-    _ = repairs.claim_repair(fake_user(who), edit db, edit tx, seen)
-  }) catch CallError(_) {
-    return false
-  }
-
-  true
+  try_as(who, (user, db, tx) => { _ = repairs.claim_repair(user, edit db, edit tx, seen) })
 }
 
-fn try_to_correct(id: Int, was: Condition, now: Condition) -> Bool {
-  change = Edit.of(details(id, was), details(id, now))
-  database.change(rules.no_caller(), (db, _) => {
-    _ = laptops.update(fake_user("bruno"), edit db, id, change)
-  }) catch CallError(_) {
-    return false
-  }
-
-  true
-}
-
-fn try_to_hold(who: Str, claimed: Claim, found: Condition) -> Bool {
-  database.change(rules.no_caller(), (db, tx) => {
-    saved_state.act_as(edit tx, who)
-    _ = holds.hold_back(fake_user(who), edit db, Seen.of(claimed), Edit.of(with_faults([]), found))
-  }) catch CallError(_) {
-    return false
-  }
-
-  true
-}
-
-fn try_to_report(claimed: Claim) -> Bool {
-  database.change(rules.no_caller(), (db, tx) => {
-    saved_state.act_as(edit tx, "ana")
-    _ = bad_parts.report(fake_user("ana"), edit db, edit tx, Seen.of(claimed), :screen, :faulty)
-  }) catch CallError(_) {
-    return false
-  }
-
-  true
-}
-
-fn try_to_take_out(who: Str, id: Int) -> Bool {
-  database.change(rules.no_caller(), (db, tx) => {
-    saved_state.act_as(edit tx, who)
-    _ = take_outs.take_out(fake_user(who), edit db, id, :screen, "S1")
-  }) catch CallError(_) {
-    return false
-  }
-
-  true
-}
-
-fn try_to_send(id: Int) -> Bool {
-  database.change(rules.no_caller(), (db, _) => dispatch.send_back(fake_user("ana"), edit db, [
-    id,
-  ])) catch CallError(_) {
-    return false
-  }
-
-  true
+fn seen_claim(id: Int) -> Seen<Claim> {
+  Seen.of(claim_of(id, database.state().repairs.get(id) else panic("it has been claimed")))
 }
 
 test "in any order of everyone's claims, two screens make two repairs"
@@ -196,9 +151,14 @@ test "in any order, storage is either claimed or recorded as unwiped"
   with saved_state.Store = database.open_in("data", store_options) {
     (wiped, unwiped) = (with_faults([:screen]), with_faults([:screen], is_wiped: false))
     stock_store([with_faults([:storage]), wiped])
-    (is_claimed, is_corrected) = simulate(only: [], () => {
-      tasks.all(() => try_to_claim("ana", 1, :storage), () => try_to_correct(2, wiped, unwiped))
-    })
+    change = Edit.of(details(2, wiped), details(2, unwiped))
+    (is_claimed, is_corrected) = simulate(
+      only: [],
+      () => tasks.all(
+        () => try_to_claim("ana", 1, :storage),
+        () => try_as("bruno", (user, db, _) => { _ = laptops.update(user, edit db, 2, change) }),
+      ),
+    )
 
     db = database.state()
     expect is_claimed != is_corrected
@@ -212,16 +172,15 @@ test "in any order, a repaired laptop is either sent back or held back, and only
   with saved_state.Store = database.open_in("data", store_options) {
     stock_store([with_faults([:storage]), wrecked])
     expect try_to_claim("ana", 1, :storage)
-    claimed = claim_of(1, database.state().repairs.get(1) else panic("it has been claimed"))
-    database.change(rules.no_caller(), (db, tx) => {
-      saved_state.act_as(edit tx, "ana")
-      repairs.finish(fake_user("ana"), edit db, edit tx, Seen.of(claimed))
-    })
+    seen = seen_claim(1)
+    expect try_as("ana", (user, db, tx) => repairs.finish(user, edit db, edit tx, seen))
 
     found = [with_faults([:storage]), with_faults([:screen]), with_faults([:battery])]
     wins = simulate(only: [], () => tasks.map_index(3, i => match i {
-      0 => try_to_send(1)
-      else => try_to_hold(["bruno", "carla"][i - 1], claimed, found[i])
+      0 => try_as("ana", (user, db, _) => dispatch.send_back(user, edit db, [1]))
+      else => try_as(["bruno", "carla"][i - 1], (user, db, _) => {
+        _ = holds.hold_back(user, edit db, seen, Edit.of(with_faults([]), found[i]))
+      })
     }))
 
     db = database.state()
@@ -237,15 +196,14 @@ test "in any order, the last loose part goes to a claim or to one of two reports
   with saved_state.Store = database.open_in("data", store_options) {
     stock_store([with_faults([:screen]), with_faults([:screen])])
     delivered = DeliveryDetails { part: :screen, part_type: "Small", count: 2, crate: "S1" }
-    database.change(rules.no_caller(), (db, _) => {
-      _ = deliveries.record(fake_user("ana"), edit db, delivered)
-    })
-
+    expect try_as("ana", (user, db, _) => { _ = deliveries.record(user, edit db, delivered) })
     expect try_to_claim("ana", 1, :screen)
-    claimed = claim_of(1, database.state().repairs.get(1) else panic("it has been claimed"))
+    seen = seen_claim(1)
     wins = simulate(only: [], () => tasks.map_index(3, i => match i {
       0 => try_to_claim("bruno", 2, :screen)
-      else => try_to_report(claimed)
+      else => try_as("ana", (user, db, tx) => {
+        _ = bad_parts.report(user, edit db, edit tx, seen, :screen, :faulty)
+      })
     }))
 
     db = database.state()
@@ -262,7 +220,9 @@ test "in any order, a screen is claimed in its laptop, or taken out once and the
     stock_store([with_faults([:screen]), wrecked])
     wins = simulate(only: [], () => tasks.map_index(3, i => match i {
       0 => try_to_claim("carla", 1, :screen)
-      else => try_to_take_out(["ana", "bruno"][i - 1], 2)
+      else => try_as(["ana", "bruno"][i - 1], (user, db, _) => {
+        _ = take_outs.take_out(user, edit db, 2, :screen, "S1")
+      })
     }))
 
     db = database.state()
