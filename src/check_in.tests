@@ -1,8 +1,9 @@
-// Checking in one laptop after another, without waiting for the network.
+// The form for checking in one laptop after another. laptops.tests has what the server accepts.
 import test_tabs { BrowserTab, css }
 import server/scenarios { wait }
-import ./depot { Depot, open_depot }
-import ./fixtures { with_faults }
+import ../share/parts { Part }
+import ./depot { Depot, looks_right, open_depot, red }
+import ./fixtures { with_faults, wrecked_with }
 import ./main { play }
 
 with scenarios
@@ -21,58 +22,60 @@ fn saved(depot: Depot, id: Int) -> Text {
   "{sheet.record.details.serial} {sheet.model} {sheet.record.details.crate}"
 }
 
-test "the crate and the model carry over to a serial number that's typed during the save"
+// The serial number, the model and the crate that the form has.
+fn shown(depot: Depot, tab: BrowserTab) -> Text {
+  model = if tab.value("Model") == depot.xo {
+    "XO"
+  } else if tab.value("Model") == depot.mg {
+    "MG"
+  } else {
+    "none"
+  }
+
+  "{tab.value("Serial number")} {model} {tab.value("Crate")}"
+}
+
+// ## Saving
+
+test "a save keeps the crate and the model for the next laptop, and leaves no field red"
     with test_tabs {
-  is_first = each(false, true)
   play(() => {
     depot = open_depot()
     tab = depot.ana.open_tab("/check-in")
-    if not is_first {
-      fill_in(tab, "S1", "XO", "C1")
-      tab.click(save)
+    tab.resize(each(1280, 390), 800)
+    fill_in(tab, "a1", "XO", "Salto 1")
+    for choice in ["Screen: Faulty", "Battery: Missing"] { tab.click(choice) }
+    expect tab.attribute(css(".drawing"), "aria-label")
+      == "Screen faulty, Keyboard works, Battery missing, Storage not wiped"
+    for target in ["Its storage has been wiped", save] { tab.click(target) }
+
+    expect tab.texts(css(".recent a")) == ["A1"]
+    expect shown(depot, tab) == " XO Salto 1" and tab.is_focused("Serial number")
+    expect tab.is_checked("Screen: Works") and not tab.is_checked("Its storage has been wiped")
+    expect looks_right(tab)
+    for crate in ["", "C2"] {
+      tab.type("Crate", crate)
+      expect looks_right(tab)
     }
 
-    fill_in(tab, "S2", "MG", "C2")
-    tab.click("Its storage has been wiped")
-    tab.set_network(:late_request(3s))
+    tab.type("Serial number", "A2")
     tab.click(save)
-    tab.type("Serial number", "S3")
-    wait(5s)
-    expect ["Serial number", "Crate"].map(it => tab.value(it)) == ["S3", "C2"]
-    expect tab.value("Model") == depot.mg and not tab.is_checked("Its storage has been wiped")
-
-    tab.click(save)
-    expect saved(depot, if is_first { 2 } else { 3 }) == "S3 MG C2"
+    expect saved(depot, 2) == "A2 XO C2" and looks_right(tab)
   })
 }
 
-test "a crate that's half typed when the reply comes can be finished" with test_tabs {
+test "each choice at check-in is drawn and saved for the right part" with test_tabs {
   play(() => {
+    part: Part = each(:screen, :keyboard, :battery, :storage)
     depot = open_depot()
     tab = depot.ana.open_tab("/check-in")
-    fill_in(tab, "S1", "XO", "C1")
-    tab.set_network(:late_request(3s))
+    fill_in(tab, "A1", "XO", "C1")
+    tab.click("{part.label}: Faulty")
+    tab.click("It's beyond repair (dead mainboard or broken case)")
+    expect tab.count(css(".dead .piece.{part.name}.faulty")) == 1
+      and tab.count(css(".piece.faulty")) == 1
     tab.click(save)
-    wait(each(0s, 2s))
-    tab.type("Crate", "C")
-    wait(5s)
-    tab.press("2")
-    expect ["Serial number", "Crate"].map(it => tab.value(it)) == ["", "C2"]
-    expect tab.count(css("#notices")) == 0
-  })
-}
-
-test "a crate that's selected when the reply comes is still replaced by what's typed next"
-    with test_tabs {
-  play(() => {
-    tab = open_depot().ana.open_tab("/check-in")
-    fill_in(tab, "S1", "XO", "C1")
-    tab.set_network(:late_request(3s))
-    tab.click(save)
-    tab.press_in("Crate", "ctrl+a")
-    wait(5s)
-    tab.press("2")
-    expect tab.value("Crate") == "2"
+    expect depot.details(1).condition == wrecked_with([part], is_wiped: false)
   })
 }
 
@@ -115,6 +118,52 @@ test "the last five laptops are listed, until the page is reloaded" with test_ta
   })
 }
 
+// ## Refusals
+
+test "a serial number that's refused is marked and says why, until one is saved" with test_tabs {
+  play(() => {
+    depot = open_depot()
+    tab = depot.ana.open_tab("/check-in")
+    fill_in(tab, "S1", "XO", "C1")
+    for _ in 0..2 { tab.click(save) }
+    expect tab.attribute("Serial number", "aria-invalid") == "true"
+    expect tab.texts(css(".field-error")) == ["Enter a serial number of up to 40 characters."]
+
+    for (serial, model, crate) in [("S1", "XO", "C1"), (" s1", "MG", "C2")] {
+      fill_in(tab, serial, model, crate)
+      tab.click(save)
+      expect tab.attribute("Serial number", "aria-invalid") == "true"
+      expect tab.texts(css(".field-error")) == ["S1 is already checked in, in crate C1."]
+    }
+
+    tab.type("Serial number", "S2")
+    tab.click(save)
+    expect saved(depot, 2) == "S2 MG C2" and looks_right(tab)
+  })
+}
+
+test "an accented serial number is saved in capitals, and only checked in once" with test_tabs {
+  play(() => {
+    depot = open_depot()
+    tab = depot.ana.open_tab("/check-in")
+    for serial in ["ñ1", "Ñ1"] {
+      fill_in(tab, serial, "XO", "Río Negro")
+      tab.click(save)
+    }
+
+    expect tab.is_visible("Ñ1 is already checked in, in crate RÍO NEGRO.")
+    tab.type("Serial number", "N1")
+    tab.click(save)
+    expect tab.texts(css(".recent a")) == ["N1", "Ñ1"]
+    expect depot.details(1).serial == "Ñ1"
+
+    tab.visit("/laptops/2/edit")
+    tab.type("Serial number", "ñ1")
+    tab.click("Save")
+    expect tab.is_visible("Ñ1 is already checked in, in crate RÍO NEGRO.")
+  })
+}
+
 test "a crate or a model that's refused says why at its own field" with test_tabs {
   play(() => {
     tab = open_depot().ana.open_tab("/check-in")
@@ -128,64 +177,102 @@ test "a crate or a model that's refused says why at its own field" with test_tab
   })
 }
 
-// ## What looks wrong
-
-// The look draws a field in red if the browser finds fault with it, as well as if it's refused.
-const red = ":user-invalid, [aria-invalid=true]"
-
-fn looks_right(tab: BrowserTab) -> Bool { tab.count(css("{red}, .field-error, .form-error")) == 0 }
-
-// The serial number, the model and the crate that the form has.
-fn shown(depot: Depot, tab: BrowserTab) -> Text {
-  model = if tab.value("Model") == depot.xo {
-    "XO"
-  } else if tab.value("Model") == depot.mg {
-    "MG"
-  } else {
-    "none"
-  }
-
-  "{tab.value("Serial number")} {model} {tab.value("Crate")}"
-}
-
-test "no field is red after a save, or while the crate is changed for the next" with test_tabs {
+test "missing storage can't be marked as wiped, and what was typed stays" with test_tabs {
   play(() => {
-    depot = open_depot()
-    tab = depot.ana.open_tab("/check-in")
-    tab.resize(each(1280, 390), 800)
-    fill_in(tab, "S1", "XO", "C1")
-    tab.click(save)
-    expect shown(depot, tab) == " XO C1" and tab.is_focused("Serial number")
-    expect looks_right(tab)
-
-    for crate in ["", "C2"] {
-      tab.type("Crate", crate)
-      expect looks_right(tab)
-    }
-
-    tab.type("Serial number", "S2")
-    tab.click(save)
-    expect saved(depot, 2) == "S2 XO C2" and looks_right(tab)
+    tab = open_depot().bruno.open_tab("/check-in")
+    fill_in(tab, "A2", "MG", "C2")
+    for target in ["Storage: Missing", "Its storage has been wiped", save] { tab.click(target) }
+    expect tab.has_text(css("form"), "Storage that's missing can't be marked as wiped.")
+    expect tab.value("Serial number") == "A2" and tab.count(css(".recent a")) == 0
   })
 }
 
-test "a serial number that's refused is marked and says why, until one is saved" with test_tabs {
+// ## Scanners
+// enter.tests has what's true of Enter in every form.
+
+test "scanning twice doesn't check in a laptop that nobody has looked at" with test_tabs {
+  play(() => {
+    tab = open_depot().ana.open_tab("/check-in")
+    fill_in(tab, "A1", "XO", "C1")
+    tab.press_in("Serial number", "enter")
+    tab.press("enter")
+    expect tab.count(css(".recent a")) == 0 and tab.value("Serial number") == "A1"
+  })
+}
+
+test "Enter only checks a laptop in from the button, whichever field a scan lands in"
+    with test_tabs {
+  play(() => {
+    tab = open_depot().ana.open_tab("/check-in")
+    fill_in(tab, "A1", "XO", "C1")
+    for tabs in 0..30 {
+      tab.click("Crate")
+      for _ in 0..tabs { tab.press("tab") }
+      if tab.is_focused(save) { break }
+      tab.press("enter")
+      expect tab.count(css(".recent a")) == 0
+    }
+
+    tab.press("enter")
+    expect tab.texts(css(".recent a")) == ["A1"]
+  })
+}
+
+// ## While a save is under way
+
+test "the crate and the model carry over to a serial number that's typed during the save"
+    with test_tabs {
+  is_first = each(false, true)
+  play(() => {
+    depot = open_depot()
+    tab = depot.ana.open_tab("/check-in")
+    if not is_first {
+      fill_in(tab, "S1", "XO", "C1")
+      tab.click(save)
+    }
+
+    fill_in(tab, "S2", "MG", "C2")
+    tab.click("Its storage has been wiped")
+    tab.set_network(:late_request(3s))
+    tab.click(save)
+    tab.type("Serial number", "S3")
+    wait(5s)
+    expect shown(depot, tab) == "S3 MG C2" and not tab.is_checked("Its storage has been wiped")
+    id = if is_first { 1 } else { 2 }
+    expect saved(depot, id) == "S2 MG C2" and looks_right(tab)
+
+    tab.click(save)
+    expect saved(depot, id + 1) == "S3 MG C2"
+  })
+}
+
+test "a crate that's half typed when the reply comes can be finished" with test_tabs {
   play(() => {
     depot = open_depot()
     tab = depot.ana.open_tab("/check-in")
     fill_in(tab, "S1", "XO", "C1")
-    for _ in 0..2 { tab.click(save) }
-    expect tab.attribute("Serial number", "aria-invalid") == "true"
-    expect tab.texts(css(".field-error")) == ["Enter a serial number of up to 40 characters."]
-
-    tab.type("Serial number", "S1")
+    tab.set_network(:late_request(3s))
     tab.click(save)
-    expect tab.attribute("Serial number", "aria-invalid") == "true"
-    expect tab.texts(css(".field-error")) == ["S1 is already checked in, in crate C1."]
+    wait(each(0s, 2s))
+    tab.type("Crate", "C")
+    wait(5s)
+    tab.press("2")
+    expect ["Serial number", "Crate"].map(it => tab.value(it)) == ["", "C2"]
+    expect tab.count(css("#notices")) == 0
+  })
+}
 
-    tab.type("Serial number", "S2")
+test "a crate that's selected when the reply comes is still replaced by what's typed next"
+    with test_tabs {
+  play(() => {
+    tab = open_depot().ana.open_tab("/check-in")
+    fill_in(tab, "S1", "XO", "C1")
+    tab.set_network(:late_request(3s))
     tab.click(save)
-    expect saved(depot, 2) == "S2 XO C1" and looks_right(tab)
+    tab.press_in("Crate", "ctrl+a")
+    wait(5s)
+    tab.press("2")
+    expect tab.value("Crate") == "2"
   })
 }
 
@@ -202,73 +289,6 @@ test "no field is red after a save during which the crate and the model were cha
     wait(5s)
     expect saved(depot, 1) == "S1 XO C1" and shown(depot, tab) == " MG C2"
     expect looks_right(tab)
-  })
-}
-
-test "no field is red after a save during which the next serial number was typed" with test_tabs {
-  play(() => {
-    depot = open_depot()
-    tab = depot.ana.open_tab("/check-in")
-    fill_in(tab, "S1", "MG", "C2")
-    tab.click("Its storage has been wiped")
-    tab.set_network(:late_request(3s))
-    tab.click(save)
-    tab.type("Serial number", "S2")
-    wait(5s)
-    expect saved(depot, 1) == "S1 MG C2" and shown(depot, tab) == "S2 MG C2"
-    expect not tab.is_checked("Its storage has been wiped") and looks_right(tab)
-  })
-}
-
-test "in a correction, an empty crate is only marked once someone tries to save it" with test_tabs {
-  play(() => {
-    depot = open_depot(share_screens: false)
-    a = depot.add("A", with_faults([]))
-    tab = depot.ana.open_tab("/laptops/{a}/edit")
-    tab.type("Crate", "")
-    tab.press("tab")
-    expect looks_right(tab)
-
-    tab.click("Save")
-    expect tab.count(css(red)) == 1 and tab.attribute("Crate", "aria-invalid") == "true"
-    expect tab.texts(css(".field-error")) == ["Name the crate, in up to 40 characters."]
-    expect depot.details(a).crate == "C1"
-  })
-}
-
-// The app's other forms that stay on the screen once they're saved.
-type OtherForm = delivery | write_off | invitation | password
-
-test "nor is a field red after any other form is saved" with test_tabs {
-  form: OtherForm = each(:delivery, :write_off, :invitation, :password)
-  play(() => {
-    depot = open_depot()
-    (address, entries, button): (Text, List<(Str, Str)>, Str) = match form {
-      :delivery => (
-        "/loose-parts",
-        [("Type", "Small"), ("How many", "2"), ("Crate", "S1")],
-        "Record the delivery",
-      )
-      :write_off => (
-        "/loose-parts/{depot.deliver(:screen, 2)}",
-        [("How many", "1"), ("Reason", "Lost")],
-        "Write off",
-      )
-      :invitation =>
-        ("/people", [("Their name", "ann"), ("Their email", "ann@example.com")], "Invite")
-      :password => (
-        "/account",
-        [("Current password", "a-password"), ("New password", "another-password")],
-        "Change password",
-      )
-    }
-
-    tab = depot.elena.open_tab(address)
-    tab.click(button)
-    expect not looks_right(tab)
-    for (field, text) in entries { tab.type(field, text) }
-    tab.click(button)
-    expect entries.all(((field, _)) => tab.value(field) == "") and looks_right(tab)
   })
 }
 

@@ -1,5 +1,6 @@
 // Helpers that set up a depot for a scene.
 import calls { Edit, ExportCall, Seen }
+import test_tabs { BrowserTab, css }
 import extra/data_table { Query }
 import server/scenarios { TestClient }
 import ../share/condition { Condition }
@@ -178,4 +179,11 @@ pub fn Depot.deliveries(self) -> List<DeliveryRow> {
 pub fn Depot.tally(self, delivery_id: Int) -> List<Int> {
   it = @ana.send(Server.deliveries.sheet(delivery_id)).delivery.tally
   [it.free, it.promised, it.fitted, it.written_off]
+}
+
+// The look draws a field in red if the browser finds fault with it, as well as if it's refused.
+pub const red = ":user-invalid, [aria-invalid=true]"
+
+pub fn looks_right(tab: BrowserTab) -> Bool {
+  tab.count(css("{red}, .field-error, .form-error")) == 0
 }

@@ -2,56 +2,14 @@ import tasks
 import test_tabs { css }
 import unicode
 import server/scenarios
-import ../share/parts { Part }
 import ../share/spelling { has_no_small_letters, in_capitals, serial_key }
 import ./depot { Depot, open_depot }
-import ./fixtures { lookalikes, put_model, with_faults, wrecked_with }
+import ./fixtures { lookalikes, put_model, with_faults }
 import ./inventory
 import ./main { play }
 import ./models
 
 with scenarios
-
-test "checking in keeps the crate and model for the next laptop, and nothing else" with test_tabs {
-  play(() => {
-    depot = open_depot()
-    tab = depot.ana.open_tab("/check-in")
-    tab.type("Crate", "Salto 1")
-    tab.type("Model", "XO")
-    tab.type("Serial number", "a1")
-    tab.click("Screen: Faulty")
-    tab.click("Battery: Missing")
-    expect tab.attribute(css(".drawing"), "aria-label")
-      == "Screen faulty, Keyboard works, Battery missing, Storage not wiped"
-    tab.click("Its storage has been wiped")
-    tab.click("Save and check in the next")
-
-    expect tab.texts(css(".recent a")) == ["A1"]
-    expect tab.value("Crate") == "Salto 1" and tab.value("Model") == depot.xo
-    expect tab.value("Serial number") == "" and tab.is_focused("Serial number")
-    expect tab.is_checked("Screen: Works") and not tab.is_checked("Its storage has been wiped")
-  })
-}
-
-test "a mistake at check-in is explained, and what was typed stays" with test_tabs {
-  play(() => {
-    depot = open_depot()
-    _ = depot.add("A1", with_faults([]))
-    tab = depot.bruno.open_tab("/check-in")
-    tab.type("Crate", "C2")
-    tab.type("Model", "MG")
-    tab.type("Serial number", " a1")
-    tab.click("Save and check in the next")
-    expect tab.is_visible("A1 is already checked in, in crate C1.")
-
-    tab.type("Serial number", "A2")
-    tab.click("Storage: Missing")
-    tab.click("Its storage has been wiped")
-    tab.click("Save and check in the next")
-    expect tab.has_text(css("form"), "Storage that's missing can't be marked as wiped.")
-    expect tab.value("Serial number") == "A2" and tab.count(css(".recent a")) == 0
-  })
-}
 
 test "of two people who check in the same laptop at once, only one succeeds" {
   play(() => {
@@ -94,58 +52,6 @@ fn mark_as_wiped(depot: Depot, id: Int) {
   depot.ana.send(Server.laptops.mark_wiped(Seen.of(record)))
 }
 
-test "each choice at check-in is drawn and saved for the right part" with test_tabs {
-  play(() => {
-    part: Part = each(:screen, :keyboard, :battery, :storage)
-    depot = open_depot()
-    tab = depot.ana.open_tab("/check-in")
-    tab.type("Crate", "C1")
-    tab.type("Model", "XO")
-    tab.type("Serial number", "A1")
-    tab.press_in("Serial number", "enter")
-    expect tab.count(css(".recent a")) == 0
-
-    tab.click("{part.label}: Faulty")
-    tab.click("It's beyond repair (dead mainboard or broken case)")
-    expect tab.count(css(".dead .piece.{part.name}.faulty")) == 1
-      and tab.count(css(".piece.faulty")) == 1
-    tab.click("Save and check in the next")
-    expect depot.details(1).condition == wrecked_with([part], is_wiped: false)
-  })
-}
-
-test "scanning twice doesn't check in a laptop that nobody has looked at" with test_tabs {
-  play(() => {
-    tab = open_depot().ana.open_tab("/check-in")
-    tab.type("Crate", "C1")
-    tab.type("Model", "XO")
-    tab.type("Serial number", "A1")
-    tab.press_in("Serial number", "enter")
-    tab.press("enter")
-    expect tab.count(css(".recent a")) == 0 and tab.value("Serial number") == "A1"
-  })
-}
-
-test "Enter only checks a laptop in from the button, whichever field a scan lands in"
-    with test_tabs {
-  play(() => {
-    tab = open_depot().ana.open_tab("/check-in")
-    tab.type("Crate", "C1")
-    tab.type("Model", "XO")
-    tab.type("Serial number", "A1")
-    for tabs in 0..30 {
-      tab.click("Crate")
-      for _ in 0..tabs { tab.press("tab") }
-      if tab.is_focused("Save and check in the next") { break }
-      tab.press("enter")
-      expect tab.count(css(".recent a")) == 0
-    }
-
-    tab.press("enter")
-    expect tab.texts(css(".recent a")) == ["A1"]
-  })
-}
-
 test "a crate has one name, in capitals with its accents" with test_tabs {
   play(() => {
     depot = open_depot()
@@ -159,30 +65,6 @@ test "a crate has one name, in capitals with its accents" with test_tabs {
     tab.type("Crate", "Cañada Nieto")
     tab.click("Save")
     expect depot.details(id).crate == "CAÑADA NIETO"
-  })
-}
-
-test "an accented serial number is saved in capitals, and only checked in once" with test_tabs {
-  play(() => {
-    depot = open_depot()
-    tab = depot.ana.open_tab("/check-in")
-    tab.type("Crate", "Río Negro")
-    tab.type("Model", "XO")
-    for serial in ["ñ1", "Ñ1"] {
-      tab.type("Serial number", serial)
-      tab.click("Save and check in the next")
-    }
-
-    expect tab.is_visible("Ñ1 is already checked in, in crate RÍO NEGRO.")
-    tab.type("Serial number", "N1")
-    tab.click("Save and check in the next")
-    expect tab.texts(css(".recent a")) == ["N1", "Ñ1"]
-    expect depot.details(1).serial == "Ñ1"
-
-    tab.visit("/laptops/2/edit")
-    tab.type("Serial number", "ñ1")
-    tab.click("Save")
-    expect tab.is_visible("Ñ1 is already checked in, in crate RÍO NEGRO.")
   })
 }
 
