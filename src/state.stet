@@ -239,6 +239,14 @@ pub fn State.recipients_of(self, donor_id: Int) -> List<Recipient> {
   Part.all.filter_map(part => @recipient_of(donor_id, part))
 }
 
+// The plan asks this of every part on the shelves, so unlike `recipient_of`, it copies no repair.
+pub fn State.is_promised_or_given(self, id: Int, part: Part) -> Bool {
+  claim result == is_promised_or_given(self, part, id)
+
+  key = part_key(id, part)
+  @repairs.count_by(it => it.part, key) > 0 or @holds.count_by(it => it.part, key) > 0
+}
+
 // Whether this part has been taken out of the laptop, to be kept as a loose one.
 pub fn State.is_taken_out(self, id: Int, part: Part) -> Bool {
   claim result == is_taken_out(self, part, id)
@@ -247,14 +255,14 @@ pub fn State.is_taken_out(self, id: Int, part: Part) -> Bool {
 }
 
 pub fn State.gives_part(self, id: Int, part: Part) -> Bool {
-  @recipient_of(id, part) is not none or @is_taken_out(id, part)
+  @is_promised_or_given(id, part) or @is_taken_out(id, part)
 }
 
 pub fn State.gives_parts(self, id: Int) -> Bool { Part.all.any(part => @gives_part(id, part)) }
 
 pub fn State.is_in_a_repair(self, id: Int) -> Bool {
   @repairs.has(id)
-    or Part.all.any(part => @recipient_of(id, part) is not none)
+    or Part.all.any(part => @is_promised_or_given(id, part))
     or @laptops.get(id)?.last_hold is not none
 }
 

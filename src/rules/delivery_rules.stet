@@ -73,7 +73,7 @@ fn has_just_come_out(before: State, after: State, id: Int, delivery: Delivery) -
   delivery.count == 1
     and before.laptops.get(id) is some(was)
     and was.condition.is_usable(delivery.part)
-    and before.recipient_of(id, delivery.part) is none
+    and not before.is_promised_or_given(id, delivery.part)
     and before.models.get(was.model_id) is some(model)
     and model.types.get(delivery.part) == delivery.part_type
     and after.laptops.get(id)?.condition.parts.get(delivery.part) == :missing
