@@ -1,6 +1,8 @@
 # Notes
 
 ## Rules that must always hold
+src/rules.stet finds each of these in the code, by its number.
+
 1. No part is promised twice, even when two technicians claim repairs at once.
 2. Once a laptop gives parts it's never repaired, and a part that's taken out counts as given. One that's repaired gives no parts unless it has been held back since.
 3. A repair is proposed, or claimed, only if every fault can be fixed, each with a working part that fits.
