@@ -14,7 +14,7 @@ pub fn check_laptop(db: State, id: Int, saved: Laptop, corrected: Laptop) {
   check_its_own_repair(db, id, saved, corrected)
   if saved.condition.is_wiped and not corrected.condition.is_wiped {
     check_has_own_storage(db, id, saved.serial)
-    if corrected.condition.parts.storage != :missing { check_is_not_stopped_elsewhere(db, id) }
+    if corrected.condition.parts.storage != :missing { refuse_with_way_to_stop_storage(db, id) }
   }
 
   for part in Part.all {
@@ -38,7 +38,7 @@ fn check_its_own_repair(db: State, id: Int, saved: Laptop, corrected: Laptop) {
   fail calls.invalid("{too_late(saved.serial)} If something is wrong with it, hold it back.")
 }
 
-// Until a laptop is held back, its record is about the storage that a repair has taken out of it.
+// Until a laptop is held back, its record is about the storage that a repair has replaced.
 fn check_has_own_storage(db: State, id: Int, serial: Str) {
   repair = db.repairs.get(id) else return
   source = repair.sources.storage else return
@@ -57,7 +57,7 @@ fn check_has_own_storage(db: State, id: Int, serial: Str) {
 // Once a repair has this laptop's storage, it's stopped from the screen of the one that it's for.
 // If that one has left there's no advice to give, and `check_still_suits_its_recipient` refuses
 // this as it would any other change to a part that has been given.
-fn check_is_not_stopped_elsewhere(db: State, id: Int) {
+fn refuse_with_way_to_stop_storage(db: State, id: Int) {
   recipient = db.recipient_of(id, :storage) else return
   laptop = access.laptop(db, recipient.id)
   if not laptop.has_left {

@@ -37,11 +37,12 @@ pub fn guard_held_laptop_not_removed(before: State, after: State, edit tx: Tx) {
 // Rules 1 to 4, for each repair in `holds` that a change could have spoiled. Its own laptop has
 // started again, so only its donors are looked at.
 pub fn guard_given_parts_stay_given(before: State, after: State, edit checks: Checks) {
-  each_keeps_its_parts = after.holds.all_changes(
+  State { holds, laptops, .. } = after
+  each_keeps_its_parts = holds.all_changes(
     before.holds,
     (_, _, saved) => keeps_its_parts(after, saved),
   )
-    and after.laptops.all_changes(before.laptops, (id, _, _) => {
+    and laptops.all_changes(before.laptops, (id, _, _) => {
       Part.all.all(part => keeps_its_parts(after, after.hold_with(id, part)))
     })
 
